@@ -1,0 +1,42 @@
+# Notes
+
+## Open questions
+- **What about a family with one parent, or three?** The brief speaks of "either parent" and "both answers", so a book has places for exactly two. Until the second has joined, everything is "Ask first".
+- **What if one parent says no and the other hasn't answered?** The brief says that an unanswered question is "Ask first", so it is, even then.
+- **Should a parent be able to remove the other?** They can't, since that would do away with the other's answers. So someone who was invited as a parent by mistake, and accepted, has to leave by themselves.
+
+## Rules that always hold
+What the book says:
+- When the parents differ, the later age applies. "Never" is later than any age.
+- A question that either parent hasn't answered shows as "Ask first".
+- A child is never shown as allowed before both parents said that they would be.
+- Today's answer goes by the child's birthday, and by the date where the family lives.
+- Nothing is allowed alone before it's allowed with an adult.
+
+Who may change what:
+- Only a parent answers, and neither parent can change the other's answer.
+- Rewording a question clears both answers.
+- Nobody can remove a parent but that parent, whose answers go with them.
+- Nobody joins a family without a parent's invitation to their own email address.
+- Only a parent adds, edits or removes a child, removes a nanny or changes the family's settings.
+- Parents and nannies alike may add a question, reword it, put it away and bring it back.
+- Nobody edits the history, which lasts as long as the book.
+
+Who may see what:
+- Nobody outside a family sees or changes anything in its book. Someone who is invited sees only the family's name and who invited them.
+- A nanny sees what the parents' answers come to, and never who gave which age.
+- A parent sees the other's answer only once they've given their own.
+
+## Other rules
+- Nobody is in charge of the server. Anyone may make an account, and whoever starts a book is its first parent. One account can be in several families.
+- Ages go in half years, from birth to 18.
+- A child reaches an age on their birthday's day of the month. If that month is too short, it's the 1st of the next, so a child born on 29 February turns six on 1 March.
+- A birthday can't be in the future.
+- An answer may have a note for the nanny. She sees it, with its parent's name, once both have answered.
+- A parent can take back their own answer.
+- Changing only a question's topic, or the spaces between its words, isn't rewording it. Any other change is, even of one letter.
+- An answer is refused if the question was reworded after the parent read it.
+- A book can't have the same question twice, whatever its capitals.
+- A question that's put away keeps its answers, can't be answered or reworded, and is left out of every list but "Put away".
+- An invitation lasts until it's accepted, declined or withdrawn, or its sender leaves. One person can send 20 in a day.
+- The only parent can't leave, but can delete the book. With two parents, neither can delete it.
