@@ -1,0 +1,25 @@
+// A family has two places for parents, and a question has a place for each one's answer.
+
+pub type Seat = first | second
+
+pub table Seat.other(self) -> Seat {
+  :first  => :second
+  :second => :first
+}
+
+// What each of the two parents has, if anything.
+pub data BySeat<T> { first: T? = none, second: T? = none }
+
+pub fn BySeat.at<T: Copy>(self, seat: Seat) -> T? {
+  match seat {
+    :first => @first
+    :second => @second
+  }
+}
+
+pub fn BySeat.set<T>(edit self, seat: Seat, take value: T?) {
+  match seat {
+    :first => @first = value
+    :second => @second = value
+  }
+}

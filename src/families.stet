@@ -1,0 +1,35 @@
+// Starting a family's rule book, and finding the ones that a person is in.
+import calls
+import tzdata
+import server/backend { Tx, User }
+import ../share/seats { BySeat }
+import ./access
+import ./state { Family, State }
+
+pub type Name = state.Name
+
+pub data Book { key id: Text, name: Text, is_parent: Bool }
+
+fn Book.new(viewer: access.Viewer) -> Book {
+  Book { id: viewer.family_id, name: viewer.family.name, is_parent: viewer.seat is not none }
+}
+
+export query mine(user: User, db: State) -> List<Book> {
+  access.viewers(db, user).map(viewer => Book(viewer))
+}
+
+// Returns the new family's id.
+export mutation start(user: User, edit db: State, edit tx: Tx, name: Name, zone: Text) -> Text {
+  check_zone(zone)
+  id = tx.new_id()
+  db.families.insert(id, Family { name, zone, parents: BySeat { first: user.id } })
+  id
+}
+
+fn check_zone(zone: Str) {
+  if tzdata.load(zone) is none {
+    fail calls.invalid("Choose a time zone from the list.", field: "zone")
+  }
+}
+
+export query zones(_: User) -> List<Text> { tzdata.names() }
