@@ -3,7 +3,8 @@
 import calls
 import server/backend { User }
 import ../share/seats { Seat }
-import ./state { Family, State }
+import ./account
+import ./state { Family, Invitation, State }
 
 // A caller who is in a family. Only `viewer` makes one, and it can't be saved, so someone who has
 // left has no way back in.
@@ -29,4 +30,33 @@ fn no_such_book() -> calls.CallError {
 
 pub fn viewers(db: State, user: User) -> List<Viewer> {
   db.families.all_with_key(it => it.member, user.id).keys().map(id => viewer(db, user, id))
+}
+
+// What a nanny may not do.
+pub table ParentsOnly | words: Str {
+  invite              | "send or withdraw an invitation"
+}
+
+pub fn parent(db: State, user: User, family_id: Str, wants_to: ParentsOnly) -> Viewer {
+  found = viewer(db, user, family_id)
+  if found.seat is none { fail calls.forbidden("Only a parent can {wants_to.words}.") }
+  found
+}
+
+// ## Invitations
+
+// Gives each one's address too.
+pub fn invitations_from(db: State, from: Viewer) -> List<(Text, Invitation)> {
+  db.invitations.all().under(from.family_id).map(row => (row.key().1, row.value()))
+}
+
+pub fn families_inviting(db: State, user: User) -> List<Text> {
+  address = account.person(db, user.id).email
+  db.invitations.all_with_key(it => it.address, address).keys().map(key => key.0)
+}
+
+pub fn invitation_to(db: State, user: User, family_id: Str) -> (Family, Invitation) {
+  invitation = db.invitations.get((family_id, account.person(db, user.id).email))
+    else fail calls.not_found("That invitation is no longer open.")
+  (db.families.get(family_id) else panic("a family's invitations go with it"), invitation)
 }

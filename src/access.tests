@@ -1,8 +1,10 @@
 import server/access_test { Customer }
 import server/scenarios
 import ./account { joined }
+import ./household { brought_in, invite }
 import ./main { play }
 import ./families
+import ./invitations
 
 // This fails if someone can see or change what's in another family's book. It finds each export by
 // itself, including any that's added later.
@@ -19,6 +21,17 @@ test "each route keeps families apart" with scenarios {
 fn set_up_family(name: Str) -> Customer {
   (parent, signed_out) = (joined(name), joined("old-{name}"))
   expect signed_out.post("/_calls/sign_out", "").status() == 204
-  _ = parent.send(Server.families.start(name, "UTC"))
-  Customer { people: [parent], refused: [(signed_out, "/_calls/account/me")] }
+  id = parent.send(Server.families.start(name, "UTC"))
+  other_parent = brought_in(parent, id, "other-{name}", :parent)
+  nanny = brought_in(parent, id, "nanny-{name}", :nanny)
+  invite(parent, id, "later-{name}", :nanny)
+
+  // The nanny is invited to a second family, declines, and is invited again.
+  second_id = parent.send(Server.families.start("{name} too", "UTC"))
+  invite(parent, second_id, "nanny-{name}", :nanny)
+  nanny.send(
+    Server.invitations.decline(calls.Seen.of(nanny.send(Server.invitations.received())[0]))
+  )
+  invite(parent, second_id, "nanny-{name}", :nanny)
+  Customer { people: [parent, other_parent, nanny], refused: [(signed_out, "/_calls/account/me")] }
 }

@@ -4,6 +4,7 @@ import tzdata
 import server/backend { Tx, User }
 import ../share/seats { BySeat }
 import ./access
+import ./account
 import ./state { Family, State }
 
 pub type Name = state.Name
@@ -16,6 +17,21 @@ fn Book.new(viewer: access.Viewer) -> Book {
 
 export query mine(user: User, db: State) -> List<Book> {
   access.viewers(db, user).map(viewer => Book(viewer))
+}
+
+export query open(user: User, db: State, family_id: Text) -> Book {
+  Book(access.viewer(db, user, family_id))
+}
+
+pub data GrownUp { key id: Text, name: Text, email: Text, role: state.Role, is_me: Bool }
+
+export query grown_ups(user: User, db: State, family_id: Text) -> List<GrownUp> {
+  viewer = access.viewer(db, user, family_id)
+  viewer.family.members().map(id => {
+    person = account.person(db, id)
+    role: state.Role = if viewer.family.has_parent(id) { :parent } else { :nanny }
+    GrownUp { id, name: person.name, email: person.email, role, is_me: id == user.id }
+  })
 }
 
 // Returns the new family's id.

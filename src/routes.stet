@@ -4,6 +4,7 @@ import server/http
 import ./account
 import ./account_mail
 import ./families
+import ./invitations
 import ./reset
 import ./state { database }
 
@@ -14,6 +15,7 @@ pub fn config() -> http.Config { http.Config { logged_params: ["family_id"] } }
 pub fn add(edit router: backend.Router) {
   account.add_routes(edit router)
   families.add_routes(edit router)
+  invitations.add_routes(edit router)
   reset.add_routes(edit router)
   backend.add_sign_out(edit router, database)
   router.background(() => account_mail.send_codes(database))

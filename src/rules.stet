@@ -1,29 +1,37 @@
 // The rules that every change has to keep, whichever mutation, job or sign-up makes it. If one is
-// broken, nothing is saved. Each is tested in state.tests.
+// broken, nothing is saved. `stet prove` shows that no mutation can break a rule that has a
+// `proved require`, and state.tests shows that each rule refuses what it should.
 part of state
 
 pub State is saved_state.Stored {
   keeps_members = true
   keeps_jobs = true
 
-  // `stet prove` shows that no mutation can break a rule that has a `proved require`.
   fn rules(before: State, after: State, edit tx: saved_state.Tx) {
-    State { people, families } = after
+    // A new table won't compile until it's listed here. Give it a rule.
+    State { people: _, families: _, invitations: _ } = after
     user_id = copy tx.user_id
 
-    only_own_details = people.all_changes(before.people, (id, _, _) => id == user_id)
-    kept_details = tx.keeps_rule("nobody sets another's name or address", only_own_details)
-    proved require kept_details
+    kept_people = tx.keeps_rule(
+      "a name and an address are only set by joining",
+      only_joins(before, after, user_id),
+    )
+    proved require kept_people
 
-    started_alone = families.all_changes(before.families, (_, was, now) => {
-      was is not none or (now is some(family) and family.has_only(user_id))
-    })
+    kept_invitations = tx.keeps_rule(
+      "only a parent invites, and only a parent or the invitee ends it",
+      parents_invite(before, after, user_id),
+    )
+    proved require kept_invitations
 
-    kept_start = tx.keeps_rule("a new family has only the parent who started it", started_alone)
-    proved require kept_start
+    kept_joining = tx.keeps_rule(
+      "nobody joins a family without an invitation",
+      newcomers_were_invited(before, after, user_id),
+    )
+    proved require kept_joining
   }
 }
 
-fn Family.has_only(self, parent_id: Str) -> Bool {
-  @parents.first == parent_id and @parents.second is none and @nannies.is_empty()
+fn State.is_parent(self, user_id: Str, family_id: Str) -> Bool {
+  @families.get(family_id) is some(family) and family.has_parent(user_id)
 }

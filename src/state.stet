@@ -1,6 +1,7 @@
 // What the server saves. Rows are held in memory, and each change is synced to a log on disk before
 // the reply is sent. rules.stet says how they may change, and access.stet who may see them.
 part rules
+part membership_rules
 
 import server/members
 import server/saved_state
@@ -15,6 +16,7 @@ pub data Person { name: Name, email: Text }
 
 // `parents` and `nannies` have account ids. `zone` names a time zone, such as Europe/London.
 pub data Family { name: Name, zone: Text, parents: BySeat<Text>, nannies: List<Text> = [] }
+  where @parents.first is none or @parents.first != @parents.second
 
 pub fn Family.seat_of(self, user_id: Str) -> Seat? {
   // The rules and the code both call this, so only these claims would notice a mistake in it.
@@ -32,19 +34,35 @@ pub fn Family.has_member(self, user_id: Str) -> Bool {
   @has_parent(user_id) or @nannies.has(user_id)
 }
 
+pub fn Family.members(self) -> List<Text> {
+  Seat.all.filter_map(seat => @parents.at(seat)) + @nannies
+}
+
 pub data FamilyIndexes { member: store.Index<Text> }
 
 pub FamilyIndexes is store.Indexes<Text, Family> {
   fn add_keys(edit self, _id: Text, family: Family) {
-    if family.parents.first is some(id) { @member.add(id) }
-    if family.parents.second is some(id) { @member.add(id) }
-    for id in family.nannies { @member.add(id) }
+    for id in family.members() { @member.add(id) }
   }
+}
+
+pub type Role = parent | nanny
+
+pub data Invitation { role: Role, sender_id: Text }
+
+pub data InvitationIndexes { address: store.Index<Text> }
+
+pub InvitationIndexes is store.Indexes<(Text, Text), Invitation> {
+  fn add_keys(edit self, key: (Text, Text), _invitation: Invitation) { @address.add(key.1) }
 }
 
 pub type State {
   pub people: store.Table<Text, Person> = store.Table(),  // by account id
   pub families: store.Table<Text, Family, store.InMemory, FamilyIndexes> = store.Table(),
+
+  // By family and email address.
+  pub invitations: store.Table<(Text, Text), Invitation, store.InMemory, InvitationIndexes> =
+    store.Table(),
 }
 
 pub State is store.Tables

@@ -11,9 +11,23 @@ fn okafors() -> Family {
   }
 }
 
+// Sol is the only parent so far. Pat is invited as the other, and Sam as a nanny.
+fn solos() -> Family {
+  Family { name: "The Solos", zone: "UTC", parents: BySeat { first: "sol" } }
+}
+
 fn sample() -> State {
   var before = State {}
   before.families.insert("okafors", okafors())
+  before.families.insert("solos", solos())
+  for (name, role) in [("pat", Role.parent), ("sam", Role.nanny)] {
+    before.people.insert(name, Person { name: "Someone", email: "{name}@example.com" })
+    before.invitations.insert(("solos", "{name}@example.com"), Invitation {
+      role,
+      sender_id: "sol",
+    })
+  }
+
   before
 }
 
@@ -26,10 +40,11 @@ fn is_allowed(user_id: Str, make_edit: fn(edit State)) -> Bool {
   tx.broken_rule is none
 }
 
-test "nobody sets another's name or address" {
+test "a name and an address are only set by joining" {
   ann = Person { name: "Ann", email: "ann@example.com" }
   expect is_allowed("ann", db => db.people.put("ann", ann))
   expect not is_allowed("tom", db => db.people.put("ann", ann))
+  expect not is_allowed("pat", db => db.people.put("pat", ann))
 }
 
 test "a new family has only the parent who started it" {
@@ -38,4 +53,31 @@ test "a new family has only the parent who started it" {
   expect not is_allowed("tom", db => db.families.put("new", alone))
   expect not is_allowed("ann", db => db.families.put("new", Family { ..okafors(), nannies: [] }))
   expect not is_allowed("ann", db => db.families.put("new", Family { ..alone, nannies: ["nia"] }))
+}
+
+test "only a parent invites, and only a parent or the invitee ends it" {
+  key: (Text, Text) = ("okafors", "new@example.com")
+  by_ann = Invitation { role: :nanny, sender_id: "ann" }
+  expect is_allowed("ann", db => db.invitations.put(key, by_ann))
+  expect not is_allowed("tom", db => db.invitations.put(key, by_ann))
+  outsider = each("nia", "sol")
+  expect not is_allowed(outsider, db => db.invitations.put(key, Invitation {
+    ..by_ann,
+    sender_id: outsider,
+  }))
+
+  expect is_allowed(each("sol", "pat"), db => db.invitations.remove(("solos", "pat@example.com")))
+  expect not is_allowed("sam", db => db.invitations.remove(("solos", "pat@example.com")))
+}
+
+fn may_add(user_id: Str, newcomer: Str, role: Role) -> Bool {
+  var family = solos()
+  if role is :parent { family.parents.second = newcomer } else { family.nannies.push(newcomer) }
+  is_allowed(user_id, db => db.families.put("solos", family))
+}
+
+test "nobody joins a family without an invitation" {
+  expect may_add("pat", "pat", :parent) and may_add("sam", "sam", :nanny)
+  expect not may_add("sam", "sam", :parent) and not may_add("pat", "pat", :nanny)
+  expect not may_add(each("mal", "sol", "pat"), "mal", each(Role.parent, Role.nanny))
 }

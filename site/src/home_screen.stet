@@ -1,31 +1,83 @@
-// The rule books that a person is in, and the form that starts another.
+// The rule books that a person is in or is invited to, and the form that starts another.
+import calls
+import icons { Icon }
 import locale
-import ../../src/families
+import router
+import ../../src/account
+import ../../src/families { Book }
+import ../../src/invitations { Received }
 import ./layout { AccountLayout, Field }
 
 view HomeScreen() at "/" in AccountLayout {
+  live me = await Server.account.me()
   live books = await Server.families.mine()
+  live invited = await Server.invitations.received()
 
-  <h1>"Your rule books"</h1>
-  <ul class="list">
-    for book in @books {
-      <li>
-        <div>
-          {book.name}
-          <small>
-            if book.is_parent { "You're a parent" } else { "You're the nanny" }
-          </small>
-        </div>
-      </li>
-    }
-  </ul>
-  <StartForm/>
+  <h1>"Hello, {@me.name}"</h1>
+  for invitation in @invited { <InvitationCard invitation={invitation}/> }
+  for book in @books { <BookCard book={book}/> }
+  if @books.is_empty() and @invited.is_empty() {
+    <p class="alert">
+      "Are you the nanny, or has the other parent started a book already? Ask them to invite {@me.email}, and it will appear here."
+    </p>
+    <StartForm/>
+  } else {
+    <details><summary>"Start a book for another family"</summary><StartForm/></details>
+  }
+}
+
+view BookCard(book: Book) {
+  <a class="card book-card" href="/books/{book.id}/family" aria-label="Open {book.name}">
+    <Icon name={icons.book_open}/>
+    <div>
+      <h2>{book.name}</h2>
+      <p class="muted">
+        if book.is_parent { "You're a parent" } else { "You're the nanny" }
+      </p>
+    </div>
+    <Icon name={icons.chevron_right}/>
+  </a>
+}
+
+view InvitationCard(invitation: Received) {
+  live decision = calls.deciding_on(invitation)
+
+  <div class="card stack invitation">
+    <p>
+      "{invitation.sender} has invited you to join {invitation.family_name} as a {invitation.role.name}."
+    </p>
+    <div class="row">
+      <button
+        class="primary"
+        on.click={
+          await Server.invitations.accept(@decision.seen)
+          router.push("/books/{invitation.family_id}/family")
+        }
+      >
+        "Join {invitation.family_name}"
+      </button>
+      <button
+        class="ghost"
+        aria-label="Decline {invitation.family_name}"
+        on.click={await Server.invitations.decline(@decision.seen)}
+      >
+        "Decline"
+      </button>
+    </div>
+  </div>
 }
 
 view StartForm() {
   live zones = Server.families.zones()
 
-  <form class="card" on.submit={_ = await Server.families.start(form)}>
+  // allow(unchecked-edit): The zone is only a suggestion, from this device.
+  <form
+    class="card"
+    on.submit={
+      id = await Server.families.start(form)
+      router.push("/books/{id}/family")
+    }
+  >
     <h2>"Are you a parent? Start a rule book"</h2>
     <Field label="Family name" name="name" placeholder="The Okafors" required autocomplete="off"/>
     if @zones is some(names) {

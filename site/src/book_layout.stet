@@ -1,0 +1,58 @@
+// The frame around a family's book.
+import avatar
+import icons { Icon }
+import router
+import widgets/menus
+import ../../src/account
+import ../../src/families
+import ./layout { Layout }
+
+pub view BookLayout(family_id: Text, children: view()) at "/books/{family_id}" in Layout {
+  live book = await Server.families.open(family_id)
+  live me = await Server.account.me()
+
+  // This shows what the others do, and also moves the book on to the next day at midnight.
+  task live { await Server.follow_changes() }
+
+  <div class="shell side">
+    <header>
+      <a class="brand" href="/books/{family_id}">
+        <Icon name={icons.sprout}/><span>{@book.name}</span>
+      </a>
+      <nav>
+        <NavLink family_id={family_id} section="family"><Icon name={icons.house}/>"Family"</NavLink>
+      </nav>
+      <div class="row"><AccountMenu name={@me.name}/></div>
+    </header>
+    <main class="flow">children()</main>
+  </div>
+}
+
+// `section` is what follows the family's id in the address.
+view NavLink(family_id: Str, section: Str, children: view()) {
+  live is_current = (router.segments().get(2) else "") == section
+
+  <a href="/books/{family_id}/{section}" aria-current={if @is_current { "page" }}>
+    children()
+  </a>
+}
+
+view AccountMenu(name: Str) {
+  <menus.Menu class="ghost account-menu" aria-label="Account menu">
+    view label() {
+      <avatar.Avatar name={name}/><span class="wide-only">{name}</span>
+    }
+    <menus.MenuLink href="/">"All your rule books"</menus.MenuLink>
+    <menus.MenuLink href="/account">"Your account"</menus.MenuLink>
+    <menus.MenuItem on.click={Server.sign_out("/")}>"Sign out"</menus.MenuItem>
+  </menus.Menu>
+}
+
+// A screen's title, with a line under it and any buttons beside it.
+pub view Heading(title: Str, about: Str, children: view()) {
+  <title>{title}</title>
+  <header>
+    <hgroup><h1>{title}</h1><p>{about}</p></hgroup>
+    children()
+  </header>
+}

@@ -1,0 +1,31 @@
+// The family that the scenes share.
+import calls { Seen }
+import email { Email }
+import server/scenarios { TestClient }
+import ./account { address_of, joined }
+import ./families
+import ./invitations { Role }
+
+// Ann and Tom are the parents, and Nia is their nanny.
+pub data Household { id: Text, ann: TestClient, tom: TestClient, nia: TestClient }
+
+pub fn okafors(zone: Str = "UTC") -> Household {
+  ann = joined("Ann")
+  id = ann.send(Server.families.start("The Okafors", zone))
+  (tom, nia) = (brought_in(ann, id, "Tom", :parent), brought_in(ann, id, "Nia", :nanny))
+  Household { id, ann, tom, nia }
+}
+
+pub fn email_of(name: Str) -> Email { Email.read(address_of(name)) else panic("that's an address") }
+
+pub fn invite(parent: TestClient, family_id: Str, name: Str, role: Role) {
+  parent.send(Server.invitations.send(family_id, email_of(name), role))
+}
+
+// Has someone make an account, and accept an invitation.
+pub fn brought_in(parent: TestClient, family_id: Str, name: Str, role: Role) -> TestClient {
+  newcomer = joined(name)
+  invite(parent, family_id, name, role)
+  newcomer.send(Server.invitations.accept(Seen.of(newcomer.send(Server.invitations.received())[0])))
+  newcomer
+}

@@ -1,0 +1,44 @@
+// The rules about who is in a family, which rules.stet lists.
+part of state
+
+// Invitations go by the address, so it has to stay the one that was confirmed.
+fn only_joins(before: State, after: State, user_id: Str) -> Bool {
+  after.people.all_changes(before.people, (id, was, _) => id == user_id and was is none)
+}
+
+fn parents_invite(before: State, after: State, user_id: Str) -> Bool {
+  after.invitations.all_changes(before.invitations, (key, _, now) => {
+    if now is some(invitation) {
+      invitation.sender_id == user_id and before.is_parent(user_id, key.0)
+    } else {
+      before.is_parent(user_id, key.0) or before.people.get(user_id)?.email == key.1
+    }
+  })
+}
+
+fn newcomers_were_invited(before: State, after: State, user_id: Str) -> Bool {
+  after.families.all_changes(before.families, (id, was, now) => {
+    family = now else return true
+    earlier = was else return family.has_only(user_id)
+    family.only_gained(earlier, user_id, invited_as: before.role_offered(user_id, id))
+  })
+}
+
+fn State.role_offered(self, user_id: Str, family_id: Str) -> Role? {
+  person = try @people.get(user_id)
+  @invitations.get((family_id, person.email))?.role
+}
+
+fn Family.has_only(self, parent_id: Str) -> Bool {
+  @parents.first == parent_id and @parents.second is none and @nannies.is_empty()
+}
+
+// Whether nobody has joined since `earlier`, unless it's this user, in the role they were offered.
+fn Family.only_gained(self, earlier: Family, user_id: Str, invited_as: Role? = none) -> Bool {
+  Seat.all.all(seat => {
+    parent = @parents.at(seat)
+    parent is none
+      or parent == earlier.parents.at(seat)
+      or (parent == user_id and invited_as == :parent)
+  }) and @nannies.all(id => earlier.nannies.has(id) or (id == user_id and invited_as == :nanny))
+}
