@@ -19,13 +19,16 @@ fn post_join(name: Str, code: Text?) -> Reply {
   anonymous().post_call(Server.account.join(name, address_of(name), "a-password", code))
 }
 
-// Returns the code in the newest mail to them, which starts with that or with a link that ends in
-// it.
+// Returns the code in the newest mail to them that isn't an invitation. Such a mail starts with the
+// code, or with a link that ends in it.
 pub fn mailed_code(name: Str, since: Checkpoint) -> Text {
-  to_them: Text = "MAIL {address_of(name)}"
-  expect becomes_true(20s, () => not since.outgoing_calls(to_them).is_empty())
-  line = copy last_as_reply(since.outgoing_calls(to_them)).body.lines()[0]
+  expect becomes_true(20s, () => not code_mails(name, since).is_empty())
+  line = copy last_as_reply(code_mails(name, since)).body.lines()[0]
   Text(line.cut('#').1 else line)
+}
+
+fn code_mails(name: Str, since: Checkpoint) -> List<scenarios.OutgoingCall> {
+  since.outgoing_calls("MAIL {address_of(name)}").filter(it => not it.contains("has invited you"))
 }
 
 pub fn signed_in(name: Str) -> TestClient {

@@ -7,6 +7,7 @@ import ./access
 import ./account
 import ./state { Family, Invitation, State }
 import ../share/seats
+import ./invitation_mail
 
 pub type Role = state.Role
 
@@ -33,7 +34,14 @@ fn shown(db: State, family_id: Str, family: Family, saved: Invitation) -> Receiv
   Received { family_id, family_name: family.name, role: saved.role, sender }
 }
 
-export mutation send(user: User, edit db: State, family_id: Text, to: Email, role: Role) {
+export mutation send(
+  user: User,
+  edit db: State,
+  edit tx: Tx,
+  family_id: Text,
+  to: Email,
+  role: Role,
+) {
   viewer = access.parent(db, user, family_id, :invite)
   address = "{to}".lower_ascii()
   if viewer.family.members().any(id => account.person(db, id).email == address) {
@@ -52,6 +60,7 @@ export mutation send(user: User, edit db: State, family_id: Text, to: Email, rol
   }
 
   db.invitations.insert((family_id, address), Invitation { role, sender_id: user.id })
+  invitation_mail.queue(edit db, edit tx, family_id, address)
 }
 
 fn free_seat(family: Family) -> seats.Seat {

@@ -7,6 +7,7 @@ import ./families
 import ./invitations
 import ./reset
 import ./state { database }
+import ./invitation_mail
 
 // To keep one user from filling the server, add `calls_per_tenant` (`stet doc OVERLOAD`).
 pub fn config() -> http.Config { http.Config { logged_params: ["family_id"] } }
@@ -20,6 +21,7 @@ pub fn add(edit router: backend.Router) {
   backend.add_sign_out(edit router, database)
   router.background(() => account_mail.send_codes(database))
   router.background(() => account_mail.send_links(database))
+  router.background(() => invitation_mail.send_queued())
 }
 
 // Says who sent each request.

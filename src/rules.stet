@@ -9,7 +9,7 @@ pub State is saved_state.Stored {
 
   fn rules(before: State, after: State, edit tx: saved_state.Tx) {
     // A new table won't compile until it's listed here. Give it a rule.
-    State { people: _, families: _, invitations: _ } = after
+    State { people: _, mail_counts: _, families: _, invitations: _ } = after
     user_id = copy tx.user_id
 
     kept_people = tx.keeps_rule(

@@ -3,6 +3,7 @@
 part rules
 part membership_rules
 
+import time { Date }
 import server/members
 import server/saved_state
 import server/store
@@ -56,8 +57,12 @@ pub InvitationIndexes is store.Indexes<(Text, Text), Invitation> {
   fn add_keys(edit self, key: (Text, Text), _invitation: Invitation) { @address.add(key.1) }
 }
 
+// How many invitations someone sent on the last day that they sent any.
+pub data MailCount { day: Date, count: Int }
+
 pub type State {
-  pub people: store.Table<Text, Person> = store.Table(),  // by account id
+  pub people: store.Table<Text, Person> = store.Table(),          // by account id
+  pub mail_counts: store.Table<Text, MailCount> = store.Table(),  // by account id
   pub families: store.Table<Text, Family, store.InMemory, FamilyIndexes> = store.Table(),
 
   // By family and email address.
