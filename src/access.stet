@@ -2,9 +2,10 @@
 // test the user themselves.
 import calls
 import server/backend { User }
+import server/private_rows { Private, Reader }
 import ../share/seats { Seat }
 import ./account
-import ./state { Family, Invitation, State }
+import ./state { Child, Family, Invitation, State }
 
 // A caller who is in a family. Only `viewer` makes one, and it can't be saved, so someone who has
 // left has no way back in.
@@ -13,15 +14,18 @@ pub check Viewer {
   pub readonly family_id: Text,
   pub readonly family: Family,
   pub readonly seat: Seat?,  // This is none for a nanny.
+  reader: Reader,
 }
 
 // A stranger gets the same refusal as for a book that doesn't exist.
 pub fn viewer(db: State, user: User, family_id: Str) -> Viewer {
   claim succeeds == (db.families.row(family_id) is some(saved) and saved.has_member(user.id))
+  claim if succeeds { result.reader.owner == family_id }
 
   family = db.families.get(family_id) else fail no_such_book()
   if not family.has_member(user.id) { fail no_such_book() }
-  Viewer { user_id: user.id, family_id, seat: family.seat_of(user.id), family }
+  reader = private_rows.read_as(family_id)
+  Viewer { user_id: user.id, family_id, seat: family.seat_of(user.id), family, reader }
 }
 
 fn no_such_book() -> calls.CallError {
@@ -35,6 +39,7 @@ pub fn viewers(db: State, user: User) -> List<Viewer> {
 // What a nanny may not do.
 pub table ParentsOnly | words: Str {
   invite              | "send or withdraw an invitation"
+  change_children     | "add, edit or remove a child"
 }
 
 pub fn parent(db: State, user: User, family_id: Str, wants_to: ParentsOnly) -> Viewer {
@@ -46,8 +51,8 @@ pub fn parent(db: State, user: User, family_id: Str, wants_to: ParentsOnly) -> V
 // ## Invitations
 
 // Gives each one's address too.
-pub fn invitations_from(db: State, from: Viewer) -> List<(Text, Invitation)> {
-  db.invitations.all().under(from.family_id).map(row => (row.key().1, row.value()))
+pub fn invitations_from(db: State, asking: Viewer) -> List<(Text, Invitation)> {
+  db.invitations.all().under(asking.family_id).map(row => (row.key().1, row.value()))
 }
 
 pub fn families_inviting(db: State, user: User) -> List<Text> {
@@ -59,4 +64,21 @@ pub fn invitation_to(db: State, user: User, family_id: Str) -> (Family, Invitati
   invitation = db.invitations.get((family_id, account.person(db, user.id).email))
     else fail calls.not_found("That invitation is no longer open.")
   (db.families.get(family_id) else panic("a family's invitations go with it"), invitation)
+}
+
+// ## The book
+
+fn Viewer.open<T: Copy>(self, stored: Private<T>) -> T {
+  stored.read(@reader) else panic("a row is kept under the family that owns it")
+}
+
+// Gives each one's id too.
+pub fn children(db: State, asking: Viewer) -> List<(Text, Child)> {
+  db.children.all().under(asking.family_id).map(row => (row.key().1, asking.open(row.value())))
+}
+
+pub fn child(db: State, asking: Viewer, id: Str) -> Child {
+  stored = db.children.get((asking.family_id, id))
+    else fail calls.not_found("That child isn't in this book.")
+  asking.open(stored)
 }

@@ -1,10 +1,12 @@
 import server/access_test { Customer }
 import server/scenarios
+import ../share/ages { day }
 import ./account { joined }
-import ./household { brought_in, invite }
+import ./household { Household, add_child, brought_in, invite }
 import ./main { play }
 import ./families
 import ./invitations
+import ./children
 
 // This fails if someone can see or change what's in another family's book. It finds each export by
 // itself, including any that's added later.
@@ -24,6 +26,11 @@ fn set_up_family(name: Str) -> Customer {
   id = parent.send(Server.families.start(name, "UTC"))
   other_parent = brought_in(parent, id, "other-{name}", :parent)
   nanny = brought_in(parent, id, "nanny-{name}", :nanny)
+  home = Household { id, ann: parent, tom: other_parent, nia: nanny }
+  child = add_child(home, "child-{name}", "2021-03-02")
+  corrected =
+    calls.Edit.of(child.details, children.Details { ..child.details, born: day("2021-02-03") })
+  _ = parent.send(Server.children.update(id, child.id, corrected))
   invite(parent, id, "later-{name}", :nanny)
 
   // The nanny is invited to a second family, declines, and is invited again.

@@ -1,7 +1,8 @@
 // Starting a family's rule book, and finding the ones that a person is in.
 import calls
+import time { Date }
 import tzdata
-import server/backend { Tx, User }
+import server/backend { Now, Tx, User }
 import ../share/seats { BySeat }
 import ./access
 import ./account
@@ -9,18 +10,23 @@ import ./state { Family, State }
 
 pub type Name = state.Name
 
-pub data Book { key id: Text, name: Text, is_parent: Bool }
+pub data Book { key id: Text, name: Text, is_parent: Bool, today: Date }
 
-fn Book.new(viewer: access.Viewer) -> Book {
-  Book { id: viewer.family_id, name: viewer.family.name, is_parent: viewer.seat is not none }
+fn Book.new(viewer: access.Viewer, now: Moment) -> Book {
+  Book {
+    id: viewer.family_id,
+    name: viewer.family.name,
+    is_parent: viewer.seat is not none,
+    today: viewer.family.today(now),
+  }
 }
 
-export query mine(user: User, db: State) -> List<Book> {
-  access.viewers(db, user).map(viewer => Book(viewer))
+export query mine(user: User, now: Now, db: State) -> List<Book> {
+  access.viewers(db, user).map(viewer => Book(viewer, now))
 }
 
-export query open(user: User, db: State, family_id: Text) -> Book {
-  Book(access.viewer(db, user, family_id))
+export query open(user: User, now: Now, db: State, family_id: Text) -> Book {
+  Book(access.viewer(db, user, family_id), now)
 }
 
 pub data GrownUp { key id: Text, name: Text, email: Text, role: state.Role, is_me: Bool }

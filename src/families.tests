@@ -31,6 +31,6 @@ test "a book is started once, even if the call is sent again after a crash" with
     kill()
     scenarios.start([])
     expect same_call.send(Server.families.start("The Okafors", "UTC")) == id
-    expect ann.send(Server.families.mine()) == [Book { id, name: "The Okafors", is_parent: true }]
+    expect ann.send(Server.families.mine()).map(book => book.id) == [id]
   })
 }

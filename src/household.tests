@@ -2,9 +2,12 @@
 import calls { Seen }
 import email { Email }
 import server/scenarios { TestClient }
+import ../share/ages { day }
 import ./account { address_of, joined }
+import ./children { Child }
 import ./families
 import ./invitations { Role }
+import ./state
 
 // Ann and Tom are the parents, and Nia is their nanny.
 pub data Household { id: Text, ann: TestClient, tom: TestClient, nia: TestClient }
@@ -28,4 +31,10 @@ pub fn brought_in(parent: TestClient, family_id: Str, name: Str, role: Role) -> 
   invite(parent, family_id, name, role)
   newcomer.send(Server.invitations.accept(Seen.of(newcomer.send(Server.invitations.received())[0])))
   newcomer
+}
+
+pub fn add_child(home: Household, name: state.Name, born: Str) -> Child {
+  home.ann.send(Server.children.add(home.id, children.Details { name, born: day(born) }))
+  everyone = home.ann.send(Server.children.list(home.id))
+  everyone.first_where(child => child.details.name == name) else panic("they were just added")
 }

@@ -5,6 +5,7 @@ import ./account
 import ./account_mail
 import ./families
 import ./invitations
+import ./children
 import ./reset
 import ./state { database }
 import ./invitation_mail
@@ -17,6 +18,7 @@ pub fn add(edit router: backend.Router) {
   account.add_routes(edit router)
   families.add_routes(edit router)
   invitations.add_routes(edit router)
+  children.add_routes(edit router)
   reset.add_routes(edit router)
   backend.add_sign_out(edit router, database)
   router.background(() => account_mail.send_codes(database))

@@ -9,7 +9,7 @@ pub State is saved_state.Stored {
 
   fn rules(before: State, after: State, edit tx: saved_state.Tx) {
     // A new table won't compile until it's listed here. Give it a rule.
-    State { people: _, mail_counts: _, families: _, invitations: _ } = after
+    State { people: _, mail_counts: _, families: _, invitations: _, children: _ } = after
     user_id = copy tx.user_id
 
     kept_people = tx.keeps_rule(
@@ -29,7 +29,19 @@ pub State is saved_state.Stored {
       newcomers_were_invited(before, after, user_id),
     )
     proved require kept_joining
+
+    kept_children = tx.keeps_rule(
+      "only a parent changes the family's children",
+      parents_keep_children(before, after, user_id),
+    )
+    proved require kept_children
   }
+}
+
+fn parents_keep_children(before: State, after: State, user_id: Str) -> Bool {
+  after.children.all_changes(before.children, (key, _, now) => {
+    before.is_parent(user_id, key.0) and (now is none or now?.owner == key.0)
+  })
 }
 
 fn State.is_parent(self, user_id: Str, family_id: Str) -> Bool {

@@ -4,7 +4,9 @@ part rules
 part membership_rules
 
 import time { Date }
+import tzdata
 import server/members
+import server/private_rows { Private }
 import server/saved_state
 import server/store
 import ../share/seats { BySeat, Seat }
@@ -39,6 +41,12 @@ pub fn Family.members(self) -> List<Text> {
   Seat.all.filter_map(seat => @parents.at(seat)) + @nannies
 }
 
+// The date where the family lives.
+pub fn Family.today(self, now: Moment) -> Date {
+  zone = tzdata.load(@zone) else panic("a time zone is checked before it's saved")
+  zone.to_local(now).date
+}
+
 pub data FamilyIndexes { member: store.Index<Text> }
 
 pub FamilyIndexes is store.Indexes<Text, Family> {
@@ -60,6 +68,8 @@ pub InvitationIndexes is store.Indexes<(Text, Text), Invitation> {
 // How many invitations someone sent on the last day that they sent any.
 pub data MailCount { day: Date, count: Int }
 
+pub data Child { name: Name, born: Date }
+
 pub type State {
   pub people: store.Table<Text, Person> = store.Table(),          // by account id
   pub mail_counts: store.Table<Text, MailCount> = store.Table(),  // by account id
@@ -68,6 +78,9 @@ pub type State {
   // By family and email address.
   pub invitations: store.Table<(Text, Text), Invitation, store.InMemory, InvitationIndexes> =
     store.Table(),
+
+  // These are by family and id, and each row's owner is its family.
+  pub children: store.Table<(Text, Text), Private<Child>> = store.Table(),
 }
 
 pub State is store.Tables

@@ -1,5 +1,6 @@
 // These tests break each rule in rules.stet on purpose. The mutations never do, so nothing else
 // would notice if a rule were weakened or removed.
+import ../share/ages { day }
 
 // Ann and Tom are the parents, and Nia is their nanny.
 fn okafors() -> Family {
@@ -16,10 +17,15 @@ fn solos() -> Family {
   Family { name: "The Solos", zone: "UTC", parents: BySeat { first: "sol" } }
 }
 
+fn child_of(owner: Str, born: Str) -> Private<Child> {
+  Private(owner, Child { name: "Mia", born: day(born) })
+}
+
 fn sample() -> State {
   var before = State {}
   before.families.insert("okafors", okafors())
   before.families.insert("solos", solos())
+  before.children.insert(("okafors", "mia"), child_of("okafors", "2021-03-02"))
   for (name, role) in [("pat", Role.parent), ("sam", Role.nanny)] {
     before.people.insert(name, Person { name: "Someone", email: "{name}@example.com" })
     before.invitations.insert(("solos", "{name}@example.com"), Invitation {
@@ -80,4 +86,18 @@ test "nobody joins a family without an invitation" {
   expect may_add("pat", "pat", :parent) and may_add("sam", "sam", :nanny)
   expect not may_add("sam", "sam", :parent) and not may_add("pat", "pat", :nanny)
   expect not may_add(each("mal", "sol", "pat"), "mal", each(Role.parent, Role.nanny))
+}
+
+test "only a parent changes the family's children" {
+  key: (Text, Text) = ("okafors", "mia")
+  expect is_allowed(
+    each("ann", "tom"),
+    db => db.children.put(key, child_of("okafors", "2015-03-02")),
+  )
+  expect not is_allowed(
+    each("nia", "sol"),
+    db => db.children.put(key, child_of("okafors", "2015-03-02")),
+  )
+  expect not is_allowed("nia", db => db.children.remove(key))
+  expect not is_allowed("ann", db => db.children.put(key, child_of("solos", "2021-03-02")))
 }

@@ -1,14 +1,20 @@
 // Who is in the family.
+import ../../src/children
 import ../../src/families
 import ../../src/invitations
 import ./book_layout { BookLayout, Heading }
+import ./child_list { ChildList }
 import ./grown_ups { GrownUps }
 
 view FamilyScreen(family_id: Text) at "/books/{family_id}/family" in BookLayout {
   live book = await Server.families.open(family_id)
+  live children = await Server.children.list(family_id)
   live grown_ups = await Server.families.grown_ups(family_id)
   live invited = await Server.invitations.sent(family_id)
 
   <Heading title="Family" about="Only the people here can open this book."/>
-  <GrownUps book={@book} people={@grown_ups} invited={@invited}/>
+  <div class="columns">
+    <ChildList book={@book} children={@children}/>
+    <GrownUps book={@book} people={@grown_ups} invited={@invited}/>
+  </div>
 }
