@@ -5,7 +5,7 @@ import server/backend { User }
 import server/private_rows { Private, Reader }
 import ../share/seats { Seat }
 import ./account
-import ./state { Child, Family, Invitation, State }
+import ./state { Child, Family, Invitation, Question, State }
 
 // A caller who is in a family. Only `viewer` makes one, and it can't be saved, so someone who has
 // left has no way back in.
@@ -80,5 +80,15 @@ pub fn children(db: State, asking: Viewer) -> List<(Text, Child)> {
 pub fn child(db: State, asking: Viewer, id: Str) -> Child {
   stored = db.children.get((asking.family_id, id))
     else fail calls.not_found("That child isn't in this book.")
+  asking.open(stored)
+}
+
+pub fn questions(db: State, asking: Viewer) -> List<(Text, Question)> {
+  db.questions.all().under(asking.family_id).map(row => (row.key().1, asking.open(row.value())))
+}
+
+pub fn question(db: State, asking: Viewer, id: Str) -> Question {
+  stored = db.questions.get((asking.family_id, id))
+    else fail calls.not_found("That question isn't in this book.")
   asking.open(stored)
 }

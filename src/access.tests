@@ -1,8 +1,9 @@
 import server/access_test { Customer }
 import server/scenarios
 import ../share/ages { day }
+import ../share/topics { Topic }
 import ./account { joined }
-import ./household { Household, add_child, brought_in, invite }
+import ./household { Household, add_child, add_question, brought_in, invite, reword }
 import ./main { play }
 import ./families
 import ./invitations
@@ -31,6 +32,11 @@ fn set_up_family(name: Str) -> Customer {
   corrected =
     calls.Edit.of(child.details, children.Details { ..child.details, born: day("2021-02-03") })
   _ = parent.send(Server.children.update(id, child.id, corrected))
+  reword(home, nanny, add_question(home, "Ride with {name}"), "Walk with {name}")
+  for topic in Topic.all {
+    _ = add_question(home, "{topic.label} with {name}", topic: topic)
+  }
+
   invite(parent, id, "later-{name}", :nanny)
 
   // The nanny is invited to a second family, declines, and is invited again.

@@ -1,12 +1,14 @@
 // The family that the scenes share.
-import calls { Seen }
+import calls { Edit, Seen }
 import email { Email }
 import server/scenarios { TestClient }
 import ../share/ages { day }
+import ../share/topics { Topic }
 import ./account { address_of, joined }
 import ./children { Child }
 import ./families
 import ./invitations { Role }
+import ./questions { Question }
 import ./state
 
 // Ann and Tom are the parents, and Nia is their nanny.
@@ -37,4 +39,18 @@ pub fn add_child(home: Household, name: state.Name, born: Str) -> Child {
   home.ann.send(Server.children.add(home.id, children.Details { name, born: day(born) }))
   everyone = home.ann.send(Server.children.list(home.id))
   everyone.first_where(child => child.details.name == name) else panic("they were just added")
+}
+
+pub fn add_question(home: Household, wording: state.Wording, topic: Topic = :other) -> Question {
+  details = questions.Details { wording, topic }
+  Question {
+    id: home.nia.send(Server.questions.add(home.id, details)),
+    details,
+    is_put_away: false,
+  }
+}
+
+pub fn reword(home: Household, person: TestClient, question: Question, wording: state.Wording) {
+  change = Edit.of(question.details, questions.Details { ..question.details, wording })
+  _ = person.send(Server.questions.update(home.id, question.id, change))
 }

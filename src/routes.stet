@@ -6,6 +6,7 @@ import ./account_mail
 import ./families
 import ./invitations
 import ./children
+import ./questions
 import ./reset
 import ./state { database }
 import ./invitation_mail
@@ -19,6 +20,7 @@ pub fn add(edit router: backend.Router) {
   families.add_routes(edit router)
   invitations.add_routes(edit router)
   children.add_routes(edit router)
+  questions.add_routes(edit router)
   reset.add_routes(edit router)
   backend.add_sign_out(edit router, database)
   router.background(() => account_mail.send_codes(database))

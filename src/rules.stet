@@ -9,7 +9,8 @@ pub State is saved_state.Stored {
 
   fn rules(before: State, after: State, edit tx: saved_state.Tx) {
     // A new table won't compile until it's listed here. Give it a rule.
-    State { people: _, mail_counts: _, families: _, invitations: _, children: _ } = after
+    State { people: _, mail_counts: _, families: _, invitations: _, children: _, questions: _ } =
+      after
     user_id = copy tx.user_id
 
     kept_people = tx.keeps_rule(
@@ -35,6 +36,12 @@ pub State is saved_state.Stored {
       parents_keep_children(before, after, user_id),
     )
     proved require kept_children
+
+    kept_questions = tx.keeps_rule(
+      "only the family changes its questions",
+      members_keep_questions(before, after, user_id),
+    )
+    proved require kept_questions
   }
 }
 
@@ -42,6 +49,16 @@ fn parents_keep_children(before: State, after: State, user_id: Str) -> Bool {
   after.children.all_changes(before.children, (key, _, now) => {
     before.is_parent(user_id, key.0) and (now is none or now?.owner == key.0)
   })
+}
+
+fn members_keep_questions(before: State, after: State, user_id: Str) -> Bool {
+  after.questions.all_changes(before.questions, (key, _, now) => {
+    before.is_member(user_id, key.0) and (now is none or now?.owner == key.0)
+  })
+}
+
+fn State.is_member(self, user_id: Str, family_id: Str) -> Bool {
+  @families.get(family_id) is some(family) and family.has_member(user_id)
 }
 
 fn State.is_parent(self, user_id: Str, family_id: Str) -> Bool {

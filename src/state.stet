@@ -10,6 +10,7 @@ import server/private_rows { Private }
 import server/saved_state
 import server/store
 import ../share/seats { BySeat, Seat }
+import ../share/topics { Topic }
 
 // A form shows the message that follows each `where`.
 pub type Name = Text
@@ -70,6 +71,11 @@ pub data MailCount { day: Date, count: Int }
 
 pub data Child { name: Name, born: Date }
 
+pub type Wording = Text
+  where not it.is_blank() and it.char_count() <= 140, "Write a question of up to 140 characters."
+
+pub data Question { wording: Wording, topic: Topic, is_put_away: Bool = false }
+
 pub type State {
   pub people: store.Table<Text, Person> = store.Table(),          // by account id
   pub mail_counts: store.Table<Text, MailCount> = store.Table(),  // by account id
@@ -81,9 +87,14 @@ pub type State {
 
   // These are by family and id, and each row's owner is its family.
   pub children: store.Table<(Text, Text), Private<Child>> = store.Table(),
+  pub questions: store.Table<(Text, Text), Private<Question>> = store.Table(),
 }
 
 pub State is store.Tables
+
+pub fn State.put_question(edit self, family_id: Str, id: Str, take question: Question) {
+  @questions.put((family_id, id), Private(family_id, question))
+}
 
 pub const database = saved_state.Database<State>.new()
 

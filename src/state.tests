@@ -21,11 +21,14 @@ fn child_of(owner: Str, born: Str) -> Private<Child> {
   Private(owner, Child { name: "Mia", born: day(born) })
 }
 
+fn scooter() -> Question { Question { wording: "Ride a scooter", topic: :out } }
+
 fn sample() -> State {
   var before = State {}
   before.families.insert("okafors", okafors())
   before.families.insert("solos", solos())
   before.children.insert(("okafors", "mia"), child_of("okafors", "2021-03-02"))
+  before.put_question("okafors", "scooter", scooter())
   for (name, role) in [("pat", Role.parent), ("sam", Role.nanny)] {
     before.people.insert(name, Person { name: "Someone", email: "{name}@example.com" })
     before.invitations.insert(("solos", "{name}@example.com"), Invitation {
@@ -100,4 +103,14 @@ test "only a parent changes the family's children" {
   )
   expect not is_allowed("nia", db => db.children.remove(key))
   expect not is_allowed("ann", db => db.children.put(key, child_of("solos", "2021-03-02")))
+}
+
+test "only the family changes its questions" {
+  trees = Question { wording: "Climb trees", topic: :play }
+  expect is_allowed(each("ann", "nia"), db => db.put_question("okafors", "trees", trees))
+  expect not is_allowed("sol", db => db.put_question("okafors", each("trees", "scooter"), trees))
+  expect not is_allowed(
+    "ann",
+    db => db.questions.put(("okafors", "trees"), Private("solos", trees)),
+  )
 }

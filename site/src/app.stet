@@ -6,6 +6,8 @@ import ./layout { Layout }
 import ./account_screen
 import ./home_screen
 import ./family_screen
+import ./question_screen
+import ./questions_screen
 import ./reset_screens
 import ./sign_in { SignInForm }
 

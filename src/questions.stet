@@ -1,0 +1,106 @@
+// A family's questions, which parents and nannies alike may add, reword and put away.
+import calls { Edit, Seen }
+import unicode
+import server/backend { Tx, User }
+import ../share/topics { Topic }
+import ./access { Viewer }
+import ./state { State, Wording }
+
+pub data Details { wording: Wording, topic: Topic }
+pub data Question { key id: Text, details: Details, is_put_away: Bool }
+
+pub fn shown(id: Str, saved: state.Question) -> Question {
+  details = Details { wording: saved.wording, topic: saved.topic }
+  Question { id, details, is_put_away: saved.is_put_away }
+}
+
+// Gives the oldest first, including any that have been put away.
+export query list(user: User, db: State, family_id: Text) -> List<Question> {
+  access.questions(db, access.viewer(db, user, family_id)).map(((id, saved)) => shown(id, saved))
+}
+
+export query one(user: User, db: State, family_id: Text, id: Text) -> Question {
+  shown(id, access.question(db, access.viewer(db, user, family_id), id))
+}
+
+// Returns the new question's id.
+export mutation add(
+  user: User,
+  edit db: State,
+  edit tx: Tx,
+  family_id: Text,
+  details: Details,
+) -> Text {
+  viewer = access.viewer(db, user, family_id)
+  (id, wording) = (tx.new_id(), tidy(details.wording))
+  check_is_new(db, viewer, id, wording)
+  db.put_question(family_id, id, state.Question { wording, topic: details.topic })
+  id
+}
+
+export mutation update(
+  user: User,
+  edit db: State,
+  family_id: Text,
+  id: Text,
+  change: Edit<Details>,
+) -> Details {
+  viewer = access.viewer(db, user, family_id)
+  var question = in_use(db, viewer, id)
+  typed = change.over(shown(id, question).details)
+  wording = tidy(typed.wording)
+  if wording != question.wording {
+    check_is_new(db, viewer, id, wording)
+    question.wording = wording
+  }
+
+  question.topic = typed.topic
+  db.put_question(family_id, id, question)
+  shown(id, question).details
+}
+
+export mutation set_put_away(
+  user: User,
+  edit db: State,
+  family_id: Text,
+  seen: Seen<Question>,
+  is_put_away: Bool,
+) {
+  viewer = access.viewer(db, user, family_id)
+  id = seen.value.id
+  var question = access.question(db, viewer, id)
+  seen.check_unchanged(shown(id, question))
+  question.is_put_away = is_put_away
+  db.put_question(family_id, id, question)
+}
+
+// Returns a question that can be answered or reworded.
+pub fn in_use(db: State, viewer: Viewer, id: Str) -> state.Question {
+  question = access.question(db, viewer, id)
+  if question.is_put_away {
+    fail calls.invalid("That question has been put away. Bring it back first.")
+  }
+
+  question
+}
+
+// A stray space mustn't count as rewording.
+fn tidy(typed: Wording) -> Wording {
+  Wording.of(unicode.trim(typed).words().list().join(" ")) else panic("only spaces were taken out")
+}
+
+// Two copies of a question could be given different answers.
+fn check_is_new(db: State, viewer: Viewer, id: Str, wording: Str) {
+  key = unicode.name_key(wording)
+  for (other_id, other) in access.questions(db, viewer) {
+    if other_id == id or unicode.name_key(other.wording) != key { continue }
+    if other.is_put_away {
+      fail calls.invalid(
+        "That question was put away. You can bring it back, under Questions.",
+        field: "wording",
+      )
+    }
+
+    fail calls.invalid("That question is already in the book.", field: "wording")
+  }
+}

@@ -1,0 +1,97 @@
+import tasks
+import test_tabs { css }
+import server/scenarios { wait }
+import ./household { add_question, okafors, reword }
+import ./main { play }
+
+with scenarios
+
+test "the nanny adds a question, rewords it, puts it away and brings it back" with test_tabs {
+  play(() => {
+    home = okafors()
+    tab = home.nia.open_tab("/books/{home.id}/questions")
+    expect tab.is_visible("There are no questions yet.")
+    tab.click("Add a question")
+    tab.type("May a child…", "  Ride a   scooter ")
+    tab.type(css("dialog select"), "Out and about")
+    tab.click("Add question")
+    expect tab.texts(css("tbody td"))[..2] == ["Ride a scooter", "Out and about"]
+
+    tab.click("Ride a scooter")
+    tab.click("Edit")
+    tab.type("May a child…", "Ride a bike")
+    tab.click("Save")
+    expect tab.texts(css("h1")) == ["Ride a bike"]
+
+    tab.click("Put away")
+    tab.click("Questions")
+    expect tab.is_visible("There are no questions yet.")
+    tab.click("Put away (1)")
+    tab.click("Ride a bike")
+    tab.click("Bring back")
+    tab.click("Questions")
+    expect tab.texts(css("tbody a")) == ["Ride a bike"]
+  })
+}
+
+test "a question is added once, whatever the network does" with test_tabs {
+  play(() => {
+    home = okafors()
+    tab = home.nia.open_tab("/books/{home.id}/questions")
+    tab.click("Add a question")
+    tab.type("May a child…", "Climb trees")
+    tab.set_network(
+      each(:lost_request(1), :lost_reply(1), :repeat(5s)),
+      only: "/_calls/questions/add",
+    )
+    tab.click("Add question")
+    wait(45s)
+    expect tab.texts(css("tbody a")) == ["Climb trees"] and tab.count(css("dialog form")) == 0
+  })
+}
+
+test "three people add the same question at once, and the book gets one" {
+  play(() => {
+    home = okafors()
+    (people, wordings) =
+      ([home.ann, home.tom, home.nia], ["Climb trees", "climb  trees", "CLIMB TREES"])
+    replies = tasks.map_index(3, i => {
+      people[i].post_call(Server.questions.add(home.id, Details {
+        wording: wordings[i],
+        topic: :play,
+      }))
+    })
+
+    expect replies.count(reply => reply.contains("That question is already in the book.")) == 2
+    expect home.nia.send(Server.questions.list(home.id)).size == 1
+  })
+}
+
+test "a question can't be reworded to match another, or from a screen that's behind" {
+  play(() => {
+    home = okafors()
+    (trees, _) = (add_question(home, "Climb trees"), add_question(home, "Use a knife"))
+    expect reword(home, home.nia, trees, "use a knife") fails e and e.message.contains("already")
+    reword(home, home.tom, trees, "Climb low trees")
+    expect reword(home, home.nia, trees, "Climb tall trees") fails e
+      and e.code == "changed_elsewhere"
+    expect home.nia.send(Server.questions.set_put_away(home.id, Seen.of(trees), true)) fails e
+      and e.code == "changed_elsewhere"
+  })
+}
+
+test "a question that's put away can't be reworded or added again" {
+  play(() => {
+    home = okafors()
+    trees = add_question(home, "Climb trees")
+    home.tom.send(Server.questions.set_put_away(home.id, Seen.of(trees), true))
+    expect reword(home, home.nia, trees, "Climb walls") fails e and e.message.contains("put away")
+    expect add_question(home, "Climb trees") fails e and e.message.contains("bring it back")
+  })
+}
+
+expect tidy(" Climb \t trees\u{a0}") == "Climb trees"
+
+test "tidying twice is the same as tidying once" (typed: Wording) {
+  expect tidy(tidy(typed)) == tidy(typed)
+}
