@@ -5,7 +5,7 @@ import server/backend { User }
 import server/private_rows { Private, Reader }
 import ../share/seats { Seat }
 import ./account
-import ./state { Child, Family, Invitation, Question, State }
+import ./state { Answer, Child, Family, Invitation, Question, State }
 
 // A caller who is in a family. Only `viewer` makes one, and it can't be saved, so someone who has
 // left has no way back in.
@@ -40,12 +40,20 @@ pub fn viewers(db: State, user: User) -> List<Viewer> {
 pub table ParentsOnly | words: Str {
   invite              | "send or withdraw an invitation"
   change_children     | "add, edit or remove a child"
+  answer              | "answer a question"
 }
 
 pub fn parent(db: State, user: User, family_id: Str, wants_to: ParentsOnly) -> Viewer {
   found = viewer(db, user, family_id)
   if found.seat is none { fail calls.forbidden("Only a parent can {wants_to.words}.") }
   found
+}
+
+// Gives the only seat whose answers this user may change.
+pub fn seated_parent(db: State, user: User, family_id: Str) -> (Viewer, Seat) {
+  found = parent(db, user, family_id, :answer)
+  seat = found.seat else panic("a parent has a seat")
+  (found, seat)
 }
 
 // ## Invitations
@@ -91,4 +99,15 @@ pub fn question(db: State, asking: Viewer, id: Str) -> Question {
   stored = db.questions.get((asking.family_id, id))
     else fail calls.not_found("That question isn't in this book.")
   asking.open(stored)
+}
+
+// Gives the viewer's own answer, and then the other parent's. That one is hidden until they've
+// given theirs, so that it can't sway them.
+pub fn visible_answers(asking: Viewer, saved: Question) -> (Answer?, Answer?) {
+  claim if asking.seat is none { result.0 is none }
+  claim if result.0 is none { result.1 is none }
+
+  seat = asking.seat else return (none, none)
+  mine = saved.answers.at(seat) else return (none, none)
+  (mine, saved.answers.at(seat.other()))
 }

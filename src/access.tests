@@ -1,9 +1,13 @@
 import server/access_test { Customer }
 import server/scenarios
+import server/two_worlds
 import ../share/ages { day }
+import ../share/rulings { years }
 import ../share/topics { Topic }
 import ./account { joined }
-import ./household { Household, add_child, add_question, brought_in, invite, reword }
+import ./household {
+  Household, add_child, add_question, answer, answering, brought_in, invite, okafors, reword,
+}
 import ./main { play }
 import ./families
 import ./invitations
@@ -18,6 +22,37 @@ test "each route keeps families apart" with scenarios {
     :shared("/_calls/reset/*"),
     :shared("/_calls/families/zones"),
   ])
+}
+
+// Each of these plays a scene twice, changing only a secret, and fails if any call then tells an
+// outsider something different.
+test "the nanny can't tell which parent gave the later age" with scenarios {
+  set_time_limit(5m)
+  two_worlds.run(play, worlds => {
+    home = okafors()
+    scooter = add_question(home, "Ride a scooter")
+    answer(home, home.ann, scooter, years(6, 10))
+    _ = worlds.secretly_either(
+      owner: home.tom,
+      outsiders: [home.nia],
+      () => home.tom.post_call(answering(home, scooter, years(6, 10))),
+      () => home.tom.post_call(answering(home, scooter, years(3, 7))),
+    )
+  })
+}
+
+test "a parent can't tell what the other said without answering" with scenarios {
+  set_time_limit(5m)
+  two_worlds.run(play, except: ["POST /_calls/answers/give"], scene: worlds => {
+    home = okafors()
+    scooter = add_question(home, "Ride a scooter")
+    _ = worlds.secretly_either(
+      owner: home.tom,
+      outsiders: [home.ann, home.nia],
+      () => home.tom.post_call(answering(home, scooter, years(6, none), note: "Helmet on")),
+      () => home.tom.post_call(answering(home, scooter, years(3, 7))),
+    )
+  })
 }
 
 // This is called for each of two families, on one server.
@@ -37,6 +72,9 @@ fn set_up_family(name: Str) -> Customer {
     _ = add_question(home, "{topic.label} with {name}", topic: topic)
   }
 
+  swim = add_question(home, "Swim with {name}")
+  answer(home, parent, swim, years(6, none), note: "Ask {name}")
+  answer(home, other_parent, swim, years(none, none))
   invite(parent, id, "later-{name}", :nanny)
 
   // The nanny is invited to a second family, declines, and is invited again.

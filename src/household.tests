@@ -1,11 +1,14 @@
 // The family that the scenes share.
-import calls { Edit, Seen }
+import calls { Edit, ExportCall, Seen }
 import email { Email }
 import server/scenarios { TestClient }
 import ../share/ages { day }
+import ../share/rulings { Limits }
 import ../share/topics { Topic }
 import ./account { address_of, joined }
+import ./answers { Answer, Asked }
 import ./children { Child }
+import ./entries { Entry }
 import ./families
 import ./invitations { Role }
 import ./questions { Question }
@@ -53,4 +56,31 @@ pub fn add_question(home: Household, wording: state.Wording, topic: Topic = :oth
 pub fn reword(home: Household, person: TestClient, question: Question, wording: state.Wording) {
   change = Edit.of(question.details, questions.Details { ..question.details, wording })
   _ = person.send(Server.questions.update(home.id, question.id, change))
+}
+
+pub fn entry(home: Household, person: TestClient, question: Question) -> Entry {
+  person.send(Server.entries.one(home.id, question.id))
+}
+
+// The call that a page makes when it shows `was` as the parent's answer.
+pub fn answering(
+  home: Household,
+  question: Question,
+  limits: Limits,
+  note: state.NoteText = "",
+  was: Answer? = none,
+) -> ExportCall<Answer?> {
+  asked = Asked { id: question.id, wording: question.details.wording }
+  Server.answers.give(home.id, Seen.of(asked), Edit.of(was, some(Answer { limits, note })))
+}
+
+pub fn answer(
+  home: Household,
+  parent: TestClient,
+  question: Question,
+  limits: Limits,
+  note: state.NoteText = "",
+) {
+  was = entry(home, parent, question).mine
+  _ = parent.send(answering(home, question, limits, note: note, was: was))
 }

@@ -2,6 +2,8 @@
 import calls { Edit, Seen }
 import unicode
 import server/backend { Tx, User }
+import server/private_rows { Private }
+import ../share/seats { BySeat }
 import ../share/topics { Topic }
 import ./access { Viewer }
 import ./state { State, Wording }
@@ -12,15 +14,6 @@ pub data Question { key id: Text, details: Details, is_put_away: Bool }
 pub fn shown(id: Str, saved: state.Question) -> Question {
   details = Details { wording: saved.wording, topic: saved.topic }
   Question { id, details, is_put_away: saved.is_put_away }
-}
-
-// Gives the oldest first, including any that have been put away.
-export query list(user: User, db: State, family_id: Text) -> List<Question> {
-  access.questions(db, access.viewer(db, user, family_id)).map(((id, saved)) => shown(id, saved))
-}
-
-export query one(user: User, db: State, family_id: Text, id: Text) -> Question {
-  shown(id, access.question(db, access.viewer(db, user, family_id), id))
 }
 
 // Returns the new question's id.
@@ -34,7 +27,8 @@ export mutation add(
   viewer = access.viewer(db, user, family_id)
   (id, wording) = (tx.new_id(), tidy(details.wording))
   check_is_new(db, viewer, id, wording)
-  db.put_question(family_id, id, state.Question { wording, topic: details.topic })
+  question = state.Question { wording, topic: details.topic }
+  db.questions.insert((family_id, id), Private(family_id, question))
   id
 }
 
@@ -52,6 +46,7 @@ export mutation update(
   if wording != question.wording {
     check_is_new(db, viewer, id, wording)
     question.wording = wording
+    question.answers = BySeat {}
   }
 
   question.topic = typed.topic

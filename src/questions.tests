@@ -3,6 +3,7 @@ import test_tabs { css }
 import server/scenarios { wait }
 import ./household { add_question, okafors, reword }
 import ./main { play }
+import ./entries
 
 with scenarios
 
@@ -63,7 +64,7 @@ test "three people add the same question at once, and the book gets one" {
     })
 
     expect replies.count(reply => reply.contains("That question is already in the book.")) == 2
-    expect home.nia.send(Server.questions.list(home.id)).size == 1
+    expect home.nia.send(Server.entries.list(home.id)).size == 1
   })
 }
 

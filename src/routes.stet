@@ -7,6 +7,8 @@ import ./families
 import ./invitations
 import ./children
 import ./questions
+import ./answers
+import ./entries
 import ./reset
 import ./state { database }
 import ./invitation_mail
@@ -21,6 +23,8 @@ pub fn add(edit router: backend.Router) {
   invitations.add_routes(edit router)
   children.add_routes(edit router)
   questions.add_routes(edit router)
+  answers.add_routes(edit router)
+  entries.add_routes(edit router)
   reset.add_routes(edit router)
   backend.add_sign_out(edit router, database)
   router.background(() => account_mail.send_codes(database))

@@ -42,19 +42,19 @@ pub State is saved_state.Stored {
       members_keep_questions(before, after, user_id),
     )
     proved require kept_questions
+
+    kept_answers = tx.keeps_rule(
+      "neither parent can change the other's answer, and nor can anyone else",
+      only_own_answers(before, after, user_id),
+    )
+    proved require kept_answers
+
+    kept_rewording = tx.keeps_rule(
+      "rewording a question clears both answers",
+      rewording_clears_answers(before, after),
+    )
+    proved require kept_rewording
   }
-}
-
-fn parents_keep_children(before: State, after: State, user_id: Str) -> Bool {
-  after.children.all_changes(before.children, (key, _, now) => {
-    before.is_parent(user_id, key.0) and (now is none or now?.owner == key.0)
-  })
-}
-
-fn members_keep_questions(before: State, after: State, user_id: Str) -> Bool {
-  after.questions.all_changes(before.questions, (key, _, now) => {
-    before.is_member(user_id, key.0) and (now is none or now?.owner == key.0)
-  })
 }
 
 fn State.is_member(self, user_id: Str, family_id: Str) -> Bool {

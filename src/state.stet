@@ -1,6 +1,7 @@
 // What the server saves. Rows are held in memory, and each change is synced to a log on disk before
 // the reply is sent. rules.stet says how they may change, and access.stet who may see them.
 part rules
+part book_rules
 part membership_rules
 
 import time { Date }
@@ -9,6 +10,7 @@ import server/members
 import server/private_rows { Private }
 import server/saved_state
 import server/store
+import ../share/rulings { Limits }
 import ../share/seats { BySeat, Seat }
 import ../share/topics { Topic }
 
@@ -74,7 +76,27 @@ pub data Child { name: Name, born: Date }
 pub type Wording = Text
   where not it.is_blank() and it.char_count() <= 140, "Write a question of up to 140 characters."
 
-pub data Question { wording: Wording, topic: Topic, is_put_away: Bool = false }
+pub type NoteText = Text where it.char_count() <= 200, "Keep the note to 200 characters."
+
+pub data Answer { limits: Limits, note: NoteText = "" }
+
+pub data Question {
+  wording: Wording,
+  topic: Topic,
+  answers: BySeat<Answer> = BySeat {},
+  is_put_away: Bool = false,
+}
+
+// The ages that apply, or none if the nanny has to ask first.
+pub fn Question.rule(self) -> Limits? {
+  claim (result is none) == (@is_put_away or @answers.first is none or @answers.second is none)
+  claim if not @is_put_away {
+    result == rulings.combine(@answers.first?.limits, @answers.second?.limits)
+  }
+
+  if @is_put_away { return none }
+  rulings.combine(@answers.first?.limits, @answers.second?.limits)
+}
 
 pub type State {
   pub people: store.Table<Text, Person> = store.Table(),          // by account id

@@ -1,6 +1,7 @@
 // These tests break each rule in rules.stet on purpose. The mutations never do, so nothing else
 // would notice if a rule were weakened or removed.
 import ../share/ages { day }
+import ../share/rulings { years }
 
 // Ann and Tom are the parents, and Nia is their nanny.
 fn okafors() -> Family {
@@ -21,7 +22,14 @@ fn child_of(owner: Str, born: Str) -> Private<Child> {
   Private(owner, Child { name: "Mia", born: day(born) })
 }
 
-fn scooter() -> Question { Question { wording: "Ride a scooter", topic: :out } }
+fn scooter() -> Question {
+  answers = BySeat {
+    first: Answer { limits: years(5, 8) },
+    second: Answer { limits: years(4, 10) },
+  }
+
+  Question { wording: "Ride a scooter", topic: :out, answers }
+}
 
 fn sample() -> State {
   var before = State {}
@@ -113,4 +121,33 @@ test "only the family changes its questions" {
     "ann",
     db => db.questions.put(("okafors", "trees"), Private("solos", trees)),
   )
+}
+
+test "a question isn't removed from a book that's still there" {
+  expect not is_allowed("ann", db => db.questions.remove(("okafors", "scooter")))
+}
+
+fn may_save(user_id: Str, question: Question, id: Str = "scooter") -> Bool {
+  is_allowed(user_id, db => db.put_question("okafors", id, question))
+}
+
+test "neither parent can change the other's answer, and nor can anyone else" {
+  (seat, parent, other) = each((Seat.first, "ann", "tom"), (Seat.second, "tom", "ann"))
+  var changed = scooter()
+  changed.answers.set(seat, each(none, some(Answer { limits: years(0, 0) })))
+  expect may_save(parent, changed)
+  expect not may_save(other, changed) and not may_save("nia", changed)
+}
+
+test "a new question can't come with someone else's answer" {
+  expect not may_save(each("ann", "tom", "nia"), scooter(), id: "another")
+}
+
+test "rewording a question clears both answers" {
+  var reworded = Question { ..scooter(), wording: "Ride a bike" }
+  expect not may_save("ann", reworded)
+  reworded.answers.second = none
+  expect not may_save("ann", reworded)
+  reworded.answers.first = none
+  expect may_save(each("ann", "nia"), reworded)
 }

@@ -4,12 +4,14 @@ import icons { Icon }
 import ../../src/questions { Question }
 import ./book_layout { BookLayout, Heading }
 import ./question_forms { QuestionEditor }
+import ../../src/entries
 
 view QuestionScreen(
   family_id: Text,
   id: Text,
 ) at "/books/{family_id}/questions/{id}" in BookLayout {
-  live question = await Server.questions.one(family_id, id)
+  live entry = await Server.entries.one(family_id, id)
+  live question = @entry.question
 
   <Heading title={@question.details.wording} about={@question.details.topic.label}>
     <QuestionButtons family_id={family_id} question={@question}/>

@@ -5,9 +5,11 @@ import extra/data_table { DataTable }
 import ../../src/questions { Question }
 import ./book_layout { BookLayout, Heading }
 import ./question_forms { NewQuestionDialog }
+import ../../src/entries
 
 view QuestionsScreen(family_id: Text) at "/books/{family_id}/questions" in BookLayout {
-  live questions = await Server.questions.list(family_id)
+  live entries = await Server.entries.list(family_id)
+  live questions = @entries.map(it => it.question)
   live put_away = @questions.filter(it => it.is_put_away)
   var is_adding = false
 

@@ -1,0 +1,43 @@
+// The rules about what's in a family's book, which rules.stet lists.
+part of state
+
+fn parents_keep_children(before: State, after: State, user_id: Str) -> Bool {
+  after.children.all_changes(before.children, (key, _, now) => {
+    before.is_parent(user_id, key.0) and (now is none or now?.owner == key.0)
+  })
+}
+
+// Removing a question would remove its answers, so one only goes when its whole book does.
+fn members_keep_questions(before: State, after: State, user_id: Str) -> Bool {
+  after.questions.all_changes(before.questions, (key, _, now) => {
+    before.is_member(user_id, key.0)
+      and if now is some(stored) { stored.owner == key.0 } else { not after.families.has(key.0) }
+  })
+}
+
+fn only_own_answers(before: State, after: State, user_id: Str) -> Bool {
+  after.questions.all_changes(before.questions, (key, was, now) => {
+    question = opened(now) else return true
+    earlier = opened(was)
+    is_reworded = earlier?.wording != question.wording
+    Seat.all.all(seat => {
+      answer = question.answers.at(seat)
+      is_untouched = if is_reworded { answer is none } else { answer == earlier?.answers.at(seat) }
+      is_untouched or before.families.get(key.0)?.parents.at(seat) == user_id
+    })
+  })
+}
+
+fn rewording_clears_answers(before: State, after: State) -> Bool {
+  after.questions.all_changes(before.questions, (_, was, now) => {
+    (some(earlier), some(question)) = (opened(was), opened(now)) else return true
+    earlier.wording == question.wording
+      or (question.answers.first is none and question.answers.second is none)
+  })
+}
+
+// The claim in main.stet stops anything but the rules from calling this.
+fn opened(row: Private<Question>?) -> Question? {
+  stored = try row
+  stored.read(private_rows.read_as(stored.owner))
+}
