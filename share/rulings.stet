@@ -5,6 +5,20 @@ import ./ages { Age }
 // The age from which something is fine. The page calls `not_ever` "Never".
 pub type Limit = from(Age) | not_ever
 
+// A Limit is written as its months or as "never", so that one <select> can choose any of them.
+pub Limit is Shown {
+  fn text(self) -> Text {
+    if self is :from(age) { "{age}" } else { "never" }
+  }
+}
+
+pub Limit is FromText {
+  fn read(text: Str) -> Limit? {
+    if text == "never" { return :not_ever }
+    Limit.from(try Age.of(try text.to_int()))
+  }
+}
+
 pub fn Limit.allows(self, months_old: Int) -> Bool { self is :from(age) and months_old >= age }
 
 pub table Limit.is_before(self, other: Limit) -> Bool {

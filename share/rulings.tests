@@ -41,3 +41,7 @@ test "the next opening is the first one after today" {
   expect next_opening(years(5, none), born, fifth) is none
   expect next_opening(years(5, 8), born, eighth) is none
 }
+
+test "every limit is read back as it was written" (limit: Limit) {
+  expect Limit.read("{limit}") == limit
+}

@@ -2,6 +2,7 @@
 import calls { Edit, Seen }
 import server/backend { User }
 import ./access { Viewer }
+import ./entries { Entry }
 import ./questions
 import ./state { State }
 
@@ -9,6 +10,19 @@ pub type Answer = state.Answer
 
 // The words that a parent read. An answer is refused if they've changed since.
 pub data Asked { id: Text, wording: Text }
+
+export query awaiting(user: User, db: State, family_id: Text) -> List<Entry> {
+  entries.all(db, access.parent(db, user, family_id, :answer)).filter(it => it.awaits_me())
+}
+
+// How many questions need a parent's attention. For a nanny these are 0.
+pub data Counts { awaiting: Int = 0 }
+
+export query counts(user: User, db: State, family_id: Text) -> Counts {
+  viewer = access.viewer(db, user, family_id)
+  if viewer.seat is none { return Counts {} }
+  Counts { awaiting: entries.all(db, viewer).count(it => it.awaits_me()) }
+}
 
 // Gives the caller's answer or changes it, or with none takes it back.
 export mutation give(

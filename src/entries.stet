@@ -35,6 +35,8 @@ fn Entry.new(db: State, viewer: Viewer, id: Str, saved: state.Question) -> Entry
   }
 }
 
+pub fn Entry.awaits_me(self) -> Bool { not @question.is_put_away and @mine is none }
+
 fn notes_on(db: State, viewer: Viewer, saved: state.Question) -> List<Note> {
   Seat.all.filter_map(seat => {
     answer = try saved.answers.at(seat)

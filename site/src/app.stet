@@ -8,6 +8,7 @@ import ./home_screen
 import ./family_screen
 import ./question_screen
 import ./questions_screen
+import ./to_answer_screen
 import ./reset_screens
 import ./sign_in { SignInForm }
 

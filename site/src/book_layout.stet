@@ -6,9 +6,11 @@ import widgets/menus
 import ../../src/account
 import ../../src/families
 import ./layout { Layout }
+import ../../src/answers
 
 pub view BookLayout(family_id: Text, children: view()) at "/books/{family_id}" in Layout {
   live book = await Server.families.open(family_id)
+  live counts = await Server.answers.counts(family_id)
   live me = await Server.account.me()
 
   // This shows what the others do, and also moves the book on to the next day at midnight.
@@ -20,6 +22,11 @@ pub view BookLayout(family_id: Text, children: view()) at "/books/{family_id}" i
         <Icon name={icons.sprout}/><span>{@book.name}</span>
       </a>
       <nav>
+        if @book.is_parent {
+          <NavLink family_id={family_id} section="to-answer" count={@counts.awaiting}>
+            <Icon name={icons.inbox}/>"To answer"
+          </NavLink>
+        }
         <NavLink family_id={family_id} section="questions">
           <Icon name={icons.book_open}/>"Questions"
         </NavLink>
@@ -32,11 +39,12 @@ pub view BookLayout(family_id: Text, children: view()) at "/books/{family_id}" i
 }
 
 // `section` is what follows the family's id in the address.
-view NavLink(family_id: Str, section: Str, children: view()) {
+view NavLink(family_id: Str, section: Str, count: Int = 0, children: view()) {
   live is_current = (router.segments().get(2) else "") == section
 
   <a href="/books/{family_id}/{section}" aria-current={if @is_current { "page" }}>
     children()
+    if count > 0 { <span class="count">{count}</span> }
   </a>
 }
 

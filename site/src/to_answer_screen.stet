@@ -1,0 +1,36 @@
+// The questions that a parent hasn't answered yet.
+import icons { Icon }
+import ../../src/entries { Entry }
+import ./answer_form { AnswerForm }
+import ./book_layout { BookLayout, Heading }
+import ../../src/answers
+
+view ToAnswerScreen(family_id: Text) at "/books/{family_id}/to-answer" in BookLayout {
+  live awaiting = await Server.answers.awaiting(family_id)
+
+  <Heading
+    title="To answer"
+    about="From what age is each of these fine? You'll see the other parent's answer once you've given yours."
+  />
+  if @awaiting.is_empty() {
+    <p class="empty"><Icon name={icons.check_check}/>"You've answered every question."</p>
+  }
+  for entry in @awaiting key entry.question.id {
+    <AwaitingCard family_id={family_id} entry={entry}/>
+  }
+}
+
+view AwaitingCard(family_id: Str, entry: Entry) {
+  live details = entry.question.details
+
+  <article class="card stack" aria-label={@details.wording}>
+    <hgroup>
+      <h2><a href="/books/{family_id}/questions/{entry.question.id}">{@details.wording}</a></h2>
+      <p>
+        {@details.topic.label}
+        if entry.waiting_for.size == 1 { " · Only your answer is missing" }
+      </p>
+    </hgroup>
+    <AnswerForm family_id={family_id} entry={entry}/>
+  </article>
+}

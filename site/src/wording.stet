@@ -1,0 +1,14 @@
+// How the page puts ages and verdicts into words.
+import locale
+import ../../share/ages
+import ../../share/rulings { Limit }
+
+pub fn limit(value: Limit) -> Text {
+  match value {
+    :from(0) => "Any age"
+    :from(age) => "From {ages.spoken(age)}"
+    :not_ever => "Never"
+  }
+}
+
+pub fn waiting_for(parents: [Text]) -> Text { "Waiting for {locale.list(parents)}" }

@@ -1,0 +1,84 @@
+// Scenes in which a parent answers through the page.
+import calls { Seen }
+import test_tabs { BrowserTab, css }
+import server/scenarios { becomes_true, wait }
+import ../share/rulings { years }
+import ./household { add_question, answer, entry, okafors, reword }
+import ./main { play }
+import ./questions
+import ./answers
+import ./state
+
+with scenarios
+
+fn fill_in(tab: BrowserTab, with_adult: Str, alone: Str) {
+  tab.type("With an adult", with_adult)
+  tab.type("Alone", alone)
+  tab.click("Save answer")
+}
+
+test "a parent is shown, and counted, only the questions that await them" with test_tabs {
+  play(() => {
+    home = okafors()
+    [done, scooter, _, gone] = ["Bake", "Ride a scooter", "Swim", "Ski"].map(
+      it => add_question(home, it)
+    ) else panic("there are four")
+    answer(home, home.ann, done, years(3, 9))
+    answer(home, home.tom, scooter, years(4, 8))
+    home.nia.send(Server.questions.set_put_away(home.id, Seen.of(gone), true))
+
+    tab = home.ann.open_tab("/books/{home.id}/to-answer")
+    expect tab.texts(css("article h2")) == ["Ride a scooter", "Swim"]
+    expect tab.texts(css("article hgroup p")) == ["Other · Only your answer is missing", "Other"]
+    expect tab.texts(css("nav .count")) == ["2"]
+    expect home.nia.send(Server.answers.awaiting(home.id)) fails e and e.kind is :forbidden
+  })
+}
+
+test "a parent's mistakes are explained, and their answer is then saved" with test_tabs {
+  play(() => {
+    home = okafors()
+    scooter = add_question(home, "Ride a scooter")
+    tab = home.ann.open_tab("/books/{home.id}/to-answer")
+    tab.click("Save answer")
+    expect tab.count(css(".field-error")) == 2
+    fill_in(tab, "From 8", "From 5")
+    expect tab.has_text(css("form"), "“Alone” can't be earlier than “With an adult”.")
+    expect entry(home, home.ann, scooter).mine is none
+
+    tab.type("Note for the nanny", "Helmet on")
+    fill_in(tab, "From 4½", "Never")
+    expect tab.is_visible("You've answered every question.") and tab.count(css("nav .count")) == 0
+    expect entry(home, home.ann, scooter).mine == state.Answer {
+      limits: rulings.Limits { with_adult: :from(54), alone: :not_ever },
+      note: "Helmet on",
+    }
+  })
+}
+
+test "a parent is stopped if the question is reworded while they choose" with test_tabs {
+  play(() => {
+    home = okafors()
+    scooter = add_question(home, "Ride a scooter")
+    tab = home.ann.open_tab("/books/{home.id}/to-answer")
+    tab.type("With an adult", "From 4")
+    reword(home, home.nia, scooter, "Ride a motorbike")
+    wait(3s)
+    fill_in(tab, "From 4", "From 8")
+    expect tab.has_text(css("body"), "has changed") and entry(home, home.ann, scooter).mine is none
+  })
+}
+
+test "the server refuses ages that the page doesn't offer" {
+  play(() => {
+    home = okafors()
+    scooter = add_question(home, "Ride a scooter")
+    call = household.answering(home, scooter, years(4, 8))
+    expect call.body.contains(`"96"`)
+    reply = home.ann.post(
+      call.path,
+      call.body.replace(`"96"`, each(`"24"`, `"97"`, `"222"`, `"-6"`, `"soon"`)),
+    )
+    expect reply.status() == 400 and entry(home, home.ann, scooter).mine is none
+  })
+}
