@@ -17,6 +17,8 @@ pub fn BySeat.at<T: Copy>(self, seat: Seat) -> T? {
   }
 }
 
+pub fn BySeat.has_both<T>(self) -> Bool { @first is not none and @second is not none }
+
 pub fn BySeat.set<T>(edit self, seat: Seat, take value: T?) {
   match seat {
     :first => @first = value

@@ -12,7 +12,7 @@ pub type Answer = state.Answer
 pub data Asked { id: Text, wording: Text }
 
 export query awaiting(user: User, db: State, family_id: Text) -> List<Entry> {
-  entries.all(db, access.parent(db, user, family_id, :answer)).filter(it => it.awaits_me())
+  entries.in_use(db, access.parent(db, user, family_id, :answer)).filter(it => it.mine is none)
 }
 
 // How many questions need a parent's attention. For a nanny these are 0.
@@ -21,7 +21,7 @@ pub data Counts { awaiting: Int = 0 }
 export query counts(user: User, db: State, family_id: Text) -> Counts {
   viewer = access.viewer(db, user, family_id)
   if viewer.seat is none { return Counts {} }
-  Counts { awaiting: entries.all(db, viewer).count(it => it.awaits_me()) }
+  Counts { awaiting: entries.in_use(db, viewer).count(it => it.mine is none) }
 }
 
 // Gives the caller's answer or changes it, or with none takes it back.

@@ -35,8 +35,6 @@ fn Entry.new(db: State, viewer: Viewer, id: Str, saved: state.Question) -> Entry
   }
 }
 
-pub fn Entry.awaits_me(self) -> Bool { not @question.is_put_away and @mine is none }
-
 fn notes_on(db: State, viewer: Viewer, saved: state.Question) -> List<Note> {
   Seat.all.filter_map(seat => {
     answer = try saved.answers.at(seat)
@@ -53,6 +51,10 @@ pub fn parent_name(db: State, viewer: Viewer, seat: Seat) -> Text {
 // Gives the oldest first, including any that have been put away.
 pub fn all(db: State, viewer: Viewer) -> List<Entry> {
   access.questions(db, viewer).map(((id, saved)) => Entry(db, viewer, id, saved))
+}
+
+pub fn in_use(db: State, viewer: Viewer) -> List<Entry> {
+  all(db, viewer).filter(entry => not entry.question.is_put_away)
 }
 
 export query list(user: User, db: State, family_id: Text) -> List<Entry> {

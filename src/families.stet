@@ -10,13 +10,14 @@ import ./state { Family, State }
 
 pub type Name = state.Name
 
-pub data Book { key id: Text, name: Text, is_parent: Bool, today: Date }
+pub data Book { key id: Text, name: Text, is_parent: Bool, has_both_parents: Bool, today: Date }
 
 fn Book.new(viewer: access.Viewer, now: Moment) -> Book {
   Book {
     id: viewer.family_id,
     name: viewer.family.name,
     is_parent: viewer.seat is not none,
+    has_both_parents: viewer.family.parents.has_both(),
     today: viewer.family.today(now),
   }
 }

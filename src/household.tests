@@ -84,3 +84,11 @@ pub fn answer(
   was = entry(home, parent, question).mine
   _ = parent.send(answering(home, question, limits, note: note, was: was))
 }
+
+// Adds a question, which Ann and Tom both answer.
+pub fn settle(home: Household, wording: state.Wording, anns: Limits, toms: Limits) -> Question {
+  question = add_question(home, wording)
+  _ = home.ann.send(answering(home, question, anns))
+  _ = home.tom.send(answering(home, question, toms))
+  question
+}

@@ -22,6 +22,7 @@ test "someone who is invited before they have an account finds the invitation" w
     join_by_form(phone, "Tom")
     expect phone.is_visible("Ann has invited you to join The Okafors as a parent.")
     phone.click("Join The Okafors")
+    phone.click("Family")
     expect phone.texts(css("#grown-ups li b")) == ["Ann", "Tom (you)"]
     expect becomes_true(3s, () => desk.is_visible("Parent · tom@example.com"))
   })

@@ -9,6 +9,7 @@ import ./children
 import ./questions
 import ./answers
 import ./entries
+import ./today
 import ./reset
 import ./state { database }
 import ./invitation_mail
@@ -25,6 +26,7 @@ pub fn add(edit router: backend.Router) {
   questions.add_routes(edit router)
   answers.add_routes(edit router)
   entries.add_routes(edit router)
+  today.add_routes(edit router)
   reset.add_routes(edit router)
   backend.add_sign_out(edit router, database)
   router.background(() => account_mail.send_codes(database))

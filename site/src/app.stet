@@ -9,6 +9,7 @@ import ./family_screen
 import ./question_screen
 import ./questions_screen
 import ./to_answer_screen
+import ./today_screen
 import ./reset_screens
 import ./sign_in { SignInForm }
 

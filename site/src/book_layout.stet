@@ -22,6 +22,9 @@ pub view BookLayout(family_id: Text, children: view()) at "/books/{family_id}" i
         <Icon name={icons.sprout}/><span>{@book.name}</span>
       </a>
       <nav>
+        <a href="/books/{family_id}" aria-current={if router.segments().size == 2 { "page" }}>
+          <Icon name={icons.sun}/>"Today"
+        </a>
         if @book.is_parent {
           <NavLink family_id={family_id} section="to-answer" count={@counts.awaiting}>
             <Icon name={icons.inbox}/>"To answer"
@@ -40,7 +43,7 @@ pub view BookLayout(family_id: Text, children: view()) at "/books/{family_id}" i
 
 // `section` is what follows the family's id in the address.
 view NavLink(family_id: Str, section: Str, count: Int = 0, children: view()) {
-  live is_current = (router.segments().get(2) else "") == section
+  live is_current = router.segments().get(2) == section
 
   <a href="/books/{family_id}/{section}" aria-current={if @is_current { "page" }}>
     children()

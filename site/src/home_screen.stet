@@ -27,7 +27,7 @@ view HomeScreen() at "/" in AccountLayout {
 }
 
 view BookCard(book: Book) {
-  <a class="card book-card" href="/books/{book.id}/family" aria-label="Open {book.name}">
+  <a class="card book-card" href="/books/{book.id}" aria-label="Open {book.name}">
     <Icon name={icons.book_open}/>
     <div>
       <h2>{book.name}</h2>
@@ -51,7 +51,7 @@ view InvitationCard(invitation: Received) {
         class="primary"
         on.click={
           await Server.invitations.accept(@decision.seen)
-          router.push("/books/{invitation.family_id}/family")
+          router.push("/books/{invitation.family_id}")
         }
       >
         "Join {invitation.family_name}"
@@ -75,7 +75,7 @@ view StartForm() {
     class="card"
     on.submit={
       id = await Server.families.start(form)
-      router.push("/books/{id}/family")
+      router.push("/books/{id}")
     }
   >
     <h2>"Are you a parent? Start a rule book"</h2>

@@ -64,6 +64,6 @@ pub view QuestionEditor(family_id: Str, question: Question, on.close) {
   </dialog.Dialog>
 }
 
-view TopicOptions() {
+pub view TopicOptions() {
   for topic in Topic.all { <option value={topic.name}>{topic.label}</option> }
 }

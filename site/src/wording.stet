@@ -1,7 +1,7 @@
 // How the page puts ages and verdicts into words.
 import locale
 import ../../share/ages
-import ../../share/rulings { Limit }
+import ../../share/rulings { Limit, Opening }
 
 pub fn limit(value: Limit) -> Text {
   match value {
@@ -12,3 +12,8 @@ pub fn limit(value: Limit) -> Text {
 }
 
 pub fn waiting_for(parents: [Text]) -> Text { "Waiting for {locale.list(parents)}" }
+
+pub fn opening(next: Opening) -> Text {
+  how = if next.verdict is :alone { "Alone" } else { "With an adult" }
+  "{how} from {ages.spoken(next.age)}, on {locale.date(next.on)}"
+}

@@ -1,0 +1,101 @@
+// One child's answers, grouped by verdict, with a search.
+import icons { Icon }
+import text_search
+import ../../share/rulings { Verdict }
+import ../../share/topics { Topic }
+import ../../src/entries { Note }
+import ../../src/today { Line }
+import ./question_forms { NewQuestionDialog, TopicOptions }
+import ./verdicts { VerdictIcon }
+import ./wording
+
+pub view TodayLines(family_id: Str, lines: [Line]) {
+  var search = ""
+  var topic: Topic? = none
+  var is_adding = false
+  live found = lines.filter(line => matches(line, @search, @topic))
+
+  <div class="toolbar no-print">
+    <label class="input">
+      <Icon name={icons.search}/>
+      <input type="search" aria-label="Search" placeholder="Search the book" value={edit @search}/>
+    </label>
+    <select aria-label="Show topic" class="wide-only" value={edit @topic}>
+      <option value="">"All topics"</option>
+      <TopicOptions/>
+    </select>
+    <button class="primary" aria-label="Add a question" on.click={@is_adding = true}>
+      <Icon name={icons.plus}/><span class="wide-only">"Add a question"</span>
+    </button>
+  </div>
+  if lines.is_empty() {
+    <p class="empty">
+      "There are no questions yet."
+      <a href="/books/{family_id}/questions">"Begin with some ideas"</a>
+    </p>
+  } else if @found.is_empty() {
+    <div class="empty">
+      "Nothing here matches. If it isn't in the book, ask first."
+      <button on.click={@is_adding = true}>"Add it as a question"</button>
+    </div>
+  }
+  <div class="verdict-groups">
+    for verdict in Verdict.all {
+      <VerdictGroup
+        family_id={family_id}
+        verdict={verdict}
+        lines={@found.filter(it => it.verdict == verdict)}
+      />
+    }
+  </div>
+  if @is_adding {
+    <NewQuestionDialog family_id={family_id} suggestion={@search} on.close={@is_adding = false}/>
+  }
+}
+
+fn matches(line: Line, search: Str, topic: Topic?) -> Bool {
+  details = line.entry.question.details
+  (topic is none or topic == details.topic)
+    and search.words().list().all(word => text_search.contains(details.wording, word))
+}
+
+view VerdictGroup(family_id: Str, verdict: Verdict, lines: [Line]) {
+  live sorted = lines.sorted_by(line => text_search.fold(line.entry.question.details.wording))
+
+  if not lines.is_empty() {
+    <section class="verdict-group is-{verdict.name}">
+      <h2>
+        <VerdictIcon verdict={verdict}/>
+        {verdicts.label(verdict)}
+        <span class="count">{lines.size}</span>
+      </h2>
+      <ul>
+        for line in @sorted key line.entry.question.id {
+          <LineRow family_id={family_id} line={line}/>
+        }
+      </ul>
+    </section>
+  }
+}
+
+view LineRow(family_id: Str, line: Line) {
+  live question = line.entry.question
+
+  <li>
+    <a href="/books/{family_id}/questions/{@question.id}">{@question.details.wording}</a>
+    if line.verdict is :ask_first {
+      <small>{wording.waiting_for(line.entry.waiting_for)}</small>
+    } else if line.next is some(next) {
+      <small>{wording.opening(next)}</small>
+    } else if line.verdict is :with_adult {
+      <small>"Never alone"</small>
+    }
+    <Notes notes={line.entry.notes}/>
+  </li>
+}
+
+pub view Notes(notes: [Note]) {
+  for i, note in notes key i {
+    <p class="note">"“{note.text}” " <span class="muted">"– {note.parent}"</span></p>
+  }
+}

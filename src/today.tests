@@ -1,0 +1,132 @@
+import calls { Seen }
+import test_tabs { BrowserTab, css }
+import server/scenarios { becomes_true, move_clock, wait }
+import ../share/rulings { years }
+import ./account { joined }
+import ./household { Household, add_child, add_question, answer, okafors, settle }
+import ./main { play }
+import ./questions
+import ./families
+
+with scenarios
+
+// On 2027-03-01, Mia is six that day and Leo is three.
+fn full_book() -> Household {
+  home = okafors()
+  _ = (add_child(home, "Leo", "2023-09-10"), add_child(home, "Mia", "2021-03-01"))
+  _ = settle(home, "Pour a drink", years(2, 6), years(3, 4))
+  _ = settle(home, "Ride a scooter", years(4, 10), years(6, 8))
+  _ = settle(home, "Swim in the sea", years(3, none), years(2, 12))
+  _ = settle(home, "Use the oven", years(5, 12), years(7, 12))
+  _ = settle(home, "Ride a quad bike", years(5, 12), years(none, none))
+  answer(home, home.tom, add_question(home, "Chew gum", topic: :food), years(0, 0))
+  home
+}
+
+fn group(tab: BrowserTab, verdict: Verdict) -> List<Text> {
+  tab.texts(css(".is-{verdict.name} li a"))
+}
+
+test "the nanny picks a child, and sees that child's answers" with test_tabs {
+  play(() => {
+    home = full_book()
+    tab = home.nia.open_tab("/books/{home.id}")
+    expect tab.texts(css("main hgroup > *")) == ["May Mia…", "Monday, March 1, 2027"]
+    expect tab.texts(css("[role=tab] small")) == ["6 years", "3 years, 5 months"]
+    expect Verdict.all.map(verdict => group(tab, verdict)) == [
+      ["Pour a drink"],
+      ["Ride a scooter", "Swim in the sea"],
+      ["Use the oven"],
+      ["Ride a quad bike"],
+      ["Chew gum"],
+    ]
+    expect tab.texts(css("main h2"))
+      == ["Yes, even alone1", "Only with an adult2", "Not yet1", "No1", "Ask first1"]
+    expect tab.texts(css("main li small")) == [
+      "Alone from 10, on Mar 1, 2031",
+      "Never alone",
+      "With an adult from 7, on Mar 1, 2028",
+      "Waiting for Ann",
+    ]
+
+    tab.click(css("[role=tab] b", text: "Leo"))
+    tab.reload()
+    expect tab.is_visible("May Leo…") and group(tab, :alone).is_empty()
+    expect group(tab, :with_adult) == ["Pour a drink", "Swim in the sea"]
+    expect group(tab, :not_yet) == ["Ride a scooter", "Use the oven"]
+  })
+}
+
+test "a search that finds nothing offers to add the question" with test_tabs {
+  play(() => {
+    home = full_book()
+    tab = home.nia.open_tab("/books/{home.id}")
+    tab.type("Show topic", "Food and drink")
+    expect tab.texts(css("main li a")) == ["Chew gum"]
+    tab.type("Show topic", "All topics")
+    tab.type("Search", "bike RIDE")
+    expect tab.texts(css("main li a")) == ["Ride a quad bike"]
+
+    tab.type("Search", "Ride a pony")
+    tab.click("Add it as a question")
+    tab.click("Add question")
+    expect group(tab, :ask_first) == ["Ride a pony"] and tab.is_visible("Waiting for Ann and Tom")
+  })
+}
+
+test "an open screen follows the parents' answers, and shows their notes" with test_tabs {
+  play(() => {
+    home = okafors()
+    _ = add_child(home, "Mia", "2021-03-01")
+    scooter = settle(home, "Ride a scooter", years(3, 5), years(3, 5))
+    tab = home.nia.open_tab("/books/{home.id}")
+    answer(home, home.tom, scooter, years(3, 9), note: "Helmet on")
+    expect becomes_true(3s, () => group(tab, :with_adult) == ["Ride a scooter"])
+    expect tab.texts(css(".note")) == ["“Helmet on” – Tom"]
+
+    home.ann.send(Server.questions.set_put_away(home.id, Seen.of(scooter), true))
+    expect becomes_true(3s, () => tab.count(css("main li")) == 0)
+  })
+}
+
+// A scene starts at 09:00 UTC, which is 22:00 in Auckland.
+test "the answer changes at the family's midnight, on a screen that's left open" with test_tabs {
+  play(() => {
+    home = okafors(zone: "Pacific/Auckland")
+    _ = add_child(home, "Mia", "2021-03-02")
+    _ = settle(home, "Ride a scooter", years(3, 6), years(3, 5))
+    move_clock(1h + 55m)
+    tab = home.nia.open_tab("/books/{home.id}")
+    expect group(tab, :with_adult) == ["Ride a scooter"]
+    wait(5m)
+    expect group(tab, :alone) == ["Ride a scooter"] and tab.is_visible("Tuesday, March 2, 2027")
+  })
+}
+
+test "a removed child's screen doesn't turn into a sibling's" with test_tabs {
+  play(() => {
+    home = full_book()
+    leo = copy home.nia.send(Server.children.list(home.id))[1]
+    tab = home.nia.open_tab("/books/{home.id}?child={leo.id}")
+    home.ann.send(Server.children.remove(home.id, Seen.of(leo)))
+    expect becomes_true(3s, () => tab.is_visible("Show the others"))
+    expect tab.count(css("main li")) == 0
+  })
+}
+
+test "a new book says what it needs next, and a stranger can't open it" with test_tabs {
+  play(() => {
+    ann = joined("Ann")
+    id = ann.send(Server.families.start("The Okafors", "UTC"))
+    tab = ann.open_tab("/books/{id}")
+    tab.click("Add your children")
+    tab.type("Child's name", "Mia")
+    tab.type("Child's birthday", "2021-03-01")
+    tab.click("Add child")
+    tab.click("Today")
+    expect tab.is_visible("Invite them") and tab.is_visible("Begin with some ideas")
+    expect joined("Mal")
+      .open_tab("/books/{id}")
+      .is_visible("That rule book doesn't exist, or you aren't in its family.")
+  })
+}
