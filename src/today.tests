@@ -41,7 +41,7 @@ test "the nanny picks a child, and sees that child's answers" with test_tabs {
       ["Chew gum"],
     ]
     expect tab.texts(css("main h2"))
-      == ["Yes, even alone1", "Only with an adult2", "Not yet1", "No1", "Ask first1"]
+      == ["Yes, even alone 1", "Only with an adult 2", "Not yet 1", "No 1", "Ask first 1"]
     expect tab.texts(css("main li small")) == [
       "Alone from 10, on Mar 1, 2031",
       "Never alone",

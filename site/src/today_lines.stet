@@ -16,10 +16,7 @@ pub view TodayLines(family_id: Str, lines: [Line]) {
   live found = lines.filter(line => matches(line, @search, @topic))
 
   <div class="toolbar no-print">
-    <label class="input">
-      <Icon name={icons.search}/>
-      <input type="search" aria-label="Search" placeholder="Search the book" value={edit @search}/>
-    </label>
+    <input type="search" aria-label="Search" placeholder="Search the book" value={edit @search}/>
     <select aria-label="Show topic" class="wide-only" value={edit @topic}>
       <option value="">"All topics"</option>
       <TopicOptions/>
