@@ -20,7 +20,8 @@ main small { color: var(--muted-foreground) }
 .fields { display: flex; flex-wrap: wrap; gap: 0.75rem 1rem }
 .fields > * { flex: 1 1 8.5rem; min-width: 0 }
 .fields > .wide { flex: 2 1 16rem }
-.list li > div { min-width: 0; overflow-wrap: anywhere }
+.list li > div { min-width: 9rem; overflow-wrap: anywhere }
+.list li small { white-space: normal }
 .pending { opacity: 0.45 }
 
 .count {
@@ -42,6 +43,7 @@ nav .count { background: var(--primary); color: var(--primary-foreground) }
   background: var(--tint); color: var(--ink); font-size: 0.875rem; font-weight: 600; white-space: nowrap;
 }
 
+.unanswered { color: var(--muted-foreground); font-style: italic }
 .note { font-size: 0.875rem; font-style: italic; overflow-wrap: anywhere }
 
 /* Signing in */
@@ -93,10 +95,25 @@ fieldset[name=code] { display: contents }
 .verdict-group a { color: inherit; font-weight: 500; text-decoration: none; overflow-wrap: anywhere }
 .verdict-group a::after { content: ""; position: absolute; inset: 0 }
 
+/* One question */
+#standings {
+  display: grid; grid-template-columns: repeat(auto-fit, minmax(15rem, 1fr)); gap: 0.75rem;
+  padding: 0; list-style: none;
+}
+
+#standings li {
+  display: grid; align-content: start; gap: 0.2rem; margin: 0; padding: 0.8rem 1.1rem;
+  border-radius: var(--radius); background: var(--tint); overflow-wrap: anywhere;
+}
+
+#standings .verdict { padding: 0; font-size: 1.25rem }
+
 article h2 a { color: inherit; text-decoration: none; overflow-wrap: anywhere }
 article h2 a:hover { text-decoration: underline }
 
 @media (max-width: 40rem) {
+  nav a { position: relative }
+  nav .count { position: absolute; top: 0.1rem; inset-inline-start: calc(50% + 0.4rem); font-size: 0.65rem }
   .child-tabs [role=tab] { flex: 1 0 auto; padding: 0.5rem 0.6rem; text-align: center }
   .child-tabs .avatar { display: none }
   .child-tabs small { font-size: 0.75rem }

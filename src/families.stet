@@ -7,27 +7,41 @@ import ../share/seats { BySeat }
 import ./access
 import ./account
 import ./state { Family, State }
+import ./entries
 
 pub type Name = state.Name
 
-pub data Book { key id: Text, name: Text, is_parent: Bool, has_both_parents: Bool, today: Date }
+// `other_parent` is a name, and is empty for a nanny.
+pub data Book {
+  key id: Text,
+  name: Text,
+  is_parent: Bool,
+  has_both_parents: Bool,
+  other_parent: Text,
+  today: Date,
+}
 
-fn Book.new(viewer: access.Viewer, now: Moment) -> Book {
+fn Book.new(db: State, viewer: access.Viewer, now: Moment) -> Book {
   Book {
     id: viewer.family_id,
     name: viewer.family.name,
     is_parent: viewer.seat is not none,
     has_both_parents: viewer.family.parents.has_both(),
+    other_parent: if viewer.seat is some(seat) {
+      entries.parent_name(db, viewer, seat.other())
+    } else {
+      ""
+    },
     today: viewer.family.today(now),
   }
 }
 
 export query mine(user: User, now: Now, db: State) -> List<Book> {
-  access.viewers(db, user).map(viewer => Book(viewer, now))
+  access.viewers(db, user).map(viewer => Book(db, viewer, now))
 }
 
 export query open(user: User, now: Now, db: State, family_id: Text) -> Book {
-  Book(access.viewer(db, user, family_id), now)
+  Book(db, access.viewer(db, user, family_id), now)
 }
 
 pub data GrownUp { key id: Text, name: Text, email: Text, role: state.Role, is_me: Bool }

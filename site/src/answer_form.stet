@@ -1,6 +1,7 @@
 // The form in which a parent gives their answer, or changes it.
 import calls
 import editing { Draft }
+import widgets/dialog
 import widgets/toasts
 import ../../share/ages
 import ../../share/rulings { Limit }
@@ -9,10 +10,13 @@ import ../../src/entries { Entry }
 import ./layout { Field }
 import ./wording
 
+fn asked(entry: Entry) -> Asked {
+  Asked { id: entry.question.id, wording: entry.question.details.wording }
+}
+
 // `children` are any buttons to put beside Save.
 pub view AnswerForm(family_id: Str, entry: Entry, children: view()) {
-  live decision =
-    calls.deciding_on(Asked { id: entry.question.id, wording: entry.question.details.wording })
+  live decision = calls.deciding_on(asked(entry))
   var draft = Draft.of(entry.mine)
 
   <form
@@ -54,4 +58,22 @@ view LimitField(label: Str, edit limit: Draft<Limit>) {
       </select>
     </label>
   </div>
+}
+
+pub view TakeBackButton(family_id: Str, entry: Entry) {
+  live decision = calls.deciding_on(asked(entry))
+
+  <button
+    type="button"
+    class="ghost"
+    on.click={
+      change = calls.Edit.of(entry.mine, none)
+      detail = "It will be “Ask first” until you answer again."
+      if await dialog.confirm("Take back your answer?", detail: detail, accept: "Take it back") {
+        _ = await Server.answers.give(family_id, @decision.seen, change)
+      }
+    }
+  >
+    "Take back my answer"
+  </button>
 }

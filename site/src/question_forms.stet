@@ -56,6 +56,9 @@ pub view QuestionEditor(family_id: Str, question: Question, on.close) {
         autocomplete="off"
       />
       <label>"Topic" <select value={edit @draft.topic}><TopicOptions/></select></label>
+      <p class="alert warning">
+        "Changing the words clears both parents' answers, so it will be “Ask first” until they've answered again."
+      </p>
       <footer>
         <button class="primary">"Save"</button>
         <button type="button" on.click={on.close()}>"Cancel"</button>

@@ -2,15 +2,16 @@
 import fields
 import icons { Icon }
 import extra/data_table { DataTable }
-import ../../src/questions { Question }
 import ./book_layout { BookLayout, Heading }
 import ./question_forms { NewQuestionDialog }
-import ../../src/entries
+import ./wording
+import ../../share/ages
+import ../../share/rulings { Limit }
+import ../../src/entries { Entry }
 
 view QuestionsScreen(family_id: Text) at "/books/{family_id}/questions" in BookLayout {
   live entries = await Server.entries.list(family_id)
-  live questions = @entries.map(it => it.question)
-  live put_away = @questions.filter(it => it.is_put_away)
+  live put_away = @entries.map(it => it.question).filter(it => it.is_put_away)
   var is_adding = false
 
   <Heading title="Questions" about="The ages that apply to every child in the family.">
@@ -18,7 +19,10 @@ view QuestionsScreen(family_id: Text) at "/books/{family_id}/questions" in BookL
       <Icon name={icons.plus}/>"Add a question"
     </button>
   </Heading>
-  <QuestionTable family_id={family_id} questions={@questions.filter(it => not it.is_put_away)}/>
+  <QuestionTable
+    family_id={family_id}
+    entries={@entries.filter(it => not it.question.is_put_away)}
+  />
   if not @put_away.is_empty() {
     <details id="put-away">
       <summary>"Put away ({@put_away.size})"</summary>
@@ -36,19 +40,44 @@ view QuestionsScreen(family_id: Text) at "/books/{family_id}/questions" in BookL
   }
 }
 
-data Row { id: Text, wording: Text, topic: Text }
-Row is fields.Fields
-
-fn Row.new(question: Question) -> Row {
-  Row { id: question.id, wording: question.details.wording, topic: question.details.topic.label }
+// The two numbers are months, which the columns sort by.
+data Row {
+  id: Text,
+  wording: Text,
+  topic: Text,
+  with_adult: Int?,
+  alone: Int?,
+  with_adult_text: Text,
+  alone_text: Text,
 }
 
-view QuestionTable(family_id: Str, questions: [Question]) {
+Row is fields.Fields
+
+fn Row.new(entry: Entry) -> Row {
+  (with_adult, alone) = (entry.rule?.with_adult, entry.rule?.alone)
+  Row {
+    id: entry.question.id,
+    wording: entry.question.details.wording,
+    topic: entry.question.details.topic.label,
+    with_adult: with_adult.map(it => sort_key(it)),
+    alone: alone.map(it => sort_key(it)),
+    with_adult_text: with_adult.map(it => wording.limit(it)) else "Ask first",
+    alone_text: alone.map(it => wording.limit(it)) else "Ask first",
+  }
+}
+
+fn sort_key(limit: Limit) -> Int {
+  if limit is :from(age) { age } else { ages.oldest_age + 1 }
+}
+
+view QuestionTable(family_id: Str, entries: [Entry]) {
   live columns = [
     data_table.column("wording", "May a child…", cell_class: "wrap"),
-    data_table.column("topic", "Topic", filter: true),
+    data_table.column("topic", "Topic", filter: true, cell_class: "wide-only"),
+    data_table.column("with_adult", "With an adult", searchable: false),
+    data_table.column("alone", "Alone", searchable: false),
   ]
-  live rows = questions.map(it => Row(it))
+  live rows = entries.map(it => Row(it))
   live table = data_table.table(@rows, row => row.id, @columns, default_sort: "wording")
 
   <DataTable table={@table} label="Questions" empty="There are no questions yet.">
@@ -57,6 +86,8 @@ view QuestionTable(family_id: Str, questions: [Question]) {
         "wording" => <a class="row-link" href="/books/{family_id}/questions/{row.id}">
           {row.wording}
         </a>
+        "with_adult" => <span class.unanswered={row.with_adult is none}>{row.with_adult_text}</span>
+        "alone" => <span class.unanswered={row.alone is none}>{row.alone_text}</span>
         else => "{@table.cell_text(row, field)}"
       }
     }

@@ -1,7 +1,7 @@
 // How the page puts ages and verdicts into words.
 import locale
 import ../../share/ages
-import ../../share/rulings { Limit, Opening }
+import ../../share/rulings { Limit, Limits, Opening }
 
 pub fn limit(value: Limit) -> Text {
   match value {
@@ -9,6 +9,18 @@ pub fn limit(value: Limit) -> Text {
     :from(age) => "From {ages.spoken(age)}"
     :not_ever => "Never"
   }
+}
+
+// As in "With an adult from 5, alone from 8".
+pub fn limits(both: Limits) -> Text {
+  if both.with_adult is :not_ever { return "Never" }
+  with_adult = "With an adult {phrase(both.with_adult)}"
+  if both.alone is :not_ever { return "{with_adult}, never alone" }
+  "{with_adult}, alone {phrase(both.alone)}"
+}
+
+fn phrase(value: Limit) -> Text {
+  if value is :from(0) { "at any age" } else { limit(value).lower_ascii() }
 }
 
 pub fn waiting_for(parents: [Text]) -> Text { "Waiting for {locale.list(parents)}" }

@@ -1,0 +1,94 @@
+// Scenes for one question's screen, and for the table that leads to it.
+import test_tabs { BrowserTab, css }
+import server/scenarios { TestClient }
+import ../share/rulings { years }
+import ./household { Household, add_child, add_question, answer, entry, okafors, settle }
+import ./main { play }
+import ./questions { Question }
+
+with scenarios
+
+fn open(home: Household, person: TestClient, question: Question) -> BrowserTab {
+  person.open_tab("/books/{home.id}/questions/{question.id}")
+}
+
+test "the nanny sees the ages that apply, and what they mean for each child" with test_tabs {
+  play(() => {
+    home = okafors()
+    _ = (add_child(home, "Mia", "2017-09-01"), add_child(home, "Leo", "2022-06-01"))
+    tab = open(home, home.nia, settle(home, "Ride a scooter", years(5, 8), years(4, 9)))
+    expect tab.texts(css(".bar-label > *"))
+      == ["What applies", "With an adult from 5, alone from 9"]
+    expect tab.texts(css("#standings .verdict")) == ["Yes, even alone", "Not yet"]
+    expect tab.texts(css("#standings p")) == ["Mia · 9 years, 6 months", "Leo · 4 years, 9 months"]
+    expect tab.texts(css("#standings small")) == ["With an adult from 5, on Jun 1, 2027"]
+    expect not tab.is_visible("Your answer")
+
+    // The bar is 228 months long. Mia is 114 months old, and Leo is 57.
+    expect ["not_yet", "with_adult", "alone"].map(
+      it => tab.attribute(css(".stretch.is-{it}"), "style") else ""
+    ) == ["flex-grow: 60;", "flex-grow: 48;", "flex-grow: 120;"]
+    expect ["M", "L"].map(it => tab.attribute(css(".child-mark", text: it), "style") else "")
+      == ["left: 50%;", "left: 25%;"]
+  })
+}
+
+test "a parent sees the other's answer after giving theirs, and can take theirs back"
+    with test_tabs {
+  play(() => {
+    home = okafors()
+    scooter = add_question(home, "Ride a scooter")
+    answer(home, home.tom, scooter, years(0, none))
+    tab = open(home, home.ann, scooter)
+    expect tab.count(css(".bar")) == 0 and tab.has_text(css("main"), "Waiting for Ann")
+
+    tab.type("With an adult", "From 18 months")
+    tab.type("Alone", "From 8")
+    tab.click("Save answer")
+    expect tab.texts(css(".bar-label b")) == ["What applies", "You", "Tom"]
+    expect tab.texts(css(".bar-label small")) == [
+      "With an adult from 18 months, never alone",
+      "With an adult from 18 months, alone from 8",
+      "With an adult at any age, never alone",
+    ]
+
+    tab.click("Take back my answer")
+    tab.click("Take it back")
+    expect tab.count(css(".bar")) == 0 and tab.value("Alone") == ""
+    expect entry(home, home.tom, scooter).mine?.limits == years(0, none)
+  })
+}
+
+test "a parent changes one of their ages, and a rewording then empties the form" with test_tabs {
+  play(() => {
+    home = okafors()
+    scooter = settle(home, "Ride a scooter", years(5, 8), years(4, 9))
+    tab = open(home, home.tom, scooter)
+    tab.type("Alone", "From 7")
+    tab.click("Save answer")
+    expect entry(home, home.tom, scooter).mine?.limits == years(4, 7)
+
+    tab.click("Edit")
+    tab.type("May a child…", "Ride a bike")
+    tab.click("Save")
+    expect tab.has_text(css("main"), "Waiting for Ann and Tom") and tab.value("Alone") == ""
+  })
+}
+
+test "the table has the ages that apply, and sorts by age" with test_tabs {
+  play(() => {
+    home = okafors()
+    _ = settle(home, "Bake", years(3, none), years(2, 12))
+    _ = settle(home, "Cycle", years(4, 10), years(5, 8))
+    _ = settle(home, "Draw", years(0, 2), years(0, 1))
+    answer(home, home.ann, add_question(home, "Act"), years(1, 1))
+    tab = home.nia.open_tab("/books/{home.id}/questions")
+    tab.click("Alone")
+    expect tab.texts(css("tbody td")).chunks(4).map(row => row.join(" | ")) == [
+      "Draw | Other | Any age | From 2",
+      "Cycle | Other | From 5 | From 10",
+      "Bake | Other | From 3 | Never",
+      "Act | Other | Ask first | Ask first",
+    ]
+  })
+}
