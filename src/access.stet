@@ -40,6 +40,7 @@ pub fn viewers(db: State, user: User) -> List<Viewer> {
 pub table ParentsOnly | words: Str {
   invite              | "send or withdraw an invitation"
   change_children     | "add, edit or remove a child"
+  compare             | "see where the parents differ"
   answer              | "answer a question"
 }
 

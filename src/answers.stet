@@ -1,9 +1,12 @@
 // Each parent's own answer to a question.
 import calls { Edit, Seen }
-import server/backend { User }
-import ./access { Viewer }
+import time { Date }
+import server/backend { Now, User }
+import ../share/rulings { Limits }
+import ./access
+import ./children { Child }
 import ./entries { Entry }
-import ./questions
+import ./questions { Question }
 import ./state { State }
 
 pub type Answer = state.Answer
@@ -15,13 +18,51 @@ export query awaiting(user: User, db: State, family_id: Text) -> List<Entry> {
   entries.in_use(db, access.parent(db, user, family_id, :answer)).filter(it => it.mine is none)
 }
 
+// `matters_for` has the ids of the children to whom the two answers say different things today.
+pub data Difference {
+  question: Question,
+  mine: Answer,
+  theirs: Limits,
+  rule: Limits,
+  matters_for: List<Text>,
+}
+
+// Those that matter to a child today come first.
+export query differences(user: User, now: Now, db: State, family_id: Text) -> List<Difference> {
+  viewer = access.parent(db, user, family_id, :compare)
+  (everyone, today) = (children.all(db, viewer), viewer.family.today(now))
+  found = entries.in_use(db, viewer).filter_map(entry => difference(entry, everyone, today))
+  found.sorted_by(it => it.matters_for.is_empty())
+}
+
+fn difference(entry: Entry, everyone: [Child], today: Date) -> Difference? {
+  if not entry.is_disputed() { return none }
+  (mine, theirs) = (try entry.mine, (try entry.theirs).limits)
+  affected = everyone.filter(child => {
+    born = child.details.born
+    rulings.verdict(mine.limits, born, today) != rulings.verdict(theirs, born, today)
+  })
+
+  Difference {
+    question: entry.question,
+    mine,
+    theirs,
+    rule: try entry.rule,
+    matters_for: affected.map(child => child.id),
+  }
+}
+
 // How many questions need a parent's attention. For a nanny these are 0.
-pub data Counts { awaiting: Int = 0 }
+pub data Counts { awaiting: Int = 0, differences: Int = 0 }
 
 export query counts(user: User, db: State, family_id: Text) -> Counts {
   viewer = access.viewer(db, user, family_id)
   if viewer.seat is none { return Counts {} }
-  Counts { awaiting: entries.in_use(db, viewer).count(it => it.mine is none) }
+  all = entries.in_use(db, viewer)
+  Counts {
+    awaiting: all.count(it => it.mine is none),
+    differences: all.count(it => it.is_disputed()),
+  }
 }
 
 // Gives the caller's answer or changes it, or with none takes it back.

@@ -35,6 +35,11 @@ fn Entry.new(db: State, viewer: Viewer, id: Str, saved: state.Question) -> Entry
   }
 }
 
+// Notes that differ aren't a disagreement.
+pub fn Entry.is_disputed(self) -> Bool {
+  @mine is some(mine) and @theirs is some(theirs) and mine.limits != theirs.limits
+}
+
 fn notes_on(db: State, viewer: Viewer, saved: state.Question) -> List<Note> {
   Seat.all.filter_map(seat => {
     answer = try saved.answers.at(seat)

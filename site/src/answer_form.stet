@@ -7,16 +7,17 @@ import ../../share/ages
 import ../../share/rulings { Limit }
 import ../../src/answers { Asked }
 import ../../src/entries { Entry }
+import ../../src/questions { Question }
 import ./layout { Field }
 import ./wording
 
-fn asked(entry: Entry) -> Asked {
-  Asked { id: entry.question.id, wording: entry.question.details.wording }
+pub fn asked(question: Question) -> Asked {
+  Asked { id: question.id, wording: question.details.wording }
 }
 
 // `children` are any buttons to put beside Save.
 pub view AnswerForm(family_id: Str, entry: Entry, children: view()) {
-  live decision = calls.deciding_on(asked(entry))
+  live decision = calls.deciding_on(asked(entry.question))
   var draft = Draft.of(entry.mine)
 
   <form
@@ -61,7 +62,7 @@ view LimitField(label: Str, edit limit: Draft<Limit>) {
 }
 
 pub view TakeBackButton(family_id: Str, entry: Entry) {
-  live decision = calls.deciding_on(asked(entry))
+  live decision = calls.deciding_on(asked(entry.question))
 
   <button
     type="button"

@@ -10,6 +10,7 @@ import ./question_screen
 import ./questions_screen
 import ./to_answer_screen
 import ./today_screen
+import ./differences_screen
 import ./reset_screens
 import ./sign_in { SignInForm }
 

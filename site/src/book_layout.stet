@@ -29,6 +29,9 @@ pub view BookLayout(family_id: Text, children: view()) at "/books/{family_id}" i
           <NavLink family_id={family_id} section="to-answer" count={@counts.awaiting}>
             <Icon name={icons.inbox}/>"To answer"
           </NavLink>
+          <NavLink family_id={family_id} section="differences" count={@counts.differences}>
+            <Icon name={icons.scale}/>"Differences"
+          </NavLink>
         }
         <NavLink family_id={family_id} section="questions">
           <Icon name={icons.book_open}/>"Questions"

@@ -1,0 +1,90 @@
+// Scenes for the screen on which parents see where they differ.
+import calls { Seen }
+import test_tabs { css }
+import server/scenarios { wait }
+import ../share/rulings { years }
+import ./answers
+import ./household { add_child, add_question, answer, entry, okafors, settle }
+import ./main { play }
+import ./questions
+
+with scenarios
+
+test "parents see where they differ, beginning with what matters to a child today" with test_tabs {
+  play(() => {
+    home = okafors()
+    _ = (add_child(home, "Mia", "2021-01-01"), add_child(home, "Leo", "2025-01-01"))
+    _ = settle(home, "Use the oven", years(8, 12), years(8, 14))
+    _ = settle(home, "Ride a scooter", years(4, 10), years(5, 6))
+
+    // None of these is a difference.
+    answer(
+      home,
+      home.tom,
+      settle(home, "Draw", years(1, 2), years(1, 2)),
+      years(1, 2),
+      note: "Not on walls",
+    )
+    answer(home, home.ann, add_question(home, "Chew gum"), years(9, 9))
+    home.nia.send(
+      Server.questions.set_put_away(
+        home.id,
+        Seen.of(settle(home, "Ski", years(3, 9), years(4, 9))),
+        true,
+      )
+    )
+
+    tab = home.ann.open_tab("/books/{home.id}/differences")
+    expect tab.texts(css("article hgroup > *")) == [
+      "Ride a scooter",
+      "What applies: with an adult from 5, alone from 10",
+      "Use the oven",
+      "What applies: with an adult from 8, alone from 14",
+    ]
+    expect tab.texts(css(".bar-label > *"))[..4]
+      == ["You", "With an adult from 4, alone from 10", "Tom", "With an adult from 5, alone from 6"]
+    expect tab.texts(css(".clash"))
+      == ["For Mia today, you'd say “Only with an adult” and Tom would say “Yes, even alone”."]
+    expect tab.texts(css("nav .count")) == ["2"]
+  })
+}
+
+test "agreeing changes only your own ages, and keeps your note" with test_tabs {
+  play(() => {
+    home = okafors()
+    scooter = settle(home, "Ride a scooter", years(4, 10), years(5, 6))
+    answer(home, home.tom, scooter, years(5, 6), note: "Helmet on")
+    tab = home.tom.open_tab("/books/{home.id}/differences")
+    tab.click("Agree with Ann")
+    tab.click("Agree")
+    expect tab.is_visible("You agree on everything that you've both answered.")
+    expect entry(home, home.tom, scooter).mine
+      == answers.Answer { limits: years(4, 10), note: "Helmet on" }
+    expect entry(home, home.ann, scooter).mine == answers.Answer { limits: years(4, 10) }
+  })
+}
+
+test "a parent agrees only to the ages that they were shown" with test_tabs {
+  play(() => {
+    home = okafors()
+    scooter = settle(home, "Ride a scooter", years(4, 10), years(5, 12))
+    tab = home.tom.open_tab("/books/{home.id}/differences")
+    tab.click("Agree with Ann")
+    expect tab.is_visible("Your answer will be: with an adult from 4, alone from 10.")
+    answer(home, home.ann, scooter, years(0, 0))
+    wait(3s)
+    tab.click("Agree")
+    expect entry(home, home.nia, scooter).rule == years(4, 10)
+  })
+}
+
+test "the nanny isn't shown where they differ" with test_tabs {
+  play(() => {
+    home = okafors()
+    _ = settle(home, "Ride a scooter", years(4, 10), years(5, 6))
+    tab = home.nia.open_tab("/books/{home.id}")
+    expect not tab.has_text(css("nav"), "Differences") and not tab.has_text(css("nav"), "To answer")
+    tab.visit("/books/{home.id}/differences")
+    expect tab.is_visible("Only a parent can see where the parents differ.")
+  })
+}
