@@ -108,6 +108,21 @@ fieldset[name=code] { display: contents }
 
 #standings .verdict { padding: 0; font-size: 1.25rem }
 
+/* Coming up */
+.timeline { display: grid; gap: 1rem; padding: 0; list-style: none }
+.timeline > li { display: grid; grid-template-columns: 3.5rem minmax(0, 1fr); gap: 1rem; margin: 0 }
+.timeline .list { margin-top: 0.5rem }
+.timeline .list a { color: inherit; text-decoration: none }
+.timeline .list a:hover { text-decoration: underline }
+
+.calendar-page {
+  display: grid; align-self: start; overflow: hidden; text-align: center;
+  border: 1px solid var(--border); border-radius: var(--radius); background: var(--card);
+}
+
+.calendar-page span { padding: 0.1rem; background: var(--primary); color: var(--primary-foreground); font-size: 0.8rem }
+.calendar-page b { padding: 0.15rem; font: 700 1.6rem/1.3 var(--font-heading) }
+
 article h2 a { color: inherit; text-decoration: none; overflow-wrap: anywhere }
 article h2 a:hover { text-decoration: underline }
 
@@ -115,7 +130,8 @@ article h2 a:hover { text-decoration: underline }
   nav a { position: relative }
   nav .count { position: absolute; top: 0.1rem; inset-inline-start: calc(50% + 0.4rem); font-size: 0.65rem }
   .child-tabs [role=tab] { flex: 1 0 auto; padding: 0.5rem 0.6rem; text-align: center }
-  .child-tabs .avatar { display: none }
+  .child-tabs .avatar, .calendar-page { display: none }
+  .timeline > li { grid-template-columns: minmax(0, 1fr) }
   .child-tabs small { font-size: 0.75rem }
 }
 

@@ -1,5 +1,5 @@
 import server/access_test { Customer }
-import server/scenarios
+import server/scenarios { TestClient }
 import server/two_worlds
 import ../share/ages { day }
 import ../share/rulings { years }
@@ -9,9 +9,12 @@ import ./household {
   Household, add_child, add_question, answer, answering, brought_in, invite, okafors, reword,
 }
 import ./main { play }
+import ./questions
 import ./families
 import ./invitations
 import ./children
+import ./entries
+import ./upcoming
 
 // This fails if someone can see or change what's in another family's book. It finds each export by
 // itself, including any that's added later.
@@ -30,6 +33,7 @@ test "the nanny can't tell which parent gave the later age" with scenarios {
   set_time_limit(5m)
   two_worlds.run(play, worlds => {
     home = okafors()
+    _ = add_child(home, "Mia", "2021-06-01")
     scooter = add_question(home, "Ride a scooter")
     answer(home, home.ann, scooter, years(6, 10))
     _ = worlds.secretly_either(
@@ -38,6 +42,7 @@ test "the nanny can't tell which parent gave the later age" with scenarios {
       () => home.tom.post_call(answering(home, scooter, years(6, 10))),
       () => home.tom.post_call(answering(home, scooter, years(3, 7))),
     )
+    look_closely(home, home.nia, scooter)
   })
 }
 
@@ -45,6 +50,7 @@ test "a parent can't tell what the other said without answering" with scenarios 
   set_time_limit(5m)
   two_worlds.run(play, except: ["POST /_calls/answers/give"], scene: worlds => {
     home = okafors()
+    _ = add_child(home, "Mia", "2021-06-01")
     scooter = add_question(home, "Ride a scooter")
     _ = worlds.secretly_either(
       owner: home.tom,
@@ -52,7 +58,14 @@ test "a parent can't tell what the other said without answering" with scenarios 
       () => home.tom.post_call(answering(home, scooter, years(6, none), note: "Helmet on")),
       () => home.tom.post_call(answering(home, scooter, years(3, 7))),
     )
+    look_closely(home, home.ann, scooter)
   })
+}
+
+// These have too many inputs for two_worlds to be sure of trying the ones that matter.
+fn look_closely(home: Household, outsider: TestClient, question: questions.Question) {
+  _ = outsider.send(Server.entries.one(home.id, question.id))
+  _ = outsider.send(Server.upcoming.list(home.id, :two_years))
 }
 
 // This is called for each of two families, on one server.

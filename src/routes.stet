@@ -10,6 +10,7 @@ import ./questions
 import ./answers
 import ./entries
 import ./today
+import ./upcoming
 import ./reset
 import ./state { database }
 import ./invitation_mail
@@ -27,6 +28,7 @@ pub fn add(edit router: backend.Router) {
   answers.add_routes(edit router)
   entries.add_routes(edit router)
   today.add_routes(edit router)
+  upcoming.add_routes(edit router)
   reset.add_routes(edit router)
   backend.add_sign_out(edit router, database)
   router.background(() => account_mail.send_codes(database))

@@ -11,6 +11,7 @@ import ./questions_screen
 import ./to_answer_screen
 import ./today_screen
 import ./differences_screen
+import ./upcoming_screen
 import ./reset_screens
 import ./sign_in { SignInForm }
 

@@ -33,6 +33,9 @@ pub view BookLayout(family_id: Text, children: view()) at "/books/{family_id}" i
             <Icon name={icons.scale}/>"Differences"
           </NavLink>
         }
+        <NavLink family_id={family_id} section="coming-up">
+          <Icon name={icons.calendar_heart}/>"Coming up"
+        </NavLink>
         <NavLink family_id={family_id} section="questions">
           <Icon name={icons.book_open}/>"Questions"
         </NavLink>

@@ -1,5 +1,6 @@
 // How the page puts ages and verdicts into words.
 import locale
+import time { Date }
 import ../../share/ages
 import ../../share/rulings { Limit, Limits, Opening }
 
@@ -28,4 +29,11 @@ pub fn waiting_for(parents: [Text]) -> Text { "Waiting for {locale.list(parents)
 pub fn opening(next: Opening) -> Text {
   how = if next.verdict is :alone { "Alone" } else { "With an adult" }
   "{how} from {ages.spoken(next.age)}, on {locale.date(next.on)}"
+}
+
+// As in "tomorrow", "in 42 days" or "in 5 months".
+pub fn days_until(today: Date, day: Date) -> Text {
+  days = time.days_between(today, day)
+  if days == 1 { return "tomorrow" }
+  if days <= 62 { "in {days} days" } else { "in {today.months_until(day)} months" }
 }
