@@ -108,6 +108,10 @@ fieldset[name=code] { display: contents }
 
 #standings .verdict { padding: 0; font-size: 1.25rem }
 
+/* Differences */
+.clashes { display: grid; gap: 0.25rem; padding-inline-start: 0.85rem; border-inline-start: 3px solid var(--primary) }
+.clashes .clash { margin: 0; max-width: none; font-weight: 500 }
+
 /* Coming up */
 .timeline { display: grid; gap: 1rem; padding: 0; list-style: none }
 .timeline > li { display: grid; grid-template-columns: 3.5rem minmax(0, 1fr); gap: 1rem; margin: 0 }

@@ -18,7 +18,7 @@ export query awaiting(user: User, db: State, family_id: Text) -> List<Entry> {
   entries.in_use(db, access.parent(db, user, family_id, :answer)).filter(it => it.mine is none)
 }
 
-// `matters_for` has the ids of the children to whom the two answers say different things today.
+// `matters_for` has the ids of the children who may do less today under one answer.
 pub data Difference {
   question: Question,
   mine: Answer,
@@ -39,8 +39,7 @@ fn difference(entry: Entry, everyone: [Child], today: Date) -> Difference? {
   if not entry.is_disputed() { return none }
   (mine, theirs) = (try entry.mine, (try entry.theirs).limits)
   affected = everyone.filter(child => {
-    born = child.details.born
-    rulings.verdict(mine.limits, born, today) != rulings.verdict(theirs, born, today)
+    in_effect(mine.limits, child, today) != in_effect(theirs, child, today)
   })
 
   Difference {
@@ -50,6 +49,12 @@ fn difference(entry: Entry, everyone: [Child], today: Date) -> Difference? {
     rule: try entry.rule,
     matters_for: affected.map(child => child.id),
   }
+}
+
+// "Not yet" and "No" come to the same thing today.
+fn in_effect(limits: Limits, child: Child, today: Date) -> rulings.Verdict {
+  verdict = rulings.verdict(limits, child.details.born, today)
+  if verdict is :not_ever { :not_yet } else { verdict }
 }
 
 // How many questions need a parent's attention. For a nanny these are 0.

@@ -14,7 +14,7 @@ test "parents see where they differ, beginning with what matters to a child toda
   play(() => {
     home = okafors()
     _ = (add_child(home, "Mia", "2021-01-01"), add_child(home, "Leo", "2025-01-01"))
-    _ = settle(home, "Use the oven", years(8, 12), years(8, 14))
+    _ = settle(home, "Use the oven", years(8, 12), years(none, none))
     _ = settle(home, "Ride a scooter", years(4, 10), years(5, 6))
 
     // None of these is a difference.
@@ -39,7 +39,7 @@ test "parents see where they differ, beginning with what matters to a child toda
       "Ride a scooter",
       "What applies: with an adult from 5, alone from 10",
       "Use the oven",
-      "What applies: with an adult from 8, alone from 14",
+      "What applies: never",
     ]
     expect tab.texts(css(".bar-label > *"))[..4]
       == ["You", "With an adult from 4, alone from 10", "Tom", "With an adult from 5, alone from 6"]

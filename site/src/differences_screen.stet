@@ -46,8 +46,12 @@ view DifferenceCard(book: Book, children: [Child], difference: Difference) {
       <p>"What applies: {wording.limits(difference.rule).lower_ascii()}"</p>
     </hgroup>
     <AgeChart bars={@bars} children={children} today={book.today}/>
-    for child in children if difference.matters_for.has(child.id) {
-      <Clash book={book} child={child} difference={difference}/>
+    if not difference.matters_for.is_empty() {
+      <div class="clashes">
+        for child in children if difference.matters_for.has(child.id) {
+          <Clash book={book} child={child} difference={difference}/>
+        }
+      </div>
     }
     <div class="row">
       <AgreeButton book={book} difference={difference}/>
@@ -61,7 +65,7 @@ view Clash(book: Book, child: Child, difference: Difference) {
     verdicts.label(rulings.verdict(difference.mine.limits, child.details.born, book.today))
   live theirs = verdicts.label(rulings.verdict(difference.theirs, child.details.born, book.today))
 
-  <p class="alert warning clash">
+  <p class="clash">
     "For {child.details.name} today, you'd say “{@mine}” and {book.other_parent} would say “{@theirs}”."
   </p>
 }
