@@ -41,6 +41,8 @@ pub table ParentsOnly | words: Str {
   invite              | "send or withdraw an invitation"
   change_children     | "add, edit or remove a child"
   compare             | "see where the parents differ"
+  remove_nanny        | "remove a nanny"
+  delete_book         | "delete the book"
   answer              | "answer a question"
 }
 

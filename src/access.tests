@@ -6,7 +6,7 @@ import ../share/rulings { years }
 import ../share/topics { Topic }
 import ./account { joined }
 import ./household {
-  Household, add_child, add_question, answer, answering, brought_in, invite, okafors, reword,
+  Household, add_child, add_question, answer, answering, brought_in, id_of, invite, okafors, reword,
 }
 import ./main { play }
 import ./questions
@@ -15,6 +15,7 @@ import ./invitations
 import ./children
 import ./entries
 import ./upcoming
+import ./leaving
 
 // This fails if someone can see or change what's in another family's book. It finds each export by
 // itself, including any that's added later.
@@ -58,7 +59,7 @@ test "a parent can't tell what the other said without answering" with scenarios 
       () => home.tom.post_call(answering(home, scooter, years(6, none), note: "Helmet on")),
       () => home.tom.post_call(answering(home, scooter, years(3, 7))),
     )
-    look_closely(home, home.ann, scooter)
+    for outsider in [home.ann, home.nia] { look_closely(home, outsider, scooter) }
   })
 }
 
@@ -68,34 +69,57 @@ fn look_closely(home: Household, outsider: TestClient, question: questions.Quest
   _ = outsider.send(Server.upcoming.list(home.id, :two_years))
 }
 
+// A route that's added later is refused to the nanny too, until it's listed here.
+const only_for_parents = """
+  /_calls/answers/* /_calls/children/* /_calls/invitations/* /_calls/leaving/*
+  except /_calls/answers/counts /_calls/children/list /_calls/leaving/leave
+  /_calls/invitations/sent /_calls/invitations/received /_calls/invitations/accept
+  /_calls/invitations/decline
+  """
+
 // This is called for each of two families, on one server.
 fn set_up_family(name: Str) -> Customer {
   (parent, signed_out) = (joined(name), joined("old-{name}"))
   expect signed_out.post("/_calls/sign_out", "").status() == 204
   id = parent.send(Server.families.start(name, "UTC"))
+  leaver = brought_in(parent, id, "left-{name}", :nanny)
+  _ = brought_in(parent, id, "gone-{name}", :nanny)
   other_parent = brought_in(parent, id, "other-{name}", :parent)
   nanny = brought_in(parent, id, "nanny-{name}", :nanny)
   home = Household { id, ann: parent, tom: other_parent, nia: nanny }
+  parent.send(Server.leaving.remove_nanny(id, id_of(home, "gone-{name}")))
+  leave_invitations_open(home, name)
+  fill_book(home, name)
+  Customer {
+    people: [parent, other_parent, nanny],
+    refused: [(signed_out, "/_calls/account/me"), (nanny, only_for_parents)],
+    leavers: [
+      (leaver, parent.new_call(Server.leaving.remove_nanny(id, id_of(home, "left-{name}")))),
+    ],
+  }
+}
+
+fn fill_book(home: Household, name: Str) {
   child = add_child(home, "child-{name}", "2021-03-02")
   corrected =
     calls.Edit.of(child.details, children.Details { ..child.details, born: day("2021-02-03") })
-  _ = parent.send(Server.children.update(id, child.id, corrected))
-  reword(home, nanny, add_question(home, "Ride with {name}"), "Walk with {name}")
+  _ = home.ann.send(Server.children.update(home.id, child.id, corrected))
+  reword(home, home.nia, add_question(home, "Ride with {name}"), "Walk with {name}")
   for topic in Topic.all {
     _ = add_question(home, "{topic.label} with {name}", topic: topic)
   }
 
   swim = add_question(home, "Swim with {name}")
-  answer(home, parent, swim, years(6, none), note: "Ask {name}")
-  answer(home, other_parent, swim, years(none, none))
-  invite(parent, id, "later-{name}", :nanny)
+  answer(home, home.ann, swim, years(6, none), note: "Ask {name}")
+  answer(home, home.tom, swim, years(7, 8))
+}
 
-  // The nanny is invited to a second family, declines, and is invited again.
-  second_id = parent.send(Server.families.start("{name} too", "UTC"))
-  invite(parent, second_id, "nanny-{name}", :nanny)
-  nanny.send(
-    Server.invitations.decline(calls.Seen.of(nanny.send(Server.invitations.received())[0]))
-  )
-  invite(parent, second_id, "nanny-{name}", :nanny)
-  Customer { people: [parent, other_parent, nanny], refused: [(signed_out, "/_calls/account/me")] }
+// The nanny is invited to a second family, declines, and is invited again.
+fn leave_invitations_open(home: Household, name: Str) {
+  invite(home.ann, home.id, "later-{name}", :nanny)
+  second_id = home.ann.send(Server.families.start("{name} too", "UTC"))
+  invite(home.ann, second_id, "nanny-{name}", :nanny)
+  offer = calls.Seen.of(home.nia.send(Server.invitations.received())[0])
+  home.nia.send(Server.invitations.decline(offer))
+  invite(home.ann, second_id, "nanny-{name}", :nanny)
 }

@@ -36,8 +36,29 @@ fn rewording_clears_answers(before: State, after: State) -> Bool {
   })
 }
 
+fn answers_leave_too(before: State, after: State) -> Bool {
+  after.families.all_changes(before.families, (id, was, now) => {
+    Seat.all.all(seat => {
+      was?.parents.at(seat) == now?.parents.at(seat)
+        or after.questions.all()
+          .under(id)
+          .values()
+          .all(row => opened(row)?.answers.at(seat) is none)
+    })
+  })
+}
+
 // The claim in main.stet stops anything but the rules from calling this.
 fn opened(row: Private<Question>?) -> Question? {
   stored = try row
   stored.read(private_rows.read_as(stored.owner))
+}
+
+// Whether a question's row is as it was, but for having no answer in `seat`.
+pub spec fn lost_only_answer(was: Private<Question>?, now: Private<Question>?, seat: Seat) -> Bool {
+  opened(was) is some(earlier)
+    and opened(now) is some(question)
+    and question.wording == earlier.wording
+    and question.answers.at(seat) is none
+    and question.answers.at(seat.other()) == earlier.answers.at(seat.other())
 }

@@ -38,6 +38,11 @@ pub fn brought_in(parent: TestClient, family_id: Str, name: Str, role: Role) -> 
   newcomer
 }
 
+pub fn id_of(home: Household, name: Str) -> Text {
+  everyone = home.ann.send(Server.families.grown_ups(home.id))
+  everyone.first_where(it => it.name == name)?.id else panic("they aren't in the family")
+}
+
 pub fn add_child(home: Household, name: state.Name, born: Str) -> Child {
   home.ann.send(Server.children.add(home.id, children.Details { name, born: day(born) }))
   everyone = home.ann.send(Server.children.list(home.id))

@@ -24,6 +24,25 @@ fn newcomers_were_invited(before: State, after: State, user_id: Str) -> Bool {
   })
 }
 
+// Deleting a family removes its parents too, so that takes there being only one.
+fn parents_remove_themselves(before: State, after: State, user_id: Str) -> Bool {
+  after.families.all_changes(before.families, (_, was, now) => {
+    Seat.all.all(seat => {
+      parent = was?.parents.at(seat)
+      parent is none or parent == user_id or parent == now?.parents.at(seat)
+    })
+  })
+}
+
+fn parents_remove_nannies(before: State, after: State, user_id: Str) -> Bool {
+  after.families.all_changes(before.families, (_, was, now) => {
+    earlier = was else return true
+    earlier.has_parent(user_id)
+      or (now is some(family)
+        and earlier.nannies.all(id => id == user_id or family.nannies.has(id)))
+  })
+}
+
 fn State.role_offered(self, user_id: Str, family_id: Str) -> Role? {
   person = try @people.get(user_id)
   @invitations.get((family_id, person.email))?.role

@@ -11,6 +11,7 @@ import ./answers
 import ./entries
 import ./today
 import ./upcoming
+import ./leaving
 import ./reset
 import ./state { database }
 import ./invitation_mail
@@ -29,6 +30,7 @@ pub fn add(edit router: backend.Router) {
   entries.add_routes(edit router)
   today.add_routes(edit router)
   upcoming.add_routes(edit router)
+  leaving.add_routes(edit router)
   reset.add_routes(edit router)
   backend.add_sign_out(edit router, database)
   router.background(() => account_mail.send_codes(database))

@@ -31,6 +31,20 @@ pub State is saved_state.Stored {
     )
     proved require kept_joining
 
+    kept_parents = tx.keeps_rule(
+      "nobody can remove a parent but that parent",
+      parents_remove_themselves(before, after, user_id),
+    )
+    proved require kept_parents
+
+    kept_nannies = tx.keeps_rule(
+      "only a parent can remove a nanny",
+      parents_remove_nannies(before, after, user_id),
+    )
+    proved require kept_nannies
+
+    tx.guard_rule("a parent's answers go with them", answers_leave_too(before, after))
+
     kept_children = tx.keeps_rule(
       "only a parent changes the family's children",
       parents_keep_children(before, after, user_id),

@@ -22,7 +22,8 @@ pub data Person { name: Name, email: Text }
 
 // `parents` and `nannies` have account ids. `zone` names a time zone, such as Europe/London.
 pub data Family { name: Name, zone: Text, parents: BySeat<Text>, nannies: List<Text> = [] }
-  where @parents.first is none or @parents.first != @parents.second
+  // It has at least one parent, and nobody is both.
+  where @parents.first != @parents.second
 
 pub fn Family.seat_of(self, user_id: Str) -> Seat? {
   // The rules and the code both call this, so only these claims would notice a mistake in it.

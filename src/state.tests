@@ -151,3 +151,33 @@ test "rewording a question clears both answers" {
   reworded.answers.first = none
   expect may_save(each("ann", "nia"), reworded)
 }
+
+// Takes Tom out of the family, with or without his answer.
+fn remove_tom(edit db: State, clears_answer: Bool = true) {
+  db.families.put("okafors", Family { ..okafors(), parents: BySeat { first: "ann" } })
+  var question = scooter()
+  if clears_answer { question.answers.second = none }
+  db.put_question("okafors", "scooter", question)
+}
+
+test "a parent's answers go with them" {
+  expect is_allowed("tom", db => remove_tom(edit db))
+  expect not is_allowed("tom", db => remove_tom(edit db, clears_answer: false))
+}
+
+test "nobody can remove a parent but that parent" {
+  replaced = Family { ..solos(), parents: BySeat { first: "pat" } }
+  expect not is_allowed("pat", db => db.families.put("solos", replaced))
+  expect not is_allowed("sam", db => db.families.remove("solos"))
+  expect is_allowed("sol", db => db.families.remove("solos"))
+  expect not is_allowed("ann", db => {
+    db.families.remove("okafors")
+    db.questions.remove(("okafors", "scooter"))
+  })
+}
+
+test "only a parent can remove a nanny" {
+  without_nia = Family { ..okafors(), nannies: [] }
+  expect is_allowed(each("tom", "nia"), db => db.families.put("okafors", without_nia))
+  expect not is_allowed("sol", db => db.families.put("okafors", without_nia))
+}

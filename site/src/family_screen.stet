@@ -5,6 +5,7 @@ import ../../src/invitations
 import ./book_layout { BookLayout, Heading }
 import ./child_list { ChildList }
 import ./grown_ups { GrownUps }
+import ./leave_button { LeaveButton }
 
 view FamilyScreen(family_id: Text) at "/books/{family_id}/family" in BookLayout {
   live book = await Server.families.open(family_id)
@@ -17,4 +18,5 @@ view FamilyScreen(family_id: Text) at "/books/{family_id}/family" in BookLayout 
     <ChildList book={@book} children={@children}/>
     <GrownUps book={@book} people={@grown_ups} invited={@invited}/>
   </div>
+  <div class="row"><LeaveButton book={@book}/></div>
 }

@@ -1,9 +1,11 @@
 // The family's parents and nannies, and the invitations to join them.
 import avatar { Avatar }
 import calls
+import widgets/dialog
 import ../../src/families { Book, GrownUp }
 import ../../src/invitations { Role, Sent }
 import ./layout { Field }
+import ../../src/leaving
 
 pub view GrownUps(book: Book, people: [GrownUp], invited: [Sent]) {
   live parent_count =
@@ -12,7 +14,7 @@ pub view GrownUps(book: Book, people: [GrownUp], invited: [Sent]) {
   <section id="grown-ups">
     <h2>"Grown-ups"</h2>
     <ul class="list">
-      for person in people { <GrownUpRow person={person}/> }
+      for person in people { <GrownUpRow book={book} person={person}/> }
       for invitation in invited { <InvitedRow book={book} invitation={invitation}/> }
     </ul>
     if book.is_parent {
@@ -26,7 +28,7 @@ table title(role: Role) -> Str {
   :nanny  => "Nanny"
 }
 
-view GrownUpRow(person: GrownUp) {
+view GrownUpRow(book: Book, person: GrownUp) {
   <li>
     <Avatar name={person.name}/>
     <div>
@@ -35,6 +37,25 @@ view GrownUpRow(person: GrownUp) {
       </b>
       <small>"{title(person.role)} · {person.email}"</small>
     </div>
+    if book.is_parent and person.role is :nanny {
+      <button
+        class="ghost small"
+        aria-label="Remove {person.name}"
+        on.click={
+          detail = "They won't be able to open this book. The questions that they added stay."
+          if await dialog.confirm(
+            "Remove {person.name}?",
+            detail: detail,
+            accept: "Remove",
+            is_destructive: true,
+          ) {
+            await Server.leaving.remove_nanny(book.id, person.id)
+          }
+        }
+      >
+        "Remove"
+      </button>
+    }
   </li>
 }
 

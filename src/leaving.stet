@@ -1,0 +1,80 @@
+// Leaving a family, removing a nanny, and deleting a book.
+import calls
+import server/backend { User }
+import ../share/seats { Seat }
+import ./access { Viewer }
+import ./state { Family, State }
+
+export mutation remove_nanny(user: User, edit db: State, family_id: Text, nanny_id: Text) {
+  viewer = access.parent(db, user, family_id, :remove_nanny)
+  if viewer.family.has_parent(nanny_id) {
+    fail calls.forbidden("A parent can't be removed. They can only leave.")
+  }
+
+  if not viewer.family.nannies.has(nanny_id) {
+    fail calls.not_found("They aren't in this family any more.")
+  }
+
+  drop_nanny(edit db, viewer, nanny_id)
+}
+
+fn drop_nanny(edit db: State, viewer: Viewer, nanny_id: Str) {
+  nannies = viewer.family.nannies.filter(id => id != nanny_id)
+  db.families.put(viewer.family_id, Family { ..viewer.family, nannies })
+}
+
+export mutation leave(user: User, edit db: State, family_id: Text) {
+  viewer = access.viewer(db, user, family_id)
+  seat = viewer.seat else return drop_nanny(edit db, viewer, user.id)
+  if not viewer.family.parents.has_both() {
+    fail calls.invalid("You're the only parent, so you can't leave. You can delete the book.")
+  }
+
+  take_answers(edit db, viewer, seat)
+  withdraw_invitations(edit db, viewer)
+
+  var parents = copy viewer.family.parents
+  parents.set(seat, none)
+  db.families.put(family_id, Family { ..viewer.family, parents })
+}
+
+// Otherwise whoever takes the seat next would seem to have given them.
+fn take_answers(edit db: State, viewer: Viewer, seat: Seat) {
+  spec was = db.questions
+  for key in db.questions.all().under(viewer.family_id).keys() {
+    invariant every other: (Text, Text) {
+      identical(db.questions.row(other), was.row(other))
+        or (other.0 == viewer.family_id
+          and db.questions.row(other)?.owner == other.0
+          and state.lost_only_answer(was.row(other), db.questions.row(other), seat))
+    }
+
+    var question = access.question(db, viewer, key.1)
+    question.answers.set(seat, none)
+    db.put_question(viewer.family_id, key.1, question)
+  }
+}
+
+fn withdraw_invitations(edit db: State, viewer: Viewer) {
+  spec was = db.invitations
+  for (address, invitation) in access.invitations_from(db, viewer) {
+    invariant every key: (Text, Text) {
+      identical(db.invitations.row(key), was.row(key))
+        or (key.0 == viewer.family_id and db.invitations.row(key) is none)
+    }
+
+    if invitation.sender_id == viewer.user_id { db.invitations.remove((viewer.family_id, address)) }
+  }
+}
+
+export mutation delete_book(user: User, edit db: State, family_id: Text) {
+  viewer = access.parent(db, user, family_id, :delete_book)
+  if viewer.family.parents.has_both() {
+    fail calls.forbidden("A book with two parents can't be deleted. One of you has to leave first.")
+  }
+
+  _ = db.questions.remove_range(:under(family_id))
+  _ = db.children.remove_range(:under(family_id))
+  _ = db.invitations.remove_range(:under(family_id))
+  db.families.remove(family_id)
+}
