@@ -25,6 +25,7 @@ Who may change what:
 Who may see what:
 - Nobody outside a family sees or changes anything in its book. Someone who is invited sees only the family's name and who invited them.
 - A nanny sees what the parents' answers come to, and never who gave which age.
+- Only the parents read the history, which never says what age anyone gave.
 - A parent sees the other's answer only once they've given their own.
 
 ## Other rules

@@ -3,9 +3,10 @@
 import calls
 import server/backend { User }
 import server/private_rows { Private, Reader }
+import server/store
 import ../share/seats { Seat }
 import ./account
-import ./state { Answer, Child, Family, Invitation, Question, State }
+import ./state { Answer, Child, Event, Family, Invitation, Question, State }
 
 // A caller who is in a family. Only `viewer` makes one, and it can't be saved, so someone who has
 // left has no way back in.
@@ -43,6 +44,7 @@ pub table ParentsOnly | words: Str {
   compare             | "see where the parents differ"
   remove_nanny        | "remove a nanny"
   delete_book         | "delete the book"
+  read_history        | "read the history"
   answer              | "answer a question"
 }
 
@@ -102,6 +104,11 @@ pub fn question(db: State, asking: Viewer, id: Str) -> Question {
   stored = db.questions.get((asking.family_id, id))
     else fail calls.not_found("That question isn't in this book.")
   asking.open(stored)
+}
+
+pub fn history(db: State, asking: Viewer, cursor: Str, size: Int) -> store.Page<Event> {
+  newest_first = db.history.all().under(asking.family_id).reversed()
+  newest_first.page(cursor, size, (_, stored) => some(asking.open(stored)))
 }
 
 // Gives the viewer's own answer, and then the other parent's. That one is hidden until they've

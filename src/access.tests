@@ -71,7 +71,7 @@ fn look_closely(home: Household, outsider: TestClient, question: questions.Quest
 
 // A route that's added later is refused to the nanny too, until it's listed here.
 const only_for_parents = """
-  /_calls/answers/* /_calls/children/* /_calls/invitations/* /_calls/leaving/*
+  /_calls/answers/* /_calls/children/* /_calls/history/* /_calls/invitations/* /_calls/leaving/*
   except /_calls/answers/counts /_calls/children/list /_calls/leaving/leave
   /_calls/invitations/sent /_calls/invitations/received /_calls/invitations/accept
   /_calls/invitations/decline

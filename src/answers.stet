@@ -1,13 +1,14 @@
 // Each parent's own answer to a question.
 import calls { Edit, Seen }
 import time { Date }
-import server/backend { Now, User }
+import server/backend { Now, Tx, User }
 import ../share/rulings { Limits }
 import ./access
 import ./children { Child }
 import ./entries { Entry }
 import ./questions { Question }
 import ./state { State }
+import ./history
 
 pub type Answer = state.Answer
 
@@ -74,6 +75,7 @@ export query counts(user: User, db: State, family_id: Text) -> Counts {
 export mutation give(
   user: User,
   edit db: State,
+  edit tx: Tx,
   family_id: Text,
   seen: Seen<Asked>,
   change: Edit<Answer?>,
@@ -82,10 +84,20 @@ export mutation give(
   id = seen.value.id
   var question = questions.in_use(db, viewer, id)
   seen.check_unchanged(Asked { id, wording: question.wording }, message: reworded)
-  answer = change.over(question.answers.at(seat))
+  was = question.answers.at(seat)
+  answer = change.over(was)
+  if answer == was { return answer }
+
+  history.record(edit db, edit tx, family_id, "{verb_for(was, answer)} “{question.wording}”")
   question.answers.set(seat, answer)
   db.put_question(family_id, id, question)
   answer
+}
+
+table verb_for(was: Answer?, now: Answer?) -> Str {
+  none | _    => "answered"
+  _    | none => "took back their answer to"
+  _    | _    => "changed their answer to"
 }
 
 const reworded = "This question has just been reworded. Read it again before you answer."

@@ -2,11 +2,12 @@
 import calls { Edit, Seen }
 import time { Date }
 import unicode
-import server/backend { Now, Tx, User }
+import server/backend { Tx, User }
 import server/private_rows { Private }
 import ../share/ages
 import ./access { Viewer }
 import ./state { Name, State }
+import ./history
 
 pub data Details { name: Name, born: Date }
 pub data Child { key id: Text, details: Details }
@@ -29,12 +30,13 @@ export mutation add(user: User, edit db: State, edit tx: Tx, family_id: Text, de
   viewer = access.parent(db, user, family_id, :change_children)
   check_birthday(details.born, viewer.family.today(tx.now))
   save(edit db, viewer, tx.new_id(), details)
+  history.record(edit db, edit tx, family_id, "added {details.name}, born {written(details.born)}")
 }
 
 export mutation update(
   user: User,
-  now: Now,
   edit db: State,
+  edit tx: Tx,
   family_id: Text,
   id: Text,
   change: Edit<Details>,
@@ -42,17 +44,36 @@ export mutation update(
   viewer = access.parent(db, user, family_id, :change_children)
   was = shown(id, access.child(db, viewer, id)).details
   details = change.over(was)
-  if details.born != was.born { check_birthday(details.born, viewer.family.today(now)) }
+  if details.name != was.name {
+    history.record(edit db, edit tx, family_id, "renamed {was.name} to {details.name}")
+  }
+
+  if details.born != was.born {
+    check_birthday(details.born, viewer.family.today(tx.now))
+    deed = "changed {details.name}'s birthday from {written(was.born)} to {written(details.born)}"
+    history.record(edit db, edit tx, family_id, deed)
+  }
+
   save(edit db, viewer, id, details)
   details
 }
 
-export mutation remove(user: User, edit db: State, family_id: Text, seen: Seen<Child>) {
+export mutation remove(
+  user: User,
+  edit db: State,
+  edit tx: Tx,
+  family_id: Text,
+  seen: Seen<Child>,
+) {
   viewer = access.parent(db, user, family_id, :change_children)
   id = seen.value.id
-  seen.check_unchanged(shown(id, access.child(db, viewer, id)))
+  child = access.child(db, viewer, id)
+  seen.check_unchanged(shown(id, child))
   db.children.remove((family_id, id))
+  history.record(edit db, edit tx, family_id, "removed {child.name}")
 }
+
+fn written(day: Date) -> Text { "{day.day} {time.month_names[day.month - 1]} {day.year}" }
 
 // A year that's mistyped as 0021 or 2001 would allow a small child everything.
 fn check_birthday(born: Date, today: Date) {

@@ -8,6 +8,7 @@ import ./access
 import ./account
 import ./state { Family, State }
 import ./entries
+import ./history
 
 pub type Name = state.Name
 
@@ -60,6 +61,7 @@ export mutation start(user: User, edit db: State, edit tx: Tx, name: Name, zone:
   check_zone(zone)
   id = tx.new_id()
   db.families.insert(id, Family { name, zone, parents: BySeat { first: user.id } })
+  history.record(edit db, edit tx, id, "started this book")
   id
 }
 

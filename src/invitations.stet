@@ -8,6 +8,7 @@ import ./account
 import ./state { Family, Invitation, State }
 import ../share/seats
 import ./invitation_mail
+import ./history
 
 pub type Role = state.Role
 
@@ -60,6 +61,7 @@ export mutation send(
   }
 
   db.invitations.insert((family_id, address), Invitation { role, sender_id: user.id })
+  history.record(edit db, edit tx, family_id, "invited {address} as a {role.name}")
   invitation_mail.queue(edit db, edit tx, family_id, address)
 }
 
@@ -69,16 +71,23 @@ fn free_seat(family: Family) -> seats.Seat {
   fail calls.invalid("This family already has both its parents.")
 }
 
-export mutation withdraw(user: User, edit db: State, family_id: Text, seen: Seen<Sent>) {
+export mutation withdraw(
+  user: User,
+  edit db: State,
+  edit tx: Tx,
+  family_id: Text,
+  seen: Seen<Sent>,
+) {
   _ = access.parent(db, user, family_id, :invite)
   address = seen.value.email
   saved = db.invitations.get((family_id, address))
     else fail calls.not_found("That invitation has already been answered or withdrawn.")
   seen.check_unchanged(Sent { email: address, role: saved.role })
   db.invitations.remove((family_id, address))
+  history.record(edit db, edit tx, family_id, "withdrew the invitation to {address}")
 }
 
-export mutation accept(user: User, edit db: State, seen: Seen<Received>) {
+export mutation accept(user: User, edit db: State, edit tx: Tx, seen: Seen<Received>) {
   family_id = seen.value.family_id
   (family, saved) = access.invitation_to(db, user, family_id)
   seen.check_unchanged(shown(db, family_id, family, saved))
@@ -91,6 +100,7 @@ export mutation accept(user: User, edit db: State, seen: Seen<Received>) {
   }
 
   db.families.put(family_id, joined)
+  history.record(edit db, edit tx, family_id, "joined as a {saved.role.name}")
   db.invitations.remove((family_id, account.person(db, user.id).email))
 }
 

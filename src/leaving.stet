@@ -1,11 +1,19 @@
 // Leaving a family, removing a nanny, and deleting a book.
 import calls
-import server/backend { User }
+import server/backend { Tx, User }
 import ../share/seats { Seat }
 import ./access { Viewer }
 import ./state { Family, State }
+import ./history
+import ./account
 
-export mutation remove_nanny(user: User, edit db: State, family_id: Text, nanny_id: Text) {
+export mutation remove_nanny(
+  user: User,
+  edit db: State,
+  edit tx: Tx,
+  family_id: Text,
+  nanny_id: Text,
+) {
   viewer = access.parent(db, user, family_id, :remove_nanny)
   if viewer.family.has_parent(nanny_id) {
     fail calls.forbidden("A parent can't be removed. They can only leave.")
@@ -16,6 +24,12 @@ export mutation remove_nanny(user: User, edit db: State, family_id: Text, nanny_
   }
 
   drop_nanny(edit db, viewer, nanny_id)
+  history.record(
+    edit db,
+    edit tx,
+    family_id,
+    "removed {account.person(db, nanny_id).name} from the family",
+  )
 }
 
 fn drop_nanny(edit db: State, viewer: Viewer, nanny_id: Str) {
@@ -23,9 +37,17 @@ fn drop_nanny(edit db: State, viewer: Viewer, nanny_id: Str) {
   db.families.put(viewer.family_id, Family { ..viewer.family, nannies })
 }
 
-export mutation leave(user: User, edit db: State, family_id: Text) {
+export mutation leave(user: User, edit db: State, edit tx: Tx, family_id: Text) {
   viewer = access.viewer(db, user, family_id)
-  seat = viewer.seat else return drop_nanny(edit db, viewer, user.id)
+  match viewer.seat {
+    some(seat) => give_up_seat(edit db, viewer, seat)
+    none => drop_nanny(edit db, viewer, user.id)
+  }
+
+  history.record(edit db, edit tx, family_id, "left the family")
+}
+
+fn give_up_seat(edit db: State, viewer: Viewer, seat: Seat) {
   if not viewer.family.parents.has_both() {
     fail calls.invalid("You're the only parent, so you can't leave. You can delete the book.")
   }
@@ -35,7 +57,7 @@ export mutation leave(user: User, edit db: State, family_id: Text) {
 
   var parents = copy viewer.family.parents
   parents.set(seat, none)
-  db.families.put(family_id, Family { ..viewer.family, parents })
+  db.families.put(viewer.family_id, Family { ..viewer.family, parents })
 }
 
 // Otherwise whoever takes the seat next would seem to have given them.
@@ -76,5 +98,6 @@ export mutation delete_book(user: User, edit db: State, family_id: Text) {
   _ = db.questions.remove_range(:under(family_id))
   _ = db.children.remove_range(:under(family_id))
   _ = db.invitations.remove_range(:under(family_id))
+  _ = db.history.remove_range(:under(family_id))
   db.families.remove(family_id)
 }

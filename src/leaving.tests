@@ -91,7 +91,8 @@ test "the only parent deletes the book, and no other book is touched" with test_
     tab.click("Delete this book")
     tab.click("Delete")
     expect tab.texts(css(".book-card h2")) == ["Others"]
-    expect ["families", "children", "questions", "invitations"].map(it => stored_rows(it).size)
-      == [1, 1, 0, 0]
+    expect ["families", "children", "questions", "invitations", "history"].map(
+      it => stored_rows(it).size
+    ) == [1, 1, 0, 0, 2]
   })
 }

@@ -7,6 +7,7 @@ import ../share/seats { BySeat }
 import ../share/topics { Topic }
 import ./access { Viewer }
 import ./state { State, Wording }
+import ./history
 
 pub data Details { wording: Wording, topic: Topic }
 pub data Question { key id: Text, details: Details, is_put_away: Bool }
@@ -29,12 +30,14 @@ export mutation add(
   check_is_new(db, viewer, id, wording)
   question = state.Question { wording, topic: details.topic }
   db.questions.insert((family_id, id), Private(family_id, question))
+  history.record(edit db, edit tx, family_id, "added “{wording}”")
   id
 }
 
 export mutation update(
   user: User,
   edit db: State,
+  edit tx: Tx,
   family_id: Text,
   id: Text,
   change: Edit<Details>,
@@ -45,6 +48,8 @@ export mutation update(
   wording = tidy(typed.wording)
   if wording != question.wording {
     check_is_new(db, viewer, id, wording)
+    deed = "reworded “{question.wording}” to “{wording}”, which cleared its answers"
+    history.record(edit db, edit tx, family_id, deed)
     question.wording = wording
     question.answers = BySeat {}
   }
@@ -57,6 +62,7 @@ export mutation update(
 export mutation set_put_away(
   user: User,
   edit db: State,
+  edit tx: Tx,
   family_id: Text,
   seen: Seen<Question>,
   is_put_away: Bool,
@@ -65,6 +71,10 @@ export mutation set_put_away(
   id = seen.value.id
   var question = access.question(db, viewer, id)
   seen.check_unchanged(shown(id, question))
+  if question.is_put_away == is_put_away { return }
+
+  verb = if is_put_away { "put away" } else { "brought back" }
+  history.record(edit db, edit tx, family_id, "{verb} “{question.wording}”")
   question.is_put_away = is_put_away
   db.put_question(family_id, id, question)
 }

@@ -12,6 +12,7 @@ import ./entries
 import ./today
 import ./upcoming
 import ./leaving
+import ./history
 import ./reset
 import ./state { database }
 import ./invitation_mail
@@ -31,6 +32,7 @@ pub fn add(edit router: backend.Router) {
   today.add_routes(edit router)
   upcoming.add_routes(edit router)
   leaving.add_routes(edit router)
+  history.add_routes(edit router)
   reset.add_routes(edit router)
   backend.add_sign_out(edit router, database)
   router.background(() => account_mail.send_codes(database))

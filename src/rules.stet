@@ -9,8 +9,16 @@ pub State is saved_state.Stored {
 
   fn rules(before: State, after: State, edit tx: saved_state.Tx) {
     // A new table won't compile until it's listed here. Give it a rule.
-    State { people: _, mail_counts: _, families: _, invitations: _, children: _, questions: _ } =
-      after
+    State {
+      people: _,
+      mail_counts: _,
+      families: _,
+      invitations: _,
+      children: _,
+      questions: _,
+      history: _,
+    } = after
+
     user_id = copy tx.user_id
 
     kept_people = tx.keeps_rule(
@@ -68,6 +76,17 @@ pub State is saved_state.Stored {
       rewording_clears_answers(before, after),
     )
     proved require kept_rewording
+
+    kept_history = tx.keeps_rule(
+      "nobody edits the history, or writes it in another's name",
+      history_only_grows(before, after, user_id),
+    )
+    proved require kept_history
+
+    tx.guard_rule(
+      "every change to a child is in the history",
+      child_changes_are_recorded(before, after),
+    )
   }
 }
 

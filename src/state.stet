@@ -99,6 +99,8 @@ pub fn Question.rule(self) -> Limits? {
   rulings.combine(@answers.first?.limits, @answers.second?.limits)
 }
 
+pub data Event { at: Moment, by_id: Text, deed: Text }
+
 pub type State {
   pub people: store.Table<Text, Person> = store.Table(),          // by account id
   pub mail_counts: store.Table<Text, MailCount> = store.Table(),  // by account id
@@ -111,6 +113,7 @@ pub type State {
   // These are by family and id, and each row's owner is its family.
   pub children: store.Table<(Text, Text), Private<Child>> = store.Table(),
   pub questions: store.Table<(Text, Text), Private<Question>> = store.Table(),
+  pub history: store.Table<(Text, Text), Private<Event>> = store.Table(),
 }
 
 pub State is store.Tables

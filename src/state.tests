@@ -37,6 +37,7 @@ fn sample() -> State {
   before.families.insert("solos", solos())
   before.children.insert(("okafors", "mia"), child_of("okafors", "2021-03-02"))
   before.put_question("okafors", "scooter", scooter())
+  before.history.insert(("okafors", "1"), event_by("ann"))
   for (name, role) in [("pat", Role.parent), ("sam", Role.nanny)] {
     before.people.insert(name, Person { name: "Someone", email: "{name}@example.com" })
     before.invitations.insert(("solos", "{name}@example.com"), Invitation {
@@ -99,18 +100,42 @@ test "nobody joins a family without an invitation" {
   expect not may_add(each("mal", "sol", "pat"), "mal", each(Role.parent, Role.nanny))
 }
 
+fn event_by(by_id: Str) -> Private<Event> {
+  Private("okafors", Event { at: Moment.epoch(), by_id, deed: "did something" })
+}
+
+// Replaces or removes Mia's row, and records that.
+fn may_change_mia(user_id: Str, row: Private<Child>?) -> Bool {
+  is_allowed(user_id, db => {
+    if row is some(child) {
+      db.children.put(("okafors", "mia"), child)
+    } else {
+      db.children.remove(("okafors", "mia"))
+    }
+
+    db.history.put(("okafors", "2"), event_by(user_id))
+  })
+}
+
 test "only a parent changes the family's children" {
-  key: (Text, Text) = ("okafors", "mia")
-  expect is_allowed(
-    each("ann", "tom"),
-    db => db.children.put(key, child_of("okafors", "2015-03-02")),
-  )
+  row = each(none, some(child_of("okafors", "2015-03-02")))
+  expect may_change_mia("ann", row) and may_change_mia("tom", row)
+  expect not may_change_mia("nia", row) and not may_change_mia("sol", row)
+  expect not may_change_mia("ann", child_of("solos", "2021-03-02"))
+}
+
+test "every change to a child is in the history" {
   expect not is_allowed(
-    each("nia", "sol"),
-    db => db.children.put(key, child_of("okafors", "2015-03-02")),
+    "ann",
+    db => db.children.put(("okafors", "mia"), child_of("okafors", "2015-03-02")),
   )
-  expect not is_allowed("nia", db => db.children.remove(key))
-  expect not is_allowed("ann", db => db.children.put(key, child_of("solos", "2021-03-02")))
+}
+
+test "nobody edits the history, or writes it in another's name" {
+  expect is_allowed("tom", db => db.history.put(("okafors", "2"), event_by("tom")))
+  expect not is_allowed("tom", db => db.history.put(("okafors", "2"), event_by("ann")))
+  expect not is_allowed("tom", db => db.history.put(("okafors", "1"), event_by("tom")))
+  expect not is_allowed("ann", db => db.history.remove(("okafors", "1")))
 }
 
 test "only the family changes its questions" {

@@ -12,6 +12,7 @@ import ./to_answer_screen
 import ./today_screen
 import ./differences_screen
 import ./upcoming_screen
+import ./history_screen
 import ./reset_screens
 import ./sign_in { SignInForm }
 

@@ -1,4 +1,5 @@
 // Who is in the family.
+import icons { Icon }
 import ../../src/children
 import ../../src/families
 import ../../src/invitations
@@ -13,7 +14,13 @@ view FamilyScreen(family_id: Text) at "/books/{family_id}/family" in BookLayout 
   live grown_ups = await Server.families.grown_ups(family_id)
   live invited = await Server.invitations.sent(family_id)
 
-  <Heading title="Family" about="Only the people here can open this book."/>
+  <Heading title="Family" about="Only the people here can open this book.">
+    if @book.is_parent {
+      <a class="button ghost" href="/books/{family_id}/family/history">
+        <Icon name={icons.scroll_text}/>"History"
+      </a>
+    }
+  </Heading>
   <div class="columns">
     <ChildList book={@book} children={@children}/>
     <GrownUps book={@book} people={@grown_ups} invited={@invited}/>

@@ -1,0 +1,72 @@
+import calls { Edit, Seen }
+import test_tabs { css }
+import server/scenarios
+import ../share/ages { day }
+import ../share/rulings { years }
+import ./household { add_child, add_question, answer, id_of, okafors, reword }
+import ./main { play }
+import ./children
+import ./questions
+import ./leaving
+
+test "a parent sees who did what, newest first" with scenarios, test_tabs {
+  play(() => {
+    home = okafors()
+    mia = add_child(home, "Mia", "2021-03-02")
+    older = Edit.of(mia.details, children.Details { name: "Amelia", born: day("2019-03-02") })
+    _ = home.tom.send(Server.children.update(home.id, mia.id, older))
+    swim = add_question(home, "Swim")
+    for ages in [years(3, 9), years(3, 9), years(4, 9)] { answer(home, home.ann, swim, ages) }
+    reword(home, home.tom, swim, "Swim in the sea")
+    home.nia.send(
+      Server.questions.set_put_away(
+        home.id,
+        Seen.of(household.entry(home, home.nia, swim).question),
+        true,
+      )
+    )
+    home.ann.send(Server.leaving.remove_nanny(home.id, id_of(home, "Nia")))
+    home.tom.send(Server.leaving.leave(home.id))
+
+    tab = home.ann.open_tab("/books/{home.id}/family")
+    tab.click("History")
+    expect tab.texts(css("#history div > span")) == [
+      "Tom left the family",
+      "Ann removed Nia from the family",
+      "Nia put away “Swim in the sea”",
+      "Tom reworded “Swim” to “Swim in the sea”, which cleared its answers",
+      "Ann changed their answer to “Swim”",
+      "Ann answered “Swim”",
+      "Nia added “Swim”",
+      "Tom changed Amelia's birthday from 2 March 2021 to 2 March 2019",
+      "Tom renamed Mia to Amelia",
+      "Ann added Mia, born 2 March 2021",
+      "Nia joined as a nanny",
+      "Ann invited nia@example.com as a nanny",
+      "Tom joined as a parent",
+      "Ann invited tom@example.com as a parent",
+      "Ann started this book",
+    ]
+  })
+}
+
+test "the second page starts where the first one ends" with scenarios, test_tabs {
+  play(() => {
+    home = okafors()
+    for number in 1..=51 { _ = add_question(home, "Number {number}") }
+    tab = home.ann.open_tab("/books/{home.id}/family/history")
+    expect tab.texts(css("#history div > span")).last() == "Nia added “Number 2”"
+    tab.click("Older")
+    expect tab.texts(css("#history div > span"))[0] == "Nia added “Number 1”"
+      and not tab.is_visible("Older")
+  })
+}
+
+// By seeing who answered just as a rule moved, she could tell whose age it was.
+test "the nanny can't read the history" with scenarios, test_tabs {
+  play(() => {
+    home = okafors()
+    expect not home.nia.open_tab("/books/{home.id}/family").is_visible("History")
+    expect home.nia.send(Server.history.page(home.id, none)) fails e and e.kind is :forbidden
+  })
+}
