@@ -45,6 +45,7 @@ pub table ParentsOnly | words: Str {
   remove_nanny        | "remove a nanny"
   delete_book         | "delete the book"
   read_history        | "read the history"
+  change_settings     | "change the family's settings"
   answer              | "answer a question"
 }
 

@@ -71,7 +71,7 @@ fn look_closely(home: Household, outsider: TestClient, question: questions.Quest
 
 // A route that's added later is refused to the nanny too, until it's listed here.
 const only_for_parents = """
-  /_calls/answers/* /_calls/children/* /_calls/history/* /_calls/invitations/* /_calls/leaving/*
+  /_calls/answers/* /_calls/children/* /_calls/families/change_settings /_calls/history/* /_calls/invitations/* /_calls/leaving/*
   except /_calls/answers/counts /_calls/children/list /_calls/leaving/leave
   /_calls/invitations/sent /_calls/invitations/received /_calls/invitations/accept
   /_calls/invitations/decline
@@ -100,6 +100,9 @@ fn set_up_family(name: Str) -> Customer {
 }
 
 fn fill_book(home: Household, name: Str) {
+  settings = families.Settings { name, zone: "UTC" }
+  moved = calls.Edit.of(settings, families.Settings { ..settings, zone: "Europe/London" })
+  _ = home.ann.send(Server.families.change_settings(home.id, moved))
   child = add_child(home, "child-{name}", "2021-03-02")
   corrected =
     calls.Edit.of(child.details, children.Details { ..child.details, born: day("2021-02-03") })

@@ -1,5 +1,5 @@
-// Starting a family's rule book, and finding the ones that a person is in.
-import calls
+// Starting a family's rule book, finding the ones that a person is in, and their settings.
+import calls { Edit }
 import time { Date }
 import tzdata
 import server/backend { Now, Tx, User }
@@ -15,7 +15,8 @@ pub type Name = state.Name
 // `other_parent` is a name, and is empty for a nanny.
 pub data Book {
   key id: Text,
-  name: Text,
+  name: Name,
+  zone: Text,
   is_parent: Bool,
   has_both_parents: Bool,
   other_parent: Text,
@@ -26,6 +27,7 @@ fn Book.new(db: State, viewer: access.Viewer, now: Moment) -> Book {
   Book {
     id: viewer.family_id,
     name: viewer.family.name,
+    zone: viewer.family.zone,
     is_parent: viewer.seat is not none,
     has_both_parents: viewer.family.parents.has_both(),
     other_parent: if viewer.seat is some(seat) {
@@ -63,6 +65,32 @@ export mutation start(user: User, edit db: State, edit tx: Tx, name: Name, zone:
   db.families.insert(id, Family { name, zone, parents: BySeat { first: user.id } })
   history.record(edit db, edit tx, id, "started this book")
   id
+}
+
+// `zone` is none if its field has been cleared.
+pub data Settings { name: Name, zone: Text? }
+
+export mutation change_settings(
+  user: User,
+  edit db: State,
+  edit tx: Tx,
+  family_id: Text,
+  change: Edit<Settings>,
+) -> Settings {
+  family = access.parent(db, user, family_id, :change_settings).family
+  settings = change.over(Settings { name: family.name, zone: family.zone })
+  (name, zone) = (settings.name, settings.zone else "")
+  check_zone(zone)
+  if name != family.name {
+    history.record(edit db, edit tx, family_id, "renamed the family to {name}")
+  }
+
+  if zone != family.zone {
+    history.record(edit db, edit tx, family_id, "set the time zone to {zone}")
+  }
+
+  db.families.put(family_id, Family { ..family, name, zone })
+  settings
 }
 
 fn check_zone(zone: Str) {

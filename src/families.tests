@@ -1,16 +1,18 @@
-import test_tabs { css, open_tab }
+import test_tabs { open_blank_tab }
 import server/scenarios { anonymous, kill }
 import ./account { join_by_form, joined }
+import ./household { okafors }
 import ./main { play }
 
 test "a parent joins and starts a book, which nobody else is shown" with scenarios, test_tabs {
   play(() => {
-    tab = open_tab("/")
+    tab = open_blank_tab()
+    tab.set_time_zone("Pacific/Honolulu")
+    tab.visit("/")
     join_by_form(tab, "Ann")
     tab.type("Family name", "The Okafors")
-    tab.type("Time zone", "Europe/London")
     tab.click("Start the book")
-    expect tab.has_text(css("body"), "The Okafors")
+    expect tab.is_visible("The Okafors") and tab.is_visible("Sunday, February 28, 2027")
     expect joined("Mal").send(Server.families.mine()).is_empty()
     expect anonymous().send(Server.families.mine()) fails e and e.kind is :signed_out
   })
@@ -32,5 +34,28 @@ test "a book is started once, even if the call is sent again after a crash" with
     scenarios.start([])
     expect same_call.send(Server.families.start("The Okafors", "UTC")) == id
     expect ann.send(Server.families.mine()).map(book => book.id) == [id]
+  })
+}
+
+test "a parent renames the family and moves it, but the nanny can't" with scenarios, test_tabs {
+  play(() => {
+    home = okafors()
+    tab = home.tom.open_tab("/books/{home.id}/family")
+    tab.click("Settings")
+    tab.type("Family name", "The Okafor-Lees")
+    tab.type("Time zone", "pago p")
+    tab.click("Pacific/Pago Pago")
+    tab.click("Save")
+    tab.click("Today")
+    expect tab.is_visible("The Okafor-Lees") and tab.is_visible("Sunday, February 28, 2027")
+
+    saved = Settings { name: "The Okafor-Lees", zone: "Pacific/Pago_Pago" }
+    moving = Server.families.change_settings(home.id, Edit.of(saved, Settings {
+      ..saved,
+      zone: each(none, some("Mars")),
+    }))
+
+    expect home.nia.send(moving) fails e and e.kind is :forbidden
+    expect home.ann.send(moving) fails e and e.message == "Choose a time zone from the list."
   })
 }

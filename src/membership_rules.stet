@@ -43,6 +43,13 @@ fn parents_remove_nannies(before: State, after: State, user_id: Str) -> Bool {
   })
 }
 
+fn parents_keep_settings(before: State, after: State, user_id: Str) -> Bool {
+  after.families.all_changes(before.families, (_, was, now) => {
+    (some(earlier), some(family)) = (was, now) else return true
+    earlier.has_parent(user_id) or (family.name == earlier.name and family.zone == earlier.zone)
+  })
+}
+
 fn State.role_offered(self, user_id: Str, family_id: Str) -> Role? {
   person = try @people.get(user_id)
   @invitations.get((family_id, person.email))?.role

@@ -51,6 +51,12 @@ pub State is saved_state.Stored {
     )
     proved require kept_nannies
 
+    kept_settings = tx.keeps_rule(
+      "only a parent changes the family's settings",
+      parents_keep_settings(before, after, user_id),
+    )
+    proved require kept_settings
+
     tx.guard_rule("a parent's answers go with them", answers_leave_too(before, after))
 
     kept_children = tx.keeps_rule(

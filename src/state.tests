@@ -206,3 +206,9 @@ test "only a parent can remove a nanny" {
   expect is_allowed(each("tom", "nia"), db => db.families.put("okafors", without_nia))
   expect not is_allowed("sol", db => db.families.put("okafors", without_nia))
 }
+
+test "only a parent changes the family's settings" {
+  changed = each(Family { ..okafors(), name: "Others" }, Family { ..okafors(), zone: "Asia/Tokyo" })
+  expect is_allowed("tom", db => db.families.put("okafors", changed))
+  expect not is_allowed("nia", db => db.families.put("okafors", changed))
+}

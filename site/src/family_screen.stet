@@ -5,6 +5,7 @@ import ../../src/families
 import ../../src/invitations
 import ./book_layout { BookLayout, Heading }
 import ./child_list { ChildList }
+import ./family_settings { SettingsDialog }
 import ./grown_ups { GrownUps }
 import ./leave_button { LeaveButton }
 
@@ -13,12 +14,18 @@ view FamilyScreen(family_id: Text) at "/books/{family_id}/family" in BookLayout 
   live children = await Server.children.list(family_id)
   live grown_ups = await Server.families.grown_ups(family_id)
   live invited = await Server.invitations.sent(family_id)
+  var is_in_settings = false
 
   <Heading title="Family" about="Only the people here can open this book.">
     if @book.is_parent {
-      <a class="button ghost" href="/books/{family_id}/family/history">
-        <Icon name={icons.scroll_text}/>"History"
-      </a>
+      <div class="row">
+        <a class="button ghost" href="/books/{family_id}/family/history">
+          <Icon name={icons.scroll_text}/>"History"
+        </a>
+        <button class="ghost" on.click={@is_in_settings = true}>
+          <Icon name={icons.settings}/>"Settings"
+        </button>
+      </div>
     }
   </Heading>
   <div class="columns">
@@ -26,4 +33,7 @@ view FamilyScreen(family_id: Text) at "/books/{family_id}/family" in BookLayout 
     <GrownUps book={@book} people={@grown_ups} invited={@invited}/>
   </div>
   <div class="row"><LeaveButton book={@book}/></div>
+  if @is_in_settings {
+    <SettingsDialog book={@book} on.close={@is_in_settings = false}/>
+  }
 }

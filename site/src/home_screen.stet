@@ -1,12 +1,12 @@
 // The rule books that a person is in or is invited to, and the form that starts another.
 import calls
 import icons { Icon }
-import locale
 import router
 import ../../src/account
 import ../../src/families { Book }
 import ../../src/invitations { Received }
-import ./layout { AccountLayout, Field }
+import ./family_settings { StartForm }
+import ./layout { AccountLayout }
 
 view HomeScreen() at "/" in AccountLayout {
   live me = await Server.account.me()
@@ -65,30 +65,4 @@ view InvitationCard(invitation: Received) {
       </button>
     </div>
   </div>
-}
-
-view StartForm() {
-  live zones = Server.families.zones()
-
-  // allow(unchecked-edit): The zone is only a suggestion, from this device.
-  <form
-    class="card"
-    on.submit={
-      id = await Server.families.start(form)
-      router.push("/books/{id}")
-    }
-  >
-    <h2>"Are you a parent? Start a rule book"</h2>
-    <Field label="Family name" name="name" placeholder="The Okafors" required autocomplete="off"/>
-    if @zones is some(names) {
-      <label>
-        "Time zone"
-        <select name="zone" value={locale.zone_name() else ""} required>
-          <option value="">"Choose…"</option>
-          for name in names { <option value={name}>{name.replace("_", " ")}</option> }
-        </select>
-      </label>
-    }
-    <button class="primary">"Start the book"</button>
-  </form>
 }
