@@ -108,6 +108,9 @@ fieldset[name=code] { display: contents }
 
 #standings .verdict { padding: 0; font-size: 1.25rem }
 
+/* Questions */
+#ideas .row { --gap: 0.5rem }
+
 /* Differences */
 .clashes { display: grid; gap: 0.25rem; padding-inline-start: 0.85rem; border-inline-start: 3px solid var(--primary) }
 .clashes .clash { margin: 0; max-width: none; font-weight: 500 }

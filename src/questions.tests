@@ -35,6 +35,18 @@ test "the nanny adds a question, rewords it, puts it away and brings it back" wi
   })
 }
 
+test "an idea is added with one press, and is then no longer offered" with test_tabs {
+  play(() => {
+    home = okafors()
+    _ = add_question(home, "cross the road")
+    tab = home.nia.open_tab("/books/{home.id}/questions")
+    tab.click("Add Climb trees")
+    expect tab.texts(css("tbody td"))[..2] == ["Climb trees", "Play and sport"]
+    expect not tab.is_visible("Add Climb trees") and not tab.is_visible("Add Cross the road")
+    expect tab.is_visible("Add Take the bus")
+  })
+}
+
 test "a question is added once, whatever the network does" with test_tabs {
   play(() => {
     home = okafors()

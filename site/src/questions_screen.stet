@@ -3,6 +3,7 @@ import fields
 import icons { Icon }
 import extra/data_table { DataTable }
 import ./book_layout { BookLayout, Heading }
+import ./ideas { Ideas }
 import ./question_forms { NewQuestionDialog }
 import ./wording
 import ../../share/ages
@@ -23,6 +24,7 @@ view QuestionsScreen(family_id: Text) at "/books/{family_id}/questions" in BookL
     family_id={family_id}
     entries={@entries.filter(it => not it.question.is_put_away)}
   />
+  <Ideas family_id={family_id} entries={@entries}/>
   if not @put_away.is_empty() {
     <details id="put-away">
       <summary>"Put away ({@put_away.size})"</summary>
