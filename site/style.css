@@ -47,6 +47,15 @@ nav .count { background: var(--primary); color: var(--primary-foreground) }
 .note { font-size: 0.875rem; font-style: italic; overflow-wrap: anywhere }
 
 /* Signing in */
+.welcome {
+  display: grid; grid-template-columns: repeat(auto-fit, minmax(min(20rem, 100%), 1fr)); gap: 2rem 4rem;
+  place-content: center; align-items: center; max-width: 62rem; min-height: 100dvh; margin-inline: auto; padding: 1.5rem;
+}
+
+.welcome h1 { font-size: clamp(2.25rem, 5vw, 3.25rem) }
+.welcome .logo { width: 3rem; height: 3rem; color: var(--primary-text) }
+.welcome .lead { color: var(--muted-foreground); font-size: 1.125rem }
+.welcome figure { margin: 0.5rem 0 0 }
 .sign-in { width: 100%; max-width: 24rem; margin-inline: auto }
 .signed-out { visibility: hidden }
 .sign-in-again { width: 26rem; border: 0; background: none; box-shadow: none }

@@ -1,4 +1,4 @@
-import test_tabs { open_blank_tab }
+import test_tabs { css, open_blank_tab }
 import server/scenarios { anonymous, kill }
 import ./account { join_by_form, joined }
 import ./household { okafors }
@@ -57,5 +57,21 @@ test "a parent renames the family and moves it, but the nanny can't" with scenar
 
     expect home.nia.send(moving) fails e and e.kind is :forbidden
     expect home.ann.send(moving) fails e and e.message == "Choose a time zone from the list."
+  })
+}
+
+test "a nanny goes straight to her one book, and chooses once she has two"
+    with scenarios, test_tabs {
+  play(() => {
+    home = okafors()
+    tab = home.nia.open_tab("/")
+    expect tab.address() == "/books/{home.id}"
+
+    lee = joined("Lee")
+    household.invite(lee, lee.send(Server.families.start("The Lees", "UTC")), "Nia", :nanny)
+    tab.visit("/")
+    tab.click("Join The Lees")
+    tab.visit("/")
+    expect tab.texts(css(".book-card h2")) == ["The Okafors", "The Lees"]
   })
 }

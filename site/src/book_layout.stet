@@ -62,7 +62,7 @@ view AccountMenu(name: Str) {
     view label() {
       <avatar.Avatar name={name}/><span class="wide-only">{name}</span>
     }
-    <menus.MenuLink href="/">"All your rule books"</menus.MenuLink>
+    <menus.MenuLink href="/books">"All your rule books"</menus.MenuLink>
     <menus.MenuLink href="/account">"Your account"</menus.MenuLink>
     <menus.MenuItem on.click={Server.sign_out("/")}>"Sign out"</menus.MenuItem>
   </menus.Menu>

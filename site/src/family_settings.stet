@@ -20,6 +20,7 @@ pub view StartForm() {
   var search = ""
   live zones = Server.families.zones()
 
+  // allow(unchecked-edit): The time zone is only a suggestion, from this device.
   <form
     class="card"
     on.submit={

@@ -8,17 +8,34 @@ import ../../src/invitations { Received }
 import ./family_settings { StartForm }
 import ./layout { AccountLayout }
 
-view HomeScreen() at "/" in AccountLayout {
+// Most people are in one family, and go straight to its book.
+view FrontDoor() at "/" in AccountLayout {
   live me = await Server.account.me()
   live books = await Server.families.mine()
   live invited = await Server.invitations.received()
 
-  <h1>"Hello, {@me.name}"</h1>
-  for invitation in @invited { <InvitationCard invitation={invitation}/> }
-  for book in @books { <BookCard book={book}/> }
-  if @books.is_empty() and @invited.is_empty() {
+  task go_to_only_book {
+    if @books is [book] and @invited.is_empty() { router.replace("/books/{book.id}") }
+  }
+
+  <Home me={@me} books={@books} invited={@invited}/>
+}
+
+view BooksScreen() at "/books" in AccountLayout {
+  live me = await Server.account.me()
+  live books = await Server.families.mine()
+  live invited = await Server.invitations.received()
+
+  <Home me={@me} books={@books} invited={@invited}/>
+}
+
+view Home(me: account.Profile, books: [Book], invited: [Received]) {
+  <h1>"Hello, {me.name}"</h1>
+  for invitation in invited { <InvitationCard invitation={invitation}/> }
+  for book in books { <BookCard book={book}/> }
+  if books.is_empty() and invited.is_empty() {
     <p class="alert">
-      "Are you the nanny, or has the other parent started a book already? Ask them to invite {@me.email}, and it will appear here."
+      "Are you the nanny, or has the other parent started a book already? Ask them to invite {me.email}, and it will appear here."
     </p>
     <StartForm/>
   } else {

@@ -27,7 +27,7 @@ pub view AccountLayout(children: view()) in Layout {
 
   <div class="shell">
     <header>
-      <a class="brand" href="/"><Icon name={icons.sprout}/>"Is She Allowed Yet"</a>
+      <a class="brand" href="/books"><Icon name={icons.sprout}/>"Is She Allowed Yet"</a>
       <div class="row end">
         <a class="button ghost wide-only" href="/account">"Account"</a>
         <button class="ghost" on.click={Server.sign_out("/")}>"Sign out"</button>

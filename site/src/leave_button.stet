@@ -17,7 +17,7 @@ pub view LeaveButton(book: Book) {
           is_destructive: true,
         ) {
           await Server.leaving.delete_book(book.id)
-          router.push("/")
+          router.push("/books")
         }
       }
     >
@@ -34,7 +34,7 @@ pub view LeaveButton(book: Book) {
           is_destructive: true,
         ) {
           await Server.leaving.leave(book.id)
-          router.push("/")
+          router.push("/books")
         }
       }
     >
