@@ -9,6 +9,7 @@ test "a parent joins and starts a book, which nobody else is shown" with scenari
     tab = open_blank_tab()
     tab.set_time_zone("Pacific/Honolulu")
     tab.visit("/")
+    expect tab.is_visible("Is she allowed yet?") and not tab.is_visible("Sign out")
     join_by_form(tab, "Ann")
     tab.type("Family name", "The Okafors")
     tab.click("Start the book")

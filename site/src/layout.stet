@@ -2,6 +2,7 @@
 import icons { Icon }
 import widgets/dialog
 import widgets/toasts
+import ../../src/account
 import ./sign_in { SignInAgain }
 
 // Goes around every screen.
@@ -23,13 +24,16 @@ pub view PlainLayout(children: view()) in Layout { <main class="flow narrow">chi
 
 // Goes around the screens that need an account, but aren't in any family's book.
 pub view AccountLayout(children: view()) in Layout {
+  // A visitor is refused this, and so gets the welcome screen without this frame.
+  live me = await Server.account.me()
+
   task live { await Server.follow_changes() }
 
   <div class="shell">
     <header>
       <a class="brand" href="/books"><Icon name={icons.sprout}/>"Is She Allowed Yet"</a>
       <div class="row end">
-        <a class="button ghost wide-only" href="/account">"Account"</a>
+        <a class="button ghost wide-only" href="/account">{@me.name}</a>
         <button class="ghost" on.click={Server.sign_out("/")}>"Sign out"</button>
       </div>
     </header>
