@@ -22,6 +22,11 @@ main small { color: var(--muted-foreground) }
 .fields > .wide { flex: 2 1 16rem }
 .list li > div { min-width: 9rem; overflow-wrap: anywhere }
 .list li small { white-space: normal }
+main .alert { max-width: none }
+.zone-field { display: grid; gap: 0.4rem }
+.zone-field input { width: 100% }
+.zone-field small { margin: 0 }
+.refusal { max-width: 40rem; margin: 3rem auto; padding-inline: 1rem }
 .pending { opacity: 0.45 }
 
 .count {
@@ -55,6 +60,8 @@ nav .count { background: var(--primary); color: var(--primary-foreground) }
 .welcome h1 { font-size: clamp(2.25rem, 5vw, 3.25rem) }
 .welcome .logo { width: 3rem; height: 3rem; color: var(--primary-text) }
 .welcome .lead { color: var(--muted-foreground); font-size: 1.125rem }
+.welcome figcaption { margin-bottom: 0.5rem; font: 700 1.25rem var(--font-heading) }
+.sign-in button { width: 100% }
 .welcome figure { margin: 0.5rem 0 0 }
 .sign-in { width: 100%; max-width: 24rem; margin-inline: auto }
 .signed-out { visibility: hidden }
@@ -93,12 +100,15 @@ fieldset[name=code] { display: contents }
 }
 
 .verdict-group h2 {
-  display: flex; align-items: center; gap: 0.5rem; padding: 0.65rem 1rem;
+  display: flex; align-items: center; gap: 0.5rem; margin: 0; padding: 0.65rem 1rem;
   background: var(--tint); color: var(--ink); font-size: 1.125rem;
 }
 
 .verdict-group > h2 + ul { margin: 0; padding: 0; list-style: none }
 .verdict-group li { position: relative; display: grid; gap: 0.1rem; margin: 0; padding: 0.65rem 1rem }
+
+/* The stripe says which group a row is in once the heading has scrolled away. */
+.verdict-group li, .verdict-group h2 { box-shadow: inset 4px 0 var(--ink) }
 .verdict-group li + li { border-top: 1px solid var(--border) }
 .verdict-group li:hover { background: color-mix(in oklab, var(--tint) 35%, var(--card)) }
 .verdict-group a { color: inherit; font-weight: 500; text-decoration: none; overflow-wrap: anywhere }
@@ -119,6 +129,7 @@ fieldset[name=code] { display: contents }
 
 /* Questions */
 #ideas .row { --gap: 0.5rem }
+#ages { --gap: 0.5rem }
 
 /* Differences */
 .clashes { display: grid; gap: 0.25rem; padding-inline-start: 0.85rem; border-inline-start: 3px solid var(--primary) }
@@ -153,5 +164,6 @@ article h2 a:hover { text-decoration: underline }
 
 @media print {
   .no-print, .child-tabs, .account-menu { display: none }
+  :root { color-scheme: light }
   .verdict-groups { columns: 2 }
 }

@@ -23,6 +23,7 @@ test "a parent is shown, and counted, only the questions that await them" with t
     [done, scooter, _, gone] = ["Bake", "Ride a scooter", "Swim", "Ski"].map(
       it => add_question(home, it)
     ) else panic("there are four")
+    _ = household.add_child(home, "Mia", "2021-01-01")
     answer(home, home.ann, done, years(3, 9))
     answer(home, home.tom, scooter, years(4, 8))
     home.nia.send(Server.questions.set_put_away(home.id, Seen.of(gone), true))
@@ -30,7 +31,7 @@ test "a parent is shown, and counted, only the questions that await them" with t
     tab = home.ann.open_tab("/books/{home.id}/to-answer")
     expect tab.texts(css("article h2")) == ["Ride a scooter", "Swim"]
     expect tab.texts(css("article hgroup p")) == ["Other · Only your answer is missing", "Other"]
-    expect tab.texts(css("nav .count")) == ["2"]
+    expect tab.texts(css("nav .count")) == ["2"] and tab.is_visible("Mia: 6 years, 2 months")
     expect home.nia.send(Server.answers.awaiting(home.id)) fails e and e.kind is :forbidden
   })
 }

@@ -51,6 +51,8 @@ test "the nanny picks a child, and sees that child's answers" with test_tabs {
 
     tab.click(css("[role=tab] b", text: "Leo"))
     tab.reload()
+    tab.click("Use the oven")
+    tab.click("Today")
     expect tab.is_visible("May Leo…") and group(tab, :alone).is_empty()
     expect group(tab, :with_adult) == ["Pour a drink", "Swim in the sea"]
     expect group(tab, :not_yet) == ["Ride a scooter", "Use the oven"]

@@ -8,21 +8,31 @@ import ../../src/families
 import ./layout { Layout }
 import ../../src/answers
 
+// The child who was last picked in each family, so that Today doesn't go back to a sibling.
+var picked_children = Map<Text, Text?>()
+
+pub fn remember_child(family_id: Str, child_id: Text?) { @picked_children[family_id] = child_id }
+
 pub view BookLayout(family_id: Text, children: view()) at "/books/{family_id}" in Layout {
   live book = await Server.families.open(family_id)
   live counts = await Server.answers.counts(family_id)
   live me = await Server.account.me()
+  live today_address: Href = if @picked_children.get(family_id) is some(some(child_id)) {
+    "/books/{family_id}?child={child_id}"
+  } else {
+    "/books/{family_id}"
+  }
 
   // This shows what the others do, and also moves the book on to the next day at midnight.
   task live { await Server.follow_changes() }
 
   <div class="shell side">
     <header>
-      <a class="brand" href="/books/{family_id}">
+      <a class="brand" href={@today_address}>
         <Icon name={icons.sprout}/><span>{@book.name}</span>
       </a>
       <nav>
-        <a href="/books/{family_id}" aria-current={if router.segments().size == 2 { "page" }}>
+        <a href={@today_address} aria-current={if router.segments().size == 2 { "page" }}>
           <Icon name={icons.sun}/>"Today"
         </a>
         if @book.is_parent {

@@ -30,7 +30,7 @@ pub view StartForm() {
   >
     <h2>"Are you a parent? Start a rule book"</h2>
     <Field label="Family name" name="name" placeholder="The Okafors" required autocomplete="off"/>
-    <div>
+    <div class="zone-field">
       <label for="zone">"Time zone"</label>
       <combobox.SearchableSelect
         id="zone"
@@ -62,7 +62,7 @@ pub view SettingsDialog(book: Book, on.close) {
     >
       <h2>"Settings"</h2>
       <Field label="Family name" value={edit @draft.name} required autocomplete="off"/>
-      <div>
+      <div class="zone-field">
         <label for="zone">"Time zone"</label>
         <combobox.SelectField
           id="zone"

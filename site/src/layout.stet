@@ -31,9 +31,11 @@ pub view AccountLayout(children: view()) in Layout {
 
   <div class="shell">
     <header>
-      <a class="brand" href="/books"><Icon name={icons.sprout}/>"Is She Allowed Yet"</a>
+      <a class="brand" href="/books">
+        <Icon name={icons.sprout}/><span>"Is She Allowed Yet"</span>
+      </a>
       <div class="row end">
-        <a class="button ghost wide-only" href="/account">{@me.name}</a>
+        <a class="button ghost" href="/account" title={@me.email}>"Account"</a>
         <button class="ghost" on.click={Server.sign_out("/")}>"Sign out"</button>
       </div>
     </header>

@@ -7,7 +7,7 @@ import ../../src/leaving
 pub view LeaveButton(book: Book) {
   if book.is_parent and not book.has_both_parents {
     <button
-      class="danger"
+      class="ghost danger"
       on.click={
         detail = "Its children, questions and answers will be gone for good."
         if await dialog.confirm(
@@ -25,7 +25,7 @@ pub view LeaveButton(book: Book) {
     </button>
   } else {
     <button
-      class="danger"
+      class="ghost danger"
       on.click={
         if await dialog.confirm(
           "Leave {book.name}?",

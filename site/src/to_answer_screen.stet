@@ -3,10 +3,15 @@ import icons { Icon }
 import ../../src/entries { Entry }
 import ./answer_form { AnswerForm }
 import ./book_layout { BookLayout, Heading }
+import ../../share/ages
 import ../../src/answers
+import ../../src/families
+import ../../src/children
 
 view ToAnswerScreen(family_id: Text) at "/books/{family_id}/to-answer" in BookLayout {
   live awaiting = await Server.answers.awaiting(family_id)
+  live book = await Server.families.open(family_id)
+  live children = await Server.children.list(family_id)
 
   <Heading
     title="To answer"
@@ -14,6 +19,14 @@ view ToAnswerScreen(family_id: Text) at "/books/{family_id}/to-answer" in BookLa
   />
   if @awaiting.is_empty() {
     <p class="empty"><Icon name={icons.check_check}/>"You've answered every question."</p>
+  } else if not @children.is_empty() {
+    <div class="row" id="ages">
+      for child in @children {
+        <span class="badge">
+          "{child.details.name}: {ages.exact(ages.months_old(child.details.born, @book.today))}"
+        </span>
+      }
+    </div>
   }
   for entry in @awaiting key entry.question.id {
     <AwaitingCard family_id={family_id} entry={entry}/>

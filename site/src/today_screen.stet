@@ -16,6 +16,12 @@ view TodayScreen(family_id: Text, edit child: Text? = none) at "/books/{family_i
   live sheet = await Server.today.sheet(family_id, @child)
   live title = if @sheet.child is some(chosen) { "May {chosen.details.name}…" } else { "Today" }
 
+  task remember_child {
+    restart on @child
+
+    book_layout.remember_child(family_id, @child)
+  }
+
   <Heading title={@title} about={locale.date(@book.today, :full)}>
     if not @sheet.lines.is_empty() {
       <button class="ghost wide-only no-print" on.click={Window.print()}>
