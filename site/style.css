@@ -74,6 +74,7 @@ fieldset[name=code] { display: contents }
 /* Home */
 .book-card { display: flex; align-items: center; gap: 1rem; color: inherit; text-decoration: none }
 .book-card:hover, .invitation { border-color: var(--primary) }
+.invitation { overflow-wrap: anywhere }
 .book-card > div { flex: 1; min-width: 0; overflow-wrap: anywhere }
 .book-card > svg:first-child { width: 2rem; height: 2rem; color: var(--primary-text) }
 

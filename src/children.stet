@@ -26,7 +26,8 @@ export query list(user: User, db: State, family_id: Text) -> List<Child> {
   all(db, access.viewer(db, user, family_id))
 }
 
-export mutation add(user: User, edit db: State, edit tx: Tx, family_id: Text, details: Details) {
+export mutation add(user: User, edit db: State, edit tx: Tx, family_id: Text, typed: Details) {
+  details = trimmed(typed)
   viewer = access.parent(db, user, family_id, :change_children)
   check_birthday(details.born, viewer.family.today(tx.now))
   save(edit db, viewer, tx.new_id(), details)
@@ -43,7 +44,7 @@ export mutation update(
 ) -> Details {
   viewer = access.parent(db, user, family_id, :change_children)
   was = shown(id, access.child(db, viewer, id)).details
-  details = change.over(was)
+  details = trimmed(change.over(was))
   if details.name != was.name {
     history.record(edit db, edit tx, family_id, "renamed {was.name} to {details.name}")
   }
@@ -71,6 +72,11 @@ export mutation remove(
   seen.check_unchanged(shown(id, child))
   db.children.remove((family_id, id))
   history.record(edit db, edit tx, family_id, "removed {child.name}")
+}
+
+// A phone's keyboard often leaves a space after a name.
+fn trimmed(typed: Details) -> Details {
+  Details { ..typed, name: Name.of(unicode.trim(typed.name)) else panic("it isn't blank") }
 }
 
 fn written(day: Date) -> Text { "{day.day} {time.month_names[day.month - 1]} {day.year}" }

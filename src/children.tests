@@ -11,7 +11,7 @@ test "a parent adds, corrects and removes children, who are listed oldest first"
   play(() => {
     home = okafors()
     tab = home.tom.open_tab("/books/{home.id}/family")
-    for (name, born) in [("Leo", "2025-08-20"), ("Mia", "2021-03-02")] {
+    for (name, born) in [("Leo", "2025-08-20"), ("Mia ", "2021-03-02")] {
       tab.type("Child's name", name)
       tab.type("Child's birthday", born)
       tab.click("Add child")
@@ -20,6 +20,8 @@ test "a parent adds, corrects and removes children, who are listed oldest first"
     expect tab.texts(css("#children li b")) == ["Mia", "Leo"]
     expect tab.texts(css("#children li small"))
       == ["5 years, 11 months · born Mar 2, 2021", "1 year, 6 months · born Aug 20, 2025"]
+
+    expect home.nia.send(Server.children.list(home.id))[0].details.name == "Mia"
 
     tab.click("Edit Mia")
     tab.type("Birthday", "2021-03-01")

@@ -31,7 +31,9 @@ export query received(user: User, db: State) -> List<Received> {
 }
 
 fn shown(db: State, family_id: Str, family: Family, saved: Invitation) -> Received {
-  sender = account.person(db, saved.sender_id).name
+  // Anyone can call themselves anything, but the address has been confirmed.
+  person = account.person(db, saved.sender_id)
+  sender = "{person.name} ({person.email})"
   Received { family_id, family_name: family.name, role: saved.role, sender }
 }
 

@@ -20,7 +20,9 @@ test "someone who is invited before they have an account finds the invitation" w
 
     phone = open_tab("/", browser: "phone")
     join_by_form(phone, "Tom")
-    expect phone.is_visible("Ann has invited you to join The Okafors as a parent.")
+    expect phone.is_visible(
+      "Ann (ann@example.com) has invited you to join The Okafors as a parent."
+    )
     phone.click("Join The Okafors")
     phone.click("Family")
     expect phone.texts(css("#grown-ups li b")) == ["Ann", "Tom (you)"]
