@@ -11,6 +11,9 @@ pub table Seat.other(self) -> Seat {
 pub data BySeat<T> { first: T? = none, second: T? = none }
 
 pub fn BySeat.at<T: Copy>(self, seat: Seat) -> T? {
+  // The rules about answers go through this, so they'd miss a seat that it never read.
+  claim if seat is :first { identical(result, @first) } else { identical(result, @second) }
+
   match seat {
     :first => @first
     :second => @second

@@ -1,4 +1,5 @@
 import server/access_test { Customer }
+import server/request_search
 import server/scenarios { TestClient }
 import server/two_worlds
 import ../share/ages { day }
@@ -26,6 +27,14 @@ test "each route keeps families apart" with scenarios {
     :shared("/_calls/reset/*"),
     :shared("/_calls/families/zones"),
   ])
+}
+
+// This sends hundreds of generated calls, and fails if one breaks a rule, panics or gets a 500.
+// A seed takes most of a minute, so there's one. To try more, make it a `request_search.Seed`
+// parameter.
+test "no call breaks a rule" with scenarios {
+  set_time_limit(10m)
+  request_search.run(play, 1, set_up_family)
 }
 
 // Each of these plays a scene twice, changing only a secret, and fails if any call then tells an
@@ -112,6 +121,10 @@ fn fill_book(home: Household, name: Str) {
     _ = add_question(home, "{topic.label} with {name}", topic: topic)
   }
 
+  visitor = add_child(home, "visitor-{name}", "2020-01-01")
+  home.ann.send(Server.children.remove(home.id, calls.Seen.of(visitor)))
+  ski = add_question(home, "Ski with {name}")
+  home.nia.send(Server.questions.set_put_away(home.id, calls.Seen.of(ski), true))
   swim = add_question(home, "Swim with {name}")
   answer(home, home.ann, swim, years(6, none), note: "Ask {name}")
   answer(home, home.tom, swim, years(7, 8))

@@ -2,7 +2,7 @@ import tasks
 import server/scenarios { kill, start }
 import ../share/rulings { years }
 import ./entries { Note }
-import ./household { add_question, answer, answering, entry, okafors, reword }
+import ./household { add_question, answer, answering, entry, okafors, reword, settle }
 import ./main { play }
 
 with scenarios
@@ -116,5 +116,21 @@ test "a parent's second device can't overwrite an answer that it hasn't seen" {
     answer(home, home.ann, scooter, years(6, 12))
     expect home.ann.send(answering(home, scooter, years(4, 8))) fails e
       and e.code == "changed_elsewhere"
+  })
+}
+
+test "a rewording and its clearing are saved together, even if the server or its disk fails" {
+  play(() => {
+    home = okafors()
+    scooter = settle(home, "Ride a scooter", years(4, 8), years(4, 8))
+    change =
+      Edit.of(scooter.details, questions.Details { ..scooter.details, wording: "Ride a motorbike" })
+    reply = simulate(() => home.nia.post_call(Server.questions.update(home.id, scooter.id, change)))
+    saved = entry(home, home.nia, scooter)
+    is_reworded = saved.question.details.wording == "Ride a motorbike"
+    expect is_reworded == (saved.rule is none)
+
+    // A crash may leave no reply at all, but one that has the new words is a promise.
+    if reply.body.contains("Ride a motorbike") { expect is_reworded }
   })
 }

@@ -8,6 +8,7 @@ import ./main { play }
 import ./children
 import ./questions
 import ./leaving
+import ./answers
 
 test "a parent sees who did what, newest first" with scenarios, test_tabs {
   play(() => {
@@ -17,6 +18,9 @@ test "a parent sees who did what, newest first" with scenarios, test_tabs {
     _ = home.tom.send(Server.children.update(home.id, mia.id, older))
     swim = add_question(home, "Swim")
     for ages in [years(3, 9), years(3, 9), years(4, 9)] { answer(home, home.ann, swim, ages) }
+    asked = Seen.of(answers.Asked { id: swim.id, wording: "Swim" })
+    taking_back = Edit.of(household.entry(home, home.ann, swim).mine, none)
+    _ = home.ann.send(Server.answers.give(home.id, asked, taking_back))
     reword(home, home.tom, swim, "Swim in the sea")
     home.nia.send(
       Server.questions.set_put_away(
@@ -35,6 +39,7 @@ test "a parent sees who did what, newest first" with scenarios, test_tabs {
       "Ann removed Nia from the family",
       "Nia put away “Swim in the sea”",
       "Tom reworded “Swim” to “Swim in the sea”, which cleared its answers",
+      "Ann took back their answer to “Swim”",
       "Ann changed their answer to “Swim”",
       "Ann answered “Swim”",
       "Nia added “Swim”",

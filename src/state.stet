@@ -25,8 +25,8 @@ pub data Family { name: Name, zone: Text, parents: BySeat<Text>, nannies: List<T
   // It has at least one parent, and nobody is both.
   where @parents.first != @parents.second
 
+// The rules and the code both call these three, so only their claims would notice a mistake in one.
 pub fn Family.seat_of(self, user_id: Str) -> Seat? {
-  // The rules and the code both call this, so only these claims would notice a mistake in it.
   claim if result is some(seat) { @parents.at(seat) == user_id }
   claim (result is none) == (@parents.first != user_id and @parents.second != user_id)
 
@@ -35,9 +35,15 @@ pub fn Family.seat_of(self, user_id: Str) -> Seat? {
   none
 }
 
-pub fn Family.has_parent(self, user_id: Str) -> Bool { @seat_of(user_id) is not none }
+pub fn Family.has_parent(self, user_id: Str) -> Bool {
+  claim result == (@parents.first == user_id or @parents.second == user_id)
+
+  @seat_of(user_id) is not none
+}
 
 pub fn Family.has_member(self, user_id: Str) -> Bool {
+  claim result == (@parents.first == user_id or @parents.second == user_id or @nannies.has(user_id))
+
   @has_parent(user_id) or @nannies.has(user_id)
 }
 

@@ -81,5 +81,6 @@ test "the server refuses ages that the page doesn't offer" {
       call.body.replace(`"96"`, each(`"24"`, `"97"`, `"222"`, `"-6"`, `"soon"`)),
     )
     expect reply.status() == 400 and entry(home, home.ann, scooter).mine is none
+    expect home.ann.post(call.path, call.body).status() == 200
   })
 }

@@ -132,3 +132,11 @@ test "a new book says what it needs next, and a stranger can't open it" with tes
       .is_visible("That rule book doesn't exist, or you aren't in its family.")
   })
 }
+
+test "no order of clicks and typing breaks a screen" with test_tabs {
+  set_time_limit(2m)
+  play(() => {
+    home = full_book()
+    [home.ann, home.nia][each(0..2)].open_tab("/books/{home.id}").run_random_steps(150)
+  })
+}
