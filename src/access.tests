@@ -6,17 +6,17 @@ import ../share/ages { day }
 import ../share/rulings { years }
 import ../share/topics { Topic }
 import ./account { joined }
+import ./children
+import ./entries
+import ./families
 import ./household {
   Household, add_child, add_question, answer, answering, brought_in, id_of, invite, okafors, reword,
 }
+import ./invitations
+import ./leaving
 import ./main { play }
 import ./questions
-import ./families
-import ./invitations
-import ./children
-import ./entries
 import ./upcoming
-import ./leaving
 
 // This fails if someone can see or change what's in another family's book. It finds each export by
 // itself, including any that's added later.

@@ -6,9 +6,9 @@ import ../share/rulings { Limits }
 import ./access
 import ./children { Child }
 import ./entries { Entry }
+import ./history
 import ./questions { Question }
 import ./state { State }
-import ./history
 
 pub type Answer = state.Answer
 

@@ -6,8 +6,8 @@ import server/backend { Tx, User }
 import server/private_rows { Private }
 import ../share/ages
 import ./access { Viewer }
-import ./state { Name, State }
 import ./history
+import ./state { Name, State }
 
 pub data Details { name: Name, born: Date }
 pub data Child { key id: Text, details: Details }

@@ -6,9 +6,9 @@ import server/backend { Now, Tx, User }
 import ../share/seats { BySeat }
 import ./access
 import ./account
-import ./state { Family, State }
 import ./entries
 import ./history
+import ./state { Family, State }
 
 pub type Name = state.Name
 

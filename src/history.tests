@@ -3,12 +3,12 @@ import test_tabs { css }
 import server/scenarios
 import ../share/ages { day }
 import ../share/rulings { years }
-import ./household { add_child, add_question, answer, id_of, okafors, reword }
-import ./main { play }
-import ./children
-import ./questions
-import ./leaving
 import ./answers
+import ./children
+import ./household { add_child, add_question, answer, id_of, okafors, reword }
+import ./leaving
+import ./main { play }
+import ./questions
 
 test "a parent sees who did what, newest first" with scenarios, test_tabs {
   play(() => {

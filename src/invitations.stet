@@ -3,12 +3,12 @@
 import calls { Seen }
 import email { Email }
 import server/backend { Tx, User }
+import ../share/seats
 import ./access
 import ./account
-import ./state { Family, Invitation, State }
-import ../share/seats
-import ./invitation_mail
 import ./history
+import ./invitation_mail
+import ./state { Family, Invitation, State }
 
 pub type Role = state.Role
 

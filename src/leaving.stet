@@ -3,9 +3,9 @@ import calls
 import server/backend { Tx, User }
 import ../share/seats { Seat }
 import ./access { Viewer }
-import ./state { Family, State }
-import ./history
 import ./account
+import ./history
+import ./state { Family, State }
 
 export mutation remove_nanny(
   user: User,
@@ -24,12 +24,8 @@ export mutation remove_nanny(
   }
 
   drop_nanny(edit db, viewer, nanny_id)
-  history.record(
-    edit db,
-    edit tx,
-    family_id,
-    "removed {account.person(db, nanny_id).name} from the family",
-  )
+  name = account.person(db, nanny_id).name
+  history.record(edit db, edit tx, family_id, "removed {name} from the family")
 }
 
 fn drop_nanny(edit db: State, viewer: Viewer, nanny_id: Str) {
@@ -64,6 +60,7 @@ fn give_up_seat(edit db: State, viewer: Viewer, seat: Seat) {
 fn take_answers(edit db: State, viewer: Viewer, seat: Seat) {
   spec was = db.questions
   for key in db.questions.all().under(viewer.family_id).keys() {
+    // This is how the prover knows that the other parent's answers are left alone.
     invariant every other: (Text, Text) {
       identical(db.questions.row(other), was.row(other))
         or (other.0 == viewer.family_id

@@ -3,11 +3,11 @@ import tasks
 import test_tabs { css }
 import server/scenarios { TestClient, becomes_true, stored_rows }
 import ../share/rulings { years }
-import ./household { Household, add_child, brought_in, entry, id_of, invite, okafors, settle }
-import ./main { play }
-import ./families
 import ./entries
+import ./families
+import ./household { Household, add_child, brought_in, entry, id_of, invite, okafors, settle }
 import ./invitations
+import ./main { play }
 
 with scenarios
 

@@ -6,8 +6,8 @@ import server/private_rows { Private }
 import ../share/seats { BySeat }
 import ../share/topics { Topic }
 import ./access { Viewer }
-import ./state { State, Wording }
 import ./history
+import ./state { State, Wording }
 
 pub data Details { wording: Wording, topic: Topic }
 pub data Question { key id: Text, details: Details, is_put_away: Bool }

@@ -1,9 +1,9 @@
 import tasks
 import test_tabs { css }
 import server/scenarios { wait }
+import ./entries
 import ./household { add_question, okafors, reword }
 import ./main { play }
-import ./entries
 
 with scenarios
 

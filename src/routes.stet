@@ -3,19 +3,19 @@ import server/backend
 import server/http
 import ./account
 import ./account_mail
-import ./families
-import ./invitations
-import ./children
-import ./questions
 import ./answers
+import ./children
 import ./entries
-import ./today
-import ./upcoming
-import ./leaving
+import ./families
 import ./history
+import ./invitation_mail
+import ./invitations
+import ./leaving
+import ./questions
 import ./reset
 import ./state { database }
-import ./invitation_mail
+import ./today
+import ./upcoming
 
 // To keep one user from filling the server, add `calls_per_tenant` (`stet doc OVERLOAD`).
 pub fn config() -> http.Config { http.Config { logged_params: ["family_id"] } }

@@ -3,10 +3,10 @@ import calls { Seen }
 import test_tabs { BrowserTab, css }
 import server/scenarios { becomes_true, wait }
 import ../share/rulings { years }
+import ./answers
 import ./household { add_question, answer, entry, okafors, reword }
 import ./main { play }
 import ./questions
-import ./answers
 import ./state
 
 with scenarios

@@ -3,10 +3,10 @@ import test_tabs { BrowserTab, css }
 import server/scenarios { becomes_true, move_clock, wait }
 import ../share/rulings { years }
 import ./account { joined }
+import ./families
 import ./household { Household, add_child, add_question, answer, okafors, settle }
 import ./main { play }
 import ./questions
-import ./families
 
 with scenarios
 

@@ -21,7 +21,6 @@ pub view AnswerForm(family_id: Str, entry: Entry, children: view()) {
   var draft = Draft.of(entry.mine)
 
   <form
-    class="answer-form"
     edits={edit @draft}
     key={entry.question.id}
     on.submit={

@@ -1,19 +1,18 @@
-// The page. Each screen is a view with an address. To add one, write it in a file of its own and
-// import that file here.
+// The page. Each screen is a view with an address. Its file has to be imported here.
 import calls { CallError }
 import site
-import ./layout { Layout }
 import ./account_screen
-import ./home_screen
+import ./differences_screen
 import ./family_screen
+import ./history_screen
+import ./home_screen
+import ./layout { Layout }
 import ./question_screen
 import ./questions_screen
+import ./reset_screens
 import ./to_answer_screen
 import ./today_screen
-import ./differences_screen
 import ./upcoming_screen
-import ./history_screen
-import ./reset_screens
 import ./welcome { Welcome }
 
 // The page's settings, which an ordinary app leaves as they are.

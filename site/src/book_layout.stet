@@ -4,9 +4,9 @@ import icons { Icon }
 import router
 import widgets/menus
 import ../../src/account
+import ../../src/answers
 import ../../src/families
 import ./layout { Layout }
-import ../../src/answers
 
 // The child who was last picked in each family, so that Today doesn't go back to a sibling.
 var picked_children = Map<Text, Text?>()

@@ -4,8 +4,8 @@ import calls
 import widgets/dialog
 import ../../src/families { Book, GrownUp }
 import ../../src/invitations { Role, Sent }
-import ./layout { Field }
 import ../../src/leaving
+import ./layout { Field }
 
 pub view GrownUps(book: Book, people: [GrownUp], invited: [Sent]) {
   live parent_count =

@@ -2,13 +2,13 @@
 import fields
 import icons { Icon }
 import extra/data_table { DataTable }
+import ../../share/ages
+import ../../share/rulings { Limit }
+import ../../src/entries { Entry }
 import ./book_layout { BookLayout, Heading }
 import ./ideas { Ideas }
 import ./question_forms { NewQuestionDialog }
 import ./wording
-import ../../share/ages
-import ../../share/rulings { Limit }
-import ../../src/entries { Entry }
 
 view QuestionsScreen(family_id: Text) at "/books/{family_id}/questions" in BookLayout {
   live entries = await Server.entries.list(family_id)

@@ -1,12 +1,12 @@
 // The questions that a parent hasn't answered yet.
 import icons { Icon }
-import ../../src/entries { Entry }
-import ./answer_form { AnswerForm }
-import ./book_layout { BookLayout, Heading }
 import ../../share/ages
 import ../../src/answers
-import ../../src/families
 import ../../src/children
+import ../../src/entries { Entry }
+import ../../src/families
+import ./answer_form { AnswerForm }
+import ./book_layout { BookLayout, Heading }
 
 view ToAnswerScreen(family_id: Text) at "/books/{family_id}/to-answer" in BookLayout {
   live awaiting = await Server.answers.awaiting(family_id)
