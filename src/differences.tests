@@ -88,3 +88,15 @@ test "the nanny isn't shown where they differ" with test_tabs {
     expect tab.is_visible("Only a parent can see where the parents differ.")
   })
 }
+
+// A scene starts at 09:00 UTC on 1 March, when it's still 28 February in Honolulu.
+test "one age is enough to differ, and what matters today goes by the family's date"
+    with test_tabs {
+  play(() => {
+    home = okafors(zone: "Pacific/Honolulu")
+    _ = add_child(home, "Mia", "2021-03-01")
+    _ = settle(home, "Use the oven", years(5, 12), years(6, 12))
+    expect home.tom.open_tab("/books/{home.id}/differences").texts(css(".clash"))
+      == ["For Mia today, you'd say “Not yet” and Ann would say “Only with an adult”."]
+  })
+}

@@ -34,6 +34,7 @@ test "a parent sees who did what, newest first" with scenarios, test_tabs {
 
     tab = home.ann.open_tab("/books/{home.id}/family")
     tab.click("History")
+    expect tab.texts(css("#history small"))[0].starts_with("Mar 1, 2027, 9:00")
     expect tab.texts(css("#history div > span")) == [
       "Tom left the family",
       "Ann removed Nia from the family",

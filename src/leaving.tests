@@ -26,6 +26,17 @@ test "a nanny who is removed loses the screen that she has open" with test_tabs 
   })
 }
 
+test "a nanny who is removed can't use her invitation again" {
+  play(() => {
+    (home, sam) = (okafors(), account.joined("Sam"))
+    invite(home.ann, home.id, "Sam", :nanny)
+    offer = Seen.of(sam.send(Server.invitations.received())[0])
+    sam.send(Server.invitations.accept(offer))
+    home.tom.send(Server.leaving.remove_nanny(home.id, id_of(home, "Sam")))
+    expect sam.send(Server.invitations.accept(offer)) fails e and e.kind is :not_found
+  })
+}
+
 test "nobody can remove a parent, or delete a book that has two" {
   play(() => {
     home = okafors()

@@ -30,6 +30,7 @@ test "the nanny sees the ages that apply, and what they mean for each child" wit
     ) == ["flex-grow: 60;", "flex-grow: 48;", "flex-grow: 120;"]
     expect ["M", "L"].map(it => tab.attribute(css(".child-mark", text: it), "style") else "")
       == ["left: 50%;", "left: 25%;"]
+    expect (tab.attribute(css(".axis span", text: "18"), "style") else "").starts_with("left: 94.7")
   })
 }
 
@@ -56,6 +57,16 @@ test "a parent sees the other's answer after giving theirs, and can take theirs 
     tab.click("Take it back")
     expect tab.count(css(".bar")) == 0 and tab.value("Alone") == ""
     expect entry(home, home.tom, scooter).mine?.limits == years(0, none)
+  })
+}
+
+test "a parent is shown what applies to a child, and not what they said themselves" with test_tabs {
+  play(() => {
+    home = okafors()
+    _ = add_child(home, "Mia", "2017-09-01")
+    tab = open(home, home.ann, settle(home, "Ride a quad bike", years(0, 0), years(none, none)))
+    expect tab.texts(css("#standings .verdict")) == ["No"]
+    expect tab.count(css(".stretch.is-not_ever")) == 2 and tab.count(css(".stretch")) == 3
   })
 }
 

@@ -32,6 +32,7 @@ test "the nanny picks a child, and sees that child's answers" with test_tabs {
     home = full_book()
     tab = home.nia.open_tab("/books/{home.id}")
     expect tab.texts(css("main hgroup > *")) == ["May Mia…", "Monday, March 1, 2027"]
+    expect tab.count(css(".alert")) == 0
     expect tab.texts(css("[role=tab] small")) == ["6 years", "3 years, 5 months"]
     expect Verdict.all.map(verdict => group(tab, verdict)) == [
       ["Pour a drink"],

@@ -57,6 +57,17 @@ test "what has opened today isn't still to come" with scenarios, test_tabs {
   })
 }
 
+// It's still 28 February in Honolulu.
+test "the days are counted from the family's date" with scenarios, test_tabs {
+  play(() => {
+    home = okafors(zone: "Pacific/Honolulu")
+    _ = (add_child(home, "Mia", "2021-03-01"), add_child(home, "Leo", "2023-04-10"))
+    _ = settle(home, "Ride a scooter", years(4, 6), years(4, 6))
+    expect home.nia.open_tab("/books/{home.id}/coming-up").texts(css("article hgroup p"))
+      == ["Monday, March 1, 2027 · tomorrow", "Saturday, April 10, 2027 · in 41 days"]
+  })
+}
+
 test "the openings are just the days on which the verdict changes" (
   rule: Limits?,
   age_in_days: u16,
