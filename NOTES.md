@@ -3,6 +3,7 @@
 ## Open questions
 - **What about a family with one parent, or three?** The brief speaks of "either parent" and "both answers", so a book has places for exactly two. Until the second has joined, everything is "Ask first".
 - **What if one parent says no and the other hasn't answered?** The brief says that an unanswered question is "Ask first", so it is, even then.
+- **Should a birthday need both parents?** One can change it alone, which moves every answer for that child. The other sees that in the history, but isn't asked.
 - **Should a parent be able to remove the other?** They can't, since that would do away with the other's answers. So someone who was invited as a parent by mistake, and accepted, has to leave by themselves.
 
 ## Rules that always hold
@@ -20,11 +21,11 @@ Who may change what:
 - Nobody joins a family without a parent's invitation to their own email address.
 - Only a parent adds, edits or removes a child, removes a nanny or changes the family's settings.
 - Parents and nannies alike may add a question, reword it, put it away and bring it back.
-- Nobody edits the history, which lasts as long as the book.
+- Every change to a child is in the history. Nobody edits the history, which lasts as long as the book.
 
 Who may see what:
 - Nobody outside a family sees or changes anything in its book. Someone who is invited sees only the family's name and who invited them.
-- A nanny sees what the parents' answers come to, and never who gave which age.
+- A nanny is shown what the parents' answers come to, and isn't shown who gave which age.
 - Only the parents read the history, which never says what age anyone gave.
 - A parent sees the other's answer only once they've given their own.
 
@@ -32,7 +33,10 @@ Who may see what:
 - Nobody is in charge of the server. Anyone may make an account, and whoever starts a book is its first parent. One account can be in several families.
 - Ages go in half years, from birth to 18.
 - A child reaches an age on their birthday's day of the month. If that month is too short, it's the 1st of the next, so a child born on 29 February turns six on 1 March.
-- A birthday can't be in the future.
+- A birthday can't be in the future, or make a child over 18. No two children in a family have the same name.
+- Today opens on the child who was last picked in that tab, or else on the oldest.
+- "Coming up" looks six months ahead unless another span is chosen, and the nanny sees it too.
+- Parents differ when either of their ages does, whatever their notes say. Differences that matter to a child today come first.
 - An answer may have a note for the nanny. She sees it, with its parent's name, once both have answered.
 - A parent can take back their own answer.
 - Changing only a question's topic, or the spaces between its words, isn't rewording it. Any other change is, even of one letter.
