@@ -41,6 +41,19 @@ pub proof fn years_turn_on_birthdays(born: Date, today: Date, years: Int) {
     == ((today.year, today.month, today.day) >= (born.year + years, born.month, born.day))
 }
 
+// Half a year turns six months after the birthday, on the same day of the month. Dates compare part
+// by part here, so a day that doesn't exist, such as 31 February, is passed on the 1st of March.
+pub proof fn half_years_turn_six_months_later(born: Date, today: Date, years: Int) {
+  spec year = if born.month <= 6 { born.year } else { born.year + 1 }
+  spec month = if born.month <= 6 { born.month + 6 } else { born.month - 6 }
+
+  claim (months_old(born, today) >= years * 12 + 6)
+    == ((today.year, today.month, today.day) >= (year + years, month, born.day))
+}
+
+// So those two cover every age that a parent can choose.
+pub proof fn ages_are_whole_or_half_years(age: Age) { claim age % 12 == 0 or age % 12 == 6 }
+
 // Gives an age as a parent would say it, as in "18 months" or "6½".
 pub fn spoken(age: Age) -> Text {
   match age {

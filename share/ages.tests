@@ -7,6 +7,13 @@ test "a child turns six on their birthday, and not the day before" {
   expect date_at(born, 72) == day("2027-03-15")
 }
 
+test "a child born in autumn turns 6½ the next spring, and not the day before" {
+  born = day("2020-09-15")
+  expect months_old(born, day("2027-03-14")) == 77
+  expect months_old(born, day("2027-03-15")) == 78
+  expect date_at(born, 78) == day("2027-03-15")
+}
+
 test "an age that falls in too short a month is reached on the 1st of the next" {
   expect date_at(day("2020-02-29"), 72) == day("2026-03-01")
   expect date_at(day("2020-02-29"), 48) == day("2024-02-29")
