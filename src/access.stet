@@ -18,10 +18,19 @@ pub check Viewer {
   reader: Reader,
 }
 
+// Whether this is that user, in that family as it's saved.
+pub spec fn Viewer.is_for(self, db: State, user: User, family_id: Str) -> Bool {
+  @user_id == user.id
+    and @seat == @family.seat_of(user.id)
+    and @family_id == family_id
+    and @reader.owner == family_id
+    and identical(db.families.row(family_id), some(@family))
+}
+
 // A stranger gets the same refusal as for a book that doesn't exist.
 pub fn viewer(db: State, user: User, family_id: Str) -> Viewer {
   claim succeeds == (db.families.row(family_id) is some(saved) and saved.has_member(user.id))
-  claim if succeeds { result.reader.owner == family_id }
+  claim if succeeds { result.is_for(db, user, family_id) }
 
   family = db.families.get(family_id) else fail no_such_book()
   if not family.has_member(user.id) { fail no_such_book() }
@@ -50,6 +59,9 @@ pub table ParentsOnly | words: Str {
 }
 
 pub fn parent(db: State, user: User, family_id: Str, wants_to: ParentsOnly) -> Viewer {
+  claim succeeds == (db.families.row(family_id) is some(saved) and saved.has_parent(user.id))
+  claim if succeeds { result.is_for(db, user, family_id) }
+
   found = viewer(db, user, family_id)
   if found.seat is none { fail calls.forbidden("Only a parent can {wants_to.words}.") }
   found
@@ -57,6 +69,11 @@ pub fn parent(db: State, user: User, family_id: Str, wants_to: ParentsOnly) -> V
 
 // Gives the only seat whose answers this user may change.
 pub fn seated_parent(db: State, user: User, family_id: Str) -> (Viewer, Seat) {
+  claim succeeds == (db.families.row(family_id) is some(saved) and saved.has_parent(user.id))
+  claim if succeeds {
+    result.0.is_for(db, user, family_id) and result.0.family.parents.at(result.1) == user.id
+  }
+
   found = parent(db, user, family_id, :answer)
   seat = found.seat else panic("a parent has a seat")
   (found, seat)
@@ -115,8 +132,18 @@ pub fn history(db: State, asking: Viewer, cursor: Str, size: Int) -> store.Page<
 // Gives the viewer's own answer, and then the other parent's. That one is hidden until they've
 // given theirs, so that it can't sway them.
 pub fn visible_answers(asking: Viewer, saved: Question) -> (Answer?, Answer?) {
-  claim if asking.seat is none { result.0 is none }
+  spec first = saved.answers.first
+  spec second = saved.answers.second
+  claim result.0 == match asking.seat {
+    none => none
+    some(:first) => first
+    some(:second) => second
+  }
+
   claim if result.0 is none { result.1 is none }
+  claim if result.0 is not none {
+    result.1 == if asking.seat == :first { second } else { first }
+  }
 
   seat = asking.seat else return (none, none)
   mine = saved.answers.at(seat) else return (none, none)
