@@ -19,12 +19,15 @@ pub check Viewer {
 }
 
 // Whether this is that user, in that family as it's saved.
-pub spec fn Viewer.is_for(self, db: State, user: User, family_id: Str) -> Bool {
-  @user_id == user.id
-    and @seat == @family.seat_of(user.id)
-    and @family_id == family_id
-    and @reader.owner == family_id
-    and identical(db.families.row(family_id), some(@family))
+spec fn Viewer.is_for(self, db: State, user: User, family_id: Str) -> Bool {
+  @user_id == user.id and @family_id == family_id and @is_current(db)
+}
+
+// Whether the rest of its fields agree with its two ids, and with what's saved.
+pub spec fn Viewer.is_current(self, db: State) -> Bool {
+  identical(db.families.row(@family_id), some(@family))
+    and @seat == @family.seat_of(@user_id)
+    and @reader.owner == @family_id
 }
 
 // A stranger gets the same refusal as for a book that doesn't exist.
@@ -105,6 +108,12 @@ fn Viewer.open<T: Copy>(self, stored: Private<T>) -> T {
 
 // Gives each one's id too.
 pub fn children(db: State, asking: Viewer) -> List<(Text, Child)> {
+  claim every (id, child) in result { db.saved_child(asking.family_id, id) == child }
+  claim every id: Text {
+    db.saved_child(asking.family_id, id) is none or result.any(it => it.0 == id)
+  }
+
+
   db.children.all().under(asking.family_id).map(row => (row.key().1, asking.open(row.value())))
 }
 
@@ -115,6 +124,12 @@ pub fn child(db: State, asking: Viewer, id: Str) -> Child {
 }
 
 pub fn questions(db: State, asking: Viewer) -> List<(Text, Question)> {
+  claim every (id, question) in result { db.saved_question(asking.family_id, id) == question }
+  claim every id: Text {
+    db.saved_question(asking.family_id, id) is none or result.any(it => it.0 == id)
+  }
+
+
   db.questions.all().under(asking.family_id).map(row => (row.key().1, asking.open(row.value())))
 }
 

@@ -16,8 +16,20 @@ fn shown(id: Str, saved: state.Child) -> Child {
   Child { id, details: Details { name: saved.name, born: saved.born } }
 }
 
+// Whether this has the name and the birthday that the family has saved under its id.
+pub spec fn Child.is_saved_in(self, db: State, family_id: Str) -> Bool {
+  db.saved_child(family_id, @id) == state.Child { name: @details.name, born: @details.born }
+}
+
 // Gives the oldest first.
 pub fn all(db: State, viewer: Viewer) -> List<Child> {
+  claim every child in result { child.is_saved_in(db, viewer.family_id) }
+  claim every id: Text {
+    db.saved_child(viewer.family_id, id) is none or result.any(it => it.id == id)
+  }
+
+  claim every child in result { result[0].details.born <= child.details.born }
+
   children = access.children(db, viewer).map(((id, saved)) => shown(id, saved))
   children.sorted_by(child => child.details.born)
 }

@@ -20,7 +20,24 @@ pub data Entry {
   theirs: Answer?,
 }
 
+// Whether this is true to the question that's saved under its id, and has only the answers that
+// this user may see.
+pub spec fn Entry.is_right_for(self, db: State, user_id: Str, family_id: Str) -> Bool {
+  family = db.families.row(family_id) else return false
+  saved = db.saved_question(family_id, @question.id) else return false
+  @question.shows(saved)
+    and @rule == saved.rule()
+    and @mine == saved.answer_by(family, user_id)
+    and @theirs == (if @mine is none { none } else { saved.answer_by_other(family, user_id) })
+    and (@rule is not none or @notes.is_empty())
+}
+
 fn Entry.new(db: State, viewer: Viewer, id: Str, saved: state.Question) -> Entry {
+  claim result.question.id == id
+  claim if viewer.is_current(db) and db.saved_question(viewer.family_id, id) == saved {
+    result.is_right_for(db, viewer.user_id, viewer.family_id)
+  }
+
   (mine, theirs) = access.visible_answers(viewer, saved)
   rule = saved.rule()
   Entry {
@@ -55,18 +72,55 @@ pub fn parent_name(db: State, viewer: Viewer, seat: Seat) -> Text {
 
 // Gives the oldest first, including any that have been put away.
 pub fn all(db: State, viewer: Viewer) -> List<Entry> {
+  claim if viewer.is_current(db) {
+    every entry in result { entry.is_right_for(db, viewer.user_id, viewer.family_id) }
+  }
+
+  claim every id: Text {
+    db.saved_question(viewer.family_id, id) is none or result.any(it => it.question.id == id)
+  }
+
   access.questions(db, viewer).map(((id, saved)) => Entry(db, viewer, id, saved))
 }
 
 pub fn in_use(db: State, viewer: Viewer) -> List<Entry> {
+  claim if viewer.is_current(db) {
+    every entry in result {
+      entry.is_right_for(db, viewer.user_id, viewer.family_id) and not entry.question.is_put_away
+    }
+  }
+
+  claim if viewer.is_current(db) {
+    every id: Text {
+      db.question_in_use(viewer.family_id, id) is none or result.any(it => it.question.id == id)
+    }
+  }
+
   all(db, viewer).filter(entry => not entry.question.is_put_away)
 }
 
 export query list(user: User, db: State, family_id: Text) -> List<Entry> {
+  claim succeeds == db.has_member(family_id, user.id)
+  claim if succeeds {
+    every entry in result { entry.is_right_for(db, user.id, family_id) }
+  }
+
+  claim if succeeds {
+    every id: Text {
+      db.saved_question(family_id, id) is none or result.any(it => it.question.id == id)
+    }
+  }
+
   all(db, access.viewer(db, user, family_id))
 }
 
 export query one(user: User, db: State, family_id: Text, id: Text) -> Entry {
+  claim succeeds
+    == (db.has_member(family_id, user.id) and db.questions.row((family_id, id)) is not none)
+  claim if succeeds {
+    result.question.id == id and result.is_right_for(db, user.id, family_id)
+  }
+
   viewer = access.viewer(db, user, family_id)
   Entry(db, viewer, id, access.question(db, viewer, id))
 }

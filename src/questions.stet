@@ -17,6 +17,13 @@ pub fn shown(id: Str, saved: state.Question) -> Question {
   Question { id, details, is_put_away: saved.is_put_away }
 }
 
+// Whether this has the words, the topic and the standing of the saved question.
+pub spec fn Question.shows(self, saved: state.Question) -> Bool {
+  @details.wording == saved.wording
+    and @details.topic == saved.topic
+    and @is_put_away == saved.is_put_away
+}
+
 // Returns the new question's id.
 export mutation add(
   user: User,

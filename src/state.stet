@@ -3,6 +3,7 @@
 part rules
 part book_rules
 part membership_rules
+part saved_book
 
 import time { Date }
 import tzdata
