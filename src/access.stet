@@ -113,7 +113,6 @@ pub fn children(db: State, asking: Viewer) -> List<(Text, Child)> {
     db.saved_child(asking.family_id, id) is none or result.any(it => it.0 == id)
   }
 
-
   db.children.all().under(asking.family_id).map(row => (row.key().1, asking.open(row.value())))
 }
 
@@ -128,7 +127,6 @@ pub fn questions(db: State, asking: Viewer) -> List<(Text, Question)> {
   claim every id: Text {
     db.saved_question(asking.family_id, id) is none or result.any(it => it.0 == id)
   }
-
 
   db.questions.all().under(asking.family_id).map(row => (row.key().1, asking.open(row.value())))
 }

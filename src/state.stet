@@ -54,6 +54,8 @@ pub fn Family.members(self) -> List<Text> {
 
 // The date where the family lives.
 pub fn Family.today(self, now: Moment) -> Date {
+  claim tzdata.load(@zone) is some(zone) and result == zone.to_local(now).date
+
   zone = tzdata.load(@zone) else panic("a time zone is checked before it's saved")
   zone.to_local(now).date
 }
