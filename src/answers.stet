@@ -2,6 +2,7 @@
 import calls { Edit, Seen }
 import time { Date }
 import server/backend { Now, Tx, User }
+import ../share/ages
 import ../share/rulings { Limits }
 import ./access
 import ./children { Child }
@@ -16,6 +17,19 @@ pub type Answer = state.Answer
 pub data Asked { id: Text, wording: Text }
 
 export query awaiting(user: User, db: State, family_id: Text) -> List<Entry> {
+  claim succeeds == db.has_parent(family_id, user.id)
+  claim if succeeds {
+    every entry in result { entry.is_right_for(db, user.id, family_id) }
+  }
+
+  claim if succeeds and db.families.row(family_id) is some(family) {
+    every id: Text {
+      result.any(it => it.question.id == id)
+        == (db.question_in_use(family_id, id) is some(saved)
+          and saved.answer_by(family, user.id) is none)
+    }
+  }
+
   entries.in_use(db, access.parent(db, user, family_id, :answer)).filter(it => it.mine is none)
 }
 
@@ -30,13 +44,67 @@ pub data Difference {
 
 // Those that matter to a child today come first.
 export query differences(user: User, now: Now, db: State, family_id: Text) -> List<Difference> {
+  claim succeeds == db.has_parent(family_id, user.id)
+  claim if succeeds {
+    every id: Text {
+      result.any(it => it.question.id == id)
+        == (db.question_in_use(family_id, id) is some(saved) and has_different_ages(saved))
+    }
+  }
+
+  claim if succeeds and db.families.row(family_id) is some(family) {
+    every found in result {
+      db.question_in_use(family_id, found.question.id) is some(saved)
+        and found.question.shows(saved)
+        and found.mine == saved.answer_by(family, user.id)
+        and found.theirs == saved.answer_by_other(family, user.id)?.limits
+        and found.rule == saved.rule()
+    }
+  }
+
+  claim if succeeds and db.families.row(family_id) is some(family) {
+    every found in result {
+      every id: Text {
+        found.matters_for.has(id)
+          == (db.saved_child(family_id, id) is some(child)
+            and found.matters_at(ages.months_old(child.born, family.today(now))))
+      }
+    }
+  }
+
+  claim if succeeds {
+    every i in 1..result.size {
+      result[i].matters_for.is_empty() or not result[i - 1].matters_for.is_empty()
+    }
+  }
+
   viewer = access.parent(db, user, family_id, :compare)
   (everyone, today) = (children.all(db, viewer), viewer.family.today(now))
   found = entries.in_use(db, viewer).filter_map(entry => difference(entry, everyone, today))
   found.sorted_by(it => it.matters_for.is_empty())
 }
 
+spec fn has_different_ages(saved: state.Question) -> Bool {
+  saved.answers.first is some(first)
+    and saved.answers.second is some(second)
+    and first.limits != second.limits
+}
+
+// Whether one answer allows a child of this age something that the other doesn't.
+spec fn Difference.matters_at(self, months_old: Int) -> Bool {
+  @mine.limits.with_adult.allows(months_old) != @theirs.with_adult.allows(months_old)
+    or @mine.limits.alone.allows(months_old) != @theirs.alone.allows(months_old)
+}
+
 fn difference(entry: Entry, everyone: [Child], today: Date) -> Difference? {
+  claim if result is some(found) {
+    every id: Text {
+      found.matters_for.has(id) == everyone.any(
+        child => child.id == id and found.matters_at(ages.months_old(child.details.born, today))
+      )
+    }
+  }
+
   if not entry.is_disputed() { return none }
   (mine, theirs) = (try entry.mine, (try entry.theirs).limits)
   affected = everyone.filter(child => {
@@ -62,6 +130,12 @@ fn in_effect(limits: Limits, child: Child, today: Date) -> rulings.Verdict {
 pub data Counts { awaiting: Int = 0, differences: Int = 0 }
 
 export query counts(user: User, db: State, family_id: Text) -> Counts {
+  claim succeeds == db.has_member(family_id, user.id)
+  claim if succeeds and not db.has_parent(family_id, user.id) { result == Counts {} }
+  claim if succeeds and awaiting(user, db, family_id) returns listed {
+    result.awaiting == listed.size
+  }
+
   viewer = access.viewer(db, user, family_id)
   if viewer.seat is none { return Counts {} }
   all = entries.in_use(db, viewer)

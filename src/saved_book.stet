@@ -30,3 +30,7 @@ pub spec fn Question.answer_by_other(self, family: Family, user_id: Str) -> Answ
 pub spec fn State.has_member(self, family_id: Str, user_id: Str) -> Bool {
   @families.row(family_id) is some(family) and family.has_member(user_id)
 }
+
+pub spec fn State.has_parent(self, family_id: Str, user_id: Str) -> Bool {
+  @families.row(family_id) is some(family) and family.has_parent(user_id)
+}
