@@ -22,6 +22,10 @@ pub fn months_old(born: Date, today: Date) -> Int {
 // `Date.plus_months`, this moves on from a month that's too short, so it's never a day early.
 pub fn date_at(born: Date, age: Age) -> Date? {
   claim if born.year < 9000 { result is not none }
+  claim if result is none {
+    every day: Date { months_old(born, day) < age }
+  }
+
   claim if result is some(first_day) {
     every day: Date { (day >= first_day) == (months_old(born, day) >= age) }
   }

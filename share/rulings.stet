@@ -77,15 +77,23 @@ pub proof fn growing_up_takes_nothing_away(rule: Limits?, born: Date, day: Date,
 // A day on which a child's verdict changes, and what it becomes.
 pub data Opening { on: Date, age: Age, verdict: Verdict }
 
+// Whether the child turns `age` on that day, and has that verdict then and never before.
+pub spec fn Opening.is_first_day_under(self, rule: Limits?, born: Date) -> Bool {
+  @verdict is :with_adult | :alone
+    and @verdict == verdict(rule, born, @on)
+    and ages.date_at(born, @age) == @on
+    and every day: Date { day >= @on or verdict(rule, born, day) != @verdict }
+}
+
 // The next change after `today`, or none if the verdict will stay as it is.
 pub fn next_opening(rule: Limits?, born: Date, today: Date) -> Opening? {
   spec now = verdict(rule, born, today)
   claim if result is some(next) {
-    next.on > today and next.verdict == verdict(rule, born, next.on) and next.verdict != now
+    next.on > today and next.verdict != now and next.is_first_day_under(rule, born)
   }
 
   claim every day: Date {
-    if born.year < 9000 and day >= today and (result is not some(next) or day < next.on) {
+    if day >= today and (result is not some(next) or day < next.on) {
       verdict(rule, born, day) == now
     }
   }

@@ -1,4 +1,6 @@
 // The permissions that will open up as the children grow.
+part upcoming_specs
+
 import time { Date }
 import server/backend { Now, User }
 import ../share/ages { Age }
@@ -23,17 +25,57 @@ export query list(
   family_id: Text,
   within: Horizon,
 ) -> List<Milestone> {
+  claim succeeds == db.has_member(family_id, user.id)
+  claim if succeeds {
+    every i in 1..result.size { result[i - 1].on <= result[i].on }
+  }
+
+  claim if succeeds
+      and db.families.row(family_id) is some(family)
+      and family.today(now).plus_months(within.months) is some(end) {
+    every milestone in result {
+      family.today(now) < milestone.on <= end and milestone.is_true_of(db, family_id)
+    }
+  }
+
+  claim if succeeds
+      and db.families.row(family_id) is some(family)
+      and family.today(now).plus_months(within.months) is some(end) {
+    leaves_nothing_out(result, db, family_id, family.today(now), end)
+  }
+
   viewer = access.viewer(db, user, family_id)
   (book, today) = (entries.in_use(db, viewer), viewer.family.today(now))
   last_day = today.plus_months(within.months) else panic("it isn't the year 9999")
-  found = children.all(db, viewer).flat_map(child => milestones(child, book, today, last_day))
+  everyone = children.all(db, viewer)
+  found = everyone.flat_map(child => milestones(child, book, today, last_day))
+  prove every child in everyone { covers(found, child, book, today, last_day) }
+  prove leaves_nothing_out(found, db, family_id, today, last_day)
   found.sorted_by(it => it.on)
 }
 
 fn milestones(child: Child, book: [Entry], today: Date, last_day: Date) -> List<Milestone> {
+  spec born = child.details.born
+  claim every milestone in result { milestone.comes_from(child, book, today, last_day) }
+  claim covers(result, child, book, today, last_day)
+
   var by_age = Map<Age, Milestone>()
-  for entry in book {
-    for opening in openings(entry.rule, child.details.born, today, last_day) {
+  for done, entry in book {
+    invariant every age, milestone in by_age {
+      milestone.age == age and milestone.comes_from(child, book, today, last_day)
+    }
+
+    invariant are_all_filed(by_age, book[..done], born, today, last_day)
+
+    found = openings(entry.rule, child.details.born, today, last_day)
+    for at, opening in found {
+      invariant every age, milestone in by_age {
+        milestone.age == age and milestone.comes_from(child, book, today, last_day)
+      }
+
+      invariant are_all_filed(by_age, book[..done], born, today, last_day)
+      invariant every earlier in found[..at] { is_filed(by_age, entry, earlier) }
+
       empty = Milestone { child, on: opening.on, age: opening.age, permissions: [] }
       permission = Permission { question: entry.question, verdict: opening.verdict }
       by_age.get_or_insert(opening.age, empty).permissions.push(permission)
@@ -45,8 +87,19 @@ fn milestones(child: Child, book: [Entry], today: Date, last_day: Date) -> List<
 
 // Each change of verdict after `today`, up to and including `last_day`.
 fn openings(rule: Limits?, born: Date, today: Date, last_day: Date) -> List<Opening> {
+  claim every opening in result { is_due(opening, rule, born, today, last_day) }
+  claim every opening: Opening {
+    if is_due(opening, rule, born, today, last_day) { result.has(opening) }
+  }
+
   var found = List<Opening>(), day = today
   while rulings.next_opening(rule, born, day) is some(next) and next.on <= last_day {
+    invariant today <= day
+    invariant every opening in found { is_due(opening, rule, born, today, last_day) }
+    invariant every opening: Opening {
+      if is_due(opening, rule, born, today, day) { found.has(opening) }
+    }
+
     day = next.on
     found.push(next)
   }

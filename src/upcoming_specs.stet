@@ -1,0 +1,98 @@
+// What the claims in upcoming.stet mean. None of this is ever run.
+part of upcoming
+
+// Whether each of its permissions first opens on its day, going by what the family has saved.
+spec fn Milestone.is_true_of(self, db: State, family_id: Str) -> Bool {
+  @child.is_saved_in(db, family_id) and every permission in @permissions {
+    db.question_in_use(family_id, permission.question.id) is some(saved)
+      and permission.question.shows(saved)
+      and @opening(permission).is_first_day_under(saved.rule(), @child.details.born)
+  }
+}
+
+spec fn Milestone.opening(self, permission: Permission) -> Opening {
+  Opening { on: @on, age: @age, verdict: permission.verdict }
+}
+
+// Whether it has each opening in the span, for every saved child and question.
+spec fn leaves_nothing_out(
+  found: [Milestone],
+  db: State,
+  family_id: Str,
+  today: Date,
+  last_day: Date,
+) -> Bool {
+  every child_id: Text {
+    every question_id: Text {
+      every opening: Opening {
+        if db.saved_child(family_id, child_id) is some(child)
+            and db.question_in_use(family_id, question_id) is some(saved)
+            and is_due(opening, saved.rule(), child.born, today, last_day) {
+          found.any(it => it.child.id == child_id and it.opens(question_id, opening))
+        }
+      }
+    }
+  }
+}
+
+spec fn is_due(opening: Opening, rule: Limits?, born: Date, today: Date, last_day: Date) -> Bool {
+  today < opening.on <= last_day and opening.is_first_day_under(rule, born)
+}
+
+spec fn Milestone.opens(self, question_id: Str, opening: Opening) -> Bool {
+  @permissions.any(it => it.question.id == question_id and @opening(it) == opening)
+}
+
+// ## For the helpers
+
+spec fn Milestone.comes_from(
+  self,
+  child: Child,
+  book: [Entry],
+  today: Date,
+  last_day: Date,
+) -> Bool {
+  @child == child
+    and today < @on <= last_day
+    and ages.date_at(child.details.born, @age) == @on
+    and every permission in @permissions {
+      book.any(
+        entry => entry.question == permission.question
+          and @opening(permission).is_first_day_under(entry.rule, child.details.born)
+      )
+    }
+}
+
+spec fn covers(
+  found: [Milestone],
+  child: Child,
+  book: [Entry],
+  today: Date,
+  last_day: Date,
+) -> Bool {
+  every entry in book {
+    every opening: Opening {
+      if is_due(opening, entry.rule, child.details.born, today, last_day) {
+        found.any(it => it.child.id == child.id and it.opens(entry.question.id, opening))
+      }
+    }
+  }
+}
+
+spec fn are_all_filed(
+  by_age: Map<Age, Milestone>,
+  book: [Entry],
+  born: Date,
+  today: Date,
+  last_day: Date,
+) -> Bool {
+  every entry in book {
+    every opening: Opening {
+      if is_due(opening, entry.rule, born, today, last_day) { is_filed(by_age, entry, opening) }
+    }
+  }
+}
+
+spec fn is_filed(by_age: Map<Age, Milestone>, entry: Entry, opening: Opening) -> Bool {
+  by_age.get(opening.age) is some(milestone) and milestone.opens(entry.question.id, opening)
+}
