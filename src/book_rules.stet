@@ -39,12 +39,38 @@ fn rewording_clears_answers(before: State, after: State) -> Bool {
 fn answers_leave_too(before: State, after: State) -> Bool {
   after.families.all_changes(before.families, (id, was, now) => {
     Seat.all.all(seat => {
-      was?.parents.at(seat) == now?.parents.at(seat)
-        or after.questions.all()
-          .under(id)
-          .values()
-          .all(row => opened(row)?.answers.at(seat) is none)
+      was?.parents.at(seat) == now?.parents.at(seat) or after.has_no_answers(id, seat)
     })
+  })
+}
+
+fn State.has_no_answers(self, family_id: Str, seat: Seat) -> Bool {
+  claim result == every id: Text { @saved_question(family_id, id)?.answers.at(seat) is none }
+
+  @questions.keys_in(:under(family_id))
+    .all(key => opened(@questions.get(key))?.answers.at(seat) is none)
+}
+
+// Answers are kept by seat, so whoever took an empty one would seem to have given any that it had.
+spec fn State.empty_seats_have_no_answers(self) -> Bool {
+  every key: (Text, Text) {
+    is_answered_by_parents(opened(@questions.row(key)), @families.row(key.0))
+  }
+}
+
+pub proof fn a_new_server_has_no_stray_answers() { claim State {}.empty_seats_have_no_answers() }
+
+fn is_answered_by_parents(question: Question?, family: Family?) -> Bool {
+  (question?.answers.first is none or family?.parents.first is not none)
+    and (question?.answers.second is none or family?.parents.second is not none)
+}
+
+// This reads every question on the server.
+fn State.all_answers_have_parents(self) -> Bool {
+  claim result == @empty_seats_have_no_answers()
+
+  @questions.keys_in(:all).all(key => {
+    is_answered_by_parents(opened(@questions.get(key)), @families.get(key.0))
   })
 }
 

@@ -59,7 +59,12 @@ fn give_up_seat(edit db: State, viewer: Viewer, seat: Seat) {
 // Otherwise whoever takes the seat next would seem to have given them.
 fn take_answers(edit db: State, viewer: Viewer, seat: Seat) {
   spec was = db.questions
-  for key in db.questions.all().under(viewer.family_id).keys() {
+  keys = db.questions.all().under(viewer.family_id).keys()
+  for done, key in keys {
+    invariant every cleared in keys[..done] {
+      db.saved_question(cleared.0, cleared.1)?.answers.at(seat) is none
+    }
+
     // This is how the prover knows that the other parent's answers are left alone.
     invariant every other: (Text, Text) {
       identical(db.questions.row(other), was.row(other))

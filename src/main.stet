@@ -17,7 +17,11 @@ import ./routes
 import ./state { database }
 
 // A private row can only be opened for a member of its family, or by the rules, which show nothing.
-claim never uses private_rows.read_as except [access.viewer, state.State.rules]
+claim never uses private_rows.read_as except [
+  access.viewer,
+  state.State.rules,
+  state.State.invariants,
+]
 
 fn main() {
   system.private_file_modes()  // so that this machine's other users can't read what it saves

@@ -57,7 +57,12 @@ pub State is saved_state.Stored {
     )
     proved require kept_settings
 
-    tx.guard_rule("a parent's answers go with them", answers_leave_too(before, after))
+    // That a newcomer's seat has no answers follows from the invariant below.
+    answers_left = answers_leave_too(before, after)
+    tx.guard_rule("a parent's answers go with them", answers_left)
+    if not tx.skips_proof {
+      proved require if before.empty_seats_have_no_answers() { answers_left }
+    }
 
     kept_children = tx.keeps_rule(
       "only a parent changes the family's children",
@@ -93,6 +98,18 @@ pub State is saved_state.Stored {
       "every change to a child is in the history",
       child_changes_are_recorded(before, after),
     )
+  }
+
+  // A new release checks this on the saved rows, with an empty `before`. From then on, it's proved
+  // that each change keeps it true.
+  fn invariants(before: State, after: State, edit checks: saved_state.Checks) {
+    starts_well = before.questions.size() > 0 or after.all_answers_have_parents()
+    checks.guard_rule("an empty seat has no answers", starts_well)
+    proved require if before.empty_seats_have_no_answers()
+        and starts_well
+        and checks.have_passed() {
+      after.empty_seats_have_no_answers()
+    }
   }
 }
 

@@ -190,6 +190,16 @@ test "a parent's answers go with them" {
   expect not is_allowed("tom", db => remove_tom(edit db, clears_answer: false))
 }
 
+test "saved rows aren't valid if an empty seat has an answer" {
+  var db = sample()
+  expect db.all_answers_have_parents()
+  parents = each(BySeat<Text> { first: "ann" }, BySeat<Text> { second: "tom" })
+  db.families.put("okafors", Family { ..okafors(), parents })
+  expect not db.all_answers_have_parents()
+  db.families.remove("okafors")
+  expect not db.all_answers_have_parents()
+}
+
 test "nobody can remove a parent but that parent" {
   replaced = Family { ..solos(), parents: BySeat { first: "pat" } }
   expect not is_allowed("pat", db => db.families.put("solos", replaced))
