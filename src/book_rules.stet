@@ -36,6 +36,20 @@ fn rewording_clears_answers(before: State, after: State) -> Bool {
   })
 }
 
+// This covers putting a question away and bringing it back, too. Only a parent's leaving takes an
+// answer from one.
+fn put_away_questions_stay(before: State, after: State) -> Bool {
+  after.questions.all_changes(before.questions, (key, was, now) => {
+    (some(earlier), some(question)) = (opened(was), opened(now)) else return true
+    if not earlier.is_put_away and not question.is_put_away { return true }
+    question.wording == earlier.wording and Seat.all.all(seat => {
+      answer = question.answers.at(seat)
+      answer == earlier.answers.at(seat)
+        or (answer is none and after.families.get(key.0)?.parents.at(seat) is none)
+    })
+  })
+}
+
 fn answers_leave_too(before: State, after: State) -> Bool {
   after.families.all_changes(before.families, (id, was, now) => {
     Seat.all.all(seat => {

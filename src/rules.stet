@@ -88,6 +88,12 @@ pub State is saved_state.Stored {
     )
     proved require kept_rewording
 
+    kept_put_away = tx.keeps_rule(
+      "a question that's put away keeps its words and its answers",
+      put_away_questions_stay(before, after),
+    )
+    proved require kept_put_away
+
     kept_history = tx.keeps_rule(
       "nobody edits the history, or writes it in another's name",
       history_only_grows(before, after, user_id),

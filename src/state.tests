@@ -31,12 +31,15 @@ fn scooter() -> Question {
   Question { wording: "Ride a scooter", topic: :out, answers }
 }
 
+fn ski() -> Question { Question { ..scooter(), wording: "Ski", is_put_away: true } }
+
 fn sample() -> State {
   var before = State {}
   before.families.insert("okafors", okafors())
   before.families.insert("solos", solos())
   before.children.insert(("okafors", "mia"), child_of("okafors", "2021-03-02"))
   before.put_question("okafors", "scooter", scooter())
+  before.put_question("okafors", "ski", ski())
   before.history.insert(("okafors", "1"), event_by("ann"))
   for (name, role) in [("pat", Role.parent), ("sam", Role.nanny)] {
     before.people.insert(name, Person { name: "Someone", email: "{name}@example.com" })
@@ -177,17 +180,32 @@ test "rewording a question clears both answers" {
   expect may_save(each("ann", "nia"), reworded)
 }
 
-// Takes Tom out of the family, with or without his answer.
-fn remove_tom(edit db: State, clears_answer: Bool = true) {
+test "a question that's put away keeps its words and its answers" {
+  expect may_save("nia", Question { ..ski(), is_put_away: false }, id: "ski")
+  expect may_save("nia", Question { ..scooter(), is_put_away: true })
+
+  // Ann could do either of these to a question that's in use.
+  var answered = Question { ..ski(), is_put_away: each(true, false) }
+  reworded = Question { ..answered, wording: "Skate", answers: BySeat {} }
+  answered.answers.first = each(none, some(Answer { limits: years(0, 0) }))
+  expect not may_save("ann", answered, id: "ski") and not may_save("ann", reworded, id: "ski")
+  expect not may_save("ann", Question { ..answered, wording: scooter().wording, is_put_away: true })
+}
+
+// Takes Tom out of the family, with all of his answers but the one to `left_behind`.
+fn remove_tom(edit db: State, left_behind: Str = "") {
   db.families.put("okafors", Family { ..okafors(), parents: BySeat { first: "ann" } })
-  var question = scooter()
-  if clears_answer { question.answers.second = none }
-  db.put_question("okafors", "scooter", question)
+  for (id, question) in [("scooter", scooter()), ("ski", ski())] {
+    answers = BySeat { first: question.answers.first }
+    if id != left_behind {
+      db.put_question("okafors", id, Question { ..question, answers })
+    }
+  }
 }
 
 test "a parent's answers go with them" {
   expect is_allowed("tom", db => remove_tom(edit db))
-  expect not is_allowed("tom", db => remove_tom(edit db, clears_answer: false))
+  expect not is_allowed("tom", db => remove_tom(edit db, left_behind: each("scooter", "ski")))
 }
 
 test "saved rows aren't valid if an empty seat has an answer" {
@@ -207,7 +225,7 @@ test "nobody can remove a parent but that parent" {
   expect is_allowed("sol", db => db.families.remove("solos"))
   expect not is_allowed("ann", db => {
     db.families.remove("okafors")
-    db.questions.remove(("okafors", "scooter"))
+    _ = db.questions.remove_range(:under("okafors"))
   })
 }
 
