@@ -88,20 +88,6 @@ fn State.all_answers_have_parents(self) -> Bool {
   })
 }
 
-fn history_only_grows(before: State, after: State, user_id: Str) -> Bool {
-  after.history.all_changes(before.history, (key, was, now) => {
-    stored = now else return not after.families.has(key.0)
-    was is none and stored.owner == key.0 and opened(now)?.by_id == user_id
-  })
-}
-
-fn child_changes_are_recorded(before: State, after: State) -> Bool {
-  after.children.all_changes(before.children, (key, _, _) => {
-    not after.families.has(key.0)
-      or after.history.count_under(key.0) > before.history.count_under(key.0)
-  })
-}
-
 // The claim in main.stet stops anything but the rules from calling this.
 fn opened<T: Copy>(row: Private<T>?) -> T? {
   stored = try row

@@ -7,7 +7,7 @@ import server/private_rows { Private }
 import ../share/ages
 import ./access { Viewer }
 import ./history
-import ./state { Name, State }
+import ./state { Name, State, written }
 
 pub data Details { name: Name, born: Date }
 pub data Child { key id: Text, details: Details }
@@ -42,7 +42,10 @@ export mutation add(user: User, edit db: State, edit tx: Tx, family_id: Text, ty
   details = trimmed(typed)
   viewer = access.parent(db, user, family_id, :change_children)
   check_birthday(details.born, viewer.family.today(tx.now))
-  save(edit db, viewer, tx.new_id(), details)
+  id = tx.new_id()
+  check_name(db, viewer, id, details.name)
+  child = state.Child { name: details.name, born: details.born }
+  db.children.insert((family_id, id), Private(family_id, child))
   history.record(edit db, edit tx, family_id, "added {details.name}, born {written(details.born)}")
 }
 
@@ -55,20 +58,28 @@ export mutation update(
   change: Edit<Details>,
 ) -> Details {
   viewer = access.parent(db, user, family_id, :change_children)
-  was = shown(id, access.child(db, viewer, id)).details
-  details = trimmed(change.over(was))
-  if details.name != was.name {
-    history.record(edit db, edit tx, family_id, "renamed {was.name} to {details.name}")
+  was = access.child(db, viewer, id)
+  details = trimmed(change.over(shown(id, was).details))
+  if details.born != was.born { check_birthday(details.born, viewer.family.today(tx.now)) }
+  check_name(db, viewer, id, details.name)
+  child = state.Child { name: details.name, born: details.born }
+  record_edit(edit db, edit tx, family_id, was, child)
+  db.children.put((family_id, id), Private(family_id, child))
+  details
+}
+
+fn record_edit(edit db: State, edit tx: Tx, family_id: Str, was: state.Child, now: state.Child) {
+  claim state.records_edit((old db).history, db.history, family_id, was, now)
+  claim state.only_gained_lines((old db).history, db.history, family_id, tx.user_id)
+
+  if now.name != was.name {
+    history.record(edit db, edit tx, family_id, "renamed {was.name} to {now.name}")
   }
 
-  if details.born != was.born {
-    check_birthday(details.born, viewer.family.today(tx.now))
-    deed = "changed {details.name}'s birthday from {written(was.born)} to {written(details.born)}"
+  if now.born != was.born {
+    deed = "changed {now.name}'s birthday from {written(was.born)} to {written(now.born)}"
     history.record(edit db, edit tx, family_id, deed)
   }
-
-  save(edit db, viewer, id, details)
-  details
 }
 
 export mutation remove(
@@ -91,8 +102,6 @@ fn trimmed(typed: Details) -> Details {
   Details { ..typed, name: Name.of(unicode.trim(typed.name)) else panic("it isn't blank") }
 }
 
-fn written(day: Date) -> Text { "{day.day} {time.month_names[day.month - 1]} {day.year}" }
-
 // A year that's mistyped as 0021 or 2001 would allow a small child everything.
 fn check_birthday(born: Date, today: Date) {
   if born > today {
@@ -105,12 +114,9 @@ fn check_birthday(born: Date, today: Date) {
 }
 
 // The nanny picks a child by name, so no two may share one.
-fn save(edit db: State, viewer: Viewer, id: Str, details: Details) {
-  name_key = unicode.name_key(details.name)
+fn check_name(db: State, viewer: Viewer, id: Str, name: Str) {
+  name_key = unicode.name_key(name)
   if all(db, viewer).any(it => it.id != id and unicode.name_key(it.details.name) == name_key) {
     fail calls.invalid("Another child has that name.", field: "name")
   }
-
-  child = state.Child { name: details.name, born: details.born }
-  db.children.put((viewer.family_id, id), Private(viewer.family_id, child))
 }

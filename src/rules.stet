@@ -100,10 +100,11 @@ pub State is saved_state.Stored {
     )
     proved require kept_history
 
-    tx.guard_rule(
+    kept_record = tx.keeps_rule(
       "every change to a child is in the history",
       child_changes_are_recorded(before, after),
     )
+    proved require kept_record
   }
 
   // A new release checks this on the saved rows, with an empty `before`. From then on, it's proved

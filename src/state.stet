@@ -2,6 +2,7 @@
 // the reply is sent. rules.stet says how they may change, and access.stet who may see them.
 part rules
 part book_rules
+part history_rules
 part membership_rules
 part saved_book
 
@@ -109,6 +110,9 @@ pub fn Question.rule(self) -> Limits? {
 }
 
 pub data Event { at: Moment, by_id: Text, deed: Text }
+
+// A date as the history gives it.
+pub fn written(day: Date) -> Text { "{day.day} {time.month_names[day.month - 1]} {day.year}" }
 
 pub type State {
   pub people: store.Table<Text, Person> = store.Table(),          // by account id

@@ -103,36 +103,73 @@ test "nobody joins a family without an invitation" {
   expect not may_add(each("mal", "sol", "pat"), "mal", each(Role.parent, Role.nanny))
 }
 
-fn event_by(by_id: Str) -> Private<Event> {
-  Private("okafors", Event { at: Moment.epoch(), by_id, deed: "did something" })
+fn event_by(by_id: Str, deed: Str = "did something", family_id: Str = "okafors") -> Private<Event> {
+  Private(family_id, Event { at: Moment.epoch(), by_id, deed })
 }
 
-// Replaces or removes Mia's row, and records that.
-fn may_change_mia(user_id: Str, row: Private<Child>?) -> Bool {
+// Adds, replaces or removes a child's row, and adds these lines to the history.
+fn may_change_child(user_id: Str, id: Str, row: Private<Child>?, deeds: [Str]) -> Bool {
   is_allowed(user_id, db => {
     if row is some(child) {
-      db.children.put(("okafors", "mia"), child)
+      db.children.put(("okafors", id), child)
     } else {
-      db.children.remove(("okafors", "mia"))
+      db.children.remove(("okafors", id))
     }
 
-    db.history.put(("okafors", "2"), event_by(user_id))
+    for i, deed in deeds {
+      db.history.put(("okafors", "2.{i}"), event_by(user_id, deed: deed))
+    }
   })
 }
 
+const redating = "changed Mia's birthday from 2 March 2021 to 2 March 2015"
+
 test "only a parent changes the family's children" {
-  row = each(none, some(child_of("okafors", "2015-03-02")))
-  expect may_change_mia("ann", row) and may_change_mia("tom", row)
-  expect not may_change_mia("nia", row) and not may_change_mia("sol", row)
-  expect not may_change_mia("ann", child_of("solos", "2021-03-02"))
+  (row, deed) = each((none, "removed Mia"), (some(child_of("okafors", "2015-03-02")), redating))
+  for parent in ["ann", "tom"] { expect may_change_child(parent, "mia", row, [deed]) }
+  for other in ["nia", "sol"] { expect not may_change_child(other, "mia", row, [deed]) }
+  expect not may_change_child("ann", "mia", child_of("solos", "2015-03-02"), [redating])
 }
 
-test "every change to a child is in the history" {
-  expect not is_allowed(
-    "ann",
-    db => db.children.put(("okafors", "mia"), child_of("okafors", "2015-03-02")),
-  )
+test "every change to a child is in the history, with the right names and dates" {
+  older = child_of("okafors", "2015-03-02")
+  amelia = Private("okafors", Child { name: "Amelia", born: day("2021-03-02") })
+  changes: List<(Str, Private<Child>?, Str, Str)> = [
+    ("mia", older, redating, "changed Mia's birthday from 2 March 2021 to 2 March 2020"),
+    ("mia", older, redating, "changed Mia's birthday from 2 March 2016 to 2 March 2015"),
+    ("mia", amelia, "renamed Mia to Amelia", "renamed Amelia to Mia"),
+    ("mia", none, "removed Mia", "removed Leo"),
+    ("new", amelia, "added Amelia, born 2 March 2021", "added Amelia, born 3 February 2021"),
+  ]
+
+  for (id, row, right, wrong) in changes {
+    expect may_change_child("ann", id, row, [right])
+    expect not may_change_child("ann", id, row, [wrong])
+      and not may_change_child("ann", id, row, [])
+  }
 }
+
+test "a new birthday can't hide behind a new name" {
+  row = Private("okafors", Child { name: "Amelia", born: day("2015-03-02") })
+  deeds = ["renamed Mia to Amelia", "changed Amelia's birthday from 2 March 2021 to 2 March 2015"]
+  expect may_change_child("ann", "mia", row, deeds)
+  expect not may_change_child("ann", "mia", row, [deeds[each(0..2)]])
+}
+
+test "a line doesn't count if it's an old one, or in another book" {
+  var before = sample()
+  before.history.put(("okafors", "2"), event_by("ann", deed: "removed Mia"))
+  var after = copy before
+  after.children.remove(("okafors", "mia"))
+  after.history.put(("solos", "3"), event_by("ann", deed: "removed Mia", family_id: "solos"))
+  expect not child_changes_are_recorded(before, after)
+}
+
+test "a date in the history says which day it was" (first: Date, second: Date) {
+  expect (written(first) == written(second)) == (first == second)
+}
+
+expect [day("2021-01-31"), day("2020-12-01")].map(written) == ["31 January 2021", "1 December 2020"]
 
 test "nobody edits the history, or writes it in another's name" {
   expect is_allowed("tom", db => db.history.put(("okafors", "2"), event_by("tom")))

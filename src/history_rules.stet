@@ -1,0 +1,79 @@
+// The rules about a book's history, which rules.stet lists.
+part of state
+
+pub type History = store.Table<(Text, Text), Private<Event>>
+
+fn history_only_grows(before: State, after: State, user_id: Str) -> Bool {
+  after.history.all_changes(before.history, (key, was, now) => {
+    stored = now else return not after.families.has(key.0)
+    was is none and stored.owner == key.0 and opened(now)?.by_id == user_id
+  })
+}
+
+// The lines are written out here as well as in children.stet, so that one which names the wrong
+// child or the wrong date is refused.
+fn child_changes_are_recorded(before: State, after: State) -> Bool {
+  after.children.all_changes(before.children, ((family_id, _), was, now) => {
+    if not after.families.has(family_id) { return true }
+    match (opened(was), opened(now)) {
+      (none, none) => true
+      (none, some(child)) => {
+        deed = "added {child.name}, born {written(child.born)}"
+        has_new_line(before.history, after.history, family_id, deed)
+      }
+      (some(child), none) =>
+        has_new_line(before.history, after.history, family_id, "removed {child.name}")
+      (some(earlier), some(child)) =>
+        records_edit(before.history, after.history, family_id, earlier, child)
+    }
+  })
+}
+
+pub fn records_edit(
+  before: History,
+  after: History,
+  family_id: Str,
+  was: Child,
+  now: Child,
+) -> Bool {
+  renaming = "renamed {was.name} to {now.name}"
+  redating = "changed {now.name}'s birthday from {written(was.born)} to {written(now.born)}"
+  (now.name == was.name or has_new_line(before, after, family_id, renaming))
+    and (now.born == was.born or has_new_line(before, after, family_id, redating))
+}
+
+// This starts from the newest line, so it's quick however long the history is.
+fn has_new_line(before: History, after: History, family_id: Str, deed: Str) -> Bool {
+  claim result == any key: (Text, Text) {
+    key.0 == family_id and before.row(key) is none and opened(after.row(key))?.deed == deed
+  }
+
+  for row in after.all().under(family_id).reversed() {
+    invariant every key: (Text, Text) {
+      _rest.rows_left().has(key)
+        or key.0 != family_id
+        or before.row(key) is not none
+        or opened(after.row(key))?.deed != deed
+    }
+
+    if not before.has(row.key()) and opened(row.value())?.deed == deed { return true }
+  }
+
+  false
+}
+
+// Whether the history is as it was, but for new lines in this family's book by this user.
+pub spec fn only_gained_lines(
+  before: History,
+  after: History,
+  family_id: Str,
+  user_id: Str,
+) -> Bool {
+  every key: (Text, Text) {
+    identical(after.row(key), before.row(key))
+      or (key.0 == family_id
+        and before.row(key) is none
+        and after.row(key)?.owner == family_id
+        and opened(after.row(key))?.by_id == user_id)
+  }
+}
