@@ -10,6 +10,13 @@ fn history_only_grows(before: State, after: State, user_id: Str) -> Bool {
   })
 }
 
+// That includes someone who is just joining or leaving.
+fn members_write_history(before: State, after: State, user_id: Str) -> Bool {
+  after.history.all_changes(before.history, (key, _, _) => {
+    before.is_member(user_id, key.0) or after.is_member(user_id, key.0)
+  })
+}
+
 // The lines are written out here as well as in children.stet, so that one which names the wrong
 // child or the wrong date is refused.
 fn child_changes_are_recorded(before: State, after: State) -> Bool {

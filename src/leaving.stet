@@ -81,7 +81,12 @@ fn take_answers(edit db: State, viewer: Viewer, seat: Seat) {
 
 fn withdraw_invitations(edit db: State, viewer: Viewer) {
   spec was = db.invitations
-  for (address, invitation) in access.invitations_from(db, viewer) {
+  sent = access.invitations_from(db, viewer)
+  for done, (address, invitation) in sent {
+    invariant every (seen, saved) in sent[..done] {
+      saved.sender_id != viewer.user_id or db.invitations.row((viewer.family_id, seen)) is none
+    }
+
     invariant every key: (Text, Text) {
       identical(db.invitations.row(key), was.row(key))
         or (key.0 == viewer.family_id and db.invitations.row(key) is none)

@@ -24,6 +24,34 @@ fn newcomers_were_invited(before: State, after: State, user_id: Str) -> Bool {
   })
 }
 
+// Otherwise a nanny who was removed could let herself back in.
+fn invitations_work_once(before: State, after: State, user_id: Str) -> Bool {
+  after.families.all_changes(before.families, (id, was, now) => {
+    (some(earlier), some(family)) = (was, now) else return true
+    earlier.has_member(user_id)
+      or not family.has_member(user_id)
+      or after.role_offered(user_id, id) is none
+  })
+}
+
+// Otherwise someone could join on the word of a person who is no longer a parent.
+fn invitations_leave_too(before: State, after: State) -> Bool {
+  after.families.all_changes(before.families, (id, was, _) => {
+    Seat.all.all(seat => {
+      parent = was?.parents.at(seat) else return true
+      after.is_parent(parent, id) or not after.has_invitation_from(parent, id)
+    })
+  })
+}
+
+fn State.has_invitation_from(self, sender_id: Str, family_id: Str) -> Bool {
+  claim result == any address: Text {
+    @invitations.row((family_id, address))?.sender_id == sender_id
+  }
+
+  @invitations.keys_in(:under(family_id)).any(key => @invitations.get(key)?.sender_id == sender_id)
+}
+
 // Deleting a family removes its parents too, so that takes there being only one.
 fn parents_remove_themselves(before: State, after: State, user_id: Str) -> Bool {
   after.families.all_changes(before.families, (_, was, now) => {

@@ -39,6 +39,14 @@ pub State is saved_state.Stored {
     )
     proved require kept_joining
 
+    kept_spending =
+      tx.keeps_rule("joining uses up the invitation", invitations_work_once(before, after, user_id))
+    proved require kept_spending
+
+    kept_senders =
+      tx.keeps_rule("a parent's invitations go with them", invitations_leave_too(before, after))
+    proved require kept_senders
+
     kept_parents = tx.keeps_rule(
       "nobody can remove a parent but that parent",
       parents_remove_themselves(before, after, user_id),
@@ -99,6 +107,12 @@ pub State is saved_state.Stored {
       history_only_grows(before, after, user_id),
     )
     proved require kept_history
+
+    kept_writers = tx.keeps_rule(
+      "only the family writes in its history",
+      members_write_history(before, after, user_id),
+    )
+    proved require kept_writers
 
     kept_record = tx.keeps_rule(
       "every change to a child is in the history",

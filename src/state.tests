@@ -91,16 +91,24 @@ test "only a parent invites, and only a parent or the invitee ends it" {
   expect not is_allowed("sam", db => db.invitations.remove(("solos", "pat@example.com")))
 }
 
-fn may_add(user_id: Str, newcomer: Str, role: Role) -> Bool {
+fn may_add(user_id: Str, newcomer: Str, role: Role, uses_invitation: Bool = true) -> Bool {
   var family = solos()
   if role is :parent { family.parents.second = newcomer } else { family.nannies.push(newcomer) }
-  is_allowed(user_id, db => db.families.put("solos", family))
+  is_allowed(user_id, db => {
+    db.families.put("solos", family)
+    if uses_invitation { db.invitations.remove(("solos", "{user_id}@example.com")) }
+  })
 }
 
 test "nobody joins a family without an invitation" {
   expect may_add("pat", "pat", :parent) and may_add("sam", "sam", :nanny)
   expect not may_add("sam", "sam", :parent) and not may_add("pat", "pat", :nanny)
   expect not may_add(each("mal", "sol", "pat"), "mal", each(Role.parent, Role.nanny))
+}
+
+test "joining uses up the invitation" {
+  (name, role) = each(("pat", Role.parent), ("sam", Role.nanny))
+  expect not may_add(name, name, role, uses_invitation: false)
 }
 
 fn event_by(by_id: Str, deed: Str = "did something", family_id: Str = "okafors") -> Private<Event> {
@@ -178,6 +186,11 @@ test "nobody edits the history, or writes it in another's name" {
   expect not is_allowed("ann", db => db.history.remove(("okafors", "1")))
 }
 
+test "only the family writes in its history" {
+  expect is_allowed("nia", db => db.history.put(("okafors", "2"), event_by("nia")))
+  expect not is_allowed("sol", db => db.history.put(("okafors", "2"), event_by("sol")))
+}
+
 test "only the family changes its questions" {
   trees = Question { wording: "Climb trees", topic: :play }
   expect is_allowed(each("ann", "nia"), db => db.put_question("okafors", "trees", trees))
@@ -245,6 +258,18 @@ test "a parent's answers go with them" {
   expect not is_allowed("tom", db => remove_tom(edit db, left_behind: each("scooter", "ski")))
 }
 
+test "a parent's invitations go with them" {
+  expect not is_allowed("tom", db => {
+    remove_tom(edit db)
+    db.invitations.put(("okafors", "new@example.com"), Invitation {
+      role: :parent,
+      sender_id: "tom",
+    })
+  })
+
+  expect not is_allowed("sol", db => db.families.remove("solos"))
+}
+
 test "saved rows aren't valid if an empty seat has an answer" {
   var db = sample()
   expect db.all_answers_have_parents()
@@ -256,10 +281,19 @@ test "saved rows aren't valid if an empty seat has an answer" {
 }
 
 test "nobody can remove a parent but that parent" {
-  replaced = Family { ..solos(), parents: BySeat { first: "pat" } }
-  expect not is_allowed("pat", db => db.families.put("solos", replaced))
-  expect not is_allowed("sam", db => db.families.remove("solos"))
-  expect is_allowed("sol", db => db.families.remove("solos"))
+  // These two ask the rule itself, since Sol's invitations would have another refuse them too.
+  before = sample()
+  var after = copy before
+  after.families.put("solos", Family { ..solos(), parents: BySeat { first: "pat" } })
+  expect not parents_remove_themselves(before, after, "pat")
+  after.families.remove("solos")
+  expect not parents_remove_themselves(before, after, "sam")
+
+  expect is_allowed("sol", db => {
+    db.families.remove("solos")
+    _ = db.invitations.remove_range(:under("solos"))
+  })
+
   expect not is_allowed("ann", db => {
     db.families.remove("okafors")
     _ = db.questions.remove_range(:under("okafors"))
