@@ -87,7 +87,9 @@ pub fn seated_parent(db: State, user: User, family_id: Str) -> (Viewer, Seat) {
 // Gives each one's address too.
 pub fn invitations_from(db: State, asking: Viewer) -> List<(Text, Invitation)> {
   claim every address: Text {
-    if db.invitations.row((asking.family_id, address)) is some(saved) { result.has((address, saved)) }
+    if db.invitations.row((asking.family_id, address)) is some(saved) {
+      result.has((address, saved))
+    }
   }
 
   db.invitations.all().under(asking.family_id).map(row => (row.key().1, row.value()))

@@ -154,6 +154,30 @@ export mutation give(
   seen: Seen<Asked>,
   change: Edit<Answer?>,
 ) -> Answer? {
+  spec asked = seen.value
+
+  // It's accepted just when a parent has read today's words, and their own latest answer.
+  claim succeeds
+    == ((old db).families.row(family_id) is some(family)
+      and family.has_parent(user.id)
+      and (old db).question_in_use(family_id, asked.id) is some(earlier)
+      and earlier.wording == asked.wording
+      and change.over(earlier.answer_by(family, user.id)) succeeds)
+
+  claim if succeeds and db.families.row(family_id) is some(family) {
+    (old db).saved_question(family_id, asked.id) is some(earlier)
+      and result == change.over(earlier.answer_by(family, user.id))
+      and db.question_in_use(family_id, asked.id) is some(saved)
+      and saved.answer_by(family, user.id) == result
+  }
+
+  // The history's line has no age in it.
+  claim before history.record(_, _, _, deed) {
+    deed == "answered “{asked.wording}”"
+      or deed == "changed their answer to “{asked.wording}”"
+      or deed == "took back their answer to “{asked.wording}”"
+  }
+
   (viewer, seat) = access.seated_parent(db, user, family_id)
   id = seen.value.id
   var question = questions.in_use(db, viewer, id)

@@ -39,6 +39,17 @@ export query list(user: User, db: State, family_id: Text) -> List<Child> {
 }
 
 export mutation add(user: User, edit db: State, edit tx: Tx, family_id: Text, typed: Details) {
+  claim if succeeds {
+    any new_id: Text {
+      (old db).saved_child(family_id, new_id) is none
+        and db.saved_child(family_id, new_id)?.born == typed.born
+    }
+  }
+
+  claim if succeeds and db.families.row(family_id) is some(family) {
+    is_possible(typed.born, family.today(tx.now))
+  }
+
   details = trimmed(typed)
   viewer = access.parent(db, user, family_id, :change_children)
   check_birthday(details.born, viewer.family.today(tx.now))
@@ -57,6 +68,17 @@ export mutation update(
   id: Text,
   change: Edit<Details>,
 ) -> Details {
+  claim if succeeds {
+    (old db).saved_child(family_id, id) is some(earlier)
+      and result.born == change.over(Details { name: earlier.name, born: earlier.born }).born
+      and Child { id, details: result }.is_saved_in(db, family_id)
+  }
+
+  claim if succeeds and db.families.row(family_id) is some(family) {
+    (old db).saved_child(family_id, id)?.born == result.born
+      or is_possible(result.born, family.today(tx.now))
+  }
+
   viewer = access.parent(db, user, family_id, :change_children)
   was = access.child(db, viewer, id)
   details = trimmed(change.over(shown(id, was).details))
@@ -102,8 +124,15 @@ fn trimmed(typed: Details) -> Details {
   Details { ..typed, name: Name.of(unicode.trim(typed.name)) else panic("it isn't blank") }
 }
 
+// Whether the child has been born, and hasn't had their 19th birthday.
+spec fn is_possible(born: Date, today: Date) -> Bool {
+  born <= today and (today.year, today.month, today.day) < (born.year + 19, born.month, born.day)
+}
+
 // A year that's mistyped as 0021 or 2001 would allow a small child everything.
 fn check_birthday(born: Date, today: Date) {
+  claim succeeds == is_possible(born, today)
+
   if born > today {
     fail calls.invalid("A birthday can't be in the future.", field: "born")
   }
