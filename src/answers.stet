@@ -189,6 +189,13 @@ export mutation give(
   history.record(edit db, edit tx, family_id, "{verb_for(was, answer)} “{question.wording}”")
   question.answers.set(seat, answer)
   db.put_question(family_id, id, question)
+
+  // This is why the store's rules are kept: only the caller's seat has changed.
+  prove (old db).saved_question(family_id, id) is some(earlier)
+    and db.saved_question(family_id, id) is some(saved)
+    and saved.wording == earlier.wording
+    and saved.answers.at(seat.other()) == earlier.answers.at(seat.other())
+
   answer
 }
 

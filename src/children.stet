@@ -57,7 +57,7 @@ export mutation add(user: User, edit db: State, edit tx: Tx, family_id: Text, ty
   check_name(db, viewer, id, details.name)
   child = state.Child { name: details.name, born: details.born }
   db.children.insert((family_id, id), Private(family_id, child))
-  history.record(edit db, edit tx, family_id, "added {details.name}, born {written(details.born)}")
+  record_arrival(edit db, edit tx, family_id, child)
 }
 
 export mutation update(
@@ -88,6 +88,13 @@ export mutation update(
   record_edit(edit db, edit tx, family_id, was, child)
   db.children.put((family_id, id), Private(family_id, child))
   details
+}
+
+fn record_arrival(edit db: State, edit tx: Tx, family_id: Str, child: state.Child) {
+  claim state.records_arrival((old db).history, db.history, family_id, child)
+  claim state.only_gained_lines((old db).history, db.history, family_id, tx.user_id)
+
+  history.record(edit db, edit tx, family_id, "added {child.name}, born {written(child.born)}")
 }
 
 fn record_edit(edit db: State, edit tx: Tx, family_id: Str, was: state.Child, now: state.Child) {

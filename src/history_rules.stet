@@ -24,16 +24,17 @@ fn child_changes_are_recorded(before: State, after: State) -> Bool {
     if not after.families.has(family_id) { return true }
     match (opened(was), opened(now)) {
       (none, none) => true
-      (none, some(child)) => {
-        deed = "added {child.name}, born {written(child.born)}"
-        has_new_line(before.history, after.history, family_id, deed)
-      }
+      (none, some(child)) => records_arrival(before.history, after.history, family_id, child)
       (some(child), none) =>
         has_new_line(before.history, after.history, family_id, "removed {child.name}")
       (some(earlier), some(child)) =>
         records_edit(before.history, after.history, family_id, earlier, child)
     }
   })
+}
+
+pub fn records_arrival(before: History, after: History, family_id: Str, child: Child) -> Bool {
+  has_new_line(before, after, family_id, "added {child.name}, born {written(child.born)}")
 }
 
 pub fn records_edit(
