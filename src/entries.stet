@@ -72,6 +72,12 @@ pub fn parent_name(db: State, viewer: Viewer, seat: Seat) -> Text {
 
 // Gives the oldest first, including any that have been put away.
 pub fn all(db: State, viewer: Viewer) -> List<Entry> {
+  // Each is the entry that `one` gives, so privacy.stet's proofs apply to it.
+  claim every entry in result {
+    db.saved_question(viewer.family_id, entry.question.id) is some(saved)
+      and entry == Entry(db, viewer, entry.question.id, saved)
+  }
+
   claim if viewer.is_current(db) {
     every entry in result { entry.is_right_for(db, viewer.user_id, viewer.family_id) }
   }
