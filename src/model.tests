@@ -1,0 +1,218 @@
+// Plays generated changes on the server and on a plain model of SPEC.md, and compares the screens'
+// data after each. The model keeps answers by person, and works out verdicts for itself.
+import calls { Edit, Seen }
+import time { Date }
+import server/scenarios { TestClient, kill, start }
+import ../share/ages
+import ../share/rulings { Limit, Limits, Verdict }
+import ./answers { Asked, Counts }
+import ./children
+import ./household { Household, add_child, brought_in, okafors, reword, settle }
+import ./leaving
+import ./main { play }
+import ./questions { Question }
+import ./state
+import ./today
+import ./upcoming
+
+// These are close together, so that answers often tie, and children are often just old enough.
+table Choice     | months: Int {
+  six            | 72
+  six_and_a_half | 78
+  seven          | 84
+  never_at_all   | 9999
+}
+
+table Birthday                    | text: Str {
+  six_today                       | "2021-03-01"
+  six_tomorrow                    | "2021-03-02"
+  six_and_a_half_on_a_missing_day | "2020-08-31"
+  leap_day                        | "2020-02-29"
+  five                            | "2022-01-31"
+}
+
+type Which = Int where 0 <= it <= 1
+
+type Step =
+  | answer(parent: Which, question: Which, one_age: Choice, another: Choice)
+  | take_back(parent: Which, question: Which)
+  | reword(question: Which)
+  | put_away_or_bring_back(question: Which)
+  | replace_parent(Which)
+  | correct_birthday(child: Which, born: Birthday)
+  | restart
+
+type Steps = List<Step> where it.size <= 10
+
+data Ages { with_adult: Int, alone: Int }
+data ModelQuestion { shown: Question, by_parent: Map<Text, Ages> }
+data ModelChild { id: Text, born: Date }
+data Parent { name: Text, client: TestClient }
+data Model { parents: List<Parent>, children: List<ModelChild>, questions: List<ModelQuestion> }
+
+// A scene starts on this day.
+const first_day = Date { year: 2027, month: 3, day: 1 }
+
+test "the server agrees with a plain model of the book" (steps: Steps) with scenarios {
+  set_time_limit(2m)
+  play(() => {
+    home = okafors()
+    var model = starting_book(home)
+    for number, step in steps {
+      take_step(home, edit model, step, "Number{number}")
+      expect_todays_answers(home, model)
+      expect_parents_lists(home, model)
+      expect_coming_up(home, model)
+    }
+  })
+}
+
+fn starting_book(home: Household) -> Model {
+  (anns, toms) = (Ages { with_adult: 72, alone: 84 }, Ages { with_adult: 72, alone: 78 })
+  Model {
+    parents: [Parent { name: "Ann", client: home.ann }, Parent { name: "Tom", client: home.tom }],
+    children: [add_child(home, "Mia", "2021-03-01"), add_child(home, "Leo", "2020-08-31")].map(
+      child => ModelChild { id: child.id, born: child.details.born }
+    ),
+    questions: [
+      settle(home, "Swim", anns.limits(), toms.limits()),
+      settle(home, "Ski", anns.limits(), toms.limits()),
+    ].map(shown => ModelQuestion {
+      shown,
+      by_parent: Map.of([(Text("Ann"), anns), (Text("Tom"), toms)], it => it),
+    }),
+  }
+}
+
+fn Ages.limits(self) -> Limits {
+  Limits { with_adult: limit(@with_adult), alone: limit(@alone) }
+}
+
+fn limit(months: Int) -> Limit {
+  if ages.Age.of(months) is some(age) { :from(age) } else { :not_ever }
+}
+
+fn take_step(home: Household, edit model: Model, step: Step, new_name: Str) {
+  match step {
+    :answer(who, which, a, b) => {
+      given = Ages { with_adult: min(a.months, b.months), alone: max(a.months, b.months) }
+      set_answer(home, model.parents[who], edit model.questions[which], given)
+    }
+    :take_back(who, which) =>
+      set_answer(home, model.parents[who], edit model.questions[which], none)
+    :reword(which) => {
+      edit question = model.questions[which]
+      wording = state.Wording.of(new_name) else panic("it's short")
+      if question.shown.is_put_away {
+        expect reword(home, home.nia, question.shown, wording) fails e and e.kind is :invalid
+        return
+      }
+
+      reword(home, home.nia, question.shown, wording)
+      question.shown.details.wording = wording
+      question.by_parent.clear()
+    }
+    :put_away_or_bring_back(which) => {
+      edit shown = model.questions[which].shown
+      home.nia.send(Server.questions.set_put_away(home.id, Seen.of(shown), not shown.is_put_away))
+      shown.is_put_away = not shown.is_put_away
+    }
+    :replace_parent(who) => {
+      model.parents[who].client.send(Server.leaving.leave(home.id))
+      client = brought_in(model.parents[1 - who].client, home.id, new_name, :parent)
+      model.parents[who] = Parent { name: new_name, client }
+    }
+    :correct_birthday(which, birthday) => {
+      edit child = model.children[which]
+      was = home.nia.send(Server.today.sheet(home.id, child.id)).child?.details
+        else panic("they're there")
+      child.born = ages.day(birthday.text)
+      change = Edit.of(was, children.Details { ..was, born: child.born })
+      _ = model.parents[0].client.send(Server.children.update(home.id, child.id, change))
+    }
+    :restart => {
+      kill()
+      start([])
+    }
+  }
+}
+
+fn set_answer(home: Household, parent: Parent, edit question: ModelQuestion, given: Ages?) {
+  seen = Seen.of(Asked { id: question.shown.id, wording: question.shown.details.wording })
+  was = question.by_parent.get(parent.name).map(it => answers.Answer { limits: it.limits() })
+  change = Edit.of(was, given.map(it => answers.Answer { limits: it.limits() }))
+  if question.shown.is_put_away {
+    expect parent.client.send(Server.answers.give(home.id, seen, change)) fails e
+      and e.kind is :invalid
+    return
+  }
+
+  _ = parent.client.send(Server.answers.give(home.id, seen, change))
+  if given is some(chosen) {
+    question.by_parent[parent.name] = chosen
+  } else {
+    _ = question.by_parent.swap_remove(parent.name)
+  }
+}
+
+fn Model.in_use(self) -> List<ModelQuestion> { @questions.filter(it => not it.shown.is_put_away) }
+
+// The answers of whoever are the parents now.
+fn Model.answers(self, question: ModelQuestion) -> List<Ages> {
+  @parents.filter_map(parent => question.by_parent.get(parent.name).map(it => copy it))
+}
+
+fn Model.verdict(self, question: ModelQuestion, child: ModelChild, day: Date) -> Verdict {
+  (given, months) = (@answers(question), child.born.months_until(day))
+  if given.size < 2 { return :ask_first }
+  if given.all(it => it.alone <= months) { return :alone }
+  if given.all(it => it.with_adult <= months) { return :with_adult }
+  if given.any(it => it.with_adult == Choice.never_at_all.months) { :not_ever } else { :not_yet }
+}
+
+fn expect_todays_answers(home: Household, model: Model) {
+  for child in model.children {
+    lines = home.nia.send(Server.today.sheet(home.id, child.id)).lines
+    expect lines.map(line => (line.entry.question, line.verdict))
+      == model.in_use().map(it => (it.shown, model.verdict(it, child, first_day)))
+  }
+}
+
+fn expect_parents_lists(home: Household, model: Model) {
+  disputed = model.in_use().filter(it => model.answers(it) is [first, second] and first != second)
+  for parent in model.parents {
+    unanswered = model.in_use().filter(it => not it.by_parent.has(parent.name))
+    expect parent.client.send(Server.answers.awaiting(home.id)).map(it => it.question)
+      == unanswered.map(it => it.shown)
+    differences = parent.client.send(Server.answers.differences(home.id))
+    expect differences.map(it => it.question).sorted_by(it => it.id) == disputed.map(it => it.shown)
+    expect parent.client.send(Server.answers.counts(home.id))
+      == Counts { awaiting: unanswered.size, differences: disputed.size }
+  }
+}
+
+fn expect_coming_up(home: Household, model: Model) {
+  days = first_day.through(ages.day("2028-03-01"))
+  var expected = List<(Date, Text, Text, Text)>()
+  for child in model.children {
+    for question in model.in_use() {
+      verdicts = days.map(day => model.verdict(question, child, day))
+      for i in 1..days.size {
+        if verdicts[i] != verdicts[i - 1] {
+          expected.push((days[i], child.id, question.shown.id, verdicts[i].name))
+        }
+      }
+    }
+  }
+
+  milestones = home.nia.send(Server.upcoming.list(home.id, :year))
+  listed = milestones.flat_map(milestone => {
+    milestone.permissions.map(
+      it => (milestone.on, milestone.child.id, it.question.id, Text(it.verdict.name))
+    )
+  })
+
+  expect listed.sorted() == expected.sorted()
+  expect Set.of(milestones.map(it => (it.on, it.child.id))).size == milestones.size
+  expect milestones.all(it => not it.permissions.is_empty())
+}
