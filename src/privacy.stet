@@ -36,7 +36,7 @@ pub fn hides_who_gave_which_age(
   first_ages: Limits,
   second_ages: Limits,
 ) -> ProofOnly<Bool> fails nothing {
-  claim result
+  claim result by { cases request.question_id == id }
 
   viewer = access.viewer(db, request.user, request.family_id) catch _ { return proof_only(true) }
   var question = access.question(db, viewer, id) catch _ { return proof_only(true) }
@@ -66,7 +66,7 @@ pub fn hides_a_lone_answer(
   seat: Seat,
   other_answer: Answer,
 ) -> ProofOnly<Bool> fails nothing {
-  claim result
+  claim result by { cases request.question_id == id }
 
   viewer = access.viewer(db, request.user, request.family_id) catch _ { return proof_only(true) }
   var question = access.question(db, viewer, id) catch _ { return proof_only(true) }
