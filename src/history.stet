@@ -21,6 +21,8 @@ const page_size = 50
 
 // Gives the newest first.
 export query page(user: User, db: State, family_id: Text, before: Text?) -> Page {
+  claim if succeeds { db.has_parent(family_id, user.id) }
+
   viewer = access.parent(db, user, family_id, :read_history)
   found = access.history(db, viewer, before else "", page_size)
   events = found.items.map(saved => Event {

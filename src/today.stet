@@ -17,6 +17,7 @@ pub data Sheet { children: List<Child>, child: Child?, lines: List<Line> }
 export query sheet(user: User, now: Now, db: State, family_id: Text, child_id: Text?) -> Sheet {
   claim succeeds == db.has_member(family_id, user.id)
   claim if succeeds { result.is_for_picked_child(db, family_id, child_id) }
+  claim if succeeds { result.children.all(it => it.is_saved_in(db, family_id)) }
   claim if succeeds and result.child is some(child) and db.families.row(family_id) is some(family) {
     every line in result.lines {
       line.entry.is_right_for(db, user.id, family_id)
