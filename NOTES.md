@@ -5,6 +5,7 @@
 - **What if one parent says no and the other hasn't answered?** The brief says that an unanswered question is "Ask first", so it is, even then.
 - **Should a birthday need both parents?** One can change it alone, which moves every answer for that child. The other sees that in the history, but isn't asked.
 - **Should a parent be able to remove the other?** They can't, since that would do away with the other's answers. So someone who was invited as a parent by mistake, and accepted, has to leave by themselves.
+- **Is it enough that no single screen shows a hidden answer?** A parent can give any answer, read the other's, and then change theirs, which the history shows. A nanny who sees the book waiting for one parent, and then sees an age move, can tell that it was theirs. Neither is prevented.
 
 ## Rules that always hold
 What the book says:
@@ -18,10 +19,11 @@ Who may change what:
 - Only a parent answers, and neither parent can change the other's answer.
 - Rewording a question clears both answers.
 - Nobody can remove a parent but that parent, whose answers go with them.
-- Nobody joins a family without a parent's invitation to their own email address.
+- Nobody joins a family without a parent's invitation to their own email address. It works once, and ends when its sender leaves.
 - Only a parent adds, edits or removes a child, removes a nanny or changes the family's settings.
 - Parents and nannies alike may add a question, reword it, put it away and bring it back.
-- Every change to a child is in the history. Nobody edits the history, which lasts as long as the book.
+- A question that's put away can't be answered or reworded. It keeps its answers, unless their parent leaves.
+- Every change to a child is in the history, with the names and dates. Nobody edits the history, which lasts as long as the book.
 
 Who may see what:
 - Nobody outside a family sees or changes anything in its book. Someone who is invited sees only the family's name and who invited them.
@@ -42,6 +44,6 @@ Who may see what:
 - Changing only a question's topic, or the spaces between its words, isn't rewording it. Any other change is, even of one letter.
 - An answer is refused if the question was reworded after the parent read it.
 - A book can't have the same question twice, whatever its capitals.
-- A question that's put away keeps its answers, can't be answered or reworded, and is left out of every list but "Put away".
+- A question that's put away is left out of every list but "Put away".
 - An invitation lasts until it's accepted, declined or withdrawn, or its sender leaves. One person can send 20 in a day.
 - The only parent can't leave, but can delete the book. With two parents, neither can delete it.

@@ -122,7 +122,7 @@ pub State is saved_state.Stored {
   }
 
   // A new release checks this on the saved rows, with an empty `before`. From then on, it's proved
-  // that each change keeps it true.
+  // that each change keeps it true. The proof takes `starts_well` as given, so keep its guard.
   fn invariants(before: State, after: State, edit checks: saved_state.Checks) {
     starts_well = before.questions.size() > 0 or after.all_answers_have_parents()
     checks.guard_rule("an empty seat has no answers", starts_well)

@@ -30,6 +30,7 @@ export query list(
     every i in 1..result.size { result[i - 1].on <= result[i].on }
   }
 
+  // All that's listed does open within the span, and nothing that does is left out.
   claim if succeeds
       and db.families.row(family_id) is some(family)
       and family.today(now).plus_months(within.months) is some(end) {
