@@ -5,7 +5,9 @@ import ../share/ages { day }
 import ../share/rulings { years }
 import ./answers
 import ./children
-import ./household { add_child, add_question, answer, id_of, okafors, reword }
+import ./families
+import ./household { add_child, add_question, answer, id_of, invite, okafors, reword }
+import ./invitations
 import ./leaving
 import ./main { play }
 import ./questions
@@ -52,6 +54,32 @@ test "a parent sees who did what, newest first" with scenarios, test_tabs {
       "Tom joined as a parent",
       "Ann invited tom@example.com as a parent",
       "Ann started this book",
+    ]
+  })
+}
+
+test "new settings, a withdrawn invitation and a question that's brought back are there too"
+    with scenarios {
+  play(() => {
+    home = okafors()
+    swim = add_question(home, "Swim")
+    home.nia.send(Server.questions.set_put_away(home.id, Seen.of(swim), true))
+    put_away = questions.Question { ..swim, is_put_away: true }
+    home.tom.send(Server.questions.set_put_away(home.id, Seen.of(put_away), false))
+    invite(home.ann, home.id, "Sam", :nanny)
+    sent = Seen.of(home.tom.send(Server.invitations.sent(home.id))[0])
+    home.tom.send(Server.invitations.withdraw(home.id, sent))
+    was = families.Settings { name: "The Okafors", zone: "UTC" }
+    moved = Edit.of(was, families.Settings { name: "The Smiths", zone: "Asia/Tokyo" })
+    _ = home.ann.send(Server.families.change_settings(home.id, moved))
+
+    events = home.tom.send(Server.history.page(home.id, none)).events
+    expect events[..5].map(it => "{it.by} {it.deed}") == [
+      "Ann set the time zone to Asia/Tokyo",
+      "Ann renamed the family to The Smiths",
+      "Tom withdrew the invitation to sam@example.com",
+      "Ann invited sam@example.com as a nanny",
+      "Tom brought back “Swim”",
     ]
   })
 }
