@@ -70,6 +70,21 @@ test "a parent is stopped if the question is reworded while they choose" with te
   })
 }
 
+test "ages that were chosen before a rewording don't come back after a reload" with test_tabs {
+  play(() => {
+    home = okafors()
+    scooter = add_question(home, "Ride a scooter")
+    tab = home.ann.open_tab("/books/{home.id}/to-answer")
+    tab.type("With an adult", "From 4")
+    tab.type("Alone", "From 6")
+    reword(home, home.nia, scooter, "Ride a motorbike")
+    tab.reload()
+    tab.click("Save answer")
+    expect entry(home, home.ann, scooter).mine is none
+    expect tab.value("With an adult") == "" and tab.value("Alone") == ""
+  })
+}
+
 test "the server refuses ages that the page doesn't offer" {
   play(() => {
     home = okafors()
