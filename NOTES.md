@@ -42,7 +42,7 @@ Who may see what:
 - An answer may have a note for the nanny. She sees it, with its parent's name, once both have answered.
 - A parent can take back their own answer.
 - Changing only a question's topic, or the spaces between its words, isn't rewording it. Any other change is, even of one letter.
-- An answer is refused if the question was reworded after the parent read it.
+- An answer is refused if the question was reworded after the parent read it. Ages that they had chosen and not yet saved are cleared too.
 - A book can't have the same question twice, whatever its capitals.
 - A question that's put away is left out of every list but "Put away".
 - An invitation lasts until it's accepted, declined or withdrawn, or its sender leaves. One person can send 20 in a day.

@@ -20,9 +20,10 @@ pub view AnswerForm(family_id: Str, entry: Entry, children: view()) {
   live decision = calls.deciding_on(asked(entry.question))
   var draft = Draft.of(entry.mine)
 
+  // The key has the words, so that a rewording clears ages that haven't been saved yet too.
   <form
     edits={edit @draft}
-    key={entry.question.id}
+    key={asked(entry.question)}
     on.submit={
       await Server.answers.give(family_id, @decision.seen, form)
       toasts.show("Your answer is saved.", kind: :success)
