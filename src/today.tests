@@ -117,6 +117,30 @@ test "a removed child's screen doesn't turn into a sibling's" with test_tabs {
   })
 }
 
+test "Today is still for the child who was picked, after a reload on another screen"
+    with test_tabs {
+  play(() => {
+    home = full_book()
+    tab = home.nia.open_tab("/books/{home.id}")
+    tab.click(css("[role=tab] b", text: "Leo"))
+    tab.click("Coming up")
+    tab.reload()
+    tab.click("Today")
+    expect tab.texts(css("h1")) == ["May Leo…"]
+  })
+}
+
+test "an open screen doesn't turn into an older child's when one is added" with test_tabs {
+  play(() => {
+    home = full_book()
+    tab = home.nia.open_tab("/books/{home.id}")
+    tab.click(css("[role=tab] b", text: "Mia"))
+    _ = add_child(home, "Zed", "2012-01-01")
+    expect becomes_true(3s, () => tab.count(css("[role=tab]")) == 3)
+    expect tab.texts(css("h1")) == ["May Mia…"]
+  })
+}
+
 test "a new book says what it needs next, and a stranger can't open it" with test_tabs {
   play(() => {
     ann = joined("Ann")
