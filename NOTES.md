@@ -36,7 +36,7 @@ Who may see what:
 - Ages go in half years, from birth to 18.
 - A child reaches an age on their birthday's day of the month. If that month is too short, it's the 1st of the next, so a child born on 29 February turns six on 1 March.
 - A birthday can't be in the future, or make a child over 18. No two children in a family have the same name.
-- Today opens on the child who was last picked in that tab, or else on the oldest.
+- Today opens on the child whom it last showed in that tab, or else on the oldest, and stays with them until another is picked. If they're removed, it says so and shows nobody's answers.
 - "Coming up" looks six months ahead unless another span is chosen, and the nanny sees it too.
 - Parents differ when either of their ages does, whatever their notes say. Differences that matter to a child today come first.
 - An answer may have a note for the nanny. She sees it, with its parent's name, once both have answered.

@@ -125,3 +125,26 @@ test "each book has its own child, and so has each tab" with test_tabs {
     }
   })
 }
+
+test "the search and the focus stay while another child is picked" with test_tabs {
+  play(() => {
+    (home, _) = with_mia_and_leo()
+    tab = home.nia.open_tab("/books/{home.id}")
+    selected = css("[role=tab][aria-selected=true]")
+    tab.type("Search", "drink")
+    tab.press_in(selected, "right")
+    expect headings(tab) == ["May Leo…"] and tab.is_focused(selected)
+    expect tab.value("Search") == "drink"
+  })
+}
+
+test "Back leaves Today in one press, though its address has gained a child" with test_tabs {
+  play(() => {
+    (home, mia) = with_mia_and_leo()
+    tab = home.nia.open_tab("/books")
+    tab.click("Open The Okafors")
+    expect tab.address() == "/books/{home.id}?child={mia.id}"
+    tab.back()
+    expect tab.address() == "/books"
+  })
+}

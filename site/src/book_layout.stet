@@ -6,22 +6,14 @@ import widgets/menus
 import ../../src/account
 import ../../src/answers
 import ../../src/families
+import ./last_child
 import ./layout { Layout }
-
-// The child who was last picked in each family, so that Today doesn't go back to a sibling.
-var picked_children = Map<Text, Text?>()
-
-pub fn remember_child(family_id: Str, child_id: Text?) { @picked_children[family_id] = child_id }
 
 pub view BookLayout(family_id: Text, children: view()) at "/books/{family_id}" in Layout {
   live book = await Server.families.open(family_id)
   live counts = await Server.answers.counts(family_id)
   live me = await Server.account.me()
-  live today_address: Href = if @picked_children.get(family_id) is some(some(child_id)) {
-    "/books/{family_id}?child={child_id}"
-  } else {
-    "/books/{family_id}"
-  }
+  live today_address = last_child.today_address(family_id)
 
   // This shows what the others do, and also moves the book on to the next day at midnight.
   task live { await Server.follow_changes() }

@@ -7,47 +7,60 @@ import widgets/tabs
 import ../../share/ages
 import ../../src/children { Child }
 import ../../src/families { Book }
-import ../../src/today
+import ../../src/today { Sheet }
 import ./book_layout { BookLayout, Heading }
+import ./last_child
 import ./today_lines { TodayLines }
 
 view TodayScreen(family_id: Text, edit child: Text? = none) at "/books/{family_id}" in BookLayout {
   live book = await Server.families.open(family_id)
   live sheet = await Server.today.sheet(family_id, @child)
-  live title = if @sheet.child is some(chosen) { "May {chosen.details.name}…" } else { "Today" }
+  live sheet_child = @sheet.child?.id
+  live last = last_child.of(family_id)
 
-  task remember_child {
-    restart on @child
+  // An address with no child gets the oldest's sheet, and who that is can change at any time.
+  task keep_to_one_child {
+    restart on @child, @sheet_child
 
-    book_layout.remember_child(family_id, @child)
+    if @child is none { @child = @last else @sheet_child }
+    if @sheet_child is some(id) and @child == id { last_child.remember(family_id, id) }
   }
 
-  <Heading title={@title} about={locale.date(@book.today, :full)}>
-    if not @sheet.lines.is_empty() {
+  // The oldest's sheet mustn't show while the last child's is on its way.
+  if @sheet_child is none or @last is none or @sheet_child == @child or @sheet_child == @last {
+    <TodaySheet book={@book} sheet={@sheet} on.pick={@child = value}/>
+  }
+}
+
+view TodaySheet(book: Book, sheet: Sheet, on.pick: Text) {
+  live title = if sheet.child is some(chosen) { "May {chosen.details.name}…" } else { "Today" }
+
+  <Heading title={@title} about={locale.date(book.today, :full)}>
+    if not sheet.lines.is_empty() {
       <button class="ghost wide-only no-print" on.click={Window.print()}>
         <Icon name={icons.printer}/>"Print"
       </button>
     }
   </Heading>
-  <NextStep book={@book} has_children={not @sheet.children.is_empty()}/>
-  if @sheet.child is some(chosen) {
+  <NextStep book={book} has_children={not sheet.children.is_empty()}/>
+  if sheet.child is some(chosen) {
     <tabs.Tabs
       id="children"
       class="child-tabs"
       aria-label="Children"
-      items={@sheet.children}
+      items={sheet.children}
       selected={chosen}
-      on.select={@child = value.id}
+      on.select={on.pick(value.id)}
     >
-      view label(item) { <ChildLabel child={item} today={@book.today}/> }
+      view label(item) { <ChildLabel child={item} today={book.today}/> }
     </tabs.Tabs>
     <tabs.Panel id="children" class="stack">
-      <TodayLines family_id={family_id} lines={@sheet.lines}/>
+      <TodayLines family_id={book.id} lines={sheet.lines}/>
     </tabs.Panel>
-  } else if not @sheet.children.is_empty() {
+  } else if sheet.children.first() is some(oldest) {
     <p class="empty">
       "That child is no longer in this book."
-      <button on.click={@child = none}>"Show the others"</button>
+      <button on.click={on.pick(oldest.id)}>"Show the others"</button>
     </p>
   }
 }
