@@ -80,6 +80,15 @@ test "a new topic, a stray space or a spell put away keeps the answers" {
   })
 }
 
+test "a no-break space between two words keeps the answers" {
+  play(() => {
+    home = okafors()
+    scooter = settle(home, "Ride a scooter", years(4, 8), years(4, 8))
+    reword(home, home.nia, scooter, "Ride a\u{a0}scooter")
+    expect entry(home, home.nia, scooter).rule == years(4, 8)
+  })
+}
+
 test "an answer that races a rewording never ends up under the new words" {
   play(() => {
     simulate(only: [], () => {

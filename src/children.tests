@@ -55,6 +55,15 @@ test "a birthday or a name that can't be right is explained" with test_tabs {
   })
 }
 
+test "a child isn't added again with a second space in their name" {
+  play(() => {
+    home = okafors()
+    _ = add_child(home, "Mary Ann", "2021-03-02")
+    expect add_child(home, "Mary  Ann", "2012-03-02") fails e
+      and e.message == "Another child has that name."
+  })
+}
+
 test "a nanny sees the children, but can't change them" with test_tabs {
   play(() => {
     home = okafors()

@@ -103,6 +103,14 @@ test "a question that's put away can't be reworded or added again" {
   })
 }
 
+test "a question isn't added again with a phone's curly apostrophe" {
+  play(() => {
+    home = okafors()
+    _ = add_question(home, "Play at a friend's house")
+    expect add_question(home, "Play at a friend’s house") fails e and e.message.contains("already")
+  })
+}
+
 expect tidy(" Climb \t trees\u{a0}") == "Climb trees"
 
 test "tidying twice is the same as tidying once" (typed: Wording) {
