@@ -35,7 +35,7 @@ Who may see what:
 - Nobody is in charge of the server. Anyone may make an account, and whoever starts a book is its first parent. One account can be in several families.
 - Ages go in half years, from birth to 18.
 - A child reaches an age on their birthday's day of the month. If that month is too short, it's the 1st of the next, so a child born on 29 February turns six on 1 March.
-- A birthday can't be in the future, or make a child over 18. No two children in a family have the same name.
+- A birthday can't be in the future, or make a child over 18. No two children in a family have the same name, which is compared as a question is.
 - Today opens on the child whom it last showed in that tab, or else on the oldest, and stays with them until another is picked. If they're removed, it says so and shows nobody's answers.
 - "Coming up" looks six months ahead unless another span is chosen, and the nanny sees it too.
 - Parents differ when either of their ages does, whatever their notes say. Differences that matter to a child today come first.
@@ -43,7 +43,7 @@ Who may see what:
 - A parent can take back their own answer.
 - Changing only a question's topic, or the spaces between its words, isn't rewording it. Any other change is, even of one letter.
 - An answer is refused if the question was reworded after the parent read it. Ages that they had chosen and not yet saved are cleared too.
-- A book can't have the same question twice, whatever its capitals.
+- A book can't have the same question twice, whatever its capitals, spaces, invisible characters, curly quotation marks, or closing question mark or full stop. Accents count.
 - A question that's put away is left out of every list but "Put away".
 - An invitation lasts until it's accepted, declined or withdrawn, or its sender leaves. One person can send 20 in a day.
 - The only parent can't leave, but can delete the book. With two parents, neither can delete it.

@@ -5,6 +5,7 @@ import unicode
 import server/backend { Tx, User }
 import server/private_rows { Private }
 import ../share/ages
+import ../share/spelling
 import ./access { Viewer }
 import ./history
 import ./state { Name, State, written }
@@ -151,8 +152,8 @@ fn check_birthday(born: Date, today: Date) {
 
 // The nanny picks a child by name, so no two may share one.
 fn check_name(db: State, viewer: Viewer, id: Str, name: Str) {
-  name_key = unicode.name_key(name)
-  if all(db, viewer).any(it => it.id != id and unicode.name_key(it.details.name) == name_key) {
+  name_key = spelling.key(name)
+  if all(db, viewer).any(it => it.id != id and spelling.key(it.details.name) == name_key) {
     fail calls.invalid("Another child has that name.", field: "name")
   }
 }

@@ -1,9 +1,9 @@
 // A family's questions, which parents and nannies alike may add, reword and put away.
 import calls { Edit, Seen }
-import unicode
 import server/backend { Tx, User }
 import server/private_rows { Private }
 import ../share/seats { BySeat }
+import ../share/spelling
 import ../share/topics { Topic }
 import ./access { Viewer }
 import ./history
@@ -53,7 +53,7 @@ export mutation update(
   var question = in_use(db, viewer, id)
   typed = change.over(shown(id, question).details)
   wording = tidy(typed.wording)
-  if wording != question.wording {
+  if is_rewording(question.wording, wording) {
     check_is_new(db, viewer, id, wording)
     deed = "reworded “{question.wording}” to “{wording}”, which cleared its answers"
     history.record(edit db, edit tx, family_id, deed)
@@ -98,14 +98,19 @@ pub fn in_use(db: State, viewer: Viewer, id: Str) -> state.Question {
 
 // A stray space mustn't count as rewording.
 fn tidy(typed: Wording) -> Wording {
-  Wording.of(unicode.trim(typed).words().list().join(" ")) else panic("only spaces were taken out")
+  Wording.of(spelling.single_spaced(typed)) else panic("only spaces were taken out")
+}
+
+// An earlier release may have saved the words with other kinds of space between them.
+fn is_rewording(saved: Wording, tidied: Wording) -> Bool {
+  tidied != saved and tidied != tidy(saved)
 }
 
 // Two copies of a question could be given different answers.
 fn check_is_new(db: State, viewer: Viewer, id: Str, wording: Str) {
-  key = unicode.name_key(wording)
+  key = spelling.key(wording)
   for (other_id, other) in access.questions(db, viewer) {
-    if other_id == id or unicode.name_key(other.wording) != key { continue }
+    if other_id == id or spelling.key(other.wording) != key { continue }
     if other.is_put_away {
       fail calls.invalid(
         "That question was put away. You can bring it back, under Questions.",

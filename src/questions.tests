@@ -112,6 +112,8 @@ test "a question isn't added again with a phone's curly apostrophe" {
 }
 
 expect tidy(" Climb \t trees\u{a0}") == "Climb trees"
+expect not is_rewording("Climb\u{a0}trees", "Climb trees")
+expect is_rewording("Climb trees", "Climb trees?")
 
 test "tidying twice is the same as tidying once" (typed: Wording) {
   expect tidy(tidy(typed)) == tidy(typed)

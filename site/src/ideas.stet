@@ -1,6 +1,6 @@
 // Everyday questions to begin a book with. Only the parents say from what age.
 import icons { Icon }
-import text_search
+import ../../share/spelling
 import ../../src/entries { Entry }
 import ../../src/questions { Details }
 
@@ -26,11 +26,8 @@ const ideas: List<Details> = [
 pub view Ideas(family_id: Str, entries: [Entry]) {
   // Adding one doesn't fold the rest away, so that several can be added in a row.
   var began_small = entries.size < 5
-  live unused = ideas.filter(idea => {
-    not entries.any(
-      entry => text_search.equals_no_case(entry.question.details.wording, idea.wording)
-    )
-  })
+  live in_book = Set.of(entries.map(it => spelling.key(it.question.details.wording)))
+  live unused = ideas.filter(idea => not @in_book.has(spelling.key(idea.wording)))
 
   if not @unused.is_empty() {
     <details id="ideas" open={@began_small}>
