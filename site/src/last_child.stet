@@ -1,13 +1,17 @@
 // The child whom Today last showed in this tab, so that it doesn't go back to a sibling.
+import json { Json }
 import storage
 
 // Children's ids, by their family's.
-live by_family = storage.slot("last children", Map<Text, Text>(), area: :session)
+data LastChildren { by_family: Map<Text, Text> = Map() }
+LastChildren is Json
 
-pub fn of(family_id: Str) -> Text? { @by_family.value.get(family_id) }
+live last = storage.slot("last children", LastChildren {}, area: :session)
+
+pub fn of(family_id: Str) -> Text? { @last.value.by_family.get(family_id) }
 
 pub fn remember(family_id: Str, child_id: Str) {
-  @by_family.change(it => it[family_id] = child_id)
+  @last.change(it => it.by_family[family_id] = child_id)
 }
 
 pub fn today_address(family_id: Str) -> Href {
