@@ -77,6 +77,20 @@ test "a search that finds nothing offers to add the question" with test_tabs {
   })
 }
 
+test "a topic that was chosen can still be seen and cleared once the phone is upright"
+    with test_tabs {
+  play(() => {
+    home = full_book()
+    tab = home.nia.open_tab("/books/{home.id}")
+    tab.resize(844, 390)
+    tab.type("Show topic", "Food and drink")
+    tab.resize(390, 844)
+    expect tab.is_visible("Show topic")
+    tab.type("Show topic", "All topics")
+    expect group(tab, :not_ever) == ["Ride a quad bike"]
+  })
+}
+
 test "an open screen follows the parents' answers, and shows their notes" with test_tabs {
   play(() => {
     home = okafors()
