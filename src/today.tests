@@ -91,6 +91,24 @@ test "a topic that was chosen can still be seen and cleared once the phone is up
   })
 }
 
+test "on any screen and on paper, Today shows whatever is keeping questions off it" with test_tabs {
+  set_time_limit(2m)
+  (field, choice) = each(("Search", "gum"), ("Show topic", "Food and drink"))
+  play(() => {
+    home = full_book()
+    tab = home.nia.open_tab("/books/{home.id}")
+    tab.type(field, choice)
+    for width in [1280, 640, 320] {
+      for is_printing in [false, true] {
+        tab.resize(width, 800)
+        tab.set_printing(is_printing)
+        expect tab.texts(css("main li a")) == ["Chew gum"] and tab.is_visible(field)
+        expect not tab.overflows_horizontally(css("html"))
+      }
+    }
+  })
+}
+
 test "an open screen follows the parents' answers, and shows their notes" with test_tabs {
   play(() => {
     home = okafors()
