@@ -15,13 +15,14 @@ pub view TodayLines(family_id: Str, lines: [Line]) {
   var is_adding = false
   live found = lines.filter(line => matches(line, @search, @topic))
 
-  <div class="toolbar no-print">
+  // A search or a topic is never hidden while it applies, or the list would pass for the whole book.
+  <div class="toolbar" class.no-print={@search.is_blank() and @topic is none}>
     <input type="search" aria-label="Search" placeholder="Search the book" value={edit @search}/>
-    <select aria-label="Show topic" class="wide-only" value={edit @topic}>
+    <select aria-label="Show topic" class.wide-only={@topic is none} value={edit @topic}>
       <option value="">"All topics"</option>
       <TopicOptions/>
     </select>
-    <button class="primary" aria-label="Add a question" on.click={@is_adding = true}>
+    <button class="primary no-print" aria-label="Add a question" on.click={@is_adding = true}>
       <Icon name={icons.plus}/><span class="wide-only">"Add a question"</span>
     </button>
   </div>
