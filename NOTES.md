@@ -1,17 +1,19 @@
 # Notes
 
 ## Open questions
+- **How much may one account save?** There's no limit, and anyone may join. A script can fill the server's memory, after which every family's changes are refused, including a parent's stricter answer. Decide on a quota, or on who may join, before it's open to the public.
 - **What about a family with one parent, or three?** The brief speaks of "either parent" and "both answers", so a book has places for exactly two. Until the second has joined, everything is "Ask first".
 - **What if one parent says no and the other hasn't answered?** The brief says that an unanswered question is "Ask first", so it is, even then.
-- **Should a birthday need both parents?** One can change it alone, which moves every answer for that child. The other sees that in the history, but isn't asked.
-- **Should a parent be able to remove the other?** They can't, since that would do away with the other's answers. So someone who was invited as a parent by mistake, and accepted, has to leave by themselves.
+- **Should a birthday need both parents?** One can change it alone, which moves every answer for that child, and so gets round the other's ages. The other can find that in the history, but isn't asked or told.
+- **Should a parent be able to remove the other?** They can't, since that would do away with the other's answers. So someone who was invited as a parent by mistake, and accepted, has to leave by themselves. Until then they can read the children's names and birthdays, which stay in the history even if the children are removed, and the book can't be deleted. The same goes for a parent who has lost their account.
 - **Is it enough that no single screen shows a hidden answer?** A parent can give any answer, read the other's, and then change theirs, which the history shows. A nanny who sees the book waiting for one parent, and then sees an age move, can tell that it was theirs. Neither is prevented.
+- **Should an email address with letters such as é work?** One can have an account and start a book, but the invitation form refuses it. Joining could refuse it too, or invitations could take it.
 
 ## Rules that always hold
 What the book says:
 - When the parents differ, the later age applies. "Never" is later than any age.
 - A question that either parent hasn't answered shows as "Ask first".
-- A child is never shown as allowed before both parents said that they would be.
+- A child is never shown as allowed before both parents said that they would be, going by the saved birthday.
 - Today's answer goes by the child's birthday, and by the date where the family lives.
 - Nothing is allowed alone before it's allowed with an adult.
 
