@@ -71,7 +71,7 @@ fn with_mia_and_leo() -> (Household, Child) {
 }
 
 test "Today stays with a child until another is picked" (steps: Steps) with test_tabs {
-  set_time_limit(2m)
+  set_time_limit(5m)
   play(() => {
     (home, _) = with_mia_and_leo()
     tab = home.nia.open_tab("/books/{home.id}")

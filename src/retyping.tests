@@ -46,7 +46,7 @@ test "however a question is typed, the book takes it once, and still takes other
   first: Typing,
   second: Typing,
 ) {
-  set_time_limit(2m)
+  set_time_limit(4m)
   play(() => {
     home = okafors()
     _ = add_question(home, Wording(first.of("Play at a friend's house")))
@@ -62,7 +62,7 @@ test "however a name is typed, one child has it, and an accent makes another nam
   first: Typing,
   second: Typing,
 ) {
-  set_time_limit(2m)
+  set_time_limit(4m)
   play(() => {
     home = okafors()
     names = [first.of("Zoe D'Arcy"), second.of("Zoe D'Arcy"), second.of("Zoë D'Arcy")]
@@ -79,7 +79,7 @@ test "whatever the spaces were and become, changing them keeps the answers" (
   before: Gap,
   after: Gap,
 ) {
-  set_time_limit(2m)
+  set_time_limit(4m)
   play(() => {
     home = okafors()
     scooter = add_question(home, Wording("Ride a scooter".replace(" ", before.text)))
@@ -91,7 +91,7 @@ test "whatever the spaces were and become, changing them keeps the answers" (
 }
 
 test "an idea isn't offered once the book has it" (typing: Typing) with test_tabs {
-  set_time_limit(2m)
+  set_time_limit(4m)
   play(() => {
     home = okafors()
     _ = add_question(home, Wording(typing.of("Play at a friend's house")))

@@ -15,7 +15,8 @@ pub view TodayLines(family_id: Str, lines: [Line]) {
   var is_adding = false
   live found = lines.filter(line => matches(line, @search, @topic))
 
-  // A search or a topic is never hidden while it applies, or the list would pass for the whole book.
+  // A search or a topic is never hidden while it applies, or the list would pass for the whole
+  // book.
   <div class="toolbar" class.no-print={@search.is_blank() and @topic is none}>
     <input type="search" aria-label="Search" placeholder="Search the book" value={edit @search}/>
     <select aria-label="Show topic" class.wide-only={@topic is none} value={edit @topic}>
