@@ -2,17 +2,13 @@
 
 ## Open questions
 - **How much may one account save?** There's no limit, and anyone may join. A script can fill the server's memory, after which every family's changes are refused, including a parent's stricter answer. Decide on a quota, or on who may join, before it's open to the public.
-- **What about a family with one parent, or three?** The brief speaks of "either parent" and "both answers", so a book has places for exactly two. Until the second has joined, everything is "Ask first".
-- **What if one parent says no and the other hasn't answered?** The brief says that an unanswered question is "Ask first", so it is, even then.
 - **Should a birthday need both parents?** One can change it alone, which moves every answer for that child, and so gets round the other's ages. The other can find that in the history, but isn't asked or told.
-- **Should a parent be able to remove the other?** They can't, since that would do away with the other's answers. So someone who was invited as a parent by mistake, and accepted, has to leave by themselves. Until then they can read the children's names and birthdays, which stay in the history even if the children are removed, and the book can't be deleted. The same goes for a parent who has lost their account.
-- **Is it enough that no single screen shows a hidden answer?** A parent can give any answer, read the other's, and then change theirs, which the history shows. A nanny who sees the book waiting for one parent, and then sees an age move, can tell that it was theirs. Neither is prevented.
 - **Should an email address with letters such as é work?** One can have an account and start a book, but the invitation form refuses it. Joining could refuse it too, or invitations could take it.
 
 ## Rules that always hold
 What the book says:
 - When the parents differ, the later age applies. "Never" is later than any age.
-- A question that either parent hasn't answered shows as "Ask first".
+- A question that either parent hasn't answered shows as "Ask first", even if the other said never.
 - A child is never shown as allowed before both parents said that they would be, going by the saved birthday.
 - Today's answer goes by the child's birthday, and by the date where the family lives.
 - Nothing is allowed alone before it's allowed with an adult.
@@ -20,7 +16,7 @@ What the book says:
 Who may change what:
 - Only a parent answers, and neither parent can change the other's answer.
 - Rewording a question clears both answers.
-- Nobody can remove a parent but that parent, whose answers go with them.
+- Nobody can remove a parent but that parent, whose answers go with them. That holds even for one who was invited by mistake.
 - Nobody joins a family without a parent's invitation to their own email address. It works once, and ends when its sender leaves.
 - Only a parent adds, edits or removes a child, removes a nanny or changes the family's settings.
 - Parents and nannies alike may add a question, reword it, put it away and bring it back.
@@ -35,6 +31,7 @@ Who may see what:
 
 ## Other rules
 - Nobody is in charge of the server. Anyone may make an account, and whoever starts a book is its first parent. One account can be in several families.
+- A book has places for exactly two parents. Until the second has joined, everything is "Ask first".
 - Ages go in half years, from birth to 18.
 - A child reaches an age on their birthday's day of the month. If that month is too short, it's the 1st of the next, so a child born on 29 February turns six on 1 March.
 - A birthday can't be in the future, or make a child over 18. No two children in a family have the same name, which is compared as a question is.
