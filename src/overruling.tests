@@ -1,11 +1,13 @@
 // One parent mustn't be able to get round the other's ages by changing the children.
 import calls { Edit, Seen }
-import server/scenarios
+import time { Date }
+import server/scenarios { TestClient }
 import ../share/ages { day }
 import ../share/rulings { Verdict, years }
 import ./children { Child, Details }
 import ./household { Household, add_child, okafors, settle }
 import ./main { play }
+import ./state { Name }
 import ./today
 
 with scenarios
@@ -52,5 +54,84 @@ test "one parent can't remove a child and add her again as older" {
     home.ann.send(Server.children.remove(home.id, Seen.of(mia)))
     home.ann.send(Server.children.add(home.id, Details { name: "Mia", born: day("2012-03-01") }))
     expect told_to_nanny(home) == [("Leo", :not_yet)]
+  })
+}
+
+// A name or a birthday is often one that a child has, or very nearly.
+const names: List<Name> = ["Mia", "Leo", "mia", "Ada"]
+
+const birthdays = [
+  "2012-03-01", "2021-02-28", "2021-03-01", "2021-03-02", "2023-09-10", "2025-05-05",
+]
+
+type Pick = Int where 0 <= it <= 11
+
+// An edit keeps whichever part is none.
+type Step = add(name: Pick, born: Pick) | edit_child(Pick, name: Pick?, born: Pick?) | remove(Pick)
+type Steps = List<Step> where it.size <= 8
+
+fn picked<T: Copy>(choices: [T], pick: Pick) -> T? {
+  if choices.is_empty() { none } else { choices[pick % choices.size] }
+}
+
+fn retyped(details: Details, name: Pick?, born: Pick?) -> Details {
+  Details {
+    name: name.map(it => names[it % names.size]) else details.name,
+    born: born.map(it => day(birthdays[it % birthdays.size])) else details.born,
+  }
+}
+
+// The server may refuse the call.
+fn try_step(home: Household, parent: TestClient, step: Step) {
+  everyone = parent.send(Server.children.list(home.id))
+  reply = match step {
+    :add(name, born) => {
+      details = retyped(Details { name: "Ada", born: day("2025-05-05") }, name, born)
+      parent.post_call(Server.children.add(home.id, details))
+    }
+    :edit_child(which, name, born) => {
+      child = picked(everyone, which) else return
+      change = Edit.of(child.details, retyped(child.details, name, born))
+      parent.post_call(Server.children.update(home.id, child.id, change))
+    }
+    :remove(which) => parent.post_call(
+      Server.children.remove(home.id, Seen.of(picked(everyone, which) else return))
+    )
+  }
+
+  expect reply.status() < 500
+}
+
+// For each name that the nanny can pick, the day from which she's told that the child may ride with
+// an adult, and may ride alone. That's today if they already may.
+fn first_days(home: Household) -> Map<Text, (Date, Date)> {
+  Map.of(home.nia.send(Server.children.list(home.id)), child => {
+    line = copy home.nia.send(Server.today.sheet(home.id, child.id)).lines[0]
+    (today, next) = (day("2027-03-01"), line.next?.on)
+    days = match (line.verdict, next) {
+      (:alone, _) => (today, today)
+      (:with_adult, some(on)) => (today, on)
+      (:not_yet, some(on)) => (on, on.plus_months(36) else panic("it's this century"))
+      else => panic("both parents gave ages")
+    }
+
+    (Text(child.details.name), days)
+  })
+}
+
+test "whatever one parent does alone, no child is allowed anything sooner" (
+  is_ann: Bool,
+  steps: Steps,
+) {
+  set_time_limit(4m)
+  play(() => {
+    (home, _, _) = with_a_scooter()
+    for step in steps {
+      before = first_days(home)
+      try_step(home, if is_ann { home.ann } else { home.tom }, step)
+      for name, (with_adult, alone) in first_days(home) {
+        expect before.get(name) is some(earlier) and with_adult >= earlier.0 and alone >= earlier.1
+      }
+    }
   })
 }
