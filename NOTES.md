@@ -2,7 +2,6 @@
 
 ## Open questions
 - **How much may one account save?** There's no limit, and anyone may join. A script can fill the server's memory, after which every family's changes are refused, including a parent's stricter answer. Decide on a quota, or on who may join, before it's open to the public.
-- **Should a birthday need both parents?** One can change it alone, which moves every answer for that child, and so gets round the other's ages. The other can find that in the history, but isn't asked or told.
 - **Should an email address with letters such as é work?** One can have an account and start a book, but the invitation form refuses it. Joining could refuse it too, or invitations could take it.
 
 ## Rules that always hold
@@ -19,13 +18,17 @@ Who may change what:
 - Nobody can remove a parent but that parent, whose answers go with them. That holds even for one who was invited by mistake.
 - Nobody joins a family without a parent's invitation to their own email address. It works once, and ends when its sender leaves.
 - Only a parent adds, edits or removes a child, removes a nanny or changes the family's settings.
+- While a book has two parents, nothing that one does alone to the children allows a child anything sooner. A later birthday under the same name applies at once, and so does removing a child. Any other change is a proposal, and every answer goes by the old details until the other parent agrees.
+- Nobody agrees to their own proposal, or to details that they weren't shown.
+- A child has one proposal at most. A newer one replaces it, a change that applies at once ends it, and a parent's leaving ends them all.
 - Parents and nannies alike may add a question, reword it, put it away and bring it back.
 - A question that's put away can't be answered or reworded. It keeps its answers, unless their parent leaves.
-- Every change to a child is in the history, with the names and dates. Nobody edits the history, which lasts as long as the book.
+- Every change to a child is in the history, and so is each step of a proposal, with the names and dates. Nobody edits the history, which lasts as long as the book.
 
 Who may see what:
 - Nobody outside a family sees or changes anything in its book. Someone who is invited sees only the family's name and who invited them.
 - A nanny is shown what the parents' answers come to, and isn't shown who gave which age.
+- A nanny sees no proposal.
 - Only the parents read the history, which never says what age anyone gave.
 - A parent sees the other's answer only once they've given their own.
 
@@ -35,6 +38,9 @@ Who may see what:
 - Ages go in half years, from birth to 18.
 - A child reaches an age on their birthday's day of the month. If that month is too short, it's the 1st of the next, so a child born on 29 February turns six on 1 March.
 - A birthday can't be in the future, or make a child over 18. No two children in a family have the same name, which is compared as a question is.
+- With one parent in the book, changes to the children apply at once. A parent who joins takes the children as they are.
+- Agreeing is refused if the proposal was replaced after it was read, even by the same details, or if its name or its new birthday would now be refused.
+- A proposal doesn't hold a name. But proposing a new child replaces any proposal for a new child of that name. Saving a child's details unchanged does nothing, and leaves their proposal open.
 - Today opens on the child whom it last showed in that tab, or else on the oldest, and stays with them until another is picked. If they're removed, it says so and shows nobody's answers.
 - "Coming up" looks six months ahead unless another span is chosen, and the nanny sees it too.
 - Parents differ when either of their ages does, whatever their notes say. Differences that matter to a child today come first.

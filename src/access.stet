@@ -6,7 +6,7 @@ import server/private_rows { Private, Reader }
 import server/store
 import ../share/seats { Seat }
 import ./account
-import ./state { Answer, Child, Event, Family, Invitation, Question, State }
+import ./state { Answer, Child, Event, Family, Invitation, Proposal, Question, State }
 
 // A caller who is in a family. Only `viewer` makes one, and it can't be saved, so someone who has
 // left has no way back in.
@@ -53,6 +53,7 @@ pub fn viewers(db: State, user: User) -> List<Viewer> {
 pub table ParentsOnly | words: Str {
   invite              | "send or withdraw an invitation"
   change_children     | "add, edit or remove a child"
+  decide_proposal     | "agree to, decline or withdraw a proposal"
   compare             | "see where the parents differ"
   remove_nanny        | "remove a nanny"
   delete_book         | "delete the book"
@@ -123,9 +124,28 @@ pub fn children(db: State, asking: Viewer) -> List<(Text, Child)> {
 }
 
 pub fn child(db: State, asking: Viewer, id: Str) -> Child {
-  stored = db.children.get((asking.family_id, id))
-    else fail calls.not_found("That child isn't in this book.")
-  asking.open(stored)
+  child_if_any(db, asking, id) else fail calls.not_found("That child isn't in this book.")
+}
+
+pub fn child_if_any(db: State, asking: Viewer, id: Str) -> Child? {
+  asking.open(try db.children.get((asking.family_id, id)))
+}
+
+// Gives each one's child's id too. A nanny is shown none.
+pub fn proposals(db: State, asking: Viewer) -> List<(Text, Proposal)> {
+  if asking.seat is none { return [] }
+  db.proposals.all().under(asking.family_id).map(row => (row.key().1, asking.open(row.value())))
+}
+
+pub fn proposal(db: State, asking: Viewer, child_id: Str) -> Proposal? {
+  if asking.seat is none { return none }
+  asking.open(try db.proposals.get((asking.family_id, child_id)))
+}
+
+pub fn check_may_agree(asking: Viewer, saved: Proposal) {
+  if saved.by_id == asking.user_id or not asking.family.has_parent(saved.by_id) {
+    fail calls.forbidden("The other parent has to agree to your proposal.")
+  }
 }
 
 pub fn questions(db: State, asking: Viewer) -> List<(Text, Question)> {

@@ -10,7 +10,8 @@ import ./children
 import ./entries
 import ./families
 import ./household {
-  Household, add_child, add_question, answer, answering, brought_in, id_of, invite, okafors, reword,
+  Household, add_child, add_question, agree, answer, answering, brought_in, id_of, invite, okafors,
+  reword,
 }
 import ./invitations
 import ./leaving
@@ -81,9 +82,10 @@ fn look_closely(home: Household, outsider: TestClient, question: questions.Quest
 // A route that's added later is refused to the nanny too, until it's listed here.
 const only_for_parents = """
   /_calls/answers/* /_calls/children/* /_calls/families/change_settings /_calls/history/* /_calls/invitations/* /_calls/leaving/*
+  /_calls/proposals/*
   except /_calls/answers/counts /_calls/children/list /_calls/leaving/leave
   /_calls/invitations/sent /_calls/invitations/received /_calls/invitations/accept
-  /_calls/invitations/decline
+  /_calls/invitations/decline /_calls/proposals/list
   """
 
 // This is called for each of two families, on one server.
@@ -116,6 +118,7 @@ fn fill_book(home: Household, name: Str) {
   corrected =
     calls.Edit.of(child.details, children.Details { ..child.details, born: day("2021-02-03") })
   _ = home.ann.send(Server.children.update(home.id, child.id, corrected))
+  agree(home, home.tom)
   reword(home, home.nia, add_question(home, "Ride with {name}"), "Walk with {name}")
   for topic in Topic.all {
     _ = add_question(home, "{topic.label} with {name}", topic: topic)
@@ -123,6 +126,7 @@ fn fill_book(home: Household, name: Str) {
 
   visitor = add_child(home, "visitor-{name}", "2020-01-01")
   home.ann.send(Server.children.remove(home.id, calls.Seen.of(visitor)))
+
   ski = add_question(home, "Ski with {name}")
   home.nia.send(Server.questions.set_put_away(home.id, calls.Seen.of(ski), true))
   swim = add_question(home, "Swim with {name}")

@@ -1,4 +1,5 @@
-// A family's children. A birthday decides every answer, so only a parent may set one.
+// A family's children. A name and a birthday decide every answer, so while a book has two parents,
+// a change that could allow something sooner is only a proposal.
 import calls { Edit, Seen }
 import time { Date }
 import unicode
@@ -8,14 +9,15 @@ import ../share/ages
 import ../share/spelling
 import ./access { Viewer }
 import ./history
+import ./proposals
 import ./state { Name, State, written }
 
 pub data Details { name: Name, born: Date }
 pub data Child { key id: Text, details: Details }
 
-fn shown(id: Str, saved: state.Child) -> Child {
-  Child { id, details: Details { name: saved.name, born: saved.born } }
-}
+pub fn details_of(saved: state.Child) -> Details { Details { name: saved.name, born: saved.born } }
+
+fn shown(id: Str, saved: state.Child) -> Child { Child { id, details: details_of(saved) } }
 
 // Whether this has the name and the birthday that the family has saved under its id.
 pub spec fn Child.is_saved_in(self, db: State, family_id: Str) -> Bool {
@@ -43,7 +45,11 @@ export mutation add(user: User, edit db: State, edit tx: Tx, family_id: Text, ty
   claim if succeeds {
     any new_id: Text {
       (old db).saved_child(family_id, new_id) is none
-        and db.saved_child(family_id, new_id)?.born == typed.born
+        and if db.has_two_parents(family_id) {
+          db.saved_proposal(family_id, new_id)?.child.born == typed.born
+        } else {
+          db.saved_child(family_id, new_id)?.born == typed.born
+        }
     }
   }
 
@@ -51,16 +57,20 @@ export mutation add(user: User, edit db: State, edit tx: Tx, family_id: Text, ty
     is_possible(typed.born, family.today(tx.now))
   }
 
-  details = trimmed(typed)
+  child = trimmed(typed)
   viewer = access.parent(db, user, family_id, :change_children)
-  check_birthday(details.born, viewer.family.today(tx.now))
-  id = tx.new_id()
-  check_name(db, viewer, id, details.name)
-  child = state.Child { name: details.name, born: details.born }
+  id = proposals.id_of_newcomer(db, viewer, child.name) else tx.new_id()
+  check(db, viewer, id, child, tx.now)
+  if viewer.family.parents.has_both() {
+    proposals.make(edit db, edit tx, viewer, id, child)
+    return
+  }
+
   db.children.insert((family_id, id), Private(family_id, child))
   record_arrival(edit db, edit tx, family_id, child)
 }
 
+// Returns the details that now apply, which are the old ones if the change has to wait.
 export mutation update(
   user: User,
   edit db: State,
@@ -71,7 +81,10 @@ export mutation update(
 ) -> Details {
   claim if succeeds {
     (old db).saved_child(family_id, id) is some(earlier)
-      and result.born == change.over(Details { name: earlier.name, born: earlier.born }).born
+      and change.over(Details { name: earlier.name, born: earlier.born }) returns typed
+      and (result.born == typed.born
+        or (db.has_two_parents(family_id)
+          and db.saved_proposal(family_id, id)?.child.born == typed.born))
       and Child { id, details: result }.is_saved_in(db, family_id)
   }
 
@@ -82,13 +95,19 @@ export mutation update(
 
   viewer = access.parent(db, user, family_id, :change_children)
   was = access.child(db, viewer, id)
-  details = trimmed(change.over(shown(id, was).details))
-  if details.born != was.born { check_birthday(details.born, viewer.family.today(tx.now)) }
-  check_name(db, viewer, id, details.name)
-  child = state.Child { name: details.name, born: details.born }
+  child = trimmed(change.over(details_of(was)))
+  check(db, viewer, id, child, tx.now)
+  if child == was { return details_of(was) }
+  is_only_younger = child.name == was.name and child.born > was.born
+  if viewer.family.parents.has_both() and not is_only_younger {
+    proposals.make(edit db, edit tx, viewer, id, child)
+    return details_of(was)
+  }
+
+  proposals.end(edit db, edit tx, viewer, id, "ended the proposal")
   record_edit(edit db, edit tx, family_id, was, child)
   db.children.put((family_id, id), Private(family_id, child))
-  details
+  details_of(child)
 }
 
 fn record_arrival(edit db: State, edit tx: Tx, family_id: Str, child: state.Child) {
@@ -123,13 +142,25 @@ export mutation remove(
   id = seen.value.id
   child = access.child(db, viewer, id)
   seen.check_unchanged(shown(id, child))
+  proposals.end(edit db, edit tx, viewer, id, "ended the proposal")
   db.children.remove((family_id, id))
   history.record(edit db, edit tx, family_id, "removed {child.name}")
 }
 
 // A phone's keyboard often leaves a space after a name.
-fn trimmed(typed: Details) -> Details {
-  Details { ..typed, name: Name.of(unicode.trim(typed.name)) else panic("it isn't blank") }
+fn trimmed(typed: Details) -> state.Child {
+  name = Name.of(unicode.trim(typed.name)) else panic("it isn't blank")
+  state.Child { name, born: typed.born }
+}
+
+// Refuses details that can't be saved under this id. A child who has turned 19 keeps their
+// birthday.
+pub fn check(db: State, viewer: Viewer, id: Str, child: state.Child, now: Moment) {
+  if access.child_if_any(db, viewer, id)?.born != child.born {
+    check_birthday(child.born, viewer.family.today(now))
+  }
+
+  check_name(db, viewer, id, child.name)
 }
 
 // Whether the child has been born, and hasn't had their 19th birthday.

@@ -1,7 +1,7 @@
 import test_tabs { css }
-import server/scenarios
+import server/scenarios { wait }
 import ../share/ages { day }
-import ./household { add_child, okafors }
+import ./household { add_child, agree, okafors }
 import ./main { play }
 
 with scenarios
@@ -17,6 +17,8 @@ test "a parent adds, corrects and removes children, who are listed oldest first"
       tab.click("Add child")
     }
 
+    agree(home, home.ann)
+    wait(3s)
     expect tab.texts(css("#children li b")) == ["Mia", "Leo"]
     expect tab.texts(css("#children li small"))
       == ["5 years, 11 months · born Mar 2, 2021", "1 year, 6 months · born Aug 20, 2025"]
@@ -26,6 +28,8 @@ test "a parent adds, corrects and removes children, who are listed oldest first"
     tab.click("Edit Mia")
     tab.type("Birthday", "2021-03-01")
     tab.click("Save")
+    agree(home, home.ann)
+    wait(3s)
     tab.click("Remove Leo")
     tab.click(css("dialog button", text: "Remove"))
     expect tab.texts(css("#children li small")) == ["6 years · born Mar 1, 2021"]
@@ -88,6 +92,7 @@ test "a screen that's behind can't undo the other parent's correction" {
     corrected = Edit.of(mia.details, Details { name: "Mia", born: day("2021-02-03") })
     renamed = Edit.of(mia.details, Details { ..mia.details, name: "Amelia" })
     _ = home.ann.send(Server.children.update(home.id, mia.id, corrected))
+    agree(home, home.tom)
     expect home.tom.send(Server.children.update(home.id, mia.id, renamed)) fails e
       and e.code == "changed_elsewhere"
     expect home.tom.send(Server.children.remove(home.id, Seen.of(mia))) fails e

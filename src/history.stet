@@ -1,4 +1,4 @@
-// Who changed what in a book. One parent can change a birthday or reword a question by themselves,
+// Who changed what in a book. One parent can remove a child or reword a question by themselves,
 // so the other has to be able to see that they did. It never says what age anyone gave.
 import server/backend { Tx, User }
 import server/private_rows { Private }

@@ -6,7 +6,7 @@ import ../share/rulings { years }
 import ./answers
 import ./children
 import ./families
-import ./household { add_child, add_question, answer, id_of, invite, okafors, reword }
+import ./household { add_child, add_question, agree, answer, id_of, invite, okafors, reword }
 import ./invitations
 import ./leaving
 import ./main { play }
@@ -18,6 +18,7 @@ test "a parent sees who did what, newest first" with scenarios, test_tabs {
     mia = add_child(home, "Mia", "2021-03-02")
     older = Edit.of(mia.details, children.Details { name: "Amelia", born: day("2019-03-02") })
     _ = home.tom.send(Server.children.update(home.id, mia.id, older))
+    agree(home, home.ann)
     swim = add_question(home, "Swim")
     for ages in [years(3, 9), years(3, 9), years(4, 9)] { answer(home, home.ann, swim, ages) }
     asked = Seen.of(answers.Asked { id: swim.id, wording: "Swim" })
@@ -46,14 +47,31 @@ test "a parent sees who did what, newest first" with scenarios, test_tabs {
       "Ann changed their answer to “Swim”",
       "Ann answered “Swim”",
       "Nia added “Swim”",
-      "Tom changed Amelia's birthday from 2 March 2021 to 2 March 2019",
-      "Tom renamed Mia to Amelia",
-      "Ann added Mia, born 2 March 2021",
+      "Ann agreed to rename Mia to Amelia and change their birthday from 2 March 2021 to 2 March 2019",
+      "Tom proposed to rename Mia to Amelia and change their birthday from 2 March 2021 to 2 March 2019",
+      "Tom agreed to add Mia, born 2 March 2021",
+      "Ann proposed to add Mia, born 2 March 2021",
       "Nia joined as a nanny",
       "Ann invited nia@example.com as a nanny",
       "Tom joined as a parent",
       "Ann invited tom@example.com as a parent",
       "Ann started this book",
+    ]
+  })
+}
+
+test "so is what a lone parent does to the children" with scenarios {
+  play(() => {
+    home = okafors()
+    home.tom.send(Server.leaving.leave(home.id))
+    mia = add_child(home, "Mia", "2021-03-02")
+    older = Edit.of(mia.details, children.Details { name: "Amelia", born: day("2019-03-02") })
+    _ = home.ann.send(Server.children.update(home.id, mia.id, older))
+    events = home.ann.send(Server.history.page(home.id, none)).events
+    expect events[..3].map(it => "{it.by} {it.deed}") == [
+      "Ann changed Amelia's birthday from 2 March 2021 to 2 March 2019",
+      "Ann renamed Mia to Amelia",
+      "Ann added Mia, born 2 March 2021",
     ]
   })
 }

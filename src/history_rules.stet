@@ -17,11 +17,16 @@ fn members_write_history(before: State, after: State, user_id: Str) -> Bool {
   })
 }
 
-// The lines are written out here as well as in children.stet, so that one which names the wrong
-// child or the wrong date is refused.
+// The lines are written out here as well as in children.stet and proposals.stet, so that one which
+// names the wrong child or the wrong date is refused.
 fn child_changes_are_recorded(before: State, after: State) -> Bool {
   after.children.all_changes(before.children, ((family_id, _), was, now) => {
     if not after.families.has(family_id) { return true }
+    if opened(now) is some(agreed)
+        and records_agreement(before.history, after.history, family_id, opened(was), agreed) {
+      return true
+    }
+
     match (opened(was), opened(now)) {
       (none, none) => true
       (none, some(child)) => records_arrival(before.history, after.history, family_id, child)
@@ -48,6 +53,25 @@ pub fn records_edit(
   redating = "changed {now.name}'s birthday from {written(was.born)} to {written(now.born)}"
   (now.name == was.name or has_new_line(before, after, family_id, renaming))
     and (now.born == was.born or has_new_line(before, after, family_id, redating))
+}
+
+pub fn records_agreement(
+  before: History,
+  after: History,
+  family_id: Str,
+  was: Child?,
+  now: Child,
+) -> Bool {
+  (name, born) = (now.name, written(now.born))
+  deed = match was {
+    none => "agreed to add {name}, born {born}"
+    some(earlier) if earlier.born == now.born => "agreed to rename {earlier.name} to {name}"
+    some(earlier) if earlier.name == name =>
+      "agreed to change {name}'s birthday from {written(earlier.born)} to {born}"
+    some(earlier) => "agreed to rename {earlier.name} to {name} and change their birthday from {written(earlier.born)} to {born}"
+  }
+
+  has_new_line(before, after, family_id, deed)
 }
 
 // This starts from the newest line, so it's quick however long the history is.

@@ -11,6 +11,7 @@ import ./children { Child }
 import ./entries { Entry }
 import ./families
 import ./invitations { Role }
+import ./proposals { Proposal }
 import ./questions { Question }
 import ./state
 
@@ -43,8 +44,21 @@ pub fn id_of(home: Household, name: Str) -> Text {
   everyone.first_where(it => it.name == name)?.id else panic("they aren't in the family")
 }
 
+pub fn proposed(home: Household, person: TestClient) -> List<Proposal> {
+  person.send(Server.proposals.list(home.id))
+}
+
+// Has this parent agree to all that the other has proposed.
+pub fn agree(home: Household, parent: TestClient) {
+  for proposal in proposed(home, parent).filter(it => not it.is_mine) {
+    parent.send(Server.proposals.agree(home.id, Seen.of(proposal)))
+  }
+}
+
+// Ann adds the child, and Tom agrees if he has to.
 pub fn add_child(home: Household, name: state.Name, born: Str) -> Child {
   home.ann.send(Server.children.add(home.id, children.Details { name, born: day(born) }))
+  if not proposed(home, home.ann).is_empty() { agree(home, home.tom) }
   everyone = home.ann.send(Server.children.list(home.id))
   everyone.first_where(child => child.details.name == name) else panic("they were just added")
 }

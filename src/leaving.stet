@@ -35,12 +35,19 @@ fn drop_nanny(edit db: State, viewer: Viewer, nanny_id: Str) {
 
 export mutation leave(user: User, edit db: State, edit tx: Tx, family_id: Text) {
   viewer = access.viewer(db, user, family_id)
+  ends_proposals = not access.proposals(db, viewer).is_empty()
   match viewer.seat {
     some(seat) => give_up_seat(edit db, viewer, seat)
     none => drop_nanny(edit db, viewer, user.id)
   }
 
-  history.record(edit db, edit tx, family_id, "left the family")
+  deed = if ends_proposals {
+    "left the family, which ended every proposal"
+  } else {
+    "left the family"
+  }
+
+  history.record(edit db, edit tx, family_id, deed)
 }
 
 fn give_up_seat(edit db: State, viewer: Viewer, seat: Seat) {
@@ -50,6 +57,7 @@ fn give_up_seat(edit db: State, viewer: Viewer, seat: Seat) {
 
   take_answers(edit db, viewer, seat)
   withdraw_invitations(edit db, viewer)
+  _ = db.proposals.remove_range(:under(viewer.family_id))
 
   var parents = copy viewer.family.parents
   parents.set(seat, none)

@@ -7,7 +7,7 @@ import ../share/ages
 import ../share/rulings { Limit, Limits, Verdict }
 import ./answers { Asked, Counts }
 import ./children
-import ./household { Household, add_child, brought_in, okafors, reword, settle }
+import ./household { Household, add_child, agree, brought_in, okafors, reword, settle }
 import ./leaving
 import ./main { play }
 import ./questions { Question }
@@ -129,6 +129,7 @@ fn take_step(home: Household, edit model: Model, step: Step, new_name: Str) {
       child.born = ages.day(birthday.text)
       change = Edit.of(was, children.Details { ..was, born: child.born })
       _ = model.parents[0].client.send(Server.children.update(home.id, child.id, change))
+      agree(home, model.parents[1].client)
     }
     :restart => {
       kill()

@@ -5,22 +5,23 @@ import server/scenarios { TestClient }
 import ../share/ages { day }
 import ../share/rulings { Verdict, years }
 import ./children { Child, Details }
-import ./household { Household, add_child, okafors, settle }
+import ./household { Household, add_child, okafors, proposed, settle }
 import ./main { play }
+import ./proposals
 import ./state { Name }
 import ./today
 
 with scenarios
 
 // On 2027-03-01, Mia may ride only with an adult, and Leo may not yet.
-fn with_a_scooter() -> (Household, Child, Child) {
+pub fn with_a_scooter() -> (Household, Child, Child) {
   home = okafors()
   _ = settle(home, "Ride a scooter", years(3, 4), years(5, 8))
   (home, add_child(home, "Mia", "2021-03-01"), add_child(home, "Leo", "2023-09-10"))
 }
 
 // Each child whom the nanny can pick, with the answer to the book's first question.
-fn told_to_nanny(home: Household) -> List<(Text, Verdict)> {
+pub fn told_to_nanny(home: Household) -> List<(Text, Verdict)> {
   home.nia.send(Server.children.list(home.id)).map(child => {
     sheet = home.nia.send(Server.today.sheet(home.id, child.id))
     (Text(child.details.name), sheet.lines[0].verdict)
@@ -67,7 +68,12 @@ const birthdays = [
 type Pick = Int where 0 <= it <= 11
 
 // An edit keeps whichever part is none.
-type Step = add(name: Pick, born: Pick) | edit_child(Pick, name: Pick?, born: Pick?) | remove(Pick)
+type Step =
+  | add(name: Pick, born: Pick)
+  | edit_child(Pick, name: Pick?, born: Pick?)
+  | remove(Pick)
+  | agree(Pick)
+
 type Steps = List<Step> where it.size <= 8
 
 fn picked<T: Copy>(choices: [T], pick: Pick) -> T? {
@@ -97,6 +103,10 @@ fn try_step(home: Household, parent: TestClient, step: Step) {
     :remove(which) => parent.post_call(
       Server.children.remove(home.id, Seen.of(picked(everyone, which) else return))
     )
+    :agree(which) => {
+      proposal = picked(proposed(home, parent), which) else return
+      parent.post_call(Server.proposals.agree(home.id, Seen.of(proposal)))
+    }
   }
 
   expect reply.status() < 500

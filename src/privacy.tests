@@ -4,6 +4,7 @@ import server/scenarios { TestClient }
 import ./answers
 import ./household { Household, add_child, add_question, answer, okafors }
 import ./main { play }
+import ./proposals
 import ./questions { Question }
 import ./today
 import ./upcoming
@@ -30,6 +31,7 @@ fn all_shown(home: Household, person: TestClient, question: Question) -> List<Te
     person.post_call(Server.answers.awaiting(home.id)),
     person.post_call(Server.answers.differences(home.id)),
     person.post_call(Server.answers.counts(home.id)),
+    person.post_call(Server.proposals.list(home.id)),
   ]
 
   (sheets + others).map(reply => copy reply.body)

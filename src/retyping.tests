@@ -4,7 +4,7 @@ import server/scenarios
 import ../share/ages { day }
 import ../share/rulings { years }
 import ./children
-import ./household { add_question, answer, entry, okafors, reword }
+import ./household { add_question, agree, answer, entry, okafors, reword }
 import ./main { play }
 import ./state { Name, Wording }
 
@@ -68,7 +68,9 @@ test "however a name is typed, one child has it, and an accent makes another nam
     names = [first.of("Zoe D'Arcy"), second.of("Zoe D'Arcy"), second.of("Zoë D'Arcy")]
     statuses = names.map(name => {
       details = children.Details { name: Name(name), born: day("2021-03-02") }
-      home.ann.post_call(Server.children.add(home.id, details)).status()
+      reply = home.ann.post_call(Server.children.add(home.id, details))
+      agree(home, home.tom)
+      reply.status()
     })
 
     expect statuses == [200, 400, 200]

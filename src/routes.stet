@@ -11,6 +11,7 @@ import ./history
 import ./invitation_mail
 import ./invitations
 import ./leaving
+import ./proposals
 import ./questions
 import ./reset
 import ./state { database }
@@ -26,6 +27,7 @@ pub fn add(edit router: backend.Router) {
   families.add_routes(edit router)
   invitations.add_routes(edit router)
   children.add_routes(edit router)
+  proposals.add_routes(edit router)
   questions.add_routes(edit router)
   answers.add_routes(edit router)
   entries.add_routes(edit router)

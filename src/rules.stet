@@ -17,6 +17,7 @@ pub State is saved_state.Stored {
       children: _,
       questions: _,
       history: _,
+      proposals: _,
     } = after
 
     user_id = copy tx.user_id

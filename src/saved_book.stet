@@ -5,6 +5,10 @@ pub spec fn State.saved_child(self, family_id: Str, id: Str) -> Child? {
   opened(@children.row((family_id, id)))
 }
 
+pub spec fn State.saved_proposal(self, family_id: Str, child_id: Str) -> Proposal? {
+  opened(@proposals.row((family_id, child_id)))
+}
+
 pub spec fn State.saved_question(self, family_id: Str, id: Str) -> Question? {
   opened(@questions.row((family_id, id)))
 }
@@ -33,4 +37,10 @@ pub spec fn State.has_member(self, family_id: Str, user_id: Str) -> Bool {
 
 pub spec fn State.has_parent(self, family_id: Str, user_id: Str) -> Bool {
   @families.row(family_id) is some(family) and family.has_parent(user_id)
+}
+
+pub spec fn State.has_two_parents(self, family_id: Str) -> Bool {
+  @families.row(family_id) is some(family)
+    and family.parents.first is not none
+    and family.parents.second is not none
 }

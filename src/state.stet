@@ -84,6 +84,10 @@ pub data MailCount { day: Date, count: Int }
 
 pub data Child { name: Name, born: Date }
 
+// The details that one parent wants a child to have. Each has a new `id`, so that one which was
+// replaced and then made again isn't taken for the one that was read.
+pub data Proposal { id: Text, by_id: Text, child: Child }
+
 pub type Wording = Text
   where not it.is_blank() and it.char_count() <= 140, "Write a question of up to 140 characters."
 
@@ -127,6 +131,9 @@ pub type State {
   pub children: store.Table<(Text, Text), Private<Child>> = store.Table(),
   pub questions: store.Table<(Text, Text), Private<Question>> = store.Table(),
   pub history: store.Table<(Text, Text), Private<Event>> = store.Table(),
+
+  // By family and child, who may not be in `children` yet. Each row's owner is its family.
+  pub proposals: store.Table<(Text, Text), Private<Proposal>> = store.Table(),
 }
 
 pub State is store.Tables
