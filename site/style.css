@@ -132,6 +132,11 @@ fieldset[name=code] { display: contents }
 #ideas .row { --gap: 0.5rem }
 #ages { --gap: 0.5rem }
 
+/* Family */
+.proposal { --gap: 0.75rem; border-color: var(--primary) }
+.proposal dl { display: grid; grid-template-columns: auto minmax(0, 1fr); align-items: baseline; gap: 0.25rem 1rem; margin: 0 }
+.proposal dt, .proposal dd { margin: 0 }
+
 /* Differences */
 .clashes { display: grid; gap: 0.25rem; padding-inline-start: 0.85rem; border-inline-start: 3px solid var(--primary) }
 .clashes .clash { margin: 0; max-width: none; font-weight: 500 }

@@ -127,7 +127,8 @@ fn in_effect(limits: Limits, child: Child, today: Date) -> rulings.Verdict {
 }
 
 // How many questions need a parent's attention. For a nanny these are 0.
-pub data Counts { awaiting: Int = 0, differences: Int = 0 }
+// `proposals` counts those that wait for the caller to agree.
+pub data Counts { awaiting: Int = 0, differences: Int = 0, proposals: Int = 0 }
 
 export query counts(user: User, db: State, family_id: Text) -> Counts {
   claim succeeds == db.has_member(family_id, user.id)
@@ -142,6 +143,7 @@ export query counts(user: User, db: State, family_id: Text) -> Counts {
   Counts {
     awaiting: all.count(it => it.mine is none),
     differences: all.count(it => it.is_disputed()),
+    proposals: access.proposals(db, viewer).count(((_, saved)) => saved.by_id != user.id),
   }
 }
 

@@ -73,6 +73,7 @@ type Step =
   | edit_child(Pick, name: Pick?, born: Pick?)
   | remove(Pick)
   | agree(Pick)
+  | drop(Pick)
 
 type Steps = List<Step> where it.size <= 8
 
@@ -106,6 +107,10 @@ fn try_step(home: Household, parent: TestClient, step: Step) {
     :agree(which) => {
       proposal = picked(proposed(home, parent), which) else return
       parent.post_call(Server.proposals.agree(home.id, Seen.of(proposal)))
+    }
+    :drop(which) => {
+      proposal = picked(proposed(home, parent), which) else return
+      parent.post_call(Server.proposals.drop(home.id, Seen.of(proposal)))
     }
   }
 

@@ -100,3 +100,21 @@ export mutation agree(
   end(edit db, edit tx, viewer, child_id, "agreed")
   db.children.put((family_id, child_id), Private(family_id, saved.child))
 }
+
+// Withdraws the caller's own proposal, or declines the other parent's.
+export mutation drop(
+  user: User,
+  edit db: State,
+  edit tx: Tx,
+  family_id: Text,
+  seen: Seen<Proposal>,
+) {
+  viewer = access.parent(db, user, family_id, :decide_proposal)
+  how = if as_read(db, viewer, seen).by_id == user.id {
+    "withdrew the proposal"
+  } else {
+    "declined"
+  }
+
+  end(edit db, edit tx, viewer, seen.value.child_id, how)
+}

@@ -1,6 +1,7 @@
 import calls { Edit }
 import tasks
-import server/scenarios { TestClient, kill, move_clock, start }
+import test_tabs { BrowserTab, css }
+import server/scenarios { TestClient, kill, move_clock, start, wait }
 import ../share/ages { day }
 import ./children { Child }
 import ./household { Household, add_child, agree, proposed }
@@ -184,5 +185,89 @@ test "if a proposal is replaced just as it's agreed to, only what was read can b
     is_agreed = statuses[first] == 200
     expect in_book(home)[0] == if is_agreed { "Mia 2021-02-01" } else { "Mia 2021-03-01" }
     expect proposed(home, home.tom).size == if is_agreed { 0 } else { 1 }
+  })
+}
+
+fn family_tab(tab: BrowserTab) -> Text { copy tab.texts(css("nav a[href$='/family']"))[0] }
+
+fn cards(tab: BrowserTab) -> List<Text> { tab.texts(css(".proposal :is(h3, dd, button)")) }
+
+test "both parents see a proposal under Family, where the other has a count and agrees"
+    with test_tabs {
+  play(() => {
+    (home, _, _) = with_a_scooter()
+    address = "/books/{home.id}/family"
+    (anns, toms) = (home.ann.open_tab(address), home.tom.open_tab(address))
+    anns.click("Edit Mia")
+    anns.type("Birthday", "2012-03-01")
+    anns.click("Save")
+    wait(3s)
+    (now, then) = ("Mia · 6 years · born Mar 1, 2021", "Mia · 15 years · born Mar 1, 2012")
+    expect cards(anns) == ["You propose a change for Mia", now, then, "Withdraw"]
+    expect cards(toms) == ["Ann proposes a change for Mia", now, then, "Agree", "Decline"]
+    expect anns.count(css("dialog, [role=alert]")) == 0
+    nias = home.nia.open_tab(address)
+    expect [anns, toms, nias].map(family_tab) == ["Family", "Family 1", "Family"]
+    expect nias.texts(css("#children small"))[0] == "6 years · born Mar 1, 2021"
+    expect cards(nias).is_empty() and not nias.received_text().contains("2012-03-01")
+
+    toms.click("Agree to a change for Mia")
+    expect cards(toms).is_empty() and family_tab(toms) == "Family"
+    nias.click("Today")
+    expect nias.texts(css(".is-alone li a")) == ["Ride a scooter"]
+  })
+}
+
+test "a press on Agree is stopped if the proposal was replaced on the screen, and it's declined"
+    with test_tabs {
+  play(() => {
+    (home, mia, _) = with_a_scooter()
+    change(home, home.ann, mia, "Mia", "2021-02-01")
+    tab = home.tom.open_tab("/books/{home.id}/family")
+    change(home, home.ann, mia, "Mia", "2012-03-01")
+    wait(2s)
+    tab.click("Agree to a change for Mia")
+    expect in_book(home)[0] == "Mia 2021-03-01" and tab.count(css("[role=alert]")) == 1
+    expect cards(tab)[2] == "Mia · 15 years · born Mar 1, 2012"
+
+    wait(1s)
+    tab.click("Decline a change for Mia")
+    expect in_book(home)[0] == "Mia 2021-03-01" and proposed(home, home.ann).is_empty()
+    expect last_lines(home, 1)
+      == ["Tom declined to change Mia's birthday from 1 March 2021 to 1 March 2012"]
+  })
+}
+
+test "a parent withdraws a new child, which a nanny can't" with test_tabs {
+  play(() => {
+    (home, _, _) = with_a_scooter()
+    tab = home.ann.open_tab("/books/{home.id}/family")
+    tab.type("Child's name", "Ada")
+    tab.type("Child's birthday", "2025-05-05")
+    tab.click("Add child")
+    expect cards(tab) == [
+      "You propose adding Ada",
+      "Not in the book",
+      "Ada · 1 year, 9 months · born May 5, 2025",
+      "Withdraw",
+    ]
+    expect home.nia.send(
+      Server.proposals.drop(home.id, Seen.of(proposed(home, home.tom)[0]))
+    ) fails e and e.kind is :forbidden
+
+    tab.click("Withdraw adding Ada")
+    expect proposed(home, home.tom).is_empty() and in_book(home).size == 2
+    expect last_lines(home, 1) == ["Ann withdrew the proposal to add Ada, born 5 May 2025"]
+  })
+}
+
+test "a decline that arrives late doesn't end a newer proposal" {
+  play(() => {
+    (home, mia, _) = with_a_scooter()
+    change(home, home.ann, mia, "Mia", "2012-03-01")
+    read_by_tom = Seen.of(proposed(home, home.tom)[0])
+    change(home, home.ann, mia, "Mia", "2021-02-01")
+    expect home.tom.send(Server.proposals.drop(home.id, read_by_tom)) fails e
+      and e.code == "changed_elsewhere"
   })
 }

@@ -41,7 +41,9 @@ pub view BookLayout(family_id: Text, children: view()) at "/books/{family_id}" i
         <NavLink family_id={family_id} section="questions">
           <Icon name={icons.book_open}/>"Questions"
         </NavLink>
-        <NavLink family_id={family_id} section="family"><Icon name={icons.house}/>"Family"</NavLink>
+        <NavLink family_id={family_id} section="family" count={@counts.proposals}>
+          <Icon name={icons.house}/>"Family"
+        </NavLink>
       </nav>
       <div class="row"><AccountMenu name={@me.name}/></div>
     </header>

@@ -2,14 +2,15 @@
 import avatar { Avatar }
 import calls
 import editing { Draft }
-import locale
 import widgets/dialog
-import ../../share/ages
 import ../../src/children { Child, Details }
 import ../../src/families { Book }
+import ../../src/proposals { Proposal }
 import ./layout { Field }
+import ./proposal_card { ProposalCard }
+import ./wording
 
-pub view ChildList(book: Book, children: [Child]) {
+pub view ChildList(book: Book, children: [Child], proposals: [Proposal]) {
   <section id="children">
     <h2>"Children"</h2>
     if children.is_empty() {
@@ -24,13 +25,13 @@ pub view ChildList(book: Book, children: [Child]) {
     <ul class="list">
       for child in children { <ChildRow book={book} child={child}/> }
     </ul>
-    if book.is_parent { <NewChildForm family_id={book.id}/> }
+    for proposal in proposals { <ProposalCard book={book} proposal={proposal}/> }
+    if book.is_parent { <NewChildForm book={book}/> }
   </section>
 }
 
 view ChildRow(book: Book, child: Child) {
   live name = child.details.name
-  live born = child.details.born
   live decision = calls.deciding_on(child)
   var is_editing = false
 
@@ -38,7 +39,7 @@ view ChildRow(book: Book, child: Child) {
     <Avatar name={@name}/>
     <div>
       <b>{@name}</b>
-      <small>"{ages.exact(ages.months_old(@born, book.today))} · born {locale.date(@born)}"</small>
+      <small>{wording.age_and_birthday(child.details.born, book.today)}</small>
     </div>
     if book.is_parent {
       <button class="ghost small" aria-label="Edit {@name}" on.click={@is_editing = true}>
@@ -48,7 +49,7 @@ view ChildRow(book: Book, child: Child) {
         class="ghost small"
         aria-label="Remove {@name}"
         on.click={
-          detail = "The questions and your answers stay as they are."
+          detail = cost_of_removing(book)
           if await dialog.confirm(
             "Remove {@name}?",
             detail: detail,
@@ -63,16 +64,21 @@ view ChildRow(book: Book, child: Child) {
       </button>
     }
     if @is_editing {
-      <ChildEditor family_id={book.id} child={child} on.close={@is_editing = false}/>
+      <ChildEditor book={book} child={child} on.close={@is_editing = false}/>
     }
   </li>
 }
 
-view NewChildForm(family_id: Str) {
+fn cost_of_removing(book: Book) -> Text {
+  kept = "The questions and your answers stay as they are."
+  if book.has_both_parents { "{kept} Adding them again takes both parents." } else { kept }
+}
+
+view NewChildForm(book: Book) {
   <form
     class="card"
     on.submit={
-      await Server.children.add(family_id, form)
+      await Server.children.add(book.id, form)
       form.reset()
     }
   >
@@ -81,11 +87,14 @@ view NewChildForm(family_id: Str) {
       <Field label="Child's name" name="name" required autocomplete="off"/>
       <Field label="Child's birthday" name="born" type="date" required/>
     </div>
+    if book.has_both_parents {
+      <p class="muted">"They'll be in the book once {book.other_parent} agrees."</p>
+    }
     <footer><button>"Add child"</button></footer>
   </form>
 }
 
-view ChildEditor(family_id: Str, child: Child, on.close) {
+view ChildEditor(book: Book, child: Child, on.close) {
   var draft = Draft.of(child.details)
 
   <dialog.Dialog aria-label="Edit a child" on.close={on.close()}>
@@ -93,13 +102,18 @@ view ChildEditor(family_id: Str, child: Child, on.close) {
       edits={edit @draft}
       key={child.id}
       on.submit={
-        await Server.children.update(family_id, child.id, form)
+        await Server.children.update(book.id, child.id, form)
         on.close()
       }
     >
       <h2>"Edit {child.details.name}"</h2>
       <Field label="Name" value={edit @draft.name} required autocomplete="off"/>
       <Field label="Birthday" type="date" value={edit @draft.born} required/>
+      if book.has_both_parents {
+        <p class="muted">
+          "{book.other_parent} has to agree to a new name or an earlier birthday."
+        </p>
+      }
       <footer>
         <button class="primary">"Save"</button>
         <button type="button" on.click={on.close()}>"Cancel"</button>

@@ -3,6 +3,7 @@ import icons { Icon }
 import ../../src/children
 import ../../src/families
 import ../../src/invitations
+import ../../src/proposals
 import ./book_layout { BookLayout, Heading }
 import ./child_list { ChildList }
 import ./family_settings { SettingsDialog }
@@ -12,6 +13,7 @@ import ./leave_button { LeaveButton }
 view FamilyScreen(family_id: Text) at "/books/{family_id}/family" in BookLayout {
   live book = await Server.families.open(family_id)
   live children = await Server.children.list(family_id)
+  live proposals = await Server.proposals.list(family_id)
   live grown_ups = await Server.families.grown_ups(family_id)
   live invited = await Server.invitations.sent(family_id)
   var is_in_settings = false
@@ -29,7 +31,7 @@ view FamilyScreen(family_id: Text) at "/books/{family_id}/family" in BookLayout 
     }
   </Heading>
   <div class="columns">
-    <ChildList book={@book} children={@children}/>
+    <ChildList book={@book} children={@children} proposals={@proposals}/>
     <GrownUps book={@book} people={@grown_ups} invited={@invited}/>
   </div>
   <div class="row"><LeaveButton book={@book}/></div>

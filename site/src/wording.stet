@@ -24,6 +24,11 @@ fn phrase(value: Limit) -> Text {
   if value is :from(0) { "at any age" } else { limit(value).lower_ascii() }
 }
 
+// As in "6 years · born Mar 1, 2021".
+pub fn age_and_birthday(born: Date, today: Date) -> Text {
+  "{ages.exact(ages.months_old(born, today))} · born {locale.date(born)}"
+}
+
 pub fn waiting_for(parents: [Text]) -> Text { "Waiting for {locale.list(parents)}" }
 
 pub fn opening(next: Opening) -> Text {
