@@ -74,6 +74,20 @@ pub proof fn growing_up_takes_nothing_away(rule: Limits?, born: Date, day: Date,
   }
 }
 
+// So one parent may make a child younger without the other.
+pub proof fn a_later_birthday_allows_nothing_sooner(
+  rule: Limits?,
+  born: Date,
+  later_born: Date,
+  day: Date,
+) {
+  require born <= later_born
+  claim if verdict(rule, later_born, day) is :alone { verdict(rule, born, day) is :alone }
+  claim if verdict(rule, later_born, day) is :with_adult {
+    verdict(rule, born, day) is :with_adult | :alone
+  }
+}
+
 // A day on which a child's verdict changes, and what it becomes.
 pub data Opening { on: Date, age: Age, verdict: Verdict }
 

@@ -133,6 +133,15 @@ pub fn child_if_any(db: State, asking: Viewer, id: Str) -> Child? {
 
 // Gives each one's child's id too. A nanny is shown none.
 pub fn proposals(db: State, asking: Viewer) -> List<(Text, Proposal)> {
+  claim every (id, proposal) in result { db.saved_proposal(asking.family_id, id) == proposal }
+  claim if asking.seat is none {
+    result.is_empty()
+  } else {
+    every id: Text {
+      db.saved_proposal(asking.family_id, id) is none or result.any(it => it.0 == id)
+    }
+  }
+
   if asking.seat is none { return [] }
   db.proposals.all().under(asking.family_id).map(row => (row.key().1, asking.open(row.value())))
 }

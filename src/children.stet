@@ -60,6 +60,7 @@ export mutation add(user: User, edit db: State, edit tx: Tx, family_id: Text, ty
   child = trimmed(typed)
   viewer = access.parent(db, user, family_id, :change_children)
   id = proposals.id_of_newcomer(db, viewer, child.name) else tx.new_id()
+  if db.children.has((family_id, id)) { panic("a new child's id is nobody else's") }
   check(db, viewer, id, child, tx.now)
   if viewer.family.parents.has_both() {
     proposals.make(edit db, edit tx, viewer, id, child)
@@ -93,6 +94,8 @@ export mutation update(
       or is_possible(result.born, family.today(tx.now))
   }
 
+  claim state.only_gained_lines((old db).history, db.history, family_id, tx.user_id)
+
   viewer = access.parent(db, user, family_id, :change_children)
   was = access.child(db, viewer, id)
   child = trimmed(change.over(details_of(was)))
@@ -104,8 +107,8 @@ export mutation update(
     return details_of(was)
   }
 
-  proposals.end(edit db, edit tx, viewer, id, "ended the proposal")
   record_edit(edit db, edit tx, family_id, was, child)
+  proposals.end(edit db, edit tx, viewer, id, "ended the proposal")
   db.children.put((family_id, id), Private(family_id, child))
   details_of(child)
 }
@@ -118,7 +121,10 @@ fn record_arrival(edit db: State, edit tx: Tx, family_id: Str, child: state.Chil
 }
 
 fn record_edit(edit db: State, edit tx: Tx, family_id: Str, was: state.Child, now: state.Child) {
-  claim state.records_edit((old db).history, db.history, family_id, was, now)
+  claim now.name == was.name
+    or state.gained_line((old db).history, db.history, family_id, state.renaming(was, now))
+  claim now.born == was.born
+    or state.gained_line((old db).history, db.history, family_id, state.redating(was, now))
   claim state.only_gained_lines((old db).history, db.history, family_id, tx.user_id)
 
   if now.name != was.name {
@@ -142,9 +148,9 @@ export mutation remove(
   id = seen.value.id
   child = access.child(db, viewer, id)
   seen.check_unchanged(shown(id, child))
+  history.record(edit db, edit tx, family_id, "removed {child.name}")
   proposals.end(edit db, edit tx, viewer, id, "ended the proposal")
   db.children.remove((family_id, id))
-  history.record(edit db, edit tx, family_id, "removed {child.name}")
 }
 
 // A phone's keyboard often leaves a space after a name.
@@ -156,6 +162,10 @@ fn trimmed(typed: Details) -> state.Child {
 // Refuses details that can't be saved under this id. A child who has turned 19 keeps their
 // birthday.
 pub fn check(db: State, viewer: Viewer, id: Str, child: state.Child, now: Moment) {
+  claim if succeeds and db.saved_child(viewer.family_id, id)?.born != child.born {
+    is_possible(child.born, viewer.family.today(now))
+  }
+
   if access.child_if_any(db, viewer, id)?.born != child.born {
     check_birthday(child.born, viewer.family.today(now))
   }
@@ -164,7 +174,7 @@ pub fn check(db: State, viewer: Viewer, id: Str, child: state.Child, now: Moment
 }
 
 // Whether the child has been born, and hasn't had their 19th birthday.
-spec fn is_possible(born: Date, today: Date) -> Bool {
+pub spec fn is_possible(born: Date, today: Date) -> Bool {
   born <= today and (today.year, today.month, today.day) < (born.year + 19, born.month, born.day)
 }
 

@@ -22,18 +22,15 @@ fn members_write_history(before: State, after: State, user_id: Str) -> Bool {
 fn child_changes_are_recorded(before: State, after: State) -> Bool {
   after.children.all_changes(before.children, ((family_id, _), was, now) => {
     if not after.families.has(family_id) { return true }
-    if opened(now) is some(agreed)
-        and records_agreement(before.history, after.history, family_id, opened(was), agreed) {
-      return true
-    }
-
     match (opened(was), opened(now)) {
       (none, none) => true
       (none, some(child)) => records_arrival(before.history, after.history, family_id, child)
+        or records_agreement(before.history, after.history, family_id, none, child)
       (some(child), none) =>
         has_new_line(before.history, after.history, family_id, "removed {child.name}")
-      (some(earlier), some(child)) =>
-        records_edit(before.history, after.history, family_id, earlier, child)
+      (some(earlier), some(child)) => records_edit(
+        before.history, after.history, family_id, earlier, child,
+      ) or records_agreement(before.history, after.history, family_id, earlier, child)
     }
   })
 }
@@ -42,17 +39,15 @@ pub fn records_arrival(before: History, after: History, family_id: Str, child: C
   has_new_line(before, after, family_id, "added {child.name}, born {written(child.born)}")
 }
 
-pub fn records_edit(
-  before: History,
-  after: History,
-  family_id: Str,
-  was: Child,
-  now: Child,
-) -> Bool {
-  renaming = "renamed {was.name} to {now.name}"
-  redating = "changed {now.name}'s birthday from {written(was.born)} to {written(now.born)}"
-  (now.name == was.name or has_new_line(before, after, family_id, renaming))
-    and (now.born == was.born or has_new_line(before, after, family_id, redating))
+pub fn renaming(was: Child, now: Child) -> Text { "renamed {was.name} to {now.name}" }
+
+pub fn redating(was: Child, now: Child) -> Text {
+  "changed {now.name}'s birthday from {written(was.born)} to {written(now.born)}"
+}
+
+fn records_edit(before: History, after: History, family_id: Str, was: Child, now: Child) -> Bool {
+  (now.name == was.name or has_new_line(before, after, family_id, renaming(was, now)))
+    and (now.born == was.born or has_new_line(before, after, family_id, redating(was, now)))
 }
 
 pub fn records_agreement(
@@ -74,11 +69,15 @@ pub fn records_agreement(
   has_new_line(before, after, family_id, deed)
 }
 
-// This starts from the newest line, so it's quick however long the history is.
-fn has_new_line(before: History, after: History, family_id: Str, deed: Str) -> Bool {
-  claim result == any key: (Text, Text) {
+pub spec fn gained_line(before: History, after: History, family_id: Str, deed: Str) -> Bool {
+  any key: (Text, Text) {
     key.0 == family_id and before.row(key) is none and opened(after.row(key))?.deed == deed
   }
+}
+
+// This starts from the newest line, so it's quick however long the history is.
+fn has_new_line(before: History, after: History, family_id: Str, deed: Str) -> Bool {
+  claim result == gained_line(before, after, family_id, deed)
 
   for row in after.all().under(family_id).reversed() {
     invariant every key: (Text, Text) {

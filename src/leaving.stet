@@ -112,6 +112,7 @@ export mutation delete_book(user: User, edit db: State, family_id: Text) {
 
   _ = db.questions.remove_range(:under(family_id))
   _ = db.children.remove_range(:under(family_id))
+  _ = db.proposals.remove_range(:under(family_id))
   _ = db.invitations.remove_range(:under(family_id))
   _ = db.history.remove_range(:under(family_id))
   db.families.remove(family_id)

@@ -94,8 +94,8 @@ test "a later birthday applies at once, and ends that child's proposal" {
     expect told_to_nanny(home) == [("Mia", :not_yet), ("Leo", :not_yet)]
     expect proposed(home, home.ann).is_empty()
     expect last_lines(home, 2) == [
-      "Tom ended the proposal to change Mia's birthday from 1 March 2021 to 1 March 2012",
       "Tom changed Mia's birthday from 1 March 2021 to 1 September 2022",
+      "Tom ended the proposal to change Mia's birthday from 1 March 2021 to 1 March 2012",
     ]
 
     // With a new name it has to wait, and saving no change ends nothing.

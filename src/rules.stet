@@ -79,6 +79,26 @@ pub State is saved_state.Stored {
     )
     proved require kept_children
 
+    kept_both_parents = tx.keeps_rule(
+      "one of two parents can only remove a child, make them younger or agree to the other's proposal",
+      children_need_both_parents(before, after, user_id),
+    )
+    proved require kept_both_parents
+
+    kept_proposers = tx.keeps_rule(
+      "only a parent makes or ends a proposal, and makes it in their own name",
+      parents_make_proposals(before, after, user_id),
+    )
+    proved require kept_proposers
+
+    kept_current =
+      tx.keeps_rule("a change to a child ends their proposal", changes_end_proposals(before, after))
+    proved require kept_current
+
+    kept_leaving =
+      tx.keeps_rule("a parent's leaving ends every proposal", proposals_leave_too(before, after))
+    proved require kept_leaving
+
     kept_questions = tx.keeps_rule(
       "only the family changes its questions",
       members_keep_questions(before, after, user_id),

@@ -4,6 +4,7 @@ part rules
 part book_rules
 part history_rules
 part membership_rules
+part proposal_rules
 part saved_book
 
 import time { Date }

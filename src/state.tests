@@ -54,7 +54,10 @@ fn sample() -> State {
 
 // Returns whether the rules let `user_id` make this edit to the sample.
 fn is_allowed(user_id: Str, make_edit: fn(edit State)) -> Bool {
-  before = sample()
+  is_allowed_from(sample(), user_id, make_edit)
+}
+
+fn is_allowed_from(before: State, user_id: Str, make_edit: fn(edit State)) -> Bool {
   var after = copy before, tx = saved_state.fake_tx(user_id, Moment.epoch())
   make_edit(edit after)
   saved_state.run_rules(before, after, edit tx)
@@ -115,9 +118,23 @@ fn event_by(by_id: Str, deed: Str = "did something", family_id: Str = "okafors")
   Private(family_id, Event { at: Moment.epoch(), by_id, deed })
 }
 
-// Adds, replaces or removes a child's row, and adds these lines to the history.
-fn may_change_child(user_id: Str, id: Str, row: Private<Child>?, deeds: [Str]) -> Bool {
-  is_allowed(user_id, db => {
+fn with_only_ann() -> State {
+  var db = sample()
+  remove_tom(edit db)
+  db
+}
+
+// Adds, replaces or removes a child's row, ends their proposal, and adds these lines to the
+// history.
+fn may_change_child(
+  before: State,
+  user_id: Str,
+  id: Str,
+  row: Private<Child>?,
+  deeds: [Str],
+) -> Bool {
+  is_allowed_from(before, user_id, db => {
+    db.proposals.remove(("okafors", id))
     if row is some(child) {
       db.children.put(("okafors", id), child)
     } else {
@@ -130,17 +147,23 @@ fn may_change_child(user_id: Str, id: Str, row: Private<Child>?, deeds: [Str]) -
   })
 }
 
-const redating = "changed Mia's birthday from 2 March 2021 to 2 March 2015"
-
 test "only a parent changes the family's children" {
-  (row, deed) = each((none, "removed Mia"), (some(child_of("okafors", "2015-03-02")), redating))
-  for parent in ["ann", "tom"] { expect may_change_child(parent, "mia", row, [deed]) }
-  for other in ["nia", "sol"] { expect not may_change_child(other, "mia", row, [deed]) }
-  expect not may_change_child("ann", "mia", child_of("solos", "2015-03-02"), [redating])
+  later = "changed Mia's birthday from 2 March 2021 to 2 March 2022"
+  (row, deed) = each((none, "removed Mia"), (some(child_of("okafors", "2022-03-02")), later))
+  for parent in ["ann", "tom"] {
+    expect may_change_child(sample(), parent, "mia", row, [deed])
+  }
+
+  for other in ["nia", "sol"] {
+    expect not may_change_child(sample(), other, "mia", row, [deed])
+  }
+
+  expect not may_change_child(sample(), "ann", "mia", child_of("solos", "2022-03-02"), [later])
 }
 
 test "every change to a child is in the history, with the right names and dates" {
   older = child_of("okafors", "2015-03-02")
+  redating = "changed Mia's birthday from 2 March 2021 to 2 March 2015"
   amelia = Private("okafors", Child { name: "Amelia", born: day("2021-03-02") })
   changes: List<(Str, Private<Child>?, Str, Str)> = [
     ("mia", older, redating, "changed Mia's birthday from 2 March 2021 to 2 March 2020"),
@@ -151,17 +174,92 @@ test "every change to a child is in the history, with the right names and dates"
   ]
 
   for (id, row, right, wrong) in changes {
-    expect may_change_child("ann", id, row, [right])
-    expect not may_change_child("ann", id, row, [wrong])
-      and not may_change_child("ann", id, row, [])
+    expect may_change_child(with_only_ann(), "ann", id, row, [right])
+    expect not may_change_child(with_only_ann(), "ann", id, row, [wrong])
+      and not may_change_child(with_only_ann(), "ann", id, row, [])
   }
 }
 
 test "a new birthday can't hide behind a new name" {
   row = Private("okafors", Child { name: "Amelia", born: day("2015-03-02") })
   deeds = ["renamed Mia to Amelia", "changed Amelia's birthday from 2 March 2021 to 2 March 2015"]
-  expect may_change_child("ann", "mia", row, deeds)
-  expect not may_change_child("ann", "mia", row, [deeds[each(0..2)]])
+  expect may_change_child(with_only_ann(), "ann", "mia", row, deeds)
+  expect not may_change_child(with_only_ann(), "ann", "mia", row, [deeds[each(0..2)]])
+}
+
+fn proposal_by(by_id: Str, child: Child, owner: Str = "okafors") -> Private<Proposal> {
+  Private(owner, Proposal { id: "1", by_id, child })
+}
+
+fn with_proposal(by_id: Str, id: Str, child: Child) -> State {
+  var db = sample()
+  db.proposals.put(("okafors", id), proposal_by(by_id, child))
+  db
+}
+
+fn older_mia() -> Child { Child { name: "Mia", born: day("2021-03-01") } }
+
+test "a new child, a new name or an earlier birthday takes the other parent's proposal" {
+  amelia = Child { name: "Amelia", born: day("2021-03-02") }
+  changes: List<(Str, Child, Str)> = [
+    ("new", amelia, "add Amelia, born 2 March 2021"),
+    ("mia", amelia, "rename Mia to Amelia"),
+    ("mia", older_mia(), "change Mia's birthday from 2 March 2021 to 1 March 2021"),
+    (
+      "mia",
+      Child { ..amelia, born: day("2022-03-02") },
+      "rename Mia to Amelia and change their birthday from 2 March 2021 to 2 March 2022",
+    ),
+  ]
+
+  for (id, child, change) in changes {
+    (row, line) = (Private("okafors", child), "agreed to {change}")
+    expect may_change_child(with_proposal("tom", id, child), "ann", id, row, [line])
+    expect not may_change_child(with_proposal("tom", id, child), "ann", id, row, ["agreed"])
+    for before in [
+      sample(),
+      with_proposal("ann", id, child),
+      with_proposal("nia", id, child),
+      with_proposal("tom", "another", child),
+      with_proposal("tom", id, Child { ..child, name: "Ada" }),
+      with_proposal("tom", id, Child { ..child, born: day("2020-01-01") }),
+    ] {
+      expect not may_change_child(before, "ann", id, row, [line])
+    }
+  }
+}
+
+test "only a parent makes or ends a proposal, and makes it in their own name" {
+  key: (Text, Text) = ("okafors", "mia")
+  expect is_allowed("ann", db => db.proposals.put(key, proposal_by("ann", older_mia())))
+  for (user_id, by_id, owner) in [
+    ("ann", "tom", "okafors"), ("nia", "nia", "okafors"), ("ann", "ann", "solos"),
+  ] {
+    row = proposal_by(by_id, older_mia(), owner: owner)
+    expect not is_allowed(user_id, db => db.proposals.put(key, row))
+  }
+
+  before = with_proposal("ann", "mia", older_mia())
+  expect is_allowed_from(before, each("ann", "tom"), db => db.proposals.remove(key))
+  expect not is_allowed_from(before, "nia", db => db.proposals.remove(key))
+}
+
+test "a change to a child ends their proposal" {
+  before = with_proposal("ann", "mia", older_mia())
+  expect may_change_child(before, "tom", "mia", none, ["removed Mia"])
+  expect not is_allowed_from(before, "tom", db => {
+    db.children.remove(("okafors", "mia"))
+    db.history.put(("okafors", "2"), event_by("tom", deed: "removed Mia"))
+  })
+}
+
+test "a parent's leaving ends every proposal" {
+  before = with_proposal(each("ann", "tom"), "mia", older_mia())
+  expect not is_allowed_from(before, "tom", db => remove_tom(edit db))
+  expect is_allowed_from(before, "tom", db => {
+    remove_tom(edit db)
+    db.proposals.remove(("okafors", "mia"))
+  })
 }
 
 test "a line doesn't count if it's an old one, or in another book" {
