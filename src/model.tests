@@ -6,10 +6,11 @@ import server/scenarios { TestClient, kill, start }
 import ../share/ages
 import ../share/rulings { Limit, Limits, Verdict }
 import ./answers { Asked, Counts }
-import ./children
-import ./household { Household, add_child, agree, brought_in, okafors, reword, settle }
+import ./children { Details }
+import ./household { Household, add_child, brought_in, okafors, proposed, reword, settle }
 import ./leaving
 import ./main { play }
+import ./proposals
 import ./questions { Question }
 import ./state
 import ./today
@@ -40,13 +41,17 @@ type Step =
   | put_away_or_bring_back(question: Which)
   | replace_parent(Which)
   | correct_birthday(child: Which, born: Birthday)
+  | change_child(parent: Which, child: Which, born: Birthday, is_renamed: Bool)
+  | agree(parent: Which, child: Which)
+  | drop_proposal(parent: Which, child: Which)
   | restart
 
 type Steps = List<Step> where it.size <= 10
 
 data Ages { with_adult: Int, alone: Int }
 data ModelQuestion { shown: Question, by_parent: Map<Text, Ages> }
-data ModelChild { id: Text, born: Date }
+data ModelProposal { by: Text, details: Details }
+data ModelChild { id: Text, details: Details, proposal: ModelProposal? = none }
 data Parent { name: Text, client: TestClient }
 data Model { parents: List<Parent>, children: List<ModelChild>, questions: List<ModelQuestion> }
 
@@ -63,6 +68,7 @@ test "the server agrees with a plain model of the book" (steps: Steps) with scen
       expect_todays_answers(home, model)
       expect_parents_lists(home, model)
       expect_coming_up(home, model)
+      expect_children(home, model)
     }
   })
 }
@@ -72,7 +78,7 @@ fn starting_book(home: Household) -> Model {
   Model {
     parents: [Parent { name: "Ann", client: home.ann }, Parent { name: "Tom", client: home.tom }],
     children: [add_child(home, "Mia", "2021-03-01"), add_child(home, "Leo", "2020-08-31")].map(
-      child => ModelChild { id: child.id, born: child.details.born }
+      child => ModelChild { id: child.id, details: child.details }
     ),
     questions: [
       settle(home, "Swim", anns.limits(), toms.limits()),
@@ -121,20 +127,54 @@ fn take_step(home: Household, edit model: Model, step: Step, new_name: Str) {
       model.parents[who].client.send(Server.leaving.leave(home.id))
       client = brought_in(model.parents[1 - who].client, home.id, new_name, :parent)
       model.parents[who] = Parent { name: new_name, client }
+      for edit child in model.children { child.proposal = none }
     }
     :correct_birthday(which, birthday) => {
       edit child = model.children[which]
-      was = home.nia.send(Server.today.sheet(home.id, child.id)).child?.details
-        else panic("they're there")
-      child.born = ages.day(birthday.text)
-      change = Edit.of(was, children.Details { ..was, born: child.born })
-      _ = model.parents[0].client.send(Server.children.update(home.id, child.id, change))
-      agree(home, model.parents[1].client)
+      details = Details { ..child.details, born: ages.day(birthday.text) }
+      change_child(home, model.parents[0], edit child, details)
+      decide(home, model.parents[1], edit child, true)
     }
+    :change_child(who, which, birthday, is_renamed) => {
+      edit child = model.children[which]
+      name = if is_renamed { state.Name(new_name) } else { child.details.name }
+      change_child(home, model.parents[who], edit child, Details {
+        name,
+        born: ages.day(birthday.text),
+      })
+    }
+    :agree(who, which) => decide(home, model.parents[who], edit model.children[which], true)
+    :drop_proposal(who, which) =>
+      decide(home, model.parents[who], edit model.children[which], false)
     :restart => {
       kill()
       start([])
     }
+  }
+}
+
+fn change_child(home: Household, parent: Parent, edit child: ModelChild, details: Details) {
+  _ = parent.client.send(Server.children.update(home.id, child.id, Edit.of(child.details, details)))
+  if details.name == child.details.name and details.born > child.details.born {
+    child = ModelChild { id: child.id, details }
+  } else if details != child.details {
+    child.proposal = ModelProposal { by: parent.name, details }
+  }
+}
+
+fn decide(home: Household, parent: Parent, edit child: ModelChild, agrees: Bool) {
+  open = copy child.proposal else return
+  shown =
+    proposed(home, parent.client).first_where(it => it.child_id == child.id) else panic("it's open")
+  if agrees and open.by == parent.name {
+    expect parent.client.send(Server.proposals.agree(home.id, Seen.of(shown))) fails e
+      and e.kind is :forbidden
+  } else if agrees {
+    parent.client.send(Server.proposals.agree(home.id, Seen.of(shown)))
+    child = ModelChild { id: child.id, details: open.details }
+  } else {
+    parent.client.send(Server.proposals.drop(home.id, Seen.of(shown)))
+    child.proposal = none
   }
 }
 
@@ -164,7 +204,7 @@ fn Model.answers(self, question: ModelQuestion) -> List<Ages> {
 }
 
 fn Model.verdict(self, question: ModelQuestion, child: ModelChild, day: Date) -> Verdict {
-  (given, months) = (@answers(question), child.born.months_until(day))
+  (given, months) = (@answers(question), child.details.born.months_until(day))
   if given.size < 2 { return :ask_first }
   if given.all(it => it.alone <= months) { return :alone }
   if given.all(it => it.with_adult <= months) { return :with_adult }
@@ -187,8 +227,21 @@ fn expect_parents_lists(home: Household, model: Model) {
       == unanswered.map(it => it.shown)
     differences = parent.client.send(Server.answers.differences(home.id))
     expect differences.map(it => it.question).sorted_by(it => it.id) == disputed.map(it => it.shown)
+    theirs = model.children.count(it => it.proposal is some(open) and open.by != parent.name)
     expect parent.client.send(Server.answers.counts(home.id))
-      == Counts { awaiting: unanswered.size, differences: disputed.size }
+      == Counts { awaiting: unanswered.size, differences: disputed.size, proposals: theirs }
+  }
+}
+
+fn expect_children(home: Household, model: Model) {
+  listed = home.nia.send(Server.children.list(home.id)).sorted_by(it => it.id)
+  expect listed.map(it => (it.id, it.details)) == model.children.map(it => (it.id, it.details))
+  expect proposed(home, home.nia).is_empty()
+  open = model.children.filter_map(
+    child => child.proposal.map(it => (it.by, some(child.details), it.details))
+  )
+  for parent in model.parents {
+    expect proposed(home, parent.client).map(it => (it.by, it.was, it.details)) == open
   }
 }
 
