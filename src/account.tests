@@ -15,7 +15,7 @@ pub fn joined(name: Str) -> TestClient {
 
 pub fn address_of(name: Str) -> Text { "{name.lower_ascii()}@example.com" }
 
-fn post_join(name: Str, code: Text?) -> Reply {
+pub fn post_join(name: Str, code: Text?) -> Reply {
   anonymous().post_call(Server.account.join(name, address_of(name), "a-password", code))
 }
 
