@@ -1,7 +1,6 @@
 # Notes
 
 ## Open questions
-- **How much may one account save?** There's no limit, and anyone may join. A script can fill the server's memory, after which every family's changes are refused, including a parent's stricter answer. Decide on a quota, or on who may join, before it's open to the public.
 - **Should an email address with letters such as é work?** One can have an account and start a book, but the invitation form refuses it. Joining could refuse it too, or invitations could take it.
 
 ## Rules that always hold
@@ -13,6 +12,7 @@ What the book says:
 - Nothing is allowed alone before it's allowed with an adult.
 
 Who may change what:
+- With STARTERS set, a stranger can create neither an account nor a book. Only a listed address starts a book, and only one that's listed or has a waiting invitation gets an account.
 - Only a parent answers, and neither parent can change the other's answer.
 - Rewording a question clears both answers.
 - Nobody can remove a parent but that parent, whose answers go with them. That holds even for one who was invited by mistake.
@@ -28,12 +28,14 @@ Who may change what:
 Who may see what:
 - Nobody outside a family sees or changes anything in its book. Someone who is invited sees only the family's name and who invited them.
 - A nanny is shown what the parents' answers come to, and isn't shown who gave which age.
+- Nobody learns whether an address is listed in STARTERS, or has been invited, by trying to join without its mailed code.
 - A nanny sees no proposal.
 - Only the parents read the history, which never says what age anyone gave.
 - A parent sees the other's answer only once they've given their own.
 
 ## Other rules
-- Nobody is in charge of the server. Anyone may make an account, and whoever starts a book is its first parent. One account can be in several families.
+- Nobody is in charge of the server. Whoever starts a book is its first parent. One account can be in several families.
+- STARTERS that's set but empty lists nobody. An account that isn't listed, however old, isn't offered the form that starts a book. It keeps its books, and as a parent it can still invite.
 - A book has places for exactly two parents. Until the second has joined, everything is "Ask first".
 - Ages go in half years, from birth to 18.
 - A child reaches an age on their birthday's day of the month. If that month is too short, it's the 1st of the next, so a child born on 29 February turns six on 1 March.

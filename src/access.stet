@@ -1,11 +1,13 @@
 // Who may see and do what. Queries and mutations get their rows from these functions, and don't
 // test the user themselves.
 import calls
+import error
 import server/backend { User }
 import server/private_rows { Private, Reader }
 import server/store
 import ../share/seats { Seat }
 import ./account
+import ./starters { Starters }
 import ./state { Answer, Child, Event, Family, Invitation, Proposal, Question, State }
 
 // A caller who is in a family. Only `viewer` makes one, and it can't be saved, so someone who has
@@ -81,6 +83,29 @@ pub fn seated_parent(db: State, user: User, family_id: Str) -> (Viewer, Seat) {
   found = parent(db, user, family_id, :answer)
   seat = found.seat else panic("a parent has a seat")
   (found, seat)
+}
+
+// ## Newcomers
+
+// Only call this once the address has been confirmed, or anyone could find out who is welcome.
+pub fn check_may_join(db: State, starters: Starters, address: Str) {
+  claim succeeds
+    == (starters.addresses is not some(listed)
+      or listed.has(address)
+      or any family_id: Text { db.invitations.row((family_id, address)) is not none })
+
+  is_invited = not db.invitations.all_with_key(it => it.address, address).keys().is_empty()
+  if not is_invited and not starters.includes(address) {
+    fail error.forbidden("This server is by invitation. Ask a parent to invite this address.")
+  }
+}
+
+pub fn may_start_book(db: State, starters: Starters, user: User) -> Bool {
+  claim result
+    == (starters.addresses is not some(listed)
+      or (db.people.row(user.id) is some(person) and listed.has(person.email)))
+
+  starters.includes(account.person(db, user.id).email)
 }
 
 // ## Invitations

@@ -1,11 +1,14 @@
 // Joining, signing in, and a user's own account.
+import settings { Given }
 import server/backend { Password, Session, User }
+import ./access
 import ./account_mail
+import ./starters { Starters }
 import ./state { database, Person, State }
 
 pub type Name = state.Name
 
-pub data Profile { name: Text, email: Text }
+pub data Profile { name: Text, email: Text, may_start_book: Bool }
 
 pub fn person(db: State, user_id: Str) -> Person {
   db.people.get(user_id) else panic("joining saves a person")
@@ -13,7 +16,8 @@ pub fn person(db: State, user_id: Str) -> Person {
 
 export query me(user: User, db: State) -> Profile {
   saved = person(db, user.id)
-  Profile { name: saved.name, email: saved.email }
+  may_start_book = access.may_start_book(db, Given<Starters>.get(), user)
+  Profile { name: saved.name, email: saved.email, may_start_book }
 }
 
 // The page calls this twice: the first call mails a code, and the second brings it. Without that, a
@@ -30,7 +34,9 @@ export mutation join(
 
   account_mail.check_can_send()
   backend.sign_up_with_code(edit session, email, password, code, database, (draft, user) => {
-    draft.state.people.insert(user.id, Person { name, email: user.name.lower_ascii() })
+    address = user.name.lower_ascii()
+    access.check_may_join(draft.state, Given<Starters>.get(), address)
+    draft.state.people.insert(user.id, Person { name, email: address })
   })
 }
 

@@ -1,5 +1,6 @@
 // Starting a family's rule book, finding the ones that a person is in, and their settings.
 import calls { Edit }
+import settings { Given }
 import time { Date }
 import tzdata
 import server/backend { Now, Tx, User }
@@ -8,6 +9,7 @@ import ./access
 import ./account
 import ./entries
 import ./history
+import ./starters { Starters }
 import ./state { Family, State }
 
 pub type Name = state.Name
@@ -60,6 +62,12 @@ export query grown_ups(user: User, db: State, family_id: Text) -> List<GrownUp> 
 
 // Returns the new family's id.
 export mutation start(user: User, edit db: State, edit tx: Tx, name: Name, zone: Text) -> Text {
+  claim if succeeds { access.may_start_book(user: user) returned true }
+
+  if not access.may_start_book(db, Given<Starters>.get(), user) {
+    fail calls.forbidden("This server is by invitation, so you can't start a book on it.")
+  }
+
   check_zone(zone)
   id = tx.new_id()
   db.families.insert(id, Family { name, zone, parents: BySeat { first: user.id } })

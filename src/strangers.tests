@@ -2,6 +2,7 @@ import calls { Seen }
 import test_tabs { open_tab }
 import server/scenarios { anonymous, checkpoint, start, stored_rows, wait }
 import ./account { address_of, join_by_form, joined, mailed_code, post_join, signed_in }
+import ./answers
 import ./families
 import ./household { invite }
 import ./invitations
@@ -35,6 +36,29 @@ test "with STARTERS set, a stranger is turned away, but only after entering her 
     nia.send(Server.invitations.accept(Seen.of(nia.send(Server.invitations.received())[0])))
     expect nia.send(Server.families.start("The Nias", "UTC")) fails e and e.kind is :forbidden
     expect nia.send(Server.families.mine()).map(it => it.id) == [id]
+    offers =
+      [ann, nia].map(it => it.open_tab("/books").is_visible("Start a book for another family"))
+    expect offers == [true, false]
+  })
+}
+
+test "accounts and books from before STARTERS was set go on working" {
+  play(() => {
+    home = household.okafors()
+    start(["STARTERS=zoe@example.com"])
+    tom = signed_in("Tom")
+    _ = household.add_question(home, "Swim")
+    expect tom.send(Server.answers.counts(home.id)).awaiting == 1
+    expect tom.send(Server.families.start("The Toms", "UTC")) fails e and e.kind is :forbidden
+  })
+}
+
+test "STARTERS that's set but lists nobody lets nobody in" {
+  play(() => {
+    restart([], false)
+    since = checkpoint()
+    _ = post_join("Eve", none)
+    expect post_join("Eve", mailed_code("Eve", since)).contains(by_invitation)
   })
 }
 
@@ -61,8 +85,14 @@ data Model {
   books: Int = 1,
 }
 
+// A scene unsets a variable that's given no value, so an empty list is a lone comma.
 fn restart(listed: [Visitor], is_capitals: Bool) {
-  addresses = listed.map(it => address_of(it.called)).join(" , ")
+  addresses = if listed.is_empty() {
+    ","
+  } else {
+    listed.map(it => address_of(it.called)).join(" , ")
+  }
+
   start(["STARTERS={if is_capitals { addresses.upper_ascii() } else { addresses }}"])
 }
 

@@ -37,6 +37,10 @@ view Home(me: account.Profile, books: [Book], invited: [Received]) {
     <p class="alert">
       "Are you the nanny, or has the other parent started a book already? Ask them to invite {me.email}, and it will appear here."
     </p>
+  }
+  if not me.may_start_book {
+    <p class="muted">"This server is by invitation, so you can't start a book on it."</p>
+  } else if books.is_empty() and invited.is_empty() {
     <StartForm/>
   } else {
     <details><summary>"Start a book for another family"</summary><StartForm/></details>
