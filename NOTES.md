@@ -1,7 +1,7 @@
 # Notes
 
 ## Open questions
-- **Should an email address with letters such as é work?** One can have an account and start a book, but the invitation form refuses it. Joining could refuse it too, or invitations could take it.
+None.
 
 ## Rules that always hold
 What the book says:
@@ -36,6 +36,7 @@ Who may see what:
 ## Other rules
 - Nobody is in charge of the server. Whoever starts a book is its first parent. One account can be in several families.
 - STARTERS that's set but empty lists nobody. An account that isn't listed, however old, isn't offered the form that starts a book. It keeps its books, and as a parent it can still invite.
+- An address that can't be invited, such as one with an é, is refused an account before any code is mailed. An account that already has one still signs in.
 - A book has places for exactly two parents. Until the second has joined, everything is "Ask first".
 - Ages go in half years, from birth to 18.
 - A child reaches an age on their birthday's day of the month. If that month is too short, it's the 1st of the next, so a child born on 29 February turns six on 1 March.

@@ -1,4 +1,6 @@
 // Joining, signing in, and a user's own account.
+import calls
+import email { Email }
 import settings { Given }
 import server/backend { Password, Session, User }
 import ./access
@@ -32,12 +34,23 @@ export mutation join(
 ) by anyone {
   safe to repeat
 
+  check_can_be_invited(email)
   account_mail.check_can_send()
   backend.sign_up_with_code(edit session, email, password, code, database, (draft, user) => {
     address = user.name.lower_ascii()
     access.check_may_join(draft.state, Given<Starters>.get(), address)
     draft.state.people.insert(user.id, Person { name, email: address })
   })
+}
+
+// An invitation takes an Email, which is stricter than what an account's name may be.
+fn check_can_be_invited(address: Str) {
+  if Email.read(address) is none {
+    fail calls.invalid(
+      "No family could invite that address. Use one such as name@example.com, with no accents.",
+      field: "email",
+    )
+  }
 }
 
 export mutation sign_in(edit session: Session, email: Text, password: Password) by anyone {

@@ -1,10 +1,16 @@
 // Nobody should have an account that no family can invite.
 import email { Email }
-import server/scenarios { TestClient, anonymous, as_user, checkpoint, last_as_reply, wait }
-import ./account { joined }
+import test_tabs { css, open_tab }
+import server/members
+import server/saved_state
+import server/scenarios {
+  TestClient, anonymous, as_user, checkpoint, last_as_reply, run_command, start, wait,
+}
+import ./account { joined, sign_in_by_form }
 import ./families
 import ./invitations
 import ./main { play }
+import ./state { database, Person }
 
 with scenarios
 
@@ -22,6 +28,48 @@ test "an address with an accent is refused an account, with the reason" {
     eve = joined("Eve")
     id = eve.send(Server.families.start("The Eves", "UTC"))
     expect eve.send(Server.families.mine()).map(it => it.id) == [id]
+  })
+}
+
+test "the form to join shows the reason" with test_tabs {
+  play(() => {
+    tab = open_tab("/")
+    tab.click("Create an account")
+    tab.type("Email", "josé@example.com")
+    tab.type("Name", "José")
+    tab.type("Password", "a-password")
+    tab.click("Join")
+    expect tab.is_visible(reason)
+  })
+}
+
+// Saves an account for José, as an earlier release would have. This app makes nothing of an admin.
+fn earlier_release(_name: Str) -> u8 {
+  add_jose() catch e { panic("{e}") }
+  0
+}
+
+fn add_jose() {
+  with saved_state.Store = database.open(state.store_options) {
+    members.add_admin_from_env_with("EMAIL", "PASSWORD", database, (draft, user) => {
+      draft.state.people.insert(user.id, Person { name: "José", email: user.name })
+    })
+  }
+}
+
+test "an account that already has such an address still signs in" with test_tabs {
+  scenarios.run(main.main, autostart: false, other_programs: earlier_release, () => {
+    joining = "DATA=data EMAIL=josé@example.com PASSWORD=a-password"
+    expect run_command(joining, program: "earlier").exit_code == 0
+    start([])
+    tab = open_tab("/")
+    sign_in_by_form(tab, "josé", "a-password")
+    expect tab.is_visible("Hello, José")
+
+    phone = open_tab("/forgot-password", browser: "phone")
+    phone.type("Email", "josé@example.com")
+    phone.click("Send a link")
+    expect phone.has_text(css("[role=status]"), "a link is on its way")
   })
 }
 

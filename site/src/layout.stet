@@ -46,3 +46,7 @@ pub view AccountLayout(children: view()) in Layout {
 // An input and its label. If what's typed is refused, Stet puts the reason after the label, inside
 // the div.
 pub view Field(label: Str, ...input) {<div><label>{label} <input .../></label></div>}
+
+// A browser won't send a form whose address has an accent, unless it says `novalidate`. The server
+// has to see one, since an older account may have it, and a newcomer is told why they can't.
+pub fn has_accent(address: Str) -> Bool { address.char_count() != address.size }

@@ -1,22 +1,32 @@
 // A form that asks for a link by email, and the form that a reset link opens.
 import router
 import ../../src/reset
-import ./layout { Field, PlainLayout }
+import ./layout { Field, PlainLayout, has_accent }
 
 view ForgotPassword() at "/forgot-password" in PlainLayout {
   var is_sent = false
+  var is_accented = false
 
   <title>"Forgot your password?"</title>
   <h1>"Forgot your password?"</h1>
   <form
     class="card"
+    novalidate={@is_accented}
     on.submit={
       @is_sent = false
       await Server.reset.send_link(form)
       @is_sent = true
     }
   >
-    <Field label="Email" name="email" type="email" required autocomplete="email" autofocus/>
+    <Field
+      label="Email"
+      name="email"
+      type="email"
+      required
+      autocomplete="email"
+      autofocus
+      on.input={@is_accented = has_accent(value)}
+    />
     <button class="primary">"Send a link"</button>
     <p role="status">
       if @is_sent {

@@ -1,10 +1,11 @@
 // Signing in and joining. Either one loads the page afresh, at the same address.
 import calls
 import ../../src/account
-import ./layout { Field }
+import ./layout { Field, has_accent }
 
 pub view SignInForm() {
   var is_joining = false
+  var is_accented = false
 
   <div class="card stack sign-in">
     <h2>
@@ -13,8 +14,15 @@ pub view SignInForm() {
     if @is_joining {
       <JoinForm/>
     } else {
-      <form on.submit={await Server.account.sign_in(form)}>
-        <Field label="Email" name="email" type="email" required autocomplete="username"/>
+      <form novalidate={@is_accented} on.submit={await Server.account.sign_in(form)}>
+        <Field
+          label="Email"
+          name="email"
+          type="email"
+          required
+          autocomplete="username"
+          on.input={@is_accented = has_accent(value)}
+        />
         <Field
           label="Password"
           name="password"
@@ -36,6 +44,7 @@ pub view SignInForm() {
 // The server first answers by mailing a code. The form is then sent again with that.
 view JoinForm() {
   var needs_code = false
+  var is_accented = false
 
   action join(name: account.Name, email: Text, password: Text, code: Text?) {
     skip if running
@@ -51,7 +60,7 @@ view JoinForm() {
     if code is none { @needs_code = true }
   }
 
-  <form on.submit={join(form)}>
+  <form novalidate={@is_accented} on.submit={join(form)}>
     <Field
       label="Email"
       name="email"
@@ -60,6 +69,7 @@ view JoinForm() {
       readonly={@needs_code}
       autocomplete="username"
       autofocus
+      on.input={@is_accented = has_accent(value)}
     />
     <Field label="Name" name="name" required autocomplete="name"/>
     <Field label="Password" name="password" type="password" required autocomplete="new-password"/>
