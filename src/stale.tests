@@ -53,3 +53,63 @@ test "Today keeps its warning until its answers are fresh" {
     expect becomes_true(30s, () => not says_yes(tab) and not is_warned(tab))
   })
 }
+
+type Detour =
+  | wait_a_minute
+  | escape
+  | dialog
+  | another_screen
+  | back_and_forward
+  | hide
+  | scroll
+  | print
+
+fn take_detour(tab: BrowserTab, detour: Detour) {
+  match detour {
+    :wait_a_minute => wait(1m)
+    :escape => tab.press("escape")
+    :dialog => {
+      tab.click("Add a question")
+      wait(5s)
+      dismiss_if_offered(tab)
+      tab.press("escape")
+    }
+    :another_screen => {
+      tab.click("Coming up")
+      wait(40s)
+    }
+    :back_and_forward => {
+      tab.back()
+      wait(10s)
+      dismiss_if_offered(tab)
+      tab.forward()
+    }
+    :hide => {
+      tab.hide()
+      wait(1m)
+      tab.show()
+    }
+    :scroll => tab.scroll_by(css("html"), 0.0, 2000.0)
+    :print => tab.set_printing(true)
+  }
+}
+
+test "whatever she does offline, an old answer has a warning in view, which isn't over the tabs" {
+  set_time_limit(5m)
+  (detour, (width, height)) = (Detour.all[each(0..8)], each((320, 400), (1280, 400)))
+  play(() => {
+    home = okafors()
+    tab = home.nia.open_tab("/books")
+    tab.resize(width, height)
+    tab.click("Open The Okafors")
+    fall_behind(home, tab)
+    dismiss_if_offered(tab)
+    take_detour(tab, detour)
+    wait(1s)
+    if not says_yes(tab) { return }
+    expect is_warned(tab)
+    notice = notice_box(tab)
+    expect notice.y >= 0.0 and notice.y + notice.height <= F64(height)
+    expect not tab.bounding_boxes(css("nav a")).any(it => it.overlaps(notice))
+  })
+}
