@@ -29,6 +29,9 @@ main .alert { max-width: none }
 .refusal { max-width: 40rem; margin: 3rem auto; padding-inline: 1rem }
 .pending { opacity: 0.45 }
 
+/* This stays in view, under the top bar if there is one. */
+.out-of-date { position: sticky; top: calc(min(var(--look-bars), 3.25rem) + 0.5rem); z-index: 2 }
+
 .count {
   min-width: 1.5em; margin-inline-start: auto; padding: 0 0.45em; border-radius: 1em;
   font: 600 0.75rem/1.6 var(--font-sans); text-align: center;

@@ -60,6 +60,7 @@ type Detour =
   | dialog
   | another_screen
   | back_and_forward
+  | list_of_books
   | hide
   | scroll
   | print
@@ -84,6 +85,13 @@ fn take_detour(tab: BrowserTab, detour: Detour) {
       dismiss_if_offered(tab)
       tab.forward()
     }
+    :list_of_books => {
+      tab.click("Account menu")
+      tab.click("All your rule books")
+      wait(40s)
+      dismiss_if_offered(tab)
+      tab.back()
+    }
     :hide => {
       tab.hide()
       wait(1m)
@@ -96,7 +104,7 @@ fn take_detour(tab: BrowserTab, detour: Detour) {
 
 test "whatever she does offline, an old answer has a warning in view, which isn't over the tabs" {
   set_time_limit(5m)
-  (detour, (width, height)) = (Detour.all[each(0..8)], each((320, 400), (1280, 400)))
+  (detour, (width, height)) = (Detour.all[each(0..9)], each((320, 400), (1280, 400)))
   play(() => {
     home = okafors()
     tab = home.nia.open_tab("/books")
@@ -110,6 +118,7 @@ test "whatever she does offline, an old answer has a warning in view, which isn'
     expect is_warned(tab)
     notice = notice_box(tab)
     expect notice.y >= 0.0 and notice.y + notice.height <= F64(height)
-    expect not tab.bounding_boxes(css("nav a")).any(it => it.overlaps(notice))
+    if detour is :print { return }  // Paper has no bars.
+    expect not tab.bounding_boxes(css(".shell > header, nav a")).any(it => it.overlaps(notice))
   })
 }

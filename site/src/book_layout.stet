@@ -7,7 +7,7 @@ import ../../src/account
 import ../../src/answers
 import ../../src/families
 import ./last_child
-import ./layout { Layout }
+import ./layout { Layout, OutOfDateNotice }
 
 pub view BookLayout(family_id: Text, children: view()) at "/books/{family_id}" in Layout {
   live book = await Server.families.open(family_id)
@@ -47,7 +47,7 @@ pub view BookLayout(family_id: Text, children: view()) at "/books/{family_id}" i
       </nav>
       <div class="row"><AccountMenu name={@me.name}/></div>
     </header>
-    <main class="flow">children()</main>
+    <main class="flow"><OutOfDateNotice/>children()</main>
   </div>
 }
 

@@ -1,5 +1,6 @@
 // What the screens share.
 import icons { Icon }
+import notices { Notices }
 import widgets/dialog
 import widgets/toasts
 import ../../src/account
@@ -39,8 +40,28 @@ pub view AccountLayout(children: view()) in Layout {
         <button class="ghost" on.click={Server.sign_out("/")}>"Sign out"</button>
       </div>
     </header>
-    <main class="flow narrow">children()</main>
+    <main class="flow narrow"><OutOfDateNotice/>children()</main>
   </div>
+}
+
+// Stet's own place for this is over a phone's tabs, with a Dismiss that would let an old "Yes" pass
+// for today's. Here it stays until the page has caught up. Other notices are left to Stet.
+pub view OutOfDateNotice() {
+  <Notices status class="out-of-date">
+    view show(notice) {
+      if notice.kind is :out_of_date | :saved_but_out_of_date {
+        <div class="alert warning">
+          <span>{notice.text}<b>" What it shows may have changed."</b></span>
+          for offered in notice.choices key offered.choice {
+            if offered.choice is :dismiss { continue }
+            <notices.Button notice={notice} choice={offered.choice} class="small">
+              {offered.label}
+            </notices.Button>
+          }
+        </div>
+      }
+    }
+  </Notices>
 }
 
 // An input and its label. If what's typed is refused, Stet puts the reason after the label, inside
