@@ -19,3 +19,22 @@ test "an empty Coming up has its icon above its words" {
     expect has_icon_on_its_own_line(home.nia.open_tab("/books/{home.id}/coming-up"))
   })
 }
+
+test "so has every screen of an empty book that has an icon" {
+  set_time_limit(2m)
+  play(() => {
+    home = okafors()
+    tab = home.ann.open_tab("/books/{home.id}")
+    var jammed = List<(Text, Int)>()
+    for screen in tab.texts(css("nav a")) {
+      tab.click(css("nav a", text: screen))
+      if tab.count(css(".empty > svg")) == 0 { continue }
+      for width in [390, 1280] {
+        tab.resize(width, 800)
+        if not has_icon_on_its_own_line(tab) { jammed.push((screen, width)) }
+      }
+    }
+
+    expect jammed == []
+  })
+}
