@@ -23,9 +23,9 @@ view DifferencesScreen(family_id: Text) at "/books/{family_id}/differences" in B
     about="The later age applies. The nanny sees only that, and not who said what."
   />
   if @differences.is_empty() {
-    <p class="empty">
+    <div class="empty">
       <Icon name={icons.heart_handshake}/>"You agree on everything that you've both answered."
-    </p>
+    </div>
   }
   for difference in @differences key difference.question.id {
     <DifferenceCard book={@book} children={@children} difference={difference}/>

@@ -18,7 +18,7 @@ view ToAnswerScreen(family_id: Text) at "/books/{family_id}/to-answer" in BookLa
     about="From what age is each of these fine? You'll see the other parent's answer once you've given yours."
   />
   if @awaiting.is_empty() {
-    <p class="empty"><Icon name={icons.check_check}/>"You've answered every question."</p>
+    <div class="empty"><Icon name={icons.check_check}/>"You've answered every question."</div>
   } else if not @children.is_empty() {
     <div class="row" id="ages">
       for child in @children {

@@ -30,9 +30,9 @@ view UpcomingScreen(
     </div>
   </Heading>
   if @milestones.is_empty() {
-    <p class="empty">
+    <div class="empty">
       <Icon name={icons.calendar_heart}/>"Nothing opens up in the next {@within.label}."
-    </p>
+    </div>
   }
   <ol class="timeline">
     for milestone in @milestones key (milestone.child.id, milestone.age) {
