@@ -1,8 +1,10 @@
 // These measure the screens in a real browser.
 import test_tabs { BrowserTab, css }
 import server/scenarios
-import ./household { okafors }
+import ../share/rulings { years }
+import ./household { add_child, add_question, okafors, settle }
 import ./main { play }
+import ./state { Name }
 
 with scenarios, test_tabs
 
@@ -36,5 +38,19 @@ test "so has every screen of an empty book that has an icon" {
     }
 
     expect jammed == []
+  })
+}
+
+fn unbroken(letter: Str) -> Name { Name(letter.repeat(60)) }
+
+test "a child's name of 60 unbroken letters doesn't make a phone scroll sideways" {
+  screen = each("to-answer", "differences")
+  play(() => {
+    home = okafors()
+    _ = add_child(home, unbroken("W"), "2021-03-01")
+    _ = (add_question(home, "Ski"), settle(home, "Swim", years(3, 4), years(5, 8)))
+    tab = home.ann.open_tab("/books/{home.id}/{screen}")
+    tab.resize(390, 800)
+    expect not tab.overflows_horizontally(css("html"))
   })
 }
