@@ -1,10 +1,17 @@
 // These measure the screens in a real browser.
+import calls { Edit }
 import test_tabs { BrowserTab, css }
 import server/scenarios
+import ../share/ages { day }
 import ../share/rulings { years }
-import ./household { add_child, add_question, okafors, settle }
+import ./account { joined }
+import ./children
+import ./families
+import ./household {
+  Household, add_child, add_question, answer, brought_in, invite, okafors, settle,
+}
 import ./main { play }
-import ./state { Name }
+import ./state { Name, NoteText, Wording }
 
 with scenarios, test_tabs
 
@@ -52,5 +59,72 @@ test "a child's name of 60 unbroken letters doesn't make a phone scroll sideways
     tab = home.ann.open_tab("/books/{home.id}/{screen}")
     tab.resize(390, 800)
     expect not tab.overflows_horizontally(css("html"))
+  })
+}
+
+// Every text that someone can type is as long as it may be, with nowhere to break.
+fn widest_book() -> (Household, Text) {
+  ann = joined(unbroken("A"))
+  id = ann.send(Server.families.start(unbroken("F"), "UTC"))
+  (tom, nia) =
+    (brought_in(ann, id, unbroken("T"), :parent), brought_in(ann, id, unbroken("N"), :nanny))
+  home = Household { id, ann, tom, nia }
+  invite(ann, id, unbroken("I"), :nanny)
+  invite(tom, tom.send(Server.families.start(unbroken("G"), "UTC")), unbroken("N"), :nanny)
+  child = add_child(home, unbroken("W"), "2021-06-01")
+  renamed = Edit.of(child.details, children.Details { ..child.details, name: unbroken("R") })
+  _ = tom.send(Server.children.update(id, child.id, renamed))
+  ann.send(Server.children.add(id, children.Details {
+    name: unbroken("M"),
+    born: day("2025-05-05"),
+  }))
+
+  _ = add_question(home, Wording("U".repeat(140)))
+  question = add_question(home, Wording("Q".repeat(140)))
+  answer(home, ann, question, years(3, 4), note: NoteText("O".repeat(200)))
+  answer(home, tom, question, years(6, 8))
+  (home, question.id)
+}
+
+// A dialog scrolls by itself, and the page doesn't.
+fn scrolls_sideways(tab: BrowserTab) -> Bool {
+  tab.overflows_horizontally(css("html"))
+    or (tab.count(css("dialog")) > 0 and tab.overflows_horizontally(css("dialog")))
+}
+
+test "no text that someone can type makes any screen scroll sideways on a phone" {
+  set_time_limit(5m)
+  width = each(320, 390)
+  play(() => {
+    (home, question_id) = widest_book()
+    var too_wide = List<Text>()
+    book = "/books/{home.id}"
+    for_everyone = ["", "/coming-up", "/questions", "/questions/{question_id}", "/family"].map(
+      it => book + it
+    ) + ["/books", "/account"]
+    for_parents = ["/to-answer", "/differences", "/family/history"].map(it => book + it)
+    for (person, addresses) in [(home.ann, for_everyone + for_parents), (home.nia, for_everyone)] {
+      tab = person.open_tab("/books")
+      tab.resize(width, 800)
+      for address in addresses {
+        tab.visit(address)
+        if scrolls_sideways(tab) { too_wide.push(address.replace(book, "")) }
+      }
+    }
+
+    tab = home.ann.open_tab("/books")
+    tab.resize(width, 800)
+    for (screen, button) in [
+      ("family", "Edit {unbroken("W")}"),
+      ("family", "Remove {unbroken("W")}"),
+      ("family", "Leave this family"),
+      ("differences", "Agree with {unbroken("T")}"),
+    ] {
+      tab.visit("{book}/{screen}")
+      tab.click(button)
+      if scrolls_sideways(tab) { too_wide.push(button.first_bytes(10)) }
+    }
+
+    expect too_wide == []
   })
 }
