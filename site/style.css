@@ -10,7 +10,12 @@
   --background: light-dark(#fdfaf5, #191614);
 }
 
-h1 { font-size: clamp(1.75rem, 4vw, 2.25rem); overflow-wrap: anywhere }
+/* A name, an address or a question may have nowhere to break. */
+main, dialog { overflow-wrap: anywhere }
+.has-name { height: auto; max-width: 100%; white-space: normal }
+button.has-name { padding-block: 0.35rem }
+
+h1 { font-size: clamp(1.75rem, 4vw, 2.25rem) }
 .brand { min-width: 0; font-family: var(--font-heading) }
 .brand span { overflow: hidden; text-overflow: ellipsis; white-space: nowrap }
 main small { color: var(--muted-foreground) }
@@ -20,7 +25,7 @@ main small { color: var(--muted-foreground) }
 .fields { display: flex; flex-wrap: wrap; gap: 0.75rem 1rem }
 .fields > * { flex: 1 1 8.5rem; min-width: 0 }
 .fields > .wide { flex: 2 1 16rem }
-.list li > div { min-width: 9rem; overflow-wrap: anywhere }
+.list li > div { min-width: 9rem }
 .list li small { white-space: normal }
 main .alert { max-width: none }
 .zone-field { display: grid; gap: 0.4rem }
@@ -52,7 +57,7 @@ nav .count { background: var(--primary); color: var(--primary-foreground) }
 }
 
 .unanswered { color: var(--muted-foreground); font-style: italic }
-.note { font-size: 0.875rem; font-style: italic; overflow-wrap: anywhere }
+.note { font-size: 0.875rem; font-style: italic }
 
 /* Signing in */
 .welcome {
@@ -77,8 +82,7 @@ fieldset[name=code] { display: contents }
 /* Home */
 .book-card { display: flex; align-items: center; gap: 1rem; color: inherit; text-decoration: none }
 .book-card:hover, .invitation { border-color: var(--primary) }
-.invitation { overflow-wrap: anywhere }
-.book-card > div { flex: 1; min-width: 0; overflow-wrap: anywhere }
+.book-card > div { flex: 1; min-width: 0 }
 .book-card > svg:first-child { width: 2rem; height: 2rem; color: var(--primary-text) }
 
 /* Today */
@@ -115,7 +119,7 @@ fieldset[name=code] { display: contents }
 .verdict-group li, .verdict-group h2 { box-shadow: inset 4px 0 var(--ink) }
 .verdict-group li + li { border-top: 1px solid var(--border) }
 .verdict-group li:hover { background: color-mix(in oklab, var(--tint) 35%, var(--card)) }
-.verdict-group a { color: inherit; font-weight: 500; text-decoration: none; overflow-wrap: anywhere }
+.verdict-group a { color: inherit; font-weight: 500; text-decoration: none }
 .verdict-group a::after { content: ""; position: absolute; inset: 0 }
 
 /* One question */
@@ -126,7 +130,7 @@ fieldset[name=code] { display: contents }
 
 #standings li {
   display: grid; align-content: start; gap: 0.2rem; margin: 0; padding: 0.8rem 1.1rem;
-  border-radius: var(--radius); background: var(--tint); overflow-wrap: anywhere;
+  border-radius: var(--radius); background: var(--tint);
 }
 
 #standings .verdict { padding: 0; font-size: 1.25rem }
@@ -159,7 +163,7 @@ fieldset[name=code] { display: contents }
 .calendar-page span { padding: 0.1rem; background: var(--primary); color: var(--primary-foreground); font-size: 0.8rem }
 .calendar-page b { padding: 0.15rem; font: 700 1.6rem/1.3 var(--font-heading) }
 
-article h2 a { color: inherit; text-decoration: none; overflow-wrap: anywhere }
+article h2 a { color: inherit; text-decoration: none }
 article h2 a:hover { text-decoration: underline }
 
 @media (max-width: 40rem) {
@@ -169,6 +173,8 @@ article h2 a:hover { text-decoration: underline }
   .child-tabs .avatar, .calendar-page { display: none }
   .timeline > li { grid-template-columns: minmax(0, 1fr) }
   .child-tabs small { font-size: 0.75rem }
+  .segmented { width: 100% }
+  .segmented > button { flex: 1 1 auto; padding-inline: 0.25rem }
 }
 
 @media print {

@@ -23,7 +23,7 @@
 }
 
 .axis { position: relative; height: 1rem; margin-top: 1rem; color: var(--muted-foreground); font-size: 0.75rem }
-.axis span { position: absolute; translate: -50% }
+.axis span { position: absolute; translate: -50%; white-space: nowrap }
 
 /* Only the last bar says whose mark is whose. */
 .bar:has(~ .bar) .child-mark { bottom: -0.2rem; width: 2px; height: 0.7rem; border-radius: 0; font-size: 0 }

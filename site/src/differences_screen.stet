@@ -75,6 +75,7 @@ view AgreeButton(book: Book, difference: Difference) {
   live decision = calls.deciding_on(asked(difference.question))
 
   <button
+    class="has-name"
     on.click={
       change = calls.Edit.of(
         some(difference.mine),

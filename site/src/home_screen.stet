@@ -69,7 +69,7 @@ view InvitationCard(invitation: Received) {
     </p>
     <div class="row">
       <button
-        class="primary"
+        class="primary has-name"
         on.click={
           await Server.invitations.accept(@decision.seen)
           router.push("/books/{invitation.family_id}")

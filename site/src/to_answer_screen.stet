@@ -22,7 +22,7 @@ view ToAnswerScreen(family_id: Text) at "/books/{family_id}/to-answer" in BookLa
   } else if not @children.is_empty() {
     <div class="row" id="ages">
       for child in @children {
-        <span class="badge">
+        <span class="badge has-name">
           "{child.details.name}: {ages.exact(ages.months_old(child.details.born, @book.today))}"
         </span>
       }
