@@ -1,6 +1,9 @@
 // The proof that a new parent starts with no answers rests on what a release checks as it starts.
 // This plays an earlier release that left an answer in an empty seat, and then starts the built
 // server on its rows. It's a script because a scene is one build, whose rows aren't checked again.
+//
+// Don't `stet accept` this file, though check asks for it. The server would then take its rows for
+// a later release's, and refuse them for the wrong reason. The warning doesn't stop a release.
 import exec { any_argument }
 import server/private_rows { Private }
 import server/rules
