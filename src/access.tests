@@ -16,7 +16,9 @@ import ./household {
 import ./invitations
 import ./leaving
 import ./main { play }
+import ./proposals
 import ./questions
+import ./state
 import ./upcoming
 
 // This fails if someone can see or change what's in another family's book. It finds each export by
@@ -132,6 +134,11 @@ fn fill_book(home: Household, name: Str) {
   swim = add_question(home, "Swim with {name}")
   answer(home, home.ann, swim, years(6, none), note: "Ask {name}")
   answer(home, home.tom, swim, years(7, 8))
+  baby = children.Details { name: state.Name("baby-{name}"), born: day("2027-01-01") }
+  home.ann.send(Server.children.add(home.id, baby))
+  home.tom.send(
+    Server.proposals.drop(home.id, calls.Seen.of(household.proposed(home, home.tom)[0]))
+  )
 }
 
 // The nanny is invited to a second family, declines, and is invited again.
