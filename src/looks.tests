@@ -48,6 +48,26 @@ test "so has every screen of an empty book that has an icon" {
   })
 }
 
+// Under these ages, each child is in the middle of a band, where its icon is.
+test "a child's marker keeps clear of the icons on an age chart" {
+  set_time_limit(2m)
+  play(() => {
+    home = okafors()
+    for (name, born) in [("Leo", "2025-03-01"), ("Mia", "2021-03-01"), ("Zed", "2013-09-01")] {
+      _ = add_child(home, Name(name), born)
+    }
+
+    swim = settle(home, "Swim", years(4, 8), years(4, 7))
+    tab = home.ann.open_tab("/books/{home.id}/questions/{swim.id}")
+    for width in [320, 1280] {
+      tab.resize(width, 800)
+      (marks, icons) = (tab.bounding_boxes(css(".child-mark")), tab.bounding_boxes(css(".bar svg")))
+      expect marks.size == 9 and icons.size == 9
+      expect not marks.any(mark => icons.any(icon => mark.overlaps(icon)))
+    }
+  })
+}
+
 fn unbroken(letter: Str) -> Name { Name(letter.repeat(60)) }
 
 test "a child's name of 60 unbroken letters doesn't make a phone scroll sideways" {

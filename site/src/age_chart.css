@@ -11,20 +11,17 @@
 .stretch:first-child { border-radius: 0.5rem 0 0 0.5rem }
 .stretch:nth-last-child(1 of .stretch) { border-start-end-radius: 0.5rem; border-end-end-radius: 0.5rem }
 
-.child-mark {
-  position: absolute; bottom: -0.85rem; width: 1.15rem; translate: -50%; border-radius: 50%;
-  background: var(--foreground); color: var(--background);
-  font-size: 0.7rem; font-weight: 700; line-height: 1.15rem; text-align: center;
+/* A mark starts below the icons, and its stem is inside its box, where a test can measure it. */
+.child-mark { position: absolute; top: calc(100% - 0.25rem); display: grid; justify-items: center; translate: -50% }
+.child-mark::before { content: ""; width: 2px; height: 0.55rem; background: var(--foreground) }
+
+.child-mark b {
+  width: 1.15rem; border-radius: 50%; background: var(--foreground); color: var(--background);
+  font-size: 0.7rem; line-height: 1.15rem; text-align: center;
 }
 
-.child-mark::before {
-  content: ""; position: absolute; bottom: 100%; left: calc(50% - 1px);
-  width: 2px; height: 0.5rem; background: inherit;
-}
-
-.axis { position: relative; height: 1rem; margin-top: 1rem; color: var(--muted-foreground); font-size: 0.75rem }
+.axis { position: relative; height: 1rem; margin-top: 1.55rem; color: var(--muted-foreground); font-size: 0.75rem }
 .axis span { position: absolute; translate: -50%; white-space: nowrap }
 
 /* Only the last bar says whose mark is whose. */
-.bar:has(~ .bar) .child-mark { bottom: -0.2rem; width: 2px; height: 0.7rem; border-radius: 0; font-size: 0 }
-.bar:has(~ .bar) .child-mark::before { content: none }
+.bar:has(~ .bar) .child-mark b { display: none }

@@ -31,7 +31,7 @@ pub view AgeChart(bars: [Bar], children: [Child], today: Date) {
             class="child-mark"
             style.left="{percent(ages.months_old(child.details.born, today))}%"
           >
-            {child.details.name.chars.list().first() else ' '}
+            <b>{child.details.name.chars.list().first() else ' '}</b>
           </span>
         }
       </div>
