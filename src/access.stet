@@ -5,10 +5,11 @@ import error
 import server/backend { User }
 import server/private_rows { Private, Reader }
 import server/store
+import ../share/exceptions { Answer }
 import ../share/seats { Seat }
 import ./account
 import ./starters { Starters }
-import ./state { Answer, Child, Event, Family, Invitation, Proposal, Question, State }
+import ./state { Child, Event, Family, Invitation, Proposal, Question, State }
 
 // A caller who is in a family. Only `viewer` makes one, and it can't be saved, so someone who has
 // left has no way back in.

@@ -3,15 +3,14 @@ import calls { Edit, Seen }
 import time { Date }
 import server/backend { Now, Tx, User }
 import ../share/ages
+import ../share/exceptions { Answer }
 import ../share/rulings { Limits }
-import ./access
+import ./access { Viewer }
 import ./children { Child }
 import ./entries { Entry }
 import ./history
 import ./questions { Question }
 import ./state { State }
-
-pub type Answer = state.Answer
 
 // The words that a parent read. An answer is refused if they've changed since.
 pub data Asked { id: Text, wording: Text }
@@ -147,7 +146,7 @@ export query counts(user: User, db: State, family_id: Text) -> Counts {
   }
 }
 
-// Gives the caller's answer or changes it, or with none takes it back.
+// Gives the caller's answer or changes it, with its exceptions, or with none takes it back.
 export mutation give(
   user: User,
   edit db: State,
@@ -158,13 +157,16 @@ export mutation give(
 ) -> Answer? {
   spec asked = seen.value
 
-  // It's accepted just when a parent has read today's words, and their own latest answer.
+  // It's accepted just when a parent has read today's words and their own latest answer, and its
+  // exceptions are for children in the book.
   claim succeeds
     == ((old db).families.row(family_id) is some(family)
       and family.has_parent(user.id)
       and (old db).question_in_use(family_id, asked.id) is some(earlier)
       and earlier.wording == asked.wording
-      and change.over(earlier.answer_by(family, user.id)) succeeds)
+      and change.over(earlier.answer_by(family, user.id)) returns typed
+      and (typed is not some(given)
+        or given.exceptions.all(it => (old db).children.row((family_id, it.child_id)) is not none)))
 
   claim if succeeds and db.families.row(family_id) is some(family) {
     (old db).saved_question(family_id, asked.id) is some(earlier)
@@ -173,7 +175,7 @@ export mutation give(
       and saved.answer_by(family, user.id) == result
   }
 
-  // The history's line has no age in it.
+  // The history's line has no age and no child in it.
   claim before history.record(_, _, _, deed) {
     deed == "answered “{asked.wording}”"
       or deed == "changed their answer to “{asked.wording}”"
@@ -186,6 +188,7 @@ export mutation give(
   seen.check_unchanged(Asked { id, wording: question.wording }, message: reworded)
   was = question.answers.at(seat)
   answer = change.over(was)
+  if answer is some(given) { check_exceptions(db, viewer, given) }
   if answer == was { return answer }
 
   history.record(edit db, edit tx, family_id, "{verb_for(was, answer)} “{question.wording}”")
@@ -199,6 +202,12 @@ export mutation give(
     and saved.answers.at(seat.other()) == earlier.answers.at(seat.other())
 
   answer
+}
+
+fn check_exceptions(db: State, viewer: Viewer, answer: Answer) {
+  if not answer.exceptions.all(it => db.children.has((viewer.family_id, it.child_id))) {
+    fail calls.invalid("One of those exceptions is for a child who isn't in this book.")
+  }
 }
 
 table verb_for(was: Answer?, now: Answer?) -> Str {

@@ -2,8 +2,8 @@
 import calls { Seen }
 import test_tabs { css }
 import server/scenarios { wait }
+import ../share/exceptions { Answer }
 import ../share/rulings { years }
-import ./answers
 import ./household { add_child, add_question, answer, entry, okafors, settle }
 import ./main { play }
 import ./questions
@@ -58,9 +58,8 @@ test "agreeing changes only your own ages, and keeps your note" with test_tabs {
     tab.click("Agree with Ann")
     tab.click("Agree")
     expect tab.is_visible("You agree on everything that you've both answered.")
-    expect entry(home, home.tom, scooter).mine
-      == answers.Answer { limits: years(4, 10), note: "Helmet on" }
-    expect entry(home, home.ann, scooter).mine == answers.Answer { limits: years(4, 10) }
+    expect entry(home, home.tom, scooter).mine == Answer { limits: years(4, 10), note: "Helmet on" }
+    expect entry(home, home.ann, scooter).mine == Answer { limits: years(4, 10) }
   })
 }
 

@@ -1,11 +1,12 @@
 // A question with what the caller may know of its answers. The screens are all drawn from these.
 import server/backend { User }
+import ../share/exceptions { Answer }
 import ../share/rulings { Limits }
 import ../share/seats { Seat }
 import ./access { Viewer }
 import ./account
 import ./questions { Question }
-import ./state { Answer, State }
+import ./state { State }
 
 pub data Note { parent: Text, text: Text }
 

@@ -3,10 +3,11 @@ import calls { Edit, ExportCall, Seen }
 import email { Email }
 import server/scenarios { TestClient }
 import ../share/ages { day }
-import ../share/rulings { Limits }
+import ../share/exceptions { Answer, Exception, Exceptions, NoteText }
+import ../share/rulings { Limits, years }
 import ../share/topics { Topic }
 import ./account { address_of, joined }
-import ./answers { Answer, Asked }
+import ./answers { Asked }
 import ./children { Child }
 import ./entries { Entry }
 import ./families
@@ -86,11 +87,36 @@ pub fn answering(
   home: Household,
   question: Question,
   limits: Limits,
-  note: state.NoteText = "",
+  note: NoteText = "",
   was: Answer? = none,
 ) -> ExportCall<Answer?> {
+  giving(home, question, was, Answer { limits, note })
+}
+
+pub fn giving(
+  home: Household,
+  question: Question,
+  was: Answer?,
+  now: Answer?,
+) -> ExportCall<Answer?> {
   asked = Asked { id: question.id, wording: question.details.wording }
-  Server.answers.give(home.id, Seen.of(asked), Edit.of(was, some(Answer { limits, note })))
+  Server.answers.give(home.id, Seen.of(asked), Edit.of(was, now))
+}
+
+// Replaces the parent's whole answer, or with none takes it back.
+pub fn give(home: Household, parent: TestClient, question: Question, now: Answer?) {
+  _ = parent.send(giving(home, question, entry(home, parent, question).mine, now))
+}
+
+pub fn exception(child: Child, limits: Limits, note: NoteText = "") -> Exception {
+  Exception { child_id: child.id, limits, note }
+}
+
+// Adds an exception to the parent's answer, in place of any that it has for that child.
+pub fn make_exception(home: Household, parent: TestClient, question: Question, made: Exception) {
+  was = entry(home, parent, question).mine else panic("they've answered")
+  others = was.exceptions.filter(it => it.child_id != made.child_id)
+  give(home, parent, question, Answer { ..was, exceptions: Exceptions(others + [made]) })
 }
 
 pub fn answer(
@@ -98,7 +124,7 @@ pub fn answer(
   parent: TestClient,
   question: Question,
   limits: Limits,
-  note: state.NoteText = "",
+  note: NoteText = "",
 ) {
   was = entry(home, parent, question).mine
   _ = parent.send(answering(home, question, limits, note: note, was: was))
@@ -110,4 +136,26 @@ pub fn settle(home: Household, wording: state.Wording, anns: Limits, toms: Limit
   _ = home.ann.send(answering(home, question, anns))
   _ = home.tom.send(answering(home, question, toms))
   question
+}
+
+// On a scene's first day, Mia turns six and Leo is three.
+pub data Siblings { home: Household, mia: Child, leo: Child, scooter: Question, peanuts: Question }
+
+pub fn siblings() -> Siblings {
+  home = okafors()
+  Siblings {
+    mia: add_child(home, "Mia", "2021-03-01"),
+    leo: add_child(home, "Leo", "2023-09-10"),
+    scooter: settle(home, "Ride a scooter", years(3, 4), years(5, 8)),
+    peanuts: settle(home, "Eat peanut butter", years(1, 3), years(1, 3)),
+    home,
+  }
+}
+
+// The same, once Ann has said that Mia may never have peanut butter.
+pub fn allergic_mia() -> Siblings {
+  book = siblings()
+  allergy = exception(book.mia, years(none, none), note: "Allergic")
+  make_exception(book.home, book.home.ann, book.peanuts, allergy)
+  book
 }

@@ -3,6 +3,7 @@ import calls { Edit }
 import test_tabs { BrowserTab, css }
 import server/scenarios
 import ../share/ages { day }
+import ../share/exceptions { NoteText }
 import ../share/rulings { years }
 import ./account { joined }
 import ./children
@@ -11,7 +12,7 @@ import ./household {
   Household, add_child, add_question, answer, brought_in, invite, okafors, settle,
 }
 import ./main { play }
-import ./state { Name, NoteText, Wording }
+import ./state { Name, Wording }
 
 with scenarios, test_tabs
 

@@ -4,6 +4,7 @@ import calls { Edit, Seen }
 import time { Date }
 import server/scenarios { TestClient, kill, start }
 import ../share/ages
+import ../share/exceptions { Answer }
 import ../share/rulings { Limit, Limits, Verdict }
 import ./answers { Asked, Counts }
 import ./children { Details }
@@ -180,8 +181,8 @@ fn decide(home: Household, parent: Parent, edit child: ModelChild, agrees: Bool)
 
 fn set_answer(home: Household, parent: Parent, edit question: ModelQuestion, given: Ages?) {
   seen = Seen.of(Asked { id: question.shown.id, wording: question.shown.details.wording })
-  was = question.by_parent.get(parent.name).map(it => answers.Answer { limits: it.limits() })
-  change = Edit.of(was, given.map(it => answers.Answer { limits: it.limits() }))
+  was = question.by_parent.get(parent.name).map(it => Answer { limits: it.limits() })
+  change = Edit.of(was, given.map(it => Answer { limits: it.limits() }))
   if question.shown.is_put_away {
     expect parent.client.send(Server.answers.give(home.id, seen, change)) fails e
       and e.kind is :invalid

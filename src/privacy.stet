@@ -6,11 +6,12 @@
 import calls { CallError }
 import error
 import server/backend { User }
+import ../share/exceptions { Answer }
 import ../share/rulings { Limits }
 import ../share/seats { BySeat, Seat }
 import ./access
 import ./entries { Entry }
-import ./state { Answer, State }
+import ./state { State }
 
 // The question that's asked for needn't be the one that has the secret.
 pub data Request { user: User, family_id: Text, question_id: Text }

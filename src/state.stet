@@ -13,6 +13,7 @@ import server/members
 import server/private_rows { Private }
 import server/saved_state
 import server/store
+import ../share/exceptions { Answer }
 import ../share/rulings { Limits }
 import ../share/seats { BySeat, Seat }
 import ../share/topics { Topic }
@@ -92,10 +93,6 @@ pub data Proposal { id: Text, by_id: Text, child: Child }
 pub type Wording = Text
   where not it.is_blank() and it.char_count() <= 140, "Write a question of up to 140 characters."
 
-pub type NoteText = Text where it.char_count() <= 200, "Keep the note to 200 characters."
-
-pub data Answer { limits: Limits, note: NoteText = "" }
-
 pub data Question {
   wording: Wording,
   topic: Topic,
@@ -103,7 +100,7 @@ pub data Question {
   is_put_away: Bool = false,
 }
 
-// The ages that apply, or none if the nanny has to ask first.
+// The general ages that apply, or none if the nanny has to ask first.
 pub fn Question.rule(self) -> Limits? {
   claim (result is none) == (@is_put_away or @answers.first is none or @answers.second is none)
   claim if not @is_put_away {
@@ -112,6 +109,17 @@ pub fn Question.rule(self) -> Limits? {
 
   if @is_put_away { return none }
   rulings.combine(@answers.first?.limits, @answers.second?.limits)
+}
+
+// The ages that apply to one child, or none if the nanny has to ask first.
+pub fn Question.rule_for(self, child_id: Str) -> Limits? {
+  claim (result is none) == (@is_put_away or @answers.first is none or @answers.second is none)
+  claim if not @is_put_away and @answers.first is some(first) and @answers.second is some(second) {
+    result == rulings.combine(first.limits_for(child_id), second.limits_for(child_id))
+  }
+
+  if @is_put_away { return none }
+  rulings.combine(@answers.first?.limits_for(child_id), @answers.second?.limits_for(child_id))
 }
 
 pub data Event { at: Moment, by_id: Text, deed: Text }

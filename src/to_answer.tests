@@ -2,12 +2,12 @@
 import calls { Seen }
 import test_tabs { BrowserTab, css }
 import server/scenarios { becomes_true, wait }
+import ../share/exceptions { Answer }
 import ../share/rulings { years }
 import ./answers
 import ./household { add_question, answer, entry, okafors, reword }
 import ./main { play }
 import ./questions
-import ./state
 
 with scenarios
 
@@ -50,7 +50,7 @@ test "a parent's mistakes are explained, and their answer is then saved" with te
     tab.type("Note for the nanny", "Helmet on")
     fill_in(tab, "From 4½", "Never")
     expect tab.is_visible("You've answered every question.") and tab.count(css("nav .count")) == 0
-    expect entry(home, home.ann, scooter).mine == state.Answer {
+    expect entry(home, home.ann, scooter).mine == Answer {
       limits: rulings.Limits { with_adult: :from(54), alone: :not_ever },
       note: "Helmet on",
     }

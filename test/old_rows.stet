@@ -9,9 +9,10 @@ import server/private_rows { Private }
 import server/rules
 import server/saved_state
 import server/store
+import ../share/exceptions { Answer }
 import ../share/rulings { Limits }
 import ../share/seats { BySeat }
-import ../src/state { Answer, Family, Question }
+import ../src/state { Family, Question }
 
 // Two of the server's tables, with none of its rules.
 type Unruled {

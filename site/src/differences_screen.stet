@@ -3,8 +3,9 @@ import calls
 import icons { Icon }
 import widgets/dialog
 import widgets/toasts
+import ../../share/exceptions { Answer }
 import ../../share/rulings
-import ../../src/answers { Answer, Difference }
+import ../../src/answers { Difference }
 import ../../src/children { Child }
 import ../../src/families { Book }
 import ./age_chart { AgeChart, Bar }
@@ -78,7 +79,7 @@ view AgreeButton(book: Book, difference: Difference) {
     class="has-name"
     on.click={
       change = calls.Edit.of(
-        some(difference.mine),
+        some(copy difference.mine),
         some(Answer { ..difference.mine, limits: difference.theirs }),
       )
       detail = "Your answer will be: {wording.limits(difference.theirs).lower_ascii()}."

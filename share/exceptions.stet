@@ -1,0 +1,30 @@
+// One parent's answer: their general ages, and any exceptions that they've made for a child.
+import ./rulings { Limits }
+
+pub type NoteText = Text where it.char_count() <= 200, "Keep the note to 200 characters."
+
+pub data Exception { key child_id: Text, limits: Limits, note: NoteText = "" }
+
+pub type Exceptions = List<Exception>
+  where has_no_child_twice(it), "An answer can have only one exception for each child."
+
+fn has_no_child_twice(listed: [Exception]) -> Bool {
+  Set.of(listed.map(it => it.child_id)).size == listed.size
+}
+
+pub data Answer { limits: Limits, note: NoteText = "", exceptions: Exceptions = [] }
+
+pub fn Answer.exception_for(self, child_id: Str) -> Exception? {
+  @exceptions.first_where(it => it.child_id == child_id)
+}
+
+// This parent's ages for a child. The code and the other claims all go through this.
+pub fn Answer.limits_for(self, child_id: Str) -> Limits {
+  claim if @exceptions.any(it => it.child_id == child_id) {
+    @exceptions.any(it => it.child_id == child_id and it.limits == result)
+  } else {
+    result == @limits
+  }
+
+  @exception_for(child_id)?.limits else @limits
+}
