@@ -59,6 +59,11 @@ nav .count { background: var(--primary); color: var(--primary-foreground) }
 .unanswered { color: var(--muted-foreground); font-style: italic }
 .note { font-size: 0.875rem; font-style: italic }
 
+/* Exceptions. A border still shows on paper, where a background doesn't. */
+.just-for { display: block; width: fit-content; margin-block: 0.15rem; border: 1px solid; background: var(--card); color: var(--primary-text) }
+.for-child { display: grid; gap: 0.75rem; margin: 0; padding-top: 1rem; border-top: 1px solid var(--border) }
+.for-child h3 { margin: 0 }
+
 /* Signing in */
 .welcome {
   display: grid; grid-template-columns: repeat(auto-fit, minmax(min(20rem, 100%), 1fr)); gap: 2rem 4rem;

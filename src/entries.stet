@@ -5,17 +5,23 @@ import ../share/rulings { Limits }
 import ../share/seats { Seat }
 import ./access { Viewer }
 import ./account
+import ./children { Child }
 import ./questions { Question }
 import ./state { State }
 
 pub data Note { parent: Text, text: Text }
 
-// `rule` has the ages that apply. Until both parents have answered it's none, and there are no
-// `notes`. `mine` and `theirs` are only for a parent.
+// The ages that apply to one child, and the notes that are only about them.
+pub data ChildRule { child: Child, rule: Limits, notes: List<Note> }
+
+// `rule` has the general ages that apply, and `by_child` has each child who has other ages or a
+// note of their own. Until both parents have answered there's none of those, and no `notes`. `mine`
+// and `theirs` are only for a parent.
 pub data Entry {
   question: Question,
   rule: Limits?,
   notes: List<Note>,
+  by_child: List<ChildRule>,
   waiting_for: List<Text>,
   mine: Answer?,
   theirs: Answer?,
@@ -30,7 +36,15 @@ pub spec fn Entry.is_right_for(self, db: State, user_id: Str, family_id: Str) ->
     and @rule == saved.rule()
     and @mine == saved.answer_by(family, user_id)
     and @theirs == (if @mine is none { none } else { saved.answer_by_other(family, user_id) })
-    and (@rule is not none or @notes.is_empty())
+    and (@rule is not none or (@notes.is_empty() and @by_child.is_empty()))
+    and (every own in @by_child {
+      own.child.is_saved_in(db, family_id)
+        and own.rule == saved.rule_for(own.child.id)
+        and (own.rule != @rule or not own.notes.is_empty())
+    })
+    and every id: Text {
+      db.saved_child(family_id, id) is none or @rule_for(id) == saved.rule_for(id)
+    }
 }
 
 fn Entry.new(db: State, viewer: Viewer, id: Str, saved: state.Question) -> Entry {
@@ -44,7 +58,8 @@ fn Entry.new(db: State, viewer: Viewer, id: Str, saved: state.Question) -> Entry
   Entry {
     question: questions.shown(id, saved),
     rule,
-    notes: if rule is none { [] } else { notes_on(db, viewer, saved) },
+    notes: if rule is none { [] } else { notes_on(db, viewer, saved, none) },
+    by_child: rules_by_child(db, viewer, saved),
     waiting_for: Seat.all
       .filter(seat => saved.answers.at(seat) is none)
       .map(seat => parent_name(db, viewer, seat)),
@@ -58,11 +73,39 @@ pub fn Entry.is_disputed(self) -> Bool {
   @mine is some(mine) and @theirs is some(theirs) and mine.limits != theirs.limits
 }
 
-fn notes_on(db: State, viewer: Viewer, saved: state.Question) -> List<Note> {
+pub fn Entry.rule_for(self, child_id: Str) -> Limits? {
+  own = @by_child.first_where(it => it.child.id == child_id) else return @rule
+  own.rule
+}
+
+// An exception that the other parent's later ages outweigh doesn't count.
+pub fn Entry.is_different_for(self, child_id: Str) -> Bool { @rule_for(child_id) != @rule }
+
+pub fn Entry.notes_for(self, child_id: Str) -> List<Note> {
+  own = @by_child.first_where(it => it.child.id == child_id) else return @notes
+  @notes + own.notes
+}
+
+// This goes by the children and not by the exceptions, whose order would tell who made them.
+fn rules_by_child(db: State, viewer: Viewer, saved: state.Question) -> List<ChildRule> {
+  if not saved.has_exceptions() { return [] }
+  children.all(db, viewer).filter_map(child => child_rule(db, viewer, saved, child))
+}
+
+fn child_rule(db: State, viewer: Viewer, saved: state.Question, child: Child) -> ChildRule? {
+  rule = try saved.rule_for(child.id)
+  notes = notes_on(db, viewer, saved, child.id)
+  if rule == saved.rule() and notes.is_empty() { return none }
+  ChildRule { child, rule, notes }
+}
+
+// With no `child_id`, this gives the general notes.
+fn notes_on(db: State, viewer: Viewer, saved: state.Question, child_id: Str?) -> List<Note> {
   Seat.all.filter_map(seat => {
     answer = try saved.answers.at(seat)
-    if answer.note.is_blank() { return none }
-    Note { parent: parent_name(db, viewer, seat), text: answer.note }
+    text = if child_id is some(id) { try answer.exception_for(id)?.note } else { answer.note }
+    if text.is_blank() { return none }
+    Note { parent: parent_name(db, viewer, seat), text }
   })
 }
 

@@ -1,13 +1,15 @@
 // Scenes for making an exception for one child, and for what then applies.
+import test_tabs { BrowserTab, css }
 import server/scenarios
 import ../share/ages { day }
 import ../share/exceptions { Answer, Exception }
-import ../share/rulings { years }
-import ./children
+import ../share/rulings { Limits, years }
+import ./children { Child }
+import ./questions { Question }
 import ./families
 import ./household {
-  Household, Siblings, add_child, allergic_mia, entry, exception, give, giving, make_exception,
-  proposed, siblings,
+  Household, Siblings, add_child, add_question, allergic_mia, answer, entry, exception, give,
+  giving, make_exception, proposed, siblings,
 }
 import ./main { play }
 import ./history
@@ -86,5 +88,121 @@ test "a screen that hasn't seen an exception can't save over it" {
     Siblings { home, peanuts, .. } = allergic_mia()
     stale = giving(home, peanuts, Answer { limits: years(1, 3) }, Answer { limits: years(2, 3) })
     expect home.ann.send(stale) fails e and e.code == "changed_elsewhere"
+  })
+}
+
+pub fn today_of(home: Household, child: Child) -> BrowserTab {
+  home.nia.open_tab("/books/{home.id}?child={child.id}")
+}
+
+// All that Today says of a question, beginning with the heading that it's under.
+pub fn told(home: Household, child: Child, question: Question) -> List<Text> {
+  link = "a[href$='{question.id}']"
+  tab = today_of(home, child)
+  heading = tab.texts(css(".verdict-group:has({link}) h2"))[0].cut_last(' ').0
+  said = [Text(heading)] + tab.texts(css("{link} ~ *"))
+  tab.close()
+  said
+}
+
+test "an allergy is a No for one child, with its mark and its note, and changes nothing for another"
+    with test_tabs {
+  play(() => {
+    Siblings { home, mia, leo, peanuts, .. } = allergic_mia()
+    expect told(home, mia, peanuts) == ["No", "Just for Mia", "“Allergic” – Ann"]
+    expect told(home, leo, peanuts) == ["Yes, even alone"]
+
+    tab = home.nia.open_tab("/books/{home.id}/questions")
+    expect tab.texts(css("td:first-child > *"))
+      == ["Eat peanut butter", "Different for Mia", "Ride a scooter"]
+    tab.click("Eat peanut butter")
+    expect tab.texts(css("#standings li > span")) == ["No", "Just for Mia", "Yes, even alone"]
+    expect tab.texts(css(".note")) == ["For Mia: “Allergic” – Ann"]
+    expect tab.texts(css(".bar-label small, .child-mark, .for-child h3"))
+      == ["With an adult from 1, alone from 3", "L", "For Mia", "Never", "M"]
+  })
+}
+
+test "the mark is printed too" with test_tabs {
+  play(() => {
+    Siblings { home, mia, peanuts, .. } = allergic_mia()
+    tab = today_of(home, mia)
+    tab.set_printing(true)
+    expect tab.is_visible("Just for Mia")
+    tab.visit("/books/{home.id}/questions/{peanuts.id}")
+    expect tab.is_visible("Just for Mia")
+  })
+}
+
+test "an earlier exception only counts once the other parent's ages for the child allow it"
+    with test_tabs {
+  play(() => {
+    Siblings { home, mia, leo, scooter, .. } = siblings()
+    make_exception(home, home.ann, scooter, exception(mia, years(3, 6)))
+    expect told(home, mia, scooter) == ["Only with an adult", "Alone from 8, on Mar 1, 2029"]
+
+    make_exception(home, home.tom, scooter, exception(mia, Limits {
+      with_adult: :from(60),
+      alone: :from(78),
+    }))
+
+    expect told(home, mia, scooter)
+      == ["Only with an adult", "Just for Mia", "Alone from 6½, on Sep 1, 2027"]
+    expect told(home, leo, scooter) == ["Not yet", "With an adult from 5, on Sep 10, 2028"]
+    tab = home.nia.open_tab("/books/{home.id}/coming-up?within=two_years")
+    expect tab.texts(css("article :is(h2, a, .just-for, .verdict)")) == [
+      "Mia turns 6½", "Ride a scooter", "Just for Mia", "Yes, even alone",
+      "Leo turns 5", "Ride a scooter", "Only with an adult",
+    ]
+    expect tab.texts(css("article hgroup p"))[0].starts_with("Wednesday, September 1, 2027")
+  })
+}
+
+test "a note alone is shown after the general ones, for its child, with no mark" with test_tabs {
+  play(() => {
+    Siblings { home, mia, leo, peanuts, .. } = siblings()
+    answer(home, home.tom, peanuts, years(1, 3), note: "Thinly")
+    make_exception(home, home.ann, peanuts, exception(leo, years(0, 0), note: "Smooth only"))
+    expect told(home, leo, peanuts) == ["Yes, even alone", "“Thinly” – Tom", "“Smooth only” – Ann"]
+    expect told(home, mia, peanuts) == ["Yes, even alone", "“Thinly” – Tom"]
+
+    tab = home.nia.open_tab("/books/{home.id}/questions")
+    expect tab.count(css(".just-for")) == 0
+    tab.click("Eat peanut butter")
+    expect tab.count(css(".just-for, .for-child")) == 0
+    expect tab.texts(css(".note")) == ["“Thinly” – Tom", "For Leo: “Smooth only” – Ann"]
+  })
+}
+
+test "it's Ask first for every child until both have answered, and then the other parent sees the exception"
+    with test_tabs {
+  play(() => {
+    Siblings { home, mia, leo, .. } = siblings()
+    gum = add_question(home, "Chew gum")
+    give(home, home.ann, gum, Answer {
+      limits: years(4, 5),
+      exceptions: [exception(mia, years(none, none))],
+    })
+
+    for child in [mia, leo] {
+      expect told(home, child, gum) == ["Ask first", "Waiting for Tom"]
+    }
+
+    tab = home.tom.open_tab("/books/{home.id}/questions/{gum.id}")
+    expect tab.count(css(".bar, .just-for, .for-child")) == 0
+
+    answer(home, home.tom, gum, years(4, 5))
+    tab.reload()
+    expect tab.texts(css(".for-child :is(h3, .bar-label > *)")) == [
+      "For Mia",
+      "What applies",
+      "Never",
+      "You",
+      "With an adult from 4, alone from 5",
+      "Ann",
+      "Never",
+    ]
+    expect told(home, mia, gum) == ["No", "Just for Mia"]
+    expect told(home, leo, gum) == ["Not yet", "With an adult from 4, on Sep 10, 2027"]
   })
 }

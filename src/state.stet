@@ -122,6 +122,11 @@ pub fn Question.rule_for(self, child_id: Str) -> Limits? {
   rulings.combine(@answers.first?.limits_for(child_id), @answers.second?.limits_for(child_id))
 }
 
+pub fn Question.has_exceptions(self) -> Bool {
+  (@answers.first is some(first) and not first.exceptions.is_empty())
+    or (@answers.second is some(second) and not second.exceptions.is_empty())
+}
+
 pub data Event { at: Moment, by_id: Text, deed: Text }
 
 // A date as the history gives it.

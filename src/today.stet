@@ -4,10 +4,17 @@ import server/backend { Now, User }
 import ../share/rulings { Opening, Verdict }
 import ./access
 import ./children { Child }
-import ./entries { Entry }
+import ./entries { Entry, Note }
 import ./state { State }
 
-pub data Line { entry: Entry, verdict: Verdict, next: Opening? }
+// `is_just_for_child` says that the child's ages aren't the general ones.
+pub data Line {
+  entry: Entry,
+  verdict: Verdict,
+  next: Opening?,
+  is_just_for_child: Bool,
+  notes: List<Note>,
+}
 
 // `lines` are for `child`, and there are none if that is.
 pub data Sheet { children: List<Child>, child: Child?, lines: List<Line> }
@@ -22,7 +29,7 @@ export query sheet(user: User, now: Now, db: State, family_id: Text, child_id: T
     every line in result.lines {
       line.entry.is_right_for(db, user.id, family_id)
         and db.question_in_use(family_id, line.entry.question.id) is some(saved)
-        and line.follows_from(saved, child.details.born, family.today(now))
+        and line.follows_from(saved, child, family.today(now))
     }
   }
 
@@ -38,14 +45,20 @@ export query sheet(user: User, now: Now, db: State, family_id: Text, child_id: T
   child = everyone.first_where(it => child_id is none or child_id == it.id)
     else return Sheet { children: everyone, child: none, lines: [] }
 
-  (born, today) = (child.details.born, viewer.family.today(now))
-  lines = entries.in_use(db, viewer).map(entry => Line {
-    verdict: rulings.verdict(entry.rule, born, today),
-    next: rulings.next_opening(entry.rule, born, today),
-    entry,
-  })
-
+  today = viewer.family.today(now)
+  lines = entries.in_use(db, viewer).map(entry => Line(entry, child, today))
   Sheet { children: everyone, child, lines }
+}
+
+fn Line.new(entry: Entry, child: Child, today: Date) -> Line {
+  (rule, born) = (entry.rule_for(child.id), child.details.born)
+  Line {
+    verdict: rulings.verdict(rule, born, today),
+    next: rulings.next_opening(rule, born, today),
+    is_just_for_child: entry.is_different_for(child.id),
+    notes: entry.notes_for(child.id),
+    entry,
+  }
 }
 
 spec fn Sheet.is_for_picked_child(self, db: State, family_id: Str, picked: Text?) -> Bool {
@@ -64,8 +77,10 @@ spec fn Sheet.is_for_picked_child(self, db: State, family_id: Str, picked: Text?
     }
 }
 
-spec fn Line.follows_from(self, saved: state.Question, born: Date, today: Date) -> Bool {
-  rule = rulings.combine(saved.answers.first?.limits, saved.answers.second?.limits)
-  @verdict == rulings.verdict(rule, born, today)
-    and @next == rulings.next_opening(rule, born, today)
+spec fn Line.follows_from(self, saved: state.Question, child: Child, today: Date) -> Bool {
+  (first, second) = (saved.answers.first, saved.answers.second)
+  rule = rulings.combine(first?.limits_for(child.id), second?.limits_for(child.id))
+  @verdict == rulings.verdict(rule, child.details.born, today)
+    and @next == rulings.next_opening(rule, child.details.born, today)
+    and @is_just_for_child == (rule != rulings.combine(first?.limits, second?.limits))
 }

@@ -12,7 +12,8 @@ import ./entries { Entry }
 import ./questions { Question }
 import ./state { State }
 
-pub data Permission { question: Question, verdict: Verdict }
+// `is_just_for_child` says that the child's ages aren't the general ones.
+pub data Permission { question: Question, verdict: Verdict, is_just_for_child: Bool }
 
 // A day on which a child reaches an age, and all that it opens.
 pub data Milestone { child: Child, on: Date, age: Age, permissions: List<Permission> }
@@ -56,7 +57,6 @@ export query list(
 }
 
 fn milestones(child: Child, book: [Entry], today: Date, last_day: Date) -> List<Milestone> {
-  spec born = child.details.born
   claim every milestone in result { milestone.comes_from(child, book, today, last_day) }
   claim covers(result, child, book, today, last_day)
 
@@ -66,19 +66,24 @@ fn milestones(child: Child, book: [Entry], today: Date, last_day: Date) -> List<
       milestone.age == age and milestone.comes_from(child, book, today, last_day)
     }
 
-    invariant are_all_filed(by_age, book[..done], born, today, last_day)
+    invariant are_all_filed(by_age, book[..done], child, today, last_day)
 
-    found = openings(entry.rule, child.details.born, today, last_day)
+    found = openings(entry.rule_for(child.id), child.details.born, today, last_day)
     for at, opening in found {
       invariant every age, milestone in by_age {
         milestone.age == age and milestone.comes_from(child, book, today, last_day)
       }
 
-      invariant are_all_filed(by_age, book[..done], born, today, last_day)
+      invariant are_all_filed(by_age, book[..done], child, today, last_day)
       invariant every earlier in found[..at] { is_filed(by_age, entry, earlier) }
 
       empty = Milestone { child, on: opening.on, age: opening.age, permissions: [] }
-      permission = Permission { question: entry.question, verdict: opening.verdict }
+      permission = Permission {
+        question: entry.question,
+        verdict: opening.verdict,
+        is_just_for_child: entry.is_different_for(child.id),
+      }
+
       by_age.get_or_insert(opening.age, empty).permissions.push(permission)
     }
   }

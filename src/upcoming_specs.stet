@@ -6,7 +6,8 @@ spec fn Milestone.is_true_of(self, db: State, family_id: Str) -> Bool {
   @child.is_saved_in(db, family_id) and every permission in @permissions {
     db.question_in_use(family_id, permission.question.id) is some(saved)
       and permission.question.shows(saved)
-      and @opening(permission).is_first_day_under(saved.rule(), @child.details.born)
+      and @opening(permission).is_first_day_under(saved.rule_for(@child.id), @child.details.born)
+      and permission.is_just_for_child == (saved.rule_for(@child.id) != saved.rule())
   }
 }
 
@@ -27,7 +28,7 @@ spec fn leaves_nothing_out(
       every opening: Opening {
         if db.saved_child(family_id, child_id) is some(child)
             and db.question_in_use(family_id, question_id) is some(saved)
-            and is_due(opening, saved.rule(), child.born, today, last_day) {
+            and is_due(opening, saved.rule_for(child_id), child.born, today, last_day) {
           found.any(it => it.child.id == child_id and it.opens(question_id, opening))
         }
       }
@@ -58,7 +59,8 @@ spec fn Milestone.comes_from(
     and every permission in @permissions {
       book.any(
         entry => entry.question == permission.question
-          and @opening(permission).is_first_day_under(entry.rule, child.details.born)
+          and @opening(permission).is_first_day_under(entry.rule_for(child.id), child.details.born)
+          and permission.is_just_for_child == entry.is_different_for(child.id)
       )
     }
 }
@@ -72,7 +74,7 @@ spec fn covers(
 ) -> Bool {
   every entry in book {
     every opening: Opening {
-      if is_due(opening, entry.rule, child.details.born, today, last_day) {
+      if is_due(opening, entry.rule_for(child.id), child.details.born, today, last_day) {
         found.any(it => it.child.id == child.id and it.opens(entry.question.id, opening))
       }
     }
@@ -82,13 +84,15 @@ spec fn covers(
 spec fn are_all_filed(
   by_age: Map<Age, Milestone>,
   book: [Entry],
-  born: Date,
+  child: Child,
   today: Date,
   last_day: Date,
 ) -> Bool {
   every entry in book {
     every opening: Opening {
-      if is_due(opening, entry.rule, born, today, last_day) { is_filed(by_age, entry, opening) }
+      if is_due(opening, entry.rule_for(child.id), child.details.born, today, last_day) {
+        is_filed(by_age, entry, opening)
+      }
     }
   }
 }

@@ -13,7 +13,7 @@ import ./answer_form { AnswerForm, TakeBackButton }
 import ./book_layout { BookLayout, Heading }
 import ./question_forms { QuestionEditor }
 import ./today_lines { Notes }
-import ./verdicts { VerdictBadge }
+import ./verdicts { JustFor, VerdictBadge }
 import ./wording
 
 view QuestionScreen(
@@ -36,7 +36,7 @@ view QuestionScreen(
     if not @children.is_empty() {
       <ul id="standings" aria-label="Today">
         for child in @children {
-          <Standing child={child} rule={@entry.rule} today={@book.today}/>
+          <Standing child={child} entry={@entry} today={@book.today}/>
         }
       </ul>
     }
@@ -52,12 +52,26 @@ view QuestionScreen(
   }
 }
 
+fn rule_for(entry: Entry, child: Child) -> Limits? {
+  own = entry.by_child.first_where(it => it.child.id == child.id) else return entry.rule
+  own.rule
+}
+
+// A nanny is given neither parent's answer, so for her this goes by the ages that apply.
+fn has_own_chart(entry: Entry, child: Child) -> Bool {
+  rule_for(entry, child) != entry.rule
+    or entry.mine?.exception_for(child.id) is not none
+    or entry.theirs?.exception_for(child.id) is not none
+}
+
+fn bars(book: Book, rule: Limits?, mine: Limits?, theirs: Limits?) -> List<Bar> {
+  [("What applies", rule), ("You", mine), (book.other_parent[..], theirs)].filter_map(
+    ((label, limits)) => Bar { label, limits: try limits }
+  )
+}
+
 view AgesCard(book: Book, children: [Child], entry: Entry) {
-  live bars = [
-    ("What applies", entry.rule),
-    ("You", entry.mine?.limits),
-    (book.other_parent[..], entry.theirs?.limits),
-  ].filter_map(((label, limits)) => Bar { label, limits: try limits })
+  live general = bars(book, entry.rule, entry.mine?.limits, entry.theirs?.limits)
 
   <div class="card stack">
     <h2>"From what age"</h2>
@@ -66,21 +80,47 @@ view AgesCard(book: Book, children: [Child], entry: Entry) {
         <VerdictBadge verdict={:ask_first}/>{wording.waiting_for(entry.waiting_for)}
       </p>
     }
-    if not @bars.is_empty() {
-      <AgeChart bars={@bars} children={children} today={book.today}/>
+    if not @general.is_empty() {
+      <AgeChart
+        bars={@general}
+        children={children.filter(it => not has_own_chart(entry, it))}
+        today={book.today}
+      />
     }
     <Notes notes={entry.notes}/>
+    for own in entry.by_child key own.child.id {
+      <Notes notes={own.notes} about={own.child.details.name}/>
+    }
+    for child in children if has_own_chart(entry, child) {
+      <ChildAges book={book} child={child} entry={entry}/>
+    }
   </div>
 }
 
-view Standing(child: Child, rule: Limits?, today: Date) {
+view ChildAges(book: Book, child: Child, entry: Entry) {
+  live own = bars(
+    book,
+    rule_for(entry, child),
+    entry.mine?.limits_for(child.id),
+    entry.theirs?.limits_for(child.id),
+  )
+
+  <section class="for-child">
+    <h3>"For {child.details.name}"</h3>
+    <AgeChart bars={@own} children={[child]} today={book.today}/>
+  </section>
+}
+
+view Standing(child: Child, entry: Entry, today: Date) {
   live born = child.details.born
-  live verdict = rulings.verdict(rule, @born, today)
+  live rule = rule_for(entry, child)
+  live verdict = rulings.verdict(@rule, @born, today)
 
   <li class="is-{@verdict.name}">
     <p><b>{child.details.name}</b>" · {ages.exact(ages.months_old(@born, today))}"</p>
     <VerdictBadge verdict={@verdict}/>
-    if rulings.next_opening(rule, @born, today) is some(next) {
+    if @rule != entry.rule { <JustFor name={child.details.name}/> }
+    if rulings.next_opening(@rule, @born, today) is some(next) {
       <small>{wording.opening(next)}</small>
     }
   </li>

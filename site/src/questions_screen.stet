@@ -15,7 +15,7 @@ view QuestionsScreen(family_id: Text) at "/books/{family_id}/questions" in BookL
   live put_away = @entries.map(it => it.question).filter(it => it.is_put_away)
   var is_adding = false
 
-  <Heading title="Questions" about="The ages that apply to every child in the family.">
+  <Heading title="Questions" about="The ages that apply, unless they're different for a child.">
     <button class="primary" on.click={@is_adding = true}>
       <Icon name={icons.plus}/>"Add a question"
     </button>
@@ -42,7 +42,7 @@ view QuestionsScreen(family_id: Text) at "/books/{family_id}/questions" in BookL
   }
 }
 
-// The two numbers are months, which the columns sort by.
+// The two numbers are months, which the columns sort by. `different_for` has children's names.
 data Row {
   id: Text,
   wording: Text,
@@ -51,6 +51,7 @@ data Row {
   alone: Int?,
   with_adult_text: Text,
   alone_text: Text,
+  different_for: List<Text>,
 }
 
 Row is fields.Fields
@@ -65,6 +66,9 @@ fn Row.new(entry: Entry) -> Row {
     alone: alone.map(it => sort_key(it)),
     with_adult_text: with_adult.map(it => wording.limit(it)) else "Ask first",
     alone_text: alone.map(it => wording.limit(it)) else "Ask first",
+    different_for: entry.by_child
+      .filter(it => it.rule != entry.rule)
+      .map(it => it.child.details.name),
   }
 }
 
@@ -85,9 +89,12 @@ view QuestionTable(family_id: Str, entries: [Entry]) {
   <DataTable table={@table} label="Questions" empty="There are no questions yet.">
     view cell(row, field) {
       match field {
-        "wording" => <a class="row-link" href="/books/{family_id}/questions/{row.id}">
-          {row.wording}
-        </a>
+        "wording" => {
+          <a class="row-link" href="/books/{family_id}/questions/{row.id}">{row.wording}</a>
+          for name in row.different_for key name {
+            <span class="badge has-name just-for">"Different for {name}"</span>
+          }
+        }
         "with_adult" => <span class.unanswered={row.with_adult is none}>{row.with_adult_text}</span>
         "alone" => <span class.unanswered={row.alone is none}>{row.alone_text}</span>
         else => "{@table.cell_text(row, field)}"

@@ -6,10 +6,10 @@ import ../../share/topics { Topic }
 import ../../src/entries { Note }
 import ../../src/today { Line }
 import ./question_forms { NewQuestionDialog, TopicOptions }
-import ./verdicts { VerdictIcon }
+import ./verdicts { JustFor, VerdictIcon }
 import ./wording
 
-pub view TodayLines(family_id: Str, lines: [Line]) {
+pub view TodayLines(family_id: Str, child_name: Str, lines: [Line]) {
   var search = ""
   var topic: Topic? = none
   var is_adding = false
@@ -42,6 +42,7 @@ pub view TodayLines(family_id: Str, lines: [Line]) {
     for verdict in Verdict.all {
       <VerdictGroup
         family_id={family_id}
+        child_name={child_name}
         verdict={verdict}
         lines={@found.filter(it => it.verdict == verdict)}
       />
@@ -58,7 +59,7 @@ fn matches(line: Line, search: Str, topic: Topic?) -> Bool {
     and search.words().list().all(word => text_search.contains(details.wording, word))
 }
 
-view VerdictGroup(family_id: Str, verdict: Verdict, lines: [Line]) {
+view VerdictGroup(family_id: Str, child_name: Str, verdict: Verdict, lines: [Line]) {
   live sorted = lines.sorted_by(line => text_search.fold(line.entry.question.details.wording))
 
   if not lines.is_empty() {
@@ -70,18 +71,19 @@ view VerdictGroup(family_id: Str, verdict: Verdict, lines: [Line]) {
       </h2>
       <ul>
         for line in @sorted key line.entry.question.id {
-          <LineRow family_id={family_id} line={line}/>
+          <LineRow family_id={family_id} child_name={child_name} line={line}/>
         }
       </ul>
     </section>
   }
 }
 
-view LineRow(family_id: Str, line: Line) {
+view LineRow(family_id: Str, child_name: Str, line: Line) {
   live question = line.entry.question
 
   <li>
     <a href="/books/{family_id}/questions/{@question.id}">{@question.details.wording}</a>
+    if line.is_just_for_child { <JustFor name={child_name}/> }
     if line.verdict is :ask_first {
       <small>{wording.waiting_for(line.entry.waiting_for)}</small>
     } else if line.next is some(next) {
@@ -89,12 +91,17 @@ view LineRow(family_id: Str, line: Line) {
     } else if line.verdict is :with_adult {
       <small>"Never alone"</small>
     }
-    <Notes notes={line.entry.notes}/>
+    <Notes notes={line.notes}/>
   </li>
 }
 
-pub view Notes(notes: [Note]) {
+// `about` names the child whom they're for, on a screen that has several.
+pub view Notes(notes: [Note], about: Str? = none) {
   for i, note in notes key i {
-    <p class="note">"“{note.text}” " <span class="muted">"– {note.parent}"</span></p>
+    <p class="note">
+      if about is some(name) { <b>"For {name}: "</b> }
+      "“{note.text}” "
+      <span class="muted">"– {note.parent}"</span>
+    </p>
   }
 }

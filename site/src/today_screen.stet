@@ -55,7 +55,7 @@ view TodaySheet(book: Book, sheet: Sheet, on.pick: Text) {
       view label(item) { <ChildLabel child={item} today={book.today}/> }
     </tabs.Tabs>
     <tabs.Panel id="children" class="stack">
-      <TodayLines family_id={book.id} lines={sheet.lines}/>
+      <TodayLines family_id={book.id} child_name={chosen.details.name} lines={sheet.lines}/>
     </tabs.Panel>
   } else if sheet.children.first() is some(oldest) {
     <p class="empty">

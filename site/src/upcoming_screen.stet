@@ -7,7 +7,7 @@ import ../../share/horizons { Horizon }
 import ../../src/families
 import ../../src/upcoming { Milestone }
 import ./book_layout { BookLayout, Heading }
-import ./verdicts { VerdictBadge }
+import ./verdicts { JustFor, VerdictBadge }
 import ./wording
 
 view UpcomingScreen(
@@ -59,6 +59,7 @@ view MilestoneRow(family_id: Str, milestone: Milestone, today: Date) {
               <a href="/books/{family_id}/questions/{permission.question.id}">
                 {permission.question.details.wording}
               </a>
+              if permission.is_just_for_child { <JustFor name={milestone.child.details.name}/> }
             </div>
             <VerdictBadge verdict={permission.verdict}/>
           </li>

@@ -23,3 +23,8 @@ pub view VerdictIcon(verdict: Verdict) {
 pub view VerdictBadge(verdict: Verdict) {
   <span class="verdict is-{verdict.name}"><VerdictIcon verdict={verdict}/>{label(verdict)}</span>
 }
+
+// Marks an answer whose ages aren't the general ones.
+pub view JustFor(name: Str) {
+  <span class="badge has-name just-for">"Just for {name}"</span>
+}
