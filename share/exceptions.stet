@@ -28,3 +28,7 @@ pub fn Answer.limits_for(self, child_id: Str) -> Limits {
 
   @exception_for(child_id)?.limits else @limits
 }
+
+pub fn Answer.without_exception(self, child_id: Str) -> Answer {
+  Answer { ..self, exceptions: Exceptions(@exceptions.filter(it => it.child_id != child_id)) }
+}

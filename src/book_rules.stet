@@ -22,7 +22,12 @@ fn only_own_answers(before: State, after: State, user_id: Str) -> Bool {
     is_reworded = earlier?.wording != question.wording
     Seat.all.all(seat => {
       answer = question.answers.at(seat)
-      is_untouched = if is_reworded { answer is none } else { answer == earlier?.answers.at(seat) }
+      is_untouched = if is_reworded {
+        answer is none
+      } else {
+        after.has_kept(key.0, earlier?.answers.at(seat), answer)
+      }
+
       is_untouched or before.families.get(key.0)?.parents.at(seat) == user_id
     })
   })
@@ -37,14 +42,14 @@ fn rewording_clears_answers(before: State, after: State) -> Bool {
 }
 
 // This covers putting a question away and bringing it back, too. Only a parent's leaving takes an
-// answer from one.
+// answer from one, and only a child's removal takes an exception.
 fn put_away_questions_stay(before: State, after: State) -> Bool {
   after.questions.all_changes(before.questions, (key, was, now) => {
     (some(earlier), some(question)) = (opened(was), opened(now)) else return true
     if not earlier.is_put_away and not question.is_put_away { return true }
     question.wording == earlier.wording and Seat.all.all(seat => {
       answer = question.answers.at(seat)
-      answer == earlier.answers.at(seat)
+      after.has_kept(key.0, earlier.answers.at(seat), answer)
         or (answer is none and after.families.get(key.0)?.parents.at(seat) is none)
     })
   })

@@ -150,7 +150,18 @@ export mutation remove(
   seen.check_unchanged(shown(id, child))
   history.record(edit db, edit tx, family_id, "removed {child.name}")
   proposals.end(edit db, edit tx, viewer, id, "ended the proposal")
+  take_exceptions(edit db, viewer, id)
   db.children.remove((family_id, id))
+}
+
+// This covers the questions that are put away too.
+fn take_exceptions(edit db: State, viewer: Viewer, child_id: Str) {
+  for key in db.questions.all().under(viewer.family_id).keys() {
+    question = access.question(db, viewer, key.1)
+    if question.mentions(child_id) {
+      db.put_question(viewer.family_id, key.1, question.without_child(child_id))
+    }
+  }
 }
 
 // A phone's keyboard often leaves a space after a name.

@@ -1,4 +1,6 @@
 // Scenes for making an exception for one child, and for what then applies.
+import calls { Edit, Seen }
+import tasks
 import test_tabs { BrowserTab, css }
 import server/scenarios
 import ../share/ages { day }
@@ -8,11 +10,12 @@ import ./children { Child }
 import ./questions { Question }
 import ./families
 import ./household {
-  Household, Siblings, add_child, add_question, allergic_mia, answer, entry, exception, give,
-  giving, make_exception, proposed, siblings,
+  Household, Siblings, add_child, add_question, agree, set_put_away, allergic_mia, answer, entry,
+  exception, give, giving, make_exception, proposed, siblings,
 }
 import ./main { play }
 import ./history
+import ./answers
 
 with scenarios
 
@@ -204,5 +207,82 @@ test "it's Ask first for every child until both have answered, and then the othe
     ]
     expect told(home, mia, gum) == ["No", "Just for Mia"]
     expect told(home, leo, gum) == ["Not yet", "With an adult from 4, on Sep 10, 2027"]
+  })
+}
+
+test "an exception follows a new name and birthday, outlasts a spell put away, and goes with its child"
+    with test_tabs {
+  play(() => {
+    Siblings { home, mia, peanuts, .. } = allergic_mia()
+    amelia = Child { ..mia, details: children.Details { name: "Amelia", born: day("2020-03-01") } }
+    _ = home.tom.send(Server.children.update(home.id, mia.id, Edit.of(mia.details, amelia.details)))
+    agree(home, home.ann)
+    expect told(home, amelia, peanuts) == ["No", "Just for Amelia", "“Allergic” – Ann"]
+
+    set_put_away(home, peanuts, true)
+    expect make_exception(home, home.ann, peanuts, exception(amelia, years(1, 3))) fails e
+      and e.message.contains("put away")
+    set_put_away(home, peanuts, false)
+    expect told(home, amelia, peanuts)[0] == "No"
+
+    old_screen = entry(home, home.ann, peanuts).mine
+    home.tom.send(Server.children.remove(home.id, Seen.of(amelia)))
+    expect home.ann.send(giving(home, peanuts, old_screen, old_screen)) fails e
+      and e.code == "changed_elsewhere"
+    expect give(home, home.ann, peanuts, old_screen) fails e and e.kind is :invalid
+    expect entry(home, home.ann, peanuts).mine == Answer { limits: years(1, 3) }
+    expect home.ann.send(Server.answers.counts(home.id)).differences == 1
+  })
+}
+
+test "removing a child takes both parents' exceptions for them, even if put away, and no others" {
+  play(() => {
+    Siblings { home, mia, leo, peanuts, .. } = allergic_mia()
+    for child in [mia, leo] {
+      make_exception(home, home.tom, peanuts, exception(child, years(4, 6)))
+    }
+
+    set_put_away(home, peanuts, true)
+    home.tom.send(Server.children.remove(home.id, Seen.of(mia)))
+    left = entry(home, home.ann, peanuts)
+    expect left.mine == Answer { limits: years(1, 3) }
+    expect left.theirs == Answer { limits: years(1, 3), exceptions: [exception(leo, years(4, 6))] }
+  })
+}
+
+test "an exception that races its child's removal isn't left behind" {
+  play(() => {
+    Siblings { home, mia, peanuts, .. } = siblings()
+    plain = Answer { limits: years(1, 3) }
+    excepting =
+      giving(home, peanuts, plain, Answer { ..plain, exceptions: [exception(mia, years(4, 6))] })
+    simulate(only: [], () => {
+      _ = tasks.map_index(2, i => {
+        if i == 0 { return home.ann.post_call(excepting) }
+        home.tom.post_call(Server.children.remove(home.id, Seen.of(mia)))
+      })
+    })
+
+    expect home.ann.send(Server.children.list(home.id)).size == 1
+    expect entry(home, home.ann, peanuts).mine == plain
+  })
+}
+
+test "removing a child warns of their exceptions even if there are none, and so does adding one"
+    with test_tabs {
+  play(() => {
+    home = siblings().home
+    tab = home.tom.open_tab("/books/{home.id}/family")
+    tab.click("Remove Mia")
+    expect tab.has_text(css("dialog"), "Any exceptions and reminders for them will be deleted")
+    tab.click(css("dialog button", text: "Remove"))
+
+    tab.type("Child's name", "Mia")
+    tab.type("Child's birthday", "2021-03-01")
+    tab.click("Add child")
+    for parent in [home.ann, home.tom] {
+      expect parent.open_tab("/books/{home.id}/family")
+        .is_visible("Mia will start with no exceptions.")
+    }
   })
 }

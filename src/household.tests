@@ -78,6 +78,11 @@ pub fn reword(home: Household, person: TestClient, question: Question, wording: 
   _ = person.send(Server.questions.update(home.id, question.id, change))
 }
 
+pub fn set_put_away(home: Household, question: Question, is_put_away: Bool) {
+  shown = Question { ..question, is_put_away: not is_put_away }
+  home.nia.send(Server.questions.set_put_away(home.id, Seen.of(shown), is_put_away))
+}
+
 pub fn entry(home: Household, person: TestClient, question: Question) -> Entry {
   person.send(Server.entries.one(home.id, question.id))
 }

@@ -123,6 +123,18 @@ pub State is saved_state.Stored {
     )
     proved require kept_put_away
 
+    kept_excepted = tx.keeps_rule(
+      "an exception is only made for a child in the book",
+      exceptions_are_for_children(before, after),
+    )
+    proved require kept_excepted
+
+    kept_removal = tx.keeps_rule(
+      "a child's exceptions go with them",
+      exceptions_leave_with_children(before, after),
+    )
+    proved require kept_removal
+
     kept_history = tx.keeps_rule(
       "nobody edits the history, or writes it in another's name",
       history_only_grows(before, after, user_id),

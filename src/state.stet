@@ -2,6 +2,7 @@
 // the reply is sent. rules.stet says how they may change, and access.stet who may see them.
 part rules
 part book_rules
+part exception_rules
 part history_rules
 part membership_rules
 part proposal_rules
@@ -125,6 +126,25 @@ pub fn Question.rule_for(self, child_id: Str) -> Limits? {
 pub fn Question.has_exceptions(self) -> Bool {
   (@answers.first is some(first) and not first.exceptions.is_empty())
     or (@answers.second is some(second) and not second.exceptions.is_empty())
+}
+
+// The ids of the children for whom this seat's answer has an exception.
+pub fn Question.excepted_by(self, seat: Seat) -> List<Text> {
+  answer = @answers.at(seat) else return []
+  answer.exceptions.map(it => it.child_id)
+}
+
+pub fn Question.mentions(self, child_id: Str) -> Bool {
+  Seat.all.any(seat => @excepted_by(seat).has(child_id))
+}
+
+pub fn Question.without_child(self, child_id: Str) -> Question {
+  answers = BySeat {
+    first: @answers.first.map(it => it.without_exception(child_id)),
+    second: @answers.second.map(it => it.without_exception(child_id)),
+  }
+
+  Question { ..self, answers }
 }
 
 pub data Event { at: Moment, by_id: Text, deed: Text }

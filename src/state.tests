@@ -1,6 +1,7 @@
 // These tests break each rule in rules.stet on purpose. The mutations never do, so nothing else
 // would notice if a rule were weakened or removed.
 import ../share/ages { day }
+import ../share/exceptions { Exception, Exceptions }
 import ../share/rulings { years }
 
 // Ann and Tom are the parents, and Nia is their nanny.
@@ -338,6 +339,73 @@ test "a question that's put away keeps its words and its answers" {
   answered.answers.first = each(none, some(Answer { limits: years(0, 0) }))
   expect not may_save("ann", answered, id: "ski") and not may_save("ann", reworded, id: "ski")
   expect not may_save("ann", Question { ..answered, wording: scooter().wording, is_put_away: true })
+}
+
+fn never_for(child_id: Str) -> Exception { Exception { child_id, limits: years(none, none) } }
+
+fn with_toms(question: Question, made: Exceptions) -> Question {
+  toms = Answer { limits: years(4, 10), exceptions: made }
+  Question { ..question, answers: BySeat { ..question.answers, second: toms } }
+}
+
+// Tom has an exception for each of Mia and Leo, on both questions.
+fn with_exceptions() -> State {
+  var db = sample()
+  db.children.insert(("okafors", "leo"), child_of("okafors", "2023-09-10"))
+  for (id, question) in [("scooter", scooter()), ("ski", ski())] {
+    db.put_question("okafors", id, with_toms(question, [never_for("mia"), never_for("leo")]))
+  }
+
+  db
+}
+
+fn may_resave(user_id: Str, question: Question, id: Str = "scooter") -> Bool {
+  is_allowed_from(with_exceptions(), user_id, db => db.put_question("okafors", id, question))
+}
+
+test "only its parent can change or end an exception, and not while its question is put away" {
+  changes: List<Exceptions> = [
+    [never_for("leo")],
+    [Exception { ..never_for("mia"), limits: years(0, 0) }, never_for("leo")],
+    [Exception { ..never_for("mia"), note: "Fine" }, never_for("leo")],
+  ]
+
+  for made in changes {
+    expect may_resave("tom", with_toms(scooter(), made))
+    expect not may_resave(each("ann", "nia"), with_toms(scooter(), made))
+    expect not may_resave("tom", with_toms(ski(), made), id: "ski")
+  }
+}
+
+test "an exception is only made for a child in the book, and by its own parent" {
+  expect may_save("tom", with_toms(scooter(), [never_for("mia")]))
+  expect not may_save("ann", with_toms(scooter(), [never_for("mia")]))
+  expect not may_save("tom", with_toms(scooter(), [never_for("leo")]))
+}
+
+// Has Ann remove Mia, and leave the two questions like this.
+fn may_remove_mia(before: State, in_use: Question, put_away: Question) -> Bool {
+  is_allowed_from(before, "ann", db => {
+    db.children.remove(("okafors", "mia"))
+    db.history.put(("okafors", "2"), event_by("ann", deed: "removed Mia"))
+    db.put_question("okafors", "scooter", in_use)
+    db.put_question("okafors", "ski", put_away)
+  })
+}
+
+test "a child's exceptions go with them, and nobody else's do" {
+  (in_use, put_away) =
+    (with_toms(scooter(), [never_for("leo")]), with_toms(ski(), [never_for("leo")]))
+  expect may_remove_mia(with_exceptions(), in_use, put_away)
+  wrong_lists: List<Exceptions> = [[], [never_for("mia"), never_for("leo")]]
+  for wrong in wrong_lists {
+    expect not may_remove_mia(with_exceptions(), with_toms(scooter(), wrong), put_away)
+    expect not may_remove_mia(with_exceptions(), in_use, with_toms(ski(), wrong))
+  }
+
+  var lenient = copy in_use
+  lenient.answers.second = Answer { limits: years(0, 0), exceptions: [never_for("leo")] }
+  expect not may_remove_mia(with_exceptions(), lenient, put_away)
 }
 
 // Takes Tom out of the family, with all of his answers but the one to `left_behind`.

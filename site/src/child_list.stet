@@ -69,9 +69,10 @@ view ChildRow(book: Book, child: Child) {
   </li>
 }
 
+// This is the same whether or not there are any, since the other parent's may be hidden.
 fn cost_of_removing(book: Book) -> Text {
-  kept = "The questions and your answers stay as they are."
-  if book.has_both_parents { "{kept} Adding them again takes both parents." } else { kept }
+  cost = "Any exceptions and reminders for them will be deleted, whoever made them, even on questions that are put away. The questions and the general ages stay as they are."
+  if book.has_both_parents { "{cost} Adding them again takes both parents." } else { cost }
 }
 
 view NewChildForm(book: Book) {

@@ -27,6 +27,7 @@ pub view ProposalCard(book: Book, proposal: Proposal) {
       <dt>"Proposed"</dt>
       <dd><Described book={book} details={proposal.details}/></dd>
     </dl>
+    if proposal.was is none { <p>"{@name} will start with no exceptions."</p> }
     <div class="row">
       if proposal.is_mine {
         <button
