@@ -63,6 +63,9 @@ nav .count { background: var(--primary); color: var(--primary-foreground) }
 .just-for { display: block; width: fit-content; margin-block: 0.15rem; border: 1px solid; background: var(--card); color: var(--primary-text) }
 .for-child { display: grid; gap: 0.75rem; margin: 0; padding-top: 1rem; border-top: 1px solid var(--border) }
 .for-child h3 { margin: 0 }
+.exception { min-width: 0; margin: 0; padding: 0.5rem 1rem 0.75rem; border: 1px solid var(--border); border-radius: var(--radius) }
+.exception legend { padding-inline: 0.35rem }
+.exception > button { justify-self: start }
 
 /* Signing in */
 .welcome {

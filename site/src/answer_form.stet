@@ -2,10 +2,13 @@
 import calls
 import editing { Draft }
 import widgets/dialog
+import widgets/menus
 import widgets/toasts
 import ../../share/ages
-import ../../share/rulings { Limit }
+import ../../share/exceptions { NoteText }
+import ../../share/rulings { Limit, Limits }
 import ../../src/answers { Asked }
+import ../../src/children { Child }
 import ../../src/entries { Entry }
 import ../../src/questions { Question }
 import ./layout { Field }
@@ -15,10 +18,20 @@ pub fn asked(question: Question) -> Asked {
   Asked { id: question.id, wording: question.details.wording }
 }
 
-// `children` are any buttons to put beside Save.
-pub view AnswerForm(family_id: Str, entry: Entry, children: view()) {
+// `everyone` has the book's children, and `children` are any buttons to put beside Save.
+pub view AnswerForm(family_id: Str, entry: Entry, everyone: [Child], children: view()) {
   live decision = calls.deciding_on(asked(entry.question))
   var draft = Draft.of(entry.mine)
+  live unexcepted =
+    everyone.filter(child => not @draft.exceptions.any(it => it.child_id.text() == child.id))
+
+  // The child whose exception was just added, and so takes the focus.
+  var newest: Text? = none
+
+  fn add_exception(child_id: Str) {
+    @draft.exceptions.add().child_id.set(child_id)
+    @newest = child_id
+  }
 
   // The key has the words, so that a rewording clears ages that haven't been saved yet too.
   <form
@@ -29,29 +42,79 @@ pub view AnswerForm(family_id: Str, entry: Entry, children: view()) {
       toasts.show("Your answer is saved.", kind: :success)
     }
   >
-    <div class="fields">
-      <LimitField label="With an adult" limit={edit @draft.limits.with_adult}/>
-      <LimitField label="Alone" limit={edit @draft.limits.alone}/>
-      <div class="wide">
-        <Field
-          label="Note for the nanny"
-          value={edit @draft.note}
-          placeholder="Optional"
-          autocomplete="off"
+    <AgeFields limits={edit @draft.limits} note={edit @draft.note}/>
+    for i, made in @draft.exceptions {
+      name = everyone.first_where(it => it.id == made.child_id.text())?.details.name
+        else "a child who was removed"
+      <fieldset class="exception">
+        <legend>"Exception for {name}"</legend>
+        <AgeFields
+          limits={edit @draft.exceptions[i].limits}
+          note={edit @draft.exceptions[i].note}
+          whose=" for {name}"
+          autofocus={@newest == made.child_id.text()}
         />
-      </div>
-    </div>
-    <footer><button class="primary">"Save answer"</button> children()</footer>
+        <button
+          type="button"
+          class="ghost small"
+          aria-label="Remove exception for {name}"
+          on.click={_ = @draft.exceptions.remove(i)}
+        >
+          "Remove exception"
+        </button>
+      </fieldset>
+    }
+    <footer>
+      <button class="primary">"Save answer"</button>
+      if not @unexcepted.is_empty() {
+        <menus.Menu class="ghost">
+          view label() { "Add an exception" }
+          for child in @unexcepted {
+            <menus.MenuItem class="has-name" on.click={add_exception(child.id)}>
+              "For {child.details.name}"
+            </menus.MenuItem>
+          }
+        </menus.Menu>
+      }
+      children()
+    </footer>
   </form>
 }
 
-view LimitField(label: Str, edit limit: Draft<Limit>) {
+// `whose` ends each label for a screen reader, which would otherwise hear several alike.
+view AgeFields(
+  edit limits: Draft<Limits>,
+  edit note: Draft<NoteText>,
+  whose: Str = "",
+  autofocus: Bool = false,
+) {
+  <div class="fields">
+    <LimitField
+      label="With an adult"
+      aria-label="With an adult{whose}"
+      limit={edit @limits.with_adult}
+      autofocus={autofocus}
+    />
+    <LimitField label="Alone" aria-label="Alone{whose}" limit={edit @limits.alone}/>
+    <div class="wide">
+      <Field
+        label="Note for the nanny"
+        aria-label="Note for the nanny{whose}"
+        value={edit @note}
+        placeholder="Optional"
+        autocomplete="off"
+      />
+    </div>
+  </div>
+}
+
+view LimitField(label: Str, edit limit: Draft<Limit>, ...select) {
   live choices = ages.all().map(age => Limit.from(age)) + [Limit.not_ever]
 
   <div>
     <label>
       {label}
-      <select value={edit @limit} required>
+      <select value={edit @limit} required ...>
         <option value="">"Choose…"</option>
         for choice in @choices key choice {
           <option value="{choice}">{wording.limit(choice)}</option>

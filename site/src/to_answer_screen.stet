@@ -2,7 +2,7 @@
 import icons { Icon }
 import ../../share/ages
 import ../../src/answers
-import ../../src/children
+import ../../src/children { Child }
 import ../../src/entries { Entry }
 import ../../src/families
 import ./answer_form { AnswerForm }
@@ -29,11 +29,11 @@ view ToAnswerScreen(family_id: Text) at "/books/{family_id}/to-answer" in BookLa
     </div>
   }
   for entry in @awaiting key entry.question.id {
-    <AwaitingCard family_id={family_id} entry={entry}/>
+    <AwaitingCard family_id={family_id} entry={entry} children={@children}/>
   }
 }
 
-view AwaitingCard(family_id: Str, entry: Entry) {
+view AwaitingCard(family_id: Str, entry: Entry, children: [Child]) {
   live details = entry.question.details
 
   <article class="card stack" aria-label={@details.wording}>
@@ -44,6 +44,6 @@ view AwaitingCard(family_id: Str, entry: Entry) {
         if entry.waiting_for.size == 1 { " · Only your answer is missing" }
       </p>
     </hgroup>
-    <AnswerForm family_id={family_id} entry={entry}/>
+    <AnswerForm family_id={family_id} entry={entry} everyone={children}/>
   </article>
 }
