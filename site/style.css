@@ -65,6 +65,8 @@ nav .count { background: var(--primary); color: var(--primary-foreground) }
 .for-child h3 { margin: 0 }
 .exception { min-width: 0; margin: 0; padding: 0.5rem 1rem 0.75rem; border: 1px solid var(--border); border-radius: var(--radius) }
 .exception legend { padding-inline: 0.35rem }
+.reminder { border-color: var(--primary) }
+.reminder p { margin: 0 }
 .exception > button { justify-self: start }
 
 /* Signing in */

@@ -223,3 +223,9 @@ pub fn visible_answers(asking: Viewer, saved: Question) -> (Answer?, Answer?) {
   mine = saved.answers.at(seat) else return (none, none)
   (mine, saved.answers.at(seat.other()))
 }
+
+// Gives the ids of the children of whom the viewer is reminded. Nobody sees another's reminders.
+pub fn visible_reminders(asking: Viewer, saved: Question) -> List<Text> {
+  seat = asking.seat else return []
+  saved.reminders_for(seat)
+}

@@ -147,6 +147,7 @@ export query counts(user: User, db: State, family_id: Text) -> Counts {
 }
 
 // Gives the caller's answer or changes it, with its exceptions, or with none takes it back.
+// `need_none` has the ids of the children who, they say, need no exception.
 export mutation give(
   user: User,
   edit db: State,
@@ -154,11 +155,13 @@ export mutation give(
   family_id: Text,
   seen: Seen<Asked>,
   change: Edit<Answer?>,
+  need_none: List<Text> = [],
 ) -> Answer? {
   spec asked = seen.value
 
-  // It's accepted just when a parent has read today's words and their own latest answer, and its
-  // exceptions are for children in the book.
+  // It's accepted just when a parent has read today's words and their own latest answer, its
+  // exceptions are for children in the book, and they've decided about each that they're reminded
+  // of.
   claim succeeds
     == ((old db).families.row(family_id) is some(family)
       and family.has_parent(user.id)
@@ -166,13 +169,27 @@ export mutation give(
       and earlier.wording == asked.wording
       and change.over(earlier.answer_by(family, user.id)) returns typed
       and (typed is not some(given)
-        or given.exceptions.all(it => (old db).children.row((family_id, it.child_id)) is not none)))
+        or (given.exceptions.all(it => (old db).children.row((family_id, it.child_id)) is not none)
+          and every child_id: Text {
+            if earlier.reminds(family, user.id, child_id) {
+              need_none.has(child_id) or given.exceptions.any(it => it.child_id == child_id)
+            }
+          })))
 
   claim if succeeds and db.families.row(family_id) is some(family) {
     (old db).saved_question(family_id, asked.id) is some(earlier)
       and result == change.over(earlier.answer_by(family, user.id))
       and db.question_in_use(family_id, asked.id) is some(saved)
       and saved.answer_by(family, user.id) == result
+  }
+
+  // Saving an answer ends its parent's reminders.
+  claim if succeeds
+      and db.families.row(family_id) is some(family)
+      and (old db).saved_question(family_id, asked.id)?.answer_by(family, user.id) is none
+      and result is not none {
+    db.saved_question(family_id, asked.id) is some(saved)
+      and every child_id: Text { not saved.reminds(family, user.id, child_id) }
   }
 
   // The history's line has no age and no child in it.
@@ -188,11 +205,15 @@ export mutation give(
   seen.check_unchanged(Asked { id, wording: question.wording }, message: reworded)
   was = question.answers.at(seat)
   answer = change.over(was)
-  if answer is some(given) { check_exceptions(db, viewer, given) }
+  if answer is some(given) {
+    check_exceptions(db, viewer, given)
+    check_decided(db, viewer, question.reminders_for(seat), given, need_none)
+  }
+
   if answer == was { return answer }
 
   history.record(edit db, edit tx, family_id, "{verb_for(was, answer)} “{question.wording}”")
-  question.answers.set(seat, answer)
+  question.set_answer(seat, answer)
   db.put_question(family_id, id, question)
 
   // This is why the store's rules are kept: only the caller's seat has changed.
@@ -207,6 +228,15 @@ export mutation give(
 fn check_exceptions(db: State, viewer: Viewer, answer: Answer) {
   if not answer.exceptions.all(it => db.children.has((viewer.family_id, it.child_id))) {
     fail calls.invalid("One of those exceptions is for a child who isn't in this book.")
+  }
+}
+
+// Otherwise fixing a typo in a question could make an allergy forgotten.
+fn check_decided(db: State, viewer: Viewer, reminders: [Text], answer: Answer, need_none: [Text]) {
+  if reminders.first_where(id => answer.exception_for(id) is none and not need_none.has(id))
+      is some(id) {
+    name = access.child(db, viewer, id).name
+    fail calls.invalid("Make an exception for {name}, or say that none is needed.")
   }
 }
 

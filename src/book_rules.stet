@@ -64,10 +64,16 @@ fn answers_leave_too(before: State, after: State) -> Bool {
 }
 
 fn State.has_no_answers(self, family_id: Str, seat: Seat) -> Bool {
-  claim result == every id: Text { @saved_question(family_id, id)?.answers.at(seat) is none }
+  claim result == every id: Text { has_nothing_from(@saved_question(family_id, id), seat) }
 
   @questions.keys_in(:under(family_id))
-    .all(key => opened(@questions.get(key))?.answers.at(seat) is none)
+    .all(key => has_nothing_from(opened(@questions.get(key)), seat))
+}
+
+// Whether this seat has no answer there, and no reminder either.
+pub fn has_nothing_from(saved: Question?, seat: Seat) -> Bool {
+  question = saved else return true
+  question.answers.at(seat) is none and question.reminders.all(it => it.seat != seat)
 }
 
 // Answers are kept by seat, so whoever took an empty one would seem to have given any that it had.
@@ -80,8 +86,8 @@ spec fn State.empty_seats_have_no_answers(self) -> Bool {
 pub proof fn a_new_server_has_no_stray_answers() { claim State {}.empty_seats_have_no_answers() }
 
 fn is_answered_by_parents(question: Question?, family: Family?) -> Bool {
-  (question?.answers.first is none or family?.parents.first is not none)
-    and (question?.answers.second is none or family?.parents.second is not none)
+  (has_nothing_from(question, :first) or family?.parents.first is not none)
+    and (has_nothing_from(question, :second) or family?.parents.second is not none)
 }
 
 // This reads every question on the server.
@@ -99,11 +105,12 @@ fn opened<T: Copy>(row: Private<T>?) -> T? {
   stored.read(private_rows.read_as(stored.owner))
 }
 
-// Whether a question's row is as it was, but for having no answer in `seat`.
+// Whether a question's row is as it was, but for having nothing from `seat`.
 pub spec fn lost_only_answer(was: Private<Question>?, now: Private<Question>?, seat: Seat) -> Bool {
   opened(was) is some(earlier)
     and opened(now) is some(question)
     and question.wording == earlier.wording
     and question.answers.at(seat) is none
     and question.answers.at(seat.other()) == earlier.answers.at(seat.other())
+    and question.reminders == earlier.reminders.filter(it => it.seat != seat)
 }

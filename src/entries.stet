@@ -25,6 +25,7 @@ pub data Entry {
   waiting_for: List<Text>,
   mine: Answer?,
   theirs: Answer?,
+  reminders: List<Text>,  // The ids of the children about whom the caller has to decide again.
 }
 
 // Whether this is true to the question that's saved under its id, and has only the answers that
@@ -37,6 +38,7 @@ pub spec fn Entry.is_right_for(self, db: State, user_id: Str, family_id: Str) ->
     and @mine == saved.answer_by(family, user_id)
     and @theirs == (if @mine is none { none } else { saved.answer_by_other(family, user_id) })
     and (@rule is not none or (@notes.is_empty() and @by_child.is_empty()))
+    and (every id: Text { @reminders.has(id) == saved.reminds(family, user_id, id) })
     and (every own in @by_child {
       own.child.is_saved_in(db, family_id)
         and own.rule == saved.rule_for(own.child.id)
@@ -65,6 +67,7 @@ fn Entry.new(db: State, viewer: Viewer, id: Str, saved: state.Question) -> Entry
       .map(seat => parent_name(db, viewer, seat)),
     mine,
     theirs,
+    reminders: access.visible_reminders(viewer, saved),
   }
 }
 

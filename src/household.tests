@@ -103,14 +103,23 @@ pub fn giving(
   question: Question,
   was: Answer?,
   now: Answer?,
+  need_none: [Child] = [],
 ) -> ExportCall<Answer?> {
   asked = Asked { id: question.id, wording: question.details.wording }
-  Server.answers.give(home.id, Seen.of(asked), Edit.of(was, now))
+  Server.answers.give(home.id, Seen.of(asked), Edit.of(was, now), need_none.map(it => it.id))
 }
 
 // Replaces the parent's whole answer, or with none takes it back.
-pub fn give(home: Household, parent: TestClient, question: Question, now: Answer?) {
-  _ = parent.send(giving(home, question, entry(home, parent, question).mine, now))
+pub fn give(
+  home: Household,
+  parent: TestClient,
+  question: Question,
+  now: Answer?,
+  need_none: [Child] = [],
+) {
+  _ = parent.send(
+    giving(home, question, entry(home, parent, question).mine, now, need_none: need_none)
+  )
 }
 
 pub fn exception(child: Child, limits: Limits, note: NoteText = "") -> Exception {

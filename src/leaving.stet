@@ -70,7 +70,7 @@ fn take_answers(edit db: State, viewer: Viewer, seat: Seat) {
   keys = db.questions.all().under(viewer.family_id).keys()
   for done, key in keys {
     invariant every cleared in keys[..done] {
-      db.saved_question(cleared.0, cleared.1)?.answers.at(seat) is none
+      state.has_nothing_from(db.saved_question(cleared.0, cleared.1), seat)
     }
 
     // This is how the prover knows that the other parent's answers are left alone.
@@ -82,7 +82,7 @@ fn take_answers(edit db: State, viewer: Viewer, seat: Seat) {
     }
 
     var question = access.question(db, viewer, key.1)
-    question.answers.set(seat, none)
+    question.empty_seat(seat)
     db.put_question(viewer.family_id, key.1, question)
   }
 }

@@ -2,7 +2,6 @@
 import calls { Edit, Seen }
 import server/backend { Tx, User }
 import server/private_rows { Private }
-import ../share/seats { BySeat }
 import ../share/spelling
 import ../share/topics { Topic }
 import ./access { Viewer }
@@ -58,7 +57,8 @@ export mutation update(
     deed = "reworded “{question.wording}” to “{wording}”, which cleared its answers"
     history.record(edit db, edit tx, family_id, deed)
     question.wording = wording
-    question.answers = BySeat {}
+    question.set_answer(:first, none)
+    question.set_answer(:second, none)
   }
 
   question.topic = typed.topic

@@ -31,6 +31,11 @@ pub spec fn Question.answer_by_other(self, family: Family, user_id: Str) -> Answ
   if family.parents.second == user_id { @answers.first } else { none }
 }
 
+// Whether this user has yet to decide about that child again, which a nanny never has.
+pub spec fn Question.reminds(self, family: Family, user_id: Str, child_id: Text) -> Bool {
+  family.seat_of(user_id) is some(seat) and @reminders.has(Reminder { seat, child_id })
+}
+
 pub spec fn State.has_member(self, family_id: Str, user_id: Str) -> Bool {
   @families.row(family_id) is some(family) and family.has_member(user_id)
 }

@@ -94,11 +94,15 @@ pub data Proposal { id: Text, by_id: Text, child: Child }
 pub type Wording = Text
   where not it.is_blank() and it.char_count() <= 140, "Write a question of up to 140 characters."
 
+// The parent in this seat had an exception for this child, until their answer was cleared.
+pub data Reminder { seat: Seat, child_id: Text }
+
 pub data Question {
   wording: Wording,
   topic: Topic,
   answers: BySeat<Answer> = BySeat {},
   is_put_away: Bool = false,
+  reminders: List<Reminder> = [],
 }
 
 // The general ages that apply, or none if the nanny has to ask first.
@@ -134,8 +138,35 @@ pub fn Question.excepted_by(self, seat: Seat) -> List<Text> {
   answer.exceptions.map(it => it.child_id)
 }
 
+// The ids of the children of whom the parent in this seat is reminded.
+pub fn Question.reminders_for(self, seat: Seat) -> List<Text> {
+  claim every child_id: Text {
+    result.has(child_id) == @reminders.has(Reminder { seat, child_id })
+  }
+
+  @reminders.filter(it => it.seat == seat).map(it => it.child_id)
+}
+
+// Clearing an answer leaves a reminder for each of its exceptions, and giving one ends those.
+pub fn Question.set_answer(edit self, seat: Seat, take answer: Answer?) {
+  if answer is none {
+    @reminders += @excepted_by(seat).map(child_id => Reminder { seat, child_id })
+  } else {
+    @reminders.retain(it => it.seat != seat)
+  }
+
+  @answers.set(seat, answer)
+}
+
+// This leaves no reminders, which would pass to whoever took the seat next.
+pub fn Question.empty_seat(edit self, seat: Seat) {
+  @answers.set(seat, none)
+  @reminders.retain(it => it.seat != seat)
+}
+
 pub fn Question.mentions(self, child_id: Str) -> Bool {
   Seat.all.any(seat => @excepted_by(seat).has(child_id))
+    or @reminders.any(it => it.child_id == child_id)
 }
 
 pub fn Question.without_child(self, child_id: Str) -> Question {
@@ -144,7 +175,7 @@ pub fn Question.without_child(self, child_id: Str) -> Question {
     second: @answers.second.map(it => it.without_exception(child_id)),
   }
 
-  Question { ..self, answers }
+  Question { ..self, answers, reminders: @reminders.filter(it => it.child_id != child_id) }
 }
 
 pub data Event { at: Moment, by_id: Text, deed: Text }

@@ -408,6 +408,65 @@ test "a child's exceptions go with them, and nobody else's do" {
   expect not may_remove_mia(with_exceptions(), lenient, put_away)
 }
 
+fn reminding_tom(question: Question, child_ids: [Text]) -> Question {
+  reminders = child_ids.map(child_id => Reminder { seat: :second, child_id })
+  Question { ..question, answers: BySeat {}, reminders }
+}
+
+// Tom is reminded of Mia, on both questions.
+fn with_reminders() -> State {
+  var db = sample()
+  db.put_question("okafors", "scooter", reminding_tom(scooter(), ["mia"]))
+  db.put_question("okafors", "ski", reminding_tom(ski(), ["mia"]))
+  db
+}
+
+test "each cleared exception leaves its own parent a reminder, and nothing else does" {
+  bike = Question { ..scooter(), wording: "Ride a bike" }
+  expect may_resave("nia", reminding_tom(bike, ["mia", "leo"]))
+  expect not may_resave("nia", reminding_tom(bike, ["mia"]))
+  expect not may_resave("tom", Question {
+    ..scooter(),
+    answers: BySeat { first: scooter().answers.first },
+  })
+
+  var misplaced = reminding_tom(bike, ["mia", "leo"])
+  misplaced.reminders.push(Reminder { seat: :first, child_id: "mia" })
+  expect not may_resave("nia", misplaced)
+  expect not may_save("nia", reminding_tom(bike, ["mia"]), id: each("scooter", "another"))
+}
+
+test "a reminder lasts until its parent answers, or its child is removed" {
+  (in_use, put_away) = (reminding_tom(scooter(), []), reminding_tom(ski(), []))
+  answered = Question { ..in_use, answers: BySeat { second: scooter().answers.second } }
+  for user_id in ["ann", "tom", "nia"] {
+    for question in [in_use, Question { ..in_use, wording: "Ride a bike" }, answered] {
+      expect is_allowed_from(
+        with_reminders(),
+        user_id,
+        db => db.put_question("okafors", "scooter", question),
+      ) == (user_id == "tom" and question == answered)
+    }
+  }
+
+  expect may_remove_mia(with_reminders(), in_use, put_away)
+  expect not may_remove_mia(with_reminders(), in_use, reminding_tom(ski(), ["mia"]))
+}
+
+test "a parent's reminders go with them" {
+  expect is_allowed_from(with_reminders(), "tom", db => {
+    remove_tom(edit db)
+    db.put_question("okafors", "scooter", reminding_tom(scooter(), []))
+    db.put_question("okafors", "ski", reminding_tom(ski(), []))
+  })
+
+  expect not is_allowed_from(with_reminders(), "tom", db => {
+    remove_tom(edit db)
+    db.put_question("okafors", "scooter", reminding_tom(scooter(), []))
+    db.put_question("okafors", "ski", reminding_tom(ski(), ["mia"]))
+  })
+}
+
 // Takes Tom out of the family, with all of his answers but the one to `left_behind`.
 fn remove_tom(edit db: State, left_behind: Str = "") {
   db.families.put("okafors", Family { ..okafors(), parents: BySeat { first: "ann" } })

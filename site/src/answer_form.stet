@@ -64,6 +64,9 @@ pub view AnswerForm(family_id: Str, entry: Entry, everyone: [Child], children: v
         </button>
       </fieldset>
     }
+    for child in @unexcepted if entry.reminders.has(child.id) {
+      <Reminder child={child} on.except={add_exception(child.id)}/>
+    }
     <footer>
       <button class="primary">"Save answer"</button>
       if not @unexcepted.is_empty() {
@@ -79,6 +82,26 @@ pub view AnswerForm(family_id: Str, entry: Entry, everyone: [Child], children: v
       children()
     </footer>
   </form>
+}
+
+// The box isn't in the draft, and isn't stored, so a tick can't outlast the reminder that it was
+// for.
+view Reminder(child: Child, on.except) {
+  live name = child.details.name
+
+  <fieldset class="exception reminder">
+    <legend>"You had an exception for {@name}"</legend>
+    <p>"It was cleared with your last answer, so decide again."</p>
+    <div class="row">
+      <button type="button" class="has-name" on.click={on.except()}>
+        "Make an exception for {@name}"
+      </button>
+      <label>
+        <input type="checkbox" name="need_none" value={child.id} data-never-store=""/>
+        "{@name} needs no exception"
+      </label>
+    </div>
+  </fieldset>
 }
 
 // `whose` ends each label for a screen reader, which would otherwise hear several alike.
@@ -132,7 +155,7 @@ pub view TakeBackButton(family_id: Str, entry: Entry) {
     class="ghost"
     on.click={
       change = calls.Edit.of(entry.mine, none)
-      detail = "It will be “Ask first” until you answer again."
+      detail = cost_of_taking_back(entry)
       if await dialog.confirm("Take back your answer?", detail: detail, accept: "Take it back") {
         _ = await Server.answers.give(family_id, @decision.seen, change)
       }
@@ -140,4 +163,10 @@ pub view TakeBackButton(family_id: Str, entry: Entry) {
   >
     "Take back my answer"
   </button>
+}
+
+fn cost_of_taking_back(entry: Entry) -> Text {
+  cost = "It will be “Ask first” until you answer again."
+  if entry.mine?.exceptions.is_empty() != false { return cost }
+  "{cost} Your exceptions will be cleared too, and you'll be reminded to decide about them again."
 }

@@ -45,7 +45,7 @@ pub view LeaveButton(book: Book) {
 
 fn cost_of_leaving(book: Book) -> Str {
   if book.is_parent {
-    "Your answers will be deleted, and everything will be “Ask first”."
+    "Your answers will be deleted, with your exceptions and reminders, and everything will be “Ask first”."
   } else {
     "You'll need a new invitation to come back."
   }

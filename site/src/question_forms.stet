@@ -57,7 +57,7 @@ pub view QuestionEditor(family_id: Str, question: Question, on.close) {
       />
       <label>"Topic" <select value={edit @draft.topic}><TopicOptions/></select></label>
       <p class="alert warning">
-        "Changing the words clears both parents' answers, so it will be “Ask first” until they've answered again."
+        "Changing the words clears both parents' answers, so it will be “Ask first” until they've answered again. Any exceptions are cleared too, and whoever made one is reminded of it."
       </p>
       <footer>
         <button class="primary">"Save"</button>
