@@ -18,6 +18,10 @@ pub fn Answer.exception_for(self, child_id: Str) -> Exception? {
   @exceptions.first_where(it => it.child_id == child_id)
 }
 
+pub fn Answer.has_exception_for(self, child_id: Str) -> Bool {
+  @exception_for(child_id) is not none
+}
+
 // This parent's ages for a child. The code and the other claims all go through this.
 pub fn Answer.limits_for(self, child_id: Str) -> Limits {
   claim if @exceptions.any(it => it.child_id == child_id) {
@@ -31,4 +35,18 @@ pub fn Answer.limits_for(self, child_id: Str) -> Limits {
 
 pub fn Answer.without_exception(self, child_id: Str) -> Answer {
   Answer { ..self, exceptions: Exceptions(@exceptions.filter(it => it.child_id != child_id)) }
+}
+
+// Makes these ages the exception for a child, and keeps any note that it had.
+pub fn Answer.with_ages_for(self, child_id: Str, limits: Limits) -> Answer {
+  claim result.limits_for(child_id) == limits
+  claim result.exception_for(child_id)?.note == (@exception_for(child_id)?.note else "")
+  claim result.limits == @limits and result.note == @note
+  claim every other: Text {
+    other == child_id or result.exception_for(other) == @exception_for(other)
+  }
+
+  made = Exception { child_id, limits, note: @exception_for(child_id)?.note else "" }
+  others = @exceptions.filter(it => it.child_id != child_id)
+  Answer { ..self, exceptions: Exceptions(others + [made]) }
 }

@@ -32,12 +32,14 @@ export query awaiting(user: User, db: State, family_id: Text) -> List<Entry> {
   entries.in_use(db, access.parent(db, user, family_id, :answer)).filter(it => it.mine is none)
 }
 
-// `matters_for` has the ids of the children who may do less today under one answer.
+// `by_child` has the ids of the children who have an exception, and for whom the parents' ages
+// differ. `matters_for` has those of the children who may do less today under one answer.
 pub data Difference {
   question: Question,
   mine: Answer,
-  theirs: Limits,
+  theirs: Answer,
   rule: Limits,
+  by_child: List<Text>,
   matters_for: List<Text>,
 }
 
@@ -56,7 +58,7 @@ export query differences(user: User, now: Now, db: State, family_id: Text) -> Li
       db.question_in_use(family_id, found.question.id) is some(saved)
         and found.question.shows(saved)
         and found.mine == saved.answer_by(family, user.id)
-        and found.theirs == saved.answer_by_other(family, user.id)?.limits
+        and found.theirs == saved.answer_by_other(family, user.id)
         and found.rule == saved.rule()
     }
   }
@@ -66,7 +68,15 @@ export query differences(user: User, now: Now, db: State, family_id: Text) -> Li
       every id: Text {
         found.matters_for.has(id)
           == (db.saved_child(family_id, id) is some(child)
-            and found.matters_at(ages.months_old(child.born, family.today(now))))
+            and found.matters_at(id, ages.months_old(child.born, family.today(now))))
+      }
+    }
+  }
+
+  claim if succeeds {
+    every found in result {
+      every id: Text {
+        found.by_child.has(id) == (db.saved_child(family_id, id) is not none and found.is_about(id))
       }
     }
   }
@@ -86,28 +96,46 @@ export query differences(user: User, now: Now, db: State, family_id: Text) -> Li
 spec fn has_different_ages(saved: state.Question) -> Bool {
   saved.answers.first is some(first)
     and saved.answers.second is some(second)
-    and first.limits != second.limits
+    and (first.limits != second.limits
+      or any child_id: Text { first.limits_for(child_id) != second.limits_for(child_id) })
 }
 
-// Whether one answer allows a child of this age something that the other doesn't.
-spec fn Difference.matters_at(self, months_old: Int) -> Bool {
-  @mine.limits.with_adult.allows(months_old) != @theirs.with_adult.allows(months_old)
-    or @mine.limits.alone.allows(months_old) != @theirs.alone.allows(months_old)
+// Whether either parent has an exception for this child, and their ages for the child differ.
+spec fn Difference.is_about(self, child_id: Str) -> Bool {
+  (@mine.exceptions.any(it => it.child_id == child_id)
+      or @theirs.exceptions.any(it => it.child_id == child_id))
+    and @mine.limits_for(child_id) != @theirs.limits_for(child_id)
+}
+
+// Whether one answer allows this child, at this age, something that the other doesn't.
+spec fn Difference.matters_at(self, child_id: Str, months_old: Int) -> Bool {
+  (mine, theirs) = (@mine.limits_for(child_id), @theirs.limits_for(child_id))
+  mine.with_adult.allows(months_old) != theirs.with_adult.allows(months_old)
+    or mine.alone.allows(months_old) != theirs.alone.allows(months_old)
 }
 
 fn difference(entry: Entry, everyone: [Child], today: Date) -> Difference? {
   claim if result is some(found) {
     every id: Text {
       found.matters_for.has(id) == everyone.any(
-        child => child.id == id and found.matters_at(ages.months_old(child.details.born, today))
+        child => child.id == id and found.matters_at(id, ages.months_old(child.details.born, today))
       )
     }
   }
 
+  claim if result is some(found) {
+    every id: Text {
+      found.by_child.has(id) == (everyone.any(child => child.id == id) and found.is_about(id))
+    }
+  }
+
   if not entry.is_disputed() { return none }
-  (mine, theirs) = (try entry.mine, (try entry.theirs).limits)
-  affected = everyone.filter(child => {
-    in_effect(mine.limits, child, today) != in_effect(theirs, child, today)
+  (mine, theirs) = (try entry.mine, try entry.theirs)
+  affected =
+    everyone.filter(child => in_effect(mine, child, today) != in_effect(theirs, child, today))
+  excepted = everyone.filter(child => {
+    (mine.has_exception_for(child.id) or theirs.has_exception_for(child.id))
+      and mine.limits_for(child.id) != theirs.limits_for(child.id)
   })
 
   Difference {
@@ -115,13 +143,14 @@ fn difference(entry: Entry, everyone: [Child], today: Date) -> Difference? {
     mine,
     theirs,
     rule: try entry.rule,
+    by_child: excepted.map(child => child.id),
     matters_for: affected.map(child => child.id),
   }
 }
 
 // "Not yet" and "No" come to the same thing today.
-fn in_effect(limits: Limits, child: Child, today: Date) -> rulings.Verdict {
-  verdict = rulings.verdict(limits, child.details.born, today)
+fn in_effect(answer: Answer, child: Child, today: Date) -> rulings.Verdict {
+  verdict = rulings.verdict(answer.limits_for(child.id), child.details.born, today)
   if verdict is :not_ever { :not_yet } else { verdict }
 }
 
@@ -233,7 +262,7 @@ fn check_exceptions(db: State, viewer: Viewer, answer: Answer) {
 
 // Otherwise fixing a typo in a question could make an allergy forgotten.
 fn check_decided(db: State, viewer: Viewer, reminders: [Text], answer: Answer, need_none: [Text]) {
-  if reminders.first_where(id => answer.exception_for(id) is none and not need_none.has(id))
+  if reminders.first_where(id => not answer.has_exception_for(id) and not need_none.has(id))
       is some(id) {
     name = access.child(db, viewer, id).name
     fail calls.invalid("Make an exception for {name}, or say that none is needed.")

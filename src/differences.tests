@@ -3,8 +3,11 @@ import calls { Seen }
 import test_tabs { css }
 import server/scenarios { wait }
 import ../share/exceptions { Answer }
-import ../share/rulings { years }
-import ./household { add_child, add_question, answer, entry, okafors, settle }
+import ../share/rulings { Limits, years }
+import ./household {
+  Siblings, add_child, add_question, allergic_mia, answer, entry, exception, make_exception,
+  okafors, settle, siblings, told,
+}
 import ./main { play }
 import ./questions
 
@@ -97,5 +100,69 @@ test "one age is enough to differ, and what matters today goes by the family's d
     _ = settle(home, "Use the oven", years(5, 12), years(6, 12))
     expect home.tom.open_tab("/books/{home.id}/differences").texts(css(".clash"))
       == ["For Mia today, you'd say “Not yet” and Ann would say “Only with an adult”."]
+  })
+}
+
+test "an exception is a difference about its child alone" with test_tabs {
+  play(() => {
+    Siblings { home, mia, peanuts, .. } = allergic_mia()
+    tab = home.tom.open_tab("/books/{home.id}/differences")
+    card = "[aria-label='Eat peanut butter']"
+    expect tab.texts(css("nav .count")) == ["2"]
+    expect tab.texts(css("{card} :is(hgroup > *, .bar-label > *, .clash, button)")) == [
+      "Eat peanut butter",
+      "What applies in general: with an adult from 1, alone from 3",
+      "For Mia",
+      "What applies: never",
+      "You",
+      "With an adult from 1, alone from 3",
+      "Ann",
+      "Never",
+      "For Mia today, you'd say “Yes, even alone” and Ann would say “No”.",
+      "Agree with Ann about Mia",
+    ]
+
+    tab.click("Agree with Ann about Mia")
+    expect tab.is_visible("Your exception for Mia will be: never.")
+    tab.click("Agree")
+    expect tab.texts(css("nav .count")) == ["1"] and tab.count(css(card)) == 0
+    expect entry(home, home.tom, peanuts).mine
+      == Answer { limits: years(1, 3), exceptions: [exception(mia, years(none, none))] }
+  })
+}
+
+test "agreeing about a child keeps your note, and leaves the general difference" with test_tabs {
+  play(() => {
+    Siblings { home, mia, leo, scooter, .. } = siblings()
+    make_exception(home, home.ann, scooter, exception(mia, years(3, 6)))
+    toms = Limits { with_adult: :from(60), alone: :from(78) }
+    make_exception(home, home.tom, scooter, exception(mia, toms, note: "Helmet on"))
+    tab = home.tom.open_tab("/books/{home.id}/differences")
+    expect tab.texts(css("nav .count")) == ["1"]
+    expect tab.texts(css("article button")) == ["Agree with Ann", "Agree with Ann about Mia"]
+
+    tab.click("Agree with Ann about Mia")
+    tab.click("Agree")
+    expect told(home, mia, scooter) == ["Yes, even alone", "Just for Mia", "“Helmet on” – Tom"]
+    expect told(home, leo, scooter)[0] == "Not yet"
+    expect tab.texts(css("article button")) == ["Agree with Ann"]
+    expect tab.texts(css(".clash"))
+      == ["For Leo today, you'd say “Not yet” and Ann would say “Only with an adult”."]
+  })
+}
+
+test "agreeing with the general ages keeps your exceptions" with test_tabs {
+  play(() => {
+    Siblings { home, mia, leo, scooter, .. } = siblings()
+    make_exception(home, home.tom, scooter, exception(leo, years(7, 10)))
+    tab = home.tom.open_tab("/books/{home.id}/differences")
+    tab.click("Agree with Ann")
+    expect tab.has_text(css("dialog"), "alone from 4. Your exceptions stay as they are.")
+    tab.click("Agree")
+    expect told(home, mia, scooter) == ["Yes, even alone"]
+    expect told(home, leo, scooter)
+      == ["Not yet", "Just for Leo", "With an adult from 7, on Sep 10, 2030"]
+    expect tab.texts(css("nav .count")) == ["1"]
+    expect tab.texts(css("article button")) == ["Agree with Ann about Leo"]
   })
 }

@@ -73,7 +73,10 @@ fn Entry.new(db: State, viewer: Viewer, id: Str, saved: state.Question) -> Entry
 
 // Notes that differ aren't a disagreement.
 pub fn Entry.is_disputed(self) -> Bool {
-  @mine is some(mine) and @theirs is some(theirs) and mine.limits != theirs.limits
+  (some(mine), some(theirs)) = (@mine, @theirs) else return false
+  mine.limits != theirs.limits
+    or mine.exceptions.any(it => mine.limits_for(it.child_id) != theirs.limits_for(it.child_id))
+    or theirs.exceptions.any(it => mine.limits_for(it.child_id) != theirs.limits_for(it.child_id))
 }
 
 pub fn Entry.rule_for(self, child_id: Str) -> Limits? {

@@ -7,11 +7,10 @@ import ../share/ages { day }
 import ../share/exceptions { Answer, Exception }
 import ../share/rulings { Limits, years }
 import ./children { Child }
-import ./questions { Question }
 import ./families
 import ./household {
   Household, Siblings, add_child, add_question, agree, set_put_away, allergic_mia, answer, entry,
-  exception, give, giving, make_exception, proposed, siblings,
+  exception, give, giving, make_exception, proposed, siblings, today_of, told,
 }
 import ./main { play }
 import ./history
@@ -92,20 +91,6 @@ test "a screen that hasn't seen an exception can't save over it" {
     stale = giving(home, peanuts, Answer { limits: years(1, 3) }, Answer { limits: years(2, 3) })
     expect home.ann.send(stale) fails e and e.code == "changed_elsewhere"
   })
-}
-
-pub fn today_of(home: Household, child: Child) -> BrowserTab {
-  home.nia.open_tab("/books/{home.id}?child={child.id}")
-}
-
-// All that Today says of a question, beginning with the heading that it's under.
-pub fn told(home: Household, child: Child, question: Question) -> List<Text> {
-  link = "a[href$='{question.id}']"
-  tab = today_of(home, child)
-  heading = tab.texts(css(".verdict-group:has({link}) h2"))[0].cut_last(' ').0
-  said = [Text(heading)] + tab.texts(css("{link} ~ *"))
-  tab.close()
-  said
 }
 
 test "an allergy is a No for one child, with its mark and its note, and changes nothing for another"

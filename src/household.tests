@@ -1,6 +1,7 @@
 // The family that the scenes share.
 import calls { Edit, ExportCall, Seen }
 import email { Email }
+import test_tabs { BrowserTab, css }
 import server/scenarios { TestClient }
 import ../share/ages { day }
 import ../share/exceptions { Answer, Exception, Exceptions, NoteText }
@@ -172,4 +173,18 @@ pub fn allergic_mia() -> Siblings {
   allergy = exception(book.mia, years(none, none), note: "Allergic")
   make_exception(book.home, book.home.ann, book.peanuts, allergy)
   book
+}
+
+pub fn today_of(home: Household, child: Child) -> BrowserTab {
+  home.nia.open_tab("/books/{home.id}?child={child.id}")
+}
+
+// All that Today says of a question, beginning with the heading that it's under.
+pub fn told(home: Household, child: Child, question: Question) -> List<Text> {
+  link = "a[href$='{question.id}']"
+  tab = today_of(home, child)
+  heading = tab.texts(css(".verdict-group:has({link}) h2"))[0].cut_last(' ').0
+  said = [Text(heading)] + tab.texts(css("{link} ~ *"))
+  tab.close()
+  said
 }

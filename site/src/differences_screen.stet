@@ -4,7 +4,7 @@ import icons { Icon }
 import widgets/dialog
 import widgets/toasts
 import ../../share/exceptions { Answer }
-import ../../share/rulings
+import ../../share/rulings { Limits }
 import ../../src/answers { Difference }
 import ../../src/children { Child }
 import ../../src/families { Book }
@@ -36,59 +36,124 @@ view DifferencesScreen(family_id: Text) at "/books/{family_id}/differences" in B
 view DifferenceCard(book: Book, children: [Child], difference: Difference) {
   live question = difference.question
   live address: Href = "/books/{book.id}/questions/{@question.id}"
-  live bars = [
-    Bar { label: "You", limits: difference.mine.limits },
-    Bar { label: book.other_parent, limits: difference.theirs },
-  ]
+  live differs_in_general = difference.mine.limits != difference.theirs.limits
+  live unexcepted = children.filter(child => {
+    not difference.mine.has_exception_for(child.id)
+      and not difference.theirs.has_exception_for(child.id)
+  })
+
+  live applies = if @unexcepted.size == children.size {
+    "What applies"
+  } else {
+    "What applies in general"
+  }
 
   <article class="card stack" aria-label={@question.details.wording}>
     <hgroup>
       <h2><a href={@address}>{@question.details.wording}</a></h2>
-      <p>"What applies: {wording.limits(difference.rule).lower_ascii()}"</p>
+      <p>"{@applies}: {wording.limits(difference.rule).lower_ascii()}"</p>
     </hgroup>
-    <AgeChart bars={@bars} children={children} today={book.today}/>
-    if not difference.matters_for.is_empty() {
-      <div class="clashes">
-        for child in children if difference.matters_for.has(child.id) {
-          <Clash book={book} child={child} difference={difference}/>
-        }
-      </div>
+    if @differs_in_general {
+      <Comparison
+        book={book}
+        children={@unexcepted}
+        mine={difference.mine.limits}
+        theirs={difference.theirs.limits}
+        matters_for={difference.matters_for}
+      />
     }
     <div class="row">
-      <AgreeButton book={book} difference={difference}/>
+      if @differs_in_general { <AgreeButton book={book} difference={difference}/> }
       <a class="button ghost" href={@address}>"Change my answer"</a>
     </div>
+    for child in children if difference.by_child.has(child.id) {
+      <ChildDifference book={book} child={child} difference={difference}/>
+    }
   </article>
 }
 
-view Clash(book: Book, child: Child, difference: Difference) {
-  live mine =
-    verdicts.label(rulings.verdict(difference.mine.limits, child.details.born, book.today))
-  live theirs = verdicts.label(rulings.verdict(difference.theirs, child.details.born, book.today))
+view ChildDifference(book: Book, child: Child, difference: Difference) {
+  live mine = difference.mine.limits_for(child.id)
+  live theirs = difference.theirs.limits_for(child.id)
+
+  <section class="for-child">
+    <hgroup>
+      <h3>"For {child.details.name}"</h3>
+      if rulings.combine(@mine, @theirs) is some(rule) {
+        <p>"What applies: {wording.limits(rule).lower_ascii()}"</p>
+      }
+    </hgroup>
+    <Comparison
+      book={book}
+      children={[child]}
+      mine={@mine}
+      theirs={@theirs}
+      matters_for={difference.matters_for}
+    />
+    <div class="row"><AgreeButton book={book} difference={difference} about={child}/></div>
+  </section>
+}
+
+// `mine` and `theirs` are the parents' ages for all of these children.
+view Comparison(book: Book, children: [Child], mine: Limits, theirs: Limits, matters_for: [Text]) {
+  live bars = [Bar { label: "You", limits: mine }, Bar { label: book.other_parent, limits: theirs }]
+  live affected = children.filter(child => matters_for.has(child.id))
+
+  <AgeChart bars={@bars} children={children} today={book.today}/>
+  if not @affected.is_empty() {
+    <div class="clashes">
+      for child in @affected {
+        <Clash book={book} child={child} mine={mine} theirs={theirs}/>
+      }
+    </div>
+  }
+}
+
+view Clash(book: Book, child: Child, mine: Limits, theirs: Limits) {
+  live my_verdict = verdicts.label(rulings.verdict(mine, child.details.born, book.today))
+  live their_verdict = verdicts.label(rulings.verdict(theirs, child.details.born, book.today))
 
   <p class="clash">
-    "For {child.details.name} today, you'd say “{@mine}” and {book.other_parent} would say “{@theirs}”."
+    "For {child.details.name} today, you'd say “{@my_verdict}” and {book.other_parent} would say “{@their_verdict}”."
   </p>
 }
 
-// This changes only the caller's own answer, to the ages that they were asked to confirm.
-view AgreeButton(book: Book, difference: Difference) {
+// This changes only the caller's own answer, to the ages that they were asked to confirm. With no
+// `about`, those are the general ages.
+view AgreeButton(book: Book, difference: Difference, about: Child? = none) {
   live decision = calls.deciding_on(asked(difference.question))
+  live label = if about is some(child) {
+    "Agree with {book.other_parent} about {child.details.name}"
+  } else {
+    "Agree with {book.other_parent}"
+  }
 
   <button
     class="has-name"
     on.click={
-      change = calls.Edit.of(
-        some(copy difference.mine),
-        some(Answer { ..difference.mine, limits: difference.theirs }),
-      )
-      detail = "Your answer will be: {wording.limits(difference.theirs).lower_ascii()}."
-      if await dialog.confirm("Agree with {book.other_parent}?", detail: detail, accept: "Agree") {
+      (agreed, detail) = agreement(difference, about)
+      change = calls.Edit.of(some(copy difference.mine), some(agreed))
+      if await dialog.confirm("{@label}?", detail: detail, accept: "Agree") {
         _ = await Server.answers.give(book.id, @decision.seen, change)
         toasts.show("Your answer is saved.", kind: :success)
       }
     }
   >
-    "Agree with {book.other_parent}"
+    {@label}
   </button>
+}
+
+// Gives what the caller's answer would become, and the words that say so.
+fn agreement(difference: Difference, about: Child?) -> (Answer, Text) {
+  (mine, theirs) = (difference.mine, difference.theirs)
+  if about is some(child) {
+    limits = theirs.limits_for(child.id)
+    detail =
+      "Your exception for {child.details.name} will be: {wording.limits(limits).lower_ascii()}."
+    return (mine.with_ages_for(child.id, limits), detail)
+  }
+
+  kept = if mine.exceptions.is_empty() { "" } else { " Your exceptions stay as they are." }
+  detail = "Your answer will be: {wording.limits(theirs.limits).lower_ascii()}.{kept}"
+  (Answer { ..mine, limits: theirs.limits }, detail)
 }

@@ -60,8 +60,8 @@ fn rule_for(entry: Entry, child: Child) -> Limits? {
 // A nanny is given neither parent's answer, so for her this goes by the ages that apply.
 fn has_own_chart(entry: Entry, child: Child) -> Bool {
   rule_for(entry, child) != entry.rule
-    or entry.mine?.exception_for(child.id) is not none
-    or entry.theirs?.exception_for(child.id) is not none
+    or entry.mine?.has_exception_for(child.id) == true
+    or entry.theirs?.has_exception_for(child.id) == true
 }
 
 fn bars(book: Book, rule: Limits?, mine: Limits?, theirs: Limits?) -> List<Bar> {
