@@ -1,13 +1,14 @@
 // Plays generated changes on the server and on a plain model of SPEC.md, and compares the screens'
-// data after each. The model keeps answers by person, and works out verdicts for itself.
+// data after each. The model keeps answers, exceptions and reminders by person, and works out
+// verdicts for itself.
 import calls { Edit, Seen }
 import time { Date }
 import server/scenarios { TestClient, kill, start }
 import ../share/ages
-import ../share/exceptions { Answer }
+import ../share/exceptions { Answer, Exception, Exceptions }
 import ../share/rulings { Limit, Limits, Verdict }
 import ./answers { Asked, Counts }
-import ./children { Details }
+import ./children { Child, Details }
 import ./household { Household, add_child, brought_in, okafors, proposed, reword, settle }
 import ./leaving
 import ./main { play }
@@ -36,7 +37,10 @@ table Birthday                    | text: Str {
 type Which = Int where 0 <= it <= 1
 
 type Step =
-  | answer(parent: Which, question: Which, one_age: Choice, another: Choice)
+  | answer(parent: Which, question: Which, one_age: Choice, another: Choice, needs_none: Which?)
+  | make_exception(parent: Which, question: Which, child: Which, one_age: Choice, another: Choice)
+  | drop_exception(parent: Which, question: Which, child: Which)
+  | replace_child(Which)
   | take_back(parent: Which, question: Which)
   | reword(question: Which)
   | put_away_or_bring_back(question: Which)
@@ -50,7 +54,17 @@ type Step =
 type Steps = List<Step> where it.size <= 10
 
 data Ages { with_adult: Int, alone: Int }
-data ModelQuestion { shown: Question, by_parent: Map<Text, Ages> }
+
+// `by_child` has the exceptions, by child's id.
+data ModelAnswer { general: Ages, by_child: Map<Text, Ages> = Map() }
+
+// A reminder is a parent's name and a child's id.
+data ModelQuestion {
+  shown: Question,
+  by_parent: Map<Text, ModelAnswer>,
+  reminders: List<(Text, Text)> = [],
+}
+
 data ModelProposal { by: Text, details: Details }
 data ModelChild { id: Text, details: Details, proposal: ModelProposal? = none }
 data Parent { name: Text, client: TestClient }
@@ -64,6 +78,10 @@ test "the server agrees with a plain model of the book" (steps: Steps) with scen
   play(() => {
     home = okafors()
     var model = starting_book(home)
+
+    // So that few steps are needed to clear an exception, or to set one against another.
+    take_step(home, edit model, :make_exception(0, 0, 0, :seven, :never_at_all), "")
+    take_step(home, edit model, :make_exception(1, 0, 1, :six, :six), "")
     for number, step in steps {
       take_step(home, edit model, step, "Number{number}")
       expect_todays_answers(home, model)
@@ -86,7 +104,10 @@ fn starting_book(home: Household) -> Model {
       settle(home, "Ski", anns.limits(), toms.limits()),
     ].map(shown => ModelQuestion {
       shown,
-      by_parent: Map.of([(Text("Ann"), anns), (Text("Tom"), toms)], it => it),
+      by_parent: Map.of(
+        [(Text("Ann"), anns), (Text("Tom"), toms)],
+        it => (it.0, ModelAnswer { general: it.1 }),
+      ),
     }),
   }
 }
@@ -101,12 +122,35 @@ fn limit(months: Int) -> Limit {
 
 fn take_step(home: Household, edit model: Model, step: Step, new_name: Str) {
   match step {
-    :answer(who, which, a, b) => {
-      given = Ages { with_adult: min(a.months, b.months), alone: max(a.months, b.months) }
-      set_answer(home, model.parents[who], edit model.questions[which], given)
+    :answer(who, which, a, b, needs_none) => {
+      by_child = model.answer_of(who, which)?.by_child else Map()
+      need_none: List<Text> = if needs_none is some(child) {
+        [model.children[child].id]
+      } else {
+        []
+      }
+
+      set_answer(
+        home,
+        edit model,
+        who,
+        which,
+        ModelAnswer { general: between(a, b), by_child },
+        need_none,
+      )
     }
-    :take_back(who, which) =>
-      set_answer(home, model.parents[who], edit model.questions[which], none)
+    :make_exception(who, which, child, a, b) => {
+      var given = model.answer_of(who, which) else ModelAnswer { general: between(:six, :seven) }
+      given.by_child[model.children[child].id] = between(a, b)
+      set_answer(home, edit model, who, which, given, [])
+    }
+    :drop_exception(who, which, child) => {
+      var given = model.answer_of(who, which) else return
+      _ = given.by_child.swap_remove(model.children[child].id)
+      set_answer(home, edit model, who, which, given, [])
+    }
+    :replace_child(which) => replace_child(home, edit model, which)
+    :take_back(who, which) => set_answer(home, edit model, who, which, none, [])
     :reword(which) => {
       edit question = model.questions[which]
       wording = state.Wording.of(new_name) else panic("it's short")
@@ -117,7 +161,7 @@ fn take_step(home: Household, edit model: Model, step: Step, new_name: Str) {
 
       reword(home, home.nia, question.shown, wording)
       question.shown.details.wording = wording
-      question.by_parent.clear()
+      for parent in question.by_parent.keys() { question.clear_answer(parent) }
     }
     :put_away_or_bring_back(which) => {
       edit shown = model.questions[which].shown
@@ -179,33 +223,112 @@ fn decide(home: Household, parent: Parent, edit child: ModelChild, agrees: Bool)
   }
 }
 
-fn set_answer(home: Household, parent: Parent, edit question: ModelQuestion, given: Ages?) {
+// One parent removes the child, and both add them again.
+fn replace_child(home: Household, edit model: Model, which: Which) {
+  gone = model.children.remove(which)
+  (proposer, other) = (model.parents[0].client, model.parents[1].client)
+  other.send(Server.children.remove(home.id, Seen.of(Child { id: gone.id, details: gone.details })))
+  for edit question in model.questions {
+    for _, edit given in question.by_parent { _ = given.by_child.swap_remove(gone.id) }
+    question.reminders.retain(it => it.1 != gone.id)
+  }
+
+  proposer.send(Server.children.add(home.id, gone.details))
+  newcomer = proposed(home, other).first_where(it => it.was is none) else panic("it's open")
+  other.send(Server.proposals.agree(home.id, Seen.of(newcomer)))
+  model.children.push(ModelChild { id: newcomer.child_id, details: gone.details })
+}
+
+fn between(a: Choice, b: Choice) -> Ages {
+  Ages { with_adult: min(a.months, b.months), alone: max(a.months, b.months) }
+}
+
+fn Model.answer_of(self, who: Which, which: Which) -> ModelAnswer? {
+  @questions[which].by_parent.get(@parents[who].name).map(it => copy it)
+}
+
+fn ModelAnswer.sent(self) -> Answer {
+  made = @by_child.map((child_id, own) => Exception { child_id, limits: own.limits() })
+  Answer { limits: @general.limits(), exceptions: Exceptions(made.sorted_by(it => it.child_id)) }
+}
+
+fn ModelQuestion.clear_answer(edit self, parent: Str) {
+  cleared = @by_parent.swap_remove(parent) else return
+  for child_id, _ in cleared.by_child { @reminders.push((parent, child_id)) }
+}
+
+fn ModelQuestion.reminders_of(self, parent: Str) -> List<Text> {
+  @reminders.filter(it => it.0 == parent).map(it => it.1).sorted()
+}
+
+fn set_answer(
+  home: Household,
+  edit model: Model,
+  who: Which,
+  which: Which,
+  given: ModelAnswer?,
+  need_none: List<Text>,
+) {
+  parent = copy model.parents[who]
+  change = Edit.of(model.answer_of(who, which).map(it => it.sent()), given.map(it => it.sent()))
+  edit question = model.questions[which]
   seen = Seen.of(Asked { id: question.shown.id, wording: question.shown.details.wording })
-  was = question.by_parent.get(parent.name).map(it => Answer { limits: it.limits() })
-  change = Edit.of(was, given.map(it => Answer { limits: it.limits() }))
-  if question.shown.is_put_away {
-    expect parent.client.send(Server.answers.give(home.id, seen, change)) fails e
-      and e.kind is :invalid
+  call = Server.answers.give(home.id, seen, change, need_none)
+  forgets_a_child = given is some(typed)
+    and question.reminders_of(parent.name)
+      .any(id => not typed.by_child.has(id) and not need_none.has(id))
+  if question.shown.is_put_away or forgets_a_child {
+    expect parent.client.send(call) fails e and e.kind is :invalid
     return
   }
 
-  _ = parent.client.send(Server.answers.give(home.id, seen, change))
+  _ = parent.client.send(call)
   if given is some(chosen) {
     question.by_parent[parent.name] = chosen
+    question.reminders.retain(it => it.0 != parent.name)
   } else {
-    _ = question.by_parent.swap_remove(parent.name)
+    question.clear_answer(parent.name)
   }
 }
 
 fn Model.in_use(self) -> List<ModelQuestion> { @questions.filter(it => not it.shown.is_put_away) }
 
-// The answers of whoever are the parents now.
-fn Model.answers(self, question: ModelQuestion) -> List<Ages> {
-  @parents.filter_map(parent => question.by_parent.get(parent.name).map(it => copy it))
+// The ages of whoever are the parents now, for a child or else in general.
+fn Model.ages(self, question: ModelQuestion, child_id: Str = "") -> List<Ages> {
+  answered = @parents.filter_map(parent => question.by_parent.get(parent.name).map(it => copy it))
+  answered.map(given => given.by_child.get(child_id) else given.general)
+}
+
+fn Model.is_marked(self, question: ModelQuestion, child: ModelChild) -> Bool {
+  (general, own) = (@ages(question), @ages(question, child_id: child.id))
+  general.size == 2
+    and (own.map(it => it.with_adult).max() != general.map(it => it.with_adult).max()
+      or own.map(it => it.alone).max() != general.map(it => it.alone).max())
+}
+
+// The children who have an exception, and about whom the parents differ.
+fn Model.disputed_children(self, question: ModelQuestion) -> List<Text> {
+  @children.map(it => it.id).filter(id => {
+    @parents.any(parent => question.by_parent.get(parent.name)?.by_child.has(id) == true)
+      and differ(@ages(question, child_id: id))
+  })
+}
+
+fn differ(given: [Ages]) -> Bool { given is [first, second] and first != second }
+
+fn Model.matters_for(self, question: ModelQuestion) -> List<Text> {
+  @children
+    .filter(child => {
+      months = child.details.born.months_until(first_day)
+      allowed =
+        @ages(question, child_id: child.id).map(it => (it.with_adult <= months, it.alone <= months))
+      allowed[0] != allowed[1]
+    })
+    .map(it => it.id)
 }
 
 fn Model.verdict(self, question: ModelQuestion, child: ModelChild, day: Date) -> Verdict {
-  (given, months) = (@answers(question), child.details.born.months_until(day))
+  (given, months) = (@ages(question, child_id: child.id), child.details.born.months_until(day))
   if given.size < 2 { return :ask_first }
   if given.all(it => it.alone <= months) { return :alone }
   if given.all(it => it.with_adult <= months) { return :with_adult }
@@ -215,19 +338,25 @@ fn Model.verdict(self, question: ModelQuestion, child: ModelChild, day: Date) ->
 fn expect_todays_answers(home: Household, model: Model) {
   for child in model.children {
     lines = home.nia.send(Server.today.sheet(home.id, child.id)).lines
-    expect lines.map(line => (line.entry.question, line.verdict))
-      == model.in_use().map(it => (it.shown, model.verdict(it, child, first_day)))
+    expect lines.map(line => (line.entry.question, line.verdict, line.is_just_for_child))
+      == model.in_use()
+        .map(it => (it.shown, model.verdict(it, child, first_day), model.is_marked(it, child)))
   }
 }
 
 fn expect_parents_lists(home: Household, model: Model) {
-  disputed = model.in_use().filter(it => model.answers(it) is [first, second] and first != second)
+  disputed = model.in_use()
+    .filter(it => differ(model.ages(it)) or not model.disputed_children(it).is_empty())
   for parent in model.parents {
     unanswered = model.in_use().filter(it => not it.by_parent.has(parent.name))
-    expect parent.client.send(Server.answers.awaiting(home.id)).map(it => it.question)
-      == unanswered.map(it => it.shown)
+    expect parent.client.send(Server.answers.awaiting(home.id))
+        .map(it => (it.question, it.reminders.sorted()))
+      == unanswered.map(it => (it.shown, it.reminders_of(parent.name)))
     differences = parent.client.send(Server.answers.differences(home.id))
-    expect differences.map(it => it.question).sorted_by(it => it.id) == disputed.map(it => it.shown)
+    expect differences
+        .sorted_by(it => it.question.id)
+        .map(it => (it.question, it.by_child.sorted(), it.matters_for.sorted()))
+      == disputed.map(it => (it.shown, model.disputed_children(it), model.matters_for(it)))
     theirs = model.children.count(it => it.proposal is some(open) and open.by != parent.name)
     expect parent.client.send(Server.answers.counts(home.id))
       == Counts { awaiting: unanswered.size, differences: disputed.size, proposals: theirs }
@@ -248,13 +377,21 @@ fn expect_children(home: Household, model: Model) {
 
 fn expect_coming_up(home: Household, model: Model) {
   days = first_day.through(ages.day("2028-03-01"))
-  var expected = List<(Date, Text, Text, Text)>()
+  var expected = List<(Date, Text, Text, Text, Bool)>()
   for child in model.children {
     for question in model.in_use() {
       verdicts = days.map(day => model.verdict(question, child, day))
       for i in 1..days.size {
         if verdicts[i] != verdicts[i - 1] {
-          expected.push((days[i], child.id, question.shown.id, verdicts[i].name))
+          expected.push(
+            (
+              days[i],
+              child.id,
+              question.shown.id,
+              verdicts[i].name,
+              model.is_marked(question, child),
+            )
+          )
         }
       }
     }
@@ -263,7 +400,13 @@ fn expect_coming_up(home: Household, model: Model) {
   milestones = home.nia.send(Server.upcoming.list(home.id, :year))
   listed = milestones.flat_map(milestone => {
     milestone.permissions.map(
-      it => (milestone.on, milestone.child.id, it.question.id, Text(it.verdict.name))
+      it => (
+        milestone.on,
+        milestone.child.id,
+        it.question.id,
+        Text(it.verdict.name),
+        it.is_just_for_child,
+      )
     )
   })
 
