@@ -3,6 +3,7 @@ import server/request_search
 import server/scenarios { TestClient }
 import server/two_worlds
 import ../share/ages { day }
+import ../share/exceptions { Answer }
 import ../share/rulings { years }
 import ../share/topics { Topic }
 import ./account { joined }
@@ -10,8 +11,8 @@ import ./children
 import ./entries
 import ./families
 import ./household {
-  Household, add_child, add_question, agree, answer, answering, brought_in, id_of, invite, okafors,
-  reword,
+  Household, add_child, add_question, agree, answer, answering, brought_in, exception, giving,
+  make_exception, id_of, invite, okafors, reword,
 }
 import ./invitations
 import ./leaving
@@ -59,16 +60,43 @@ test "the nanny can't tell which parent gave the later age" with scenarios {
   })
 }
 
+test "the nanny can't tell which parent made an exception" with scenarios {
+  set_time_limit(5m)
+  two_worlds.run(play, worlds => {
+    home = okafors()
+    later = exception(add_child(home, "Mia", "2021-06-01"), years(6, 7))
+    scooter = household.settle(home, "Ride a scooter", years(3, 4), years(3, 4))
+    plain = Answer { limits: years(3, 4) }
+    make_exception(home, home.ann, scooter, later)
+    _ = worlds.secretly_either(
+      owner: home.tom,
+      outsiders: [home.nia],
+      () => home.tom.post_call(giving(home, scooter, plain, Answer {
+        ..plain,
+        exceptions: [later],
+      })),
+      () => home.tom.post_call(giving(home, scooter, plain, Answer { limits: years(2, 4) })),
+    )
+    look_closely(home, home.nia, scooter)
+  })
+}
+
 test "a parent can't tell what the other said without answering" with scenarios {
   set_time_limit(5m)
   two_worlds.run(play, except: ["POST /_calls/answers/give"], scene: worlds => {
     home = okafors()
-    _ = add_child(home, "Mia", "2021-06-01")
+    mia = add_child(home, "Mia", "2021-06-01")
     scooter = add_question(home, "Ride a scooter")
+    strict = Answer {
+      limits: years(6, none),
+      note: "Helmet on",
+      exceptions: [exception(mia, years(9, none))],
+    }
+
     _ = worlds.secretly_either(
       owner: home.tom,
       outsiders: [home.ann, home.nia],
-      () => home.tom.post_call(answering(home, scooter, years(6, none), note: "Helmet on")),
+      () => home.tom.post_call(giving(home, scooter, none, strict)),
       () => home.tom.post_call(answering(home, scooter, years(3, 7))),
     )
     for outsider in [home.ann, home.nia] { look_closely(home, outsider, scooter) }
@@ -134,6 +162,7 @@ fn fill_book(home: Household, name: Str) {
   swim = add_question(home, "Swim with {name}")
   answer(home, home.ann, swim, years(6, none), note: "Ask {name}")
   answer(home, home.tom, swim, years(7, 8))
+  make_exception(home, home.tom, swim, exception(child, years(9, 9), note: "Not with {name}"))
   baby = children.Details { name: state.Name("baby-{name}"), born: day("2027-01-01") }
   home.ann.send(Server.children.add(home.id, baby))
   home.tom.send(

@@ -9,7 +9,8 @@ import ./account { joined }
 import ./children
 import ./families
 import ./household {
-  Household, add_child, add_question, answer, brought_in, invite, okafors, settle,
+  Household, add_child, add_question, answer, brought_in, exception, give, invite, make_exception,
+  okafors, settle,
 }
 import ./main { play }
 import ./state { Name, Wording }
@@ -100,10 +101,18 @@ fn widest_book() -> (Household, Text) {
     born: day("2025-05-05"),
   }))
 
-  _ = add_question(home, Wording("U".repeat(140)))
+  reminding = settle(home, Wording("U".repeat(140)), years(3, 4), years(3, 4))
+  make_exception(home, ann, reminding, exception(child, years(9, 9)))
+  give(home, ann, reminding, none)
   question = add_question(home, Wording("Q".repeat(140)))
   answer(home, ann, question, years(3, 4), note: NoteText("O".repeat(200)))
   answer(home, tom, question, years(6, 8))
+  make_exception(
+    home,
+    ann,
+    question,
+    exception(child, years(6, 9), note: NoteText("E".repeat(200))),
+  )
   (home, question.id)
 }
 
@@ -140,6 +149,8 @@ test "no text that someone can type makes any screen scroll sideways on a phone"
       ("family", "Remove {unbroken("W")}"),
       ("family", "Leave this family"),
       ("differences", "Agree with {unbroken("T")}"),
+      ("differences", "Agree with {unbroken("T")} about {unbroken("W")}"),
+      ("to-answer", "Add an exception"),
     ] {
       tab.visit("{book}/{screen}")
       tab.click(button)

@@ -1,8 +1,13 @@
 // These try many pairs of answers on the queries that show a book. The scenes in access.tests try
 // one pair on every export, including any that's added later.
 import server/scenarios { TestClient }
+import ../share/exceptions { Exception, Exceptions }
+import ../share/rulings { years }
 import ./answers
-import ./household { Household, add_child, add_question, answer, okafors }
+import ./household {
+  Household, Siblings, add_child, add_question, answer, exception, give, make_exception, okafors,
+  siblings,
+}
 import ./main { play }
 import ./proposals
 import ./questions { Question }
@@ -66,11 +71,66 @@ test "nobody else is shown anything of one parent's lone answer" (
     swim = add_question(home, "Swim")
     (author, other) = if seat is :first { (home.ann, home.tom) } else { (home.tom, home.ann) }
     shown = [one_answer, another].map(given => {
-      answer(home, author, swim, given.limits, note: given.note)
+      // The generated exceptions are given to real children.
+      everyone = author.send(Server.children.list(home.id))
+      made = List.filled_by(min(given.exceptions.size, everyone.size), i => Exception {
+        ..given.exceptions[i],
+        child_id: everyone[i].id,
+      })
+
+      give(home, author, swim, Answer { ..given, exceptions: Exceptions(made) })
       all_shown(home, other, swim) + all_shown(home, home.nia, swim)
     })
 
     expect shown[0][0].contains("Swim")
     expect shown[0] == shown[1]
+  })
+}
+
+test "the nanny is shown exactly what she was before, after an exception that changes nothing" {
+  play(() => {
+    Siblings { home, mia, scooter, .. } = siblings()
+    before = all_shown(home, home.nia, scooter)
+    make_exception(home, home.ann, scooter, exception(mia, years(3, 6), note: each("", " ")))
+    expect all_shown(home, home.nia, scooter) == before
+  })
+}
+
+test "the nanny is shown the same whichever parent makes which exception, and in whatever order" (
+  for_mia: Limits,
+  for_leo: Limits,
+) {
+  play(() => {
+    Siblings { home, mia, leo, peanuts, .. } = siblings()
+    (mias, leos) = (exception(mia, for_mia), exception(leo, for_leo))
+    ways: List<(Exceptions, Exceptions)> = [
+      ([mias], [leos]),
+      ([leos], [mias]),
+      ([mias, leos], []),
+      ([], [leos, mias]),
+    ]
+    shown = ways.map(((anns, toms)) => {
+      give(home, home.ann, peanuts, Answer { limits: years(1, 3), exceptions: anns })
+      give(home, home.tom, peanuts, Answer { limits: years(1, 3), exceptions: toms })
+      all_shown(home, home.nia, peanuts)
+    })
+
+    expect shown[0][0].contains("Eat peanut butter")
+    expect shown.all(it => it == shown[0])
+  })
+}
+
+test "nobody else is shown anything of a parent's reminder" {
+  play(() => {
+    Siblings { home, mia, peanuts, .. } = siblings()
+    made: List<Exceptions> = [[], [exception(mia, years(none, none))]]
+    shown = made.map(anns => {
+      give(home, home.ann, peanuts, Answer { limits: years(1, 3), exceptions: anns })
+      give(home, home.ann, peanuts, none)
+      all_shown(home, home.tom, peanuts) + all_shown(home, home.nia, peanuts)
+    })
+
+    expect shown[0] == shown[1]
+    expect home.ann.send(Server.answers.awaiting(home.id))[0].reminders == [mia.id]
   })
 }
