@@ -118,6 +118,20 @@ test "an unsaved exception for a child who is then removed is refused, and can b
   })
 }
 
+test "a reload doesn't bring back half an answer, or one child's ages under another" {
+  play(() => {
+    Siblings { home, peanuts, .. } = allergic_mia()
+    tab = anns_form(home, peanuts)
+    choose(tab, "From 2", "From 4")
+    tab.click("Remove exception for Mia")
+    add_exception(tab, "Leo")
+    choose(tab, "From 4", "From 6", whose: " for Leo")
+    tab.reload()
+    expect tab.texts(css("legend")) == ["Exception for Mia"]
+    expect ["Alone", "Alone for Mia"].map(it => tab.value(it)) == ["36", "never"]
+  })
+}
+
 test "on a phone, the offer of an exception doesn't move Save, or need a row of its own" {
   play(() => {
     home = siblings().home

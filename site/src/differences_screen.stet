@@ -61,13 +61,16 @@ view DifferenceCard(book: Book, children: [Child], difference: Difference) {
         theirs={difference.theirs.limits}
         matters_for={difference.matters_for}
       />
+      <div class="row">
+        <AgreeButton book={book} difference={difference}/>
+        <a class="button ghost" href={@address}>"Change my answer"</a>
+      </div>
     }
-    <div class="row">
-      if @differs_in_general { <AgreeButton book={book} difference={difference}/> }
-      <a class="button ghost" href={@address}>"Change my answer"</a>
-    </div>
     for child in children if difference.by_child.has(child.id) {
       <ChildDifference book={book} child={child} difference={difference}/>
+    }
+    if not @differs_in_general {
+      <div class="row"><a class="button ghost" href={@address}>"Change my answer"</a></div>
     }
   </article>
 }

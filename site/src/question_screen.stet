@@ -80,6 +80,7 @@ view AgesCard(book: Book, children: [Child], entry: Entry) {
         <VerdictBadge verdict={:ask_first}/>{wording.waiting_for(entry.waiting_for)}
       </p>
     }
+    if children.any(it => has_own_chart(entry, it)) { <h3>"In general"</h3> }
     if not @general.is_empty() {
       <AgeChart
         bars={@general}
