@@ -19,7 +19,16 @@ pub fn Answer.exception_for(self, child_id: Str) -> Exception? {
 }
 
 pub fn Answer.has_exception_for(self, child_id: Str) -> Bool {
+  claim result == @exceptions.any(it => it.child_id == child_id)
+
   @exception_for(child_id) is not none
+}
+
+// The children for whom it has an exception. The rule about reminders calls this too.
+pub fn Answer.child_ids(self) -> List<Text> {
+  claim every id: Text { result.has(id) == @exceptions.any(it => it.child_id == id) }
+
+  @exceptions.map(it => it.child_id)
 }
 
 // This parent's ages for a child. The code and the other claims all go through this.
@@ -33,6 +42,9 @@ pub fn Answer.limits_for(self, child_id: Str) -> Limits {
   @exception_for(child_id)?.limits else @limits
 }
 
+// The note that's only about this child, which is empty if there's none.
+pub fn Answer.note_for(self, child_id: Str) -> NoteText { @exception_for(child_id)?.note else "" }
+
 pub fn Answer.without_exception(self, child_id: Str) -> Answer {
   Answer { ..self, exceptions: Exceptions(@exceptions.filter(it => it.child_id != child_id)) }
 }
@@ -40,13 +52,23 @@ pub fn Answer.without_exception(self, child_id: Str) -> Answer {
 // Makes these ages the exception for a child, and keeps any note that it had.
 pub fn Answer.with_ages_for(self, child_id: Str, limits: Limits) -> Answer {
   claim result.limits_for(child_id) == limits
-  claim result.exception_for(child_id)?.note == (@exception_for(child_id)?.note else "")
+  claim result.note_for(child_id) == @note_for(child_id)
   claim result.limits == @limits and result.note == @note
   claim every other: Text {
     other == child_id or result.exception_for(other) == @exception_for(other)
   }
 
-  made = Exception { child_id, limits, note: @exception_for(child_id)?.note else "" }
+  made = Exception { child_id, limits, note: @note_for(child_id) }
   others = @exceptions.filter(it => it.child_id != child_id)
   Answer { ..self, exceptions: Exceptions(others + [made]) }
+}
+
+// With or without one child's exception, any other child has the same ages.
+pub proof fn an_exception_changes_nothing_for_another(
+  answer: Answer,
+  child_id: Text,
+  other_id: Text,
+) {
+  require other_id != child_id
+  claim answer.limits_for(other_id) == answer.without_exception(child_id).limits_for(other_id)
 }

@@ -35,10 +35,14 @@ fn later(first: Limit, second: Limit) -> Limit {
 pub data Limits { with_adult: Limit, alone: Limit }
   where not @alone.is_before(@with_adult), "“Alone” can't be earlier than “With an adult”."
 
+pub fn later_ages(a: Limits, b: Limits) -> Limits {
+  Limits { with_adult: later(a.with_adult, b.with_adult), alone: later(a.alone, b.alone) }
+}
+
 // The ages that apply, or none until both parents have answered.
 pub fn combine(first: Limits?, second: Limits?) -> Limits? {
   (some(a), some(b)) = (first, second) else return none
-  Limits { with_adult: later(a.with_adult, b.with_adult), alone: later(a.alone, b.alone) }
+  later_ages(a, b)
 }
 
 pub type Verdict = alone | with_adult | not_yet | not_ever | ask_first

@@ -199,10 +199,8 @@ export mutation give(
       and change.over(earlier.answer_by(family, user.id)) returns typed
       and (typed is not some(given)
         or (given.exceptions.all(it => (old db).children.row((family_id, it.child_id)) is not none)
-          and every child_id: Text {
-            if earlier.reminds(family, user.id, child_id) {
-              need_none.has(child_id) or given.exceptions.any(it => it.child_id == child_id)
-            }
+          and every child_id in earlier.reminders_of(family, user.id) {
+            need_none.has(child_id) or given.exceptions.any(it => it.child_id == child_id)
           })))
 
   claim if succeeds and db.families.row(family_id) is some(family) {
@@ -210,15 +208,6 @@ export mutation give(
       and result == change.over(earlier.answer_by(family, user.id))
       and db.question_in_use(family_id, asked.id) is some(saved)
       and saved.answer_by(family, user.id) == result
-  }
-
-  // Saving an answer ends its parent's reminders.
-  claim if succeeds
-      and db.families.row(family_id) is some(family)
-      and (old db).saved_question(family_id, asked.id)?.answer_by(family, user.id) is none
-      and result is not none {
-    db.saved_question(family_id, asked.id) is some(saved)
-      and every child_id: Text { not saved.reminds(family, user.id, child_id) }
   }
 
   // The history's line has no age and no child in it.
@@ -250,6 +239,8 @@ export mutation give(
     and db.saved_question(family_id, id) is some(saved)
     and saved.wording == earlier.wording
     and saved.answers.at(seat.other()) == earlier.answers.at(seat.other())
+    and saved.reminders.at(seat) == (if answer is none { was?.child_ids() } else { none })
+    and saved.reminders.at(seat.other()) == earlier.reminders.at(seat.other())
 
   answer
 }

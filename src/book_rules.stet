@@ -72,8 +72,7 @@ fn State.has_no_answers(self, family_id: Str, seat: Seat) -> Bool {
 
 // Whether this seat has no answer there, and no reminder either.
 pub fn has_nothing_from(saved: Question?, seat: Seat) -> Bool {
-  question = saved else return true
-  question.answers.at(seat) is none and question.reminders.all(it => it.seat != seat)
+  saved?.answers.at(seat) is none and saved?.reminders.at(seat) is none
 }
 
 // Answers are kept by seat, so whoever took an empty one would seem to have given any that it had.
@@ -112,5 +111,6 @@ pub spec fn lost_only_answer(was: Private<Question>?, now: Private<Question>?, s
     and question.wording == earlier.wording
     and question.answers.at(seat) is none
     and question.answers.at(seat.other()) == earlier.answers.at(seat.other())
-    and question.reminders == earlier.reminders.filter(it => it.seat != seat)
+    and question.reminders.at(seat) is none
+    and question.reminders.at(seat.other()) == earlier.reminders.at(seat.other())
 }

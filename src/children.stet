@@ -152,14 +152,37 @@ export mutation remove(
   proposals.end(edit db, edit tx, viewer, id, "ended the proposal")
   take_exceptions(edit db, viewer, id)
   db.children.remove((family_id, id))
+  proof state.removal_keeps_the_rules(old db, db, family_id, id, tx.user_id)
 }
 
 // This covers the questions that are put away too.
 fn take_exceptions(edit db: State, viewer: Viewer, child_id: Str) {
-  for key in db.questions.all().under(viewer.family_id).keys() {
+  claim state.lost_only_child((old db).questions, db.questions, viewer.family_id, child_id)
+  claim if succeeds {
+    every id: Text {
+      db.saved_question(viewer.family_id, id)?.mentions(child_id) != true
+    }
+  }
+
+  spec was = db.questions
+  keys = db.questions.all().under(viewer.family_id).keys()
+  for done, key in keys {
+    invariant every cleared in keys[..done] {
+      db.saved_question(cleared.0, cleared.1)?.mentions(child_id) != true
+    }
+
+    // This is how the prover knows that all else in the answers is left alone.
+    invariant state.lost_only_child(was, db.questions, viewer.family_id, child_id)
+
     question = access.question(db, viewer, key.1)
     if question.mentions(child_id) {
+      prove key.0 == viewer.family_id and identical(db.saved_question(key.0, key.1), some(question))
+      prove identical(db.questions.row(key), was.row(key))
       db.put_question(viewer.family_id, key.1, question.without_child(child_id))
+      prove db.questions.row(key)?.owner == viewer.family_id
+      prove db.saved_question(key.0, key.1) is some(left)
+        and left.lost_only_child(question, child_id)
+        and not left.mentions(child_id)
     }
   }
 }

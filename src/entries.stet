@@ -38,37 +38,100 @@ pub spec fn Entry.is_right_for(self, db: State, user_id: Str, family_id: Str) ->
     and @mine == saved.answer_by(family, user_id)
     and @theirs == (if @mine is none { none } else { saved.answer_by_other(family, user_id) })
     and (@rule is not none or (@notes.is_empty() and @by_child.is_empty()))
-    and (every id: Text { @reminders.has(id) == saved.reminds(family, user_id, id) })
-    and (every own in @by_child {
-      own.child.is_saved_in(db, family_id)
-        and own.rule == saved.rule_for(own.child.id)
-        and (own.rule != @rule or not own.notes.is_empty())
-    })
+    and @reminders == saved.reminders_of(family, user_id)
+    and has_each_childs_rule(@by_child, db, family_id, saved)
+}
+
+// Whether it has the right ages for each child whose ages aren't the general ones, and has no other
+// child unless they have a note.
+pub spec fn has_each_childs_rule(
+  by_child: [ChildRule],
+  db: State,
+  family_id: Str,
+  saved: state.Question,
+) -> Bool {
+  opaque
+
+  (every own in by_child {
+    own.child.is_saved_in(db, family_id)
+      and own.rule == saved.rule_for(own.child.id)
+      and (own.rule != saved.rule() or not own.notes.is_empty())
+  })
     and every id: Text {
-      db.saved_child(family_id, id) is none or @rule_for(id) == saved.rule_for(id)
+      db.saved_child(family_id, id) is none
+        or saved.rule_for(id) == saved.rule()
+        or by_child.any(it => it.child.id == id)
     }
 }
 
-fn Entry.new(db: State, viewer: Viewer, id: Str, saved: state.Question) -> Entry {
-  claim result.question.id == id
-  claim if viewer.is_current(db) and db.saved_question(viewer.family_id, id) == saved {
-    result.is_right_for(db, viewer.user_id, viewer.family_id)
+// Whether each entry gives this child the ages that are saved for them.
+pub spec fn are_right_for(book: [Entry], db: State, family_id: Str, child_id: Str) -> Bool {
+  every entry in book {
+    db.saved_question(family_id, entry.question.id) is some(saved)
+      and entry.rule_for(child_id) == saved.rule_for(child_id)
   }
+}
 
+// Looking a child up gives their ages, whether or not `by_child` lists them.
+pub proof fn finds_each_rule(book: [Entry], db: State, user_id: Str, family_id: Str, child: Child) {
+  require child.is_saved_in(db, family_id)
+  require every entry in book { entry.is_right_for(db, user_id, family_id) }
+  claim are_right_for(book, db, family_id, child.id)
+}
+
+// The people whom an entry may name.
+pub data Relatives { first_parent: Text, second_parent: Text, children: List<Child> }
+
+pub fn Relatives.new(db: State, viewer: Viewer) -> Relatives {
+  claim result.is_saved_in(db, viewer.family_id)
+
+  Relatives {
+    first_parent: parent_name(db, viewer, :first),
+    second_parent: parent_name(db, viewer, :second),
+    children: children.all(db, viewer),
+  }
+}
+
+spec fn Relatives.is_saved_in(self, db: State, family_id: Str) -> Bool {
+  (every child in @children { child.is_saved_in(db, family_id) }) and every id: Text {
+    db.saved_child(family_id, id) is none or @children.any(it => it.id == id)
+  }
+}
+
+fn Relatives.parent(self, seat: Seat) -> Text {
+  if seat is :first { @first_parent } else { @second_parent }
+}
+
+pub fn Entry.new(viewer: Viewer, relatives: Relatives, id: Str, saved: state.Question) -> Entry {
   (mine, theirs) = access.visible_answers(viewer, saved)
-  rule = saved.rule()
+  (notes, by_child) = particulars(relatives, saved)
   Entry {
     question: questions.shown(id, saved),
-    rule,
-    notes: if rule is none { [] } else { notes_on(db, viewer, saved, none) },
-    by_child: rules_by_child(db, viewer, saved),
+    rule: saved.rule(),
+    notes,
+    by_child,
     waiting_for: Seat.all
       .filter(seat => saved.answers.at(seat) is none)
-      .map(seat => parent_name(db, viewer, seat)),
+      .map(seat => relatives.parent(seat)),
     mine,
     theirs,
     reminders: access.visible_reminders(viewer, saved),
   }
+}
+
+proof fn is_made_right(
+  db: State,
+  viewer: Viewer,
+  relatives: Relatives,
+  id: Str,
+  saved: state.Question,
+) {
+  require relatives.is_saved_in(db, viewer.family_id)
+  claim if viewer.is_current(db) and db.saved_question(viewer.family_id, id) == saved {
+    Entry(viewer, relatives, id, saved).is_right_for(db, viewer.user_id, viewer.family_id)
+  }
+
+  prove has_each_childs_rule(particulars(relatives, saved).1, db, viewer.family_id, saved)
 }
 
 // Notes that differ aren't a disagreement.
@@ -92,27 +155,46 @@ pub fn Entry.notes_for(self, child_id: Str) -> List<Note> {
   @notes + own.notes
 }
 
+// Gives the general notes, and what's particular to each child.
+pub fn particulars(relatives: Relatives, saved: state.Question) -> (List<Note>, List<ChildRule>) {
+  (some(first), some(second)) = (saved.answers.first, saved.answers.second) else return ([], [])
+  if saved.is_put_away { return ([], []) }
+  notes = signed(relatives, first.note, second.note)
+
+  // Most questions have no exceptions, and needn't go through the children.
+  if first.exceptions.is_empty() and second.exceptions.is_empty() { return (notes, []) }
+  (notes, rules_by_child(relatives, first, second))
+}
+
 // This goes by the children and not by the exceptions, whose order would tell who made them.
-fn rules_by_child(db: State, viewer: Viewer, saved: state.Question) -> List<ChildRule> {
-  if not saved.has_exceptions() { return [] }
-  children.all(db, viewer).filter_map(child => child_rule(db, viewer, saved, child))
+pub fn rules_by_child(relatives: Relatives, first: Answer, second: Answer) -> List<ChildRule> {
+  claim if first.exceptions.is_empty() and second.exceptions.is_empty() { result.is_empty() }
+
+  general = rulings.later_ages(first.limits, second.limits)
+  relatives.children
+    .map(child => ChildRule(relatives, child, first, second))
+    .filter(it => it.rule != general or not it.notes.is_empty())
 }
 
-fn child_rule(db: State, viewer: Viewer, saved: state.Question, child: Child) -> ChildRule? {
-  rule = try saved.rule_for(child.id)
-  notes = notes_on(db, viewer, saved, child.id)
-  if rule == saved.rule() and notes.is_empty() { return none }
-  ChildRule { child, rule, notes }
+pub fn ChildRule.new(
+  relatives: Relatives,
+  child: Child,
+  first: Answer,
+  second: Answer,
+) -> ChildRule {
+  ChildRule {
+    rule: rulings.later_ages(first.limits_for(child.id), second.limits_for(child.id)),
+    notes: signed(relatives, first.note_for(child.id), second.note_for(child.id)),
+    child,
+  }
 }
 
-// With no `child_id`, this gives the general notes.
-fn notes_on(db: State, viewer: Viewer, saved: state.Question, child_id: Str?) -> List<Note> {
-  Seat.all.filter_map(seat => {
-    answer = try saved.answers.at(seat)
-    text = if child_id is some(id) { try answer.exception_for(id)?.note } else { answer.note }
-    if text.is_blank() { return none }
-    Note { parent: parent_name(db, viewer, seat), text }
-  })
+fn signed(relatives: Relatives, first: Str, second: Str) -> List<Note> {
+  both = [
+    Note { parent: relatives.first_parent, text: first },
+    Note { parent: relatives.second_parent, text: second },
+  ]
+  both.filter(it => not it.text.is_blank())
 }
 
 pub fn parent_name(db: State, viewer: Viewer, seat: Seat) -> Text {
@@ -125,7 +207,7 @@ pub fn all(db: State, viewer: Viewer) -> List<Entry> {
   // Each is the entry that `one` gives, so privacy.stet's proofs apply to it.
   claim every entry in result {
     db.saved_question(viewer.family_id, entry.question.id) is some(saved)
-      and entry == Entry(db, viewer, entry.question.id, saved)
+      and entry == Entry(viewer, Relatives(db, viewer), entry.question.id, saved)
   }
 
   claim if viewer.is_current(db) {
@@ -136,7 +218,16 @@ pub fn all(db: State, viewer: Viewer) -> List<Entry> {
     db.saved_question(viewer.family_id, id) is none or result.any(it => it.question.id == id)
   }
 
-  access.questions(db, viewer).map(((id, saved)) => Entry(db, viewer, id, saved))
+  (relatives, book) = (Relatives(db, viewer), access.questions(db, viewer))
+  prove every row in book {
+    if viewer.is_current(db) {
+      Entry(viewer, relatives, row.0, row.1).is_right_for(db, viewer.user_id, viewer.family_id)
+    }
+  } by {
+    is_made_right(db, viewer, relatives, row.0, row.1)
+  }
+
+  book.map(((id, saved)) => Entry(viewer, relatives, id, saved))
 }
 
 pub fn in_use(db: State, viewer: Viewer) -> List<Entry> {
@@ -178,5 +269,7 @@ export query one(user: User, db: State, family_id: Text, id: Text) -> Entry {
   }
 
   viewer = access.viewer(db, user, family_id)
-  Entry(db, viewer, id, access.question(db, viewer, id))
+  (relatives, saved) = (Relatives(db, viewer), access.question(db, viewer, id))
+  proof is_made_right(db, viewer, relatives, id, saved)
+  Entry(viewer, relatives, id, saved)
 }

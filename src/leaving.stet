@@ -82,7 +82,8 @@ fn take_answers(edit db: State, viewer: Viewer, seat: Seat) {
     }
 
     var question = access.question(db, viewer, key.1)
-    question.empty_seat(seat)
+    question.answers.set(seat, none)
+    question.reminders.set(seat, none)
     db.put_question(viewer.family_id, key.1, question)
   }
 }

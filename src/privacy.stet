@@ -7,10 +7,11 @@ import calls { CallError }
 import error
 import server/backend { User }
 import ../share/exceptions { Answer }
-import ../share/rulings { Limits }
+import ../share/rulings
 import ../share/seats { BySeat, Seat }
-import ./access
-import ./entries { Entry }
+import ./access { Viewer }
+import ./children { Child }
+import ./entries { ChildRule, Entry, Relatives }
 import ./state { State }
 
 // The question that's asked for needn't be the one that has the secret.
@@ -29,37 +30,114 @@ fn outcome(db: State, request: Request) -> Outcome {
   :replied(entry)
 }
 
-// A nanny can't tell two pairs of ages apart if they come to the same.
-pub fn hides_who_gave_which_age(
+// Whether the caller is told the same once this question has been replaced.
+fn is_unnoticed(
   edit db: State,
   request: Request,
   id: Str,
-  first_ages: Limits,
-  second_ages: Limits,
-) -> ProofOnly<Bool> fails nothing {
-  claim result by { cases request.question_id == id }
-
-  viewer = access.viewer(db, request.user, request.family_id) catch _ { return proof_only(true) }
-  var question = access.question(db, viewer, id) catch _ { return proof_only(true) }
-  (some(first), some(second)) =
-    (copy question.answers.first, copy question.answers.second) else return proof_only(true)
-  if viewer.family.has_parent(request.user.id)
-      or rulings.combine(first_ages, second_ages) != rulings.combine(first.limits, second.limits) {
-    return proof_only(true)
+  changed: state.Question,
+) -> ProofOnly<Bool> {
+  claim if access.viewer(old db, request.user, request.family_id) returns viewer
+      and access.question(old db, viewer, id) returns saved
+      and Relatives(old db, viewer) returns relatives
+      and identical(Entry(viewer, relatives, id, saved), Entry(viewer, relatives, id, changed)) {
+    result
+  } by {
+    cases request.question_id == id
   }
 
   before = outcome(db, request)
-  question.answers = BySeat {
-    first: Answer { ..first, limits: first_ages },
-    second: Answer { ..second, limits: second_ages },
+  db.put_question(request.family_id, id, changed)
+  prove identical(db.saved_question(request.family_id, id), some(changed))
+  prove if access.viewer(old db, request.user, request.family_id) returns viewer
+      and access.viewer(db, request.user, request.family_id) returns again {
+    identical(viewer, again)
   }
 
-  db.put_question(request.family_id, id, question)
+  prove if access.viewer(old db, request.user, request.family_id) returns viewer
+      and Relatives(old db, viewer) returns relatives
+      and Relatives(db, viewer) returns again {
+    identical(relatives, again)
+  }
+
   after = outcome(db, request)
   proof_only(identical(before, after))
 }
 
-// Until both parents have answered, only an answer's author can tell its ages or its note.
+// A nanny can't tell two pairs of answers apart if they come to the same, in general and for each
+// child, and have the same notes. So she can't tell who gave an age or made an exception, and one
+// that changes nothing and has no note is as good as none.
+pub fn hides_who_gave_which_age(
+  edit db: State,
+  request: Request,
+  id: Str,
+  other_first: Answer,
+  other_second: Answer,
+) -> ProofOnly<Bool> fails nothing {
+  claim result
+
+  viewer = access.viewer(db, request.user, request.family_id) catch _ { return proof_only(true) }
+  saved = access.question(db, viewer, id) catch _ { return proof_only(true) }
+  relatives = Relatives(db, viewer)
+  (some(first), some(second)) =
+    (saved.answers.first, saved.answers.second) else return proof_only(true)
+  if viewer.family.has_parent(request.user.id)
+      or not look_alike(first, second, other_first, other_second, relatives.children) {
+    return proof_only(true)
+  }
+
+  changed = state.Question {
+    ..copy saved,
+    answers: BySeat { first: other_first, second: other_second },
+  }
+
+  proof alike_for_each_child(relatives, first, second, other_first, other_second)
+  prove identical(entries.particulars(relatives, saved), entries.particulars(relatives, changed))
+  prove identical(Entry(viewer, relatives, id, saved), Entry(viewer, relatives, id, changed))
+  is_unnoticed(edit db, request, id, changed)
+}
+
+fn look_alike(
+  first: Answer,
+  second: Answer,
+  other_first: Answer,
+  other_second: Answer,
+  everyone: [Child],
+) -> Bool {
+  rulings.combine(first.limits, second.limits)
+      == rulings.combine(other_first.limits, other_second.limits)
+    and first.note == other_first.note
+    and second.note == other_second.note
+    and everyone.all(child => {
+      rulings.combine(first.limits_for(child.id), second.limits_for(child.id))
+          == rulings.combine(other_first.limits_for(child.id), other_second.limits_for(child.id))
+        and first.note_for(child.id) == other_first.note_for(child.id)
+        and second.note_for(child.id) == other_second.note_for(child.id)
+    })
+}
+
+proof fn alike_for_each_child(
+  relatives: Relatives,
+  first: Answer,
+  second: Answer,
+  other_first: Answer,
+  other_second: Answer,
+) {
+  require look_alike(first, second, other_first, other_second, relatives.children)
+  claim identical(
+    entries.rules_by_child(relatives, first, second),
+    entries.rules_by_child(relatives, other_first, other_second),
+  )
+
+  proof map_same(
+    relatives.children,
+    child => ChildRule(relatives, child, first, second),
+    child => ChildRule(relatives, child, other_first, other_second),
+  )
+}
+
+// Until both parents have answered, only an answer's author can tell its ages, its note or its
+// exceptions.
 pub fn hides_a_lone_answer(
   edit db: State,
   request: Request,
@@ -67,19 +145,40 @@ pub fn hides_a_lone_answer(
   seat: Seat,
   other_answer: Answer,
 ) -> ProofOnly<Bool> fails nothing {
-  claim result by { cases request.question_id == id }
+  claim result
 
   viewer = access.viewer(db, request.user, request.family_id) catch _ { return proof_only(true) }
-  var question = access.question(db, viewer, id) catch _ { return proof_only(true) }
-  if question.answers.has_both()
-      or question.answers.at(seat) is none
+  saved = access.question(db, viewer, id) catch _ { return proof_only(true) }
+  relatives = Relatives(db, viewer)
+  if saved.answers.has_both()
+      or saved.answers.at(seat) is none
       or viewer.family.parents.at(seat) == request.user.id {
     return proof_only(true)
   }
 
-  before = outcome(db, request)
-  question.answers.set(seat, other_answer)
-  db.put_question(request.family_id, id, question)
-  after = outcome(db, request)
-  proof_only(identical(before, after))
+  var changed = copy saved
+  changed.answers.set(seat, other_answer)
+  prove identical(Entry(viewer, relatives, id, saved), Entry(viewer, relatives, id, changed))
+  is_unnoticed(edit db, request, id, changed)
+}
+
+// Only a parent can tell what they're reminded of, or whether they are.
+pub fn hides_reminders(
+  edit db: State,
+  request: Request,
+  id: Str,
+  seat: Seat,
+  other_reminders: List<Text>?,
+) -> ProofOnly<Bool> fails nothing {
+  claim result
+
+  viewer = access.viewer(db, request.user, request.family_id) catch _ { return proof_only(true) }
+  saved = access.question(db, viewer, id) catch _ { return proof_only(true) }
+  relatives = Relatives(db, viewer)
+  if viewer.family.parents.at(seat) == request.user.id { return proof_only(true) }
+
+  var changed = copy saved
+  changed.reminders.set(seat, other_reminders)
+  prove identical(Entry(viewer, relatives, id, saved), Entry(viewer, relatives, id, changed))
+  is_unnoticed(edit db, request, id, changed)
 }

@@ -1,12 +1,13 @@
 // These try many pairs of answers on the queries that show a book. The scenes in access.tests try
 // one pair on every export, including any that's added later.
+import test_tabs
 import server/scenarios { TestClient }
 import ../share/exceptions { Exception, Exceptions }
-import ../share/rulings { years }
+import ../share/rulings { Limits, years }
 import ./answers
 import ./household {
   Household, Siblings, add_child, add_question, answer, exception, give, make_exception, okafors,
-  siblings,
+  siblings, told,
 }
 import ./main { play }
 import ./proposals
@@ -93,6 +94,22 @@ test "the nanny is shown exactly what she was before, after an exception that ch
     before = all_shown(home, home.nia, scooter)
     make_exception(home, home.ann, scooter, exception(mia, years(3, 6), note: each("", " ")))
     expect all_shown(home, home.nia, scooter) == before
+  })
+}
+
+test "the nanny is shown the same wait for Leo, whichever parent asked for it" with test_tabs {
+  play(() => {
+    Siblings { home, leo, peanuts, .. } = siblings()
+    shown = [home.ann, home.tom].map(parent => {
+      make_exception(home, parent, peanuts, exception(leo, years(4, 6)))
+      expect told(home, leo, peanuts)
+        == ["Not yet", "Just for Leo", "With an adult from 4, on Sep 10, 2027"]
+      replies = all_shown(home, home.nia, peanuts)
+      answer(home, parent, peanuts, years(1, 3))
+      replies
+    })
+
+    expect shown[0] == shown[1]
   })
 }
 

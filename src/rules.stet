@@ -136,16 +136,10 @@ pub State is saved_state.Stored {
     proved require kept_removal
 
     kept_reminders = tx.keeps_rule(
-      "a cleared exception leaves a reminder, until its parent answers or leaves",
-      cleared_exceptions_are_remembered(before, after),
+      "each cleared exception leaves a reminder, until its parent answers or leaves",
+      reminders_are_cleared_exceptions(before, after),
     )
     proved require kept_reminders
-
-    kept_origins = tx.keeps_rule(
-      "only a cleared exception leaves a reminder",
-      reminders_come_from_exceptions(before, after),
-    )
-    proved require kept_origins
 
     kept_history = tx.keeps_rule(
       "nobody edits the history, or writes it in another's name",

@@ -31,9 +31,10 @@ pub spec fn Question.answer_by_other(self, family: Family, user_id: Str) -> Answ
   if family.parents.second == user_id { @answers.first } else { none }
 }
 
-// Whether this user has yet to decide about that child again, which a nanny never has.
-pub spec fn Question.reminds(self, family: Family, user_id: Str, child_id: Text) -> Bool {
-  family.seat_of(user_id) is some(seat) and @reminders.has(Reminder { seat, child_id })
+// The children about whom this user has yet to decide again. A nanny has none.
+pub spec fn Question.reminders_of(self, family: Family, user_id: Str) -> [Text] {
+  if family.parents.first == user_id { return @reminders.first else [] }
+  if family.parents.second == user_id { @reminders.second else [] } else { [] }
 }
 
 pub spec fn State.has_member(self, family_id: Str, user_id: Str) -> Bool {

@@ -94,15 +94,14 @@ pub data Proposal { id: Text, by_id: Text, child: Child }
 pub type Wording = Text
   where not it.is_blank() and it.char_count() <= 140, "Write a question of up to 140 characters."
 
-// The parent in this seat had an exception for this child, until their answer was cleared.
-pub data Reminder { seat: Seat, child_id: Text }
-
 pub data Question {
   wording: Wording,
   topic: Topic,
   answers: BySeat<Answer> = BySeat {},
   is_put_away: Bool = false,
-  reminders: List<Reminder> = [],
+
+  // The ids of the children for whom a parent had an exception, until their answer was cleared.
+  reminders: BySeat<List<Text>> = BySeat {},
 }
 
 // The general ages that apply, or none if the nanny has to ask first.
@@ -127,55 +126,39 @@ pub fn Question.rule_for(self, child_id: Str) -> Limits? {
   rulings.combine(@answers.first?.limits_for(child_id), @answers.second?.limits_for(child_id))
 }
 
-pub fn Question.has_exceptions(self) -> Bool {
-  (@answers.first is some(first) and not first.exceptions.is_empty())
-    or (@answers.second is some(second) and not second.exceptions.is_empty())
-}
-
-// The ids of the children for whom this seat's answer has an exception.
-pub fn Question.excepted_by(self, seat: Seat) -> List<Text> {
-  answer = @answers.at(seat) else return []
-  answer.exceptions.map(it => it.child_id)
-}
-
-// The ids of the children of whom the parent in this seat is reminded.
-pub fn Question.reminders_for(self, seat: Seat) -> List<Text> {
-  claim every child_id: Text {
-    result.has(child_id) == @reminders.has(Reminder { seat, child_id })
-  }
-
-  @reminders.filter(it => it.seat == seat).map(it => it.child_id)
-}
+pub fn Question.reminders_for(self, seat: Seat) -> List<Text> { @reminders.at(seat) else [] }
 
 // Clearing an answer leaves a reminder for each of its exceptions, and giving one ends those.
 pub fn Question.set_answer(edit self, seat: Seat, take answer: Answer?) {
-  if answer is none {
-    @reminders += @excepted_by(seat).map(child_id => Reminder { seat, child_id })
-  } else {
-    @reminders.retain(it => it.seat != seat)
+  if answer is not none {
+    @reminders.set(seat, none)
+  } else if @answers.at(seat) is some(cleared) {
+    @reminders.set(seat, cleared.child_ids())
   }
 
   @answers.set(seat, answer)
 }
 
-// This leaves no reminders, which would pass to whoever took the seat next.
-pub fn Question.empty_seat(edit self, seat: Seat) {
-  @answers.set(seat, none)
-  @reminders.retain(it => it.seat != seat)
-}
-
 pub fn Question.mentions(self, child_id: Str) -> Bool {
-  Seat.all.any(seat => @excepted_by(seat).has(child_id))
-    or @reminders.any(it => it.child_id == child_id)
+  Seat.all.any(seat => {
+    @answers.at(seat)?.has_exception_for(child_id) == true or @reminders_for(seat).has(child_id)
+  })
 }
 
 pub fn Question.without_child(self, child_id: Str) -> Question {
+  claim result.lost_only_child(self, child_id) and not result.mentions(child_id)
+
   answers = BySeat {
     first: @answers.first.map(it => it.without_exception(child_id)),
     second: @answers.second.map(it => it.without_exception(child_id)),
   }
 
-  Question { ..self, answers, reminders: @reminders.filter(it => it.child_id != child_id) }
+  reminders = BySeat {
+    first: @reminders.first.map(ids => ids.filter(id => id != child_id)),
+    second: @reminders.second.map(ids => ids.filter(id => id != child_id)),
+  }
+
+  Question { ..self, answers, reminders }
 }
 
 pub data Event { at: Moment, by_id: Text, deed: Text }

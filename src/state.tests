@@ -409,7 +409,7 @@ test "a child's exceptions go with them, and nobody else's do" {
 }
 
 fn reminding_tom(question: Question, child_ids: [Text]) -> Question {
-  reminders = child_ids.map(child_id => Reminder { seat: :second, child_id })
+  reminders = BySeat<List<Text>> { second: if child_ids.is_empty() { none } else { child_ids } }
   Question { ..question, answers: BySeat {}, reminders }
 }
 
@@ -431,7 +431,7 @@ test "each cleared exception leaves its own parent a reminder, and nothing else 
   })
 
   var misplaced = reminding_tom(bike, ["mia", "leo"])
-  misplaced.reminders.push(Reminder { seat: :first, child_id: "mia" })
+  misplaced.reminders.first = ["mia"]
   expect not may_resave("nia", misplaced)
   expect not may_save("nia", reminding_tom(bike, ["mia"]), id: each("scooter", "another"))
 }

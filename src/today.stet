@@ -46,7 +46,9 @@ export query sheet(user: User, now: Now, db: State, family_id: Text, child_id: T
     else return Sheet { children: everyone, child: none, lines: [] }
 
   today = viewer.family.today(now)
-  lines = entries.in_use(db, viewer).map(entry => Line(entry, child, today))
+  book = entries.in_use(db, viewer)
+  proof entries.finds_each_rule(book, db, user.id, family_id, child)
+  lines = book.map(entry => Line(entry, child, today))
   Sheet { children: everyone, child, lines }
 }
 

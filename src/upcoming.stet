@@ -52,7 +52,11 @@ export query list(
   everyone = children.all(db, viewer)
   found = everyone.flat_map(child => milestones(child, book, today, last_day))
   prove every child in everyone { covers(found, child, book, today, last_day) }
-  prove leaves_nothing_out(found, db, family_id, today, last_day)
+  prove every child in everyone { entries.are_right_for(book, db, family_id, child.id) } by {
+    entries.finds_each_rule(book, db, user.id, family_id, child)
+  }
+
+  proof is_true_to_the_book(found, everyone, book, db, family_id, today, last_day)
   found.sorted_by(it => it.on)
 }
 

@@ -46,6 +46,44 @@ spec fn Milestone.opens(self, question_id: Str, opening: Opening) -> Bool {
 
 // ## For the helpers
 
+// What's true of the entries and the children that were read is true of what's saved.
+proof fn is_true_to_the_book(
+  found: [Milestone],
+  everyone: [Child],
+  book: [Entry],
+  db: State,
+  family_id: Str,
+  today: Date,
+  last_day: Date,
+) {
+  require every id: Text {
+    db.saved_child(family_id, id) is none or everyone.any(it => it.id == id)
+  }
+
+  require every id: Text {
+    db.question_in_use(family_id, id) is none or book.any(it => it.question.id == id)
+  }
+
+  require every entry in book {
+    db.question_in_use(family_id, entry.question.id) is some(saved)
+      and entry.question.shows(saved)
+      and entry.rule == saved.rule()
+  }
+
+  require every child in everyone {
+    child.is_saved_in(db, family_id)
+      and entries.are_right_for(book, db, family_id, child.id)
+      and covers(found, child, book, today, last_day)
+  }
+
+  require every milestone in found {
+    everyone.has(milestone.child) and milestone.comes_from(milestone.child, book, today, last_day)
+  }
+
+  claim every milestone in found { milestone.is_true_of(db, family_id) }
+  claim leaves_nothing_out(found, db, family_id, today, last_day)
+}
+
 spec fn Milestone.comes_from(
   self,
   child: Child,

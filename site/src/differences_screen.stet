@@ -82,9 +82,7 @@ view ChildDifference(book: Book, child: Child, difference: Difference) {
   <section class="for-child">
     <hgroup>
       <h3>"For {child.details.name}"</h3>
-      if rulings.combine(@mine, @theirs) is some(rule) {
-        <p>"What applies: {wording.limits(rule).lower_ascii()}"</p>
-      }
+      <p>"What applies: {wording.limits(rulings.later_ages(@mine, @theirs)).lower_ascii()}"</p>
     </hgroup>
     <Comparison
       book={book}
