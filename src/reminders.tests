@@ -67,6 +67,18 @@ test "fixing a typo doesn't make an allergy forgotten" with test_tabs {
   })
 }
 
+test "an open form loses its exception to a rewording, and shows the reminder" with test_tabs {
+  play(() => {
+    Siblings { home, peanuts, .. } = allergic_mia()
+    tab = anns_form(home, peanuts)
+    tab.type("Alone", "From 4")
+    reword(home, home.nia, peanuts, "Eat peanuts")
+    wait(3s)
+    expect tab.texts(css("legend")) == ["You had an exception for Mia"]
+    expect tab.count(css("form select")) == 2 and not tab.is_checked("Mia needs no exception")
+  })
+}
+
 test "a tick that wasn't saved doesn't outlast a further rewording" with test_tabs {
   play(() => {
     Siblings { home, peanuts: original, .. } = allergic_mia()
