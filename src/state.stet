@@ -161,6 +161,19 @@ pub fn Question.without_child(self, child_id: Str) -> Question {
   Question { ..self, answers, reminders }
 }
 
+// The rule about removing a child shares `mentions` with the code, so this says what it has to
+// find.
+pub proof fn mentions_finds_everything(question: Question, seat: Seat, child_id: Text) {
+  claim if question.answers.at(seat) is some(answer)
+      and answer.exceptions.any(it => it.child_id == child_id) {
+    question.mentions(child_id)
+  }
+
+  claim if question.reminders.at(seat) is some(ids) and ids.has(child_id) {
+    question.mentions(child_id)
+  }
+}
+
 pub data Event { at: Moment, by_id: Text, deed: Text }
 
 // A date as the history gives it.
