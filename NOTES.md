@@ -1,7 +1,7 @@
 # Notes
 
 ## Open questions
-None.
+- Should "Same as Tom" work for a parent who has a reminder? The ticket offers it on any question that only Tom has answered. But Ann may have had "never" for Mia, cleared by a rewording, and one press on an answer that she hasn't seen would end that without her deciding. So it's neither offered nor accepted while she has a reminder on that question, and the form says why. That holds even if Tom has an exception for Mia, or a refusal would tell her whether he has.
 
 ## Rules that always hold
 What the book says:
@@ -16,6 +16,7 @@ What the book says:
 Who may change what:
 - With STARTERS set, a stranger can create neither an account nor a book. Only a listed address starts a book, and only one that's listed or has a waiting invitation gets an account.
 - Only a parent answers, and neither parent can change the other's answer.
+- Right after "Same as Tom" has saved, the parents' ages are the same, in general and for every child. It never changes Tom's answer, or replaces one that Ann has given.
 - Only its parent can change or end an exception, short of a rewording or the child's removal.
 - An answer has one exception at most for each child, and only for a child who is in the book.
 - Rewording a question clears both answers, with their exceptions.
@@ -55,11 +56,14 @@ Who may see what:
 - "Coming up" looks six months ahead unless another span is chosen, and the nanny sees it too.
 - Parents differ when either of their ages does, in general or for a child who has an exception, whatever their notes say. A question counts once. Differences that matter to a child today, going by each parent's ages for that child, come first.
 - Agreeing with the other parent's general ages keeps your exceptions. Agreeing about a child makes the other's ages for them your exception, even if those are your general ages too. Your notes are kept.
+- A parent who hasn't answered a question that the other has is offered "Same as Tom", with the other's name, on To answer and on the question's page. One press saves his general ages and his exceptions as they stand then, with none of his notes, and drops what she had typed in that form. It's then her own, ordinary answer, and the history says only that she answered.
+- After "Same as Tom", she's told the general ages and the name of each child who has an exception, oldest first.
+- "Same as Tom" is refused, with the reason, if the question has been reworded or put away, she has answered meanwhile, he has left or has no answer now, or she has a reminder on it. Whoever takes his place isn't taken for him, even with the same name. A refusal leaves her typing as it was.
 - An answer may have a note for the nanny. She sees it, with its parent's name, once both have answered.
 - An answer's general ages and its exceptions are saved in one step. The history records a change of exceptions as a change of answer.
 - An exception has two ages and an optional note, under the same limits as an answer. Its note is shown after the general ones, and only for its child.
 - A child's answer is marked "Just for Mia", and the list of questions says "Different for Mia", exactly when the ages that apply to her differ from the general ones that apply. That's so even if today's answer is the same.
-- A child who has other ages is left off the general age chart, and has their own. A child's marker never touches a band's icon.
+- A child who has other ages is left off the general age chart, and has their own. On a question's page, a child's notes go in their own section if they have one, and otherwise follow the general notes, with their name. A child's marker never touches a band's icon.
 - A parent can take back their own answer.
 - While a parent has reminders, their answer is refused unless it has an exception for each of those children, or says that none is needed. That's never preselected. Reminders outlast further rewordings, and end when the answer is saved. Removing an exception from your own answer leaves none.
 - Exceptions and reminders follow a child through a new name or birthday. Removing the child removes them all, which the confirmation says whether or not there are any. A new child starts with none, which their proposal says.
