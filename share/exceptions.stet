@@ -49,6 +49,11 @@ pub fn Answer.without_exception(self, child_id: Str) -> Answer {
   Answer { ..self, exceptions: Exceptions(@exceptions.filter(it => it.child_id != child_id)) }
 }
 
+pub fn Answer.without_notes(self) -> Answer {
+  bare = @exceptions.map(it => Exception { child_id: it.child_id, limits: it.limits })
+  Answer { limits: @limits, exceptions: Exceptions(bare) }
+}
+
 // Makes these ages the exception for a child, and keeps any note that it had.
 pub fn Answer.with_ages_for(self, child_id: Str, limits: Limits) -> Answer {
   claim result.limits_for(child_id) == limits

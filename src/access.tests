@@ -11,8 +11,8 @@ import ./children
 import ./entries
 import ./families
 import ./household {
-  Household, add_child, add_question, agree, answer, answering, brought_in, exception, giving,
-  make_exception, id_of, invite, okafors, reword,
+  Household, add_child, add_question, agree, answer, answering, brought_in, copying, exception,
+  giving, make_exception, id_of, invite, okafors, reword,
 }
 import ./invitations
 import ./leaving
@@ -57,6 +57,7 @@ test "the nanny can't tell which parent gave the later age" with scenarios {
       () => home.tom.post_call(answering(home, scooter, years(3, 7))),
     )
     look_closely(home, home.nia, scooter)
+    _ = home.nia.post_call(copying(home, scooter, "Tom"))
   })
 }
 
@@ -78,12 +79,14 @@ test "the nanny can't tell which parent made an exception" with scenarios {
       () => home.tom.post_call(giving(home, scooter, plain, Answer { limits: years(2, 4) })),
     )
     look_closely(home, home.nia, scooter)
+    _ = home.nia.post_call(copying(home, scooter, "Tom"))
   })
 }
 
 test "a parent can't tell what the other said without answering" with scenarios {
   set_time_limit(5m)
-  two_worlds.run(play, except: ["POST /_calls/answers/give"], scene: worlds => {
+  answering_routes: [Str] = ["POST /_calls/answers/give", "POST /_calls/answers/same_as"]
+  two_worlds.run(play, except: answering_routes, scene: worlds => {
     home = okafors()
     mia = add_child(home, "Mia", "2021-06-01")
     scooter = add_question(home, "Ride a scooter")
@@ -163,6 +166,9 @@ fn fill_book(home: Household, name: Str) {
   answer(home, home.ann, swim, years(6, none), note: "Ask {name}")
   answer(home, home.tom, swim, years(7, 8))
   make_exception(home, home.tom, swim, exception(child, years(9, 9), note: "Not with {name}"))
+  skate = add_question(home, "Skate with {name}")
+  answer(home, home.tom, skate, years(4, 9))
+  _ = home.ann.send(copying(home, skate, "other-{name}"))
   baby = children.Details { name: state.Name("baby-{name}"), born: day("2027-01-01") }
   home.ann.send(Server.children.add(home.id, baby))
   home.tom.send(

@@ -5,7 +5,9 @@ import server/backend { Now, Tx, User }
 import ../share/ages
 import ../share/exceptions { Answer }
 import ../share/rulings { Limits }
+import ../share/seats { Seat }
 import ./access { Viewer }
+import ./account
 import ./children { Child }
 import ./entries { Entry }
 import ./history
@@ -243,6 +245,64 @@ export mutation give(
     and saved.reminders.at(seat.other()) == earlier.reminders.at(seat.other())
 
   answer
+}
+
+// What a parent read on "Same as Tom": the question's words, and whose answer it would be.
+pub data Offer { asked: Asked, parent_id: Text }
+
+// The general ages that were saved, and the name of each child who has an exception, oldest first.
+pub data Copied { limits: Limits, excepted: List<Text> }
+
+// Gives the caller the other parent's ages and exceptions, as they stand now, for their own answer.
+export mutation same_as(
+  user: User,
+  edit db: State,
+  edit tx: Tx,
+  family_id: Text,
+  seen: Seen<Offer>,
+) -> Copied {
+  (viewer, seat) = access.seated_parent(db, user, family_id)
+  id = seen.value.asked.id
+  var question = questions.in_use(db, viewer, id)
+  offer = Offer { ..seen.value, asked: Asked { id, wording: question.wording } }
+  seen.check_unchanged(offer, message: reworded)
+  answer = answer_to_copy(db, viewer, seat, question, offer.parent_id).without_notes()
+  check_exceptions(db, viewer, answer)
+
+  history.record(edit db, edit tx, family_id, "answered “{question.wording}”")
+  question.set_answer(seat, answer)
+  db.put_question(family_id, id, question)
+  excepted = children.all(db, viewer).filter(child => answer.has_exception_for(child.id))
+  Copied { limits: answer.limits, excepted: excepted.map(child => child.details.name) }
+}
+
+// The caller may not see that answer yet, so no refusal depends on what's in it.
+fn answer_to_copy(
+  db: State,
+  viewer: Viewer,
+  seat: Seat,
+  question: state.Question,
+  parent_id: Str,
+) -> Answer {
+  if question.answers.at(seat) is not none {
+    fail calls.invalid("You've already answered this question, and your answer stays as it is.")
+  }
+
+  if viewer.family.parents.at(seat.other()) != parent_id {
+    fail calls.invalid("That parent has left the family, so their answer can't be yours.")
+  }
+
+  theirs = question.answers.at(seat.other()) else {
+    fail calls.invalid("{account.person(db, parent_id).name} has no answer to this question now.")
+  }
+
+  // Going along with an answer unseen isn't deciding about a child, even if it has an exception.
+  if question.reminders_for(seat).first() is some(child_id) {
+    name = access.child(db, viewer, child_id).name
+    fail calls.invalid("You had an exception for {name}, so give your own answer, and decide again.")
+  }
+
+  theirs
 }
 
 fn check_exceptions(db: State, viewer: Viewer, answer: Answer) {

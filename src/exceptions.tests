@@ -9,18 +9,13 @@ import ../share/rulings { Limits, years }
 import ./children { Child }
 import ./families
 import ./household {
-  Household, Siblings, add_child, add_question, agree, set_put_away, allergic_mia, answer, entry,
-  exception, give, giving, make_exception, proposed, siblings, today_of, told,
+  Household, Siblings, add_child, add_question, agree, set_put_away, allergic_mia, answer, deeds,
+  entry, exception, give, giving, make_exception, proposed, siblings, today_of, told,
 }
 import ./main { play }
-import ./history
 import ./answers
 
 with scenarios
-
-fn deeds(home: Household) -> List<Text> {
-  home.tom.send(Server.history.page(home.id, none)).events.map(it => "{it.by} {it.deed}")
-}
 
 test "an exception is saved with the answer, and the history has neither its ages nor its child" {
   play(() => {

@@ -8,10 +8,11 @@ import ../share/exceptions { Answer, Exception, Exceptions, NoteText }
 import ../share/rulings { Limits, years }
 import ../share/topics { Topic }
 import ./account { address_of, joined }
-import ./answers { Asked }
+import ./answers { Asked, Copied, Offer }
 import ./children { Child }
 import ./entries { Entry }
 import ./families
+import ./history
 import ./invitations { Role }
 import ./proposals { Proposal }
 import ./questions { Question }
@@ -123,6 +124,12 @@ pub fn give(
   )
 }
 
+// The call that a page makes for "Same as Tom", when it's given his name.
+pub fn copying(home: Household, question: Question, name: Str) -> ExportCall<Copied> {
+  asked = Asked { id: question.id, wording: question.details.wording }
+  Server.answers.same_as(home.id, Seen.of(Offer { asked, parent_id: id_of(home, name) }))
+}
+
 pub fn exception(child: Child, limits: Limits, note: NoteText = "") -> Exception {
   Exception { child_id: child.id, limits, note }
 }
@@ -156,15 +163,25 @@ pub fn settle(home: Household, wording: state.Wording, anns: Limits, toms: Limit
 // On a scene's first day, Mia turns six and Leo is three.
 pub data Siblings { home: Household, mia: Child, leo: Child, scooter: Question, peanuts: Question }
 
-pub fn siblings() -> Siblings {
+pub fn unanswered_siblings() -> Siblings {
   home = okafors()
   Siblings {
     mia: add_child(home, "Mia", "2021-03-01"),
     leo: add_child(home, "Leo", "2023-09-10"),
-    scooter: settle(home, "Ride a scooter", years(3, 4), years(5, 8)),
-    peanuts: settle(home, "Eat peanut butter", years(1, 3), years(1, 3)),
+    scooter: add_question(home, "Ride a scooter"),
+    peanuts: add_question(home, "Eat peanut butter"),
     home,
   }
+}
+
+// The same, once both parents have answered both questions.
+pub fn siblings() -> Siblings {
+  book = unanswered_siblings()
+  Siblings { home, scooter, peanuts, .. } = book
+  _ = home.ann.send(answering(home, scooter, years(3, 4)))
+  _ = home.tom.send(answering(home, scooter, years(5, 8)))
+  for parent in [home.ann, home.tom] { _ = parent.send(answering(home, peanuts, years(1, 3))) }
+  book
 }
 
 // The same, once Ann has said that Mia may never have peanut butter.
@@ -173,6 +190,11 @@ pub fn allergic_mia() -> Siblings {
   allergy = exception(book.mia, years(none, none), note: "Allergic")
   make_exception(book.home, book.home.ann, book.peanuts, allergy)
   book
+}
+
+// The history's lines, newest first.
+pub fn deeds(home: Household) -> List<Text> {
+  home.ann.send(Server.history.page(home.id, none)).events.map(it => "{it.by} {it.deed}")
 }
 
 pub fn today_of(home: Household, child: Child) -> BrowserTab {

@@ -6,8 +6,8 @@ import ../share/exceptions { Exception, Exceptions }
 import ../share/rulings { Limits, years }
 import ./answers
 import ./household {
-  Household, Siblings, add_child, add_question, answer, exception, give, make_exception, okafors,
-  siblings, told,
+  Household, Siblings, add_child, add_question, allergic_mia, answer, copying, exception, give,
+  make_exception, okafors, siblings, told,
 }
 import ./main { play }
 import ./proposals
@@ -149,5 +149,20 @@ test "nobody else is shown anything of a parent's reminder" {
 
     expect shown[0] == shown[1]
     expect home.ann.send(Server.answers.awaiting(home.id))[0].reminders == [mia.id]
+  })
+}
+
+test "a parent whose reminder stops “Same as Tom” is told nothing of his answer" {
+  play(() => {
+    Siblings { home, mia, leo, peanuts, .. } = allergic_mia()
+    give(home, home.ann, peanuts, none)
+    made: List<Exceptions> = [[], [exception(mia, years(4, 6))], [exception(leo, years(4, 6))]]
+    refusals = made.map(toms => {
+      give(home, home.tom, peanuts, Answer { limits: years(1, 3), exceptions: toms })
+      copy home.ann.post_call(copying(home, peanuts, "Tom")).body
+    })
+
+    expect refusals[0].contains("You had an exception for Mia")
+    expect refusals.all(it => it == refusals[0])
   })
 }
