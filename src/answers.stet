@@ -292,14 +292,16 @@ fn answer_to_copy(
     fail calls.invalid("That parent has left the family, so their answer can't be yours.")
   }
 
-  theirs = question.answers.at(seat.other()) else {
-    fail calls.invalid("{account.person(db, parent_id).name} has no answer to this question now.")
-  }
+  theirs = question.answers.at(seat.other()) else fail calls.invalid(
+    "{account.person(db, parent_id).name} has no answer to this question now."
+  )
 
   // Going along with an answer unseen isn't deciding about a child, even if it has an exception.
   if question.reminders_for(seat).first() is some(child_id) {
     name = access.child(db, viewer, child_id).name
-    fail calls.invalid("You had an exception for {name}, so give your own answer, and decide again.")
+    fail calls.invalid(
+      "You had an exception for {name}, so give your own answer, and decide again."
+    )
   }
 
   theirs

@@ -14,7 +14,7 @@ import ./state { Family, State }
 
 pub type Name = state.Name
 
-// `other_parent` is a name, and is empty for a nanny.
+// `other_parent` is a name, and is empty for a nanny. Their id is empty if there's nobody.
 pub data Book {
   key id: Text,
   name: Name,
@@ -22,6 +22,7 @@ pub data Book {
   is_parent: Bool,
   has_both_parents: Bool,
   other_parent: Text,
+  other_parent_id: Text,
   today: Date,
 }
 
@@ -34,6 +35,11 @@ fn Book.new(db: State, viewer: access.Viewer, now: Moment) -> Book {
     has_both_parents: viewer.family.parents.has_both(),
     other_parent: if viewer.seat is some(seat) {
       entries.parent_name(db, viewer, seat.other())
+    } else {
+      ""
+    },
+    other_parent_id: if viewer.seat is some(seat) {
+      viewer.family.parents.at(seat.other()) else ""
     } else {
       ""
     },

@@ -3,7 +3,7 @@ import calls { Edit }
 import test_tabs { BrowserTab, css }
 import server/scenarios
 import ../share/ages { day }
-import ../share/exceptions { NoteText }
+import ../share/exceptions { Answer, NoteText }
 import ../share/rulings { years }
 import ./account { joined }
 import ./children
@@ -104,6 +104,12 @@ fn widest_book() -> (Household, Text) {
   reminding = settle(home, Wording("U".repeat(140)), years(3, 4), years(3, 4))
   make_exception(home, ann, reminding, exception(child, years(9, 9)))
   give(home, ann, reminding, none)
+  offered = add_question(home, Wording("S".repeat(140)))
+  give(home, tom, offered, Answer {
+    limits: years(3, 4),
+    exceptions: [exception(child, years(9, 9))],
+  })
+
   question = add_question(home, Wording("Q".repeat(140)))
   answer(home, ann, question, years(3, 4), note: NoteText("O".repeat(200)))
   answer(home, tom, question, years(6, 8))
@@ -150,7 +156,8 @@ test "no text that someone can type makes any screen scroll sideways on a phone"
       ("family", "Leave this family"),
       ("differences", "Agree with {unbroken("T")}"),
       ("differences", "Agree with {unbroken("T")} about {unbroken("W")}"),
-      ("to-answer", "Add an exception"),
+      ("to-answer", css("article:has(.reminder) button", text: "Add an exception")),
+      ("to-answer", "Same as {unbroken("T")}"),
     ] {
       tab.visit("{book}/{screen}")
       tab.click(button)

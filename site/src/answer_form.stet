@@ -1,15 +1,17 @@
 // The form in which a parent gives their answer, or changes it.
 import calls
 import editing { Draft }
+import locale
 import widgets/dialog
 import widgets/menus
 import widgets/toasts
 import ../../share/ages
 import ../../share/exceptions { NoteText }
 import ../../share/rulings { Limit, Limits }
-import ../../src/answers { Asked }
+import ../../src/answers { Asked, Copied, Offer }
 import ../../src/children { Child }
 import ../../src/entries { Entry }
+import ../../src/families { Book }
 import ../../src/questions { Question }
 import ./layout { Field }
 import ./wording
@@ -19,8 +21,12 @@ pub fn asked(question: Question) -> Asked {
 }
 
 // `everyone` has the book's children, and `children` are any buttons to put beside Save.
-pub view AnswerForm(family_id: Str, entry: Entry, everyone: [Child], children: view()) {
+pub view AnswerForm(book: Book, entry: Entry, everyone: [Child], children: view()) {
   live decision = calls.deciding_on(asked(entry.question))
+  live offer =
+    calls.deciding_on(Offer { asked: asked(entry.question), parent_id: book.other_parent_id })
+
+  live only_other_has_answered = entry.mine is none and entry.waiting_for.size == 1
   var draft = Draft.of(entry.mine)
   live unexcepted =
     everyone.filter(child => not @draft.exceptions.any(it => it.child_id.text() == child.id))
@@ -38,7 +44,7 @@ pub view AnswerForm(family_id: Str, entry: Entry, everyone: [Child], children: v
     edits={edit @draft}
     key={asked(entry.question)}
     on.submit={
-      await Server.answers.give(family_id, @decision.seen, form)
+      await Server.answers.give(book.id, @decision.seen, form)
       toasts.show("Your answer is saved.", kind: :success)
     }
   >
@@ -67,8 +73,26 @@ pub view AnswerForm(family_id: Str, entry: Entry, everyone: [Child], children: v
     for child in @unexcepted if entry.reminders.has(child.id) {
       <Reminder child={child} on.except={add_exception(child.id)}/>
     }
+    if @only_other_has_answered and not entry.reminders.is_empty() {
+      <small>
+        "“Same as {book.other_parent}” isn't offered while you have an exception to decide about."
+      </small>
+    }
     <footer>
       <button class="primary">"Save answer"</button>
+      if @only_other_has_answered and entry.reminders.is_empty() {
+        <button
+          type="button"
+          class="has-name"
+          on.click={
+            copied = await Server.answers.same_as(book.id, @offer.seen)
+            form.reset()
+            toasts.show(what_was_saved(entry.question, copied), kind: :success, duration: 20s)
+          }
+        >
+          "Same as {book.other_parent}"
+        </button>
+      }
       if not @unexcepted.is_empty() {
         <menus.Menu class="ghost">
           view label() { "Add an exception" }
@@ -82,6 +106,15 @@ pub view AnswerForm(family_id: Str, entry: Entry, everyone: [Child], children: v
       children()
     </footer>
   </form>
+}
+
+// On To answer the question has gone from the screen by now, so this names it.
+fn what_was_saved(question: Question, copied: Copied) -> Text {
+  general = wording.limits(copied.limits).lower_ascii()
+  saved = "Your answer to “{question.details.wording}” is saved: {general}."
+  if copied.excepted.is_empty() { return saved }
+  what = if copied.excepted.size == 1 { "an exception" } else { "exceptions" }
+  "{saved} It has {what} for {locale.list(copied.excepted)}."
 }
 
 // The box isn't in the draft, and isn't stored, so a tick can't outlast the reminder that it was

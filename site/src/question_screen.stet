@@ -44,7 +44,7 @@ view QuestionScreen(
     if @book.is_parent {
       <div class="card stack">
         <h2>"Your answer"</h2>
-        <AnswerForm family_id={family_id} entry={@entry} everyone={@children}>
+        <AnswerForm book={@book} entry={@entry} everyone={@children}>
           if @entry.mine is not none { <TakeBackButton family_id={family_id} entry={@entry}/> }
         </AnswerForm>
       </div>

@@ -4,7 +4,7 @@ import ../../share/ages
 import ../../src/answers
 import ../../src/children { Child }
 import ../../src/entries { Entry }
-import ../../src/families
+import ../../src/families { Book }
 import ./answer_form { AnswerForm }
 import ./book_layout { BookLayout, Heading }
 
@@ -29,21 +29,21 @@ view ToAnswerScreen(family_id: Text) at "/books/{family_id}/to-answer" in BookLa
     </div>
   }
   for entry in @awaiting key entry.question.id {
-    <AwaitingCard family_id={family_id} entry={entry} children={@children}/>
+    <AwaitingCard book={@book} entry={entry} children={@children}/>
   }
 }
 
-view AwaitingCard(family_id: Str, entry: Entry, children: [Child]) {
+view AwaitingCard(book: Book, entry: Entry, children: [Child]) {
   live details = entry.question.details
 
   <article class="card stack" aria-label={@details.wording}>
     <hgroup>
-      <h2><a href="/books/{family_id}/questions/{entry.question.id}">{@details.wording}</a></h2>
+      <h2><a href="/books/{book.id}/questions/{entry.question.id}">{@details.wording}</a></h2>
       <p>
         {@details.topic.label}
         if entry.waiting_for.size == 1 { " · Only your answer is missing" }
       </p>
     </hgroup>
-    <AnswerForm family_id={family_id} entry={entry} everyone={children}/>
+    <AnswerForm book={book} entry={entry} everyone={children}/>
   </article>
 }
