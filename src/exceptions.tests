@@ -100,7 +100,7 @@ test "an allergy is a No for one child, with its mark and its note, and changes 
       == ["Eat peanut butter", "Different for Mia", "Ride a scooter"]
     tab.click("Eat peanut butter")
     expect tab.texts(css("#standings li > span")) == ["No", "Just for Mia", "Yes, even alone"]
-    expect tab.texts(css(".note")) == ["For Mia: “Allergic” – Ann"]
+    expect tab.texts(css("h3, .note")) == ["In general", "For Mia", "“Allergic” – Ann"]
     expect tab.texts(css(".bar-label small, .child-mark, .for-child h3"))
       == ["With an adult from 1, alone from 3", "L", "For Mia", "Never", "M"]
   })
@@ -154,6 +154,36 @@ test "a note alone is shown after the general ones, for its child, with no mark"
     tab.click("Eat peanut butter")
     expect tab.count(css(".just-for, .for-child")) == 0
     expect tab.texts(css(".note")) == ["“Thinly” – Tom", "For Leo: “Smooth only” – Ann"]
+  })
+}
+
+test "a child's notes are in their own section, for whoever is shown one" with test_tabs {
+  play(() => {
+    Siblings { home, leo, peanuts, .. } = allergic_mia()
+    answer(home, home.tom, peanuts, years(1, 3), note: "Thinly")
+    make_exception(home, home.tom, peanuts, exception(leo, years(1, 3), note: "Smooth only"))
+    [anns, toms, nias] = [home.ann, home.tom, home.nia].map(person => {
+      person.open_tab("/books/{home.id}/questions/{peanuts.id}").texts(css("h3, .note"))
+    }) else panic("there are three")
+
+    expect anns == toms
+      and anns == [
+        "In general",
+        "“Thinly” – Tom",
+        "For Mia",
+        "“Allergic” – Ann",
+        "For Leo",
+        "“Smooth only” – Tom",
+      ]
+
+    // Leo has the general ages, so the nanny is shown no section for him.
+    expect nias == [
+      "In general",
+      "“Thinly” – Tom",
+      "For Leo: “Smooth only” – Tom",
+      "For Mia",
+      "“Allergic” – Ann",
+    ]
   })
 }
 

@@ -83,6 +83,10 @@ test "Tom gets Ann's exception without her note or his typing, and keeps it when
     expect not is_offered(tab) and not tab.screen().contains("Smooth only")
     expect told(home, mia, peanuts) == ["No", "Just for Mia", "“Allergic” – Ann"]
     expect told(home, leo, peanuts) == ["Yes, even alone"]
+    for person in [home.ann, home.tom, home.nia] {
+      expect page_of(home, person, peanuts).texts(css("h3, .note"))
+        == ["In general", "For Mia", "“Allergic” – Ann"]
+    }
 
     answer(home, home.ann, peanuts, years(1, 3))
     expect told(home, mia, peanuts) == ["No", "Just for Mia"]

@@ -89,7 +89,7 @@ view AgesCard(book: Book, children: [Child], entry: Entry) {
       />
     }
     <Notes notes={entry.notes}/>
-    for own in entry.by_child key own.child.id {
+    for own in entry.by_child if not has_own_chart(entry, own.child) key own.child.id {
       <Notes notes={own.notes} about={own.child.details.name}/>
     }
     for child in children if has_own_chart(entry, child) {
@@ -109,6 +109,9 @@ view ChildAges(book: Book, child: Child, entry: Entry) {
   <section class="for-child">
     <h3>"For {child.details.name}"</h3>
     <AgeChart bars={@own} children={[child]} today={book.today}/>
+    if entry.by_child.first_where(it => it.child.id == child.id) is some(particular) {
+      <Notes notes={particular.notes}/>
+    }
   </section>
 }
 
