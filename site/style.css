@@ -69,6 +69,10 @@ nav .count { background: var(--primary); color: var(--primary-foreground) }
 .reminder p { margin: 0 }
 .exception > button { justify-self: start }
 
+/* This can appear at any moment, and saves in one press, so it never takes another button's place. */
+@media (width > 40rem) { .same-as { order: -1; margin-inline-end: auto } }
+@media (max-width: 40rem) { .card footer > .same-as { flex: 1 0 100% } }
+
 /* Signing in */
 .welcome {
   display: grid; grid-template-columns: repeat(auto-fit, minmax(min(20rem, 100%), 1fr)); gap: 2rem 4rem;
@@ -177,6 +181,7 @@ article h2 a { color: inherit; text-decoration: none }
 article h2 a:hover { text-decoration: underline }
 
 @media (max-width: 40rem) {
+  .toasts { --toasts-inset: auto 1rem 4.5rem auto }
   nav a { position: relative }
   nav .count { position: absolute; top: 0.1rem; inset-inline-start: calc(50% + 0.4rem); font-size: 0.65rem }
   .child-tabs [role=tab] { flex: 1 0 auto; padding: 0.5rem 0.6rem; text-align: center }

@@ -1,7 +1,7 @@
 // These measure the screens in a real browser.
 import calls { Edit }
 import test_tabs { BrowserTab, css }
-import server/scenarios
+import server/scenarios { becomes_true }
 import ../share/ages { day }
 import ../share/exceptions { Answer, NoteText }
 import ../share/rulings { years }
@@ -9,8 +9,8 @@ import ./account { joined }
 import ./children
 import ./families
 import ./household {
-  Household, add_child, add_question, answer, brought_in, exception, give, invite, make_exception,
-  okafors, settle,
+  Household, Siblings, add_child, add_question, answer, brought_in, exception, give, invite,
+  make_exception, okafors, settle, unanswered_siblings,
 }
 import ./main { play }
 import ./state { Name, Wording }
@@ -67,6 +67,27 @@ test "a child's marker keeps clear of the icons on an age chart" {
       expect marks.size == 9 and icons.size == 9
       expect not marks.any(mark => icons.any(icon => mark.overlaps(icon)))
     }
+  })
+}
+
+test "“Same as Tom” fits on a line and moves no other button, and its notice leaves the tabs clear" {
+  set_time_limit(2m)
+  width = each(320, 1280)
+  play(() => {
+    Siblings { home, scooter, peanuts, .. } = unanswered_siblings()
+    answer(home, home.ann, peanuts, years(1, 3))
+    tab = home.ann.open_tab("/books/{home.id}/to-answer")
+    tab.resize(width, 800)
+    save = tab.bounding_box("Save answer")
+    answer(home, home.tom, scooter, years(5, 8))
+    expect becomes_true(5s, () => tab.is_visible("Same as Tom"))
+    moved = tab.bounding_box("Save answer")
+    expect (moved.x, moved.width) == (save.x, save.width)
+    same_as = tab.bounding_box("Same as Tom")
+    expect same_as.height < save.height * 1.5 and not same_as.overlaps(save)
+
+    tab.click("Same as Tom")
+    expect not tab.bounding_box(css(".toast")).overlaps(tab.bounding_box(css("nav")))
   })
 }
 

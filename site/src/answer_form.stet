@@ -80,19 +80,6 @@ pub view AnswerForm(book: Book, entry: Entry, everyone: [Child], children: view(
     }
     <footer>
       <button class="primary">"Save answer"</button>
-      if @only_other_has_answered and entry.reminders.is_empty() {
-        <button
-          type="button"
-          class="has-name"
-          on.click={
-            copied = await Server.answers.same_as(book.id, @offer.seen)
-            form.reset()
-            toasts.show(what_was_saved(entry.question, copied), kind: :success, duration: 20s)
-          }
-        >
-          "Same as {book.other_parent}"
-        </button>
-      }
       if not @unexcepted.is_empty() {
         <menus.Menu class="ghost">
           view label() { "Add an exception" }
@@ -104,6 +91,19 @@ pub view AnswerForm(book: Book, entry: Entry, everyone: [Child], children: view(
         </menus.Menu>
       }
       children()
+      if @only_other_has_answered and entry.reminders.is_empty() {
+        <button
+          type="button"
+          class="has-name same-as"
+          on.click={
+            copied = await Server.answers.same_as(book.id, @offer.seen)
+            form.reset()
+            toasts.show(what_was_saved(entry.question, copied), kind: :success, duration: 10s)
+          }
+        >
+          "Same as {book.other_parent}"
+        </button>
+      }
     </footer>
   </form>
 }
