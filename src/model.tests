@@ -7,9 +7,10 @@ import server/scenarios { TestClient, kill, start }
 import ../share/ages
 import ../share/exceptions { Answer, Exception, Exceptions }
 import ../share/rulings { Limit, Limits, Verdict }
-import ./answers { Asked, Counts }
+import ./answers { Asked, Copied, Counts, Offer }
 import ./children { Child, Details }
 import ./household { Household, add_child, brought_in, okafors, proposed, reword, settle }
+import ./families
 import ./leaving
 import ./main { play }
 import ./proposals
@@ -41,6 +42,7 @@ type Step =
   | make_exception(parent: Which, question: Which, child: Which, one_age: Choice, another: Choice)
   | drop_exception(parent: Which, question: Which, child: Which)
   | replace_child(Which)
+  | same_as_other(parent: Which, question: Which)
   | take_back(parent: Which, question: Which)
   | reword(question: Which)
   | put_away_or_bring_back(question: Which)
@@ -52,6 +54,7 @@ type Step =
   | restart
 
 type Steps = List<Step> where it.size <= 10
+type FewSteps = List<Step> where it.size <= 3
 
 data Ages { with_adult: Int, alone: Int }
 
@@ -82,14 +85,33 @@ test "the server agrees with a plain model of the book" (steps: Steps) with scen
     // So that few steps are needed to clear an exception, or to set one against another.
     take_step(home, edit model, :make_exception(0, 0, 0, :seven, :never_at_all), "")
     take_step(home, edit model, :make_exception(1, 0, 1, :six, :six), "")
-    for number, step in steps {
-      take_step(home, edit model, step, "Number{number}")
-      expect_todays_answers(home, model)
-      expect_parents_lists(home, model)
-      expect_coming_up(home, model)
-      expect_children(home, model)
-    }
+    take_checked_steps(home, edit model, steps)
   })
+}
+
+// Random steps seldom leave just one answer for “Same as Tom” to copy, so this begins with that.
+test "so it does before and after a parent copies the other's answer" (
+  before: FewSteps,
+  after: FewSteps,
+) with scenarios {
+  set_time_limit(2m)
+  play(() => {
+    home = okafors()
+    var model = starting_book(home)
+    take_step(home, edit model, :make_exception(1, 0, 1, :seven, :never_at_all), "")
+    take_step(home, edit model, :take_back(0, 0), "")
+    take_checked_steps(home, edit model, before + [:same_as_other(0, 0)] + after)
+  })
+}
+
+fn take_checked_steps(home: Household, edit model: Model, steps: [Step]) {
+  for number, step in steps {
+    take_step(home, edit model, step, "Number{number}")
+    expect_todays_answers(home, model)
+    expect_parents_lists(home, model)
+    expect_coming_up(home, model)
+    expect_children(home, model)
+  }
 }
 
 fn starting_book(home: Household) -> Model {
@@ -150,6 +172,7 @@ fn take_step(home: Household, edit model: Model, step: Step, new_name: Str) {
       set_answer(home, edit model, who, which, given, [])
     }
     :replace_child(which) => replace_child(home, edit model, which)
+    :same_as_other(who, which) => copy_answer(home, edit model, who, which)
     :take_back(who, which) => set_answer(home, edit model, who, which, none, [])
     :reword(which) => {
       edit question = model.questions[which]
@@ -289,6 +312,28 @@ fn set_answer(
   } else {
     question.clear_answer(parent.name)
   }
+}
+
+fn copy_answer(home: Household, edit model: Model, who: Which, which: Which) {
+  (parent, other) = (copy model.parents[who], copy model.parents[1 - who])
+  book = parent.client.send(Server.families.open(home.id))
+  edit question = model.questions[which]
+  asked = Asked { id: question.shown.id, wording: question.shown.details.wording }
+  call = Server.answers.same_as(home.id, Seen.of(Offer { asked, parent_id: book.other_parent_id }))
+  if question.shown.is_put_away
+      or question.by_parent.has(parent.name)
+      or not question.by_parent.has(other.name)
+      or not question.reminders_of(parent.name).is_empty() {
+    expect parent.client.send(call) fails e and e.kind is :invalid
+    return
+  }
+
+  theirs = copy (question.by_parent.get(other.name) else panic("they've answered"))
+  excepted =
+    model.children.filter(it => theirs.by_child.has(it.id)).sorted_by(it => it.details.born)
+  expect parent.client.send(call)
+    == Copied { limits: theirs.general.limits(), excepted: excepted.map(it => it.details.name) }
+  question.by_parent[parent.name] = theirs
 }
 
 fn Model.in_use(self) -> List<ModelQuestion> { @questions.filter(it => not it.shown.is_put_away) }
