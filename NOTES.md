@@ -57,7 +57,7 @@ Who may see what:
 - Parents differ when either of their ages does, in general or for a child who has an exception, whatever their notes say. A question counts once. Differences that matter to a child today, going by each parent's ages for that child, come first.
 - Agreeing with the other parent's general ages keeps your exceptions. Agreeing about a child makes the other's ages for them your exception, even if those are your general ages too. Your notes are kept.
 - A parent who hasn't answered a question that the other has is offered "Same as Tom", with the other's name, on To answer and on the question's page. One press saves his general ages and his exceptions as they stand then, with none of his notes, and drops what she had typed in that form. It's then her own, ordinary answer, and the history says only that she answered.
-- After "Same as Tom", she's told the general ages and the name of each child who has an exception, oldest first.
+- After "Same as Tom", a notice gives her the general ages and the name of each child who has an exception.
 - "Same as Tom" is refused, with the reason, if the question has been reworded or put away, she has answered meanwhile, he has left or has no answer now, or she has a reminder on it. Whoever takes his place isn't taken for him, even with the same name. A refusal leaves her typing as it was.
 - An answer may have a note for the nanny. She sees it, with its parent's name, once both have answered.
 - An answer's general ages and its exceptions are saved in one step. The history records a change of exceptions as a change of answer.

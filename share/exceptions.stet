@@ -50,8 +50,22 @@ pub fn Answer.without_exception(self, child_id: Str) -> Answer {
 }
 
 pub fn Answer.without_notes(self) -> Answer {
+  claim result.is_bare_copy_of(self)
+
   bare = @exceptions.map(it => Exception { child_id: it.child_id, limits: it.limits })
   Answer { limits: @limits, exceptions: Exceptions(bare) }
+}
+
+// Whether it has the other's ages, in general and for every child, exceptions for just the same
+// children, and no note.
+pub spec fn Answer.is_bare_copy_of(self, other: Answer) -> Bool {
+  opaque
+
+  @limits == other.limits
+    and (every id: Text { @limits_for(id) == other.limits_for(id) })
+    and (every id: Text { @has_exception_for(id) == other.has_exception_for(id) })
+    and @note == ""
+    and every made in @exceptions { made.note == "" }
 }
 
 // Makes these ages the exception for a child, and keeps any note that it had.

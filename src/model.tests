@@ -329,8 +329,7 @@ fn copy_answer(home: Household, edit model: Model, who: Which, which: Which) {
   }
 
   theirs = copy (question.by_parent.get(other.name) else panic("they've answered"))
-  excepted =
-    model.children.filter(it => theirs.by_child.has(it.id)).sorted_by(it => it.details.born)
+  excepted = model.children.filter(it => theirs.by_child.has(it.id))
   expect parent.client.send(call)
     == Copied { limits: theirs.general.limits(), excepted: excepted.map(it => it.details.name) }
   question.by_parent[parent.name] = theirs

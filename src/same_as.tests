@@ -38,7 +38,7 @@ test "either parent gets the other's ages and exceptions, and none of their note
 
     give(home, author, scooter, original)
     expect follower.send(copying(home, scooter, authors_name))
-      == Copied { limits: years(5, 8), excepted: ["Mia", "Leo"] }
+      == Copied { limits: years(5, 8), excepted: ["Leo", "Mia"] }
     kill()
     start([])
     expect entry(home, follower, scooter).mine == Answer {

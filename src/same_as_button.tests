@@ -166,7 +166,7 @@ test "she's told of each exception, even for a child who was added after she pre
       })
     })
 
-    expect tab.screen().contains("is saved: never. It has exceptions for Mia and Zed.")
+    expect tab.screen().contains("is saved: never. It has exceptions for Zed and Mia.")
   })
 }
 
