@@ -33,12 +33,13 @@ test "each route keeps families apart" with scenarios {
   ])
 }
 
-// This sends hundreds of generated calls, and fails if one breaks a rule, panics or gets a 500.
-// A seed takes most of a minute, so there's one. To try more, make it a `request_search.Seed`
-// parameter.
+// This sends thousands of generated calls, and fails if one breaks a rule, panics or gets a 500.
+// A seed takes over two minutes, so there's one. To try more, make it a `request_search.Seed`
+// parameter. With the usual 750 calls, it's luck which routes ever save. A route that doesn't only
+// gets a note, "the search never got", so look for that after changing the set-up.
 test "no call breaks a rule" with scenarios {
   set_time_limit(10m)
-  request_search.run(play, 1, set_up_family)
+  request_search.run(play, 1, set_up_family, requests: 2500)
 }
 
 // Each of these plays a scene twice, changing only a secret, and fails if any call then tells an
@@ -134,6 +135,10 @@ fn set_up_family(name: Str) -> Customer {
   parent.send(Server.leaving.remove_nanny(id, id_of(home, "gone-{name}")))
   leave_invitations_open(home, name)
   fill_book(home, name)
+
+  // This comes last, since the access test tries the first book's id on most routes.
+  spare_id = parent.send(Server.families.start("{name} once", "UTC"))
+  parent.send(Server.leaving.delete_book(spare_id))
   Customer {
     people: [parent, other_parent, nanny],
     refused: [(signed_out, "/_calls/account/me"), (nanny, only_for_parents)],
