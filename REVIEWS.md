@@ -13,7 +13,7 @@
 Each of these keeps the written rules, but could hurt someone. In the first three, both parents allow peanut butter from 1 with an adult and from 3 alone, and Ann has an exception for Mia, who is 6: never, "Allergic".
 1. **Removing a child and adding her again loses her allergy.** Tom removes Mia by himself, and proposes her again. Ann agrees, and Mia has "Yes, even alone" at once, with nobody answering again. The confirmation and the proposal warn of exceptions in general, but neither says that Mia had one. Should a child who is added again start at "Ask first"?
 2. **A question that's nearly the same has no exception and no reminder.** Nia puts "Eat peanut butter" away, and adds "Eat peanut butter!". Tom answers 1 and 3, Ann presses "Same as Tom", and Mia has "Yes, even alone". A rewording would have stopped that press. Should a parent be shown their other exceptions when they answer?
-3. **So does a parent who leaves and comes back.** Ann leaves, joins again and presses "Same as Tom", and Mia has "Yes, even alone". Leaving does warn that her exceptions will be deleted.
+3. **A parent who leaves and comes back has no reminder either.** Ann leaves, joins again and presses "Same as Tom", and Mia has "Yes, even alone". Leaving does warn that her exceptions will be deleted.
 4. **A parent who was invited by mistake stays for good.** Once the owner of a mistyped address has joined, Ann can neither remove them nor delete the book, which has the children's names and birthdays. Should she have to confirm who joined?
 5. **One parent can bring a birthday forward by changing the time zone.** On the evening before Mia turned 6 in Los Angeles, Ann set the zone to UTC, and "Not yet" became "Yes, even alone". It gains two days at most.
 6. **Hidden ages can be found out.** Ann presses "Same as Tom", reads his ages and his note, and takes her answer back, which the history shows. A nanny who sees "Waiting for Ann", and then a later age than before, knows that it's Ann's.
