@@ -23,3 +23,36 @@ Each of these keeps the written rules, but could hurt someone. In the first thre
 Two smaller things:
 - Searching Today for "Ride a scooter?" says that nothing matches, though "Ride a scooter" is in the book, and counts as the same question.
 - Changing a question's topic, or declining an invitation, leaves no line in the history.
+
+## 9 January 2027, a second review, at dd7c2a1
+**I found two bugs.** I saw both in Chromium, against the built server.
+
+### 1. After an upgrade, a tab that was left open says that an allergic child may eat peanut butter
+- **Input:** Build f9e9697, the last release before exceptions, and start it. Mia is 6, and both parents answer "Eat peanut butter" with 1 and 3. Nia opens Today, and leaves the tab open. Stop the server, and start this release on the same data and port. Ann adds an exception for Mia: never and never, "Allergic". In her open tab, Nia presses the question.
+- **The right answer** is "No" for Mia, or else a warning that the page is out of date. NOTES.md says that a child is allowed something exactly when they've reached both parents' ages for them, and that a page which can't be brought up to date says so.
+- **What it did:** The question's page said "Mia · 6 years, Yes, even alone", with no note and no warning. It still did over two minutes later, after she had visited each of her screens. A reload put it right. That tab's Today did say "No", but without "Allergic", and its Questions gave the general ages as those "that apply to every child in the family".
+
+It takes a tab that was loaded before the upgrade to exceptions, so a server that never ran an earlier release isn't affected. Nothing is lost: a parent's save from such a tab is refused as out of date.
+
+### 2. Printing Today puts the child's name on one sheet, and the answers on another
+- **Input:** Mia has 20 one-line questions under "Yes, even alone", and one under "No". Print Today on A4. A second sheet first appears at 19 such questions, or at 17 on Letter.
+- **The right answer** is that the answers begin under "May Mia…" and the date, since they only hold for that child on that day.
+- **What it did:** Sheet 1 had the heading and was otherwise blank. Sheet 2 had every answer, with no name or date, so it could be taken for her little brother's. Only the browser's own header names her there, if that's turned on. With 25 questions, a blank third sheet followed.
+
+### What else I tried
+- **Upgrades** from f9e9697 and 031dd73, which kept Today's answers and the history. Going back was refused, as README.md says.
+- **The data folder,** with each file cut short, altered or missing, reached through a link, and opened by a second server. Five kills during saves by six callers lost nothing that had been confirmed, and left the history in order.
+- **A shared device:** signing out and going Back, the other parent signing in over an open form, a password reset under an open tab, and nine tabs at once.
+- **The page** over plain HTTP on a local name, before its script had loaded, in four other locales and time zones, and with bad addresses. Also double taps on Agree and Remove exception, and Back, a reload or a closed tab with an unsaved exception.
+- **Odd input:** every kind of space as a whole question or name, every time zone that Chromium knows, and joining with an address that has an account.
+
+I didn't try `stet release`, Docker or out/backup.
+
+### For the owner to decide
+These keep the written rules, and aren't in the list above.
+1. **A rewording loses the parents' notes, with no reminder.** Ann's answer to "Ride a scooter" has the note "Helmet on, pavement only". Nia adds a "!", Tom answers again, and Ann presses "Same as Tom". Mia has "Yes, even alone" with no note, and Ann was never shown what she had written. Should a parent be reminded of a note, as of an exception?
+2. **An exception that was made only for its note outlasts a general "Never".** Ann gives Mia the general ages, 1 and 3, so as to add the note "Gloves" to "Use the oven", and Tom presses "Same as Ann". Both later change their general ages to never. Leo has "No", but Mia keeps "Yes, even alone". The exception is in their forms, but nothing points out that it's now the looser one.
+3. **Differences shows no notes.** Ann is offered "Agree with Tom about Mia" on peanut butter, and neither the card nor the confirmation has her "Allergic". Once she agrees, Mia has "Yes, even alone".
+4. **A book that has filled the memory can't be deleted.** With STET_MEMORY=128M, a nanny reworded one question about 31,000 times in 21 seconds, and was then refused. Another family could still save. But her book's only remaining parent got "This site has no room to save that" on deleting it, even after a restart.
+
+One smaller thing: if Ann changes an age without saving, and then takes her answer back, her form refuses to save and offers "Keep mine" or "Use theirs", though nobody else changed anything.
