@@ -1,7 +1,7 @@
 # Notes
 
 ## Open questions
-- Should "Same as Tom" work for a parent who has a reminder? The ticket offers it on any question that only Tom has answered. But Ann may have had "never" for Mia, cleared by a rewording, and one press on an answer that she hasn't seen would end that without her deciding. So it's neither offered nor accepted while she has a reminder on that question, and the form says why. That holds even if Tom has an exception for Mia, or a refusal would tell her whether he has.
+None.
 
 ## Rules that always hold
 What the book says:
@@ -57,6 +57,7 @@ Who may see what:
 - Parents differ when either of their ages does, in general or for a child who has an exception, whatever their notes say. A question counts once. Differences that matter to a child today, going by each parent's ages for that child, come first.
 - Agreeing with the other parent's general ages keeps your exceptions. Agreeing about a child makes the other's ages for them your exception, even if those are your general ages too. Your notes are kept.
 - A parent who hasn't answered a question that the other has is offered "Same as Tom", with the other's name, on To answer and on the question's page. One press saves his general ages and his exceptions as they stand then, with none of his notes, and drops what she had typed in that form. It's then her own, ordinary answer, and the history says only that she answered.
+- A parent who has a reminder of an exception on a question can't use "Same as Tom" on it, even if Tom has an exception for that child. The form says why.
 - After "Same as Tom", a notice gives her the general ages and the name of each child who has an exception.
 - "Same as Tom" is refused, with the reason, if the question has been reworded or put away, she has answered meanwhile, he has left or has no answer now, or she has a reminder on it. Whoever takes his place isn't taken for him, even with the same name. A refusal leaves her typing as it was.
 - An answer may have a note for the nanny. She sees it, with its parent's name, once both have answered.
