@@ -12,6 +12,7 @@ What the book says:
 - An exception for one child never changes another child's answer.
 - Today's answer goes by the child's birthday, and by the date where the family lives.
 - Nothing is allowed alone before it's allowed with an adult.
+- No open tab gives a child a wrong "Yes" without saying that it's out of date. README.md has the limits, under "Tabs that are left open".
 
 Who may change what:
 - With STARTERS set, a stranger can create neither an account nor a book. Only a listed address starts a book, and only one that's listed or has a waiting invitation gets an account.

@@ -3,6 +3,7 @@ import server/request_search
 import server/scenarios { TestClient }
 import server/two_worlds
 import ../share/ages { day }
+import ../share/edition
 import ../share/exceptions { Answer }
 import ../share/rulings { years }
 import ../share/topics { Topic }
@@ -149,6 +150,7 @@ fn set_up_family(name: Str) -> Customer {
 }
 
 fn fill_book(home: Household, name: Str) {
+  _ = home.ann.send(Server.families.open(home.id, edition.current))
   settings = families.Settings { name, zone: "UTC" }
   moved = calls.Edit.of(settings, families.Settings { ..settings, zone: "Europe/London" })
   _ = home.ann.send(Server.families.change_settings(home.id, moved))

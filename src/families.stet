@@ -4,6 +4,7 @@ import settings { Given }
 import time { Date }
 import tzdata
 import server/backend { Now, Tx, User }
+import ../share/edition
 import ../share/seats { BySeat }
 import ./access
 import ./account
@@ -51,8 +52,24 @@ export query mine(user: User, now: Now, db: State) -> List<Book> {
   access.viewers(db, user).map(viewer => Book(db, viewer, now))
 }
 
-export query open(user: User, now: Now, db: State, family_id: Text) -> Book {
-  Book(db, access.viewer(db, user, family_id), now)
+// Every release's page has awaited this around each screen of a book, and shows a refusal in that
+// screen's place. So keep its name and the names in its reply: Stet's own refusal of an old page
+// leaves the old answers showing, under a notice that can be dismissed. Early pages send no
+// edition.
+export query open(
+  user: User,
+  now: Now,
+  db: State,
+  family_id: Text,
+  page_edition: Text = "",
+) -> Book {
+  viewer = access.viewer(db, user, family_id)
+  if page_edition != edition.current {
+    fail calls.forbidden("This page is out of date. Please reload it.")
+      .with_code(edition.out_of_date)
+  }
+
+  Book(db, viewer, now)
 }
 
 pub data GrownUp { key id: Text, name: Text, email: Text, role: state.Role, is_me: Bool }

@@ -5,6 +5,7 @@ import calls { Edit, Seen }
 import time { Date }
 import server/scenarios { TestClient, kill, start }
 import ../share/ages
+import ../share/edition
 import ../share/exceptions { Answer, Exception, Exceptions }
 import ../share/rulings { Limit, Limits, Verdict }
 import ./answers { Asked, Copied, Counts, Offer }
@@ -316,7 +317,7 @@ fn set_answer(
 
 fn copy_answer(home: Household, edit model: Model, who: Which, which: Which) {
   (parent, other) = (copy model.parents[who], copy model.parents[1 - who])
-  book = parent.client.send(Server.families.open(home.id))
+  book = parent.client.send(Server.families.open(home.id, edition.current))
   edit question = model.questions[which]
   asked = Asked { id: question.shown.id, wording: question.shown.details.wording }
   call = Server.answers.same_as(home.id, Seen.of(Offer { asked, parent_id: book.other_parent_id }))

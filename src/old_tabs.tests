@@ -1,7 +1,9 @@
 // A tab that was left open over an upgrade still runs its old page. slow/old_tabs.mjs keeps real
 // ones open, and these scenes stand in for it in the gate.
 import server/scenarios
-import ./household { allergic_mia }
+import ../share/edition
+import ./families
+import ./household { Siblings, allergic_mia, okafors }
 import ./main { play }
 
 with scenarios
@@ -10,7 +12,7 @@ with scenarios
 // if they're all answered it gives Mia the general ages.
 test "a page from before exceptions is told that it's out of date" {
   play(() => {
-    household.Siblings { home, peanuts, .. } = allergic_mia()
+    Siblings { home, peanuts, .. } = allergic_mia()
     book = "\{\"family_id\":\"{home.id}\"\}"
     question = "\{\"family_id\":\"{home.id}\",\"id\":\"{peanuts.id}\"\}"
     replies = [
@@ -20,5 +22,14 @@ test "a page from before exceptions is told that it's out of date" {
     ].map(((path, arguments)) => home.nia.post("/_calls/{path}", arguments))
 
     expect replies.any(it => it.status() != 200 and it.contains("out of date"))
+  })
+}
+
+test "so is a page of any edition but the server's own" {
+  play(() => {
+    home = okafors()
+    expect home.nia.send(Server.families.open(home.id, edition.current)).name == "The Okafors"
+    expect home.nia.send(Server.families.open(home.id, each("", "0123456789abcdef"))) fails e
+      and e.code == edition.out_of_date
   })
 }

@@ -1,6 +1,7 @@
 // The page. Each screen is a view with an address. Its file has to be imported here.
 import calls { CallError }
 import site
+import ../../share/edition
 import ./account_screen
 import ./differences_screen
 import ./family_screen
@@ -27,7 +28,11 @@ view ErrorPage(error: CallError) at else in Layout {
   } else {
     <div class="stack refusal">
       <h1>{error.message}</h1>
-      <a href="/books">"Go to your rule books"</a>
+      if error.code == edition.out_of_date {
+        <div><button class="primary" on.click={Nav.reload()}>"Reload"</button></div>
+      } else {
+        <a href="/books">"Go to your rule books"</a>
+      }
     </div>
   }
 }

@@ -3,6 +3,7 @@ import avatar
 import icons { Icon }
 import router
 import widgets/menus
+import ../../share/edition
 import ../../src/account
 import ../../src/answers
 import ../../src/families
@@ -10,7 +11,7 @@ import ./last_child
 import ./layout { Layout, OutOfDateNotice }
 
 pub view BookLayout(family_id: Text, children: view()) at "/books/{family_id}" in Layout {
-  live book = await Server.families.open(family_id)
+  live book = await Server.families.open(family_id, edition.current)
   live counts = await Server.answers.counts(family_id)
   live me = await Server.account.me()
   live today_address = last_child.today_address(family_id)

@@ -3,6 +3,7 @@ import calls
 import icons { Icon }
 import widgets/dialog
 import widgets/toasts
+import ../../share/edition
 import ../../share/exceptions { Answer }
 import ../../share/rulings { Limits }
 import ../../src/answers { Difference }
@@ -15,7 +16,7 @@ import ./verdicts
 import ./wording
 
 view DifferencesScreen(family_id: Text) at "/books/{family_id}/differences" in BookLayout {
-  live book = await Server.families.open(family_id)
+  live book = await Server.families.open(family_id, edition.current)
   live children = await Server.children.list(family_id)
   live differences = await Server.answers.differences(family_id)
 

@@ -1,5 +1,6 @@
 // Who is in the family.
 import icons { Icon }
+import ../../share/edition
 import ../../src/children
 import ../../src/families
 import ../../src/invitations
@@ -11,7 +12,7 @@ import ./grown_ups { GrownUps }
 import ./leave_button { LeaveButton }
 
 view FamilyScreen(family_id: Text) at "/books/{family_id}/family" in BookLayout {
-  live book = await Server.families.open(family_id)
+  live book = await Server.families.open(family_id, edition.current)
   live children = await Server.children.list(family_id)
   live proposals = await Server.proposals.list(family_id)
   live grown_ups = await Server.families.grown_ups(family_id)

@@ -3,6 +3,7 @@ import calls
 import icons { Icon }
 import time { Date }
 import ../../share/ages
+import ../../share/edition
 import ../../share/rulings { Limits }
 import ../../src/children { Child }
 import ../../src/entries { Entry }
@@ -20,7 +21,7 @@ view QuestionScreen(
   family_id: Text,
   id: Text,
 ) at "/books/{family_id}/questions/{id}" in BookLayout {
-  live book = await Server.families.open(family_id)
+  live book = await Server.families.open(family_id, edition.current)
   live children = await Server.children.list(family_id)
   live entry = await Server.entries.one(family_id, id)
   live question = @entry.question

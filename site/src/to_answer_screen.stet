@@ -1,6 +1,7 @@
 // The questions that a parent hasn't answered yet.
 import icons { Icon }
 import ../../share/ages
+import ../../share/edition
 import ../../src/answers
 import ../../src/children { Child }
 import ../../src/entries { Entry }
@@ -10,7 +11,7 @@ import ./book_layout { BookLayout, Heading }
 
 view ToAnswerScreen(family_id: Text) at "/books/{family_id}/to-answer" in BookLayout {
   live awaiting = await Server.answers.awaiting(family_id)
-  live book = await Server.families.open(family_id)
+  live book = await Server.families.open(family_id, edition.current)
   live children = await Server.children.list(family_id)
 
   <Heading

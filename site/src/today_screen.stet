@@ -5,6 +5,7 @@ import locale
 import time { Date }
 import widgets/tabs
 import ../../share/ages
+import ../../share/edition
 import ../../src/children { Child }
 import ../../src/families { Book }
 import ../../src/today { Sheet }
@@ -13,7 +14,7 @@ import ./last_child
 import ./today_lines { TodayLines }
 
 view TodayScreen(family_id: Text, edit child: Text? = none) at "/books/{family_id}" in BookLayout {
-  live book = await Server.families.open(family_id)
+  live book = await Server.families.open(family_id, edition.current)
   live sheet = await Server.today.sheet(family_id, @child)
   live sheet_child = @sheet.child?.id
   live last = last_child.of(family_id)

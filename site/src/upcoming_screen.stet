@@ -3,6 +3,7 @@ import icons { Icon }
 import locale
 import time { Date }
 import ../../share/ages
+import ../../share/edition
 import ../../share/horizons { Horizon }
 import ../../src/families
 import ../../src/upcoming { Milestone }
@@ -14,7 +15,7 @@ view UpcomingScreen(
   family_id: Text,
   edit within: Horizon = :half_year,
 ) at "/books/{family_id}/coming-up" in BookLayout {
-  live book = await Server.families.open(family_id)
+  live book = await Server.families.open(family_id, edition.current)
   live milestones = await Server.upcoming.list(family_id, @within)
 
   <Heading
