@@ -1,8 +1,8 @@
 // Scenes in which a parent makes their general ages later, and an exception stays earlier.
 import test_tabs { BrowserTab, css }
 import server/scenarios
-import ../share/exceptions { Answer }
-import ../share/rulings { years }
+import ../share/exceptions { Answer, Exceptions }
+import ../share/rulings { Limits, years }
 import ./exception_form { anns_form, choose }
 import ./household {
   Siblings, add_question, copying, entry, exception, give, told, unanswered_siblings,
@@ -97,5 +97,92 @@ test "so is a first answer, whatever its exceptions" {
     choose(tab, "From 1", "From 3", whose: " for Mia")
     tab.click("Save answer")
     expect not is_asked(tab) and tab.is_visible("Your answer is saved.")
+  })
+}
+
+// There are few of these, so that ages often tie.
+table Choice   | years: Int | label: Str {
+  three        | 3          | "From 3"
+  five         | 5          | "From 5"
+  eight        | 8          | "From 8"
+  never_at_all | 99         | "Never"
+}
+
+data Ages { with_adult: Choice, alone: Choice } where @with_adult.years <= @alone.years
+
+fn Choice.age(self) -> Int? {
+  if self is :never_at_all { none } else { @years }
+}
+
+fn Ages.limits(self) -> Limits { years(@with_adult.age(), @alone.age()) }
+
+// What a save does to a child's exception.
+type Fate = leave | change_note | change_ages(Ages) | remove
+
+data Excepted { ages: Ages, fate: Fate }
+
+fn Excepted.is_left_behind(self, before: Ages, after: Ages) -> Bool {
+  if @fate is :remove or (@fate is :change_ages(typed) and typed != @ages) { return false }
+  max(before.with_adult.years, @ages.with_adult.years) < after.with_adult.years
+    or max(before.alone.years, @ages.alone.years) < after.alone.years
+}
+
+fn meet_fate(tab: BrowserTab, name: Str, fate: Fate) {
+  match fate {
+    :leave => {}
+    :change_note => tab.type("Note for the nanny for {name}", "Gloves")
+    :change_ages(typed) =>
+      choose(tab, typed.with_adult.label, typed.alone.label, whose: " for {name}")
+    :remove => tab.click("Remove exception for {name}")
+  }
+}
+
+test "however a parent's general ages change, they're told of just the children left behind" (
+  before: Ages,
+  after: Ages,
+  mias: Excepted,
+  leos: Excepted,
+) {
+  set_time_limit(4m)
+  play(() => {
+    Siblings { home, mia, leo, scooter, .. } = unanswered_siblings()
+    made: Exceptions = [exception(mia, mias.ages.limits()), exception(leo, leos.ages.limits())]
+    saved = Answer { limits: before.limits(), exceptions: made }
+    give(home, home.ann, scooter, saved)
+    give(home, home.tom, scooter, Answer { limits: after.limits() })
+    both = [("Mia", mias), ("Leo", leos)]
+
+    if before != after {
+      agreeing = home.ann.open_tab("/books/{home.id}/differences")
+      agreeing.click("Agree with Tom")
+      for (name, excepted) in both {
+        expect agreeing.has_text(css("dialog"), name)
+          == Excepted { ..excepted, fate: :leave }.is_left_behind(before, after)
+      }
+    }
+
+    tab = anns_form(home, scooter)
+    choose(tab, after.with_adult.label, after.alone.label)
+    for (name, excepted) in both { meet_fate(tab, name, excepted.fate) }
+    tab.click("Save answer")
+    expect is_asked(tab) == both.any(it => it.1.is_left_behind(before, after))
+    if is_asked(tab) {
+      for (name, excepted) in both {
+        expect tab.has_text(css("dialog"), name) == excepted.is_left_behind(before, after)
+      }
+
+      expect entry(home, home.ann, scooter).mine == saved
+      tab.click("Save anyway")
+    }
+
+    now = entry(home, home.ann, scooter).mine else panic("she has answered")
+    expect now.limits == after.limits()
+    for (child, excepted) in [(mia, mias), (leo, leos)] {
+      expect now.limits_for(child.id) == match excepted.fate {
+        :leave | :change_note => excepted.ages.limits()
+        :change_ages(typed) => typed.limits()
+        :remove => after.limits()
+      }
+    }
   })
 }
