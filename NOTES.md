@@ -63,6 +63,7 @@ Who may see what:
 - "Same as Tom" is refused, with the reason, if the question has been reworded or put away, she has answered meanwhile, he has left or has no answer now, or she has a reminder on it. Whoever takes his place isn't taken for him, even with the same name. A refusal leaves her typing as it was.
 - An answer may have a note for the nanny. She sees it, with its parent's name, once both have answered.
 - An answer's general ages and its exceptions are saved in one step. The history records a change of exceptions as a change of answer.
+- A parent is asked first when a save would make one of their two general ages later, and leave an exception's ages unchanged, with that age earlier than the new one. They're told each such child, and the ages that the child keeps. Cancel saves nothing, and keeps the typing. Agreeing with the other's general ages says the same in its confirmation. No exception changes by itself.
 - An exception has two ages and an optional note, under the same limits as an answer. Its note is shown after the general ones, and only for its child.
 - A child's answer is marked "Just for Mia", and the list of questions says "Different for Mia", exactly when the ages that apply to her differ from the general ones that apply. That's so even if today's answer is the same.
 - A child who has other ages is left off the general age chart, and has their own. On a question's page, a child's notes go in their own section if they have one, and otherwise follow the general notes, with their name. A child's marker never touches a band's icon.

@@ -1,5 +1,5 @@
 // One parent's answer: their general ages, and any exceptions that they've made for a child.
-import ./rulings { Limits }
+import ./rulings { Limit, Limits }
 
 pub type NoteText = Text where it.char_count() <= 200, "Keep the note to 200 characters."
 
@@ -80,6 +80,42 @@ pub fn Answer.with_ages_for(self, child_id: Str, limits: Limits) -> Answer {
   made = Exception { child_id, limits, note: @note_for(child_id) }
   others = @exceptions.filter(it => it.child_id != child_id)
   Answer { ..self, exceptions: Exceptions(others + [made]) }
+}
+
+// Whether saving `changed` in this answer's place would make a general age later, and leave this
+// child's exception with the ages that it had, of which that one is earlier.
+pub fn Answer.would_leave_behind(self, changed: Answer, child_id: Str) -> Bool {
+  spec own = changed.limits_for(child_id)
+  claim result
+    == (@has_exception_for(child_id)
+      and changed.has_exception_for(child_id)
+      and own == @limits_for(child_id)
+      and (allows_what_was_stopped(own.with_adult, @limits.with_adult, changed.limits.with_adult)
+        or allows_what_was_stopped(own.alone, @limits.alone, changed.limits.alone)))
+
+  kept = changed.exception_for(child_id)?.limits else return false
+  @exception_for(child_id)?.limits == kept
+    and (is_overtaken(kept.with_adult, @limits.with_adult, changed.limits.with_adult)
+      or is_overtaken(kept.alone, @limits.alone, changed.limits.alone))
+}
+
+// Whether, at some age, the exception still allows what the general limit did and no longer does.
+spec fn allows_what_was_stopped(kept: Limit, was: Limit, now: Limit) -> Bool {
+  any months: Int {
+    was.allows(months) and not now.allows(months) and kept.allows(months)
+  }
+}
+
+fn is_overtaken(kept: Limit, was: Limit, now: Limit) -> Bool {
+  claim result == allows_what_was_stopped(kept, was, now)
+
+  prove if kept is :from(own) and was is :from(general) {
+    was.allows(max(own, general))
+      and kept.allows(max(own, general))
+      and now.allows(max(own, general)) != (was.is_before(now) and kept.is_before(now))
+  }
+
+  was.is_before(now) and kept.is_before(now)
 }
 
 // With or without one child's exception, any other child has the same ages.

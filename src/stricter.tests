@@ -1,11 +1,12 @@
 // Scenes in which a parent makes their general ages later, and an exception stays earlier.
 import test_tabs { BrowserTab, css }
-import server/scenarios
+import server/scenarios { wait }
 import ../share/exceptions { Answer, Exceptions }
 import ../share/rulings { Limits, years }
 import ./exception_form { anns_form, choose }
 import ./household {
-  Siblings, add_question, copying, entry, exception, give, told, unanswered_siblings,
+  Siblings, add_question, copying, entry, exception, give, make_exception, reword, told,
+  unanswered_siblings,
 }
 import ./main { play }
 
@@ -24,7 +25,7 @@ test "a parent who says never is told of the child who still may" {
 
     give(home, home.ann, oven, gloves)
     _ = home.tom.send(copying(home, oven, "Ann"))
-    kept = "Mia keeps your earlier ages: with an adult from 1, alone from 3."
+    kept = "Mia keeps your exception: with an adult from 1, alone from 3."
 
     anns = anns_form(home, oven)
     choose(anns, "Never", "Never")
@@ -66,7 +67,7 @@ test "only a child who keeps an earlier age is named" {
     tab.click("Save answer")
     expect tab.has_text(
       css("dialog"),
-      "Leo keeps your earlier ages: with an adult from 2, alone from 4.",
+      "Leo keeps your exception: with an adult from 2, alone from 4.",
     )
     expect not tab.has_text(css("dialog"), "Mia")
   })
@@ -184,5 +185,26 @@ test "however a parent's general ages change, they're told of just the children 
         :remove => after.limits()
       }
     }
+  })
+}
+
+test "while she's being asked, a rewording or her own change elsewhere isn't saved over" {
+  is_reworded = each(false, true)
+  play(() => {
+    book = unanswered_siblings()
+    Siblings { home, leo, scooter, .. } = book
+    tab = mixed_answer(book)
+    choose(tab, "Never", "Never")
+    tab.click("Save answer")
+    if is_reworded {
+      reword(home, home.nia, scooter, "Ride a motorbike")
+    } else {
+      make_exception(home, home.ann, scooter, exception(leo, years(0, 0)))
+    }
+
+    meanwhile = entry(home, home.ann, scooter).mine
+    wait(3s)
+    if is_asked(tab) { tab.click("Save anyway") }
+    expect entry(home, home.ann, scooter).mine == meanwhile
   })
 }

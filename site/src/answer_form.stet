@@ -1,12 +1,13 @@
 // The form in which a parent gives their answer, or changes it.
 import calls
 import editing { Draft }
+import form_state
 import locale
 import widgets/dialog
 import widgets/menus
 import widgets/toasts
 import ../../share/ages
-import ../../share/exceptions { NoteText }
+import ../../share/exceptions { Answer, NoteText }
 import ../../share/rulings { Limit, Limits }
 import ../../src/answers { Asked, Copied, Offer }
 import ../../src/children { Child }
@@ -39,14 +40,22 @@ pub view AnswerForm(book: Book, entry: Entry, everyone: [Child], children: view(
     @newest = child_id
   }
 
+  fn save(change: calls.Edit<Answer?>, need_none: List<Text>) {
+    if entry.mine is some(was) and form_state.typed(change) is some(changed)
+        and who_keeps_earlier_ages(was, changed, everyone) is some(detail) {
+      title = "Your later ages won't apply to every child"
+      if not await dialog.confirm(title, detail: detail, accept: "Save anyway") { return }
+    }
+
+    _ = await Server.answers.give(book.id, @decision.seen, change, need_none)
+    toasts.show("Your answer is saved.", kind: :success)
+  }
+
   // The key has the words, so that a rewording clears ages that haven't been saved yet too.
   <form
     edits={edit @draft}
     key={asked(entry.question)}
-    on.submit={
-      await Server.answers.give(book.id, @decision.seen, form)
-      toasts.show("Your answer is saved.", kind: :success)
-    }
+    on.submit={await save(form)}
   >
     <AgeFields limits={edit @draft.limits} note={edit @draft.note}/>
     for i, made in @draft.exceptions {
@@ -106,6 +115,16 @@ pub view AnswerForm(book: Book, entry: Entry, everyone: [Child], children: view(
       }
     </footer>
   </form>
+}
+
+// What a parent has to be told before `changed` replaces their answer, if anything.
+pub fn who_keeps_earlier_ages(was: Answer, changed: Answer, everyone: [Child]) -> Text? {
+  sentences = everyone.filter(child => was.would_leave_behind(changed, child.id)).map(child => {
+    kept = wording.limits(changed.limits_for(child.id)).lower_ascii()
+    "{child.details.name} keeps your exception: {kept}."
+  })
+
+  if sentences.is_empty() { none } else { sentences.join(" ") }
 }
 
 // On To answer the question has gone from the screen by now, so this names it.

@@ -10,7 +10,7 @@ import ../../src/answers { Difference }
 import ../../src/children { Child }
 import ../../src/families { Book }
 import ./age_chart { AgeChart, Bar }
-import ./answer_form { asked }
+import ./answer_form { asked, who_keeps_earlier_ages }
 import ./book_layout { BookLayout, Heading }
 import ./verdicts
 import ./wording
@@ -63,7 +63,7 @@ view DifferenceCard(book: Book, children: [Child], difference: Difference) {
         matters_for={difference.matters_for}
       />
       <div class="row">
-        <AgreeButton book={book} difference={difference}/>
+        <AgreeButton book={book} difference={difference} everyone={children}/>
         <a class="button ghost" href={@address}>"Change my answer"</a>
       </div>
     }
@@ -121,8 +121,8 @@ view Clash(book: Book, child: Child, mine: Limits, theirs: Limits) {
 }
 
 // This changes only the caller's own answer, to the ages that they were asked to confirm. With no
-// `about`, those are the general ages.
-view AgreeButton(book: Book, difference: Difference, about: Child? = none) {
+// `about`, those are the general ages, and it needs `everyone` to name the children left behind.
+view AgreeButton(book: Book, difference: Difference, everyone: [Child] = [], about: Child? = none) {
   live decision = calls.deciding_on(asked(difference.question))
   live label = if about is some(child) {
     "Agree with {book.other_parent} about {child.details.name}"
@@ -133,7 +133,7 @@ view AgreeButton(book: Book, difference: Difference, about: Child? = none) {
   <button
     class="has-name"
     on.click={
-      (agreed, detail) = agreement(difference, about)
+      (agreed, detail) = agreement(difference, everyone, about)
       change = calls.Edit.of(some(copy difference.mine), some(agreed))
       if await dialog.confirm("{@label}?", detail: detail, accept: "Agree") {
         _ = await Server.answers.give(book.id, @decision.seen, change)
@@ -146,7 +146,7 @@ view AgreeButton(book: Book, difference: Difference, about: Child? = none) {
 }
 
 // Gives what the caller's answer would become, and the words that say so.
-fn agreement(difference: Difference, about: Child?) -> (Answer, Text) {
+fn agreement(difference: Difference, everyone: [Child], about: Child?) -> (Answer, Text) {
   (mine, theirs) = (difference.mine, difference.theirs)
   if about is some(child) {
     limits = theirs.limits_for(child.id)
@@ -157,5 +157,7 @@ fn agreement(difference: Difference, about: Child?) -> (Answer, Text) {
 
   kept = if mine.exceptions.is_empty() { "" } else { " Your exceptions stay as they are." }
   detail = "Your answer will be: {wording.limits(theirs.limits).lower_ascii()}.{kept}"
-  (Answer { ..mine, limits: theirs.limits }, detail)
+  agreed = Answer { ..mine, limits: theirs.limits }
+  warning = who_keeps_earlier_ages(mine, agreed, everyone) else return (agreed, detail)
+  (agreed, "{detail} {warning}")
 }
