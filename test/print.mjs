@@ -4,8 +4,8 @@
 import { mkdtempSync, rmSync } from "node:fs";
 import { tmpdir } from "node:os";
 import { join } from "node:path";
-import { withChromium } from "./chromium.mjs";
-import { okafors, settle, startServer, years } from "./okafors.mjs";
+import { becomesTrue, withChromium } from "./chromium.mjs";
+import { addQuestion, okafors, settle, startServer, years } from "./okafors.mjs";
 import { sheetsOf } from "./pdf.mjs";
 
 // In inches.
@@ -14,14 +14,18 @@ const papers = { A4: [8.27, 11.69], Letter: [8.5, 11] };
 // Ages that give Mia each answer.
 const answers = {
   "Yes, even alone": years(1, 3),
+  "Only with an adult": years(1, 12),
+  "Not yet": years(10, 12),
   "No": years(null, null),
+  "Ask first": null,
 };
 
-// A question begins with a word such as "Q12", which no other text does.
-async function addUnder(home, book, answer) {
-  const word = `Q${book.size + 1}`;
-  await settle(home, `${word} in the park`, { limits: answers[answer] });
-  book.set(word, answer);
+// A question begins with a word such as "Q12", and its notes end with "N12". No other text has one.
+async function addUnder(home, book, answer, { words = "in the park", note = "" } = {}) {
+  const number = book.size + 1, wording = `Q${number} ${words}`, limits = answers[answer];
+  if (limits) await settle(home, wording, { limits, note: note && `${note} N${number}` });
+  else await addQuestion(home, wording);
+  book.set(`Q${number}`, { answer, noteCount: limits && note ? 2 : 0 });
 }
 
 // A question's answer is the one beside it, or else the last heading before it on that sheet.
@@ -37,7 +41,14 @@ function readAnswers(sheet, middle) {
   });
 }
 
-async function checkPrint(tab, book, paper, name) {
+// A tab that only followed the changes could have the last question, and not yet its answers.
+async function reopen(tab, home, book) {
+  await tab.visit(home.nia.site + home.book);
+  const isShown = async () => (await tab.text()).includes(`Q${book.size} `);
+  if (!await becomesTrue(30, isShown)) throw new Error("Today doesn't have the last question");
+}
+
+async function checkPrint(tab, book, paper, name, mostSheets = Infinity) {
   const [paperWidth, paperHeight] = papers[paper];
   const { data } = await tab.send("Page.printToPDF", { paperWidth, paperHeight });
   const pdf = Buffer.from(data, "base64");
@@ -51,15 +62,19 @@ async function checkPrint(tab, book, paper, name) {
   for (const [i, sheet] of sheets.entries()) {
     const text = sheet.map(it => it.text).join("");
     const read = readAnswers(sheet, paperWidth * 72 / 2);
-    const unclear = read.filter(it => it.answer !== book.get(it.word));
+    const unclear = read.filter(it => it.answer !== book.get(it.word).answer);
     if (!text.includes("May Mia") || !text.includes(date)) fail(`sheet ${i + 1} has no name or date`);
     if (read.length === 0) fail(`sheet ${i + 1} has no question`);
     if (unclear.length > 0) fail(`sheet ${i + 1} doesn't answer ${unclear.length} of its questions`);
-    printed.push(...read.map(it => it.word));
+    for (const { word } of read) {
+      const notes = text.split(`${word.replace("Q", "N")}”`).length - 1;
+      if (notes !== book.get(word).noteCount) fail(`sheet ${i + 1} lacks a note on ${word}`);
+      printed.push(word);
+    }
   }
 
   if (`${printed.toSorted()}` !== `${[...book.keys()].sort()}`) fail("a question isn't printed once");
-  if (book.size <= 6 && sheets.length > 1) fail("it takes more than one sheet");
+  if (sheets.length > mostSheets) fail(`it takes ${sheets.length} sheets`);
 }
 
 async function printGrowingBook(browser, home) {
@@ -68,17 +83,39 @@ async function printGrowingBook(browser, home) {
   const tab = await browser.openTab(home.nia, home.book);
   for (const count of [5, 17, 20, 25, 60]) {
     while (book.size <= count) await addUnder(home, book, "Yes, even alone");
-    await tab.visit(home.nia.site + home.book);
-    for (const paper in papers) await checkPrint(tab, book, paper, `${count} under Yes`);
+    await reopen(tab, home, book);
+    for (const paper in papers) {
+      await checkPrint(tab, book, paper, `${count} under Yes`, count === 5 ? 1 : Infinity);
+    }
   }
 }
 
-const folder = mkdtempSync(join(tmpdir(), "print-"));
-const server = await startServer(process.env.PROGRAM, process.env.PORT, join(folder, "data"));
-try {
-  const home = await okafors(server);
-  await withChromium(browser => printGrowingBook(browser, home));
-} finally {
-  await server.stop();
-  rmSync(folder, { recursive: true });
+// Rows of every height and answer are added one at a time, so that a sheet ends in many places. For
+// other books than the usual one, set SEED to another positive number.
+async function printDrawnBook(browser, home) {
+  let seed = Number(process.env.SEED ?? 1);
+  const oneOf = choices => choices[(seed = seed * 48271 % 2147483647) % choices.length];
+  const book = new Map();
+  const tab = await browser.openTab(home.nia, home.book);
+  while (book.size < 50) {
+    await addUnder(home, book, oneOf(Object.keys(answers)), {
+      words: "in the park ".repeat(oneOf([1, 1, 4, 11])).trim(),
+      note: "Take care. ".repeat(oneOf([0, 0, 1, 17])).trim(),
+    });
+
+    await reopen(tab, home, book);
+    for (const paper in papers) await checkPrint(tab, book, paper, `${book.size} drawn questions`);
+  }
+}
+
+for (const printBook of [printGrowingBook, printDrawnBook]) {
+  const folder = mkdtempSync(join(tmpdir(), "print-"));
+  const server = await startServer(process.env.PROGRAM, process.env.PORT, join(folder, "data"));
+  try {
+    const home = await okafors(server);
+    await withChromium(browser => printBook(browser, home));
+  } finally {
+    await server.stop();
+    rmSync(folder, { recursive: true });
+  }
 }
