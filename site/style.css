@@ -135,6 +135,7 @@ fieldset[name=code] { display: contents }
 .verdict-group li:hover { background: color-mix(in oklab, var(--tint) 35%, var(--card)) }
 .verdict-group a { color: inherit; font-weight: 500; text-decoration: none }
 .verdict-group a::after { content: ""; position: absolute; inset: 0 }
+.printed-verdict { display: none }
 
 /* One question */
 #standings {
@@ -196,4 +197,22 @@ article h2 a:hover { text-decoration: underline }
   .no-print, .child-tabs, .account-menu { display: none }
   :root { color-scheme: light }
   .verdict-groups { columns: 2 }
+
+  /* A table's header is repeated on each sheet, and Today's has the child's name and the date.
+     Any space or border below the last row could spill onto a blank sheet. */
+  main:has(.verdict-groups) { display: table; table-layout: fixed; width: 100%; padding-bottom: 0 }
+  main:has(.verdict-groups) > header { display: table-header-group; break-inside: avoid }
+  main:has(.verdict-groups) > header hgroup { padding-bottom: 1rem }
+  main:has(.verdict-groups) > :not(header) { margin-block: 0 }
+  main:has(.verdict-groups) > :has(.alert), main:has(.verdict-groups) > .alert { margin-bottom: 1rem }
+
+  /* A group may run on to another sheet, away from its heading, so each row has its answer too. */
+  .verdict-group { break-inside: auto; overflow: visible; margin: 0; border: 0 }
+  .verdict-group + .verdict-group { margin-top: 1rem }
+  .verdict-group h2, .verdict-group li { break-inside: avoid; border: 1px solid var(--border) }
+  .verdict-group h2 { break-after: avoid }
+  .verdict-group li + li { border-top: 0 }
+  .verdict-group li { grid-template-columns: minmax(0, 1fr) auto; align-items: baseline; column-gap: 0.5rem }
+  .verdict-group li > .printed-verdict ~ * { grid-column: 1 / -1 }
+  .printed-verdict { display: block; color: var(--ink); font-size: 0.8rem }
 }

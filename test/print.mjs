@@ -93,7 +93,7 @@ async function printGrowingBook(browser, home) {
 // Rows of every height and answer are added one at a time, so that a sheet ends in many places. For
 // other books than the usual one, set SEED to another positive number.
 async function printDrawnBook(browser, home) {
-  let seed = Number(process.env.SEED ?? 1);
+  let seed = Number(process.env.SEED ?? 4);
   const oneOf = choices => choices[(seed = seed * 48271 % 2147483647) % choices.length];
   const book = new Map();
   const tab = await browser.openTab(home.nia, home.book);

@@ -83,6 +83,7 @@ view LineRow(family_id: Str, child_name: Str, line: Line) {
 
   <li>
     <a href="/books/{family_id}/questions/{@question.id}">{@question.details.wording}</a>
+    <b class="printed-verdict">{verdicts.label(line.verdict)}</b>
     if line.is_just_for_child { <JustFor name={child_name}/> }
     if line.verdict is :ask_first {
       <small>{wording.waiting_for(line.entry.waiting_for)}</small>
