@@ -77,6 +77,30 @@ test "a search that finds nothing offers to add the question" with test_tabs {
   })
 }
 
+test "a search ignores a closing question mark or full stop" with test_tabs {
+  play(() => {
+    home = okafors()
+    _ = add_child(home, "Mia", "2021-03-01")
+    _ = (add_question(home, "Ride a scooter"), add_question(home, "Swim in the sea?"))
+    tab = home.nia.open_tab("/books/{home.id}")
+    for search in ["Ride a scooter?", "ride a scooter.", "scooter ?"] {
+      expect found_by(tab, search) == ["Ride a scooter"]
+    }
+
+    for search in ["sea", "sea?", "sea? swim"] {
+      expect found_by(tab, search) == ["Swim in the sea?"]
+    }
+
+    expect found_by(tab, "?") == ["Ride a scooter", "Swim in the sea?"]
+    expect found_by(tab, "Ride a bike?") == []
+  })
+}
+
+pub fn found_by(tab: BrowserTab, search: Str) -> List<Text> {
+  tab.type("Search", search)
+  tab.texts(css("main li a"))
+}
+
 test "a topic that was chosen can still be seen and cleared once the phone is upright"
     with test_tabs {
   play(() => {
