@@ -1,10 +1,10 @@
 // The same words come out differently from another keyboard, or when they're pasted.
-import test_tabs
+import test_tabs { css }
 import server/scenarios
 import ../share/ages { day }
 import ../share/rulings { years }
 import ./children
-import ./household { add_question, agree, answer, entry, okafors, reword }
+import ./household { add_child, add_question, agree, answer, entry, okafors, reword }
 import ./main { play }
 import ./state { Name, Wording }
 
@@ -99,5 +99,24 @@ test "an idea isn't offered once the book has it" (typing: Typing) with test_tab
     _ = add_question(home, Wording(typing.of("Play at a friend's house")))
     tab = home.nia.open_tab("/books/{home.id}/questions")
     expect tab.is_visible("Add Take the bus") and not tab.is_visible("Add Play at a friend's house")
+  })
+}
+
+test "Today's search finds a question however it was typed, and not another" (
+  saved: Typing,
+  searches: [Typing; 6],
+) with test_tabs {
+  set_time_limit(4m)
+  play(() => {
+    home = okafors()
+    _ = add_child(home, "Mia", "2021-03-01")
+    _ = add_question(home, Wording(saved.of("Play at a friend's farm")))
+    house = add_question(home, Wording(saved.of("Play at a friend's house")))
+    tab = home.nia.open_tab("/books/{home.id}")
+    for searched in searches {
+      tab.type("Search", "")
+      tab.paste("Search", searched.of("Play at a friend's house"))
+      expect tab.count(css("main li a")) == 1 and tab.is_visible(css("a[href$='{house.id}']"))
+    }
   })
 }

@@ -96,7 +96,7 @@ test "a search ignores a closing question mark or full stop" with test_tabs {
   })
 }
 
-pub fn found_by(tab: BrowserTab, search: Str) -> List<Text> {
+fn found_by(tab: BrowserTab, search: Str) -> List<Text> {
   tab.type("Search", search)
   tab.texts(css("main li a"))
 }
