@@ -74,6 +74,7 @@ Who may see what:
 - Changing only a question's topic, or the spaces between its words, isn't rewording it. Any other change is, even of one letter.
 - An answer is refused if the question was reworded after the parent read it. Ages that they had chosen and not yet saved are cleared too.
 - A book can't have the same question twice, whatever its capitals, spaces, invisible characters, curly quotation marks, or closing question mark or full stop. Accents count.
+- Today's search ignores those differences too, and accents, so it finds any question in use that couldn't be added again. A search for just "?" shows everything.
 - A question that's put away is left out of every list but "Put away".
 - An invitation lasts until it's accepted, declined or withdrawn, or its sender leaves. One person can send 20 in a day.
 - The only parent can't leave, but can delete the book. With two parents, neither can delete it.

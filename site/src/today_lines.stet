@@ -2,6 +2,7 @@
 import icons { Icon }
 import text_search
 import ../../share/rulings { Verdict }
+import ../../share/spelling
 import ../../share/topics { Topic }
 import ../../src/entries { Note }
 import ../../src/today { Line }
@@ -13,7 +14,8 @@ pub view TodayLines(family_id: Str, child_name: Str, lines: [Line]) {
   var search = ""
   var topic: Topic? = none
   var is_adding = false
-  live found = lines.filter(line => matches(line, @search, @topic))
+  live search_key = spelling.key(@search)
+  live found = lines.filter(line => matches(line, @search_key, @topic))
 
   // A search or a topic is never hidden while it applies, or the list would pass for the whole
   // book.
@@ -53,10 +55,14 @@ pub view TodayLines(family_id: Str, child_name: Str, lines: [Line]) {
   }
 }
 
-fn matches(line: Line, search: Str, topic: Topic?) -> Bool {
+// This goes by keys, so it finds any question that the book would refuse to add again. The words as
+// they're written count too, since they may end with a mark that's in the middle of the search.
+fn matches(line: Line, search_key: Str, topic: Topic?) -> Bool {
   details = line.entry.question.details
-  (topic is none or topic == details.topic)
-    and search.words().list().all(word => text_search.contains(details.wording, word))
+  if topic is not none and topic != details.topic { return false }
+  if search_key.is_empty() { return true }
+  spellings = "{details.wording} {spelling.key(details.wording)}"
+  search_key.words().list().all(word => text_search.contains(spellings, word))
 }
 
 view VerdictGroup(family_id: Str, child_name: Str, verdict: Verdict, lines: [Line]) {
