@@ -1,0 +1,119 @@
+// Scenes in which a rewording clears an answer that had a note.
+import test_tabs { BrowserTab, css }
+import server/scenarios { TestClient, kill, start }
+import ../share/exceptions { Answer }
+import ../share/rulings { years }
+import ./exception_form { anns_form, choose }
+import ./household {
+  Household, Siblings, answer, brought_in, deeds, entry, exception, give, reword, set_put_away,
+  told, unanswered_siblings,
+}
+import ./leaving
+import ./main { play }
+import ./questions { Question }
+import ./state { Wording }
+
+with scenarios, test_tabs
+
+const helmet = "Helmet on, pavement only"
+
+fn reworded(home: Household, question: Question, wording: Wording) -> Question {
+  reword(home, home.nia, question, wording)
+  entry(home, home.nia, question).question
+}
+
+// Ann's answer about the scooter had a note, before two rewordings and a restart.
+fn reworded_twice() -> Siblings {
+  book = unanswered_siblings()
+  Siblings { home, scooter, peanuts, .. } = book
+  set_put_away(home, peanuts, true)
+  answer(home, home.ann, scooter, years(3, 5), note: helmet)
+  answer(home, home.tom, scooter, years(3, 5))
+  kick = reworded(home, reworded(home, scooter, "Ride a scooter!"), "Ride a kick scooter")
+  kill()
+  start([])
+  Siblings { ..book, scooter: kick }
+}
+
+// Whether any screen of the book brings the note to their browser, shown or not.
+fn is_sent_note(home: Household, person: TestClient, question: Question) -> Bool {
+  tab = person.open_tab("/books/{home.id}", browser: "{person.name}'s phone")
+  screens = ["to-answer", "differences", "coming-up", "questions", "family", "family/history"]
+  for screen in screens { tab.visit("/books/{home.id}/{screen}") }
+  tab.visit("/books/{home.id}/questions/{question.id}")
+  tab.received_text().contains(helmet)
+}
+
+fn offered(tab: BrowserTab) -> List<Text> { tab.texts(css(".cleared-note .note")) }
+
+test "a parent is shown the note that a rewording cleared, and can use it again" {
+  play(() => {
+    Siblings { home, mia, leo, scooter, .. } = reworded_twice()
+    for child in [mia, leo] { expect told(home, child, scooter)[0] == "Ask first" }
+
+    tab = home.ann.open_tab("/books/{home.id}/{each("to-answer", "questions/{scooter.id}")}")
+    expect offered(tab) == ["“{helmet}”"] and tab.value("Note for the nanny") == ""
+    expect [home.ann, home.tom, home.nia].map(it => is_sent_note(home, it, scooter))
+      == [true, false, false]
+    expect not deeds(home).any(it => it.contains(helmet))
+
+    tab.click("Use this note again")
+    expect tab.value("Note for the nanny") == helmet
+    choose(tab, "From 3", "From 5")
+    tab.click("Save answer")
+    expect offered(tab) == []
+    answer(home, home.tom, scooter, years(3, 5))
+    expect told(home, mia, scooter) == ["Yes, even alone", "“{helmet}” – Ann"]
+  })
+}
+
+test "it goes when she answers without it, by either way" {
+  is_copying = each(false, true)
+  play(() => {
+    Siblings { home, scooter, .. } = reworded_twice()
+    answer(home, home.tom, scooter, years(3, 5))
+    tab = anns_form(home, scooter)
+    expect offered(tab) == ["“{helmet}”"]
+    if not is_copying { choose(tab, "From 3", "From 5") }
+    tab.click(if is_copying { "Same as Tom" } else { "Save answer" })
+    expect entry(home, home.ann, scooter).mine == Answer { limits: years(3, 5) }
+    expect not is_sent_note(home, home.ann, scooter) and not is_sent_note(home, home.nia, scooter)
+
+    give(home, home.ann, scooter, none)
+    expect not is_sent_note(home, home.ann, scooter)
+  })
+}
+
+test "it goes when she leaves, and whoever takes her place isn't shown it" {
+  play(() => {
+    Siblings { home, scooter, .. } = reworded_twice()
+    if each(false, true) { set_put_away(home, scooter, true) }
+    home.ann.send(Server.leaving.leave(home.id))
+    eve = brought_in(home.tom, home.id, "Eve", :parent)
+    expect not [eve, home.tom, home.nia].any(it => is_sent_note(home, it, scooter))
+  })
+}
+
+test "it outlasts a spell put away" {
+  play(() => {
+    Siblings { home, scooter, .. } = reworded_twice()
+    for is_put_away in [true, false] { set_put_away(home, scooter, is_put_away) }
+    expect offered(anns_form(home, scooter)) == ["“{helmet}”"]
+  })
+}
+
+test "none is kept of an answer that's taken back, a blank note or an exception's" {
+  play(() => {
+    Siblings { home, mia, scooter, peanuts, .. } = unanswered_siblings()
+    answer(home, home.ann, scooter, years(3, 5), note: helmet)
+    give(home, home.ann, scooter, none)
+    expect not is_sent_note(home, home.ann, reworded(home, scooter, "Ride a scooter!"))
+
+    allergy = exception(mia, years(none, none), note: "Allergic")
+    give(home, home.ann, peanuts, Answer { limits: years(1, 3), note: " ", exceptions: [allergy] })
+    tab = anns_form(home, reworded(home, peanuts, "Eat peanuts"))
+    expect not tab.is_visible("Use this note again")
+      and not tab.received_text().contains("Allergic")
+    expect tab.texts(css("legend")) == ["You had an exception for Mia"]
+  })
+}
