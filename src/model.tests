@@ -1,12 +1,12 @@
 // Plays generated changes on the server and on a plain model of SPEC.md, and compares the screens'
-// data after each. The model keeps answers, exceptions and reminders by person, and works out
-// verdicts for itself.
+// data after each. The model keeps answers, exceptions, reminders and cleared notes by person, and
+// works out verdicts for itself.
 import calls { Edit, Seen }
 import time { Date }
 import server/scenarios { TestClient, kill, start }
 import ../share/ages
 import ../share/edition
-import ../share/exceptions { Answer, Exception, Exceptions }
+import ../share/exceptions { Answer, Exception, Exceptions, NoteText }
 import ../share/rulings { Limit, Limits, Verdict }
 import ./answers { Asked, Copied, Counts, Offer }
 import ./children { Child, Details }
@@ -19,6 +19,7 @@ import ./questions { Question }
 import ./state
 import ./today
 import ./upcoming
+import ./entries
 
 // These are close together, so that answers often tie, and children are often just old enough.
 table Choice     | months: Int {
@@ -40,6 +41,7 @@ type Which = Int where 0 <= it <= 1
 
 type Step =
   | answer(parent: Which, question: Which, one_age: Choice, another: Choice, needs_none: Which?)
+  | write_note(parent: Which, question: Which)
   | make_exception(parent: Which, question: Which, child: Which, one_age: Choice, another: Choice)
   | drop_exception(parent: Which, question: Which, child: Which)
   | replace_child(Which)
@@ -60,13 +62,15 @@ type FewSteps = List<Step> where it.size <= 3
 data Ages { with_adult: Int, alone: Int }
 
 // `by_child` has the exceptions, by child's id.
-data ModelAnswer { general: Ages, by_child: Map<Text, Ages> = Map() }
+data ModelAnswer { general: Ages, by_child: Map<Text, Ages> = Map(), note: NoteText = "" }
 
-// A reminder is a parent's name and a child's id.
+// A reminder is a parent's name and a child's id. `written` has every note that it has ever had.
 data ModelQuestion {
   shown: Question,
   by_parent: Map<Text, ModelAnswer>,
   reminders: List<(Text, Text)> = [],
+  cleared_notes: Map<Text, Text> = Map(),
+  written: List<Text> = [],
 }
 
 data ModelProposal { by: Text, details: Details }
@@ -86,6 +90,8 @@ test "the server agrees with a plain model of the book" (steps: Steps) with scen
     // So that few steps are needed to clear an exception, or to set one against another.
     take_step(home, edit model, :make_exception(0, 0, 0, :seven, :never_at_all), "")
     take_step(home, edit model, :make_exception(1, 0, 1, :six, :six), "")
+    take_step(home, edit model, :write_note(0, 0), "First")
+    take_step(home, edit model, :write_note(1, 1), "Second")
     take_checked_steps(home, edit model, steps)
   })
 }
@@ -105,6 +111,19 @@ test "so it does before and after a parent copies the other's answer" (
   })
 }
 
+// Likewise, they seldom go on to change a question whose notes have been cleared.
+test "so it does before and after a rewording clears two notes" (before: FewSteps, after: FewSteps)
+    with scenarios {
+  set_time_limit(2m)
+  play(() => {
+    home = okafors()
+    var model = starting_book(home)
+    take_step(home, edit model, :write_note(0, 0), "First")
+    take_step(home, edit model, :write_note(1, 0), "Second")
+    take_checked_steps(home, edit model, before + [:reword(0)] + after)
+  })
+}
+
 fn take_checked_steps(home: Household, edit model: Model, steps: [Step]) {
   for number, step in steps {
     take_step(home, edit model, step, "Number{number}")
@@ -112,6 +131,7 @@ fn take_checked_steps(home: Household, edit model: Model, steps: [Step]) {
     expect_parents_lists(home, model)
     expect_coming_up(home, model)
     expect_children(home, model)
+    expect_old_notes(home, model)
   }
 }
 
@@ -162,6 +182,12 @@ fn take_step(home: Household, edit model: Model, step: Step, new_name: Str) {
         need_none,
       )
     }
+    :write_note(who, which) => {
+      var given = model.answer_of(who, which) else return
+      given.note = NoteText("{new_name} note")
+      model.questions[which].written.push(given.note)
+      set_answer(home, edit model, who, which, given, [])
+    }
     :make_exception(who, which, child, a, b) => {
       var given = model.answer_of(who, which) else ModelAnswer { general: between(:six, :seven) }
       given.by_child[model.children[child].id] = between(a, b)
@@ -185,6 +211,10 @@ fn take_step(home: Household, edit model: Model, step: Step, new_name: Str) {
 
       reword(home, home.nia, question.shown, wording)
       question.shown.details.wording = wording
+      for parent, given in question.by_parent {
+        if given.note != "" { question.cleared_notes[parent] = given.note }
+      }
+
       for parent in question.by_parent.keys() { question.clear_answer(parent) }
     }
     :put_away_or_bring_back(which) => {
@@ -273,7 +303,11 @@ fn Model.answer_of(self, who: Which, which: Which) -> ModelAnswer? {
 
 fn ModelAnswer.sent(self) -> Answer {
   made = @by_child.map((child_id, own) => Exception { child_id, limits: own.limits() })
-  Answer { limits: @general.limits(), exceptions: Exceptions(made.sorted_by(it => it.child_id)) }
+  Answer {
+    limits: @general.limits(),
+    note: @note,
+    exceptions: Exceptions(made.sorted_by(it => it.child_id)),
+  }
 }
 
 fn ModelQuestion.clear_answer(edit self, parent: Str) {
@@ -310,6 +344,7 @@ fn set_answer(
   if given is some(chosen) {
     question.by_parent[parent.name] = chosen
     question.reminders.retain(it => it.0 != parent.name)
+    _ = question.cleared_notes.swap_remove(parent.name)
   } else {
     question.clear_answer(parent.name)
   }
@@ -333,7 +368,8 @@ fn copy_answer(home: Household, edit model: Model, who: Which, which: Which) {
   excepted = model.children.filter(it => theirs.by_child.has(it.id))
   expect parent.client.send(call)
     == Copied { limits: theirs.general.limits(), excepted: excepted.map(it => it.details.name) }
-  question.by_parent[parent.name] = theirs
+  question.by_parent[parent.name] = ModelAnswer { ..theirs, note: "" }
+  _ = question.cleared_notes.swap_remove(parent.name)
 }
 
 fn Model.in_use(self) -> List<ModelQuestion> { @questions.filter(it => not it.shown.is_put_away) }
@@ -417,6 +453,19 @@ fn expect_children(home: Household, model: Model) {
   )
   for parent in model.parents {
     expect proposed(home, parent.client).map(it => (it.by, it.was, it.details)) == open
+  }
+}
+
+// A note that's in nobody's answer is sent to just the parent from whom a rewording took it.
+fn expect_old_notes(home: Household, model: Model) {
+  for person in model.parents + [Parent { name: "Nia", client: home.nia }] {
+    sent = person.client.post_call(Server.entries.list(home.id))
+    for question in model.questions {
+      for note in question.written {
+        if model.parents.any(it => question.by_parent.get(it.name)?.note == note) { continue }
+        expect sent.contains(note) == (question.cleared_notes.get(person.name) == note)
+      }
+    }
   }
 }
 
