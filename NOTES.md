@@ -40,6 +40,7 @@ Who may see what:
 - Only the parents read the history, which never says what age anyone gave, or who has an exception.
 - A parent sees the other's answer, and its exceptions, only once they've given their own.
 - Only its parent sees a reminder, which names the child and has no ages or note.
+- A note that a rewording has cleared is shown only to its parent, and reaches nobody else until she saves it again.
 
 ## Other rules
 - Nobody is in charge of the server. Whoever starts a book is its first parent. One account can be in several families.
@@ -68,7 +69,8 @@ Who may see what:
 - An exception has two ages and an optional note, under the same limits as an answer. Its note is shown after the general ones, and only for its child.
 - A child's answer is marked "Just for Mia", and the list of questions says "Different for Mia", exactly when the ages that apply to her differ from the general ones that apply. That's so even if today's answer is the same.
 - A child who has other ages is left off the general age chart, and has their own. On a question's page, a child's notes go in their own section if they have one, and otherwise follow the general notes, with their name. A child's marker never touches a band's icon.
-- A parent can take back their own answer.
+- When a rewording clears an answer that has a general note, its parent's form shows that note, and "Use this note again" puts it in the note field, in place of anything there. It outlasts further rewordings and a spell put away, and goes when she saves an answer, by either way, or leaves. It blocks nothing. An exception's note isn't kept.
+- A parent can take back their own answer, which keeps no note.
 - While a parent has reminders, their answer is refused unless it has an exception for each of those children, or says that none is needed. That's never preselected. Reminders outlast further rewordings, and end when the answer is saved. Removing an exception from your own answer leaves none.
 - Exceptions and reminders follow a child through a new name or birthday. Removing the child removes them all, which the confirmation says whether or not there are any. A new child starts with none, which their proposal says.
 - Changing only a question's topic, or the spaces between its words, isn't rewording it. Any other change is, even of one letter.

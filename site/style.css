@@ -68,6 +68,7 @@ nav .count { background: var(--primary); color: var(--primary-foreground) }
 .reminder { border-color: var(--primary) }
 .reminder p { margin: 0 }
 .exception > button { justify-self: start }
+.cleared-note p { margin: 0; font-size: 0.875rem }
 
 /* This can appear at any moment, and saves in one press, so it never takes another button's place. */
 @media (width > 40rem) { .same-as { order: -1; margin-inline-end: auto } }

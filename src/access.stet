@@ -5,7 +5,7 @@ import error
 import server/backend { User }
 import server/private_rows { Private, Reader }
 import server/store
-import ../share/exceptions { Answer }
+import ../share/exceptions { Answer, NoteText }
 import ../share/seats { Seat }
 import ./account
 import ./starters { Starters }
@@ -228,4 +228,9 @@ pub fn visible_answers(asking: Viewer, saved: Question) -> (Answer?, Answer?) {
 pub fn visible_reminders(asking: Viewer, saved: Question) -> List<Text> {
   seat = asking.seat else return []
   saved.reminders_for(seat)
+}
+
+// Nobody sees another's cleared note, either.
+pub fn visible_cleared_note(asking: Viewer, saved: Question) -> NoteText? {
+  saved.cleared_notes.at(try asking.seat)
 }

@@ -243,6 +243,9 @@ export mutation give(
     and saved.answers.at(seat.other()) == earlier.answers.at(seat.other())
     and saved.reminders.at(seat) == (if answer is none { was?.child_ids() } else { none })
     and saved.reminders.at(seat.other()) == earlier.reminders.at(seat.other())
+    and saved.cleared_notes.at(seat)
+      == (if answer is none { earlier.cleared_notes.at(seat) } else { none })
+    and saved.cleared_notes.at(seat.other()) == earlier.cleared_notes.at(seat.other())
 
   answer
 }
@@ -351,6 +354,8 @@ export mutation same_as(
     and mine.exceptions.all(it => db.children.row((family_id, it.child_id)) is not none)
     and saved.reminders.at(seat) is none
     and saved.reminders.at(seat.other()) == earlier.reminders.at(seat.other())
+    and saved.cleared_notes.at(seat) is none
+    and saved.cleared_notes.at(seat.other()) == earlier.cleared_notes.at(seat.other())
 
   copied
 }

@@ -41,6 +41,34 @@ fn rewording_clears_answers(before: State, after: State) -> Bool {
   })
 }
 
+// answers_leave_too covers a seat that's left empty.
+fn rewording_keeps_notes(before: State, after: State) -> Bool {
+  after.questions.all_changes(before.questions, (key, was, now) => {
+    question = opened(now) else return true
+    earlier = opened(was) else return question.cleared_notes == BySeat {}
+    Seat.all.all(seat => {
+      (after.families.get(key.0)?.parents.at(seat) is none and has_nothing_from(question, seat))
+        or has_right_cleared_note(earlier, question, seat)
+    })
+  })
+}
+
+fn has_right_cleared_note(earlier: Question, question: Question, seat: Seat) -> Bool {
+  (had, kept) = (earlier.cleared_notes.at(seat), question.cleared_notes.at(seat))
+  if question.answers.at(seat) is not none {
+    // This isn't just "has none", since a proof starts from any rows at all.
+    return kept is none or (earlier.answers.at(seat) is not none and kept == had)
+  }
+
+  if question.wording != earlier.wording
+      and earlier.answers.at(seat) is some(cleared)
+      and not cleared.note.is_blank() {
+    return kept == cleared.note
+  }
+
+  kept == had
+}
+
 // This covers putting a question away and bringing it back, too. Only a parent's leaving takes an
 // answer from one, and only a child's removal takes an exception.
 fn put_away_questions_stay(before: State, after: State) -> Bool {
@@ -70,9 +98,11 @@ fn State.has_no_answers(self, family_id: Str, seat: Seat) -> Bool {
     .all(key => has_nothing_from(opened(@questions.get(key)), seat))
 }
 
-// Whether this seat has no answer there, and no reminder either.
+// Whether this seat has no answer there, no reminder and no cleared note.
 pub fn has_nothing_from(saved: Question?, seat: Seat) -> Bool {
-  saved?.answers.at(seat) is none and saved?.reminders.at(seat) is none
+  saved?.answers.at(seat) is none
+    and saved?.reminders.at(seat) is none
+    and saved?.cleared_notes.at(seat) is none
 }
 
 // Answers are kept by seat, so whoever took an empty one would seem to have given any that it had.
@@ -113,4 +143,6 @@ pub spec fn lost_only_answer(was: Private<Question>?, now: Private<Question>?, s
     and question.answers.at(seat.other()) == earlier.answers.at(seat.other())
     and question.reminders.at(seat) is none
     and question.reminders.at(seat.other()) == earlier.reminders.at(seat.other())
+    and question.cleared_notes.at(seat) is none
+    and question.cleared_notes.at(seat.other()) == earlier.cleared_notes.at(seat.other())
 }

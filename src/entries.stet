@@ -1,6 +1,6 @@
 // A question with what the caller may know of its answers. The screens are all drawn from these.
 import server/backend { User }
-import ../share/exceptions { Answer }
+import ../share/exceptions { Answer, NoteText }
 import ../share/rulings { Limits }
 import ../share/seats { Seat }
 import ./access { Viewer }
@@ -25,7 +25,8 @@ pub data Entry {
   waiting_for: List<Text>,
   mine: Answer?,
   theirs: Answer?,
-  reminders: List<Text>,  // The ids of the children about whom the caller has to decide again.
+  reminders: List<Text>,    // The ids of the children about whom the caller has to decide again.
+  cleared_note: NoteText?,  // The note that the caller's answer had, until a rewording cleared it.
 }
 
 // Whether this is true to the question that's saved under its id, and has only the answers that
@@ -39,6 +40,7 @@ pub spec fn Entry.is_right_for(self, db: State, user_id: Str, family_id: Str) ->
     and @theirs == (if @mine is none { none } else { saved.answer_by_other(family, user_id) })
     and (@rule is not none or (@notes.is_empty() and @by_child.is_empty()))
     and @reminders == saved.reminders_of(family, user_id)
+    and @cleared_note == saved.cleared_note_of(family, user_id)
     and has_each_childs_rule(@by_child, db, family_id, saved)
 }
 
@@ -116,6 +118,7 @@ pub fn Entry.new(viewer: Viewer, relatives: Relatives, id: Str, saved: state.Que
     mine,
     theirs,
     reminders: access.visible_reminders(viewer, saved),
+    cleared_note: access.visible_cleared_note(viewer, saved),
   }
 }
 

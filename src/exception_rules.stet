@@ -87,6 +87,7 @@ pub spec fn Question.lost_only_child(self, earlier: Question, child_id: Str) -> 
 
   @wording == earlier.wording
     and @is_put_away == earlier.is_put_away
+    and @cleared_notes == earlier.cleared_notes
     and lost_only_exception(earlier.answers.first, @answers.first, child_id)
     and lost_only_exception(earlier.answers.second, @answers.second, child_id)
     and lost_only_reminder(earlier.reminders.first, @reminders.first, child_id)
@@ -138,6 +139,7 @@ spec fn State.allows_loss(
   question.wording == earlier.wording
     and (question.answers.at(seat) is none) == (earlier.answers.at(seat) is none)
     and (question.reminders.at(seat) is none) == (earlier.reminders.at(seat) is none)
+    and question.cleared_notes.at(seat) == earlier.cleared_notes.at(seat)
     and @has_kept(family_id, earlier.answers.at(seat), question.answers.at(seat))
     and @adds_only_children(family_id, earlier.answers.at(seat), question.answers.at(seat))
     and @has_right_reminders(family_id, earlier, question, seat)
@@ -171,6 +173,7 @@ pub proof fn removal_keeps_the_rules(
   require identical(after.families, before.families)
   claim if only_own_answers(before, after, user_id) returns is_kept { is_kept }
   claim if rewording_clears_answers(before, after) returns is_kept { is_kept }
+  claim if rewording_keeps_notes(before, after) returns is_kept { is_kept }
   claim if put_away_questions_stay(before, after) returns is_kept { is_kept }
   claim if exceptions_are_for_children(before, after) returns is_kept { is_kept }
   claim if reminders_are_cleared_exceptions(before, after) returns is_kept { is_kept }

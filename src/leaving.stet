@@ -84,6 +84,7 @@ fn take_answers(edit db: State, viewer: Viewer, seat: Seat) {
     var question = access.question(db, viewer, key.1)
     question.answers.set(seat, none)
     question.reminders.set(seat, none)
+    question.cleared_notes.set(seat, none)
     db.put_question(viewer.family_id, key.1, question)
   }
 }

@@ -10,7 +10,7 @@ import ./children
 import ./families
 import ./household {
   Household, Siblings, add_child, add_question, answer, brought_in, exception, give, invite,
-  make_exception, okafors, settle, unanswered_siblings,
+  make_exception, okafors, reword, settle, unanswered_siblings,
 }
 import ./main { play }
 import ./state { Name, Wording }
@@ -125,6 +125,9 @@ fn widest_book() -> (Household, Text) {
   reminding = settle(home, Wording("U".repeat(140)), years(3, 4), years(3, 4))
   make_exception(home, ann, reminding, exception(child, years(9, 9)))
   give(home, ann, reminding, none)
+  noted = add_question(home, "Ski")
+  answer(home, ann, noted, years(3, 4), note: NoteText("C".repeat(200)))
+  reword(home, nia, noted, "Skate")
   offered = add_question(home, Wording("S".repeat(140)))
   give(home, tom, offered, Answer {
     limits: years(3, 4),

@@ -6,7 +6,7 @@
 import calls { CallError }
 import error
 import server/backend { User }
-import ../share/exceptions { Answer }
+import ../share/exceptions { Answer, NoteText }
 import ../share/rulings
 import ../share/seats { BySeat, Seat }
 import ./access { Viewer }
@@ -162,13 +162,15 @@ pub fn hides_a_lone_answer(
   is_unnoticed(edit db, request, id, changed)
 }
 
-// Only a parent can tell what they're reminded of, or whether they are.
+// Only a parent can tell what they're reminded of, what their cleared note says, or whether they
+// have either.
 pub fn hides_reminders(
   edit db: State,
   request: Request,
   id: Str,
   seat: Seat,
   other_reminders: List<Text>?,
+  other_note: NoteText?,
 ) -> ProofOnly<Bool> fails nothing {
   claim result
 
@@ -179,6 +181,7 @@ pub fn hides_reminders(
 
   var changed = copy saved
   changed.reminders.set(seat, other_reminders)
+  changed.cleared_notes.set(seat, other_note)
   prove identical(Entry(viewer, relatives, id, saved), Entry(viewer, relatives, id, changed))
   is_unnoticed(edit db, request, id, changed)
 }

@@ -56,9 +56,7 @@ export mutation update(
     check_is_new(db, viewer, id, wording)
     deed = "reworded “{question.wording}” to “{wording}”, which cleared its answers"
     history.record(edit db, edit tx, family_id, deed)
-    question.wording = wording
-    question.set_answer(:first, none)
-    question.set_answer(:second, none)
+    question.reword(wording)
   }
 
   question.topic = typed.topic

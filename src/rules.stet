@@ -117,6 +117,12 @@ pub State is saved_state.Stored {
     )
     proved require kept_rewording
 
+    kept_notes = tx.keeps_rule(
+      "a rewording keeps each general note for its parent, until they answer or leave",
+      rewording_keeps_notes(before, after),
+    )
+    proved require kept_notes
+
     kept_put_away = tx.keeps_rule(
       "a question that's put away keeps its words and its answers",
       put_away_questions_stay(before, after),

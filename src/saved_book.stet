@@ -37,6 +37,11 @@ pub spec fn Question.reminders_of(self, family: Family, user_id: Str) -> [Text] 
   if family.parents.second == user_id { @reminders.second else [] } else { [] }
 }
 
+pub spec fn Question.cleared_note_of(self, family: Family, user_id: Str) -> NoteText? {
+  if family.parents.first == user_id { return @cleared_notes.first }
+  if family.parents.second == user_id { @cleared_notes.second } else { none }
+}
+
 pub spec fn State.has_member(self, family_id: Str, user_id: Str) -> Bool {
   @families.row(family_id) is some(family) and family.has_member(user_id)
 }

@@ -14,7 +14,7 @@ import server/members
 import server/private_rows { Private }
 import server/saved_state
 import server/store
-import ../share/exceptions { Answer }
+import ../share/exceptions { Answer, NoteText }
 import ../share/rulings { Limits }
 import ../share/seats { BySeat, Seat }
 import ../share/topics { Topic }
@@ -102,6 +102,9 @@ pub data Question {
 
   // The ids of the children for whom a parent had an exception, until their answer was cleared.
   reminders: BySeat<List<Text>> = BySeat {},
+
+  // The general note of an answer that a rewording cleared, until its parent answers again.
+  cleared_notes: BySeat<NoteText> = BySeat {},
 }
 
 // The general ages that apply, or none if the nanny has to ask first.
@@ -128,15 +131,31 @@ pub fn Question.rule_for(self, child_id: Str) -> Limits? {
 
 pub fn Question.reminders_for(self, seat: Seat) -> List<Text> { @reminders.at(seat) else [] }
 
-// Clearing an answer leaves a reminder for each of its exceptions, and giving one ends those.
+// Clearing an answer leaves a reminder for each of its exceptions. Giving one ends those, and any
+// cleared note.
 pub fn Question.set_answer(edit self, seat: Seat, take answer: Answer?) {
   if answer is not none {
     @reminders.set(seat, none)
+    @cleared_notes.set(seat, none)
   } else if @answers.at(seat) is some(cleared) {
     @reminders.set(seat, cleared.child_ids())
   }
 
   @answers.set(seat, answer)
+}
+
+pub fn Question.reword(edit self, take wording: Wording) {
+  @wording = wording
+  @clear_keeping_note(:first)
+  @clear_keeping_note(:second)
+}
+
+fn Question.clear_keeping_note(edit self, seat: Seat) {
+  if @answers.at(seat)?.note is some(note) and not note.is_blank() {
+    @cleared_notes.set(seat, note)
+  }
+
+  @set_answer(seat, none)
 }
 
 pub fn Question.mentions(self, child_id: Str) -> Bool {

@@ -467,6 +467,58 @@ test "a parent's reminders go with them" {
   })
 }
 
+// Tom's answer about the scooter has a note.
+fn with_note() -> State {
+  var before = sample(), question = scooter()
+  question.answers.second = Answer { limits: years(4, 10), note: "Helmet on" }
+  before.put_question("okafors", "scooter", question)
+  before
+}
+
+// Nobody has answered.
+fn keeping(wording: Wording, cleared_notes: BySeat<NoteText>) -> Question {
+  Question { wording, topic: :out, cleared_notes }
+}
+
+fn may_replace(before: State, user_id: Str, question: Question) -> Bool {
+  is_allowed_from(before, user_id, db => db.put_question("okafors", "scooter", question))
+}
+
+test "a rewording keeps a note for its own parent, and nothing else does" {
+  toms = BySeat<NoteText> { second: "Helmet on" }
+  expect may_replace(with_note(), "nia", keeping("Ride a bike", toms))
+  wrong: List<BySeat<NoteText>> = [
+    BySeat {},
+    BySeat { second: "No helmet" },
+    BySeat { ..toms, first: "Helmet on" },
+  ]
+  expect not wrong.any(it => may_replace(with_note(), "nia", keeping("Ride a bike", it)))
+
+  taken_back = Question { ..scooter(), answers: BySeat { first: scooter().answers.first } }
+  expect may_replace(with_note(), "tom", taken_back)
+  expect not may_replace(with_note(), "tom", Question { ..taken_back, cleared_notes: toms })
+  expect not may_save("nia", keeping("Ride a bike", toms), id: "another")
+}
+
+test "a cleared note lasts until its parent answers or leaves, and no longer" {
+  kept = keeping("Ride a scooter", BySeat { second: "Helmet on" })
+  var before = sample()
+  before.put_question("okafors", "scooter", kept)
+  expect may_replace(before, "nia", Question { ..kept, wording: "Ride a bike" })
+  expect not may_replace(before, each("ann", "tom", "nia"), keeping("Ride a scooter", BySeat {}))
+
+  answered = Question { ..kept, answers: BySeat { second: scooter().answers.second } }
+  expect not may_replace(before, "tom", answered)
+  expect may_replace(before, "tom", Question { ..answered, cleared_notes: BySeat {} })
+
+  for left in [kept, keeping("Ride a scooter", BySeat {})] {
+    expect is_allowed_from(before, "tom", db => {
+      remove_tom(edit db)
+      db.put_question("okafors", "scooter", left)
+    }) == (left != kept)
+  }
+}
+
 // Takes Tom out of the family, with all of his answers but the one to `left_behind`.
 fn remove_tom(edit db: State, left_behind: Str = "") {
   db.families.put("okafors", Family { ..okafors(), parents: BySeat { first: "ann" } })

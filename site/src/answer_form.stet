@@ -41,7 +41,8 @@ pub view AnswerForm(book: Book, entry: Entry, everyone: [Child], children: view(
   }
 
   fn save(change: calls.Edit<Answer?>, need_none: List<Text>) {
-    if entry.mine is some(was) and form_state.typed(change) is some(changed)
+    if entry.mine is some(was)
+        and form_state.typed(change) is some(changed)
         and who_keeps_earlier_ages(was, changed, everyone) is some(detail) {
       title = "Your later ages won't apply to every child"
       if not await dialog.confirm(title, detail: detail, accept: "Save anyway") { return }
@@ -52,12 +53,18 @@ pub view AnswerForm(book: Book, entry: Entry, everyone: [Child], children: view(
   }
 
   // The key has the words, so that a rewording clears ages that haven't been saved yet too.
-  <form
-    edits={edit @draft}
-    key={asked(entry.question)}
-    on.submit={await save(form)}
-  >
+  <form edits={edit @draft} key={asked(entry.question)} on.submit={await save(form)}>
     <AgeFields limits={edit @draft.limits} note={edit @draft.note}/>
+    if entry.cleared_note is some(note) {
+      <div class="cleared-note row">
+        <p>
+          "Before the question was reworded, your note was " <span class="note">"“{note}”"</span>
+        </p>
+        <button type="button" class="small" on.click={@draft.note.set(note)}>
+          "Use this note again"
+        </button>
+      </div>
+    }
     for i, made in @draft.exceptions {
       name = everyone.first_where(it => it.id == made.child_id.text())?.details.name
         else "a child who was removed"
