@@ -54,7 +54,7 @@ Who may see what:
 - Agreeing is refused if the proposal was replaced after it was read, even by the same details, or if its name or its new birthday would now be refused.
 - A proposal doesn't hold a name. But proposing a new child replaces any proposal for a new child of that name. Saving a child's details unchanged does nothing, and leaves their proposal open.
 - Today opens on the child whom it last showed in that tab, or else on the oldest, and stays with them until another is picked. If they're removed, it says so and shows nobody's answers.
-- Every sheet of a printed Today has the child's name and the date, and each question has its answer beside it and its notes under it. The answers begin on sheet 1, and no sheet is blank.
+- Every sheet of a printed Today has the child's name and the date, and each question has its answer beside it and its notes under it. The answers begin on sheet 1, and no sheet is blank. It has two columns, or one if any question is very long with its notes.
 - A page that can't be brought up to date says so at its top, until it has caught up. That can't be dismissed. A connection that dies with no sign may take 40 seconds to be noticed.
 - "Coming up" looks six months ahead unless another span is chosen, and the nanny sees it too.
 - Parents differ when either of their ages does, in general or for a child who has an exception, whatever their notes say. A question counts once. Differences that matter to a child today, going by each parent's ages for that child, come first.

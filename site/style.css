@@ -198,11 +198,13 @@ article h2 a:hover { text-decoration: underline }
   .no-print, .child-tabs, .account-menu { display: none }
   :root { color-scheme: light }
   .verdict-groups { columns: 2 }
+  .verdict-groups.has-long-row { columns: auto }
 
   /* A table's header is repeated on each sheet, and Today's has the child's name and the date.
      Any space or border below the last row could spill onto a blank sheet. */
   main:has(.verdict-groups) { display: table; table-layout: fixed; width: 100%; padding-bottom: 0 }
   main:has(.verdict-groups) > header { display: table-header-group; break-inside: avoid }
+  main:has(.verdict-groups) h1 { font-size: 1.5rem }
   main:has(.verdict-groups) > header hgroup { padding-bottom: 1rem }
   main:has(.verdict-groups) > :not(header) { margin-block: 0 }
   main:has(.verdict-groups) > :has(.alert), main:has(.verdict-groups) > .alert { margin-bottom: 1rem }

@@ -33,13 +33,16 @@ function readAnswers(sheet, middle) {
   const column = run => run.x < middle ? 0 : 1;
   const inOrder = sheet.toSorted((a, b) => column(a) - column(b) || a.y - b.y);
   const labels = inOrder.filter(it => it.text.trim() in answers);
-  const isBeside = (a, b) => column(a) === column(b) && Math.abs(a.y - b.y) < 5;
+  const isBeside = (label, question) => label.x > question.x && Math.abs(label.y - question.y) < 5;
   return inOrder.filter(it => /^Q\d+/.test(it.text)).map(question => {
     const label = labels.find(it => isBeside(it, question))
       ?? labels.findLast(it => inOrder.indexOf(it) < inOrder.indexOf(question));
     return { word: question.text.match(/^Q\d+/)[0], answer: label?.text.trim() };
   });
 }
+
+// Where a line wraps, the space isn't printed, and an ellipsis is read back as three dots.
+const squeezed = text => text.normalize("NFKC").replaceAll(" ", "");
 
 // A tab that only followed the changes could have the last question, and not yet its answers.
 async function reopen(tab, home, book) {
@@ -58,12 +61,14 @@ async function checkPrint(tab, book, paper, name, mostSheets = Infinity) {
   };
 
   const date = await tab.run(`document.querySelector("main hgroup p").innerText`);
+  const title = await tab.run(`document.querySelector("h1").innerText`);
+  if (!title.startsWith("May Mia")) fail(`it's headed ${title}`);
   const sheets = sheetsOf(pdf), printed = [];
   for (const [i, sheet] of sheets.entries()) {
     const text = sheet.map(it => it.text).join("");
     const read = readAnswers(sheet, paperWidth * 72 / 2);
     const unclear = read.filter(it => it.answer !== book.get(it.word).answer);
-    if (!text.includes("May Mia") || !text.includes(date)) fail(`sheet ${i + 1} has no name or date`);
+    if (!squeezed(text).includes(squeezed(title)) || !text.includes(date)) fail(`sheet ${i + 1} has no name or date`);
     if (read.length === 0) fail(`sheet ${i + 1} has no question`);
     if (unclear.length > 0) fail(`sheet ${i + 1} doesn't answer ${unclear.length} of its questions`);
     for (const { word } of read) {
@@ -100,7 +105,7 @@ async function printDrawnBook(browser, home) {
   while (book.size < 50) {
     await addUnder(home, book, oneOf(Object.keys(answers)), {
       words: "in the park ".repeat(oneOf([1, 1, 4, 11])).trim(),
-      note: "Take care. ".repeat(oneOf([0, 0, 1, 17])).trim(),
+      note: "Take care. ".repeat(oneOf([0, 0, 1, 6])).trim(),
     });
 
     await reopen(tab, home, book);
@@ -108,7 +113,26 @@ async function printDrawnBook(browser, home) {
   }
 }
 
-for (const printBook of [printGrowingBook, printDrawnBook]) {
+// Every text is as long as it may be, and as wide. The shorter notes are the longest for two columns.
+async function printTallestRows(browser, home) {
+  const { family_id, mia } = home, book = new Map();
+  const change = { was: mia.details, now: { ...mia.details, name: "Mia".padEnd(60, "W") } };
+  await home.ann.send("children/update", { family_id, id: mia.id, change });
+  const [seen] = await home.tom.send("proposals/list", { family_id });
+  await home.tom.send("proposals/agree", { family_id, seen });
+
+  const tab = await browser.openTab(home.nia, home.book);
+  for (const [answer, length] of [["Only with an adult", 37], ["Yes, even alone", 200]]) {
+    const number = book.size + 1, note = ` N${number}`.padStart(length, "W");
+    const exceptions = [{ child_id: mia.id, limits: answers[answer], note }];
+    await settle(home, `Q${number} `.padEnd(140, "W"), { limits: answers.No, note, exceptions });
+    book.set(`Q${number}`, { answer, noteCount: 4 });
+    await reopen(tab, home, book);
+    for (const paper in papers) await checkPrint(tab, book, paper, `notes of ${length} letters`);
+  }
+}
+
+for (const printBook of [printGrowingBook, printDrawnBook, printTallestRows]) {
   const folder = mkdtempSync(join(tmpdir(), "print-"));
   const server = await startServer(process.env.PROGRAM, process.env.PORT, join(folder, "data"));
   try {

@@ -40,7 +40,7 @@ pub view TodayLines(family_id: Str, child_name: Str, lines: [Line]) {
       <button on.click={@is_adding = true}>"Add it as a question"</button>
     </div>
   }
-  <div class="verdict-groups">
+  <div class="verdict-groups" class.has-long-row={@found.any(it => is_long(it))}>
     for verdict in Verdict.all {
       <VerdictGroup
         family_id={family_id}
@@ -63,6 +63,12 @@ fn matches(line: Line, search_key: Str, topic: Topic?) -> Bool {
   if search_key.is_empty() { return true }
   spellings = "{details.wording} {spelling.key(details.wording)}"
   search_key.words().list().all(word => text_search.contains(spellings, word))
+}
+
+// Such a row could be too tall for one of a printed sheet's two columns.
+fn is_long(line: Line) -> Bool {
+  notes = line.notes.sum(it => it.text.char_count() + it.parent.char_count())
+  line.entry.question.details.wording.char_count() + notes > 300
 }
 
 view VerdictGroup(family_id: Str, child_name: Str, verdict: Verdict, lines: [Line]) {
