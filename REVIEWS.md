@@ -56,3 +56,6 @@ These keep the written rules, and aren't in the list above.
 4. **A book that has filled the memory can't be deleted.** With STET_MEMORY=128M, a nanny reworded one question about 31,000 times in 21 seconds, and was then refused. Another family could still save. But her book's only remaining parent got "This site has no room to save that" on deleting it, even after a restart.
 
 One smaller thing: if Ann changes an age without saving, and then takes her answer back, her form refuses to save and offers "Keep mine" or "Use theirs", though nobody else changed anything.
+
+## Since then
+Both bugs of the second review are mended, and so are its gaps 1 and 2, and the first review's search for "Ride a scooter?". The owner has settled the first review's gap 7 as it stands, and left the others as they are.

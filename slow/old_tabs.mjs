@@ -1,6 +1,7 @@
 #!/usr/bin/env node
-// Leaves a tab open on each screen of an earlier release, upgrades the server under it, and makes an
-// exception for Mia. No tab may then differ from a reloaded one without saying that it's out of date.
+// Leaves a tab open on each screen of an earlier release, upgrades the server under it, and makes
+// an exception for Mia. A tab then has to read as a reloaded one does, or say that it's out of
+// date.
 //
 // Run it from the project's top. It builds each release from git, which takes a minute apiece.
 import { execSync } from "node:child_process";
@@ -79,8 +80,9 @@ async function upgrade(browser, older, newer) {
   for (const { person, tab } of tabs) {
     await dismissNotices(tab);
     const [shown, address] = [await tab.text(), await tab.run("location.href")];
-    await tab.visit(address);
-    await sleep(1000);
+    if (shown.endsWith("Reload")) await tab.run(`document.querySelector("button.primary").click()`);
+    else await tab.visit(address);
+    await sleep(2000);
     const fresh = await tab.text();
     const screen = `${person.email} at ${address.replace(/[0-9a-f]{32}/g, "ID")}`;
     if (shown !== fresh && !saysOutOfDate(shown)) wrong.push(`${screen}, before a reload`);

@@ -1,5 +1,5 @@
-// Drives Chromium by its DevTools protocol, for what a scene can't do: print on paper, or keep a tab
-// open while the server is upgraded.
+// Drives Chromium by its DevTools protocol, for what a scene can't do: print on paper, or keep a
+// tab open while the server is upgraded.
 import { spawn } from "node:child_process";
 import { mkdtempSync, rmSync, writeFileSync } from "node:fs";
 import { tmpdir } from "node:os";

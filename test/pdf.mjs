@@ -11,7 +11,8 @@ export function sheetsOf(pdf) {
     const from = file.indexOf("stream\n", start(number)) + "stream\n".length;
     const size = Number(object(number).match(/\/Length (\d+)/)[1]);
     const bytes = pdf.subarray(from, from + size);
-    return (object(number).includes("/FlateDecode") ? inflateSync(bytes) : bytes).toString("latin1");
+    const isCompressed = object(number).includes("/FlateDecode");
+    return (isCompressed ? inflateSync(bytes) : bytes).toString("latin1");
   };
 
   const pages = [...file.matchAll(/\n(\d+) 0 obj\n<<\/Type \/Page\n/g)].map(it => object(it[1]));
@@ -29,8 +30,8 @@ function characters(table) {
   for (const [, first, last, code] of entries.matchAll(/^<(\w+)> (?:<(\w+)> )?<(\w+)>$/gm)) {
     const units = code.match(/..../g).map(it => parseInt(it, 16));
     for (let i = 0; i <= parseInt(last ?? first, 16) - parseInt(first, 16); i++) {
-      const glyph = (parseInt(first, 16) + i).toString(16).toUpperCase().padStart(first.length, "0");
-      found.set(glyph, String.fromCharCode(units[0] + i, ...units.slice(1)));
+      const glyph = (parseInt(first, 16) + i).toString(16).padStart(first.length, "0");
+      found.set(glyph.toUpperCase(), String.fromCharCode(units[0] + i, ...units.slice(1)));
     }
   }
 
@@ -45,9 +46,10 @@ function runs(content, font) {
     const words = line.trim().split(" "), operator = words.at(-1), now = transforms.at(-1);
     const [a, , , d, e, f] = words.map(Number);
     const place = { x: now.x + now.scaleX * e, y: now.y + now.scaleY * f };
+    const scale = { scaleX: now.scaleX * a, scaleY: now.scaleY * d };
     if (operator === "q") transforms.push({ ...now });
     if (operator === "Q") transforms.pop();
-    if (operator === "cm") Object.assign(now, place, { scaleX: now.scaleX * a, scaleY: now.scaleY * d });
+    if (operator === "cm") Object.assign(now, place, scale);
     if (operator === "Tf") glyphs = font(words[0].slice(1));
     if (operator === "Tm") found.push({ text: "", ...place });
     for (const [, codes] of line.matchAll(/<(\w+)> Tj/g)) {

@@ -67,10 +67,11 @@ async function checkPrint(tab, book, paper, name, mostSheets = Infinity) {
   for (const [i, sheet] of sheets.entries()) {
     const text = sheet.map(it => it.text).join("");
     const read = readAnswers(sheet, paperWidth * 72 / 2);
-    const unclear = read.filter(it => it.answer !== book.get(it.word).answer);
-    if (!squeezed(text).includes(squeezed(title)) || !text.includes(date)) fail(`sheet ${i + 1} has no name or date`);
+    const unclear = read.filter(it => it.answer !== book.get(it.word).answer).length;
+    const isHeaded = [title, date].every(it => squeezed(text).includes(squeezed(it)));
+    if (!isHeaded) fail(`sheet ${i + 1} has no name or date`);
     if (read.length === 0) fail(`sheet ${i + 1} has no question`);
-    if (unclear.length > 0) fail(`sheet ${i + 1} doesn't answer ${unclear.length} of its questions`);
+    if (unclear > 0) fail(`sheet ${i + 1} doesn't answer ${unclear} of its questions`);
     for (const { word } of read) {
       const notes = text.split(`${word.replace("Q", "N")}”`).length - 1;
       if (notes !== book.get(word).noteCount) fail(`sheet ${i + 1} lacks a note on ${word}`);
@@ -78,7 +79,7 @@ async function checkPrint(tab, book, paper, name, mostSheets = Infinity) {
     }
   }
 
-  if (`${printed.toSorted()}` !== `${[...book.keys()].sort()}`) fail("a question isn't printed once");
+  if (`${printed.sort()}` !== `${[...book.keys()].sort()}`) fail("a question isn't printed once");
   if (sheets.length > mostSheets) fail(`it takes ${sheets.length} sheets`);
 }
 
@@ -113,7 +114,7 @@ async function printDrawnBook(browser, home) {
   }
 }
 
-// Every text is as long as it may be, and as wide. The shorter notes are the longest for two columns.
+// Every text is as long and as wide as it may be, first for two columns and then for one.
 async function printTallestRows(browser, home) {
   const { family_id, mia } = home, book = new Map();
   const change = { was: mia.details, now: { ...mia.details, name: "Mia".padEnd(60, "W") } };
