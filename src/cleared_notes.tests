@@ -3,13 +3,13 @@ import test_tabs { BrowserTab, css }
 import server/scenarios { TestClient, kill, start }
 import ../share/exceptions { Answer }
 import ../share/rulings { years }
-import ./exception_form { anns_form, choose }
 import ./household {
   Household, Siblings, answer, brought_in, deeds, entry, exception, give, reword, set_put_away,
-  told, unanswered_siblings,
+  unanswered_siblings,
 }
 import ./leaving
 import ./main { play }
+import ./pages { choose, page_of, told }
 import ./questions { Question }
 import ./state { Wording }
 
@@ -72,7 +72,7 @@ test "it goes when she answers without it, by either way" {
   play(() => {
     Siblings { home, scooter, .. } = reworded_twice()
     answer(home, home.tom, scooter, years(3, 5))
-    tab = anns_form(home, scooter)
+    tab = page_of(home, home.ann, scooter)
     expect offered(tab) == ["“{helmet}”"]
     if not is_copying { choose(tab, "From 3", "From 5") }
     tab.click(if is_copying { "Same as Tom" } else { "Save answer" })
@@ -98,7 +98,7 @@ test "it outlasts a spell put away" {
   play(() => {
     Siblings { home, scooter, .. } = reworded_twice()
     for is_put_away in [true, false] { set_put_away(home, scooter, is_put_away) }
-    expect offered(anns_form(home, scooter)) == ["“{helmet}”"]
+    expect offered(page_of(home, home.ann, scooter)) == ["“{helmet}”"]
   })
 }
 
@@ -111,7 +111,7 @@ test "none is kept of an answer that's taken back, a blank note or an exception'
 
     allergy = exception(mia, years(none, none), note: "Allergic")
     give(home, home.ann, peanuts, Answer { limits: years(1, 3), note: " ", exceptions: [allergy] })
-    tab = anns_form(home, reworded(home, peanuts, "Eat peanuts"))
+    tab = page_of(home, home.ann, reworded(home, peanuts, "Eat peanuts"))
     expect not tab.is_visible("Use this note again")
       and not tab.received_text().contains("Allergic")
     expect tab.texts(css("legend")) == ["You had an exception for Mia"]

@@ -6,9 +6,10 @@ import ../share/exceptions { Answer }
 import ../share/rulings { Limits, years }
 import ./household {
   Siblings, add_child, add_question, allergic_mia, answer, entry, exception, make_exception,
-  okafors, settle, siblings, told,
+  okafors, settle, siblings,
 }
 import ./main { play }
+import ./pages { told }
 import ./questions
 
 with scenarios

@@ -1,37 +1,23 @@
 // Scenes in which a parent makes, changes and removes exceptions through the page.
 import calls { Seen }
-import test_tabs { BrowserTab, css }
+import test_tabs { css }
 import server/scenarios { wait }
 import ../share/exceptions { Answer }
 import ../share/rulings { years }
 import ./children
 import ./household {
-  Household, Siblings, add_question, allergic_mia, entry, exception, make_exception, siblings,
+  Siblings, add_question, allergic_mia, entry, exception, make_exception, siblings,
 }
 import ./main { play }
-import ./questions { Question }
+import ./pages { add_exception, choose, page_of, to_answer }
 
 with scenarios, test_tabs
-
-pub fn anns_form(home: Household, question: Question) -> BrowserTab {
-  home.ann.open_tab("/books/{home.id}/questions/{question.id}")
-}
-
-pub fn choose(tab: BrowserTab, with_adult: Str, alone: Str, whose: Str = "") {
-  tab.type("With an adult{whose}", with_adult)
-  tab.type("Alone{whose}", alone)
-}
-
-fn add_exception(tab: BrowserTab, name: Str) {
-  tab.click("Add an exception")
-  tab.click("For {name}")
-}
 
 test "a first answer and its exception are saved in one step" {
   play(() => {
     Siblings { home, leo, .. } = siblings()
     gum = add_question(home, "Chew gum")
-    tab = home.ann.open_tab("/books/{home.id}/to-answer")
+    tab = to_answer(home, home.ann)
     expect tab.count(css("form :is(input, select)")) == 3
     choose(tab, "From 4", "From 5")
     add_exception(tab, "Leo")
@@ -56,7 +42,7 @@ test "a first answer and its exception are saved in one step" {
 test "changing the general ages keeps an exception, and removing one keeps another" {
   play(() => {
     Siblings { home, mia, leo, peanuts, .. } = allergic_mia()
-    tab = anns_form(home, peanuts)
+    tab = page_of(home, home.ann, peanuts)
     choose(tab, "From 2", "From 4")
     tab.click("Save answer")
     expect entry(home, home.ann, peanuts).mine == Answer {
@@ -79,7 +65,7 @@ test "changing the general ages keeps an exception, and removing one keeps anoth
 test "an open form keeps an exception that its parent has made on another device" {
   play(() => {
     Siblings { home, mia, peanuts, .. } = siblings()
-    tab = anns_form(home, peanuts)
+    tab = page_of(home, home.ann, peanuts)
     choose(tab, "From 2", "From 4")
     is_offline = each(false, true)
     if is_offline { tab.set_network(:offline) }
@@ -99,7 +85,7 @@ test "an open form keeps an exception that its parent has made on another device
 test "an unsaved exception for a child who is then removed is refused, and can be taken out" {
   play(() => {
     Siblings { home, mia, peanuts, .. } = siblings()
-    tab = anns_form(home, peanuts)
+    tab = page_of(home, home.ann, peanuts)
     choose(tab, "From 2", "From 4")
     add_exception(tab, "Mia")
     choose(tab, "Never", "Never", whose: " for Mia")
@@ -121,7 +107,7 @@ test "an unsaved exception for a child who is then removed is refused, and can b
 test "a reload doesn't bring back half an answer, or one child's ages under another" {
   play(() => {
     Siblings { home, peanuts, .. } = allergic_mia()
-    tab = anns_form(home, peanuts)
+    tab = page_of(home, home.ann, peanuts)
     choose(tab, "From 2", "From 4")
     tab.click("Remove exception for Mia")
     add_exception(tab, "Leo")
@@ -136,7 +122,7 @@ test "on a phone, the offer of an exception doesn't move Save, or need a row of 
   play(() => {
     home = siblings().home
     _ = add_question(home, "Chew gum")
-    tab = home.ann.open_tab("/books/{home.id}/to-answer")
+    tab = to_answer(home, home.ann)
     tab.resize(360, 740)
     (save, offer) = (tab.bounding_box("Save answer"), tab.bounding_box("Add an exception"))
     expect (offer.y - save.y).abs() < 2.0 and offer.x > save.x

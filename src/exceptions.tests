@@ -1,7 +1,7 @@
 // Scenes for making an exception for one child, and for what then applies.
 import calls { Edit, Seen }
 import tasks
-import test_tabs { BrowserTab, css }
+import test_tabs { css }
 import server/scenarios
 import ../share/ages { day }
 import ../share/exceptions { Answer, Exception }
@@ -9,11 +9,12 @@ import ../share/rulings { Limits, years }
 import ./children { Child }
 import ./families
 import ./household {
-  Household, Siblings, add_child, add_question, agree, set_put_away, allergic_mia, answer, deeds,
-  entry, exception, give, giving, make_exception, proposed, siblings, today_of, told,
+  Household, Siblings, add_child, add_question, agree, allergic_mia, answer, deeds, entry,
+  exception, give, giving, make_exception, proposed, set_put_away, siblings,
 }
 import ./main { play }
 import ./answers
+import ./pages { page_of, today_of, told }
 
 with scenarios
 
@@ -163,7 +164,7 @@ test "a child's notes are in their own section, for whoever is shown one" with t
     answer(home, home.tom, peanuts, years(1, 3), note: "Thinly")
     make_exception(home, home.tom, peanuts, exception(leo, years(1, 3), note: "Smooth only"))
     [anns, toms, nias] = [home.ann, home.tom, home.nia].map(person => {
-      person.open_tab("/books/{home.id}/questions/{peanuts.id}").texts(css("h3, .note"))
+      page_of(home, person, peanuts).texts(css("h3, .note"))
     }) else panic("there are three")
 
     expect anns == toms
@@ -201,7 +202,7 @@ test "it's Ask first for every child until both have answered, and then the othe
       expect told(home, child, gum) == ["Ask first", "Waiting for Tom"]
     }
 
-    tab = home.tom.open_tab("/books/{home.id}/questions/{gum.id}")
+    tab = page_of(home, home.tom, gum)
     expect tab.count(css(".bar, .just-for, .for-child")) == 0
 
     answer(home, home.tom, gum, years(4, 5))

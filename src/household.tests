@@ -1,7 +1,7 @@
-// The family that the scenes share.
+// The family that the scenes share, and the calls that its people make. pages.tests has what they
+// do in a browser.
 import calls { Edit, ExportCall, Seen }
 import email { Email }
-import test_tabs { BrowserTab, css }
 import server/scenarios { TestClient }
 import ../share/ages { day }
 import ../share/exceptions { Answer, Exception, Exceptions, NoteText }
@@ -195,18 +195,4 @@ pub fn allergic_mia() -> Siblings {
 // The history's lines, newest first.
 pub fn deeds(home: Household) -> List<Text> {
   home.ann.send(Server.history.page(home.id, none)).events.map(it => "{it.by} {it.deed}")
-}
-
-pub fn today_of(home: Household, child: Child) -> BrowserTab {
-  home.nia.open_tab("/books/{home.id}?child={child.id}")
-}
-
-// All that Today says of a question, beginning with the heading that it's under.
-pub fn told(home: Household, child: Child, question: Question) -> List<Text> {
-  link = "a[href$='{question.id}']"
-  tab = today_of(home, child)
-  heading = tab.texts(css(".verdict-group:has({link}) h2"))[0].cut_last(' ').0
-  said = [Text(heading)] + tab.texts(css("{link} ~ *"))
-  tab.close()
-  said
 }

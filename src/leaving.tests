@@ -1,7 +1,7 @@
 import calls { Seen }
 import tasks
 import test_tabs { css }
-import server/scenarios { TestClient, becomes_true, stored_rows }
+import server/scenarios { becomes_true, stored_rows }
 import ../share/rulings { years }
 import ./entries
 import ./families

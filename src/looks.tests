@@ -13,6 +13,7 @@ import ./household {
   make_exception, okafors, reword, settle, unanswered_siblings,
 }
 import ./main { play }
+import ./pages { page_of, to_answer }
 import ./state { Name, Wording }
 
 with scenarios, test_tabs
@@ -60,7 +61,7 @@ test "a child's marker keeps clear of the icons on an age chart" {
     }
 
     swim = settle(home, "Swim", years(4, 8), years(4, 7))
-    tab = home.ann.open_tab("/books/{home.id}/questions/{swim.id}")
+    tab = page_of(home, home.ann, swim)
     for width in [320, 1280] {
       tab.resize(width, 800)
       (marks, icons) = (tab.bounding_boxes(css(".child-mark")), tab.bounding_boxes(css(".bar svg")))
@@ -76,7 +77,7 @@ test "“Same as Tom” fits on a line and moves no other button, and its notice
   play(() => {
     Siblings { home, scooter, peanuts, .. } = unanswered_siblings()
     answer(home, home.ann, peanuts, years(1, 3))
-    tab = home.ann.open_tab("/books/{home.id}/to-answer")
+    tab = to_answer(home, home.ann)
     tab.resize(width, 800)
     save = tab.bounding_box("Save answer")
     answer(home, home.tom, scooter, years(5, 8))

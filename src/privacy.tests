@@ -7,9 +7,10 @@ import ../share/rulings { Limits, years }
 import ./answers
 import ./household {
   Household, Siblings, add_child, add_question, allergic_mia, answer, copying, exception, give,
-  make_exception, okafors, siblings, told,
+  make_exception, okafors, siblings,
 }
 import ./main { play }
+import ./pages { told }
 import ./proposals
 import ./questions { Question }
 import ./today

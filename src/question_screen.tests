@@ -1,22 +1,18 @@
 // Scenes for one question's screen, and for the table that leads to it.
-import test_tabs { BrowserTab, css }
-import server/scenarios { TestClient }
+import test_tabs { css }
+import server/scenarios
 import ../share/rulings { years }
-import ./household { Household, add_child, add_question, answer, entry, okafors, settle }
+import ./household { add_child, add_question, answer, entry, okafors, settle }
 import ./main { play }
-import ./questions { Question }
+import ./pages { choose, page_of }
 
 with scenarios
-
-fn open(home: Household, person: TestClient, question: Question) -> BrowserTab {
-  person.open_tab("/books/{home.id}/questions/{question.id}")
-}
 
 test "the nanny sees the ages that apply, and what they mean for each child" with test_tabs {
   play(() => {
     home = okafors()
     _ = (add_child(home, "Mia", "2017-09-01"), add_child(home, "Leo", "2022-06-01"))
-    tab = open(home, home.nia, settle(home, "Ride a scooter", years(5, 8), years(4, 9)))
+    tab = page_of(home, home.nia, settle(home, "Ride a scooter", years(5, 8), years(4, 9)))
     expect tab.texts(css(".bar-label > *"))
       == ["What applies", "With an adult from 5, alone from 9"]
     expect tab.texts(css("#standings .verdict")) == ["Yes, even alone", "Not yet"]
@@ -40,11 +36,10 @@ test "a parent sees the other's answer after giving theirs, and can take theirs 
     home = okafors()
     scooter = add_question(home, "Ride a scooter")
     answer(home, home.tom, scooter, years(0, none))
-    tab = open(home, home.ann, scooter)
+    tab = page_of(home, home.ann, scooter)
     expect tab.count(css(".bar")) == 0 and tab.has_text(css("main"), "Waiting for Ann")
 
-    tab.type("With an adult", "From 18 months")
-    tab.type("Alone", "From 8")
+    choose(tab, "From 18 months", "From 8")
     tab.click("Save answer")
     expect tab.texts(css(".bar-label b")) == ["What applies", "You", "Tom"]
     expect tab.texts(css(".bar-label small")) == [
@@ -64,7 +59,7 @@ test "a parent is shown what applies to a child, and not what they said themselv
   play(() => {
     home = okafors()
     _ = add_child(home, "Mia", "2017-09-01")
-    tab = open(home, home.ann, settle(home, "Ride a quad bike", years(0, 0), years(none, none)))
+    tab = page_of(home, home.ann, settle(home, "Ride a quad bike", years(0, 0), years(none, none)))
     expect tab.texts(css("#standings .verdict")) == ["No"]
     expect tab.count(css(".stretch.is-not_ever")) == 2 and tab.count(css(".stretch")) == 3
   })
@@ -74,7 +69,7 @@ test "a parent changes one of their ages, and a rewording then empties the form"
   play(() => {
     home = okafors()
     scooter = settle(home, "Ride a scooter", years(5, 8), years(4, 9))
-    tab = open(home, home.tom, scooter)
+    tab = page_of(home, home.tom, scooter)
     tab.type("Alone", "From 7")
     tab.click("Save answer")
     expect entry(home, home.tom, scooter).mine?.limits == years(4, 7)

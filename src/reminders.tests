@@ -2,16 +2,16 @@
 import calls { Edit, Seen }
 import tasks
 import test_tabs { css }
-import server/scenarios { TestClient, kill, start, wait }
+import server/scenarios { kill, start, wait }
 import ../share/exceptions { Answer }
 import ../share/rulings { Verdict, years }
 import ./children { Child }
-import ./exception_form { anns_form, choose }
 import ./household {
   Household, Siblings, agree, allergic_mia, answer, brought_in, entry, exception, give, giving,
   make_exception, reword, set_put_away, siblings,
 }
 import ./main { play }
+import ./pages { choose, page_of, to_answer }
 import ./questions { Question }
 import ./state { Wording }
 import ./today
@@ -35,12 +35,12 @@ test "fixing a typo doesn't make an allergy forgotten" with test_tabs {
   play(() => {
     Siblings { home, peanuts: original, .. } = allergic_mia()
     peanuts = reworded(home, reworded(home, original, "Eat penuts"), "Eat peanuts")
-    toms = home.tom.open_tab("/books/{home.id}/to-answer")
+    toms = to_answer(home, home.tom)
     expect toms.count(css(".reminder")) == 0
     choose(toms, "From 1", "From 3")
     toms.click("Save answer")
 
-    tab = home.ann.open_tab("/books/{home.id}/to-answer")
+    tab = to_answer(home, home.ann)
     expect tab.texts(css("legend")) == ["You had an exception for Mia"]
     expect not tab.is_checked("Mia needs no exception") and not tab.screen().contains("Allergic")
     choose(tab, "From 1", "From 3")
@@ -70,7 +70,7 @@ test "fixing a typo doesn't make an allergy forgotten" with test_tabs {
 test "an open form loses its exception to a rewording, and shows the reminder" with test_tabs {
   play(() => {
     Siblings { home, peanuts, .. } = allergic_mia()
-    tab = anns_form(home, peanuts)
+    tab = page_of(home, home.ann, peanuts)
     tab.type("Alone", "From 4")
     reword(home, home.nia, peanuts, "Eat peanuts")
     wait(3s)
@@ -83,7 +83,7 @@ test "a tick that wasn't saved doesn't outlast a further rewording" with test_ta
   play(() => {
     Siblings { home, peanuts: original, .. } = allergic_mia()
     peanuts = reworded(home, original, "Eat jam")
-    tab = anns_form(home, peanuts)
+    tab = page_of(home, home.ann, peanuts)
     tab.type("Note for the nanny", "Thinly")
     tab.click("Mia needs no exception")
     meanwhile = each("watching", "reloading", "away")
@@ -100,7 +100,7 @@ test "a tick that was saved doesn't come back with the next reminder" with test_
   play(() => {
     Siblings { home, mia, peanuts, .. } = allergic_mia()
     give(home, home.ann, peanuts, none)
-    tab = anns_form(home, peanuts)
+    tab = page_of(home, home.ann, peanuts)
     choose(tab, "From 1", "From 3")
     tab.click("Mia needs no exception")
     tab.click("Save answer")
@@ -150,7 +150,8 @@ test "a reminder follows a new name, outlasts a spell put away, and goes with it
     _ = home.tom.send(Server.children.update(home.id, mia.id, Edit.of(mia.details, amelia.details)))
     agree(home, home.ann)
     for is_put_away in [true, false] { set_put_away(home, peanuts, is_put_away) }
-    expect anns_form(home, peanuts).texts(css("legend")) == ["You had an exception for Amelia"]
+    expect page_of(home, home.ann, peanuts).texts(css("legend"))
+      == ["You had an exception for Amelia"]
 
     set_put_away(home, peanuts, true)
     home.tom.send(Server.children.remove(home.id, Seen.of(amelia)))

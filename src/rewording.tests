@@ -1,11 +1,13 @@
 // The server can only tell which words were on the screen when Save was pressed. These scenes check
-// that the ages in the form were chosen for those words too.
+// that the ages in the form were chosen for those words too. Each types a note as well, since after
+// a link, a page only puts back a form that had some text in it.
 import calls
 import test_tabs { BrowserTab, css }
 import server/scenarios { wait }
 import ../share/rulings { years }
 import ./household { Household, add_question, answer, entry, okafors, reword }
 import ./main { play }
+import ./pages { choose, page_of, to_answer }
 import ./questions { Question }
 
 with scenarios
@@ -25,15 +27,8 @@ type Meanwhile =
 
 fn open_form(home: Household, question: Question, form: Form) -> BrowserTab {
   if form is :changing_an_answer { answer(home, home.ann, question, years(2, 9)) }
-  if form is :to_answer { return home.ann.open_tab("/books/{home.id}/to-answer") }
-  home.ann.open_tab("/books/{home.id}/questions/{question.id}")
-}
-
-// After a link, a page only puts back a form that had some text in it.
-fn choose(tab: BrowserTab, with_adult: Str, alone: Str) {
-  tab.type("Note for the nanny", "Helmet on")
-  tab.type("With an adult", with_adult)
-  tab.type("Alone", alone)
+  if form is :to_answer { return to_answer(home, home.ann) }
+  page_of(home, home.ann, question)
 }
 
 // The page stops some presses just once, so that the person looks again.
@@ -73,11 +68,13 @@ test "only ages that were chosen for a question's present words are saved" with 
     home = okafors()
     scooter = add_question(home, "Ride a scooter")
     tab = open_form(home, scooter, form)
+    tab.type("Note for the nanny", "Helmet on")
     choose(tab, "From 4", "From 6")
     live_through(tab, form, meanwhile, () => reword(home, home.nia, scooter, "Ride a motorbike"))
     insist(tab)
     expect entry(home, home.ann, scooter).mine is none
 
+    tab.type("Note for the nanny", "Helmet on")
     choose(tab, "From 16", "From 18")
     insist(tab)
     expect entry(home, home.ann, scooter).mine?.limits == years(16, 18)
@@ -91,6 +88,7 @@ test "ages that were chosen are kept while only the topic changes" with test_tab
     home = okafors()
     scooter = add_question(home, "Ride a scooter")
     tab = open_form(home, scooter, :to_answer)
+    tab.type("Note for the nanny", "Helmet on")
     choose(tab, "From 4", "From 6")
     moved = calls.Edit.of(scooter.details, questions.Details { ..scooter.details, topic: :out })
     live_through(tab, :to_answer, meanwhile, () => {

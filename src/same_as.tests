@@ -8,10 +8,10 @@ import ./answers { Copied }
 import ./entries { Entry }
 import ./families
 import ./household {
-  Household, Siblings, allergic_mia, answer, answering, brought_in, copying, deeds, entry,
-  exception, give, giving, reword, set_put_away, unanswered_siblings,
+  Household, Siblings, allergic_mia, answer, answering, copying, deeds, entry, exception, give,
+  giving, reword, unanswered_siblings,
 }
-import ./leaving
+import ./interruptions { Interruption }
 import ./main { play }
 
 with scenarios
@@ -92,45 +92,17 @@ test "it's refused to Tom, to the nanny and to another family, and where Tom has
   })
 }
 
-// What may happen between Ann's reading "Same as Tom" and her press.
-pub table Meanwhile | reason: Str {
-  taken_back        | "Tom has no answer to this question now."
-  put_away          | "That question has been put away. Bring it back first."
-  reworded          | "This question has just been reworded. Read it again before you answer."
-  left              | "That parent has left the family, so their answer can't be yours."
-  replaced          | "That parent has left the family, so their answer can't be yours."
-  answered          | "You've already answered this question, and your answer stays as it is."
-}
-
-pub fn Meanwhile.happen(self, book: Siblings) {
-  Siblings { home, scooter, .. } = book
-  match self {
-    :taken_back => give(home, home.tom, scooter, none)
-    :put_away => set_put_away(home, scooter, true)
-    :reworded => {
-      reword(home, home.nia, scooter, "Ride a bike")
-      answer(home, home.tom, entry(home, home.tom, scooter).question, years(5, 8))
-    }
-    :left => home.tom.send(Server.leaving.leave(home.id))
-    :replaced => {
-      home.tom.send(Server.leaving.leave(home.id))
-      answer(home, brought_in(home.ann, home.id, "Eve", :parent), scooter, years(5, 8))
-    }
-    :answered => answer(home, home.ann, scooter, years(7, 10))
-  }
-}
-
 test "a press from an old screen is refused with the reason, and saves nothing" (
-  meanwhile: Meanwhile,
+  interruption: Interruption,
 ) {
   play(() => {
     book = unanswered_siblings()
     Siblings { home, scooter, .. } = book
     answer(home, home.tom, scooter, years(5, 8))
     press = copying(home, scooter, "Tom")
-    meanwhile.happen(book)
+    interruption.happen(book)
     before = saved(home)
-    expect home.ann.send(press) fails e and e.message == meanwhile.reason
+    expect home.ann.send(press) fails e and e.message == interruption.reason
     expect saved(home) == before
   })
 }

@@ -1,27 +1,18 @@
 // Scenes in which a parent presses "Same as Tom".
 import test_tabs { BrowserTab, css }
-import server/scenarios { TestClient, wait }
+import server/scenarios { wait }
 import ../share/exceptions { Answer }
 import ../share/rulings { Limits, years }
-import ./exception_form { anns_form, choose }
 import ./household {
-  Household, Siblings, add_child, add_question, allergic_mia, answer, deeds, entry, exception, give,
-  told, unanswered_siblings,
+  Siblings, add_child, add_question, allergic_mia, answer, deeds, entry, exception, give,
+  unanswered_siblings,
 }
+import ./interruptions { Interruption }
 import ./leaving
 import ./main { play }
-import ./questions { Question }
-import ./same_as { Meanwhile }
+import ./pages { add_exception, choose, page_of, to_answer, told }
 
 with scenarios, test_tabs
-
-fn to_answer(home: Household, parent: TestClient) -> BrowserTab {
-  parent.open_tab("/books/{home.id}/to-answer")
-}
-
-fn page_of(home: Household, person: TestClient, question: Question) -> BrowserTab {
-  person.open_tab("/books/{home.id}/questions/{question.id}")
-}
 
 fn is_offered(tab: BrowserTab) -> Bool {
   tab.texts(css("button")).any(it => it.starts_with("Same as"))
@@ -97,7 +88,12 @@ test "nothing that she had typed is saved later, or comes back" {
   play(() => {
     Siblings { home, scooter, .. } = unanswered_siblings()
     answer(home, home.tom, scooter, years(5, 8))
-    tab = if each(true, false) { to_answer(home, home.ann) } else { anns_form(home, scooter) }
+    tab = if each(true, false) {
+      to_answer(home, home.ann)
+    } else {
+      page_of(home, home.ann, scooter)
+    }
+
     within = if tab.address().ends_with("to-answer") {
       "[aria-label='Ride a scooter']"
     } else {
@@ -124,12 +120,8 @@ test "an exception that she had begun is dropped too" {
     Siblings { home, mia, scooter, .. } = unanswered_siblings()
     toms = Answer { limits: years(5, 8), exceptions: [exception(mia, years(7, 9))] }
     give(home, home.tom, scooter, toms)
-    tab = anns_form(home, scooter)
-    for name in ["Mia", "Leo"] {
-      tab.click("Add an exception")
-      tab.click("For {name}")
-    }
-
+    tab = page_of(home, home.ann, scooter)
+    for name in ["Mia", "Leo"] { add_exception(tab, name) }
     choose(tab, "From 2", "From 3", whose: " for Mia")
     tab.click("Same as Tom")
     expect tab.texts(css("legend")) == ["Exception for Mia"]
@@ -176,35 +168,40 @@ test "it's only offered to a parent, where just the other has answered" {
     answer(home, home.tom, scooter, years(5, 8))
     expect [home.ann, home.tom, home.nia].map(it => is_offered(page_of(home, it, scooter)))
       == [true, false, false]
-    expect not is_offered(to_answer(home, home.tom)) and not is_offered(anns_form(home, peanuts))
+    expect not is_offered(to_answer(home, home.tom))
+      and not is_offered(page_of(home, home.ann, peanuts))
 
     home.tom.send(Server.leaving.leave(home.id))
     expect not is_offered(to_answer(home, home.ann))
   })
 }
 
-test "a press from an old screen shows the reason, and saves nothing" (meanwhile: Meanwhile) {
+test "a press from an old screen shows the reason, and saves nothing" (interruption: Interruption) {
   play(() => {
     book = unanswered_siblings()
     Siblings { home, scooter, .. } = book
     answer(home, home.tom, scooter, years(5, 8))
-    tab = if each(true, false) { to_answer(home, home.ann) } else { anns_form(home, scooter) }
+    tab = if each(true, false) {
+      to_answer(home, home.ann)
+    } else {
+      page_of(home, home.ann, scooter)
+    }
 
     // The page hears of the change either before the refusal or after it.
     if each(true, false) {
-      press_slowly(tab, () => meanwhile.happen(book))
+      press_slowly(tab, () => interruption.happen(book))
     } else {
       tab.set_network(:late_reply(10s), only: "/_calls/live")
       _ = add_question(home, "Swim")
       wait(2s)
-      meanwhile.happen(book)
+      interruption.happen(book)
       tab.click("Same as Tom")
       wait(15s)
     }
 
-    expect tab.screen().contains(meanwhile.reason) and not tab.screen().contains("is saved")
+    expect tab.screen().contains(interruption.reason) and not tab.screen().contains("is saved")
     expect entry(home, home.ann, scooter).mine?.limits
-      == if meanwhile is :answered { years(7, 10) } else { none }
+      == if interruption is :answered { years(7, 10) } else { none }
   })
 }
 
@@ -212,10 +209,10 @@ test "a refusal leaves her typing as it was" {
   play(() => {
     Siblings { home, scooter, .. } = unanswered_siblings()
     answer(home, home.tom, scooter, years(5, 8))
-    tab = anns_form(home, scooter)
+    tab = page_of(home, home.ann, scooter)
     tab.type("Note for the nanny", "Not on the road")
     press_slowly(tab, () => give(home, home.tom, scooter, none))
-    expect tab.screen().contains(Meanwhile.taken_back.reason)
+    expect tab.screen().contains(Interruption.taken_back.reason)
     expect tab.value("Note for the nanny") == "Not on the road"
   })
 }
@@ -225,8 +222,13 @@ test "her press is stopped if the question is reworded and answered again as she
     book = unanswered_siblings()
     Siblings { home, scooter, .. } = book
     answer(home, home.tom, scooter, years(5, 8))
-    tab = if each(true, false) { to_answer(home, home.ann) } else { anns_form(home, scooter) }
-    Meanwhile.reworded.happen(book)
+    tab = if each(true, false) {
+      to_answer(home, home.ann)
+    } else {
+      page_of(home, home.ann, scooter)
+    }
+
+    Interruption.reworded.happen(book)
     wait(3s)
     tab.click("Same as Tom")
     expect tab.has_text(css("body"), "has changed") and entry(home, home.ann, scooter).mine is none
@@ -239,7 +241,7 @@ test "a reminded parent isn't offered it, and is told why" {
   play(() => {
     Siblings { home, peanuts, .. } = allergic_mia()
     give(home, home.ann, peanuts, none)
-    for tab in [to_answer(home, home.ann), anns_form(home, peanuts)] {
+    for tab in [to_answer(home, home.ann), page_of(home, home.ann, peanuts)] {
       expect not is_offered(tab)
       expect tab.is_visible(
         "“Same as Tom” isn't offered while you have an exception to decide about."

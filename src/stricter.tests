@@ -3,12 +3,12 @@ import test_tabs { BrowserTab, css }
 import server/scenarios { wait }
 import ../share/exceptions { Answer, Exceptions }
 import ../share/rulings { Limits, years }
-import ./exception_form { anns_form, choose }
 import ./household {
-  Siblings, add_question, copying, entry, exception, give, make_exception, reword, told,
+  Siblings, add_question, copying, entry, exception, give, make_exception, reword,
   unanswered_siblings,
 }
 import ./main { play }
+import ./pages { add_exception, choose, page_of, told }
 
 with scenarios, test_tabs
 
@@ -27,7 +27,7 @@ test "a parent who says never is told of the child who still may" {
     _ = home.tom.send(copying(home, oven, "Ann"))
     kept = "Mia keeps your exception: with an adult from 1, alone from 3."
 
-    anns = anns_form(home, oven)
+    anns = page_of(home, home.ann, oven)
     choose(anns, "Never", "Never")
     anns.click("Save answer")
     expect anns.has_text(css("dialog"), kept)
@@ -57,7 +57,7 @@ test "a parent who says never is told of the child who still may" {
 fn mixed_answer(book: Siblings) -> BrowserTab {
   made = [exception(book.leo, years(2, 4)), exception(book.mia, years(none, none))]
   give(book.home, book.home.ann, book.scooter, Answer { limits: years(5, 8), exceptions: made })
-  anns_form(book.home, book.scooter)
+  page_of(book.home, book.home.ann, book.scooter)
 }
 
 test "only a child who keeps an earlier age is named" {
@@ -91,10 +91,9 @@ test "earlier ages, a new note and a changed exception are saved with no questio
 test "so is a first answer, whatever its exceptions" {
   play(() => {
     Siblings { home, scooter, .. } = unanswered_siblings()
-    tab = anns_form(home, scooter)
+    tab = page_of(home, home.ann, scooter)
     choose(tab, "Never", "Never")
-    tab.click("Add an exception")
-    tab.click("For Mia")
+    add_exception(tab, "Mia")
     choose(tab, "From 1", "From 3", whose: " for Mia")
     tab.click("Save answer")
     expect not is_asked(tab) and tab.is_visible("Your answer is saved.")
@@ -162,7 +161,7 @@ test "however a parent's general ages change, they're told of just the children 
       }
     }
 
-    tab = anns_form(home, scooter)
+    tab = page_of(home, home.ann, scooter)
     choose(tab, after.with_adult.label, after.alone.label)
     for (name, excepted) in both { meet_fate(tab, name, excepted.fate) }
     tab.click("Save answer")

@@ -1,21 +1,16 @@
 // Scenes in which a parent answers through the page.
 import calls { Seen }
-import test_tabs { BrowserTab, css }
-import server/scenarios { becomes_true, wait }
+import test_tabs { css }
+import server/scenarios { wait }
 import ../share/exceptions { Answer }
 import ../share/rulings { years }
 import ./answers
 import ./household { add_question, answer, entry, okafors, reword }
 import ./main { play }
+import ./pages { choose, to_answer }
 import ./questions
 
 with scenarios
-
-fn fill_in(tab: BrowserTab, with_adult: Str, alone: Str) {
-  tab.type("With an adult", with_adult)
-  tab.type("Alone", alone)
-  tab.click("Save answer")
-}
 
 test "a parent is shown, and counted, only the questions that await them" with test_tabs {
   play(() => {
@@ -28,7 +23,7 @@ test "a parent is shown, and counted, only the questions that await them" with t
     answer(home, home.tom, scooter, years(4, 8))
     home.nia.send(Server.questions.set_put_away(home.id, Seen.of(gone), true))
 
-    tab = home.ann.open_tab("/books/{home.id}/to-answer")
+    tab = to_answer(home, home.ann)
     expect tab.texts(css("article h2")) == ["Ride a scooter", "Swim"]
     expect tab.texts(css("article hgroup p")) == ["Other · Only your answer is missing", "Other"]
     expect tab.texts(css("nav .count")) == ["2"] and tab.is_visible("Mia: 6 years, 2 months")
@@ -40,15 +35,17 @@ test "a parent's mistakes are explained, and their answer is then saved" with te
   play(() => {
     home = okafors()
     scooter = add_question(home, "Ride a scooter")
-    tab = home.ann.open_tab("/books/{home.id}/to-answer")
+    tab = to_answer(home, home.ann)
     tab.click("Save answer")
     expect tab.count(css(".field-error")) == 2
-    fill_in(tab, "From 8", "From 5")
+    choose(tab, "From 8", "From 5")
+    tab.click("Save answer")
     expect tab.has_text(css("form"), "“Alone” can't be earlier than “With an adult”.")
     expect entry(home, home.ann, scooter).mine is none
 
     tab.type("Note for the nanny", "Helmet on")
-    fill_in(tab, "From 4½", "Never")
+    choose(tab, "From 4½", "Never")
+    tab.click("Save answer")
     expect tab.is_visible("You've answered every question.") and tab.count(css("nav .count")) == 0
     expect entry(home, home.ann, scooter).mine == Answer {
       limits: rulings.Limits { with_adult: :from(54), alone: :not_ever },
@@ -61,11 +58,12 @@ test "a parent is stopped if the question is reworded while they choose" with te
   play(() => {
     home = okafors()
     scooter = add_question(home, "Ride a scooter")
-    tab = home.ann.open_tab("/books/{home.id}/to-answer")
+    tab = to_answer(home, home.ann)
     tab.type("With an adult", "From 4")
     reword(home, home.nia, scooter, "Ride a motorbike")
     wait(3s)
-    fill_in(tab, "From 4", "From 8")
+    choose(tab, "From 4", "From 8")
+    tab.click("Save answer")
     expect tab.has_text(css("body"), "has changed") and entry(home, home.ann, scooter).mine is none
   })
 }
@@ -74,9 +72,8 @@ test "ages that were chosen before a rewording don't come back after a reload" w
   play(() => {
     home = okafors()
     scooter = add_question(home, "Ride a scooter")
-    tab = home.ann.open_tab("/books/{home.id}/to-answer")
-    tab.type("With an adult", "From 4")
-    tab.type("Alone", "From 6")
+    tab = to_answer(home, home.ann)
+    choose(tab, "From 4", "From 6")
     reword(home, home.nia, scooter, "Ride a motorbike")
     tab.reload()
     tab.click("Save answer")

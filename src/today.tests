@@ -6,6 +6,7 @@ import ./account { joined }
 import ./families
 import ./household { Household, add_child, add_question, answer, okafors, settle }
 import ./main { play }
+import ./pages { today_of }
 import ./questions
 
 with scenarios
@@ -166,7 +167,7 @@ test "a removed child's screen doesn't turn into a sibling's" with test_tabs {
   play(() => {
     home = full_book()
     leo = copy home.nia.send(Server.children.list(home.id))[1]
-    tab = home.nia.open_tab("/books/{home.id}?child={leo.id}")
+    tab = today_of(home, leo)
     home.ann.send(Server.children.remove(home.id, Seen.of(leo)))
     expect becomes_true(3s, () => tab.is_visible("Show the others"))
     expect tab.count(css("main li")) == 0
