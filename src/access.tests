@@ -12,8 +12,8 @@ import ./children
 import ./entries
 import ./families
 import ./household {
-  Household, add_child, add_question, agree, answer, answering, brought_in, copying, exception,
-  giving, make_exception, id_of, invite, okafors, reword,
+  Household, add_child, add_question, agree, answer, answering, brought_in, copying, edit_child,
+  exception, giving, id_of, invite, make_exception, okafors, reword, set_put_away,
 }
 import ./invitations
 import ./leaving
@@ -155,11 +155,9 @@ fn fill_book(home: Household, name: Str) {
   moved = calls.Edit.of(settings, families.Settings { ..settings, zone: "Europe/London" })
   _ = home.ann.send(Server.families.change_settings(home.id, moved))
   child = add_child(home, "child-{name}", "2021-03-02")
-  corrected =
-    calls.Edit.of(child.details, children.Details { ..child.details, born: day("2021-02-03") })
-  _ = home.ann.send(Server.children.update(home.id, child.id, corrected))
+  edit_child(home, home.ann, child, child.details.name, "2021-02-03")
   agree(home, home.tom)
-  reword(home, home.nia, add_question(home, "Ride with {name}"), "Walk with {name}")
+  _ = reword(home, home.nia, add_question(home, "Ride with {name}"), "Walk with {name}")
   for topic in Topic.all {
     _ = add_question(home, "{topic.label} with {name}", topic: topic)
   }
@@ -168,7 +166,7 @@ fn fill_book(home: Household, name: Str) {
   home.ann.send(Server.children.remove(home.id, calls.Seen.of(visitor)))
 
   ski = add_question(home, "Ski with {name}")
-  home.nia.send(Server.questions.set_put_away(home.id, calls.Seen.of(ski), true))
+  set_put_away(home, home.nia, ski, true)
   swim = add_question(home, "Swim with {name}")
   answer(home, home.ann, swim, years(6, none), note: "Ask {name}")
   answer(home, home.tom, swim, years(7, 8))

@@ -2,7 +2,7 @@ import tasks
 import server/scenarios { kill, start }
 import ../share/rulings { years }
 import ./entries { Note }
-import ./household { add_question, answer, answering, entry, okafors, reword, settle }
+import ./household { add_question, answer, answering, entry, okafors, reword, set_put_away, settle }
 import ./main { play }
 
 with scenarios
@@ -47,7 +47,7 @@ test "whoever rewords a question clears both answers" {
     home = okafors()
     scooter = add_question(home, "Ride a scooter")
     for parent in [home.ann, home.tom] { answer(home, parent, scooter, years(4, 8)) }
-    reword(home, [home.ann, home.tom, home.nia][each(0..3)], scooter, "Ride a Scooter")
+    _ = reword(home, [home.ann, home.tom, home.nia][each(0..3)], scooter, "Ride a Scooter")
     for parent in [home.ann, home.tom] {
       seen = entry(home, parent, scooter)
       expect seen.mine is none and seen.rule is none and seen.waiting_for == ["Ann", "Tom"]
@@ -64,18 +64,11 @@ test "a new topic, a stray space or a spell put away keeps the answers" {
     _ = home.nia.send(Server.questions.update(home.id, scooter.id, Edit.of(scooter.details, moved)))
     expect entry(home, home.nia, scooter).rule == years(4, 8)
 
-    home.nia.send(
-      Server.questions.set_put_away(home.id, Seen.of(entry(home, home.nia, scooter).question), true)
-    )
+    shown = entry(home, home.nia, scooter).question
+    set_put_away(home, home.nia, shown, true)
     expect entry(home, home.nia, scooter).rule is none
     expect answer(home, home.ann, scooter, years(1, 1)) fails e and e.message.contains("put away")
-    home.nia.send(
-      Server.questions.set_put_away(
-        home.id,
-        Seen.of(entry(home, home.nia, scooter).question),
-        false,
-      )
-    )
+    set_put_away(home, home.nia, shown, false)
     expect entry(home, home.nia, scooter).rule == years(4, 8)
   })
 }
@@ -84,7 +77,7 @@ test "a no-break space between two words keeps the answers" {
   play(() => {
     home = okafors()
     scooter = settle(home, "Ride a scooter", years(4, 8), years(4, 8))
-    reword(home, home.nia, scooter, "Ride a\u{a0}scooter")
+    _ = reword(home, home.nia, scooter, "Ride a\u{a0}scooter")
     expect entry(home, home.nia, scooter).rule == years(4, 8)
   })
 }

@@ -1,7 +1,7 @@
 import test_tabs { css }
 import server/scenarios { wait }
 import ../share/ages { day }
-import ./household { add_child, agree, okafors }
+import ./household { add_child, agree, edit_child, okafors }
 import ./main { play }
 
 with scenarios
@@ -77,9 +77,7 @@ test "a nanny sees the children, but can't change them" with test_tabs {
 
     older = Details { name: "Mia", born: day("2015-03-02") }
     expect home.nia.send(Server.children.add(home.id, older)) fails e and e.kind is :forbidden
-    expect home.nia.send(
-      Server.children.update(home.id, mia.id, Edit.of(mia.details, older))
-    ) fails e and e.kind is :forbidden
+    expect edit_child(home, home.nia, mia, "Mia", "2015-03-02") fails e and e.kind is :forbidden
     expect home.nia.send(Server.children.remove(home.id, Seen.of(mia))) fails e
       and e.kind is :forbidden
   })
@@ -89,11 +87,9 @@ test "a screen that's behind can't undo the other parent's correction" {
   play(() => {
     home = okafors()
     mia = add_child(home, "Mia", "2021-03-02")
-    corrected = Edit.of(mia.details, Details { name: "Mia", born: day("2021-02-03") })
-    renamed = Edit.of(mia.details, Details { ..mia.details, name: "Amelia" })
-    _ = home.ann.send(Server.children.update(home.id, mia.id, corrected))
+    edit_child(home, home.ann, mia, "Mia", "2021-02-03")
     agree(home, home.tom)
-    expect home.tom.send(Server.children.update(home.id, mia.id, renamed)) fails e
+    expect edit_child(home, home.tom, mia, "Amelia", "2021-03-02") fails e
       and e.code == "changed_elsewhere"
     expect home.tom.send(Server.children.remove(home.id, Seen.of(mia))) fails e
       and e.code == "changed_elsewhere"

@@ -11,25 +11,20 @@ import ./leaving
 import ./main { play }
 import ./pages { choose, page_of, told }
 import ./questions { Question }
-import ./state { Wording }
 
 with scenarios, test_tabs
 
 const helmet = "Helmet on, pavement only"
 
-fn reworded(home: Household, question: Question, wording: Wording) -> Question {
-  reword(home, home.nia, question, wording)
-  entry(home, home.nia, question).question
-}
-
 // Ann's answer about the scooter had a note, before two rewordings and a restart.
 fn reworded_twice() -> Siblings {
   book = unanswered_siblings()
   Siblings { home, scooter, peanuts, .. } = book
-  set_put_away(home, peanuts, true)
+  set_put_away(home, home.nia, peanuts, true)
   answer(home, home.ann, scooter, years(3, 5), note: helmet)
   answer(home, home.tom, scooter, years(3, 5))
-  kick = reworded(home, reworded(home, scooter, "Ride a scooter!"), "Ride a kick scooter")
+  once = reword(home, home.nia, scooter, "Ride a scooter!")
+  kick = reword(home, home.nia, once, "Ride a kick scooter")
   kill()
   start([])
   Siblings { ..book, scooter: kick }
@@ -55,7 +50,7 @@ test "a parent is shown the note that a rewording cleared, and can use it again"
     expect offered(tab) == ["“{helmet}”"] and tab.value("Note for the nanny") == ""
     expect [home.ann, home.tom, home.nia].map(it => is_sent_note(home, it, scooter))
       == [true, false, false]
-    expect not deeds(home).any(it => it.contains(helmet))
+    expect not deeds(home, home.ann).any(it => it.contains(helmet))
 
     tab.click("Use this note again")
     expect tab.value("Note for the nanny") == helmet
@@ -87,7 +82,7 @@ test "it goes when she answers without it, by either way" {
 test "it goes when she leaves, and whoever takes her place isn't shown it" {
   play(() => {
     Siblings { home, scooter, .. } = reworded_twice()
-    if each(false, true) { set_put_away(home, scooter, true) }
+    if each(false, true) { set_put_away(home, home.nia, scooter, true) }
     home.ann.send(Server.leaving.leave(home.id))
     eve = brought_in(home.tom, home.id, "Eve", :parent)
     expect not [eve, home.tom, home.nia].any(it => is_sent_note(home, it, scooter))
@@ -97,7 +92,7 @@ test "it goes when she leaves, and whoever takes her place isn't shown it" {
 test "it outlasts a spell put away" {
   play(() => {
     Siblings { home, scooter, .. } = reworded_twice()
-    for is_put_away in [true, false] { set_put_away(home, scooter, is_put_away) }
+    for is_put_away in [true, false] { set_put_away(home, home.nia, scooter, is_put_away) }
     expect offered(page_of(home, home.ann, scooter)) == ["“{helmet}”"]
   })
 }
@@ -107,11 +102,11 @@ test "none is kept of an answer that's taken back, a blank note or an exception'
     Siblings { home, mia, scooter, peanuts, .. } = unanswered_siblings()
     answer(home, home.ann, scooter, years(3, 5), note: helmet)
     give(home, home.ann, scooter, none)
-    expect not is_sent_note(home, home.ann, reworded(home, scooter, "Ride a scooter!"))
+    expect not is_sent_note(home, home.ann, reword(home, home.nia, scooter, "Ride a scooter!"))
 
     allergy = exception(mia, years(none, none), note: "Allergic")
     give(home, home.ann, peanuts, Answer { limits: years(1, 3), note: " ", exceptions: [allergy] })
-    tab = page_of(home, home.ann, reworded(home, peanuts, "Eat peanuts"))
+    tab = page_of(home, home.ann, reword(home, home.nia, peanuts, "Eat peanuts"))
     expect not tab.is_visible("Use this note again")
       and not tab.received_text().contains("Allergic")
     expect tab.texts(css("legend")) == ["You had an exception for Mia"]

@@ -1,16 +1,14 @@
 // Scenes for the screen on which parents see where they differ.
-import calls { Seen }
 import test_tabs { css }
 import server/scenarios { wait }
 import ../share/exceptions { Answer }
 import ../share/rulings { Limits, years }
 import ./household {
   Siblings, add_child, add_question, allergic_mia, answer, entry, exception, make_exception,
-  okafors, settle, siblings,
+  okafors, set_put_away, settle, siblings,
 }
 import ./main { play }
 import ./pages { told }
-import ./questions
 
 with scenarios
 
@@ -30,13 +28,7 @@ test "parents see where they differ, beginning with what matters to a child toda
       note: "Not on walls",
     )
     answer(home, home.ann, add_question(home, "Chew gum"), years(9, 9))
-    home.nia.send(
-      Server.questions.set_put_away(
-        home.id,
-        Seen.of(settle(home, "Ski", years(3, 9), years(4, 9))),
-        true,
-      )
-    )
+    set_put_away(home, home.nia, settle(home, "Ski", years(3, 9), years(4, 9)), true)
 
     tab = home.ann.open_tab("/books/{home.id}/differences")
     expect tab.texts(css("article hgroup > *")) == [

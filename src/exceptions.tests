@@ -1,5 +1,5 @@
 // Scenes for making an exception for one child, and for what then applies.
-import calls { Edit, Seen }
+import calls { Seen }
 import tasks
 import test_tabs { css }
 import server/scenarios
@@ -9,8 +9,8 @@ import ../share/rulings { Limits, years }
 import ./children { Child }
 import ./families
 import ./household {
-  Household, Siblings, add_child, add_question, agree, allergic_mia, answer, deeds, entry,
-  exception, give, giving, make_exception, proposed, set_put_away, siblings,
+  Household, Siblings, add_child, add_question, agree, allergic_mia, answer, deeds, edit_child,
+  entry, exception, give, giving, make_exception, proposed, set_put_away, siblings,
 }
 import ./main { play }
 import ./answers
@@ -25,7 +25,7 @@ test "an exception is saved with the answer, and the history has neither its age
     expect entry(home, home.ann, peanuts).mine
       == Answer { limits: years(1, 3), exceptions: [allergy] }
     expect entry(home, home.tom, peanuts).theirs == entry(home, home.ann, peanuts).mine
-    expect deeds(home)[0] == "Ann changed their answer to “Eat peanut butter”"
+    expect deeds(home, home.ann)[0] == "Ann changed their answer to “Eat peanut butter”"
   })
 }
 
@@ -39,7 +39,7 @@ test "an exception is refused from a nanny, or for a child who isn't in the book
 
     others = Household { ..home, id: home.ann.send(Server.families.start("Others", "UTC")) }
     outsiders = [proposed(home, home.ann)[0].child_id, add_child(others, "Kit", "2020-01-01").id]
-    before = (entry(home, home.ann, peanuts), deeds(home))
+    before = (entry(home, home.ann, peanuts), deeds(home, home.ann))
 
     for_mia = exception(mia, years(4, 5))
     expect give(home, home.nia, peanuts, Answer {
@@ -57,7 +57,7 @@ test "an exception is refused from a nanny, or for a child who isn't in the book
         and e.message == "One of those exceptions is for a child who isn't in this book."
     }
 
-    expect (entry(home, home.ann, peanuts), deeds(home)) == before
+    expect (entry(home, home.ann, peanuts), deeds(home, home.ann)) == before
   })
 }
 
@@ -226,14 +226,14 @@ test "an exception follows a new name and birthday, outlasts a spell put away, a
   play(() => {
     Siblings { home, mia, peanuts, .. } = allergic_mia()
     amelia = Child { ..mia, details: children.Details { name: "Amelia", born: day("2020-03-01") } }
-    _ = home.tom.send(Server.children.update(home.id, mia.id, Edit.of(mia.details, amelia.details)))
+    edit_child(home, home.tom, mia, "Amelia", "2020-03-01")
     agree(home, home.ann)
     expect told(home, amelia, peanuts) == ["No", "Just for Amelia", "“Allergic” – Ann"]
 
-    set_put_away(home, peanuts, true)
+    set_put_away(home, home.nia, peanuts, true)
     expect make_exception(home, home.ann, peanuts, exception(amelia, years(1, 3))) fails e
       and e.message.contains("put away")
-    set_put_away(home, peanuts, false)
+    set_put_away(home, home.nia, peanuts, false)
     expect told(home, amelia, peanuts)[0] == "No"
 
     old_screen = entry(home, home.ann, peanuts).mine
@@ -253,7 +253,7 @@ test "removing a child takes both parents' exceptions for them, even if put away
       make_exception(home, home.tom, peanuts, exception(child, years(4, 6)))
     }
 
-    set_put_away(home, peanuts, true)
+    set_put_away(home, home.nia, peanuts, true)
     home.tom.send(Server.children.remove(home.id, Seen.of(mia)))
     left = entry(home, home.ann, peanuts)
     expect left.mine == Answer { limits: years(1, 3) }

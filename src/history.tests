@@ -1,37 +1,26 @@
 import calls { Edit, Seen }
 import test_tabs { css }
 import server/scenarios
-import ../share/ages { day }
 import ../share/rulings { years }
-import ./answers
-import ./children
 import ./families
-import ./household { add_child, add_question, agree, answer, id_of, invite, okafors, reword }
+import ./household {
+  add_child, add_question, agree, answer, deeds, edit_child, give, id_of, invite, okafors, reword,
+  set_put_away,
+}
 import ./invitations
 import ./leaving
 import ./main { play }
-import ./questions
 
 test "a parent sees who did what, newest first" with scenarios, test_tabs {
   play(() => {
     home = okafors()
     mia = add_child(home, "Mia", "2021-03-02")
-    older = Edit.of(mia.details, children.Details { name: "Amelia", born: day("2019-03-02") })
-    _ = home.tom.send(Server.children.update(home.id, mia.id, older))
+    edit_child(home, home.tom, mia, "Amelia", "2019-03-02")
     agree(home, home.ann)
     swim = add_question(home, "Swim")
     for ages in [years(3, 9), years(3, 9), years(4, 9)] { answer(home, home.ann, swim, ages) }
-    asked = Seen.of(answers.Asked { id: swim.id, wording: "Swim" })
-    taking_back = Edit.of(household.entry(home, home.ann, swim).mine, none)
-    _ = home.ann.send(Server.answers.give(home.id, asked, taking_back))
-    reword(home, home.tom, swim, "Swim in the sea")
-    home.nia.send(
-      Server.questions.set_put_away(
-        home.id,
-        Seen.of(household.entry(home, home.nia, swim).question),
-        true,
-      )
-    )
+    give(home, home.ann, swim, none)
+    set_put_away(home, home.nia, reword(home, home.tom, swim, "Swim in the sea"), true)
     home.ann.send(Server.leaving.remove_nanny(home.id, id_of(home, "Nia")))
     home.tom.send(Server.leaving.leave(home.id))
 
@@ -65,10 +54,8 @@ test "so is what a lone parent does to the children" with scenarios {
     home = okafors()
     home.tom.send(Server.leaving.leave(home.id))
     mia = add_child(home, "Mia", "2021-03-02")
-    older = Edit.of(mia.details, children.Details { name: "Amelia", born: day("2019-03-02") })
-    _ = home.ann.send(Server.children.update(home.id, mia.id, older))
-    events = home.ann.send(Server.history.page(home.id, none)).events
-    expect events[..3].map(it => "{it.by} {it.deed}") == [
+    edit_child(home, home.ann, mia, "Amelia", "2019-03-02")
+    expect deeds(home, home.ann)[..3] == [
       "Ann changed Amelia's birthday from 2 March 2021 to 2 March 2019",
       "Ann renamed Mia to Amelia",
       "Ann added Mia, born 2 March 2021",
@@ -81,9 +68,8 @@ test "new settings, a withdrawn invitation and a question that's brought back ar
   play(() => {
     home = okafors()
     swim = add_question(home, "Swim")
-    home.nia.send(Server.questions.set_put_away(home.id, Seen.of(swim), true))
-    put_away = questions.Question { ..swim, is_put_away: true }
-    home.tom.send(Server.questions.set_put_away(home.id, Seen.of(put_away), false))
+    set_put_away(home, home.nia, swim, true)
+    set_put_away(home, home.tom, swim, false)
     invite(home.ann, home.id, "Sam", :nanny)
     sent = Seen.of(home.tom.send(Server.invitations.sent(home.id))[0])
     home.tom.send(Server.invitations.withdraw(home.id, sent))
@@ -91,8 +77,7 @@ test "new settings, a withdrawn invitation and a question that's brought back ar
     moved = Edit.of(was, families.Settings { name: "The Smiths", zone: "Asia/Tokyo" })
     _ = home.ann.send(Server.families.change_settings(home.id, moved))
 
-    events = home.tom.send(Server.history.page(home.id, none)).events
-    expect events[..5].map(it => "{it.by} {it.deed}") == [
+    expect deeds(home, home.tom)[..5] == [
       "Ann set the time zone to Asia/Tokyo",
       "Ann renamed the family to The Smiths",
       "Tom withdrew the invitation to sam@example.com",
@@ -119,6 +104,6 @@ test "the nanny can't read the history" with scenarios, test_tabs {
   play(() => {
     home = okafors()
     expect not home.nia.open_tab("/books/{home.id}/family").is_visible("History")
-    expect home.nia.send(Server.history.page(home.id, none)) fails e and e.kind is :forbidden
+    expect deeds(home, home.nia) fails e and e.kind is :forbidden
   })
 }

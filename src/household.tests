@@ -66,6 +66,12 @@ pub fn add_child(home: Household, name: state.Name, born: Str) -> Child {
   everyone.first_where(child => child.details.name == name) else panic("they were just added")
 }
 
+// With two parents, this may only make a proposal.
+pub fn edit_child(home: Household, parent: TestClient, child: Child, name: state.Name, born: Str) {
+  change = Edit.of(child.details, children.Details { name, born: day(born) })
+  _ = parent.send(Server.children.update(home.id, child.id, change))
+}
+
 pub fn add_question(home: Household, wording: state.Wording, topic: Topic = :other) -> Question {
   details = questions.Details { wording, topic }
   Question {
@@ -75,14 +81,23 @@ pub fn add_question(home: Household, wording: state.Wording, topic: Topic = :oth
   }
 }
 
-pub fn reword(home: Household, person: TestClient, question: Question, wording: state.Wording) {
+// Returns the question with its new words.
+pub fn reword(
+  home: Household,
+  person: TestClient,
+  question: Question,
+  wording: state.Wording,
+) -> Question {
   change = Edit.of(question.details, questions.Details { ..question.details, wording })
-  _ = person.send(Server.questions.update(home.id, question.id, change))
+  Question {
+    ..question,
+    details: person.send(Server.questions.update(home.id, question.id, change)),
+  }
 }
 
-pub fn set_put_away(home: Household, question: Question, is_put_away: Bool) {
+pub fn set_put_away(home: Household, person: TestClient, question: Question, is_put_away: Bool) {
   shown = Question { ..question, is_put_away: not is_put_away }
-  home.nia.send(Server.questions.set_put_away(home.id, Seen.of(shown), is_put_away))
+  person.send(Server.questions.set_put_away(home.id, Seen.of(shown), is_put_away))
 }
 
 pub fn entry(home: Household, person: TestClient, question: Question) -> Entry {
@@ -193,6 +208,6 @@ pub fn allergic_mia() -> Siblings {
 }
 
 // The history's lines, newest first.
-pub fn deeds(home: Household) -> List<Text> {
-  home.ann.send(Server.history.page(home.id, none)).events.map(it => "{it.by} {it.deed}")
+pub fn deeds(home: Household, parent: TestClient) -> List<Text> {
+  parent.send(Server.history.page(home.id, none)).events.map(it => "{it.by} {it.deed}")
 }

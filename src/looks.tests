@@ -9,8 +9,8 @@ import ./account { joined }
 import ./children
 import ./families
 import ./household {
-  Household, Siblings, add_child, add_question, answer, brought_in, exception, give, invite,
-  make_exception, okafors, reword, settle, unanswered_siblings,
+  Household, Siblings, add_child, add_question, answer, brought_in, edit_child, exception, give,
+  invite, make_exception, okafors, reword, settle, unanswered_siblings,
 }
 import ./main { play }
 import ./pages { page_of, to_answer }
@@ -116,8 +116,7 @@ fn widest_book() -> (Household, Text) {
   invite(ann, id, unbroken("I"), :nanny)
   invite(tom, tom.send(Server.families.start(unbroken("G"), "UTC")), unbroken("N"), :nanny)
   child = add_child(home, unbroken("W"), "2021-06-01")
-  renamed = Edit.of(child.details, children.Details { ..child.details, name: unbroken("R") })
-  _ = tom.send(Server.children.update(id, child.id, renamed))
+  edit_child(home, tom, child, unbroken("R"), "2021-06-01")
   ann.send(Server.children.add(id, children.Details {
     name: unbroken("M"),
     born: day("2025-05-05"),
@@ -128,7 +127,7 @@ fn widest_book() -> (Household, Text) {
   give(home, ann, reminding, none)
   noted = add_question(home, "Ski")
   answer(home, ann, noted, years(3, 4), note: NoteText("C".repeat(200)))
-  reword(home, nia, noted, "Skate")
+  _ = reword(home, nia, noted, "Skate")
   offered = add_question(home, Wording("S".repeat(140)))
   give(home, tom, offered, Answer {
     limits: years(3, 4),

@@ -10,7 +10,9 @@ import ../share/exceptions { Answer, Exception, Exceptions, NoteText }
 import ../share/rulings { Limit, Limits, Verdict }
 import ./answers { Asked, Copied, Counts, Offer }
 import ./children { Child, Details }
-import ./household { Household, add_child, brought_in, okafors, proposed, reword, settle }
+import ./household {
+  Household, add_child, brought_in, edit_child, okafors, proposed, reword, set_put_away, settle,
+}
 import ./families
 import ./leaving
 import ./main { play }
@@ -209,7 +211,7 @@ fn take_step(home: Household, edit model: Model, step: Step, new_name: Str) {
         return
       }
 
-      reword(home, home.nia, question.shown, wording)
+      _ = reword(home, home.nia, question.shown, wording)
       question.shown.details.wording = wording
       for parent, given in question.by_parent {
         if given.note != "" { question.cleared_notes[parent] = given.note }
@@ -219,7 +221,7 @@ fn take_step(home: Household, edit model: Model, step: Step, new_name: Str) {
     }
     :put_away_or_bring_back(which) => {
       edit shown = model.questions[which].shown
-      home.nia.send(Server.questions.set_put_away(home.id, Seen.of(shown), not shown.is_put_away))
+      set_put_away(home, home.nia, shown, not shown.is_put_away)
       shown.is_put_away = not shown.is_put_away
     }
     :replace_parent(who) => {
@@ -253,7 +255,8 @@ fn take_step(home: Household, edit model: Model, step: Step, new_name: Str) {
 }
 
 fn change_child(home: Household, parent: Parent, edit child: ModelChild, details: Details) {
-  _ = parent.client.send(Server.children.update(home.id, child.id, Edit.of(child.details, details)))
+  shown = Child { id: child.id, details: child.details }
+  edit_child(home, parent.client, shown, details.name, "{details.born}")
   if details.name == child.details.name and details.born > child.details.born {
     child = ModelChild { id: child.id, details }
   } else if details != child.details {

@@ -5,7 +5,7 @@ import server/scenarios { TestClient }
 import ../share/ages { day }
 import ../share/rulings { Verdict, years }
 import ./children { Child, Details }
-import ./household { Household, add_child, okafors, proposed, settle }
+import ./household { Household, add_child, edit_child, okafors, proposed, settle }
 import ./main { play }
 import ./proposals
 import ./state { Name }
@@ -28,14 +28,10 @@ pub fn told_to_nanny(home: Household) -> List<(Text, Verdict)> {
   })
 }
 
-fn edit_as_ann(home: Household, child: Child, details: Details) {
-  _ = home.ann.send(Server.children.update(home.id, child.id, Edit.of(child.details, details)))
-}
-
 test "one parent can't let a child ride alone by moving her birthday back" {
   play(() => {
     (home, mia, _) = with_a_scooter()
-    edit_as_ann(home, mia, Details { name: "Mia", born: day("2012-03-01") })
+    edit_child(home, home.ann, mia, "Mia", "2012-03-01")
     expect told_to_nanny(home) == [("Mia", :with_adult), ("Leo", :not_yet)]
   })
 }
@@ -44,7 +40,7 @@ test "one parent can't give a child an older one's answers by a change of names"
   play(() => {
     (home, mia, leo) = with_a_scooter()
     home.ann.send(Server.children.remove(home.id, Seen.of(leo)))
-    edit_as_ann(home, mia, Details { ..mia.details, name: "Leo" })
+    edit_child(home, home.ann, mia, "Leo", "2021-03-01")
     expect told_to_nanny(home) == [("Mia", :with_adult)]
   })
 }

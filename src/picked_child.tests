@@ -1,12 +1,11 @@
 // A sibling's answers are easily taken for the right child's, so only the person who is looking may
 // change whose they are.
-import calls { Edit, Seen }
+import calls { Seen }
 import test_tabs { BrowserTab, css }
 import server/scenarios { wait }
-import ../share/ages { day }
 import ./children { Child }
 import ./families
-import ./household { Household, add_child, add_question, okafors }
+import ./household { Household, add_child, add_question, edit_child, okafors }
 import ./main { play }
 import ./state
 
@@ -49,10 +48,7 @@ fn take_detour(home: Household, tab: BrowserTab, detour: Detour, number: Int) {
       _ = add_child(home, state.Name("Number{number}"), "2012-01-0{9 - number}")
     :birthdays_are_corrected => {
       oldest = copy home.ann.send(Server.children.list(home.id))[0]
-      youngest = children.Details { ..oldest.details, born: day("2026-01-0{number + 1}") }
-      _ = home.ann.send(
-        Server.children.update(home.id, oldest.id, Edit.of(oldest.details, youngest))
-      )
+      edit_child(home, home.ann, oldest, oldest.details.name, "2026-01-0{number + 1}")
     }
   }
 

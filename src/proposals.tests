@@ -1,10 +1,10 @@
 import calls { Edit }
 import tasks
 import test_tabs { BrowserTab, css }
-import server/scenarios { TestClient, kill, move_clock, start, wait }
+import server/scenarios { kill, move_clock, start, wait }
 import ../share/ages { day }
 import ./children { Child }
-import ./household { Household, add_child, agree, proposed }
+import ./household { Household, add_child, agree, deeds, edit_child, proposed }
 import ./leaving
 import ./main { play }
 import ./overruling { told_to_nanny, with_a_scooter }
@@ -13,25 +13,14 @@ with scenarios
 
 fn details(name: state.Name, born: Str) -> Details { Details { name, born: day(born) } }
 
-fn change(home: Household, parent: TestClient, child: Child, name: state.Name, born: Str) {
-  edited = Edit.of(child.details, details(name, born))
-  _ = parent.send(Server.children.update(home.id, child.id, edited))
-}
-
 fn in_book(home: Household) -> List<Text> {
   home.nia.send(Server.children.list(home.id)).map(it => "{it.details.name} {it.details.born}")
-}
-
-// The newest lines of the history, oldest first.
-fn last_lines(home: Household, count: Size) -> List<Text> {
-  events = home.ann.send(Server.history.page(home.id, none)).events
-  events[..count].reversed().map(it => "{it.by} {it.deed}")
 }
 
 test "an earlier birthday waits for the other parent, and nobody else can agree to it" {
   play(() => {
     (home, mia, _) = with_a_scooter()
-    change(home, home.ann, mia, "Mia", "2012-03-01")
+    edit_child(home, home.ann, mia, "Mia", "2012-03-01")
     kill()
     start([])
     expect in_book(home) == ["Mia 2021-03-01", "Leo 2023-09-10"]
@@ -49,9 +38,9 @@ test "an earlier birthday waits for the other parent, and nobody else can agree 
     home.tom.send(Server.proposals.agree(home.id, Seen.of(toms)))
     expect told_to_nanny(home) == [("Mia", :alone), ("Leo", :not_yet)]
     expect proposed(home, home.tom).is_empty()
-    expect last_lines(home, 2) == [
-      "Ann proposed to change Mia's birthday from 1 March 2021 to 1 March 2012",
+    expect deeds(home, home.ann)[..2] == [
       "Tom agreed to change Mia's birthday from 1 March 2021 to 1 March 2012",
+      "Ann proposed to change Mia's birthday from 1 March 2021 to 1 March 2012",
     ]
   })
 }
@@ -59,19 +48,19 @@ test "an earlier birthday waits for the other parent, and nobody else can agree 
 test "a proposal that was replaced can't be agreed to, even if it has been made again" {
   play(() => {
     (home, mia, _) = with_a_scooter()
-    change(home, home.ann, mia, "Mia", "2021-02-01")
+    edit_child(home, home.ann, mia, "Mia", "2021-02-01")
     read_by_tom = Seen.of(proposed(home, home.tom)[0])
     for born in ["2012-03-01", "2021-02-01"] {
-      change(home, home.ann, mia, "Mia", born)
+      edit_child(home, home.ann, mia, "Mia", born)
       expect proposed(home, home.tom).map(it => it.details.born) == [day(born)]
       expect home.tom.send(Server.proposals.agree(home.id, read_by_tom)) fails e
         and e.code == "changed_elsewhere"
     }
 
     expect in_book(home)[0] == "Mia 2021-03-01"
-    expect last_lines(home, 2) == [
-      "Ann replaced the proposal to change Mia's birthday from 1 March 2021 to 1 March 2012",
+    expect deeds(home, home.ann)[..2] == [
       "Ann proposed to change Mia's birthday from 1 March 2021 to 1 February 2021",
+      "Ann replaced the proposal to change Mia's birthday from 1 March 2021 to 1 March 2012",
     ]
   })
 }
@@ -89,18 +78,18 @@ test "a new child who is proposed again has one proposal, which is the newer" {
 test "a later birthday applies at once, and ends that child's proposal" {
   play(() => {
     (home, mia, leo) = with_a_scooter()
-    change(home, home.ann, mia, "Mia", "2012-03-01")
-    change(home, home.tom, mia, "Mia", "2022-09-01")
+    edit_child(home, home.ann, mia, "Mia", "2012-03-01")
+    edit_child(home, home.tom, mia, "Mia", "2022-09-01")
     expect told_to_nanny(home) == [("Mia", :not_yet), ("Leo", :not_yet)]
     expect proposed(home, home.ann).is_empty()
-    expect last_lines(home, 2) == [
-      "Tom changed Mia's birthday from 1 March 2021 to 1 September 2022",
+    expect deeds(home, home.ann)[..2] == [
       "Tom ended the proposal to change Mia's birthday from 1 March 2021 to 1 March 2012",
+      "Tom changed Mia's birthday from 1 March 2021 to 1 September 2022",
     ]
 
     // With a new name it has to wait, and saving no change ends nothing.
-    change(home, home.tom, leo, "Leon", "2024-01-01")
-    change(home, home.ann, leo, "Leo ", "2023-09-10")
+    edit_child(home, home.tom, leo, "Leon", "2024-01-01")
+    edit_child(home, home.ann, leo, "Leo ", "2023-09-10")
     expect in_book(home)[1] == "Leo 2023-09-10" and proposed(home, home.ann).size == 1
   })
 }
@@ -108,8 +97,8 @@ test "a later birthday applies at once, and ends that child's proposal" {
 test "removing a child ends their proposal, and no other" {
   play(() => {
     (home, mia, leo) = with_a_scooter()
-    change(home, home.ann, mia, "Mia", "2012-03-01")
-    change(home, home.ann, leo, "Leon", "2023-09-10")
+    edit_child(home, home.ann, mia, "Mia", "2012-03-01")
+    edit_child(home, home.ann, leo, "Leon", "2023-09-10")
     read_by_tom = Seen.of(proposed(home, home.tom)[0])
     home.ann.send(Server.children.remove(home.id, Seen.of(mia)))
     expect home.tom.send(Server.proposals.agree(home.id, read_by_tom)) fails e
@@ -124,7 +113,7 @@ test "agreeing is refused once another child has the name" {
     home.ann.send(Server.children.remove(home.id, Seen.of(mia)))
     home.ann.send(Server.children.add(home.id, details("Mia", "2012-03-01")))
     expect in_book(home) == ["Leo 2023-09-10"]
-    change(home, home.tom, leo, "Mia", "2023-09-10")
+    edit_child(home, home.tom, leo, "Mia", "2023-09-10")
     agree(home, home.ann)
     expect agree(home, home.tom) fails e and e.message == "Another child has that name."
     expect in_book(home) == ["Mia 2023-09-10"]
@@ -135,8 +124,8 @@ test "agreeing is refused once a new birthday would make the child 19, but a new
   play(() => {
     (home, mia, _) = with_a_scooter()
     zed = add_child(home, "Zed", "2008-03-02")
-    change(home, home.ann, mia, "Mia", "2008-03-02")
-    change(home, home.tom, zed, "Zedekiah", "2008-03-02")
+    edit_child(home, home.ann, mia, "Mia", "2008-03-02")
+    edit_child(home, home.tom, zed, "Zedekiah", "2008-03-02")
     move_clock(24h)
     expect agree(home, home.tom) fails e
       and e.message == "That would make them over 18. Check the year."
@@ -149,11 +138,11 @@ test "a parent's leaving ends every proposal, and the other's changes then apply
   play(() => {
     (home, mia, _) = with_a_scooter()
     home.ann.send(Server.children.add(home.id, details("Ada", "2025-05-05")))
-    change(home, home.tom, mia, "Amelia", "2021-03-01")
+    edit_child(home, home.tom, mia, "Amelia", "2021-03-01")
     home.tom.send(Server.leaving.leave(home.id))
     expect proposed(home, home.ann).is_empty()
     expect in_book(home) == ["Mia 2021-03-01", "Leo 2023-09-10"]
-    expect last_lines(home, 1) == ["Tom left the family, which ended every proposal"]
+    expect deeds(home, home.ann)[0] == "Tom left the family, which ended every proposal"
 
     home.ann.send(Server.children.add(home.id, details("Ada", "2025-05-05")))
     expect in_book(home)[2] == "Ada 2025-05-05" and proposed(home, home.ann).is_empty()
@@ -163,16 +152,16 @@ test "a parent's leaving ends every proposal, and the other's changes then apply
 test "a nanny's leaving ends no proposal" {
   play(() => {
     (home, mia, _) = with_a_scooter()
-    change(home, home.ann, mia, "Amelia", "2021-03-01")
+    edit_child(home, home.ann, mia, "Amelia", "2021-03-01")
     home.nia.send(Server.leaving.leave(home.id))
-    expect proposed(home, home.tom).size == 1 and last_lines(home, 1) == ["Nia left the family"]
+    expect proposed(home, home.tom).size == 1 and deeds(home, home.ann)[0] == "Nia left the family"
   })
 }
 
 test "if a proposal is replaced just as it's agreed to, only what was read can be saved" {
   play(() => {
     (home, mia, _) = with_a_scooter()
-    change(home, home.ann, mia, "Mia", "2021-02-01")
+    edit_child(home, home.ann, mia, "Mia", "2021-02-01")
     older = Edit.of(mia.details, details("Mia", "2012-03-01"))
     racing = [
       home.tom.new_call(Server.proposals.agree(home.id, Seen.of(proposed(home, home.tom)[0]))),
@@ -222,9 +211,9 @@ test "a press on Agree is stopped if the proposal was replaced on the screen, an
     with test_tabs {
   play(() => {
     (home, mia, _) = with_a_scooter()
-    change(home, home.ann, mia, "Mia", "2021-02-01")
+    edit_child(home, home.ann, mia, "Mia", "2021-02-01")
     tab = home.tom.open_tab("/books/{home.id}/family")
-    change(home, home.ann, mia, "Mia", "2012-03-01")
+    edit_child(home, home.ann, mia, "Mia", "2012-03-01")
     wait(2s)
     tab.click("Agree to a change for Mia")
     expect in_book(home)[0] == "Mia 2021-03-01" and tab.count(css("[role=alert]")) == 1
@@ -233,8 +222,8 @@ test "a press on Agree is stopped if the proposal was replaced on the screen, an
     wait(1s)
     tab.click("Decline a change for Mia")
     expect in_book(home)[0] == "Mia 2021-03-01" and proposed(home, home.ann).is_empty()
-    expect last_lines(home, 1)
-      == ["Tom declined to change Mia's birthday from 1 March 2021 to 1 March 2012"]
+    expect deeds(home, home.ann)[0]
+      == "Tom declined to change Mia's birthday from 1 March 2021 to 1 March 2012"
   })
 }
 
@@ -257,16 +246,16 @@ test "a parent withdraws a new child, which a nanny can't" with test_tabs {
 
     tab.click("Withdraw adding Ada")
     expect proposed(home, home.tom).is_empty() and in_book(home).size == 2
-    expect last_lines(home, 1) == ["Ann withdrew the proposal to add Ada, born 5 May 2025"]
+    expect deeds(home, home.ann)[0] == "Ann withdrew the proposal to add Ada, born 5 May 2025"
   })
 }
 
 test "a decline that arrives late doesn't end a newer proposal" {
   play(() => {
     (home, mia, _) = with_a_scooter()
-    change(home, home.ann, mia, "Mia", "2012-03-01")
+    edit_child(home, home.ann, mia, "Mia", "2012-03-01")
     read_by_tom = Seen.of(proposed(home, home.tom)[0])
-    change(home, home.ann, mia, "Mia", "2021-02-01")
+    edit_child(home, home.ann, mia, "Mia", "2021-02-01")
     expect home.tom.send(Server.proposals.drop(home.id, read_by_tom)) fails e
       and e.code == "changed_elsewhere"
   })

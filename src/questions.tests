@@ -2,7 +2,7 @@ import tasks
 import test_tabs { css }
 import server/scenarios { wait }
 import ./entries
-import ./household { add_question, okafors, reword }
+import ./household { add_question, okafors, reword, set_put_away }
 import ./main { play }
 
 with scenarios
@@ -85,11 +85,10 @@ test "a question can't be reworded to match another, or from a screen that's beh
     home = okafors()
     (trees, _) = (add_question(home, "Climb trees"), add_question(home, "Use a knife"))
     expect reword(home, home.nia, trees, "use a knife") fails e and e.message.contains("already")
-    reword(home, home.tom, trees, "Climb low trees")
+    _ = reword(home, home.tom, trees, "Climb low trees")
     expect reword(home, home.nia, trees, "Climb tall trees") fails e
       and e.code == "changed_elsewhere"
-    expect home.nia.send(Server.questions.set_put_away(home.id, Seen.of(trees), true)) fails e
-      and e.code == "changed_elsewhere"
+    expect set_put_away(home, home.nia, trees, true) fails e and e.code == "changed_elsewhere"
   })
 }
 
@@ -97,7 +96,7 @@ test "a question that's put away can't be reworded or added again" {
   play(() => {
     home = okafors()
     trees = add_question(home, "Climb trees")
-    home.tom.send(Server.questions.set_put_away(home.id, Seen.of(trees), true))
+    set_put_away(home, home.tom, trees, true)
     expect reword(home, home.nia, trees, "Climb walls") fails e and e.message.contains("put away")
     expect add_question(home, "Climb trees") fails e and e.message.contains("bring it back")
   })

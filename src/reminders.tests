@@ -7,21 +7,15 @@ import ../share/exceptions { Answer }
 import ../share/rulings { Verdict, years }
 import ./children { Child }
 import ./household {
-  Household, Siblings, agree, allergic_mia, answer, brought_in, entry, exception, give, giving,
-  make_exception, reword, set_put_away, siblings,
+  Household, Siblings, agree, allergic_mia, answer, brought_in, edit_child, entry, exception, give,
+  giving, make_exception, reword, set_put_away, siblings,
 }
 import ./main { play }
 import ./pages { choose, page_of, to_answer }
 import ./questions { Question }
-import ./state { Wording }
 import ./today
 
 with scenarios
-
-fn reworded(home: Household, question: Question, wording: Wording) -> Question {
-  reword(home, home.nia, question, wording)
-  entry(home, home.nia, question).question
-}
 
 // The oldest child's comes first.
 fn verdicts(home: Household, question: Question) -> List<Verdict> {
@@ -34,7 +28,7 @@ fn verdicts(home: Household, question: Question) -> List<Verdict> {
 test "fixing a typo doesn't make an allergy forgotten" with test_tabs {
   play(() => {
     Siblings { home, peanuts: original, .. } = allergic_mia()
-    peanuts = reworded(home, reworded(home, original, "Eat penuts"), "Eat peanuts")
+    peanuts = reword(home, home.nia, reword(home, home.nia, original, "Eat penuts"), "Eat peanuts")
     toms = to_answer(home, home.tom)
     expect toms.count(css(".reminder")) == 0
     choose(toms, "From 1", "From 3")
@@ -72,7 +66,7 @@ test "an open form loses its exception to a rewording, and shows the reminder" w
     Siblings { home, peanuts, .. } = allergic_mia()
     tab = page_of(home, home.ann, peanuts)
     tab.type("Alone", "From 4")
-    reword(home, home.nia, peanuts, "Eat peanuts")
+    _ = reword(home, home.nia, peanuts, "Eat peanuts")
     wait(3s)
     expect tab.texts(css("legend")) == ["You had an exception for Mia"]
     expect tab.count(css("form select")) == 2 and not tab.is_checked("Mia needs no exception")
@@ -82,13 +76,13 @@ test "an open form loses its exception to a rewording, and shows the reminder" w
 test "a tick that wasn't saved doesn't outlast a further rewording" with test_tabs {
   play(() => {
     Siblings { home, peanuts: original, .. } = allergic_mia()
-    peanuts = reworded(home, original, "Eat jam")
+    peanuts = reword(home, home.nia, original, "Eat jam")
     tab = page_of(home, home.ann, peanuts)
     tab.type("Note for the nanny", "Thinly")
     tab.click("Mia needs no exception")
     meanwhile = each("watching", "reloading", "away")
     if meanwhile == "away" { tab.click("Questions") }
-    reword(home, home.nia, peanuts, "Eat peanuts")
+    _ = reword(home, home.nia, peanuts, "Eat peanuts")
     wait(3s)
     if meanwhile == "reloading" { tab.reload() }
     if meanwhile == "away" { tab.back() }
@@ -120,7 +114,7 @@ test "each reminded child takes a decision of their own, from their own parent" 
     Siblings { home, mia, leo, peanuts: original, .. } = allergic_mia()
     make_exception(home, home.ann, original, exception(leo, years(1, 3)))
     make_exception(home, home.tom, original, exception(leo, years(4, 6)))
-    peanuts = reworded(home, original, "Eat peanuts")
+    peanuts = reword(home, home.nia, original, "Eat peanuts")
     kill()
     start([])
     expect [home.ann, home.tom, home.nia].map(it => entry(home, it, peanuts).reminders)
@@ -147,15 +141,15 @@ test "a reminder follows a new name, outlasts a spell put away, and goes with it
     Siblings { home, mia, peanuts, .. } = allergic_mia()
     give(home, home.ann, peanuts, none)
     amelia = Child { ..mia, details: children.Details { ..mia.details, name: "Amelia" } }
-    _ = home.tom.send(Server.children.update(home.id, mia.id, Edit.of(mia.details, amelia.details)))
+    edit_child(home, home.tom, mia, "Amelia", "2021-03-01")
     agree(home, home.ann)
-    for is_put_away in [true, false] { set_put_away(home, peanuts, is_put_away) }
+    for is_put_away in [true, false] { set_put_away(home, home.nia, peanuts, is_put_away) }
     expect page_of(home, home.ann, peanuts).texts(css("legend"))
       == ["You had an exception for Amelia"]
 
-    set_put_away(home, peanuts, true)
+    set_put_away(home, home.nia, peanuts, true)
     home.tom.send(Server.children.remove(home.id, Seen.of(amelia)))
-    set_put_away(home, peanuts, false)
+    set_put_away(home, home.nia, peanuts, false)
     answer(home, home.ann, peanuts, years(1, 3))
     expect verdicts(home, peanuts) == [:alone]
   })

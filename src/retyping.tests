@@ -87,7 +87,7 @@ test "whatever the spaces were and become, changing them keeps the answers" (
     scooter = add_question(home, Wording("Ride a scooter".replace(" ", before.text)))
     shown = entry(home, home.nia, scooter).question
     for parent in [home.ann, home.tom] { answer(home, parent, shown, years(4, 8)) }
-    reword(home, home.nia, shown, Wording(" Ride a scooter ".replace(" ", after.text)))
+    _ = reword(home, home.nia, shown, Wording(" Ride a scooter ".replace(" ", after.text)))
     expect entry(home, home.nia, scooter).rule == years(4, 8)
   })
 }

@@ -70,7 +70,12 @@ test "only ages that were chosen for a question's present words are saved" with 
     tab = open_form(home, scooter, form)
     tab.type("Note for the nanny", "Helmet on")
     choose(tab, "From 4", "From 6")
-    live_through(tab, form, meanwhile, () => reword(home, home.nia, scooter, "Ride a motorbike"))
+    live_through(
+      tab,
+      form,
+      meanwhile,
+      () => _ = reword(home, home.nia, scooter, "Ride a motorbike"),
+    )
     insist(tab)
     expect entry(home, home.ann, scooter).mine is none
 

@@ -18,7 +18,7 @@ with scenarios
 
 // All that a refused press has to leave alone.
 fn saved(home: Household) -> (List<Entry>, List<Text>) {
-  (home.ann.send(Server.entries.list(home.id)), deeds(home))
+  (home.ann.send(Server.entries.list(home.id)), deeds(home, home.ann))
 }
 
 test "either parent gets the other's ages and exceptions, and none of their notes" {
@@ -48,7 +48,7 @@ test "either parent gets the other's ages and exceptions, and none of their note
 
     expect entry(home, author, scooter).mine == original
     expect follower.send(Server.answers.differences(home.id)).is_empty()
-    expect deeds(home)[..2]
+    expect deeds(home, home.ann)[..2]
       == [followers_name, authors_name].map(name => "{name} answered “Ride a scooter”")
   })
 }
@@ -110,8 +110,7 @@ test "a press from an old screen is refused with the reason, and saves nothing" 
 test "it doesn't make an allergy forgotten, whether or not Tom has an exception for that child" {
   play(() => {
     Siblings { home, mia, peanuts: original, .. } = allergic_mia()
-    reword(home, home.nia, original, "Eat peanuts")
-    peanuts = entry(home, home.nia, original).question
+    peanuts = reword(home, home.nia, original, "Eat peanuts")
     give(home, home.tom, peanuts, Answer {
       limits: years(1, 3),
       exceptions: if each(false, true) { [exception(mia, years(0, 0))] } else { [] },
@@ -138,7 +137,7 @@ test "a press that races both parents' own saves undoes neither" {
 
     left = entry(home, home.ann, scooter)
     expect left.theirs == second
-    expect deeds(home).count(it => it == "Ann answered “Ride a scooter”") == 1
+    expect deeds(home, home.ann).count(it => it == "Ann answered “Ride a scooter”") == 1
     if replies[0].body.contains("excepted") {
       expect left.mine == if replies[0].body.contains(`"108"`) { second } else { first }
     } else {

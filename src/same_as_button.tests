@@ -43,7 +43,7 @@ test "Ann goes along with Tom in one press, and doesn't follow his later change"
       == ["Only with an adult", "Alone from 8, on Mar 1, 2029", "“Helmet on” – Tom"]
     expect told(home, leo, scooter)[0] == "Not yet"
     expect tab.texts(css("nav a:has(.count)")) == ["To answer 1"]
-    expect deeds(home)[0] == "Ann answered “Ride a scooter”"
+    expect deeds(home, home.ann)[0] == "Ann answered “Ride a scooter”"
     tab.click("Differences")
     expect tab.is_visible("You agree on everything that you've both answered.")
 
@@ -261,6 +261,6 @@ test "a press whose reply is lost is saved once, and she's still told the ages" 
       30s,
       () => tab.screen().contains("with an adult from 5, alone from 8"),
     )
-    expect deeds(home).count(it => it.starts_with("Ann answered")) == 1
+    expect deeds(home, home.ann).count(it => it.starts_with("Ann answered")) == 1
   })
 }

@@ -196,7 +196,7 @@ test "while she's being asked, a rewording or her own change elsewhere isn't sav
     choose(tab, "Never", "Never")
     tab.click("Save answer")
     if is_reworded {
-      reword(home, home.nia, scooter, "Ride a motorbike")
+      _ = reword(home, home.nia, scooter, "Ride a motorbike")
     } else {
       make_exception(home, home.ann, scooter, exception(leo, years(0, 0)))
     }

@@ -1,14 +1,13 @@
 // Scenes in which a parent answers through the page.
-import calls { Seen }
+import calls
 import test_tabs { css }
 import server/scenarios { wait }
 import ../share/exceptions { Answer }
 import ../share/rulings { years }
 import ./answers
-import ./household { add_question, answer, entry, okafors, reword }
+import ./household { add_question, answer, entry, okafors, reword, set_put_away }
 import ./main { play }
 import ./pages { choose, to_answer }
-import ./questions
 
 with scenarios
 
@@ -21,7 +20,7 @@ test "a parent is shown, and counted, only the questions that await them" with t
     _ = household.add_child(home, "Mia", "2021-01-01")
     answer(home, home.ann, done, years(3, 9))
     answer(home, home.tom, scooter, years(4, 8))
-    home.nia.send(Server.questions.set_put_away(home.id, Seen.of(gone), true))
+    set_put_away(home, home.nia, gone, true)
 
     tab = to_answer(home, home.ann)
     expect tab.texts(css("article h2")) == ["Ride a scooter", "Swim"]
@@ -60,7 +59,7 @@ test "a parent is stopped if the question is reworded while they choose" with te
     scooter = add_question(home, "Ride a scooter")
     tab = to_answer(home, home.ann)
     tab.type("With an adult", "From 4")
-    reword(home, home.nia, scooter, "Ride a motorbike")
+    _ = reword(home, home.nia, scooter, "Ride a motorbike")
     wait(3s)
     choose(tab, "From 4", "From 8")
     tab.click("Save answer")
@@ -74,7 +73,7 @@ test "ages that were chosen before a rewording don't come back after a reload" w
     scooter = add_question(home, "Ride a scooter")
     tab = to_answer(home, home.ann)
     choose(tab, "From 4", "From 6")
-    reword(home, home.nia, scooter, "Ride a motorbike")
+    _ = reword(home, home.nia, scooter, "Ride a motorbike")
     tab.reload()
     tab.click("Save answer")
     expect entry(home, home.ann, scooter).mine is none

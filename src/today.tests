@@ -4,10 +4,9 @@ import server/scenarios { becomes_true, move_clock, wait }
 import ../share/rulings { years }
 import ./account { joined }
 import ./families
-import ./household { Household, add_child, add_question, answer, okafors, settle }
+import ./household { Household, add_child, add_question, answer, okafors, set_put_away, settle }
 import ./main { play }
 import ./pages { today_of }
-import ./questions
 
 with scenarios
 
@@ -144,7 +143,7 @@ test "an open screen follows the parents' answers, and shows their notes" with t
     expect becomes_true(3s, () => group(tab, :with_adult) == ["Ride a scooter"])
     expect tab.texts(css(".note")) == ["“Helmet on” – Tom"]
 
-    home.ann.send(Server.questions.set_put_away(home.id, Seen.of(scooter), true))
+    set_put_away(home, home.ann, scooter, true)
     expect becomes_true(3s, () => tab.count(css("main li")) == 0)
   })
 }

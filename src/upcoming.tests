@@ -1,9 +1,8 @@
-import calls { Seen }
 import test_tabs { css }
 import server/scenarios
 import ../share/ages { day }
 import ../share/rulings { years }
-import ./household { add_child, add_question, answer, okafors, settle }
+import ./household { add_child, add_question, answer, okafors, set_put_away, settle }
 import ./main { play }
 
 // A scene starts on 2027-03-01.
@@ -16,13 +15,7 @@ test "what opens up is listed by day, as far ahead as is asked" with scenarios, 
 
     // Neither of these will open.
     answer(home, home.ann, add_question(home, "Chew gum"), years(4, 6))
-    home.nia.send(
-      Server.questions.set_put_away(
-        home.id,
-        Seen.of(settle(home, "Ski", years(4, 6), years(4, 6))),
-        true,
-      )
-    )
+    set_put_away(home, home.nia, settle(home, "Ski", years(4, 6), years(4, 6)), true)
 
     tab = home.tom.open_tab("/books/{home.id}/coming-up")
     expect tab.texts(css("article hgroup > *")) == [
