@@ -5,7 +5,7 @@ import email { Email }
 import server/scenarios { TestClient }
 import ../share/ages { day }
 import ../share/exceptions { Answer, Exception, Exceptions, NoteText }
-import ../share/rulings { Limits, years }
+import ../share/rulings { Limits, Verdict, years }
 import ../share/topics { Topic }
 import ./account { address_of, joined }
 import ./answers { Asked, Copied, Offer }
@@ -17,6 +17,7 @@ import ./invitations { Role }
 import ./proposals { Proposal }
 import ./questions { Question }
 import ./state
+import ./today { Line }
 
 // Ann and Tom are the parents, and Nia is their nanny.
 pub data Household { id: Text, ann: TestClient, tom: TestClient, nia: TestClient }
@@ -175,21 +176,30 @@ pub fn settle(home: Household, wording: state.Wording, anns: Limits, toms: Limit
   question
 }
 
-// On a scene's first day, Mia turns six and Leo is three.
+// On a scene's first day, Mia turns six and Leo is three. He's added first, so that a list in the
+// order of their ids doesn't pass for one that has the oldest first.
+pub fn mia_and_leo() -> (Household, Child, Child) {
+  home = okafors()
+  leo = add_child(home, "Leo", "2023-09-10")
+  (home, add_child(home, "Mia", "2021-03-01"), leo)
+}
+
 pub data Siblings { home: Household, mia: Child, leo: Child, scooter: Question, peanuts: Question }
 
+// The same, with two questions.
 pub fn unanswered_siblings() -> Siblings {
-  home = okafors()
+  (home, mia, leo) = mia_and_leo()
   Siblings {
-    mia: add_child(home, "Mia", "2021-03-01"),
-    leo: add_child(home, "Leo", "2023-09-10"),
     scooter: add_question(home, "Ride a scooter"),
     peanuts: add_question(home, "Eat peanut butter"),
     home,
+    mia,
+    leo,
   }
 }
 
-// The same, once both parents have answered both questions.
+// The same, once both parents have answered both. Mia may ride only with an adult, and Leo may not
+// yet.
 pub fn siblings() -> Siblings {
   book = unanswered_siblings()
   Siblings { home, scooter, peanuts, .. } = book
@@ -210,4 +220,18 @@ pub fn allergic_mia() -> Siblings {
 // The history's lines, newest first.
 pub fn deeds(home: Household, parent: TestClient) -> List<Text> {
   parent.send(Server.history.page(home.id, none)).events.map(it => "{it.by} {it.deed}")
+}
+
+// Each child whom the nanny can pick, oldest first, with today's answer to this question.
+pub fn verdicts(home: Household, question: Question) -> List<(Text, Verdict)> {
+  todays_lines(home, question).map(((name, line)) => (name, line.verdict))
+}
+
+pub fn todays_lines(home: Household, question: Question) -> List<(Text, Line)> {
+  home.nia.send(Server.children.list(home.id)).flat_map(child => {
+    lines = home.nia.send(Server.today.sheet(home.id, child.id)).lines
+    lines
+      .filter(it => it.entry.question.id == question.id)
+      .map(it => (Text(child.details.name), it))
+  })
 }

@@ -3,54 +3,38 @@ import calls { Edit, Seen }
 import time { Date }
 import server/scenarios { TestClient }
 import ../share/ages { day }
-import ../share/rulings { Verdict, years }
-import ./children { Child, Details }
-import ./household { Household, add_child, edit_child, okafors, proposed, settle }
+import ./children { Details }
+import ./household { Household, Siblings, edit_child, proposed, siblings, todays_lines, verdicts }
 import ./main { play }
 import ./proposals
+import ./questions { Question }
 import ./state { Name }
-import ./today
 
 with scenarios
 
-// On 2027-03-01, Mia may ride only with an adult, and Leo may not yet.
-pub fn with_a_scooter() -> (Household, Child, Child) {
-  home = okafors()
-  _ = settle(home, "Ride a scooter", years(3, 4), years(5, 8))
-  (home, add_child(home, "Mia", "2021-03-01"), add_child(home, "Leo", "2023-09-10"))
-}
-
-// Each child whom the nanny can pick, with the answer to the book's first question.
-pub fn told_to_nanny(home: Household) -> List<(Text, Verdict)> {
-  home.nia.send(Server.children.list(home.id)).map(child => {
-    sheet = home.nia.send(Server.today.sheet(home.id, child.id))
-    (Text(child.details.name), sheet.lines[0].verdict)
-  })
-}
-
 test "one parent can't let a child ride alone by moving her birthday back" {
   play(() => {
-    (home, mia, _) = with_a_scooter()
+    Siblings { home, mia, scooter, .. } = siblings()
     edit_child(home, home.ann, mia, "Mia", "2012-03-01")
-    expect told_to_nanny(home) == [("Mia", :with_adult), ("Leo", :not_yet)]
+    expect verdicts(home, scooter) == [("Mia", :with_adult), ("Leo", :not_yet)]
   })
 }
 
 test "one parent can't give a child an older one's answers by a change of names" {
   play(() => {
-    (home, mia, leo) = with_a_scooter()
+    Siblings { home, mia, leo, scooter, .. } = siblings()
     home.ann.send(Server.children.remove(home.id, Seen.of(leo)))
     edit_child(home, home.ann, mia, "Leo", "2021-03-01")
-    expect told_to_nanny(home) == [("Mia", :with_adult)]
+    expect verdicts(home, scooter) == [("Mia", :with_adult)]
   })
 }
 
 test "one parent can't remove a child and add her again as older" {
   play(() => {
-    (home, mia, _) = with_a_scooter()
+    Siblings { home, mia, scooter, .. } = siblings()
     home.ann.send(Server.children.remove(home.id, Seen.of(mia)))
     home.ann.send(Server.children.add(home.id, Details { name: "Mia", born: day("2012-03-01") }))
-    expect told_to_nanny(home) == [("Leo", :not_yet)]
+    expect verdicts(home, scooter) == [("Leo", :not_yet)]
   })
 }
 
@@ -115,9 +99,8 @@ fn try_step(home: Household, parent: TestClient, step: Step) {
 
 // For each name that the nanny can pick, the day from which she's told that the child may ride with
 // an adult, and may ride alone. That's today if they already may.
-fn first_days(home: Household) -> Map<Text, (Date, Date)> {
-  Map.of(home.nia.send(Server.children.list(home.id)), child => {
-    line = copy home.nia.send(Server.today.sheet(home.id, child.id)).lines[0]
+fn first_days(home: Household, scooter: Question) -> Map<Text, (Date, Date)> {
+  Map.of(todays_lines(home, scooter), ((name, line)) => {
     (today, next) = (day("2027-03-01"), line.next?.on)
     days = match (line.verdict, next) {
       (:alone, _) => (today, today)
@@ -126,7 +109,7 @@ fn first_days(home: Household) -> Map<Text, (Date, Date)> {
       else => panic("both parents gave ages")
     }
 
-    (Text(child.details.name), days)
+    (name, days)
   })
 }
 
@@ -136,11 +119,11 @@ test "whatever one parent does alone, no child is allowed anything sooner" (
 ) {
   set_time_limit(4m)
   play(() => {
-    (home, _, _) = with_a_scooter()
+    Siblings { home, scooter, .. } = siblings()
     for step in steps {
-      before = first_days(home)
+      before = first_days(home, scooter)
       try_step(home, if is_ann { home.ann } else { home.tom }, step)
-      for name, (with_adult, alone) in first_days(home) {
+      for name, (with_adult, alone) in first_days(home, scooter) {
         expect before.get(name) is some(earlier) and with_adult >= earlier.0 and alone >= earlier.1
       }
     }

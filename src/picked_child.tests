@@ -3,9 +3,9 @@
 import calls { Seen }
 import test_tabs { BrowserTab, css }
 import server/scenarios { wait }
-import ./children { Child }
+import ./children
 import ./families
-import ./household { Household, add_child, add_question, edit_child, okafors }
+import ./household { Household, Siblings, add_child, edit_child, unanswered_siblings }
 import ./main { play }
 import ./state
 
@@ -59,17 +59,10 @@ fn headings(tab: BrowserTab) -> List<Text> {
   tab.texts(css("h1")).filter(it => it.starts_with("May "))
 }
 
-// Mia is the older.
-fn with_mia_and_leo() -> (Household, Child) {
-  home = okafors()
-  _ = (add_question(home, "Pour a drink"), add_child(home, "Leo", "2023-09-10"))
-  (home, add_child(home, "Mia", "2021-03-01"))
-}
-
 test "Today stays with a child until another is picked" (steps: Steps) with test_tabs {
   set_time_limit(5m)
   play(() => {
-    (home, _) = with_mia_and_leo()
+    home = unanswered_siblings().home
     tab = home.nia.open_tab("/books/{home.id}")
     var name = "Mia"
     for number, step in steps {
@@ -85,7 +78,7 @@ test "Today stays with a child until another is picked" (steps: Steps) with test
         )
       }
 
-      expect headings(tab) == ["May {name}…"] and tab.is_visible("Pour a drink")
+      expect headings(tab) == ["May {name}…"] and tab.is_visible("Ride a scooter")
     }
   })
 }
@@ -93,7 +86,7 @@ test "Today stays with a child until another is picked" (steps: Steps) with test
 test "once its child is removed, Today shows nobody's answers until it's asked to" with test_tabs {
   set_time_limit(2m)
   play(() => {
-    (home, mia) = with_mia_and_leo()
+    Siblings { home, mia, .. } = unanswered_siblings()
     tab = home.nia.open_tab("/books/{home.id}")
     home.ann.send(Server.children.remove(home.id, Seen.of(mia)))
     wait(3s)
@@ -107,7 +100,7 @@ test "once its child is removed, Today shows nobody's answers until it's asked t
 
 test "each book has its own child, and so has each tab" with test_tabs {
   play(() => {
-    (home, _) = with_mia_and_leo()
+    home = unanswered_siblings().home
     other = Household { ..home, id: home.ann.send(Server.families.start("The Lees", "UTC")) }
     _ = add_child(other, "Kit", "2020-01-01")
     tab = home.ann.open_tab("/books/{home.id}")
@@ -124,19 +117,19 @@ test "each book has its own child, and so has each tab" with test_tabs {
 
 test "the search and the focus stay while another child is picked" with test_tabs {
   play(() => {
-    (home, _) = with_mia_and_leo()
+    home = unanswered_siblings().home
     tab = home.nia.open_tab("/books/{home.id}")
     selected = css("[role=tab][aria-selected=true]")
-    tab.type("Search", "drink")
+    tab.type("Search", "scooter")
     tab.press_in(selected, "right")
     expect headings(tab) == ["May Leo…"] and tab.is_focused(selected)
-    expect tab.value("Search") == "drink"
+    expect tab.value("Search") == "scooter"
   })
 }
 
 test "Back leaves Today in one press, though its address has gained a child" with test_tabs {
   play(() => {
-    (home, mia) = with_mia_and_leo()
+    Siblings { home, mia, .. } = unanswered_siblings()
     tab = home.nia.open_tab("/books")
     tab.click("Open The Okafors")
     expect tab.address() == "/books/{home.id}?child={mia.id}"

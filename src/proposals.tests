@@ -4,10 +4,11 @@ import test_tabs { BrowserTab, css }
 import server/scenarios { kill, move_clock, start, wait }
 import ../share/ages { day }
 import ./children { Child }
-import ./household { Household, add_child, agree, deeds, edit_child, proposed }
+import ./household {
+  Household, Siblings, add_child, agree, deeds, edit_child, proposed, siblings, verdicts,
+}
 import ./leaving
 import ./main { play }
-import ./overruling { told_to_nanny, with_a_scooter }
 
 with scenarios
 
@@ -19,7 +20,7 @@ fn in_book(home: Household) -> List<Text> {
 
 test "an earlier birthday waits for the other parent, and nobody else can agree to it" {
   play(() => {
-    (home, mia, _) = with_a_scooter()
+    Siblings { home, mia, scooter, .. } = siblings()
     edit_child(home, home.ann, mia, "Mia", "2012-03-01")
     kill()
     start([])
@@ -33,10 +34,10 @@ test "an earlier birthday waits for the other parent, and nobody else can agree 
       and e.code == "changed_elsewhere"
     expect home.nia.send(Server.proposals.agree(home.id, Seen.of(toms))) fails e
       and e.kind is :forbidden
-    expect told_to_nanny(home) == [("Mia", :with_adult), ("Leo", :not_yet)]
+    expect verdicts(home, scooter) == [("Mia", :with_adult), ("Leo", :not_yet)]
 
     home.tom.send(Server.proposals.agree(home.id, Seen.of(toms)))
-    expect told_to_nanny(home) == [("Mia", :alone), ("Leo", :not_yet)]
+    expect verdicts(home, scooter) == [("Mia", :alone), ("Leo", :not_yet)]
     expect proposed(home, home.tom).is_empty()
     expect deeds(home, home.ann)[..2] == [
       "Tom agreed to change Mia's birthday from 1 March 2021 to 1 March 2012",
@@ -47,7 +48,7 @@ test "an earlier birthday waits for the other parent, and nobody else can agree 
 
 test "a proposal that was replaced can't be agreed to, even if it has been made again" {
   play(() => {
-    (home, mia, _) = with_a_scooter()
+    Siblings { home, mia, .. } = siblings()
     edit_child(home, home.ann, mia, "Mia", "2021-02-01")
     read_by_tom = Seen.of(proposed(home, home.tom)[0])
     for born in ["2012-03-01", "2021-02-01"] {
@@ -67,7 +68,7 @@ test "a proposal that was replaced can't be agreed to, even if it has been made 
 
 test "a new child who is proposed again has one proposal, which is the newer" {
   play(() => {
-    (home, _, _) = with_a_scooter()
+    home = siblings().home
     home.ann.send(Server.children.add(home.id, details("Ada", "2025-05-05")))
     home.tom.send(Server.children.add(home.id, details("ADA ", "2025-06-06")))
     expect proposed(home, home.ann).map(it => (it.by, it.was, it.details))
@@ -77,10 +78,10 @@ test "a new child who is proposed again has one proposal, which is the newer" {
 
 test "a later birthday applies at once, and ends that child's proposal" {
   play(() => {
-    (home, mia, leo) = with_a_scooter()
+    Siblings { home, mia, leo, scooter, .. } = siblings()
     edit_child(home, home.ann, mia, "Mia", "2012-03-01")
     edit_child(home, home.tom, mia, "Mia", "2022-09-01")
-    expect told_to_nanny(home) == [("Mia", :not_yet), ("Leo", :not_yet)]
+    expect verdicts(home, scooter) == [("Mia", :not_yet), ("Leo", :not_yet)]
     expect proposed(home, home.ann).is_empty()
     expect deeds(home, home.ann)[..2] == [
       "Tom ended the proposal to change Mia's birthday from 1 March 2021 to 1 March 2012",
@@ -96,10 +97,10 @@ test "a later birthday applies at once, and ends that child's proposal" {
 
 test "removing a child ends their proposal, and no other" {
   play(() => {
-    (home, mia, leo) = with_a_scooter()
+    Siblings { home, mia, leo, .. } = siblings()
     edit_child(home, home.ann, mia, "Mia", "2012-03-01")
-    edit_child(home, home.ann, leo, "Leon", "2023-09-10")
     read_by_tom = Seen.of(proposed(home, home.tom)[0])
+    edit_child(home, home.ann, leo, "Leon", "2023-09-10")
     home.ann.send(Server.children.remove(home.id, Seen.of(mia)))
     expect home.tom.send(Server.proposals.agree(home.id, read_by_tom)) fails e
       and e.kind is :not_found
@@ -109,7 +110,7 @@ test "removing a child ends their proposal, and no other" {
 
 test "agreeing is refused once another child has the name" {
   play(() => {
-    (home, mia, leo) = with_a_scooter()
+    Siblings { home, mia, leo, .. } = siblings()
     home.ann.send(Server.children.remove(home.id, Seen.of(mia)))
     home.ann.send(Server.children.add(home.id, details("Mia", "2012-03-01")))
     expect in_book(home) == ["Leo 2023-09-10"]
@@ -122,7 +123,7 @@ test "agreeing is refused once another child has the name" {
 
 test "agreeing is refused once a new birthday would make the child 19, but a new name isn't" {
   play(() => {
-    (home, mia, _) = with_a_scooter()
+    Siblings { home, mia, .. } = siblings()
     zed = add_child(home, "Zed", "2008-03-02")
     edit_child(home, home.ann, mia, "Mia", "2008-03-02")
     edit_child(home, home.tom, zed, "Zedekiah", "2008-03-02")
@@ -136,7 +137,7 @@ test "agreeing is refused once a new birthday would make the child 19, but a new
 
 test "a parent's leaving ends every proposal, and the other's changes then apply at once" {
   play(() => {
-    (home, mia, _) = with_a_scooter()
+    Siblings { home, mia, .. } = siblings()
     home.ann.send(Server.children.add(home.id, details("Ada", "2025-05-05")))
     edit_child(home, home.tom, mia, "Amelia", "2021-03-01")
     home.tom.send(Server.leaving.leave(home.id))
@@ -151,7 +152,7 @@ test "a parent's leaving ends every proposal, and the other's changes then apply
 
 test "a nanny's leaving ends no proposal" {
   play(() => {
-    (home, mia, _) = with_a_scooter()
+    Siblings { home, mia, .. } = siblings()
     edit_child(home, home.ann, mia, "Amelia", "2021-03-01")
     home.nia.send(Server.leaving.leave(home.id))
     expect proposed(home, home.tom).size == 1 and deeds(home, home.ann)[0] == "Nia left the family"
@@ -160,7 +161,7 @@ test "a nanny's leaving ends no proposal" {
 
 test "if a proposal is replaced just as it's agreed to, only what was read can be saved" {
   play(() => {
-    (home, mia, _) = with_a_scooter()
+    Siblings { home, mia, .. } = siblings()
     edit_child(home, home.ann, mia, "Mia", "2021-02-01")
     older = Edit.of(mia.details, details("Mia", "2012-03-01"))
     racing = [
@@ -184,7 +185,7 @@ fn cards(tab: BrowserTab) -> List<Text> { tab.texts(css(".proposal :is(h3, dd, b
 test "both parents see a proposal under Family, where the other has a count and agrees"
     with test_tabs {
   play(() => {
-    (home, _, _) = with_a_scooter()
+    home = siblings().home
     address = "/books/{home.id}/family"
     (anns, toms) = (home.ann.open_tab(address), home.tom.open_tab(address))
     anns.click("Edit Mia")
@@ -203,14 +204,14 @@ test "both parents see a proposal under Family, where the other has a count and 
     toms.click("Agree to a change for Mia")
     expect cards(toms).is_empty() and family_tab(toms) == "Family"
     nias.click("Today")
-    expect nias.texts(css(".is-alone li a")) == ["Ride a scooter"]
+    expect nias.texts(css(".is-alone li a")) == ["Eat peanut butter", "Ride a scooter"]
   })
 }
 
 test "a press on Agree is stopped if the proposal was replaced on the screen, and it's declined"
     with test_tabs {
   play(() => {
-    (home, mia, _) = with_a_scooter()
+    Siblings { home, mia, .. } = siblings()
     edit_child(home, home.ann, mia, "Mia", "2021-02-01")
     tab = home.tom.open_tab("/books/{home.id}/family")
     edit_child(home, home.ann, mia, "Mia", "2012-03-01")
@@ -229,7 +230,7 @@ test "a press on Agree is stopped if the proposal was replaced on the screen, an
 
 test "a parent withdraws a new child, which a nanny can't" with test_tabs {
   play(() => {
-    (home, _, _) = with_a_scooter()
+    home = siblings().home
     tab = home.ann.open_tab("/books/{home.id}/family")
     tab.type("Child's name", "Ada")
     tab.type("Child's birthday", "2025-05-05")
@@ -252,7 +253,7 @@ test "a parent withdraws a new child, which a nanny can't" with test_tabs {
 
 test "a decline that arrives late doesn't end a newer proposal" {
   play(() => {
-    (home, mia, _) = with_a_scooter()
+    Siblings { home, mia, .. } = siblings()
     edit_child(home, home.ann, mia, "Mia", "2012-03-01")
     read_by_tom = Seen.of(proposed(home, home.tom)[0])
     edit_child(home, home.ann, mia, "Mia", "2021-02-01")

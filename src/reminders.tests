@@ -4,26 +4,17 @@ import tasks
 import test_tabs { css }
 import server/scenarios { kill, start, wait }
 import ../share/exceptions { Answer }
-import ../share/rulings { Verdict, years }
+import ../share/rulings { years }
 import ./children { Child }
 import ./household {
-  Household, Siblings, agree, allergic_mia, answer, brought_in, edit_child, entry, exception, give,
-  giving, make_exception, reword, set_put_away, siblings,
+  Siblings, agree, allergic_mia, answer, brought_in, edit_child, entry, exception, give, giving,
+  make_exception, reword, set_put_away, siblings, verdicts,
 }
 import ./main { play }
 import ./pages { choose, page_of, to_answer }
-import ./questions { Question }
-import ./today
+import ./questions
 
 with scenarios
-
-// The oldest child's comes first.
-fn verdicts(home: Household, question: Question) -> List<Verdict> {
-  home.nia.send(Server.children.list(home.id)).flat_map(child => {
-    lines = home.nia.send(Server.today.sheet(home.id, child.id)).lines
-    lines.filter(it => it.entry.question.id == question.id).map(it => it.verdict)
-  })
-}
 
 test "fixing a typo doesn't make an allergy forgotten" with test_tabs {
   play(() => {
@@ -40,13 +31,13 @@ test "fixing a typo doesn't make an allergy forgotten" with test_tabs {
     choose(tab, "From 1", "From 3")
     tab.click("Save answer")
     expect tab.has_text(css("form"), "Make an exception for Mia, or say that none is needed.")
-    expect verdicts(home, peanuts) == [:ask_first, :ask_first]
+    expect verdicts(home, peanuts) == [("Mia", :ask_first), ("Leo", :ask_first)]
 
     tab.click("Make an exception for Mia")
     expect tab.value("With an adult for Mia") == ""
     choose(tab, "Never", "Never", whose: " for Mia")
     tab.click("Save answer")
-    expect verdicts(home, peanuts) == [:not_ever, :alone]
+    expect verdicts(home, peanuts) == [("Mia", :not_ever), ("Leo", :alone)]
 
     tab.visit("/books/{home.id}/questions/{peanuts.id}")
     tab.click("Take back my answer")
@@ -56,7 +47,7 @@ test "fixing a typo doesn't make an allergy forgotten" with test_tabs {
     choose(tab, "From 1", "From 3")
     tab.click("Mia needs no exception")
     tab.click("Save answer")
-    expect verdicts(home, peanuts) == [:alone, :alone]
+    expect verdicts(home, peanuts) == [("Mia", :alone), ("Leo", :alone)]
     expect tab.count(css("legend")) == 0 and entry(home, home.ann, peanuts).reminders.is_empty()
   })
 }
@@ -131,7 +122,7 @@ test "each reminded child takes a decision of their own, from their own parent" 
     excepting = Answer { ..plain, exceptions: [exception(mia, years(none, none))] }
     expect give(home, home.ann, peanuts, excepting) fails e and e.message.contains("Leo")
     give(home, home.ann, peanuts, excepting, need_none: [leo])
-    expect verdicts(home, peanuts) == [:not_ever, :alone]
+    expect verdicts(home, peanuts) == [("Mia", :not_ever), ("Leo", :alone)]
   })
 }
 
@@ -151,7 +142,7 @@ test "a reminder follows a new name, outlasts a spell put away, and goes with it
     home.tom.send(Server.children.remove(home.id, Seen.of(amelia)))
     set_put_away(home, home.nia, peanuts, false)
     answer(home, home.ann, peanuts, years(1, 3))
-    expect verdicts(home, peanuts) == [:alone]
+    expect verdicts(home, peanuts) == [("Leo", :alone)]
   })
 }
 
@@ -169,7 +160,7 @@ test "a leaving parent's exceptions and reminders go with them, and the other's 
     tab.click("Leave this family")
     expect tab.has_text(css("dialog"), "with your exceptions and reminders")
     tab.click("Leave")
-    expect verdicts(home, peanuts) == [:ask_first, :ask_first]
+    expect verdicts(home, peanuts) == [("Mia", :ask_first), ("Leo", :ask_first)]
 
     eve = brought_in(home.tom, home.id, "Eve", :parent)
     for question in [scooter, peanuts] {
@@ -178,7 +169,7 @@ test "a leaving parent's exceptions and reminders go with them, and the other's 
     }
 
     answer(home, eve, peanuts, years(1, 3))
-    expect verdicts(home, peanuts) == [:alone, :not_yet]
+    expect verdicts(home, peanuts) == [("Mia", :alone), ("Leo", :not_yet)]
     expect entry(home, home.tom, scooter).reminders == [mia.id]
   })
 }

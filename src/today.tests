@@ -4,16 +4,17 @@ import server/scenarios { becomes_true, move_clock, wait }
 import ../share/rulings { years }
 import ./account { joined }
 import ./families
-import ./household { Household, add_child, add_question, answer, okafors, set_put_away, settle }
+import ./household {
+  Household, add_child, add_question, answer, mia_and_leo, okafors, set_put_away, settle,
+}
 import ./main { play }
 import ./pages { today_of }
 
 with scenarios
 
-// On 2027-03-01, Mia is six that day and Leo is three.
+// Mia has a question under each of the five answers.
 fn full_book() -> Household {
-  home = okafors()
-  _ = (add_child(home, "Leo", "2023-09-10"), add_child(home, "Mia", "2021-03-01"))
+  (home, _, _) = mia_and_leo()
   _ = settle(home, "Pour a drink", years(2, 6), years(3, 4))
   _ = settle(home, "Ride a scooter", years(4, 10), years(6, 8))
   _ = settle(home, "Swim in the sea", years(3, none), years(2, 12))
