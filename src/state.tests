@@ -290,10 +290,14 @@ test "only the family writes in its history" {
   expect not is_allowed("sol", db => db.history.put(("okafors", "2"), event_by("sol")))
 }
 
+fn may_save(before: State, user_id: Str, question: Question, id: Str = "scooter") -> Bool {
+  is_allowed_from(before, user_id, db => db.put_question("okafors", id, question))
+}
+
 test "only the family changes its questions" {
   trees = Question { wording: "Climb trees", topic: :play }
-  expect is_allowed(each("ann", "nia"), db => db.put_question("okafors", "trees", trees))
-  expect not is_allowed("sol", db => db.put_question("okafors", each("trees", "scooter"), trees))
+  expect may_save(sample(), each("ann", "nia"), trees, id: "trees")
+  expect not may_save(sample(), "sol", trees, id: each("trees", "scooter"))
   expect not is_allowed(
     "ann",
     db => db.questions.put(("okafors", "trees"), Private("solos", trees)),
@@ -304,41 +308,42 @@ test "a question isn't removed from a book that's still there" {
   expect not is_allowed("ann", db => db.questions.remove(("okafors", "scooter")))
 }
 
-fn may_save(user_id: Str, question: Question, id: Str = "scooter") -> Bool {
-  is_allowed(user_id, db => db.put_question("okafors", id, question))
-}
-
 test "neither parent can change the other's answer, and nor can anyone else" {
   (seat, parent, other) = each((Seat.first, "ann", "tom"), (Seat.second, "tom", "ann"))
   var changed = scooter()
   changed.answers.set(seat, each(none, some(Answer { limits: years(0, 0) })))
-  expect may_save(parent, changed)
-  expect not may_save(other, changed) and not may_save("nia", changed)
+  expect may_save(sample(), parent, changed)
+  expect not may_save(sample(), other, changed) and not may_save(sample(), "nia", changed)
 }
 
 test "a new question can't come with someone else's answer" {
-  expect not may_save(each("ann", "tom", "nia"), scooter(), id: "another")
+  expect not may_save(sample(), each("ann", "tom", "nia"), scooter(), id: "another")
 }
 
 test "rewording a question clears both answers" {
   var reworded = Question { ..scooter(), wording: "Ride a bike" }
-  expect not may_save("ann", reworded)
+  expect not may_save(sample(), "ann", reworded)
   reworded.answers.second = none
-  expect not may_save("ann", reworded)
+  expect not may_save(sample(), "ann", reworded)
   reworded.answers.first = none
-  expect may_save(each("ann", "nia"), reworded)
+  expect may_save(sample(), each("ann", "nia"), reworded)
 }
 
 test "a question that's put away keeps its words and its answers" {
-  expect may_save("nia", Question { ..ski(), is_put_away: false }, id: "ski")
-  expect may_save("nia", Question { ..scooter(), is_put_away: true })
+  expect may_save(sample(), "nia", Question { ..ski(), is_put_away: false }, id: "ski")
+  expect may_save(sample(), "nia", Question { ..scooter(), is_put_away: true })
 
   // Ann could do either of these to a question that's in use.
   var answered = Question { ..ski(), is_put_away: each(true, false) }
   reworded = Question { ..answered, wording: "Skate", answers: BySeat {} }
   answered.answers.first = each(none, some(Answer { limits: years(0, 0) }))
-  expect not may_save("ann", answered, id: "ski") and not may_save("ann", reworded, id: "ski")
-  expect not may_save("ann", Question { ..answered, wording: scooter().wording, is_put_away: true })
+  expect not may_save(sample(), "ann", answered, id: "ski")
+    and not may_save(sample(), "ann", reworded, id: "ski")
+  expect not may_save(sample(), "ann", Question {
+    ..answered,
+    wording: scooter().wording,
+    is_put_away: true,
+  })
 }
 
 fn never_for(child_id: Str) -> Exception { Exception { child_id, limits: years(none, none) } }
@@ -359,10 +364,6 @@ fn with_exceptions() -> State {
   db
 }
 
-fn may_resave(user_id: Str, question: Question, id: Str = "scooter") -> Bool {
-  is_allowed_from(with_exceptions(), user_id, db => db.put_question("okafors", id, question))
-}
-
 test "only its parent can change or end an exception, and not while its question is put away" {
   changes: List<Exceptions> = [
     [never_for("leo")],
@@ -371,16 +372,16 @@ test "only its parent can change or end an exception, and not while its question
   ]
 
   for made in changes {
-    expect may_resave("tom", with_toms(scooter(), made))
-    expect not may_resave(each("ann", "nia"), with_toms(scooter(), made))
-    expect not may_resave("tom", with_toms(ski(), made), id: "ski")
+    expect may_save(with_exceptions(), "tom", with_toms(scooter(), made))
+    expect not may_save(with_exceptions(), each("ann", "nia"), with_toms(scooter(), made))
+    expect not may_save(with_exceptions(), "tom", with_toms(ski(), made), id: "ski")
   }
 }
 
 test "an exception is only made for a child in the book, and by its own parent" {
-  expect may_save("tom", with_toms(scooter(), [never_for("mia")]))
-  expect not may_save("ann", with_toms(scooter(), [never_for("mia")]))
-  expect not may_save("tom", with_toms(scooter(), [never_for("leo")]))
+  expect may_save(sample(), "tom", with_toms(scooter(), [never_for("mia")]))
+  expect not may_save(sample(), "ann", with_toms(scooter(), [never_for("mia")]))
+  expect not may_save(sample(), "tom", with_toms(scooter(), [never_for("leo")]))
 }
 
 // Has Ann remove Mia, and leave the two questions like this.
@@ -423,17 +424,17 @@ fn with_reminders() -> State {
 
 test "each cleared exception leaves its own parent a reminder, and nothing else does" {
   bike = Question { ..scooter(), wording: "Ride a bike" }
-  expect may_resave("nia", reminding_tom(bike, ["mia", "leo"]))
-  expect not may_resave("nia", reminding_tom(bike, ["mia"]))
-  expect not may_resave("tom", Question {
+  expect may_save(with_exceptions(), "nia", reminding_tom(bike, ["mia", "leo"]))
+  expect not may_save(with_exceptions(), "nia", reminding_tom(bike, ["mia"]))
+  expect not may_save(with_exceptions(), "tom", Question {
     ..scooter(),
     answers: BySeat { first: scooter().answers.first },
   })
 
   var misplaced = reminding_tom(bike, ["mia", "leo"])
   misplaced.reminders.first = ["mia"]
-  expect not may_resave("nia", misplaced)
-  expect not may_save("nia", reminding_tom(bike, ["mia"]), id: each("scooter", "another"))
+  expect not may_save(with_exceptions(), "nia", misplaced)
+  expect not may_save(sample(), "nia", reminding_tom(bike, ["mia"]), id: each("scooter", "another"))
 }
 
 test "a reminder lasts until its parent answers, or its child is removed" {
@@ -441,11 +442,8 @@ test "a reminder lasts until its parent answers, or its child is removed" {
   answered = Question { ..in_use, answers: BySeat { second: scooter().answers.second } }
   for user_id in ["ann", "tom", "nia"] {
     for question in [in_use, Question { ..in_use, wording: "Ride a bike" }, answered] {
-      expect is_allowed_from(
-        with_reminders(),
-        user_id,
-        db => db.put_question("okafors", "scooter", question),
-      ) == (user_id == "tom" and question == answered)
+      expect may_save(with_reminders(), user_id, question)
+        == (user_id == "tom" and question == answered)
     }
   }
 
@@ -480,36 +478,32 @@ fn keeping(wording: Wording, cleared_notes: BySeat<NoteText>) -> Question {
   Question { wording, topic: :out, cleared_notes }
 }
 
-fn may_replace(before: State, user_id: Str, question: Question) -> Bool {
-  is_allowed_from(before, user_id, db => db.put_question("okafors", "scooter", question))
-}
-
 test "a rewording keeps a note for its own parent, and nothing else does" {
   toms = BySeat<NoteText> { second: "Helmet on" }
-  expect may_replace(with_note(), "nia", keeping("Ride a bike", toms))
+  expect may_save(with_note(), "nia", keeping("Ride a bike", toms))
   wrong: List<BySeat<NoteText>> = [
     BySeat {},
     BySeat { second: "No helmet" },
     BySeat { ..toms, first: "Helmet on" },
   ]
-  expect not wrong.any(it => may_replace(with_note(), "nia", keeping("Ride a bike", it)))
+  expect not wrong.any(it => may_save(with_note(), "nia", keeping("Ride a bike", it)))
 
   taken_back = Question { ..scooter(), answers: BySeat { first: scooter().answers.first } }
-  expect may_replace(with_note(), "tom", taken_back)
-  expect not may_replace(with_note(), "tom", Question { ..taken_back, cleared_notes: toms })
-  expect not may_save("nia", keeping("Ride a bike", toms), id: "another")
+  expect may_save(with_note(), "tom", taken_back)
+  expect not may_save(with_note(), "tom", Question { ..taken_back, cleared_notes: toms })
+  expect not may_save(sample(), "nia", keeping("Ride a bike", toms), id: "another")
 }
 
 test "a cleared note lasts until its parent answers or leaves, and no longer" {
   kept = keeping("Ride a scooter", BySeat { second: "Helmet on" })
   var before = sample()
   before.put_question("okafors", "scooter", kept)
-  expect may_replace(before, "nia", Question { ..kept, wording: "Ride a bike" })
-  expect not may_replace(before, each("ann", "tom", "nia"), keeping("Ride a scooter", BySeat {}))
+  expect may_save(before, "nia", Question { ..kept, wording: "Ride a bike" })
+  expect not may_save(before, each("ann", "tom", "nia"), keeping("Ride a scooter", BySeat {}))
 
   answered = Question { ..kept, answers: BySeat { second: scooter().answers.second } }
-  expect not may_replace(before, "tom", answered)
-  expect may_replace(before, "tom", Question { ..answered, cleared_notes: BySeat {} })
+  expect not may_save(before, "tom", answered)
+  expect may_save(before, "tom", Question { ..answered, cleared_notes: BySeat {} })
 
   for left in [kept, keeping("Ride a scooter", BySeat {})] {
     expect is_allowed_from(before, "tom", db => {
