@@ -31,7 +31,7 @@ test "an address with an accent is refused an account, with the reason" {
   })
 }
 
-test "the form to join shows the reason" with test_tabs {
+test "the form to join says why an address with an accent is refused" with test_tabs {
   play(() => {
     tab = open_tab("/")
     tab.click("Create an account")
@@ -57,7 +57,7 @@ fn add_jose() {
   }
 }
 
-test "an account that already has such an address still signs in" with test_tabs {
+test "an older account whose address has an accent still signs in" with test_tabs {
   scenarios.run(main.main, autostart: false, other_programs: earlier_release, () => {
     joining = "DATA=data EMAIL=josé@example.com PASSWORD=a-password"
     expect run_command(joining, program: "earlier").exit_code == 0

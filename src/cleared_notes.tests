@@ -62,7 +62,7 @@ test "a parent is shown the note that a rewording cleared, and can use it again"
   })
 }
 
-test "it goes when she answers without it, by either way" {
+test "a cleared note goes when its parent answers without it, by the form or by “Same as Tom”" {
   is_copying = each(false, true)
   play(() => {
     Siblings { home, scooter, .. } = reworded_twice()
@@ -79,7 +79,7 @@ test "it goes when she answers without it, by either way" {
   })
 }
 
-test "it goes when she leaves, and whoever takes her place isn't shown it" {
+test "a cleared note goes when its parent leaves, and whoever takes her place isn't shown it" {
   play(() => {
     Siblings { home, scooter, .. } = reworded_twice()
     if each(false, true) { set_put_away(home, home.nia, scooter, true) }
@@ -89,7 +89,7 @@ test "it goes when she leaves, and whoever takes her place isn't shown it" {
   })
 }
 
-test "it outlasts a spell put away" {
+test "a cleared note outlasts its question's being put away" {
   play(() => {
     Siblings { home, scooter, .. } = reworded_twice()
     for is_put_away in [true, false] { set_put_away(home, home.nia, scooter, is_put_away) }
@@ -97,7 +97,7 @@ test "it outlasts a spell put away" {
   })
 }
 
-test "none is kept of an answer that's taken back, a blank note or an exception's" {
+test "a note isn't kept if its answer is taken back, or if it's blank or an exception's" {
   play(() => {
     Siblings { home, mia, scooter, peanuts, .. } = unanswered_siblings()
     answer(home, home.ann, scooter, years(3, 5), note: helmet)

@@ -73,7 +73,7 @@ test "a parent agrees only to the ages that they were shown" with test_tabs {
   })
 }
 
-test "the nanny isn't shown where they differ" with test_tabs {
+test "the nanny isn't shown where the parents differ" with test_tabs {
   play(() => {
     home = okafors()
     _ = settle(home, "Ride a scooter", years(4, 10), years(5, 6))

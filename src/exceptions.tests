@@ -107,7 +107,7 @@ test "an allergy is a No for one child, with its mark and its note, and changes 
   })
 }
 
-test "the mark is printed too" with test_tabs {
+test "“Just for Mia” is printed, on Today and on a question's page" with test_tabs {
   play(() => {
     Siblings { home, mia, peanuts, .. } = allergic_mia()
     tab = today_of(home, mia)
@@ -142,7 +142,8 @@ test "an earlier exception only counts once the other parent's ages for the chil
   })
 }
 
-test "a note alone is shown after the general ones, for its child, with no mark" with test_tabs {
+test "an exception that only adds a note shows it after the general ones, for its child, with no mark"
+    with test_tabs {
   play(() => {
     Siblings { home, mia, leo, peanuts, .. } = siblings()
     answer(home, home.tom, peanuts, years(1, 3), note: "Thinly")
@@ -188,7 +189,7 @@ test "a child's notes are in their own section, for whoever is shown one" with t
   })
 }
 
-test "it's Ask first for every child until both have answered, and then the other parent sees the exception"
+test "a lone answer's exception is hidden, and it's Ask first for every child, until both have answered"
     with test_tabs {
   play(() => {
     Siblings { home, mia, leo, .. } = siblings()

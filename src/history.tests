@@ -11,7 +11,7 @@ import ./invitations
 import ./leaving
 import ./main { play }
 
-test "a parent sees who did what, newest first" with scenarios, test_tabs {
+test "the history shows a parent who did what, newest first" with scenarios, test_tabs {
   play(() => {
     home = okafors()
     mia = add_child(home, "Mia", "2021-03-02")
@@ -49,7 +49,7 @@ test "a parent sees who did what, newest first" with scenarios, test_tabs {
   })
 }
 
-test "so is what a lone parent does to the children" with scenarios {
+test "the history has what a lone parent does to the children" with scenarios {
   play(() => {
     home = okafors()
     home.tom.send(Server.leaving.leave(home.id))
@@ -63,7 +63,7 @@ test "so is what a lone parent does to the children" with scenarios {
   })
 }
 
-test "new settings, a withdrawn invitation and a question that's brought back are there too"
+test "the history has new settings, a withdrawn invitation and a question that's brought back"
     with scenarios {
   play(() => {
     home = okafors()
@@ -87,7 +87,7 @@ test "new settings, a withdrawn invitation and a question that's brought back ar
   })
 }
 
-test "the second page starts where the first one ends" with scenarios, test_tabs {
+test "the history's second page starts where the first one ends" with scenarios, test_tabs {
   play(() => {
     home = okafors()
     for number in 1..=51 { _ = add_question(home, "Number {number}") }

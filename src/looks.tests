@@ -32,7 +32,7 @@ test "an empty Coming up has its icon above its words" {
   })
 }
 
-test "so has every screen of an empty book that has an icon" {
+test "each screen of an empty book that has an icon has it above its words" {
   set_time_limit(2m)
   play(() => {
     home = okafors()

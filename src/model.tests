@@ -99,7 +99,7 @@ test "the server agrees with a plain model of the book" (steps: Steps) with scen
 }
 
 // Random steps seldom leave just one answer for “Same as Tom” to copy, so this begins with that.
-test "so it does before and after a parent copies the other's answer" (
+test "the server agrees with the model before and after a parent copies the other's answer" (
   before: FewSteps,
   after: FewSteps,
 ) with scenarios {
@@ -114,8 +114,10 @@ test "so it does before and after a parent copies the other's answer" (
 }
 
 // Likewise, they seldom go on to change a question whose notes have been cleared.
-test "so it does before and after a rewording clears two notes" (before: FewSteps, after: FewSteps)
-    with scenarios {
+test "the server agrees with the model before and after a rewording clears two notes" (
+  before: FewSteps,
+  after: FewSteps,
+) with scenarios {
   set_time_limit(2m)
   play(() => {
     home = okafors()

@@ -25,7 +25,7 @@ test "a page from before exceptions is told that it's out of date" {
   })
 }
 
-test "so is a page of any edition but the server's own" {
+test "a page of any edition but the server's own is refused a book" {
   play(() => {
     home = okafors()
     expect home.nia.send(Server.families.open(home.id, edition.current)).name == "The Okafors"

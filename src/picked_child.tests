@@ -98,7 +98,7 @@ test "once its child is removed, Today shows nobody's answers until it's asked t
   })
 }
 
-test "each book has its own child, and so has each tab" with test_tabs {
+test "Today remembers a child for each book, and for each tab" with test_tabs {
   play(() => {
     home = unanswered_siblings().home
     other = Household { ..home, id: home.ann.send(Server.families.start("The Lees", "UTC")) }

@@ -208,7 +208,7 @@ test "both parents see a proposal under Family, where the other has a count and 
   })
 }
 
-test "a press on Agree is stopped if the proposal was replaced on the screen, and it's declined"
+test "a proposal that was replaced on the screen stops a press on Agree, and can then be declined"
     with test_tabs {
   play(() => {
     Siblings { home, mia, .. } = siblings()

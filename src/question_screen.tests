@@ -81,7 +81,7 @@ test "a parent changes one of their ages, and a rewording then empties the form"
   })
 }
 
-test "the table has the ages that apply, and sorts by age" with test_tabs {
+test "the table of questions has the ages that apply, and sorts by age" with test_tabs {
   play(() => {
     home = okafors()
     _ = settle(home, "Bake", years(3, none), years(2, 12))

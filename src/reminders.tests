@@ -64,7 +64,7 @@ test "an open form loses its exception to a rewording, and shows the reminder" w
   })
 }
 
-test "a tick that wasn't saved doesn't outlast a further rewording" with test_tabs {
+test "an unsaved tick on “needs no exception” doesn't outlast a further rewording" with test_tabs {
   play(() => {
     Siblings { home, peanuts: original, .. } = allergic_mia()
     peanuts = reword(home, home.nia, original, "Eat jam")
@@ -81,7 +81,8 @@ test "a tick that wasn't saved doesn't outlast a further rewording" with test_ta
   })
 }
 
-test "a tick that was saved doesn't come back with the next reminder" with test_tabs {
+test "a saved tick on “needs no exception” doesn't come back with the next reminder"
+    with test_tabs {
   play(() => {
     Siblings { home, mia, peanuts, .. } = allergic_mia()
     give(home, home.ann, peanuts, none)

@@ -21,7 +21,7 @@ fn saved(home: Household) -> (List<Entry>, List<Text>) {
   (home.ann.send(Server.entries.list(home.id)), deeds(home, home.ann))
 }
 
-test "either parent gets the other's ages and exceptions, and none of their notes" {
+test "“Same as” gives either parent the other's ages and exceptions, and none of their notes" {
   play(() => {
     Siblings { home, mia, leo, scooter, .. } = unanswered_siblings()
     both = [(home.ann, "Ann"), (home.tom, "Tom")]
@@ -53,7 +53,7 @@ test "either parent gets the other's ages and exceptions, and none of their note
   })
 }
 
-test "it's her own answer, which she can change or take back" {
+test "“Same as Tom” gives Ann an answer of her own, which she can change or take back" {
   play(() => {
     Siblings { home, mia, scooter, .. } = unanswered_siblings()
     toms = Answer { limits: years(5, 8), exceptions: [exception(mia, years(7, 9))] }
@@ -68,7 +68,7 @@ test "it's her own answer, which she can change or take back" {
   })
 }
 
-test "it's refused to Tom, to the nanny and to another family, and where Tom has no answer" {
+test "“Same as Tom” is refused to Tom, the nanny and another family, and where he has no answer" {
   play(() => {
     Siblings { home, scooter, peanuts, .. } = unanswered_siblings()
     answer(home, home.tom, scooter, years(5, 8))
@@ -92,7 +92,7 @@ test "it's refused to Tom, to the nanny and to another family, and where Tom has
   })
 }
 
-test "a press from an old screen is refused with the reason, and saves nothing" (
+test "“Same as Tom” from an old screen is refused with the reason, and saves nothing" (
   interruption: Interruption,
 ) {
   play(() => {
@@ -107,7 +107,7 @@ test "a press from an old screen is refused with the reason, and saves nothing" 
   })
 }
 
-test "it doesn't make an allergy forgotten, whether or not Tom has an exception for that child" {
+test "“Same as Tom” doesn't make an allergy forgotten, even if he has an exception for that child" {
   play(() => {
     Siblings { home, mia, peanuts: original, .. } = allergic_mia()
     peanuts = reword(home, home.nia, original, "Eat peanuts")
@@ -123,7 +123,7 @@ test "it doesn't make an allergy forgotten, whether or not Tom has an exception 
   })
 }
 
-test "a press that races both parents' own saves undoes neither" {
+test "a “Same as Tom” that races both parents' own saves undoes neither" {
   play(() => {
     Siblings { home, scooter, .. } = unanswered_siblings()
     (first, second) = (Answer { limits: years(5, 8) }, Answer { limits: years(6, 9) })

@@ -84,7 +84,7 @@ test "Tom gets Ann's exception without her note or his typing, and keeps it when
   })
 }
 
-test "nothing that she had typed is saved later, or comes back" {
+test "nothing that Ann had typed before “Same as Tom” is saved later, or comes back" {
   play(() => {
     Siblings { home, scooter, .. } = unanswered_siblings()
     answer(home, home.tom, scooter, years(5, 8))
@@ -115,7 +115,7 @@ test "nothing that she had typed is saved later, or comes back" {
   })
 }
 
-test "an exception that she had begun is dropped too" {
+test "“Same as Tom” drops an exception that Ann had begun" {
   play(() => {
     Siblings { home, mia, scooter, .. } = unanswered_siblings()
     toms = Answer { limits: years(5, 8), exceptions: [exception(mia, years(7, 9))] }
@@ -130,7 +130,7 @@ test "an exception that she had begun is dropped too" {
   })
 }
 
-test "she gets his answer as it stands then, and not as it stood when she opened the page" {
+test "“Same as Tom” copies his answer as it stands, and not as it stood when the page was opened" {
   play(() => {
     Siblings { home, mia, scooter, .. } = unanswered_siblings()
     answer(home, home.tom, scooter, years(5, 8))
@@ -145,7 +145,7 @@ test "she gets his answer as it stands then, and not as it stood when she opened
   })
 }
 
-test "she's told of each exception, even for a child who was added after she pressed" {
+test "“Same as Tom” tells of each exception, even for a child who was added after the press" {
   play(() => {
     Siblings { home, mia, scooter, .. } = unanswered_siblings()
     answer(home, home.tom, scooter, years(5, 8))
@@ -162,7 +162,7 @@ test "she's told of each exception, even for a child who was added after she pre
   })
 }
 
-test "it's only offered to a parent, where just the other has answered" {
+test "“Same as” is only offered to a parent, where just the other has answered" {
   play(() => {
     Siblings { home, scooter, peanuts, .. } = unanswered_siblings()
     answer(home, home.tom, scooter, years(5, 8))
@@ -176,7 +176,9 @@ test "it's only offered to a parent, where just the other has answered" {
   })
 }
 
-test "a press from an old screen shows the reason, and saves nothing" (interruption: Interruption) {
+test "pressing “Same as Tom” on an old screen shows the reason, and saves nothing" (
+  interruption: Interruption,
+) {
   play(() => {
     book = unanswered_siblings()
     Siblings { home, scooter, .. } = book
@@ -205,7 +207,7 @@ test "a press from an old screen shows the reason, and saves nothing" (interrupt
   })
 }
 
-test "a refusal leaves her typing as it was" {
+test "a refused “Same as Tom” leaves Ann's typing as it was" {
   play(() => {
     Siblings { home, scooter, .. } = unanswered_siblings()
     answer(home, home.tom, scooter, years(5, 8))
@@ -217,7 +219,7 @@ test "a refusal leaves her typing as it was" {
   })
 }
 
-test "her press is stopped if the question is reworded and answered again as she looks" {
+test "“Same as Tom” is stopped once if the question is reworded and answered again as Ann looks" {
   play(() => {
     book = unanswered_siblings()
     Siblings { home, scooter, .. } = book
@@ -237,7 +239,7 @@ test "her press is stopped if the question is reworded and answered again as she
   })
 }
 
-test "a reminded parent isn't offered it, and is told why" {
+test "a reminded parent isn't offered “Same as Tom”, and is told why" {
   play(() => {
     Siblings { home, peanuts, .. } = allergic_mia()
     give(home, home.ann, peanuts, none)
@@ -250,7 +252,7 @@ test "a reminded parent isn't offered it, and is told why" {
   })
 }
 
-test "a press whose reply is lost is saved once, and she's still told the ages" {
+test "a “Same as Tom” whose reply is lost is saved once, and Ann is still told the ages" {
   play(() => {
     Siblings { home, scooter, .. } = unanswered_siblings()
     answer(home, home.tom, scooter, years(5, 8))

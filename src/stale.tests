@@ -102,7 +102,7 @@ fn take_detour(tab: BrowserTab, detour: Detour) {
   }
 }
 
-test "whatever she does offline, an old answer has a warning in view, which isn't over the tabs" {
+test "whatever the nanny does offline, an old answer has a warning in view, clear of the tabs" {
   set_time_limit(5m)
   (detour, (width, height)) = (Detour.all[each(0..9)], each((320, 400), (1280, 400)))
   play(() => {

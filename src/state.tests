@@ -263,7 +263,7 @@ test "a parent's leaving ends every proposal" {
   })
 }
 
-test "a line doesn't count if it's an old one, or in another book" {
+test "a change to a child isn't recorded by an old line of the history, or by another book's" {
   var before = sample()
   before.history.put(("okafors", "2"), event_by("ann", deed: "removed Mia"))
   var after = copy before

@@ -60,7 +60,7 @@ fn mixed_answer(book: Siblings) -> BrowserTab {
   page_of(book.home, book.home.ann, book.scooter)
 }
 
-test "only a child who keeps an earlier age is named" {
+test "the warning about later general ages names only a child who keeps an earlier one" {
   play(() => {
     tab = mixed_answer(unanswered_siblings())
     choose(tab, "From 5", "From 9")
@@ -73,7 +73,7 @@ test "only a child who keeps an earlier age is named" {
   })
 }
 
-test "earlier ages, a new note and a changed exception are saved with no question" {
+test "earlier general ages, a new note and a changed exception are saved with no confirmation" {
   typing = each(
     [("With an adult", "From 4"), ("Alone", "From 8")],
     [("Note for the nanny", "Helmet on"), ("Note for the nanny for Leo", "Slowly")],
@@ -88,7 +88,7 @@ test "earlier ages, a new note and a changed exception are saved with no questio
   })
 }
 
-test "so is a first answer, whatever its exceptions" {
+test "a first answer is saved with no confirmation, whatever its exceptions" {
   play(() => {
     Siblings { home, scooter, .. } = unanswered_siblings()
     tab = page_of(home, home.ann, scooter)
@@ -187,7 +187,7 @@ test "however a parent's general ages change, they're told of just the children 
   })
 }
 
-test "while she's being asked, a rewording or her own change elsewhere isn't saved over" {
+test "“Save anyway” doesn't save over a rewording, or over the parent's own change elsewhere" {
   is_reworded = each(false, true)
   play(() => {
     book = unanswered_siblings()

@@ -51,7 +51,7 @@ test "what has opened today isn't still to come" with scenarios, test_tabs {
 }
 
 // It's still 28 February in Honolulu.
-test "the days are counted from the family's date" with scenarios, test_tabs {
+test "Coming up counts the days from the family's date" with scenarios, test_tabs {
   play(() => {
     home = okafors(zone: "Pacific/Honolulu")
     _ = (add_child(home, "Mia", "2021-03-01"), add_child(home, "Leo", "2023-04-10"))
