@@ -1,8 +1,10 @@
 // Scenes in which a rewording clears an answer that had a note.
+import calls { Seen }
 import test_tabs { BrowserTab, css }
-import server/scenarios { TestClient, kill, start }
+import server/scenarios { TestClient, kill, start, wait }
 import ../share/exceptions { Answer }
 import ../share/rulings { years }
+import ./children
 import ./household {
   Household, Siblings, answer, brought_in, deeds, entry, exception, give, reword, set_put_away,
   unanswered_siblings,
@@ -110,5 +112,58 @@ test "a note isn't kept if its answer is taken back, or if it's blank or an exce
     expect not tab.is_visible("Use this note again")
       and not tab.received_text().contains("Allergic")
     expect tab.texts(css("legend")) == ["You had an exception for Mia"]
+  })
+}
+
+test "each parent is shown their own cleared note, which is the last one that they saved" {
+  play(() => {
+    Siblings { home, scooter, .. } = unanswered_siblings()
+    answer(home, home.ann, scooter, years(3, 5), note: "Helmet on")
+    answer(home, home.tom, scooter, years(3, 5), note: "Pavement only")
+    kick = reword(home, home.nia, scooter, "Ride a kick scooter")
+    (anns, toms) = (page_of(home, home.ann, kick), page_of(home, home.tom, kick))
+    expect offered(anns) == ["“Helmet on”"] and offered(toms) == ["“Pavement only”"]
+
+    anns.type("Note for the nanny", "Slowly")
+    anns.click("Use this note again")
+    expect anns.value("Note for the nanny") == "Helmet on"
+    anns.type("Note for the nanny", "Helmet and pads")
+    choose(anns, "From 3", "From 5")
+    anns.click("Save answer")
+
+    _ = reword(home, home.nia, kick, "Ride a bike")
+    wait(3s)
+    expect offered(anns) == ["“Helmet and pads”"] and offered(toms) == ["“Pavement only”"]
+  })
+}
+
+test "a cleared note stays through a refusal, and when the reminder beside it goes with its child" {
+  play(() => {
+    Siblings { home, mia, peanuts: original, .. } = unanswered_siblings()
+    allergy = exception(mia, years(none, none), note: "Allergic")
+    give(home, home.ann, original, Answer {
+      limits: years(1, 3),
+      note: "Thinly",
+      exceptions: [allergy],
+    })
+
+    peanuts = reword(home, home.nia, original, "Eat peanuts")
+    tab = page_of(home, home.ann, peanuts)
+    reminder = "You had an exception for Mia"
+    expect offered(tab) == ["“Thinly”"] and tab.is_visible(reminder)
+
+    tab.click("Use this note again")
+    choose(tab, "From 1", "From 3")
+    tab.click("Save answer")
+    expect tab.has_text(css("form"), "Make an exception for Mia, or say that none is needed.")
+    expect offered(tab) == ["“Thinly”"] and tab.is_visible(reminder)
+    expect ["With an adult", "Alone", "Note for the nanny"].map(it => tab.value(it))
+      == ["12", "36", "Thinly"]
+
+    home.tom.send(Server.children.remove(home.id, Seen.of(mia)))
+    wait(3s)
+    expect offered(tab) == ["“Thinly”"] and not tab.is_visible(reminder)
+    tab.click("Save answer")
+    expect entry(home, home.ann, peanuts).mine == Answer { limits: years(1, 3), note: "Thinly" }
   })
 }

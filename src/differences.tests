@@ -4,8 +4,8 @@ import server/scenarios { wait }
 import ../share/exceptions { Answer }
 import ../share/rulings { Limits, years }
 import ./household {
-  Siblings, add_child, add_question, allergic_mia, answer, entry, exception, make_exception,
-  okafors, set_put_away, settle, siblings,
+  Siblings, add_child, add_question, allergic_mia, answer, deeds, entry, exception, make_exception,
+  okafors, set_put_away, settle, siblings, unanswered_siblings,
 }
 import ./main { play }
 import ./pages { told }
@@ -141,6 +141,23 @@ test "agreeing about a child keeps your note, and leaves the general difference"
     expect tab.texts(css("article button")) == ["Agree with Ann"]
     expect tab.texts(css(".clash"))
       == ["For Leo today, you'd say “Not yet” and Ann would say “Only with an adult”."]
+  })
+}
+
+test "agreeing about a child keeps your exception, even if it then has your general ages"
+    with test_tabs {
+  play(() => {
+    Siblings { home, mia, scooter, .. } = unanswered_siblings()
+    for parent in [home.ann, home.tom] { answer(home, parent, scooter, years(3, 5)) }
+    make_exception(home, home.ann, scooter, exception(mia, years(7, 9), note: "Bad knee"))
+    tab = home.ann.open_tab("/books/{home.id}/differences")
+    tab.click("Agree with Tom about Mia")
+    tab.click("Agree")
+    expect entry(home, home.ann, scooter).mine
+      == Answer { limits: years(3, 5), exceptions: [exception(mia, years(3, 5), note: "Bad knee")] }
+    expect told(home, mia, scooter) == ["Yes, even alone", "“Bad knee” – Ann"]
+    expect tab.is_visible("You agree on everything that you've both answered.")
+    expect deeds(home, home.ann)[0] == "Ann changed their answer to “Ride a scooter”"
   })
 }
 

@@ -5,7 +5,8 @@ import server/scenarios { kill, move_clock, start, wait }
 import ../share/ages { day }
 import ./children { Child }
 import ./household {
-  Household, Siblings, add_child, agree, deeds, edit_child, proposed, siblings, verdicts,
+  Household, Siblings, add_child, agree, deeds, edit_child, mia_and_leo, proposed, siblings,
+  verdicts,
 }
 import ./leaving
 import ./main { play }
@@ -105,6 +106,23 @@ test "removing a child ends their proposal, and no other" {
     expect home.tom.send(Server.proposals.agree(home.id, read_by_tom)) fails e
       and e.kind is :not_found
     expect proposed(home, home.tom).map(it => it.child_id) == [leo.id]
+  })
+}
+
+test "the history tells a proposal that was declined from one that a child's removal ended" {
+  play(() => {
+    (home, _, leo) = mia_and_leo()
+    edit_child(home, home.ann, leo, "Leon", "2023-09-10")
+    home.tom.send(Server.proposals.drop(home.id, Seen.of(proposed(home, home.tom)[0])))
+    edit_child(home, home.ann, leo, "Leon", "2023-09-10")
+    home.tom.send(Server.children.remove(home.id, Seen.of(leo)))
+    expect deeds(home, home.ann)[..5] == [
+      "Tom ended the proposal to rename Leo to Leon",
+      "Tom removed Leo",
+      "Ann proposed to rename Leo to Leon",
+      "Tom declined to rename Leo to Leon",
+      "Ann proposed to rename Leo to Leon",
+    ]
   })
 }
 

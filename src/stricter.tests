@@ -73,6 +73,20 @@ test "the warning about later general ages names only a child who keeps an earli
   })
 }
 
+test "the warning about later general ages names the older child first" {
+  play(() => {
+    Siblings { home, mia, leo, scooter, .. } = unanswered_siblings()
+    made = [exception(leo, years(2, 4)), exception(mia, years(3, 6))]
+    give(home, home.ann, scooter, Answer { limits: years(5, 8), exceptions: made })
+    tab = page_of(home, home.ann, scooter)
+    choose(tab, "Never", "Never")
+    tab.click("Save answer")
+    expect tab.is_visible(
+      "Mia keeps your exception: with an adult from 3, alone from 6. Leo keeps your exception: with an adult from 2, alone from 4."
+    )
+  })
+}
+
 test "earlier general ages, a new note and a changed exception are saved with no confirmation" {
   typing = each(
     [("With an adult", "From 4"), ("Alone", "From 8")],

@@ -97,6 +97,21 @@ test "a search ignores a closing question mark or full stop" with test_tabs {
   })
 }
 
+test "a search ignores accents, though an accent makes another question" with test_tabs {
+  play(() => {
+    (home, mia, _) = mia_and_leo()
+    _ = (add_question(home, "Go to the café"), add_question(home, "Go to the park"))
+    tab = today_of(home, mia)
+    for search in ["cafe", "CAFÉ?"] { expect found_by(tab, search) == ["Go to the café"] }
+
+    _ = add_question(home, "Go to the cafe")
+    wait(3s)
+    for search in ["cafe", "CAFÉ?"] {
+      expect found_by(tab, search).sorted() == ["Go to the cafe", "Go to the café"]
+    }
+  })
+}
+
 fn found_by(tab: BrowserTab, search: Str) -> List<Text> {
   tab.type("Search", search)
   tab.texts(css("main li a"))

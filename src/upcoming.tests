@@ -61,6 +61,20 @@ test "Coming up counts the days from the family's date" with scenarios, test_tab
   })
 }
 
+test "Coming up counts up to 62 days in days, and any more in months" with scenarios, test_tabs {
+  play(() => {
+    home = okafors()
+    _ = (add_child(home, "Ada", "2021-05-02"), add_child(home, "Sam", "2021-05-03"))
+    _ = settle(home, "Use the oven", years(6, 12), years(6, 12))
+    expect home.nia.open_tab("/books/{home.id}/coming-up").texts(css("article hgroup > *")) == [
+      "Ada turns 6",
+      "Sunday, May 2, 2027 · in 62 days",
+      "Sam turns 6",
+      "Monday, May 3, 2027 · in 2 months",
+    ]
+  })
+}
+
 test "the openings are just the days on which the verdict changes" (
   rule: Limits?,
   age_in_days: u16,
