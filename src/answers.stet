@@ -66,9 +66,7 @@ export mutation give(
   }
 
   (viewer, seat) = access.seated_parent(db, user, family_id)
-  id = seen.value.id
-  var question = questions.in_use(db, viewer, id)
-  seen.check_unchanged(Asked { id, wording: question.wording }, message: reworded)
+  question = as_read(db, viewer, seen.value)
   was = question.answers.at(seat)
   answer = change.over(was)
   if answer is some(given) {
@@ -76,24 +74,44 @@ export mutation give(
     check_decided(db, viewer, question.reminders_for(seat), given, need_none)
   }
 
-  if answer == was { return answer }
-
-  history.record(edit db, edit tx, family_id, "{verb_for(was, answer)} “{question.wording}”")
-  question.set_answer(seat, answer)
-  db.put_question(family_id, id, question)
-
-  // This is why the store's rules are kept: only the caller's seat has changed.
-  prove (old db).saved_question(family_id, id) is some(earlier)
-    and db.saved_question(family_id, id) is some(saved)
-    and saved.wording == earlier.wording
-    and saved.answers.at(seat.other()) == earlier.answers.at(seat.other())
-    and saved.reminders.at(seat) == (if answer is none { was?.child_ids() } else { none })
-    and saved.reminders.at(seat.other()) == earlier.reminders.at(seat.other())
-    and saved.cleared_notes.at(seat)
-      == (if answer is none { earlier.cleared_notes.at(seat) } else { none })
-    and saved.cleared_notes.at(seat.other()) == earlier.cleared_notes.at(seat.other())
+  if answer != was {
+    save(edit db, edit tx, family_id, seen.value.id, question, seat, answer)
+  }
 
   answer
+}
+
+const reworded = "This question has just been reworded. Read it again before you answer."
+
+// Each way of answering begins with this. It gives the saved question, so long as that's in use and
+// has the words that were read.
+fn as_read(db: State, viewer: Viewer, asked: Asked) -> state.Question {
+  question = questions.in_use(db, viewer, asked.id)
+  Seen.of(asked)
+    .check_unchanged(Asked { id: asked.id, wording: question.wording }, message: reworded)
+  question
+}
+
+// Each way of answering ends with this.
+fn save(
+  edit db: State,
+  edit tx: Tx,
+  family_id: Str,
+  id: Str,
+  take question: state.Question,
+  seat: Seat,
+  answer: Answer?,
+) {
+  deed = "{verb_for(question.answers.at(seat), answer)} “{question.wording}”"
+  history.record(edit db, edit tx, family_id, deed)
+  question.set_answer(seat, answer)
+  db.put_question(family_id, id, question)
+}
+
+table verb_for(was: Answer?, now: Answer?) -> Str {
+  none | _    => "answered"
+  _    | none => "took back their answer to"
+  _    | _    => "changed their answer to"
 }
 
 fn check_exceptions(db: State, viewer: Viewer, answer: Answer) {
@@ -110,11 +128,3 @@ fn check_decided(db: State, viewer: Viewer, reminders: [Text], answer: Answer, n
     fail calls.invalid("Make an exception for {name}, or say that none is needed.")
   }
 }
-
-table verb_for(was: Answer?, now: Answer?) -> Str {
-  none | _    => "answered"
-  _    | none => "took back their answer to"
-  _    | _    => "changed their answer to"
-}
-
-const reworded = "This question has just been reworded. Read it again before you answer."

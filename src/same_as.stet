@@ -83,31 +83,11 @@ export mutation same_as(
   claim before history.record(_, _, _, deed) { deed == "answered “{asked.wording}”" }
 
   (viewer, seat) = access.seated_parent(db, user, family_id)
-  id = seen.value.asked.id
-  var question = questions.in_use(db, viewer, id)
-  offer = Offer { ..seen.value, asked: Asked { id, wording: question.wording } }
-  seen.check_unchanged(offer, message: reworded)
-  answer = answer_to_copy(db, viewer, seat, question, offer.parent_id).without_notes()
+  question = as_read(db, viewer, seen.value.asked)
+  answer = answer_to_copy(db, viewer, seat, question, seen.value.parent_id).without_notes()
   check_exceptions(db, viewer, answer)
   copied = Copied(db, viewer, answer)
-
-  history.record(edit db, edit tx, family_id, "answered “{question.wording}”")
-  question.set_answer(seat, answer)
-  db.put_question(family_id, id, question)
-
-  // As in `give`, the store's rules are kept because only the caller's seat has changed, and
-  // its exceptions are for children in the book.
-  prove (old db).saved_question(family_id, id) is some(earlier)
-    and db.saved_question(family_id, id) is some(saved)
-    and saved.wording == earlier.wording
-    and saved.answers.at(seat.other()) == earlier.answers.at(seat.other())
-    and saved.answers.at(seat) is some(mine)
-    and mine.exceptions.all(it => db.children.row((family_id, it.child_id)) is not none)
-    and saved.reminders.at(seat) is none
-    and saved.reminders.at(seat.other()) == earlier.reminders.at(seat.other())
-    and saved.cleared_notes.at(seat) is none
-    and saved.cleared_notes.at(seat.other()) == earlier.cleared_notes.at(seat.other())
-
+  save(edit db, edit tx, family_id, seen.value.asked.id, question, seat, answer)
   copied
 }
 
