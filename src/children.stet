@@ -157,7 +157,7 @@ export mutation remove(
 
 // This covers the questions that are put away too.
 fn take_exceptions(edit db: State, viewer: Viewer, child_id: Str) {
-  claim state.lost_only_child((old db).questions, db.questions, viewer.family_id, child_id)
+  claim state.rows_lost_only_child((old db).questions, db.questions, viewer.family_id, child_id)
   claim if succeeds {
     every id: Text {
       db.saved_question(viewer.family_id, id)?.mentions(child_id) != true
@@ -172,7 +172,7 @@ fn take_exceptions(edit db: State, viewer: Viewer, child_id: Str) {
     }
 
     // This is how the prover knows that all else in the answers is left alone.
-    invariant state.lost_only_child(was, db.questions, viewer.family_id, child_id)
+    invariant state.rows_lost_only_child(was, db.questions, viewer.family_id, child_id)
 
     question = access.question(db, viewer, key.1)
     if question.mentions(child_id) {

@@ -1,7 +1,30 @@
 // The rules that every change has to keep, whichever mutation, job or sign-up makes it. If one is
 // broken, nothing is saved. `stet prove` shows that no mutation can break a rule that has a
 // `proved require`, and state.tests shows that each rule refuses what it should.
+//
+// This file lists them all, under the name of the file in rules/ that has their code.
+// rules/proofs.stet has only what the prover needs.
 part of state
+
+// Gives what's in a private row. The claim in main.stet stops anything but the rules from calling
+// this.
+fn opened<T: Copy>(row: Private<T>?) -> T? {
+  stored = try row
+  stored.read(private_rows.read_as(stored.owner))
+}
+
+// These two are for rules and claims. The code that they check asks access.stet instead.
+pub fn State.has_member(self, family_id: Str, user_id: Str) -> Bool {
+  claim result == (@families.row(family_id) is some(saved) and saved.has_member(user_id))
+
+  @families.get(family_id) is some(family) and family.has_member(user_id)
+}
+
+pub fn State.has_parent(self, family_id: Str, user_id: Str) -> Bool {
+  claim result == (@families.row(family_id) is some(saved) and saved.has_parent(user_id))
+
+  @families.get(family_id) is some(family) and family.has_parent(user_id)
+}
 
 pub State is saved_state.Stored {
   keeps_members = true
@@ -21,6 +44,8 @@ pub State is saved_state.Stored {
     } = after
 
     user_id = copy tx.user_id
+
+    // ## rules/membership.stet
 
     kept_people = tx.keeps_rule(
       "a name and an address are only set by joining",
@@ -66,12 +91,7 @@ pub State is saved_state.Stored {
     )
     proved require kept_settings
 
-    // That a newcomer's seat has no answers follows from the invariant below.
-    answers_left = answers_leave_too(before, after)
-    tx.guard_rule("a parent's answers go with them", answers_left)
-    if not tx.skips_proof {
-      proved require if before.empty_seats_have_no_answers() { answers_left }
-    }
+    // ## rules/children.stet
 
     kept_children = tx.keeps_rule(
       "only a parent changes the family's children",
@@ -99,6 +119,8 @@ pub State is saved_state.Stored {
       tx.keeps_rule("a parent's leaving ends every proposal", proposals_leave_too(before, after))
     proved require kept_leaving
 
+    // ## rules/questions.stet
+
     kept_questions = tx.keeps_rule(
       "only the family changes its questions",
       members_keep_questions(before, after, user_id),
@@ -116,12 +138,6 @@ pub State is saved_state.Stored {
       rewording_clears_answers(before, after),
     )
     proved require kept_rewording
-
-    kept_notes = tx.keeps_rule(
-      "a rewording keeps each general note for its parent, until they answer or leave",
-      rewording_keeps_notes(before, after),
-    )
-    proved require kept_notes
 
     kept_put_away = tx.keeps_rule(
       "a question that's put away keeps its words and its answers",
@@ -141,11 +157,28 @@ pub State is saved_state.Stored {
     )
     proved require kept_removal
 
+    // ## rules/clearing.stet
+
     kept_reminders = tx.keeps_rule(
       "each cleared exception leaves a reminder, until its parent answers or leaves",
       reminders_are_cleared_exceptions(before, after),
     )
     proved require kept_reminders
+
+    kept_notes = tx.keeps_rule(
+      "a rewording keeps each general note for its parent, until they answer or leave",
+      rewording_keeps_notes(before, after),
+    )
+    proved require kept_notes
+
+    // That a newcomer's seat has no answers follows from the invariant below.
+    answers_left = answers_leave_too(before, after)
+    tx.guard_rule("a parent's answers go with them", answers_left)
+    if not tx.skips_proof {
+      proved require if before.empty_seats_have_no_answers() { answers_left }
+    }
+
+    // ## rules/history.stet
 
     kept_history = tx.keeps_rule(
       "nobody edits the history, or writes it in another's name",
@@ -177,12 +210,4 @@ pub State is saved_state.Stored {
       after.empty_seats_have_no_answers()
     }
   }
-}
-
-fn State.is_member(self, user_id: Str, family_id: Str) -> Bool {
-  @families.get(family_id) is some(family) and family.has_member(user_id)
-}
-
-fn State.is_parent(self, user_id: Str, family_id: Str) -> Bool {
-  @families.get(family_id) is some(family) and family.has_parent(user_id)
 }

@@ -42,14 +42,6 @@ pub spec fn Question.cleared_note_of(self, family: Family, user_id: Str) -> Note
   if family.parents.second == user_id { @cleared_notes.second } else { none }
 }
 
-pub spec fn State.has_member(self, family_id: Str, user_id: Str) -> Bool {
-  @families.row(family_id) is some(family) and family.has_member(user_id)
-}
-
-pub spec fn State.has_parent(self, family_id: Str, user_id: Str) -> Bool {
-  @families.row(family_id) is some(family) and family.has_parent(user_id)
-}
-
 pub spec fn State.has_two_parents(self, family_id: Str) -> Bool {
   @families.row(family_id) is some(family)
     and family.parents.first is not none

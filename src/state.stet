@@ -1,11 +1,12 @@
 // What the server saves. Rows are held in memory, and each change is synced to a log on disk before
 // the reply is sent. rules.stet says how they may change, and access.stet who may see them.
 part rules
-part book_rules
-part exception_rules
-part history_rules
-part membership_rules
-part proposal_rules
+part rules/children
+part rules/history
+part rules/membership
+part rules/proofs
+part rules/questions
+part rules/clearing
 part saved_book
 
 import time { Date }

@@ -1,5 +1,11 @@
-// The rules that stop one parent from overruling the other, which rules.stet lists.
+// The rules about the children, which stop one parent from overruling the other.
 part of state
+
+fn parents_keep_children(before: State, after: State, user_id: Str) -> Bool {
+  after.children.all_changes(before.children, (key, _, now) => {
+    before.has_parent(key.0, user_id) and (now is none or now?.owner == key.0)
+  })
+}
 
 // The nanny picks a child by name, so a new name is as good as a new birthday. rulings.stet proves
 // that a later birthday allows nothing sooner.
@@ -22,7 +28,7 @@ fn children_need_both_parents(before: State, after: State, user_id: Str) -> Bool
 // Otherwise a parent could make one in the other's name, and then agree to it.
 fn parents_make_proposals(before: State, after: State, user_id: Str) -> Bool {
   after.proposals.all_changes(before.proposals, (key, _, now) => {
-    before.is_parent(user_id, key.0)
+    before.has_parent(key.0, user_id)
       and (now is none or (now?.owner == key.0 and opened(now)?.by_id == user_id))
   })
 }
@@ -38,7 +44,7 @@ fn proposals_leave_too(before: State, after: State) -> Bool {
   after.families.all_changes(before.families, (id, was, _) => {
     Seat.all.all(seat => {
       parent = was?.parents.at(seat) else return true
-      after.is_parent(parent, id) or after.proposals.count_under(id) == 0
+      after.has_parent(id, parent) or after.proposals.count_under(id) == 0
     })
   })
 }

@@ -1,85 +1,49 @@
-// The rules about exceptions and reminders, which rules.stet lists.
+// What the prover needs in order to show that no mutation breaks a rule. Nothing here is a rule,
+// and none of it is ever run.
 part of state
 
-fn exceptions_are_for_children(before: State, after: State) -> Bool {
-  after.questions.all_changes(before.questions, (key, was, now) => {
-    Seat.all.all(seat => {
-      after.adds_only_children(key.0, opened(was)?.answers.at(seat), opened(now)?.answers.at(seat))
-    })
-  })
+// ## Adding to the history
+
+pub spec fn gained_line(before: History, after: History, family_id: Str, deed: Str) -> Bool {
+  any key: (Text, Text) {
+    key.0 == family_id and before.row(key) is none and opened(after.row(key))?.deed == deed
+  }
 }
 
-fn State.adds_only_children(self, family_id: Str, was: Answer?, now: Answer?) -> Bool {
-  answer = now else return true
-  now == was or answer.exceptions.all(it => {
-    @children.has((family_id, it.child_id)) or (was is some(earlier) and earlier.exceptions.has(it))
-  })
-}
-
-fn exceptions_leave_with_children(before: State, after: State) -> Bool {
-  after.children.all_changes(before.children, (key, _, now) => {
-    now is not none or after.never_mentions(key.0, key.1)
-  })
-}
-
-fn State.never_mentions(self, family_id: Str, child_id: Str) -> Bool {
-  claim result == every id: Text { @saved_question(family_id, id)?.mentions(child_id) != true }
-
-  @questions.keys_in(:under(family_id))
-    .all(key => opened(@questions.get(key))?.mentions(child_id) != true)
-}
-
-// only_own_answers lets nobody else answer for a parent, so it's "Ask first" for as long as one of
-// their reminders waits. answers_leave_too covers a seat that's left empty.
-fn reminders_are_cleared_exceptions(before: State, after: State) -> Bool {
-  after.questions.all_changes(before.questions, (key, was, now) => {
-    question = opened(now) else return true
-    earlier = opened(was) else return question.reminders == BySeat {}
-    Seat.all.all(seat => {
-      (after.families.get(key.0)?.parents.at(seat) is none and has_nothing_from(question, seat))
-        or after.has_right_reminders(key.0, earlier, question, seat)
-    })
-  })
-}
-
-fn State.has_right_reminders(
-  self,
+// Whether the history is as it was, but for new lines in this family's book by this user.
+pub spec fn only_gained_lines(
+  before: History,
+  after: History,
   family_id: Str,
-  earlier: Question,
-  question: Question,
-  seat: Seat,
+  user_id: Str,
 ) -> Bool {
-  if question.answers.at(seat) is not none {
-    // This isn't just "has none", since a proof starts from any rows at all.
-    return question.reminders.at(seat) is none
-      or (earlier.answers.at(seat) is not none and earlier.reminders.at(seat) is not none)
+  every key: (Text, Text) {
+    identical(after.row(key), before.row(key))
+      or (key.0 == family_id
+        and before.row(key) is none
+        and after.row(key)?.owner == family_id
+        and opened(after.row(key))?.by_id == user_id)
   }
-
-  due = if earlier.answers.at(seat) is some(cleared) {
-    cleared.child_ids()
-  } else {
-    earlier.reminders_for(seat)
-  }
-
-  left = question.reminders_for(seat)
-  left == due
-    or (left.all(id => due.has(id))
-      and due.all(id => left.has(id) or not @children.has((family_id, id))))
 }
 
-// Whether an answer is as it was, but for exceptions for children who are no longer in the book.
-fn State.has_kept(self, family_id: Str, was: Answer?, now: Answer?) -> Bool {
-  if now == was { return true }
-  (some(earlier), some(answer)) = (was, now) else return false
-  answer.limits == earlier.limits
-    and answer.note == earlier.note
-    and answer.exceptions.all(it => earlier.exceptions.has(it))
-    and earlier.exceptions.all(
-      it => answer.exceptions.has(it) or not @children.has((family_id, it.child_id))
-    )
+// ## A parent's leaving
+
+pub proof fn a_new_server_has_no_stray_answers() { claim State {}.empty_seats_have_no_answers() }
+
+// Whether a question's row is as it was, but for having nothing from `seat`.
+pub spec fn lost_only_answer(was: Private<Question>?, now: Private<Question>?, seat: Seat) -> Bool {
+  opened(was) is some(earlier)
+    and opened(now) is some(question)
+    and question.wording == earlier.wording
+    and question.answers.at(seat) is none
+    and question.answers.at(seat.other()) == earlier.answers.at(seat.other())
+    and question.reminders.at(seat) is none
+    and question.reminders.at(seat.other()) == earlier.reminders.at(seat.other())
+    and question.cleared_notes.at(seat) is none
+    and question.cleared_notes.at(seat.other()) == earlier.cleared_notes.at(seat.other())
 }
 
-// ## For the proof that removing a child keeps the rules
+// ## Removing a child
 
 // Whether this is `earlier`, but for having nothing about one child.
 pub spec fn Question.lost_only_child(self, earlier: Question, child_id: Str) -> Bool {
@@ -111,7 +75,7 @@ spec fn lost_only_reminder(was: List<Text>?, now: List<Text>?, child_id: Str) ->
 pub type Questions = store.Table<(Text, Text), Private<Question>>
 
 // Whether each row is as it was, or is this family's and has only lost what it had about the child.
-pub spec fn lost_only_child(
+pub spec fn rows_lost_only_child(
   before: Questions,
   after: Questions,
   family_id: Str,
@@ -168,7 +132,7 @@ pub proof fn removal_keeps_the_rules(
   child_id: Str,
   user_id: Str,
 ) {
-  require lost_only_child(before.questions, after.questions, family_id, child_id)
+  require rows_lost_only_child(before.questions, after.questions, family_id, child_id)
   require after.children.row((family_id, child_id)) is none
   require identical(after.families, before.families)
   claim if only_own_answers(before, after, user_id) returns is_kept { is_kept }

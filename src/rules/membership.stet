@@ -1,4 +1,4 @@
-// The rules about who is in a family, which rules.stet lists.
+// The rules about who is in a family.
 part of state
 
 // Invitations go by the address, so it has to stay the one that was confirmed.
@@ -9,9 +9,9 @@ fn only_joins(before: State, after: State, user_id: Str) -> Bool {
 fn parents_invite(before: State, after: State, user_id: Str) -> Bool {
   after.invitations.all_changes(before.invitations, (key, _, now) => {
     if now is some(invitation) {
-      invitation.sender_id == user_id and before.is_parent(user_id, key.0)
+      invitation.sender_id == user_id and before.has_parent(key.0, user_id)
     } else {
-      before.is_parent(user_id, key.0) or before.people.get(user_id)?.email == key.1
+      before.has_parent(key.0, user_id) or before.people.get(user_id)?.email == key.1
     }
   })
 }
@@ -20,7 +20,7 @@ fn newcomers_were_invited(before: State, after: State, user_id: Str) -> Bool {
   after.families.all_changes(before.families, (id, was, now) => {
     family = now else return true
     earlier = was else return family.has_only(user_id)
-    family.only_gained(earlier, user_id, invited_as: before.role_offered(user_id, id))
+    family.only_gained(earlier, user_id, invited_as: before.role_offered(id, user_id))
   })
 }
 
@@ -30,7 +30,7 @@ fn invitations_work_once(before: State, after: State, user_id: Str) -> Bool {
     (some(earlier), some(family)) = (was, now) else return true
     earlier.has_member(user_id)
       or not family.has_member(user_id)
-      or after.role_offered(user_id, id) is none
+      or after.role_offered(id, user_id) is none
   })
 }
 
@@ -39,12 +39,12 @@ fn invitations_leave_too(before: State, after: State) -> Bool {
   after.families.all_changes(before.families, (id, was, _) => {
     Seat.all.all(seat => {
       parent = was?.parents.at(seat) else return true
-      after.is_parent(parent, id) or not after.has_invitation_from(parent, id)
+      after.has_parent(id, parent) or not after.has_invitation_from(id, parent)
     })
   })
 }
 
-fn State.has_invitation_from(self, sender_id: Str, family_id: Str) -> Bool {
+fn State.has_invitation_from(self, family_id: Str, sender_id: Str) -> Bool {
   claim result == any address: Text {
     @invitations.row((family_id, address))?.sender_id == sender_id
   }
@@ -78,7 +78,7 @@ fn parents_keep_settings(before: State, after: State, user_id: Str) -> Bool {
   })
 }
 
-fn State.role_offered(self, user_id: Str, family_id: Str) -> Role? {
+fn State.role_offered(self, family_id: Str, user_id: Str) -> Role? {
   person = try @people.get(user_id)
   @invitations.get((family_id, person.email))?.role
 }

@@ -1,4 +1,4 @@
-// The rules about a book's history, which rules.stet lists.
+// The rules about a book's history.
 part of state
 
 pub type History = store.Table<(Text, Text), Private<Event>>
@@ -13,7 +13,7 @@ fn history_only_grows(before: State, after: State, user_id: Str) -> Bool {
 // That includes someone who is just joining or leaving.
 fn members_write_history(before: State, after: State, user_id: Str) -> Bool {
   after.history.all_changes(before.history, (key, _, _) => {
-    before.is_member(user_id, key.0) or after.is_member(user_id, key.0)
+    before.has_member(key.0, user_id) or after.has_member(key.0, user_id)
   })
 }
 
@@ -69,12 +69,6 @@ pub fn records_agreement(
   has_new_line(before, after, family_id, deed)
 }
 
-pub spec fn gained_line(before: History, after: History, family_id: Str, deed: Str) -> Bool {
-  any key: (Text, Text) {
-    key.0 == family_id and before.row(key) is none and opened(after.row(key))?.deed == deed
-  }
-}
-
 // This starts from the newest line, so it's quick however long the history is.
 fn has_new_line(before: History, after: History, family_id: Str, deed: Str) -> Bool {
   claim result == gained_line(before, after, family_id, deed)
@@ -91,20 +85,4 @@ fn has_new_line(before: History, after: History, family_id: Str, deed: Str) -> B
   }
 
   false
-}
-
-// Whether the history is as it was, but for new lines in this family's book by this user.
-pub spec fn only_gained_lines(
-  before: History,
-  after: History,
-  family_id: Str,
-  user_id: Str,
-) -> Bool {
-  every key: (Text, Text) {
-    identical(after.row(key), before.row(key))
-      or (key.0 == family_id
-        and before.row(key) is none
-        and after.row(key)?.owner == family_id
-        and opened(after.row(key))?.by_id == user_id)
-  }
 }
