@@ -102,6 +102,18 @@ fn save(
   seat: Seat,
   answer: Answer?,
 ) {
+  spec was = old question
+
+  // This is why the store's rules are kept: only this seat's stake has changed.
+  claim state.only_gained_lines((old db).history, db.history, family_id, tx.user_id)
+  claim db.questions.differs_only_at((old db).questions, (family_id, id))
+  claim db.questions.row((family_id, id))?.owner == family_id
+  claim db.saved_question(family_id, id) is some(saved)
+    and saved.wording == was.wording
+    and saved.is_put_away == was.is_put_away
+    and saved.stake(seat.other()) == was.stake(seat.other())
+    and saved.stake(seat) == was.stake(seat).after_answering(answer)
+
   deed = "{verb_for(question.answers.at(seat), answer)} “{question.wording}”"
   history.record(edit db, edit tx, family_id, deed)
   question.set_answer(seat, answer)

@@ -150,13 +150,13 @@ export mutation remove(
   seen.check_unchanged(shown(id, child))
   history.record(edit db, edit tx, family_id, "removed {child.name}")
   proposals.end(edit db, edit tx, viewer, id, "ended the proposal")
-  take_exceptions(edit db, viewer, id)
+  remove_mentions(edit db, viewer, id)
   db.children.remove((family_id, id))
   proof state.removal_keeps_the_rules(old db, db, family_id, id, tx.user_id)
 }
 
-// This covers the questions that are put away too.
-fn take_exceptions(edit db: State, viewer: Viewer, child_id: Str) {
+// Removes every exception and reminder for the child, even from questions that are put away.
+fn remove_mentions(edit db: State, viewer: Viewer, child_id: Str) {
   claim state.rows_lost_only_child((old db).questions, db.questions, viewer.family_id, child_id)
   claim if succeeds {
     every id: Text {

@@ -5,7 +5,7 @@ import ../share/seats { Seat }
 import ./access { Viewer }
 import ./account
 import ./history
-import ./state { Family, State }
+import ./state { Family, Stake, State }
 
 export mutation remove_nanny(
   user: User,
@@ -55,7 +55,7 @@ fn give_up_seat(edit db: State, viewer: Viewer, seat: Seat) {
     fail calls.invalid("You're the only parent, so you can't leave. You can delete the book.")
   }
 
-  take_answers(edit db, viewer, seat)
+  remove_stakes(edit db, viewer, seat)
   withdraw_invitations(edit db, viewer)
   _ = db.proposals.remove_range(:under(viewer.family_id))
 
@@ -64,8 +64,8 @@ fn give_up_seat(edit db: State, viewer: Viewer, seat: Seat) {
   db.families.put(viewer.family_id, Family { ..viewer.family, parents })
 }
 
-// Otherwise whoever takes the seat next would seem to have given them.
-fn take_answers(edit db: State, viewer: Viewer, seat: Seat) {
+// Otherwise whoever takes the seat next would seem to have given the answers.
+fn remove_stakes(edit db: State, viewer: Viewer, seat: Seat) {
   spec was = db.questions
   keys = db.questions.all().under(viewer.family_id).keys()
   for done, key in keys {
@@ -73,19 +73,19 @@ fn take_answers(edit db: State, viewer: Viewer, seat: Seat) {
       state.has_nothing_from(db.saved_question(cleared.0, cleared.1), seat)
     }
 
-    // This is how the prover knows that the other parent's answers are left alone.
+    // This is how the prover knows that the other parent's stakes are left alone.
     invariant every other: (Text, Text) {
       identical(db.questions.row(other), was.row(other))
         or (other.0 == viewer.family_id
           and db.questions.row(other)?.owner == other.0
-          and state.lost_only_answer(was.row(other), db.questions.row(other), seat))
+          and state.lost_only_stake(was.row(other), db.questions.row(other), seat))
     }
 
     var question = access.question(db, viewer, key.1)
-    question.answers.set(seat, none)
-    question.reminders.set(seat, none)
-    question.cleared_notes.set(seat, none)
+    question.set_stake(seat, Stake {})
     db.put_question(viewer.family_id, key.1, question)
+    prove key.0 == viewer.family_id and db.questions.row(key)?.owner == key.0
+    prove state.lost_only_stake(was.row(key), db.questions.row(key), seat)
   }
 }
 

@@ -6,13 +6,13 @@
 import calls { CallError }
 import error
 import server/backend { User }
-import ../share/exceptions { Answer, NoteText }
+import ../share/exceptions { Answer }
 import ../share/rulings
 import ../share/seats { BySeat, Seat }
 import ./access { Viewer }
 import ./children { Child }
 import ./entries { ChildRule, Entry, Relatives }
-import ./state { State }
+import ./state { Stake, State }
 
 // The question that's asked for needn't be the one that has the secret.
 pub data Request { user: User, family_id: Text, question_id: Text }
@@ -162,15 +162,14 @@ pub fn hides_a_lone_answer(
   is_unnoticed(edit db, request, id, changed)
 }
 
-// Only a parent can tell what they're reminded of, what their cleared note says, or whether they
-// have either.
-pub fn hides_reminders(
+// Apart from its answer, only a parent can tell what's in their stake: what they're reminded of,
+// what their cleared note says, or whether they have either.
+pub fn hides_the_rest_of_a_stake(
   edit db: State,
   request: Request,
   id: Str,
   seat: Seat,
-  other_reminders: List<Text>?,
-  other_note: NoteText?,
+  other_stake: Stake,
 ) -> ProofOnly<Bool> fails nothing {
   claim result
 
@@ -180,8 +179,7 @@ pub fn hides_reminders(
   if viewer.family.parents.at(seat) == request.user.id { return proof_only(true) }
 
   var changed = copy saved
-  changed.reminders.set(seat, other_reminders)
-  changed.cleared_notes.set(seat, other_note)
+  changed.set_stake(seat, Stake { ..other_stake, answer: saved.answers.at(seat) })
   prove identical(Entry(viewer, relatives, id, saved), Entry(viewer, relatives, id, changed))
   is_unnoticed(edit db, request, id, changed)
 }

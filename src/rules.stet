@@ -157,7 +157,7 @@ pub State is saved_state.Stored {
     )
     proved require kept_removal
 
-    // ## rules/clearing.stet
+    // ## rules/stakes.stet
 
     kept_reminders = tx.keeps_rule(
       "each cleared exception leaves a reminder, until its parent answers or leaves",
@@ -171,11 +171,11 @@ pub State is saved_state.Stored {
     )
     proved require kept_notes
 
-    // That a newcomer's seat has no answers follows from the invariant below.
-    answers_left = answers_leave_too(before, after)
-    tx.guard_rule("a parent's answers go with them", answers_left)
+    // That a newcomer's seat has no stakes follows from the invariant below.
+    stakes_left = stakes_leave_too(before, after)
+    tx.guard_rule("a parent's answers go with them", stakes_left)
     if not tx.skips_proof {
-      proved require if before.empty_seats_have_no_answers() { answers_left }
+      proved require if before.empty_seats_have_no_stakes() { stakes_left }
     }
 
     // ## rules/history.stet
@@ -202,12 +202,10 @@ pub State is saved_state.Stored {
   // A new release checks this on the saved rows, with an empty `before`. From then on, it's proved
   // that each change keeps it true. The proof takes `starts_well` as given, so keep its guard.
   fn invariants(before: State, after: State, edit checks: saved_state.Checks) {
-    starts_well = before.questions.size() > 0 or after.all_answers_have_parents()
+    starts_well = before.questions.size() > 0 or after.all_stakes_have_parents()
     checks.guard_rule("an empty seat has no answers", starts_well)
-    proved require if before.empty_seats_have_no_answers()
-        and starts_well
-        and checks.have_passed() {
-      after.empty_seats_have_no_answers()
+    proved require if before.empty_seats_have_no_stakes() and starts_well and checks.have_passed() {
+      after.empty_seats_have_no_stakes()
     }
   }
 }

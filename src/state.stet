@@ -6,7 +6,7 @@ part rules/history
 part rules/membership
 part rules/proofs
 part rules/questions
-part rules/clearing
+part rules/stakes
 part saved_book
 
 import time { Date }
@@ -100,12 +100,39 @@ pub data Question {
   topic: Topic,
   answers: BySeat<Answer> = BySeat {},
   is_put_away: Bool = false,
-
-  // The ids of the children for whom a parent had an exception, until their answer was cleared.
   reminders: BySeat<List<Text>> = BySeat {},
-
-  // The general note of an answer that a rewording cleared, until its parent answers again.
   cleared_notes: BySeat<NoteText> = BySeat {},
+}
+
+// All that one parent has on a question, which saves each of these fields by seat. A field that's
+// added here goes when its parent answers or leaves, and the proofs then ask that nobody else is
+// sent it. Say in rules/stakes.stet how else it may change.
+pub data Stake {
+  answer: Answer? = none,
+
+  // The ids of the children for whom they had an exception, until their answer was cleared.
+  reminders: List<Text>? = none,
+
+  // The general note of an answer that a rewording cleared, until they answer again.
+  cleared_note: NoteText? = none,
+}
+
+// The rules and the proofs read a stake through this, and the code that they check doesn't.
+pub fn Question.stake(self, seat: Seat) -> Stake {
+  // A new field won't compile until it's listed here. If it's kept by seat, it belongs in Stake.
+  Question { wording: _, topic: _, is_put_away: _, answers, reminders, cleared_notes } = self
+  Stake {
+    answer: answers.at(seat),
+    reminders: reminders.at(seat),
+    cleared_note: cleared_notes.at(seat),
+  }
+}
+
+pub fn Question.set_stake(edit self, seat: Seat, take stake: Stake) {
+  Stake { answer, reminders, cleared_note } = take stake
+  @answers.set(seat, answer)
+  @reminders.set(seat, reminders)
+  @cleared_notes.set(seat, cleared_note)
 }
 
 // The general ages that apply, or none if the nanny has to ask first.
@@ -132,17 +159,15 @@ pub fn Question.rule_for(self, child_id: Str) -> Limits? {
 
 pub fn Question.reminders_for(self, seat: Seat) -> List<Text> { @reminders.at(seat) else [] }
 
-// Clearing an answer leaves a reminder for each of its exceptions. Giving one ends those, and any
-// cleared note.
+// Giving an answer ends the rest of the stake. Clearing one leaves a reminder for each of its
+// exceptions.
 pub fn Question.set_answer(edit self, seat: Seat, take answer: Answer?) {
   if answer is not none {
-    @reminders.set(seat, none)
-    @cleared_notes.set(seat, none)
+    @set_stake(seat, Stake { answer })
   } else if @answers.at(seat) is some(cleared) {
     @reminders.set(seat, cleared.child_ids())
+    @answers.set(seat, none)
   }
-
-  @answers.set(seat, answer)
 }
 
 pub fn Question.reword(edit self, take wording: Wording) {

@@ -543,12 +543,12 @@ test "a parent's invitations go with them" {
 
 test "saved rows aren't valid if an empty seat has an answer" {
   var db = sample()
-  expect db.all_answers_have_parents()
+  expect db.all_stakes_have_parents()
   parents = each(BySeat<Text> { first: "ann" }, BySeat<Text> { second: "tom" })
   db.families.put("okafors", Family { ..okafors(), parents })
-  expect not db.all_answers_have_parents()
+  expect not db.all_stakes_have_parents()
   db.families.remove("okafors")
-  expect not db.all_answers_have_parents()
+  expect not db.all_stakes_have_parents()
 }
 
 test "nobody can remove a parent but that parent" {

@@ -26,21 +26,26 @@ pub spec fn only_gained_lines(
   }
 }
 
+// ## Answering
+
+// What a stake becomes when its parent gives this answer, or with none takes theirs back.
+pub spec fn Stake.after_answering(self, answer: Answer?) -> Stake {
+  if answer is not none { return Stake { answer } }
+  cleared = @answer else return self
+  Stake { ..self, answer: none, reminders: cleared.child_ids() }
+}
+
 // ## A parent's leaving
 
-pub proof fn a_new_server_has_no_stray_answers() { claim State {}.empty_seats_have_no_answers() }
+pub proof fn a_new_server_has_no_stray_stakes() { claim State {}.empty_seats_have_no_stakes() }
 
 // Whether a question's row is as it was, but for having nothing from `seat`.
-pub spec fn lost_only_answer(was: Private<Question>?, now: Private<Question>?, seat: Seat) -> Bool {
+pub spec fn lost_only_stake(was: Private<Question>?, now: Private<Question>?, seat: Seat) -> Bool {
   opened(was) is some(earlier)
     and opened(now) is some(question)
     and question.wording == earlier.wording
-    and question.answers.at(seat) is none
-    and question.answers.at(seat.other()) == earlier.answers.at(seat.other())
-    and question.reminders.at(seat) is none
-    and question.reminders.at(seat.other()) == earlier.reminders.at(seat.other())
-    and question.cleared_notes.at(seat) is none
-    and question.cleared_notes.at(seat.other()) == earlier.cleared_notes.at(seat.other())
+    and question.stake(seat) == Stake {}
+    and question.stake(seat.other()) == earlier.stake(seat.other())
 }
 
 // ## Removing a child
@@ -51,11 +56,14 @@ pub spec fn Question.lost_only_child(self, earlier: Question, child_id: Str) -> 
 
   @wording == earlier.wording
     and @is_put_away == earlier.is_put_away
-    and @cleared_notes == earlier.cleared_notes
-    and lost_only_exception(earlier.answers.first, @answers.first, child_id)
-    and lost_only_exception(earlier.answers.second, @answers.second, child_id)
-    and lost_only_reminder(earlier.reminders.first, @reminders.first, child_id)
-    and lost_only_reminder(earlier.reminders.second, @reminders.second, child_id)
+    and @stake(:first).matches_but_for_child(earlier.stake(:first), child_id)
+    and @stake(:second).matches_but_for_child(earlier.stake(:second), child_id)
+}
+
+spec fn Stake.matches_but_for_child(self, earlier: Stake, child_id: Str) -> Bool {
+  self == Stake { ..earlier, answer: @answer, reminders: @reminders }
+    and lost_only_exception(earlier.answer, @answer, child_id)
+    and lost_only_reminder(earlier.reminders, @reminders, child_id)
 }
 
 spec fn lost_only_exception(was: Answer?, now: Answer?, child_id: Str) -> Bool {
@@ -100,13 +108,14 @@ spec fn State.allows_loss(
   question: Question,
   seat: Seat,
 ) -> Bool {
+  (was, now) = (earlier.stake(seat), question.stake(seat))
   question.wording == earlier.wording
-    and (question.answers.at(seat) is none) == (earlier.answers.at(seat) is none)
-    and (question.reminders.at(seat) is none) == (earlier.reminders.at(seat) is none)
-    and question.cleared_notes.at(seat) == earlier.cleared_notes.at(seat)
-    and @has_kept(family_id, earlier.answers.at(seat), question.answers.at(seat))
-    and @adds_only_children(family_id, earlier.answers.at(seat), question.answers.at(seat))
-    and @has_right_reminders(family_id, earlier, question, seat)
+    and now == Stake { ..was, answer: now.answer, reminders: now.reminders }
+    and (now.answer is none) == (was.answer is none)
+    and (now.reminders is none) == (was.reminders is none)
+    and @has_kept(family_id, was.answer, now.answer)
+    and @adds_only_children(family_id, was.answer, now.answer)
+    and @has_right_reminders(family_id, was, now)
 }
 
 proof fn losing_a_child_is_allowed(
@@ -141,7 +150,7 @@ pub proof fn removal_keeps_the_rules(
   claim if put_away_questions_stay(before, after) returns is_kept { is_kept }
   claim if exceptions_are_for_children(before, after) returns is_kept { is_kept }
   claim if reminders_are_cleared_exceptions(before, after) returns is_kept { is_kept }
-  claim if before.empty_seats_have_no_answers() { after.empty_seats_have_no_answers() }
+  claim if before.empty_seats_have_no_stakes() { after.empty_seats_have_no_stakes() }
 
   prove every key: (Text, Text) {
     if opened(before.questions.row(key)) is some(earlier)
