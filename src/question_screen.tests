@@ -1,10 +1,13 @@
 // Scenes for one question's screen, and for the table that leads to it.
 import test_tabs { css }
 import server/scenarios
-import ../share/rulings { years }
-import ./household { add_child, add_question, answer, entry, okafors, settle }
+import ../share/rulings { Limits, years }
+import ./household {
+  Siblings, add_child, add_question, answer, entry, exception, make_exception, okafors, settle,
+  siblings,
+}
 import ./main { play }
-import ./pages { choose, page_of }
+import ./pages { choose, page_of, told }
 
 with scenarios
 
@@ -62,6 +65,27 @@ test "a parent is shown what applies to a child, and not what they said themselv
     tab = page_of(home, home.ann, settle(home, "Ride a quad bike", years(0, 0), years(none, none)))
     expect tab.texts(css("#standings .verdict")) == ["No"]
     expect tab.count(css(".stretch.is-not_ever")) == 2 and tab.count(css(".stretch")) == 3
+  })
+}
+
+// The page has a copy of the server's way to find a child's ages, in site/src/entry_facts.stet.
+test "a question's page gives each child the answer that Today does" (
+  for_mia: Limits?,
+  for_leo: Limits?,
+) with test_tabs {
+  set_time_limit(4m)
+  play(() => {
+    Siblings { home, mia, leo, peanuts, .. } = siblings()
+    if for_mia is some(ages) {
+      make_exception(home, home.ann, peanuts, exception(mia, ages))
+    }
+
+    if for_leo is some(ages) {
+      make_exception(home, home.tom, peanuts, exception(leo, ages))
+    }
+
+    expect page_of(home, home.nia, peanuts).texts(css("#standings li > :not(p)"))
+      == [mia, leo].flat_map(child => told(home, child, peanuts)).filter(it => it != "Never alone")
   })
 }
 

@@ -10,7 +10,7 @@ import ../../src/answers { Difference }
 import ../../src/children { Child }
 import ../../src/families { Book }
 import ./age_chart { AgeChart, Bar }
-import ./answer_form { asked, who_keeps_earlier_ages }
+import ./answering { asked, who_keeps_earlier_ages }
 import ./book_layout { BookLayout, Heading }
 import ./verdicts
 import ./wording

@@ -10,8 +10,9 @@ import ../../src/entries { Entry }
 import ../../src/families { Book }
 import ../../src/questions { Question }
 import ./age_chart { AgeChart, Bar }
-import ./answer_form { AnswerForm, TakeBackButton }
+import ./answer_form { AnswerForm }
 import ./book_layout { BookLayout, Heading }
+import ./entry_facts { particular_to, rule_for }
 import ./question_forms { QuestionEditor }
 import ./today_lines { Notes }
 import ./verdicts { JustFor, VerdictBadge }
@@ -45,17 +46,10 @@ view QuestionScreen(
     if @book.is_parent {
       <div class="card stack">
         <h2>"Your answer"</h2>
-        <AnswerForm book={@book} entry={@entry} everyone={@children}>
-          if @entry.mine is not none { <TakeBackButton family_id={family_id} entry={@entry}/> }
-        </AnswerForm>
+        <AnswerForm book={@book} entry={@entry} children={@children}/>
       </div>
     }
   }
-}
-
-fn rule_for(entry: Entry, child: Child) -> Limits? {
-  own = entry.by_child.first_where(it => it.child.id == child.id) else return entry.rule
-  own.rule
 }
 
 // A nanny is given neither parent's answer, so for her this goes by the ages that apply.
@@ -110,7 +104,7 @@ view ChildAges(book: Book, child: Child, entry: Entry) {
   <section class="for-child">
     <h3>"For {child.details.name}"</h3>
     <AgeChart bars={@own} children={[child]} today={book.today}/>
-    if entry.by_child.first_where(it => it.child.id == child.id) is some(particular) {
+    if particular_to(entry, child) is some(particular) {
       <Notes notes={particular.notes}/>
     }
   </section>

@@ -8,6 +8,7 @@ import ../../src/entries { Entry }
 import ../../src/families { Book }
 import ./answer_form { AnswerForm }
 import ./book_layout { BookLayout, Heading }
+import ./entry_facts
 
 view ToAnswerScreen(family_id: Text) at "/books/{family_id}/to-answer" in BookLayout {
   live awaiting = await Server.answers.awaiting(family_id)
@@ -42,9 +43,9 @@ view AwaitingCard(book: Book, entry: Entry, children: [Child]) {
       <h2><a href="/books/{book.id}/questions/{entry.question.id}">{@details.wording}</a></h2>
       <p>
         {@details.topic.label}
-        if entry.waiting_for.size == 1 { " · Only your answer is missing" }
+        if entry_facts.only_other_has_answered(entry) { " · Only your answer is missing" }
       </p>
     </hgroup>
-    <AnswerForm book={book} entry={entry} everyone={children}/>
+    <AnswerForm book={book} entry={entry} children={children}/>
   </article>
 }
