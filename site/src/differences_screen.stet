@@ -63,7 +63,12 @@ view DifferenceCard(book: Book, children: [Child], difference: Difference) {
         matters_for={difference.matters_for}
       />
       <div class="row">
-        <AgreeButton book={book} difference={difference} everyone={children}/>
+        <AgreeButton
+          book={book}
+          difference={difference}
+          label="Agree with {book.other_parent}"
+          agreement={() => in_general(difference, children)}
+        />
         <a class="button ghost" href={@address}>"Change my answer"</a>
       </div>
     }
@@ -92,7 +97,14 @@ view ChildDifference(book: Book, child: Child, difference: Difference) {
       theirs={@theirs}
       matters_for={difference.matters_for}
     />
-    <div class="row"><AgreeButton book={book} difference={difference} about={child}/></div>
+    <div class="row">
+      <AgreeButton
+        book={book}
+        difference={difference}
+        label="Agree with {book.other_parent} about {child.details.name}"
+        agreement={() => about_child(difference, child)}
+      />
+    </div>
   </section>
 }
 
@@ -120,44 +132,41 @@ view Clash(book: Book, child: Child, mine: Limits, theirs: Limits) {
   </p>
 }
 
-// This changes only the caller's own answer, to the ages that they were asked to confirm. With no
-// `about`, those are the general ages, and it needs `everyone` to name the children left behind.
-view AgreeButton(book: Book, difference: Difference, everyone: [Child] = [], about: Child? = none) {
-  live decision = calls.deciding_on(asked(difference.question))
-  live label = if about is some(child) {
-    "Agree with {book.other_parent} about {child.details.name}"
-  } else {
-    "Agree with {book.other_parent}"
+// What the caller's answer would become, and the words that say so.
+data Agreement { answer: Answer, detail: Text }
+
+fn in_general(difference: Difference, children: [Child]) -> Agreement {
+  (mine, limits) = (difference.mine, difference.theirs.limits)
+  answer = Answer { ..mine, limits }
+  var detail = "Your answer will be: {wording.limits(limits).lower_ascii()}."
+  if not mine.exceptions.is_empty() { detail.add(" Your exceptions stay as they are.") }
+  if who_keeps_earlier_ages(mine, answer, children) is some(warning) { detail.add(" {warning}") }
+  Agreement { answer, detail }
+}
+
+fn about_child(difference: Difference, child: Child) -> Agreement {
+  limits = difference.theirs.limits_for(child.id)
+  Agreement {
+    answer: difference.mine.with_ages_for(child.id, limits),
+    detail: "Your exception for {child.details.name} will be: {wording.limits(limits).lower_ascii()}.",
   }
+}
+
+// This changes only the caller's own answer, to the ages that they were asked to confirm.
+view AgreeButton(book: Book, difference: Difference, label: Str, agreement: fn() -> Agreement) {
+  live decision = calls.deciding_on(asked(difference.question))
 
   <button
     class="has-name"
     on.click={
-      (agreed, detail) = agreement(difference, everyone, about)
-      change = calls.Edit.of(some(copy difference.mine), some(agreed))
-      if await dialog.confirm("{@label}?", detail: detail, accept: "Agree") {
+      Agreement { answer, detail } = agreement()
+      change = calls.Edit.of(some(copy difference.mine), some(answer))
+      if await dialog.confirm("{label}?", detail: detail, accept: "Agree") {
         _ = await Server.answers.give(book.id, @decision.seen, change)
         toasts.show("Your answer is saved.", kind: :success)
       }
     }
   >
-    {@label}
+    {label}
   </button>
-}
-
-// Gives what the caller's answer would become, and the words that say so.
-fn agreement(difference: Difference, everyone: [Child], about: Child?) -> (Answer, Text) {
-  (mine, theirs) = (difference.mine, difference.theirs)
-  if about is some(child) {
-    limits = theirs.limits_for(child.id)
-    detail =
-      "Your exception for {child.details.name} will be: {wording.limits(limits).lower_ascii()}."
-    return (mine.with_ages_for(child.id, limits), detail)
-  }
-
-  kept = if mine.exceptions.is_empty() { "" } else { " Your exceptions stay as they are." }
-  detail = "Your answer will be: {wording.limits(theirs.limits).lower_ascii()}.{kept}"
-  agreed = Answer { ..mine, limits: theirs.limits }
-  warning = who_keeps_earlier_ages(mine, agreed, everyone) else return (agreed, detail)
-  (agreed, "{detail} {warning}")
 }
