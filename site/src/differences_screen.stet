@@ -3,7 +3,6 @@ import calls
 import icons { Icon }
 import widgets/dialog
 import widgets/toasts
-import ../../share/edition
 import ../../share/exceptions { Answer }
 import ../../share/rulings { Limits }
 import ../../src/answers { Difference }
@@ -11,14 +10,16 @@ import ../../src/children { Child }
 import ../../src/families { Book }
 import ./age_chart { AgeChart, Bar }
 import ./answering { asked, who_keeps_earlier_ages }
-import ./book_layout { BookLayout, Heading }
+import ./book_layout { BookLayout, Heading, open_book }
 import ./verdicts
 import ./wording
 
 view DifferencesScreen(family_id: Text) at "/books/{family_id}/differences" in BookLayout {
-  live book = await Server.families.open(family_id, edition.current)
+  live opened = open_book(family_id)
   live children = await Server.children.list(family_id)
   live differences = await Server.answers.differences(family_id)
+
+  book = @opened.book else return
 
   <Heading
     title="Where you differ"
@@ -30,7 +31,7 @@ view DifferencesScreen(family_id: Text) at "/books/{family_id}/differences" in B
     </div>
   }
   for difference in @differences key difference.question.id {
-    <DifferenceCard book={@book} children={@children} difference={difference}/>
+    <DifferenceCard book={book} children={@children} difference={difference}/>
   }
 }
 

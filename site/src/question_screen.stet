@@ -3,7 +3,6 @@ import calls
 import icons { Icon }
 import time { Date }
 import ../../share/ages
-import ../../share/edition
 import ../../share/rulings { Limits }
 import ../../src/children { Child }
 import ../../src/entries { Entry }
@@ -11,7 +10,7 @@ import ../../src/families { Book }
 import ../../src/questions { Question }
 import ./age_chart { AgeChart, Bar }
 import ./answer_form { AnswerForm }
-import ./book_layout { BookLayout, Heading }
+import ./book_layout { BookLayout, Heading, open_book }
 import ./entry_facts { particular_to, rule_for }
 import ./question_forms { QuestionEditor }
 import ./today_lines { Notes }
@@ -22,10 +21,12 @@ view QuestionScreen(
   family_id: Text,
   id: Text,
 ) at "/books/{family_id}/questions/{id}" in BookLayout {
-  live book = await Server.families.open(family_id, edition.current)
+  live opened = open_book(family_id)
   live children = await Server.children.list(family_id)
   live entry = await Server.entries.one(family_id, id)
   live question = @entry.question
+
+  book = @opened.book else return
 
   <Heading title={@question.details.wording} about={@question.details.topic.label}>
     <QuestionButtons family_id={family_id} question={@question}/>
@@ -38,15 +39,15 @@ view QuestionScreen(
     if not @children.is_empty() {
       <ul id="standings" aria-label="Today">
         for child in @children {
-          <Standing child={child} entry={@entry} today={@book.today}/>
+          <Standing child={child} entry={@entry} today={book.today}/>
         }
       </ul>
     }
-    <AgesCard book={@book} children={@children} entry={@entry}/>
-    if @book.is_parent {
+    <AgesCard book={book} children={@children} entry={@entry}/>
+    if book.is_parent {
       <div class="card stack">
         <h2>"Your answer"</h2>
-        <AnswerForm book={@book} entry={@entry} children={@children}/>
+        <AnswerForm book={book} entry={@entry} children={@children}/>
       </div>
     }
   }

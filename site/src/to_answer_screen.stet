@@ -1,19 +1,20 @@
 // The questions that a parent hasn't answered yet.
 import icons { Icon }
 import ../../share/ages
-import ../../share/edition
 import ../../src/answers
 import ../../src/children { Child }
 import ../../src/entries { Entry }
 import ../../src/families { Book }
 import ./answer_form { AnswerForm }
-import ./book_layout { BookLayout, Heading }
+import ./book_layout { BookLayout, Heading, open_book }
 import ./entry_facts
 
 view ToAnswerScreen(family_id: Text) at "/books/{family_id}/to-answer" in BookLayout {
   live awaiting = await Server.answers.awaiting(family_id)
-  live book = await Server.families.open(family_id, edition.current)
+  live opened = open_book(family_id)
   live children = await Server.children.list(family_id)
+
+  book = @opened.book else return
 
   <Heading
     title="To answer"
@@ -25,13 +26,13 @@ view ToAnswerScreen(family_id: Text) at "/books/{family_id}/to-answer" in BookLa
     <div class="row" id="ages">
       for child in @children {
         <span class="badge has-name">
-          "{child.details.name}: {ages.exact(ages.months_old(child.details.born, @book.today))}"
+          "{child.details.name}: {ages.exact(ages.months_old(child.details.born, book.today))}"
         </span>
       }
     </div>
   }
   for entry in @awaiting key entry.question.id {
-    <AwaitingCard book={@book} entry={entry} children={@children}/>
+    <AwaitingCard book={book} entry={entry} children={@children}/>
   }
 }
 

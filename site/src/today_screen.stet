@@ -5,16 +5,15 @@ import locale
 import time { Date }
 import widgets/tabs
 import ../../share/ages
-import ../../share/edition
 import ../../src/children { Child }
 import ../../src/families { Book }
 import ../../src/today { Sheet }
-import ./book_layout { BookLayout, Heading }
+import ./book_layout { BookLayout, Heading, open_book }
 import ./last_child
 import ./today_lines { TodayLines }
 
 view TodayScreen(family_id: Text, edit child: Text? = none) at "/books/{family_id}" in BookLayout {
-  live book = await Server.families.open(family_id, edition.current)
+  live opened = open_book(family_id)
   live sheet = await Server.today.sheet(family_id, @child)
   live sheet_child = @sheet.child?.id
   live last = last_child.of(family_id)
@@ -27,9 +26,11 @@ view TodayScreen(family_id: Text, edit child: Text? = none) at "/books/{family_i
     if @sheet_child is some(id) and @child == id { last_child.remember(family_id, id) }
   }
 
+  book = @opened.book else return
+
   // The oldest's sheet mustn't show while the last child's is on its way.
   if @sheet_child is none or @last is none or @sheet_child == @child or @sheet_child == @last {
-    <TodaySheet book={@book} sheet={@sheet} on.pick={@child = value}/>
+    <TodaySheet book={book} sheet={@sheet} on.pick={@child = value}/>
   }
 }
 

@@ -3,11 +3,10 @@ import icons { Icon }
 import locale
 import time { Date }
 import ../../share/ages
-import ../../share/edition
 import ../../share/horizons { Horizon }
 import ../../src/families
 import ../../src/upcoming { Milestone }
-import ./book_layout { BookLayout, Heading }
+import ./book_layout { BookLayout, Heading, open_book }
 import ./verdicts { JustFor, VerdictBadge }
 import ./wording
 
@@ -15,8 +14,10 @@ view UpcomingScreen(
   family_id: Text,
   edit within: Horizon = :half_year,
 ) at "/books/{family_id}/coming-up" in BookLayout {
-  live book = await Server.families.open(family_id, edition.current)
+  live opened = open_book(family_id)
   live milestones = await Server.upcoming.list(family_id, @within)
+
+  book = @opened.book else return
 
   <Heading
     title="Coming up"
@@ -37,7 +38,7 @@ view UpcomingScreen(
   }
   <ol class="timeline">
     for milestone in @milestones key (milestone.child.id, milestone.age) {
-      <MilestoneRow family_id={family_id} milestone={milestone} today={@book.today}/>
+      <MilestoneRow family_id={family_id} milestone={milestone} today={book.today}/>
     }
   </ol>
 }
