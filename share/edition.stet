@@ -18,4 +18,4 @@ fn fingerprint(folders: [[(Str, [u8])]]) -> Text {
 }
 
 // The code of the refusal that any other page gets.
-pub const out_of_date = "other_edition"
+pub const mismatch_code = "other_edition"

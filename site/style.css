@@ -35,7 +35,7 @@ main .alert { max-width: none }
 .pending { opacity: 0.45 }
 
 /* This stays in view, under the top bar if there is one. */
-.out-of-date { position: sticky; top: calc(min(var(--look-bars), 3.25rem) + 0.5rem); z-index: 2 }
+.stale-answers { position: sticky; top: calc(min(var(--look-bars), 3.25rem) + 0.5rem); z-index: 2 }
 
 .count {
   min-width: 1.5em; margin-inline-start: auto; padding: 0 0.45em; border-radius: 1em;

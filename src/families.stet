@@ -66,7 +66,7 @@ export query open(
   viewer = access.viewer(db, user, family_id)
   if page_edition != edition.current {
     fail calls.forbidden("This page is out of date. Please reload it.")
-      .with_code(edition.out_of_date)
+      .with_code(edition.mismatch_code)
   }
 
   Book(db, viewer, now)

@@ -30,6 +30,6 @@ test "a page of any edition but the server's own is refused a book" {
     home = okafors()
     expect home.nia.send(Server.families.open(home.id, edition.current)).name == "The Okafors"
     expect home.nia.send(Server.families.open(home.id, each("", "0123456789abcdef"))) fails e
-      and e.code == edition.out_of_date
+      and e.code == edition.mismatch_code
   })
 }

@@ -31,7 +31,7 @@ fn notice_box(tab: BrowserTab) -> test_tabs.BoundingBox {
   tab.bounding_box(css("[role=alert], [role=status]", showing: warning))
 }
 
-test "on a phone, the notice that the page is out of date leaves the tabs clear" {
+test "on a phone, the warning of stale answers leaves the tabs clear" {
   play(() => {
     home = okafors()
     tab = home.nia.open_tab("/books/{home.id}")

@@ -28,7 +28,7 @@ view ErrorPage(error: CallError) at else in Layout {
   } else {
     <div class="stack refusal">
       <h1>{error.message}</h1>
-      if error.code == edition.out_of_date {
+      if error.code == edition.mismatch_code {
         <div><button class="primary" on.click={Nav.reload()}>"Reload"</button></div>
       } else {
         <a href="/books">"Go to your rule books"</a>

@@ -8,7 +8,7 @@ import ../../src/account
 import ../../src/answers
 import ../../src/families
 import ./last_child
-import ./layout { Layout, OutOfDateNotice }
+import ./layout { Layout, StaleAnswersNotice }
 
 pub view BookLayout(family_id: Text, children: view()) at "/books/{family_id}" in Layout {
   live book = await Server.families.open(family_id, edition.current)
@@ -48,7 +48,7 @@ pub view BookLayout(family_id: Text, children: view()) at "/books/{family_id}" i
       </nav>
       <div class="row"><AccountMenu name={@me.name}/></div>
     </header>
-    <main class="flow"><OutOfDateNotice/>children()</main>
+    <main class="flow"><StaleAnswersNotice/>children()</main>
   </div>
 }
 

@@ -40,14 +40,15 @@ pub view AccountLayout(children: view()) in Layout {
         <button class="ghost" on.click={Server.sign_out("/")}>"Sign out"</button>
       </div>
     </header>
-    <main class="flow narrow"><OutOfDateNotice/>children()</main>
+    <main class="flow narrow"><StaleAnswersNotice/>children()</main>
   </div>
 }
 
-// Stet's own place for this is over a phone's tabs, with a Dismiss that would let an old "Yes" pass
-// for today's. Here it stays until the page has caught up. Other notices are left to Stet.
-pub view OutOfDateNotice() {
-  <Notices status class="out-of-date">
+// Warns that the page couldn't fetch the latest answers. Stet's own place for this is over a phone's
+// tabs, with a Dismiss that would let an old "Yes" pass for today's. Here it stays until the page has
+// caught up. Other notices are left to Stet.
+pub view StaleAnswersNotice() {
+  <Notices status class="stale-answers">
     view show(notice) {
       if notice.kind is :out_of_date | :saved_but_out_of_date {
         <div class="alert warning">
