@@ -38,7 +38,7 @@ Who may see what:
 
 ## Other rules
 Accounts and families:
-- Whoever starts a book is its first parent, and a book has places for exactly two. The only parent can't leave, but can delete the book. One account can be in several families.
+- Whoever starts a book is its first parent, and a book has places for exactly two. The only parent can't leave, but can delete the book, which neither of two can. One account can be in several families.
 - STARTERS that's set but empty lists nobody. An account that isn't listed isn't offered the form that starts a book.
 - An address that can't be invited, such as one with an é, is refused an account before any code is mailed.
 - An invitation doesn't expire, but can be declined or withdrawn. One person can send 20 in a day.
