@@ -129,6 +129,9 @@ pub fn Question.stake(self, seat: Seat) -> Stake {
 }
 
 pub fn Question.set_stake(edit self, seat: Seat, take stake: Stake) {
+  // A proof in privacy.stet swaps in a secret by this, and would say nothing if it missed a field.
+  claim @stake(seat) == old stake
+
   Stake { answer, reminders, cleared_note } = take stake
   @answers.set(seat, answer)
   @reminders.set(seat, reminders)

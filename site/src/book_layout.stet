@@ -52,8 +52,8 @@ pub view BookLayout(family_id: Text, children: view()) at "/books/{family_id}" i
   </div>
 }
 
-// Gives a screen the book, which a layout can't hand down. BookLayout has awaited this very call, so
-// the result is there at once, and nothing more is sent. It's only none if that was refused.
+// Gives a screen the book, which a layout can't hand down. BookLayout has awaited this very call,
+// so the result is there at once, and nothing more is sent. It's only none if that was refused.
 pub helper open_book(family_id: Text) {
   pub live book = Server.families.open(family_id, edition.current)
 }

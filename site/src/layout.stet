@@ -44,9 +44,9 @@ pub view AccountLayout(children: view()) in Layout {
   </div>
 }
 
-// Warns that the page couldn't fetch the latest answers. Stet's own place for this is over a phone's
-// tabs, with a Dismiss that would let an old "Yes" pass for today's. Here it stays until the page has
-// caught up. Other notices are left to Stet.
+// Warns that the page couldn't fetch the latest answers. Stet's own place for this is over a
+// phone's tabs, with a Dismiss that would let an old "Yes" pass for today's. Here it stays until
+// the page has caught up. Other notices are left to Stet.
 pub view StaleAnswersNotice() {
   <Notices status class="stale-answers">
     view show(notice) {
